@@ -26,7 +26,7 @@ pub Weekday is Json
 pub fn date_of(day: Day) -> Date { Date.from_day_number(day) }
 
 // Day 0 was a Thursday.
-pub fn weekday_of(day: Day) -> Weekday { Weekday.all[(day + 3).floor_mod(7)] }
+pub fn weekday_of(day: Day) -> Weekday { Weekday.all[(day.floor_mod(7) + 3) % 7] }
 
 pub fn monday_of(day: Day) -> Day { day - Int(weekday_of(day)) }
 

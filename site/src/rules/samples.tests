@@ -1,7 +1,10 @@
 // Short ways for tests to write dates, hours and children.
 import time { Date }
-import ./calendar { EnteredDay, Weekday }
+import ./calendar { EnteredDay, Period, Weekday }
+import ./daycare { Daycare, OpeningHours }
 import ./hours { Hours }
+import ./license { License, Limits }
+import ./people { Attendance, Child, Helper }
 
 pub const workweek: List<Weekday> = [:monday, :tuesday, :wednesday, :thursday, :friday]
 
@@ -12,4 +15,38 @@ pub fn at(clock: Int) -> Int { clock / 100 * 4 + clock % 100 / 15 }
 
 pub fn between(weekdays: [Weekday], from: Int, to: Int) -> Hours {
   Hours.block(weekdays, at(from), at(to))
+}
+
+pub const spring = Period { first: day("2027-03-01"), last: day("2027-06-30") }
+
+pub fn child(
+  name: Str,
+  born: Str,
+  hours: Hours,
+  from: Str = "2027-01-04",
+  until: Str? = none,
+) -> Child {
+  attendance = Attendance { hours, first_day: day(from), last_day: until.map(text => day(text)) }
+  Child { id: name[0], name, born: day(born), attendance }
+}
+
+pub fn helper_for(hours: Hours, from: Str = "2027-01-04", until: Str? = none) -> Helper {
+  attendance = Attendance { hours, first_day: day(from), last_day: until.map(text => day(text)) }
+  Helper { name: "Rosa", attendance }
+}
+
+// Alone, she may have two children, one of them under two. A helper adds one to each limit.
+pub fn small_daycare(
+  booked: List<Child>,
+  helper: Helper? = none,
+  waiting: List<Child> = [],
+) -> Daycare {
+  license = License {
+    infant_months: 24,
+    alone: Limits { children: 2, infants: 1 },
+    with_helper: Limits { children: 3, infants: 2 },
+  }
+
+  open = OpeningHours { weekdays: workweek, from: at(700), to: at(1800) }
+  Daycare { license, open, helper, booked, waiting }
 }

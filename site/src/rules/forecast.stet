@@ -1,0 +1,71 @@
+// Rolls the week forward, and counts every quarter hour of every day in the planning period.
+import ./calendar { Day, Period, weekday_of }
+import ./daycare { Daycare }
+import ./hours { quarters_per_day }
+import ./license { Headcount }
+
+pub data DayCount { quarters: List<Headcount>, is_over: Bool }
+
+spec fn is_count_of(count: DayCount, daycare: Daycare, day: Day) -> Bool {
+  count.quarters.size == quarters_per_day
+    and (every quarter in 0..quarters_per_day {
+      count.quarters[quarter] == daycare.headcount(day, quarter)
+    })
+    and count.is_over == (any quarter in 0..quarters_per_day {
+      not daycare.license.allows(daycare.headcount(day, quarter))
+    })
+}
+
+fn count_day(daycare: Daycare, day: Day) -> DayCount {
+  claim is_count_of(result, daycare, day)
+
+  weekday = weekday_of(day)
+  enrolled = daycare.booked.filter(child => child.attendance.covers(day))
+  infants = enrolled.filter(child => daycare.license.is_infant(child, day))
+  quarters = List.filled_by(quarters_per_day, quarter => Headcount {
+    children: enrolled.count(child => child.attendance.hours.has(weekday, quarter)),
+    infants: infants.count(child => child.attendance.hours.has(weekday, quarter)),
+    has_helper: daycare.has_helper(day, quarter),
+  })
+
+  is_over = quarters.any(count => not daycare.license.allows(count))
+  DayCount { quarters, is_over }
+}
+
+pub type Forecast {
+  pub readonly daycare: Daycare,
+  pub readonly period: Period,
+  days: List<DayCount>,
+}
+  claim @days.size == @period.last - @period.first + 1
+  claim every day in @period.first..=@period.last {
+    is_count_of(@days[day - @period.first], @daycare, day)
+  }
+
+pub fn Forecast.new(daycare: Daycare, period: Period) -> Forecast {
+  claim identical(result.daycare, daycare) and result.period == period
+
+  days = List.filled_by(period.size(), offset => count_day(daycare, period.first + offset))
+  Forecast { daycare, period, days }
+}
+
+pub fn Forecast.headcount(self, day: Day, quarter: Int) -> Headcount {
+  require @period.has(day) and 0 <= quarter < quarters_per_day
+  claim result == @daycare.headcount(day, quarter)
+
+  @days[day - @period.first].quarters[quarter]
+}
+
+pub fn Forecast.has_room(self, day: Day, quarter: Int, for_infant: Bool) -> Bool {
+  @daycare.license.has_room(@headcount(day, quarter), for_infant)
+}
+
+// Whether the children who are booked break a limit at any time that day.
+pub fn Forecast.is_over(self, day: Day) -> Bool {
+  require @period.has(day)
+  claim result == any quarter in 0..quarters_per_day {
+    not @daycare.license.allows(@daycare.headcount(day, quarter))
+  }
+
+  @days[day - @period.first].is_over
+}

@@ -1,0 +1,54 @@
+// What a license allows in any one quarter hour.
+import json { Json }
+import ./calendar { Day }
+import ./people { Child }
+
+pub const preschool_months = 36
+
+pub type Places = Int where 0 <= it <= 30, "Enter a number from 0 to 30."
+pub type InfantMonths = Int where 1 <= it <= preschool_months, "Enter 1 to 36 months."
+
+// The limit on children includes the infants.
+pub data Limits is Json { children: Places, infants: Places }
+
+pub data License is Json { infant_months: InfantMonths, alone: Limits, with_helper: Limits }
+
+// Only infants have a limit of their own. The other two groups differ just in how they're shown.
+pub table AgeGroup | label: Str {
+  infant           | "Infant"
+  toddler          | "Toddler"
+  preschool        | "3 and up"
+}
+
+pub fn License.is_infant(self, child: Child, day: Day) -> Bool { day < child.turns(@infant_months) }
+
+pub fn License.age_group(self, child: Child, day: Day) -> AgeGroup {
+  claim (result == :infant) == @is_infant(child, day)
+
+  if @is_infant(child, day) { return :infant }
+  if day < child.turns(preschool_months) { :toddler } else { :preschool }
+}
+
+// Who's there in one quarter hour.
+pub data Headcount { children: Int, infants: Int, has_helper: Bool }
+
+pub fn License.limits(self, count: Headcount) -> Limits {
+  if count.has_helper { @with_helper } else { @alone }
+}
+
+pub fn License.allows(self, count: Headcount) -> Bool {
+  // A helper who isn't there never makes room for anyone.
+  claim if result and not count.has_helper {
+    count.children <= @alone.children and count.infants <= @alone.infants
+  }
+
+  limits = @limits(count)
+  count.children <= limits.children and count.infants <= limits.infants
+}
+
+// Whether the limits would be kept with one more child.
+pub fn License.has_room(self, count: Headcount, for_infant: Bool) -> Bool {
+  limits = @limits(count)
+  count.children < limits.children
+    and if for_infant { count.infants < limits.infants } else { count.infants <= limits.infants }
+}
