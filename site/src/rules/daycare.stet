@@ -1,11 +1,13 @@
 // All that a provider enters.
 import json { Json }
-import ./calendar { Day, Weekday }
+import ./calendar { Day, EnteredDay, Period, Weekday, months_after }
 import ./hours { Time }
 import ./license { Headcount, License }
 import ./people { Child, Helper }
 
-pub type PlanningMonths = Int where 1 <= it <= 36, "Enter 1 to 36 months."
+pub const max_planning_months = 36
+
+pub type PlanningMonths = Int where 1 <= it <= max_planning_months, "Enter 1 to 36 months."
 
 pub data OpeningHours is Json { weekdays: List<Weekday>, from: Time, to: Time }
   where from < to and not weekdays.is_empty()
@@ -19,6 +21,26 @@ pub data Daycare is Json {
   booked: List<Child> = [],
   waiting: List<Child> = [],
 }
+
+// The period is stretched to take in the first week of a child who's booked to start after it, so
+// that their place can't be given away. Nobody can be booked more than three years ahead.
+pub fn Daycare.period_from(self, today: EnteredDay) -> Period {
+  claim result.first == today and result.last >= months_after(today, @planning_months) - 1
+  claim every child in @booked {
+    start = child.attendance.first_day
+    if start <= latest_start(today) { start + 6 <= result.last }
+  }
+
+  var last = max(today, months_after(today, @planning_months) - 1)
+  for child in @booked {
+    start = child.attendance.first_day
+    if start <= latest_start(today) { last = max(last, start + 6) }
+  }
+
+  Period { first: today, last }
+}
+
+pub fn latest_start(today: EnteredDay) -> Day { months_after(today, max_planning_months) }
 
 pub fn Daycare.has_helper(self, day: Day, quarter: Int) -> Bool {
   @helper is some(helper) and helper.attendance.is_present(day, quarter)

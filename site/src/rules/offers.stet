@@ -1,0 +1,127 @@
+// Finds the earliest day on which a waiting child can start, and books the place.
+import ./calendar { Day, EnteredDay, Period, weekday_of }
+import ./daycare { Daycare }
+import ./forecast { Forecast }
+import ./hours { quarters_per_day }
+import ./people { Attendance, Child }
+
+// Whether every quarter hour of a day would be within the limits, with this child added.
+spec fn is_safe_day(daycare: Daycare, child: Child, day: Day) -> Bool {
+  every quarter in 0..quarters_per_day {
+    count = daycare.headcount(day, quarter)
+    limits = if count.has_helper { daycare.license.with_helper } else { daycare.license.alone }
+    is_there = not child.attendance.has_ended_by(day)
+      and child.attendance.hours.has(weekday_of(day), quarter)
+    is_infant = day < child.turns(daycare.license.infant_months)
+    count.children + (if is_there { 1 } else { 0 }) <= limits.children
+      and count.infants + (if is_there and is_infant { 1 } else { 0 }) <= limits.infants
+  }
+}
+
+// This is the promise that an offer makes.
+pub spec fn is_safe_start(forecast: Forecast, child: Child, start: Day) -> Bool {
+  could_start(child, start, forecast.period)
+    and every day in start..=forecast.period.last { is_safe_day(forecast.daycare, child, day) }
+}
+
+// Whether this could be a child's first day, if there were room. A whole week of the period has to
+// be left, or a weekday that never has room could go unchecked.
+fn could_start(child: Child, day: Day, period: Period) -> Bool {
+  period.first <= day <= period.last - 6
+    and child.born <= day
+    and child.attendance.covers(day)
+    and child.attendance.hours.has_day(weekday_of(day))
+}
+
+pub fn first_possible_start(child: Child, period: Period, from: Day) -> Day? {
+  claim if result is some(start) { from <= start and could_start(child, start, period) }
+  claim every day in from..(result else period.last) { not could_start(child, day, period) }
+
+  for day in from..period.last {
+    if could_start(child, day, period) { return day }
+  }
+
+  none
+}
+
+fn fits_on(forecast: Forecast, child: Child, day: Day) -> Bool {
+  require forecast.period.has(day)
+  claim result == is_safe_day(forecast.daycare, child, day)
+
+  if forecast.is_over(day) { return false }
+  if child.attendance.has_ended_by(day) { return true }
+
+  weekday = weekday_of(day)
+  is_infant = forecast.daycare.license.is_infant(child, day)
+  for quarter in 0..quarters_per_day {
+    is_wanted = child.attendance.hours.has(weekday, quarter)
+    if is_wanted and not forecast.has_room(day, quarter, is_infant) { return false }
+  }
+
+  true
+}
+
+// A place has to last, so the search goes backward from the end of the period. Room that someone
+// else is booked to take later is then never offered.
+pub fn last_misfit(forecast: Forecast, child: Child) -> Day? {
+  spec period = forecast.period
+  claim if result is some(day) {
+    period.has(day) and not is_safe_day(forecast.daycare, child, day)
+  }
+
+  claim every day in period.first..=period.last {
+    is_safe_day(forecast.daycare, child, day) or (result is some(last) and day <= last)
+  }
+
+  for day in reverse forecast.period.first..=forecast.period.last {
+    if not fits_on(forecast, child, day) { return day }
+  }
+
+  none
+}
+
+pub fn earliest_start(forecast: Forecast, child: Child) -> Day? {
+  claim if result is some(start) { is_safe_start(forecast, child, start) }
+
+  // No family is kept waiting, or turned away, when an earlier day would have been safe.
+  claim every day in forecast.period.first..=forecast.period.last {
+    if is_safe_start(forecast, child, day) { result is some(start) and start <= day }
+  }
+
+  from = if last_misfit(forecast, child) is some(day) { day + 1 } else { forecast.period.first }
+  first_possible_start(child, forecast.period, from)
+}
+
+// Gives a waiting child a place from `start`. Another tab may have changed things since the offer
+// was shown, so it's checked again, and the result says whether it was booked.
+pub fn book(edit daycare: Daycare, child: Child, start: EnteredDay, period: Period) -> Bool {
+  spec placed = Child { ..child, attendance: Attendance { ..child.attendance, first_day: start } }
+  claim if result {
+    daycare.booked == old daycare.booked + [placed]
+  } else {
+    identical(daycare, old daycare)
+  }
+
+  claim if result {
+    every other in daycare.waiting { other.id != child.id }
+  }
+
+  // An inspector who calls at any time after the child has started finds the limits kept.
+  claim if result {
+    every day in start..=period.last {
+      every quarter in 0..quarters_per_day {
+        daycare.license.allows(daycare.headcount(day, quarter))
+      }
+    }
+  }
+
+  if not daycare.waiting.any(other => other.id == child.id) { return false }
+  if not could_start(child, start, period) { return false }
+  if last_misfit(Forecast(daycare, period), child) is some(day) and day >= start { return false }
+
+  var newcomer = child
+  newcomer.attendance.first_day = start
+  daycare.booked.push(newcomer)
+  daycare.waiting.retain(other => other.id != child.id)
+  true
+}

@@ -1,0 +1,72 @@
+import ./hours { Hours }
+import ./samples { between, child, day, helper_for, small_daycare, spring, workweek }
+
+const all_day = between(workweek, 800, 1700)
+const noah = child("Noah", "2025-03-17", all_day)
+const ava = child("Ava", "2026-10-01", all_day)
+
+fn start_of(daycare: Daycare, waiting: Child) -> Day? {
+  earliest_start(Forecast(daycare, spring), waiting)
+}
+
+test "a birthday opens an infant's place on that very day" {
+  expect start_of(small_daycare([noah]), ava) == day("2027-03-17")
+}
+
+test "a place opens on the next day of care after someone's last" {
+  leaver = child("Leo", "2026-06-01", all_day, until: "2027-04-02")
+  expect start_of(small_daycare([leaver]), ava) == day("2027-04-05")
+}
+
+test "room that's booked for later isn't offered, unless the child has left or grown by then" {
+  daycare = small_daycare([child("Theo", "2027-01-01", all_day, from: "2027-06-01")])
+  expect start_of(daycare, ava) is none
+  expect start_of(daycare, child("Ava", "2026-10-01", all_day, until: "2027-05-31")) == spring.first
+  expect start_of(daycare, child("Ava", "2025-06-01", all_day)) == spring.first
+  expect start_of(daycare, child("Ava", "2025-06-02", all_day)) == day("2027-06-02")
+}
+
+test "the helper makes room only if she's there for all of the child's hours" {
+  expect start_of(small_daycare([noah], helper_for(all_day)), ava) == spring.first
+  leaves_early = helper_for(between(workweek, 800, 1645))
+  expect start_of(small_daycare([noah], leaves_early), ava) == day("2027-03-17")
+}
+
+test "nobody starts before they ask to, before they're born, or with no hours" {
+  empty = small_daycare([])
+  expect start_of(empty, child("Ava", "2026-10-01", all_day, from: "2027-04-03"))
+    == day("2027-04-05")
+  expect start_of(empty, child("Ava", "2027-05-05", all_day)) == day("2027-05-05")
+  expect start_of(empty, child("Ava", "2026-10-01", Hours {})) is none
+}
+
+test "a weekday that's always full isn't missed because the period ends before it" {
+  fridays = child("Finn", "2026-06-01", between([:friday], 800, 1700))
+  expect start_of(small_daycare([fridays]), ava) is none
+}
+
+test "nothing is offered until the booked children are within the limits" {
+  mondays = between([:monday], 800, 1700)
+  daycare =
+    small_daycare([child("Noah", "2025-03-17", mondays), child("Leo", "2026-06-01", mondays)])
+  expect start_of(daycare, child("Ava", "2023-01-01", between([:friday], 800, 1700)))
+    == day("2027-03-19")
+}
+
+test "a place can't be booked early, twice, or for two families" {
+  zoe = child("Zoe", "2026-11-01", all_day)
+  var daycare = small_daycare([noah], waiting: [ava, zoe])
+  expect not book(edit daycare, ava, day("2027-03-16"), spring)
+  expect book(edit daycare, ava, day("2027-03-17"), spring)
+  expect not book(edit daycare, ava, day("2027-03-17"), spring)
+  expect not book(edit daycare, zoe, day("2027-03-17"), spring)
+  expect daycare.booked.map(it => it.name) == ["Noah", "Ava"] and daycare.waiting == [zoe]
+}
+
+test "the period is stretched to hold a place that's booked for after its end" {
+  expect small_daycare([]).period_from(spring.first).last == day("2028-02-29")
+  daycare = small_daycare([child("Theo", "2028-01-01", all_day, from: "2028-04-03")])
+  period = daycare.period_from(spring.first)
+  expect period.last == day("2028-04-09")
+  expect earliest_start(Forecast(daycare, period), ava) is none
+}
