@@ -64,3 +64,6 @@ pub fn Hours.plus(self, other: Hours) -> Hours {
 pub fn Hours.minus(self, other: Hours) -> Hours {
   Hours.matching((weekday, quarter) => @has(weekday, quarter) and not other.has(weekday, quarter))
 }
+
+// Returns the same quarter hours, with visits that overlap or touch joined.
+pub fn Hours.tidied(self) -> Hours { Hours.matching((weekday, quarter) => @has(weekday, quarter)) }

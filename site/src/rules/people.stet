@@ -30,3 +30,7 @@ pub data Child is Json {
 }
 
 pub fn Child.turns(self, months: calendar.AgeInMonths) -> Day { months_after(@born, months) }
+
+pub fn Child.with_hours(self, hours: Hours) -> Child {
+  Child { ..self, attendance: Attendance { ..@attendance, hours } }
+}

@@ -1,0 +1,154 @@
+// Looks for a small change of hours that would let a child start sooner. The search only proposes
+// hours. Their start date always comes from `earliest_start`, so it carries an offer's promise.
+import ./calendar { Day, Weekday, weekday_of }
+import ./daycare { OpeningHours }
+import ./forecast { Forecast }
+import ./hours { Hours, Visit, quarters_per_day }
+import ./offers { earliest_start, first_possible_start, is_safe_start }
+import ./people { Child }
+
+// A drop-off or a pick-up is moved by an hour at most.
+const max_quarters_moved = 4
+
+// No family would change its hours for good just to start a few days sooner.
+const min_days_gained = 7
+
+// Giving up a day is only a small change for a child who'd come on at least this many.
+const min_days_to_drop_one = 3
+
+pub data Retiming { asked: Visit, offered: Visit }
+
+pub type Change = retime(List<Retiming>) | swap(from: Weekday, to: Weekday) | drop(Weekday)
+
+// `child` has the changed hours.
+pub data Alternative { change: Change, child: Child, start: Day }
+
+data Proposal { change: Change, hours: Hours }
+
+// Returns the changes that would help, from the smallest to the largest. `asked_start` is the
+// earliest start with no change.
+pub fn alternatives(forecast: Forecast, child: Child, asked_start: Day?) -> List<Alternative> {
+  claim every found in result { is_safe_start(forecast, found.child, found.start) }
+
+  var found = List<Alternative>()
+  soonest = first_possible_start(child, forecast.period, forecast.period.first) else return found
+  if not is_worthwhile(soonest, asked_start) { return found }
+
+  // Moving the times further is only suggested if it does better than moving them less.
+  openings = Openings(forecast, child)
+  for reach in 1..=max_quarters_moved {
+    to_beat = found.last()?.start else asked_start
+    proposals = [retimed(forecast, child, openings, reach)]
+    if best_of(forecast, child, proposals, to_beat) is some(best) { found.push(best) }
+  }
+
+  swaps = day_swaps(child.attendance.hours, forecast.daycare.open)
+  if best_of(forecast, child, swaps, asked_start) is some(best) { found.push(best) }
+  drops = day_drops(child.attendance.hours)
+  if best_of(forecast, child, drops, asked_start) is some(best) { found.push(best) }
+  found
+}
+
+fn is_worthwhile(start: Day, to_beat: Day?) -> Bool {
+  start + min_days_gained <= (to_beat else return true)
+}
+
+fn best_of(forecast: Forecast, child: Child, proposals: [Proposal], to_beat: Day?) -> Alternative? {
+  claim if result is some(best) { is_safe_start(forecast, best.child, best.start) }
+
+  var best: Alternative? = none
+  for proposal in proposals {
+    changed = child.with_hours(proposal.hours)
+    start = earliest_start(forecast, changed) else continue
+    if not is_worthwhile(start, to_beat) { continue }
+    if best is some(rival) and rival.start <= start { continue }
+    best = Alternative { change: proposal.change, child: changed, start }
+  }
+
+  best
+}
+
+fn day_swaps(hours: Hours, open: OpeningHours) -> List<Proposal> {
+  unused = open.weekdays.filter(weekday => not hours.has_day(weekday))
+  hours.weekdays().flat_map(from => unused.map(to => Proposal {
+    change: :swap(from, to),
+    hours: Hours.matching(
+      (weekday, quarter) => weekday != from
+        and hours.has(if weekday == to { from } else { weekday }, quarter)
+    ),
+  }))
+}
+
+fn day_drops(hours: Hours) -> List<Proposal> {
+  weekdays = hours.weekdays()
+  if weekdays.size < min_days_to_drop_one { return [] }
+  weekdays.map(dropped => Proposal {
+    change: :drop(dropped),
+    hours: Hours { visits: hours.visits.filter(visit => visit.weekday != dropped) },
+  })
+}
+
+// For each quarter hour of the week, the day from which it always has room for a certain child.
+type Openings { days: List<Day> }
+
+fn slot_of(weekday: Weekday, quarter: Int) -> Int { Int(weekday) * quarters_per_day + quarter }
+
+fn Openings.new(forecast: Forecast, child: Child) -> Openings {
+  var days = List.filled(7 * quarters_per_day, forecast.period.first)
+  for day in forecast.period.first..=forecast.period.last {
+    if forecast.is_over(day) { days.fill(day + 1) }
+    if child.attendance.has_ended_by(day) { continue }
+
+    weekday = weekday_of(day)
+    is_infant = forecast.daycare.license.is_infant(child, day)
+    for quarter in 0..quarters_per_day {
+      if not forecast.has_room(day, quarter, is_infant) {
+        days[slot_of(weekday, quarter)] = day + 1
+      }
+    }
+  }
+
+  Openings { days }
+}
+
+fn Openings.day_for(self, visit: Visit) -> Day {
+  slots = @days[slot_of(visit.weekday, visit.from)..slot_of(visit.weekday, visit.to)]
+  slots.max() else panic("a visit is never empty")
+}
+
+// Finds the soonest start within `reach` quarter hours of the times that were asked for, and then
+// moves each visit as little as that start needs.
+fn retimed(forecast: Forecast, child: Child, openings: Openings, reach: Int) -> Proposal {
+  visits = child.attendance.hours.visits
+  choices = visits.map(visit => nearby_visits(visit, reach, forecast.daycare.open))
+  soonest_each = choices.filter_map(nearby => nearby.map(visit => openings.day_for(visit)).min())
+  soonest = soonest_each.max() else forecast.period.first
+  start = first_possible_start(child, forecast.period, soonest) else soonest
+
+  var retimings = List<Retiming>(), hours = Hours {}
+  for index, asked in visits {
+    offered = choices[index].first_where(visit => openings.day_for(visit) <= start) else asked
+    if offered != asked { retimings.push(Retiming { asked, offered }) }
+    hours.visits.push(offered)
+  }
+
+  Proposal { change: :retime(retimings), hours: hours.tidied() }
+}
+
+// Returns the visits that could stand in for this one, nearest first. None is longer than it, or
+// under half as long, or moves into a time when the daycare is closed.
+fn nearby_visits(asked: Visit, reach: Int, open: OpeningHours) -> List<Visit> {
+  earliest = max(asked.from - reach, min(open.from, asked.from))
+  latest = min(asked.to + reach, max(open.to, asked.to))
+  var visits = List<Visit>()
+  for from in earliest..=asked.from + reach {
+    for to in asked.to - reach..=latest {
+      size = to - from
+      if size <= asked.size() <= size * 2 {
+        visits.push(Visit { weekday: asked.weekday, from, to })
+      }
+    }
+  }
+
+  visits.sorted_by(visit => (visit.from - asked.from).abs() + (visit.to - asked.to).abs())
+}
