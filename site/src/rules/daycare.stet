@@ -20,6 +20,7 @@ pub data Daycare is Json {
   // These are the children who have a place, including those who start later.
   booked: List<Child> = [],
   waiting: List<Child> = [],
+  is_example: Bool = false,
 }
 
 // The period is stretched to take in the first week of a child who's booked to start after it, so

@@ -1,0 +1,34 @@
+import ./people { Child }
+import ./samples { at, between, child, helper_for, small_daycare, spring, workweek }
+
+// Writes a day's stretches with a letter for each place.
+fn sketch(daycare: Daycare) -> List<Text> {
+  stretches(daycare, spring.first, frame_of(daycare)).map(stretch => {
+    letters: List<Text> = stretch.places().map(place => match place {
+      :taken(occupant) => occupant.name[..1]
+      :over(_) => "!"
+      :free_for_any => "*"
+      :free_for_older => "."
+    })
+
+    "{stretch.from}-{stretch.to} {letters.join("")}"
+  })
+}
+
+test "the places follow the children and the helper through a day" {
+  children: List<Child> = [
+    child("Owen", "2023-01-01", between(workweek, 800, 1400)),
+    child("Ann", "2026-06-01", between(workweek, 900, 1600)),
+    child("Bea", "2026-06-01", between(workweek, 1100, 1500)),
+  ]
+  expect sketch(small_daycare(children, helper_for(between(workweek, 1000, 1300)))) == [
+    "28-32 *.", "32-36 O*", "36-40 AO", "40-44 AO*", "44-52 ABO", "52-56 A!!", "56-60 A!",
+    "60-64 A.", "64-72 *.",
+  ]
+}
+
+test "the grid grows to show hours when the daycare is closed" {
+  frame = frame_of(small_daycare([child("Owen", "2023-01-01", between([:sunday], 615, 1915))]))
+  expect frame
+    == OpeningHours { weekdays: workweek + [Weekday.sunday], from: at(600), to: at(2000) }
+}

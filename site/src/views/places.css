@@ -1,0 +1,48 @@
+.places {
+  --brick: clamp(4px, 63px / var(--rows), 12px);
+  position: relative;
+  height: calc(var(--rows) * var(--brick) + 3px);
+}
+
+.stretch {
+  inset-block: 0;
+  display: flex;
+  flex-direction: column-reverse;
+}
+
+.stretch:hover { background: var(--accent); }
+
+/* This line is the limit on all children, which steps up while the helper is in. */
+.stretch::after {
+  content: "";
+  position: absolute;
+  inset: auto 0 calc(var(--limit) * var(--brick));
+  border-top: 2px solid var(--limit-color);
+}
+
+.stretch, .line { --limit-color: var(--muted-foreground); }
+.helped { --limit-color: var(--helper); }
+
+/* One element stands for a row of bricks, and the mask cuts it into quarter hours. */
+.brick {
+  flex: none;
+  height: calc(var(--brick) - 1.5px);
+  margin-top: 1.5px;
+  background: var(--fill);
+  mask: linear-gradient(to left, transparent 1.5px, black 1.5px) 0 0 / calc(100% / var(--quarters));
+  transition: background-color 0.25s;
+}
+
+.legend {
+  display: flex;
+  flex-wrap: wrap;
+  gap: 0.2rem 0.9rem;
+  margin: 0;
+  padding: 0;
+  font-size: 0.75rem;
+  color: var(--muted-foreground);
+}
+
+.legend li { display: flex; align-items: center; gap: 0.35rem; margin: 0; }
+.swatch { width: 1rem; height: 0.55rem; border-radius: 2px; background: var(--fill); }
+.line { width: 1rem; border-top: 2px solid var(--limit-color); }

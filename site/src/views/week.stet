@@ -1,0 +1,50 @@
+// The grid of one week, with a row for each day.
+import ../rules/calendar { Day, weekday_of }
+import ../rules/grid { Stretch }
+import ../state/store
+import ./places { Legend, Places }
+import ./span { TimeSpan }
+import ./words
+
+pub view WeekGrid(monday: Day) {
+  live days = store.frame.weekdays.map(weekday => monday + Int(weekday))
+  live stretches = @days.map(day => grid.stretches(store.daycare, day, store.frame))
+  live tallest = @stretches.flat_map(all => all.map(stretch => stretch.places().size)).max() else 0
+
+  <div class="week" style.--rows={max(@tallest, 1)}>
+    <HourMarks/>
+    <div id="days">
+      for index, day in @days key index { <DayRow day={day} stretches={@stretches[index]}/> }
+    </div>
+  </div>
+  <Legend/>
+}
+
+view HourMarks() {
+  live step = if store.frame.to - store.frame.from > 56 { 8 } else { 4 }
+
+  <div class="hour-marks" aria-hidden="true">
+    for quarter in store.frame.from..store.frame.to by @step {
+      <TimeSpan from={quarter} to={quarter + 4} class="hour">{words.time(quarter)}</TimeSpan>
+    }
+  </div>
+}
+
+view DayRow(day: Day, stretches: [Stretch]) {
+  live weekday = weekday_of(day)
+  live is_over = stretches.any(stretch => not store.daycare.license.allows(stretch.count))
+
+  <div
+    class="day {@weekday.name}"
+    class.outside={not store.period.has(day)}
+    role="group"
+    aria-label={@weekday.long}
+  >
+    <div class="day-name">
+      <h3>{@weekday.short} " " <span>{words.short_date(day)}</span></h3>
+      if day == store.today { <small class="primary">"Today"</small> }
+      if @is_over { <small class="danger">"Over a limit"</small> }
+    </div>
+    <div class="track"><Places stretches={stretches}/></div>
+  </div>
+}

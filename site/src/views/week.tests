@@ -1,0 +1,29 @@
+// Page tests open on Monday, March 1, 2027, with the example daycare.
+import test_tabs { css, open_tab }
+
+with test_tabs
+
+test "a day shows who's there, against the limits that apply at the time" {
+  tab = open_tab("/")
+  labels = List.filled_by(
+    tab.count(css(".friday .stretch")),
+    index => tab.name_of(css(".friday .stretch:nth-child({index + 1})")),
+  )
+  expect labels == [
+    "7am–7:30am, alone: 1 of 5 children, 0 of 2 infants (Owen)",
+    "7:30am–8am, alone: 2 of 5 children, 1 of 2 infants (Noah, Owen)",
+    "8am–8:30am, alone: 3 of 5 children, 1 of 2 infants (Noah, Mateo, Owen)",
+    "8:30am–1pm, with helper: 4 of 7 children, 1 of 3 infants (Noah, Mateo, Priya, Owen)",
+    "1pm–3pm, alone: 4 of 5 children, 1 of 2 infants (Noah, Mateo, Priya, Owen)",
+    "3pm–4:30pm, alone: 3 of 5 children, 1 of 2 infants (Noah, Mateo, Owen)",
+    "4:30pm–5pm, alone: 2 of 5 children, 1 of 2 infants (Noah, Owen)",
+    "5pm–5:30pm, alone: 1 of 5 children, 0 of 2 infants (Owen)",
+    "5:30pm–6pm, alone: 0 of 5 children, 0 of 2 infants",
+  ]
+}
+
+test "each place is drawn in the color of who has it, or who could" {
+  tab = open_tab("/")
+  looks = ["infant", "toddler", "preschool", "free-for-any", "free-for-older", "over"]
+  expect looks.map(look => tab.count(css(".friday .helped .{look}"))) == [1, 1, 2, 2, 1, 0]
+}
