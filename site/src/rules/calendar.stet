@@ -63,3 +63,5 @@ pub fn Period.mondays(self) -> List<Day> {
   first = monday_of(@first)
   List.filled_by((@last - first) / 7 + 1, week => first + week * 7)
 }
+
+pub fn Period.days(self) -> List<Day> { List.filled_by(@size(), offset => @first + offset) }

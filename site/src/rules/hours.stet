@@ -67,3 +67,7 @@ pub fn Hours.minus(self, other: Hours) -> Hours {
 
 // Returns the same quarter hours, with visits that overlap or touch joined.
 pub fn Hours.tidied(self) -> Hours { Hours.matching((weekday, quarter) => @has(weekday, quarter)) }
+
+pub fn Hours.shared_with(self, other: Hours) -> Hours {
+  Hours.matching((weekday, quarter) => @has(weekday, quarter) and other.has(weekday, quarter))
+}

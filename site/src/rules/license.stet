@@ -32,6 +32,11 @@ pub fn License.age_group(self, child: Child, day: Day) -> AgeGroup {
 // Who's there in one quarter hour.
 pub data Headcount { children: Int, infants: Int, has_helper: Bool }
 
+pub fn Headcount.plus_one(self, is_infant: Bool) -> Headcount {
+  infants = if is_infant { @infants + 1 } else { @infants }
+  Headcount { ..self, children: @children + 1, infants }
+}
+
 pub fn License.limits(self, count: Headcount) -> Limits {
   if count.has_helper { @with_helper } else { @alone }
 }

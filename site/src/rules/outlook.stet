@@ -1,0 +1,91 @@
+// All that there is to tell a waiting family: when they can start, why not sooner, and what else
+// would work.
+import ./alternatives { Alternative, alternatives }
+import ./calendar { Day, weekday_of }
+import ./forecast { Forecast }
+import ./hours { Hours, quarters_per_day }
+import ./license { Headcount, License }
+import ./milestones { Milestone }
+import ./offers
+import ./people { Child }
+
+// The times in one day at which a limit is broken, or would be.
+pub data Breach { day: Day, hours: Hours, of_infants: Bool, of_children: Bool }
+
+fn breach_among(license: License, day: Day, counts: [Headcount]) -> Breach {
+  Breach {
+    day,
+    hours: Hours.matching(
+      (weekday, quarter) => weekday == weekday_of(day) and not license.allows(counts[quarter])
+    ),
+    of_infants: counts.any(count => count.infants > license.limits(count).infants),
+    of_children: counts.any(count => count.children > license.limits(count).children),
+  }
+}
+
+fn breach_on(forecast: Forecast, day: Day) -> Breach {
+  counts = List.filled_by(quarters_per_day, quarter => forecast.headcount(day, quarter))
+  breach_among(forecast.daycare.license, day, counts)
+}
+
+// Returns the first day on which the booked children break a limit.
+pub fn first_breach(forecast: Forecast) -> Breach? {
+  day = try forecast.period.days().first_where(day => forecast.is_over(day))
+  breach_on(forecast, day)
+}
+
+// Returns what would be wrong on a day if this child came too.
+pub fn breach_with(forecast: Forecast, child: Child, day: Day) -> Breach {
+  license = forecast.daycare.license
+  counts = List.filled_by(quarters_per_day, quarter => {
+    count = forecast.headcount(day, quarter)
+    is_wanted = child.attendance.hours.has(weekday_of(day), quarter)
+    if is_wanted { count.plus_one(license.is_infant(child, day)) } else { count }
+  })
+
+  breach_among(license, day, counts)
+}
+
+// Why a child can't start as soon as the family would like. A Breach here is the last one in the
+// way.
+pub type Obstacle = no_hours | outside_period | already_over(Breach) | no_room(Breach)
+
+pub data Outlook { child: Child, start: Day?, obstacle: Obstacle?, alternatives: List<Alternative> }
+
+pub fn Outlook.new(forecast: Forecast, child: Child) -> Outlook {
+  claim result.start == offers.earliest_start(forecast, result.child)
+  claim every other in result.alternatives {
+    offers.is_safe_start(forecast, other.child, other.start)
+  }
+
+  start = offers.earliest_start(forecast, child)
+  obstacle = obstacle_for(forecast, child)
+  Outlook { child, start, obstacle, alternatives: alternatives(forecast, child, start) }
+}
+
+fn obstacle_for(forecast: Forecast, child: Child) -> Obstacle? {
+  if child.attendance.hours.is_empty() { return :no_hours }
+  wanted = offers.first_possible_start(child, forecast.period, forecast.period.first)
+    else return :outside_period
+  day = try offers.last_misfit(forecast, child)
+  if day < wanted { return none }
+  if forecast.is_over(day) { return :already_over(breach_on(forecast, day)) }
+  :no_room(breach_with(forecast, child, day))
+}
+
+// Whether this milestone is what lets the child in. The last day in the way comes round again a
+// week later with room in it, so whatever made that room happened in between.
+pub fn Outlook.is_let_in_by(self, milestone: Milestone) -> Bool {
+  some(:no_room(breach)) = @obstacle else return false
+  helps = match milestone.kind {
+    :outgrows_infancy => breach.of_infants
+    :leaves(as_infant) => as_infant or breach.of_children
+    :helper_starts => true
+    :turns_three | :starts | :helper_leaves => false
+  }
+
+  helps
+    and @start is not none
+    and breach.day < milestone.takes_effect() <= breach.day + 7
+    and not breach.hours.shared_with(milestone.hours).is_empty()
+}

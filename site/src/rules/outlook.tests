@@ -1,0 +1,34 @@
+import ./milestones { milestones }
+import ./samples { between, child, day, small_daycare, spring, workweek }
+
+const all_day = between(workweek, 800, 1700)
+const noah = child("Noah", "2025-03-17", between(workweek, 700, 1200))
+const ava = child("Ava", "2026-10-01", all_day)
+
+test "the obstacle is the last day without room, with its times and its limit" {
+  outlook = Outlook(Forecast(small_daycare([noah]), spring), ava)
+  hours = between([:tuesday], 800, 1200)
+  expect outlook.obstacle
+    == :no_room(Breach { day: day("2027-03-16"), hours, of_infants: true, of_children: false })
+}
+
+test "a full day before the family wants to start is no obstacle" {
+  forecast = Forecast(small_daycare([noah]), spring)
+  expect Outlook(forecast, child("Ava", "2026-10-01", all_day, from: "2027-03-17")).obstacle is none
+  expect Outlook(forecast, child("Ava", "2026-10-01", all_day, from: "2027-07-01")).obstacle
+    == :outside_period
+}
+
+test "of two milestones in one week, only the one that made the room gets the credit" {
+  owen = child("Owen", "2023-01-01", between(workweek, 1300, 1700), until: "2027-03-16")
+  forecast = Forecast(small_daycare([noah, owen]), spring)
+  outlook = Outlook(forecast, ava)
+  expect milestones(forecast).filter(it => outlook.is_let_in_by(it)).map(it => it.name) == ["Noah"]
+}
+
+test "the first breach is found, however far ahead it is" {
+  leo = child("Leo", "2026-06-01", between([:wednesday], 1645, 1800), from: "2027-06-25")
+  expect first_breach(Forecast(small_daycare([ava]), spring)) is none
+  breach = first_breach(Forecast(small_daycare([ava, leo]), spring))
+  expect breach?.day == spring.last and breach?.hours == between([:wednesday], 1645, 1700)
+}
