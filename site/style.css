@@ -21,7 +21,7 @@
 .free-for-older { --fill: light-dark(#e6e4e1, #383533); }
 .over { --fill: var(--stripes); }
 
-body { background: var(--paper); }
+html, body { background: var(--paper); }
 
 .page {
   display: grid;

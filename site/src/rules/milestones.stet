@@ -22,7 +22,7 @@ pub fn Milestone.takes_effect(self) -> Day {
 }
 
 // Returns the milestones in the planning period, in order.
-pub fn milestones(forecast: Forecast) -> List<Milestone> {
+pub fn milestones_in(forecast: Forecast) -> List<Milestone> {
   license = forecast.daycare.license
   var found = List<Milestone>()
   for child in forecast.daycare.booked {

@@ -6,14 +6,14 @@ const noah = child("Noah", "2025-03-17", all_day)
 
 fn first_openings(booked: List<Child>) -> List<Opening> {
   forecast = Forecast(small_daycare(booked), spring)
-  milestones(forecast)[0].openings(forecast)
+  milestones_in(forecast)[0].openings(forecast)
 }
 
 test "milestones are in order, and leave out a birthday after a child has gone" {
   leo = child("Leo", "2025-05-01", all_day, from: "2027-03-02", until: "2027-04-30")
   mia = child("Mia", "2024-04-01", all_day)
   daycare = small_daycare([noah, leo, mia], helper_for(all_day, until: "2027-06-01"))
-  expect milestones(Forecast(daycare, spring)).map(it => (it.day, it.kind)) == [
+  expect milestones_in(Forecast(daycare, spring)).map(it => (it.day, it.kind)) == [
     (day("2027-03-02"), Kind.starts),
     (day("2027-03-17"), Kind.outgrows_infancy),
     (day("2027-04-01"), Kind.turns_three),

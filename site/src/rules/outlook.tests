@@ -1,4 +1,4 @@
-import ./milestones { milestones }
+import ./milestones { milestones_in }
 import ./samples { between, child, day, small_daycare, spring, workweek }
 
 const all_day = between(workweek, 800, 1700)
@@ -23,7 +23,8 @@ test "of two milestones in one week, only the one that made the room gets the cr
   owen = child("Owen", "2023-01-01", between(workweek, 1300, 1700), until: "2027-03-16")
   forecast = Forecast(small_daycare([noah, owen]), spring)
   outlook = Outlook(forecast, ava)
-  expect milestones(forecast).filter(it => outlook.is_let_in_by(it)).map(it => it.name) == ["Noah"]
+  expect milestones_in(forecast).filter(it => outlook.is_let_in_by(it)).map(it => it.name)
+    == ["Noah"]
 }
 
 test "the first breach is found, however far ahead it is" {

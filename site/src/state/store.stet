@@ -5,6 +5,7 @@ import ../rules/calendar { EnteredDay }
 import ../rules/example { example_daycare }
 import ../rules/forecast { Forecast }
 import ../rules/grid
+import ../rules/milestones { milestones_in }
 
 pub var today = local_today()
 
@@ -13,6 +14,7 @@ live saved = storage.slot("daycare", example_daycare(@today))
 pub live daycare = @saved.value
 pub live period = @daycare.period_from(@today)
 pub live forecast = Forecast(@daycare, @period)
+pub live upcoming = milestones_in(@forecast)
 pub live frame = grid.frame_of(@daycare)
 
 fn local_today() -> EnteredDay {

@@ -43,6 +43,9 @@ view DayRow(day: Day, stretches: [Stretch]) {
     <div class="day-name">
       <h3>{@weekday.short} " " <span>{words.short_date(day)}</span></h3>
       if day == store.today { <small class="primary">"Today"</small> }
+      for index, milestone in store.upcoming.filter(it => it.day == day) key index {
+        <small class="primary milestone">{words.milestone(milestone, store.daycare.license)}</small>
+      }
       if @is_over { <small class="danger">"Over a limit"</small> }
     </div>
     <div class="track"><Places stretches={stretches}/></div>

@@ -1,6 +1,10 @@
 // How times, hours, dates and ages are written on the page.
 import locale
 import ../rules/calendar { Day, date_of, weekday_of }
+import ../rules/hours { Visit }
+import ../rules/license { License }
+import ../rules/milestones { Milestone }
+import ../rules/outlook { Breach }
 
 pub fn time(quarter: Int) -> Text {
   (hour, minute) = (quarter / 4 % 24, quarter % 4 * 15)
@@ -9,6 +13,10 @@ pub fn time(quarter: Int) -> Text {
 }
 
 pub fn times(from: Int, to: Int) -> Text { "{time(from)}–{time(to)}" }
+
+fn visit_times(visits: [Visit]) -> Text {
+  visits.map(visit => times(visit.from, visit.to)).join(" and ")
+}
 
 pub fn date(day: Day) -> Text { locale.date(date_of(day)) }
 
@@ -19,6 +27,29 @@ pub fn full_date(day: Day) -> Text { "{weekday_of(day).short}, {date(day)}" }
 pub fn children(count: Int) -> Text { count.with_noun("child", "children") }
 
 pub fn infants(count: Int) -> Text { count.with_noun("infant", "infants") }
+
+// Returns the words after "turns" or "under", as in "2" or "18 months".
+pub fn round_age(months: Int) -> Text {
+  if months % 12 == 0 { "{months / 12}" } else { months.with_noun("month", "months") }
+}
+
+pub fn milestone(it: Milestone, license: License) -> Text {
+  match it.kind {
+    :outgrows_infancy => "{it.name} turns {round_age(license.infant_months)}"
+    :turns_three => "{it.name} turns 3"
+    :starts | :helper_starts => "{it.name} starts"
+    :leaves(_) | :helper_leaves => "{it.name}’s last day"
+  }
+}
+
+pub fn limit(breach: Breach) -> Text {
+  if breach.of_infants and breach.of_children { return "both limits" }
+  if breach.of_infants { "the infant limit" } else { "the limit on all children" }
+}
+
+pub fn breach_time(breach: Breach) -> Text {
+  "{full_date(breach.day)}, {visit_times(breach.hours.visits)}"
+}
 
 expect [0, 1, 34, 48, 51, 68, 96].map(time)
   == ["12am", "12:15am", "8:30am", "12pm", "12:45pm", "5pm", "12am"]

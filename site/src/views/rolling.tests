@@ -1,0 +1,65 @@
+import test_tabs { css, open_tab, wait }
+import ../rules/samples { between, child, small_daycare, workweek }
+import ./visits { open_with, style_of, text_of }
+
+with test_tabs
+
+test "a birthday changes the grid on its own day of the week" {
+  tab = open_tab("/")
+  tab.click("Noah turns 2, Apr 15, 2027")
+  expect text_of(tab, "#week-title") == "Week of Apr 12, 2027"
+  expect text_of(tab, ".thursday .milestone") == "Noah turns 2"
+  expect tab.name_of(css(".wednesday .stretch:nth-child(2)")).contains("1 of 2 infants")
+  expect tab.name_of(css(".thursday .stretch:nth-child(2)")).contains("0 of 2 infants")
+}
+
+test "the week rolls to the end of the period, and stops if it's moved by hand" {
+  tab = open_tab("/")
+  expect tab.is_disabled("Previous week")
+  tab.click("Roll forward")
+  wait(30s)
+  expect text_of(tab, "#week-title") == "Week of Feb 28, 2028" and tab.is_disabled("Next week")
+  tab.click("Roll forward")
+  tab.type("Week shown", "2")
+  wait(5s)
+  expect text_of(tab, "#week-title") == "Week of Mar 15, 2027"
+  tab.click("Next week")
+  expect text_of(tab, "#week-title") == "Week of Mar 22, 2027"
+  tab.click("This week")
+  expect text_of(tab, "#week-title") == "Week of Mar 1, 2027"
+}
+
+test "a week's bar shows the share of its open hours that have room" {
+  // Of 11 hours a day, Noah leaves 5.5 for an infant until his birthday on the third Wednesday.
+  tab = open_with(small_daycare([child("Noah", "2025-03-17", between(workweek, 700, 1230))]))
+  for (week, percent) in [(2, 50), (3, 80), (4, 100)] {
+    expect style_of(tab, ".week-bar:nth-child({week}) .free-for-any").contains("{percent}%")
+    expect style_of(tab, ".week-bar:nth-child({week}) .free-for-older").contains("100%")
+  }
+
+  expect text_of(tab, ".verdict p")
+    == "Every quarter hour is within your limits through Feb 29, 2028."
+}
+
+test "a limit that's broken months from now is reported, and can be seen" {
+  ann = child("Ann", "2026-06-01", between(workweek, 800, 1200))
+  bea = child(
+    "Bea",
+    "2026-06-01",
+    between([:tuesday], 1145, 1700),
+    from: "2027-06-02",
+    until: "2027-06-15",
+  )
+  tab = open_with(small_daycare([ann, bea]))
+  expect text_of(tab, ".verdict p") == "Over the infant limit on Tue, Jun 8, 2027, 11:45am–12pm."
+  expect tab.count(css(".week-bar.over")) == 2 and tab.count(css(".brick.over")) == 0
+  tab.click("Show me")
+  expect tab.count(css(".brick.over")) == 1 and text_of(tab, ".tuesday .danger") == "Over a limit"
+}
+
+test "the planning period moves on overnight" {
+  tab = open_with(small_daycare([]))
+  wait(16h)
+  expect text_of(tab, ".tuesday small") == "Today"
+  expect text_of(tab, ".verdict p").ends_with("Mar 1, 2028.")
+}

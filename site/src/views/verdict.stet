@@ -1,0 +1,24 @@
+import icons { Icon }
+import ../rules/outlook
+import ../state/shown_week
+import ../state/store
+import ./words
+
+// Says whether the booked children keep the limits through the whole planning period.
+pub view Verdict() {
+  live breach = outlook.first_breach(store.forecast)
+
+  <div class="verdict" class.broken={@breach is not none}>
+    <Icon name={if @breach is none { icons.shield_check } else { icons.triangle_alert }}/>
+    <p role="status">
+      if @breach is some(breach) {
+        "Over {words.limit(breach)} on {words.breach_time(breach)}."
+      } else {
+        "Every quarter hour is within your limits through {words.date(store.period.last)}."
+      }
+    </p>
+    if @breach is some(breach) {
+      <button class="link" on.click={shown_week.reveal_day(breach.day)}>"Show me"</button>
+    }
+  </div>
+}
