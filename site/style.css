@@ -55,3 +55,5 @@ main {
 
 .panel > header { display: flex; flex-wrap: wrap; align-items: center; gap: 0.4rem; }
 .panel > header h2 { margin: 0 auto 0 0; font-size: 1.3rem; }
+.hint { margin: 0; font-size: 0.8rem; color: var(--muted-foreground); }
+.toolbar { display: flex; gap: 0.25rem; margin-left: auto; }

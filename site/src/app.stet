@@ -1,23 +1,52 @@
 import icons { Icon }
+import widgets/shortcuts { Command, Listener }
 import widgets/tooltips
+import ./state/brush
 import ./state/shown_week
+import ./state/store
+import ./views/palette { Palette }
+import ./views/toolbar { Toolbar }
 import ./views/rolling { Scrubber, WeekHeader }
 import ./views/verdict { Verdict }
 import ./views/week { WeekGrid }
 
+type Shortcut = undo | redo | cancel_stroke
+
+const commands: List<Command<Shortcut>> = [
+  Command { id: Shortcut.undo, label: "Undo", keys: "mod+z" },
+  Command { id: Shortcut.redo, label: "Redo", keys: "mod+shift+z" },
+  Command { id: Shortcut.cancel_stroke, label: "Cancel the stroke", keys: "escape" },
+]
+
+fn run_shortcut(shortcut: Shortcut) {
+  brush.cancel()
+  match shortcut {
+    :undo => store.undo()
+    :redo => store.redo()
+    :cancel_stroke => {}
+  }
+}
+
 view Page() {
-  <div class="page">
+  var listener = Listener()
+
+  <div
+    class="page"
+    on.keydown={if @listener.press(event, commands) is some(id) { run_shortcut(id) }}
+  >
     <header class="masthead">
       <h1><Icon name={icons.blocks}/>"Daycare Places Grid"</h1>
       <Verdict/>
+      <Toolbar/>
     </header>
     <main>
       <section class="panel week-panel" aria-label="The week">
         <WeekHeader/>
         <Scrubber/>
+        <Palette/>
         <WeekGrid monday={shown_week.monday}/>
       </section>
     </main>
+    <tooltips.Tooltips/>
   </div>
-  <tooltips.Tooltips/>
 }

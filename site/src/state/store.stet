@@ -1,7 +1,9 @@
 // The daycare, which is saved in the browser, and what follows from it.
 import locale
 import storage
+import extra/undo { History }
 import ../rules/calendar { EnteredDay }
+import ../rules/daycare { Daycare }
 import ../rules/example { example_daycare }
 import ../rules/forecast { Forecast }
 import ../rules/grid
@@ -9,13 +11,39 @@ import ../rules/milestones { milestones_in }
 
 pub var today = local_today()
 
-live saved = storage.slot("daycare", example_daycare(@today))
+var history = History<Daycare>.new(max_steps: 200)
+
+// Undoing past another tab's change would erase that tab's work.
+live saved = storage.slot("daycare", example_daycare(@today), on.outside_change: @history.clear())
 
 pub live daycare = @saved.value
 pub live period = @daycare.period_from(@today)
 pub live forecast = Forecast(@daycare, @period)
 pub live upcoming = milestones_in(@forecast)
 pub live frame = grid.frame_of(@daycare)
+pub live can_undo = @history.can_undo()
+pub live can_redo = @history.can_redo()
+
+// Every change goes through here, and is one step for Undo.
+pub fn change(make_change: pure fn(edit Daycare)) {
+  before = @saved.change(it => {
+    unchanged = copy it
+    make_change(edit it)
+    unchanged
+  })
+
+  if before != @saved.value { @history.record(before) }
+}
+
+pub fn undo() {
+  var restored = copy @saved.value
+  if @history.undo(edit restored) { @saved.set(restored) }
+}
+
+pub fn redo() {
+  var restored = copy @saved.value
+  if @history.redo(edit restored) { @saved.set(restored) }
+}
 
 fn local_today() -> EnteredDay {
   date = locale.local_date(Clock.now()) else panic("the browser knows its own time zone")

@@ -1,14 +1,16 @@
 // The grid of one week, with a row for each day.
 import ../rules/calendar { Day, weekday_of }
 import ../rules/grid { Stretch }
+import ../state/brush
 import ../state/store
+import ./lane { Lane }
 import ./places { Legend, Places }
 import ./span { TimeSpan }
 import ./words
 
 pub view WeekGrid(monday: Day) {
   live days = store.frame.weekdays.map(weekday => monday + Int(weekday))
-  live stretches = @days.map(day => grid.stretches(store.daycare, day, store.frame))
+  live stretches = @days.map(day => grid.stretches(brush.preview, day, store.frame))
   live tallest = @stretches.flat_map(all => all.map(stretch => stretch.places().size)).max() else 0
 
   <div class="week" style.--rows={max(@tallest, 1)}>
@@ -18,6 +20,10 @@ pub view WeekGrid(monday: Day) {
     </div>
   </div>
   <Legend/>
+  <p class="hint">
+    "Each brick is one place for a quarter hour. Drag along a strip to paint, and down to cover more days. "
+    "Drag inside painted hours to erase."
+  </p>
 }
 
 view HourMarks() {
@@ -48,6 +54,9 @@ view DayRow(day: Day, stretches: [Stretch]) {
       }
       if @is_over { <small class="danger">"Over a limit"</small> }
     </div>
-    <div class="track"><Places stretches={stretches}/></div>
+    <div class="track">
+      <Places stretches={stretches}/>
+      if brush.person is some(person) { <Lane person={person} day={day}/> }
+    </div>
   </div>
 }

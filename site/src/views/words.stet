@@ -28,6 +28,13 @@ pub fn children(count: Int) -> Text { count.with_noun("child", "children") }
 
 pub fn infants(count: Int) -> Text { count.with_noun("infant", "infants") }
 
+pub fn age(born: Day, today: Day) -> Text {
+  if born > today { return "due {date(born)}" }
+  months = date_of(born).months_until(date_of(today))
+  if months == 0 { return "newborn" }
+  if months < 24 { "{months.with_noun("month", "months")} old" } else { "{months / 12} years old" }
+}
+
 // Returns the words after "turns" or "under", as in "2" or "18 months".
 pub fn round_age(months: Int) -> Text {
   if months % 12 == 0 { "{months / 12}" } else { months.with_noun("month", "months") }

@@ -1,0 +1,39 @@
+.lane {
+  position: relative;
+  height: 1.5rem;
+  margin-top: 4px;
+  border-radius: 6px;
+  background: linear-gradient(to left, var(--border) 1px, transparent 1px) 0 0 / calc(100% / var(--hours)), var(--muted);
+  box-shadow: inset 0 0 0 1px var(--border);
+  font-size: 0.75rem;
+  cursor: crosshair;
+  touch-action: none;
+  user-select: none;
+}
+
+.lane:hover { box-shadow: inset 0 0 0 1px var(--ring); }
+.prompt, .visit, .clash { pointer-events: none; }
+.prompt { position: absolute; inset: 0; display: grid; place-items: center; overflow: hidden; color: var(--muted-foreground); }
+
+.visit {
+  inset-block: 0;
+  display: flex;
+  align-items: center;
+  justify-content: safe center;
+  overflow: hidden;
+  border-radius: 6px;
+  white-space: nowrap;
+  color: #1d1a16;
+  background: var(--fill);
+}
+
+.uncounted {
+  border: 2px dashed var(--fill);
+  color: var(--foreground);
+  background: color-mix(in srgb, var(--fill) 22%, var(--card));
+}
+
+.clash { bottom: 0; height: 100%; border-radius: 4px; background: var(--stripes) bottom / 100% 5px no-repeat, color-mix(in srgb, var(--over) 30%, transparent); }
+
+@media (pointer: coarse) { .lane { height: 2.1rem; } }
+@media print { .prompt { display: none; } }

@@ -1,0 +1,69 @@
+// The strip under each day's places, in which one person's hours are painted.
+import page
+import ../rules/calendar { Day, weekday_of }
+import ../rules/hours { Visit }
+import ../rules/outlook
+import ../rules/roster { Person }
+import ../rules/stroke { Cell }
+import ../state/brush
+import ../state/store
+import ./span { TimeSpan }
+import ./words
+
+pub view Lane(person: Person, day: Day) {
+  live visits = person.attendance().hours.visits_on(weekday_of(day))
+  live is_counted = person is not :waiting(_) and person.attendance().covers(day)
+
+  <div
+    class="lane {color_of(person, day)}"
+    style.--hours={(store.frame.to - store.frame.from) / 4}
+    on.pointerdown={if event.button == 0 { brush.press(event.id, cell_under(event)) }}
+    on.pointermove={brush.move(event.id, cell_under(event))}
+    on.pointerup={brush.release(event.id)}
+    on.pointercancel={brush.cancel()}
+  >
+    if @visits.is_empty() {
+      <span class="prompt">"Drag here to paint {person.name()}’s hours"</span>
+    }
+    for index, visit in @visits key index {
+      <TimeSpan from={visit.from} to={visit.to} class="visit" class.uncounted={not @is_counted}>
+        <span>{words.times(visit.from, visit.to)} " · " <b>{person.name()}</b></span>
+      </TimeSpan>
+    }
+    for clash in clashes(person, day) key clash.from {
+      <TimeSpan
+        from={clash.from}
+        to={clash.to}
+        class="clash"
+        role="img"
+        aria-label="No room {words.times(clash.from, clash.to)}"
+      />
+    }
+  </div>
+}
+
+pub fn color_of(person: Person, day: Day) -> Literal {
+  match person {
+    :helper(_) => "helper"
+    :booked(child) | :waiting(child) => store.daycare.license.age_group(child, day).name
+  }
+}
+
+// Returns the parts of a waiting child's day for which there's no room.
+fn clashes(person: Person, day: Day) -> List<Visit> {
+  :waiting(child) = person else return []
+  if not store.period.has(day) { return [] }
+  outlook.breach_with(store.forecast, child, day).hours.shared_with(child.attendance.hours).visits
+}
+
+// A drag keeps reporting to the lane that it began in, so the day comes from the whole grid's box.
+fn cell_under(event: PointerEvent) -> Cell {
+  frame = store.frame
+  days = page.rect("#days") else panic("a lane is inside the grid")
+  row = (event.client_y - days.y) / days.height * F64(frame.weekdays.size)
+  column = event.x / event.width * F64(frame.to - frame.from)
+  Cell {
+    weekday: frame.weekdays[row.floor().to_int_clamped(0, frame.weekdays.size - 1)],
+    quarter: frame.from + column.floor().to_int_clamped(0, frame.to - frame.from - 1),
+  }
+}
