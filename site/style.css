@@ -43,6 +43,11 @@ main {
   align-items: start;
 }
 
+@media (width >= 68rem) {
+  main { grid-template: auto 1fr / minmax(0, 1fr) 25rem; }
+  .waiting-panel { grid-area: 1 / 2 / 3; }
+}
+
 .panel {
   display: grid;
   grid-template-columns: minmax(0, 1fr);

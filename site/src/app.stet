@@ -1,5 +1,7 @@
 import icons { Icon }
+import widgets/dialog
 import widgets/shortcuts { Command, Listener }
+import widgets/toasts
 import widgets/tooltips
 import ./state/brush
 import ./state/shown_week
@@ -8,6 +10,7 @@ import ./views/palette { Palette }
 import ./views/toolbar { Toolbar }
 import ./views/rolling { Scrubber, WeekHeader }
 import ./views/verdict { Verdict }
+import ./views/waiting { WaitingList }
 import ./views/week { WeekGrid }
 
 type Shortcut = undo | redo | cancel_stroke
@@ -46,7 +49,10 @@ view Page() {
         <Palette/>
         <WeekGrid monday={shown_week.monday}/>
       </section>
+      <WaitingList/>
     </main>
+    <dialog.ConfirmDialog/>
+    <toasts.ToastList/>
     <tooltips.Tooltips/>
   </div>
 }

@@ -115,7 +115,9 @@ pub fn book(edit daycare: Daycare, child: Child, start: EnteredDay, period: Peri
     }
   }
 
-  if not daycare.waiting.any(other => other.id == child.id) { return false }
+  // The hours may differ from those asked for, if the family has accepted a change.
+  is_waiting = daycare.waiting.any(other => other.with_hours(child.attendance.hours) == child)
+  if not is_waiting { return false }
   if not could_start(child, start, period) { return false }
   if last_misfit(Forecast(daycare, period), child) is some(day) and day >= start { return false }
 

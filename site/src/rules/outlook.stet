@@ -12,6 +12,13 @@ import ./people { Child }
 // The times in one day at which a limit is broken, or would be.
 pub data Breach { day: Day, hours: Hours, of_infants: Bool, of_children: Bool }
 
+// Whether a booked child counts toward the limit that's broken.
+pub fn Breach.involves(self, child: Child, license: License) -> Bool {
+  child.attendance.covers(@day)
+    and (@of_children or license.is_infant(child, @day))
+    and not @hours.shared_with(child.attendance.hours).is_empty()
+}
+
 fn breach_among(license: License, day: Day, counts: [Headcount]) -> Breach {
   Breach {
     day,
@@ -88,4 +95,18 @@ pub fn Outlook.is_let_in_by(self, milestone: Milestone) -> Bool {
     and @start is not none
     and breach.day < milestone.takes_effect() <= breach.day + 7
     and not breach.hours.shared_with(milestone.hours).is_empty()
+}
+
+pub data Setback { name: Text, was: Day, becomes: Day? }
+
+// Returns what booking this child would cost the others who are waiting.
+pub fn setbacks(forecast: Forecast, child: Child, start: Day) -> List<Setback> {
+  var daycare = copy forecast.daycare
+  if not offers.book(edit daycare, child, start, forecast.period) { return [] }
+  afterward = Forecast(daycare, forecast.period)
+  daycare.waiting.filter_map(other => {
+    was = try offers.earliest_start(forecast, other)
+    becomes = offers.earliest_start(afterward, other)
+    if becomes == was { none } else { some(Setback { name: other.name, was, becomes }) }
+  })
 }

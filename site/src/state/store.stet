@@ -25,14 +25,14 @@ pub live can_undo = @history.can_undo()
 pub live can_redo = @history.can_redo()
 
 // Every change goes through here, and is one step for Undo.
-pub fn change(make_change: pure fn(edit Daycare)) {
-  before = @saved.change(it => {
+pub fn change<R: Owned>(make_change: pure fn(edit Daycare) -> R) -> R {
+  (before, outcome) = @saved.change(it => {
     unchanged = copy it
-    make_change(edit it)
-    unchanged
+    (unchanged, make_change(edit it))
   })
 
   if before != @saved.value { @history.record(before) }
+  outcome
 }
 
 pub fn undo() {

@@ -1,7 +1,7 @@
 // How times, hours, dates and ages are written on the page.
 import locale
-import ../rules/calendar { Day, date_of, weekday_of }
-import ../rules/hours { Visit }
+import ../rules/calendar { Day, Weekday, date_of, weekday_of }
+import ../rules/hours as weekly { Hours, Visit }
 import ../rules/license { License }
 import ../rules/milestones { Milestone }
 import ../rules/outlook { Breach }
@@ -16,6 +16,27 @@ pub fn times(from: Int, to: Int) -> Text { "{time(from)}–{time(to)}" }
 
 fn visit_times(visits: [Visit]) -> Text {
   visits.map(visit => times(visit.from, visit.to)).join(" and ")
+}
+
+// Returns a week's hours, as in "Mon–Thu 8am–5pm; Fri 8am–1pm".
+pub fn hours(week: Hours) -> Text {
+  groups = by_weekdays(week.weekdays().map(day => (day, visit_times(week.visits_on(day)))))
+  groups.map(((days, text)) => "{days} {text}").join("; ")
+}
+
+// Gathers the days that have the same text, and returns their names with it.
+pub fn by_weekdays(entries: [(Weekday, Text)]) -> List<(Text, Text)> {
+  var groups = Map<Text, List<Weekday>>()
+  for (weekday, text) in entries { groups.get_or_insert(text, []).push(weekday) }
+  groups.map((text, days) => (weekdays(days), text))
+}
+
+fn weekdays(days: [Weekday]) -> Text {
+  if days is [first, _, .., last] and Int(last) - Int(first) == days.size - 1 {
+    return "{first.short}–{last.short}"
+  }
+
+  days.map(day => day.short).join(", ")
 }
 
 pub fn date(day: Day) -> Text { locale.date(date_of(day)) }
@@ -45,7 +66,7 @@ pub fn milestone(it: Milestone, license: License) -> Text {
     :outgrows_infancy => "{it.name} turns {round_age(license.infant_months)}"
     :turns_three => "{it.name} turns 3"
     :starts | :helper_starts => "{it.name} starts"
-    :leaves(_) | :helper_leaves => "{it.name}’s last day"
+    :leaves(_) | :helper_leaves => "{it.name} leaves"
   }
 }
 

@@ -1,0 +1,36 @@
+// The offers for the waiting list, and booking one.
+import widgets/dialog
+import widgets/toasts
+import ../rules/calendar { Day }
+import ../rules/offers
+import ../rules/outlook { Outlook, Setback }
+import ../rules/people { Child }
+import ../views/words
+import ./brush
+import ./shown_week
+import ./store
+
+pub live outlooks = store.daycare.waiting.map(child => Outlook(store.forecast, child))
+
+pub action book(child: Child, start: Day) {
+  skip if running
+
+  question = "Book {child.name} from {words.full_date(start)}?"
+  effects = outlook.setbacks(store.forecast, child, start).map(describe)
+  detail = "{words.hours(child.attendance.hours)}. {effects.join(" ")}"
+  if not await dialog.confirm(question, detail: detail.trim(), accept: "Book the place") { return }
+
+  period = store.period
+  if store.change(it => offers.book(edit it, child, start, period)) {
+    brush.pick(:child(child.id))
+    shown_week.show(start)
+    toasts.show("{child.name} starts on {words.full_date(start)}.", kind: :success)
+  } else {
+    toasts.show("Things have changed since that offer, so it wasn’t booked.", kind: :error)
+  }
+}
+
+fn describe(setback: Setback) -> Text {
+  later = setback.becomes else return "{setback.name} would no longer have a place."
+  "{setback.name}’s earliest start would move from {words.date(setback.was)} to {words.date(later)}."
+}

@@ -1,0 +1,76 @@
+// The sentences that explain an offer.
+import ../rules/alternatives { Change, Retiming }
+import ../rules/outlook { Breach, Outlook }
+import ../rules/people { Child }
+import ../state/store
+import ./words
+
+pub fn request(child: Child) -> Text {
+  attendance = child.attendance
+  var text = if attendance.hours.is_empty() {
+    "Wants a place"
+  } else {
+    "Wants {words.hours(attendance.hours)}"
+  }
+
+  if attendance.first_day > store.today { text.add(" from {words.date(attendance.first_day)}") }
+  if attendance.last_day is some(last) { text.add(" until {words.date(last)}") }
+  text
+}
+
+pub fn reason(outlook: Outlook) -> Text {
+  obstacle = outlook.obstacle else return "There’s room as soon as they want it."
+  match obstacle {
+    :no_hours => "Paint the hours that they want in the week’s grid."
+    :outside_period =>
+      "Their dates fall outside your planning period, or too near its end to check a whole week."
+    :already_over(breach) => "Your booked children are over {words.limit(breach)} as late as {words.breach_time(breach)}. Fix that first."
+    :no_room(breach) => "{what_makes_room(outlook, breach)} They’d be over {words.limit(breach)} as late as {words.breach_time(breach)}."
+  }
+}
+
+fn what_makes_room(outlook: Outlook, breach: Breach) -> Text {
+  if outlook.start is none { return why_never(breach) }
+
+  license = store.daycare.license
+  var causes = store.upcoming
+    .filter(it => outlook.is_let_in_by(it))
+    .map(it => "{words.milestone(it, license)} on {words.short_date(it.day)}")
+  birthday = outlook.child.turns(license.infant_months)
+  if breach.of_infants and breach.day < birthday <= breach.day + 7 {
+    age = words.round_age(license.infant_months)
+    causes.push("{outlook.child.name} turns {age} on {words.short_date(birthday)}")
+  }
+
+  "Room opens when {causes.join(" and ")}."
+}
+
+// A place may look free for months, so it's worth saying who it's being held for.
+fn why_never(breach: Breach) -> Text {
+  holders = store.daycare.booked
+    .filter(
+      child => child.attendance.first_day > store.today
+        and breach.involves(child, store.daycare.license)
+    )
+    .map(child => " {child.name}’s is held from {words.date(child.attendance.first_day)}.")
+  "No lasting place opens in your planning period.{holders.join("")}"
+}
+
+// Returns the words that follow "if they".
+pub fn change(suggested: Change) -> Text {
+  match suggested {
+    :swap(from, to) => "come on {to.long} instead of {from.long}"
+    :drop(weekday) => "do without {weekday.long}"
+    :retime(retimings) => {
+      groups = words.by_weekdays(retimings.map(it => (it.asked.weekday, new_times(it))))
+      groups.map(((days, times)) => "{times} on {days}").join(", and ")
+    }
+  }
+}
+
+fn new_times(retiming: Retiming) -> Text {
+  (asked, offered) = (retiming.asked, retiming.offered)
+  if offered.to == asked.to { return "arrive at {words.time(offered.from)}" }
+  if offered.from == asked.from { return "leave at {words.time(offered.to)}" }
+  "come {words.times(offered.from, offered.to)}"
+}

@@ -1,0 +1,114 @@
+// The waiting list, with what can be offered to each family.
+import extra/sortable { Move, Sortable }
+import ../rules/alternatives { Alternative }
+import ../rules/outlook { Outlook }
+import ../state/brush
+import ../state/shown_week
+import ../state/store
+import ../state/waiting_list
+import ./offer_words
+import ./words
+
+pub view WaitingList() {
+  <section class="panel waiting-panel" aria-label="Waiting list">
+    <header>
+      <h2>"Waiting list"</h2>
+    </header>
+    if waiting_list.outlooks.is_empty() {
+      <p class="empty">"Nobody is waiting. Add a family to find its earliest start."</p>
+    } else {
+      <Sortable
+        class="families"
+        items={waiting_list.outlooks}
+        id={it => it.child.id}
+        name={it => it.child.name}
+        label="Families"
+        by_handle_only
+        on.move={reorder(value)}
+      >
+        view row(outlook) { <Family outlook={outlook}/> }
+      </Sortable>
+      <p class="hint">
+        "Each date keeps every quarter hour within your limits through {words.date(store.period.last)}. "
+        "Booking one family can change the dates for the others."
+      </p>
+    }
+  </section>
+}
+
+fn reorder(move: Move<Int>) {
+  store.change(it => move.apply(edit it.waiting, child => child.id))
+}
+
+view Family(outlook: Outlook) {
+  live child = outlook.child
+
+  fn show_in_week() {
+    brush.pick(:child(@child.id))
+    shown_week.reveal_day(match outlook.obstacle {
+      some(:no_room(breach) | :already_over(breach)) => breach.day
+      else => outlook.start else store.today
+    })
+  }
+
+  <article class="family" data-name={@child.name} class.picked={brush.is_picked(:child(@child.id))}>
+    <header>
+      <h3>{@child.name}</h3>
+      <small>
+        <i class="dot {store.daycare.license.age_group(@child, store.today).name}"></i>
+        {words.age(@child.born, store.today)}
+      </small>
+      <button
+        class="ghost small"
+        aria-label="Show {@child.name} in the week"
+        on.click={show_in_week()}
+      >
+        "Show in week"
+      </button>
+    </header>
+    <p class="asked muted">{offer_words.request(@child)}</p>
+    if not @child.note.is_empty() { <p class="muted">{@child.note}</p> }
+    <Offer outlook={outlook}/>
+    for index, alternative in outlook.alternatives key index {
+      <Suggestion alternative={alternative}/>
+    }
+  </article>
+}
+
+view Offer(outlook: Outlook) {
+  <div class="offer" class.unplaced={outlook.start is none}>
+    <div>
+      if outlook.start is some(start) {
+        <small>"Earliest start"</small>
+        <strong>{words.full_date(start)}</strong>
+      } else {
+        <strong>"No start date yet"</strong>
+      }
+    </div>
+    if outlook.start is some(start) {
+      <button
+        class="small"
+        aria-label="Book {outlook.child.name}"
+        on.click={waiting_list.book(outlook.child, start)}
+      >
+        "Book"
+      </button>
+    }
+    <p class="reason">{offer_words.reason(outlook)}</p>
+  </div>
+}
+
+view Suggestion(alternative: Alternative) {
+  live change = offer_words.change(alternative.change)
+
+  <div class="suggestion">
+    <p><b>"Or {words.full_date(alternative.start)}"</b> " if they {@change}."</p>
+    <button
+      class="ghost small"
+      aria-label="Book {alternative.child.name} to {@change}"
+      on.click={waiting_list.book(alternative.child, alternative.start)}
+    >
+      "Book"
+    </button>
+  </div>
+}

@@ -1,0 +1,80 @@
+import test_tabs { css, open_tab, wait }
+import ../rules/samples { between, child, small_daycare, workweek }
+import ./visits { open_with, text_of }
+
+with test_tabs
+
+const all_day = between(workweek, 800, 1700)
+const ava = child("Ava", "2026-10-01", all_day)
+const zoe = child("Zoe", "2025-06-02", all_day)
+
+test "each family gets its earliest start, the reason, and the changes that would help" {
+  tab = open_tab("/")
+
+  // Owen leaves a Wednesday place in June, but Theo is booked to fill it in October.
+  expect text_of(tab, ".offer strong") == "Thu, Apr 15, 2027 | No start date yet | Tue, Mar 9, 2027"
+  expect text_of(tab, "[data-name=Sam] .asked") == "Wants Mon–Wed 9am–3pm from Mar 15, 2027"
+  expect tab.texts(css(".reason")) == [
+    "Room opens when Noah turns 2 on Apr 15. They’d be over the infant limit as late as Tue, Apr 13, 2027, 8am–8:30am and 4pm–5pm.",
+    "No lasting place opens in your planning period. Theo’s is held from Oct 4, 2027. They’d be over the limit on all children as late as Wed, Feb 23, 2028, 9am–1pm.",
+    "There’s room as soon as they want it.",
+  ]
+  expect tab.texts(css(".suggestion p")) == [
+    "Or Mon, Mar 8, 2027 if they come 8:30am–4pm on Mon, Tue, Thu.",
+    "Or Mon, Mar 15, 2027 if they come on Thursday instead of Wednesday.",
+    "Or Mon, Mar 15, 2027 if they do without Wednesday.",
+  ]
+}
+
+test "a family's hours are shown in the last week that has no room for them" {
+  tab = open_tab("/")
+  tab.click("Show Ava in the week")
+  expect text_of(tab, "#week-title") == "Week of Apr 12, 2027"
+  expect tab.name_of(css(".tuesday .clash:last-child")) == "No room 4pm–5pm"
+  expect tab.count(css(".clash")) == 4 and tab.count(css(".thursday .clash")) == 0
+}
+
+test "booking a suggestion books the changed hours, and can be undone" {
+  tab = open_tab("/")
+  tab.click("Book Ava to come 8:30am–4pm on Mon, Tue, Thu")
+  tab.click("Book the place")
+  expect text_of(tab, ".family h3") == "Sam | Zoe"
+  expect text_of(tab, ".monday .visit, .friday .visit") == "8:30am–4pm · Ava | 8am–5pm · Ava"
+  expect text_of(tab, "#about").ends_with("starts Mar 8, 2027")
+  expect text_of(tab, ".verdict p").starts_with("Every quarter hour")
+  tab.click("Undo")
+  expect text_of(tab, ".family h3") == "Ava | Sam | Zoe"
+}
+
+test "before a booking, the page says what it would cost the other families" {
+  tab = open_with(small_daycare([], waiting: [ava, zoe]))
+  tab.click("Book Ava")
+  expect tab.has_text(
+    css("dialog"),
+    "Zoe’s earliest start would move from Mar 1, 2027 to Jun 2, 2027.",
+  )
+  tab.press("escape")
+  expect text_of(tab, ".family h3") == "Ava | Zoe"
+  tab.click("Book Ava")
+  tab.click("Book the place")
+  expect text_of(tab, ".reason").starts_with("Room opens when Zoe turns 2 on Jun 2.")
+}
+
+test "two tabs can't both give away one place" {
+  first = open_with(small_daycare([], waiting: [ava, zoe]))
+  second = open_tab("/")
+  first.click("Book Ava")
+  second.click("Book Zoe")
+  first.click("Book the place")
+  second.click("Book the place")
+  expect second.is_visible("Things have changed since that offer, so it wasn’t booked.")
+  expect text_of(second, ".family h3") == "Zoe" and second.is_disabled("Undo")
+}
+
+test "an offer for today can't be accepted tomorrow" {
+  tab = open_with(small_daycare([], waiting: [ava]))
+  tab.click("Book Ava")
+  wait(16h)
+  tab.click("Book the place")
+  expect text_of(tab, ".offer strong") == "Tue, Mar 2, 2027"
+}
