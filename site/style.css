@@ -62,3 +62,6 @@ main {
 .panel > header h2 { margin: 0 auto 0 0; font-size: 1.3rem; }
 .hint { margin: 0; font-size: 0.8rem; color: var(--muted-foreground); }
 .toolbar { display: flex; gap: 0.25rem; margin-left: auto; }
+.pair { display: grid; grid-template-columns: repeat(auto-fit, minmax(8.5rem, 1fr)); gap: 0.75rem; align-items: end; width: 100%; }
+.weekdays { display: flex; flex-wrap: wrap; gap: 0.3rem 0.7rem; }
+.weekdays label { gap: 0.3rem; }

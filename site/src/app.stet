@@ -3,11 +3,14 @@ import widgets/dialog
 import widgets/shortcuts { Command, Listener }
 import widgets/toasts
 import widgets/tooltips
+import ./rules/roster
 import ./state/brush
+import ./state/forms { Form }
 import ./state/shown_week
 import ./state/store
 import ./views/palette { Palette }
 import ./views/toolbar { Toolbar }
+import ./views/person_form { DetailsForm, HoursForm, NewPersonForm }
 import ./views/rolling { Scrubber, WeekHeader }
 import ./views/verdict { Verdict }
 import ./views/waiting { WaitingList }
@@ -51,8 +54,21 @@ view Page() {
       </section>
       <WaitingList/>
     </main>
+    if forms.current is some(form) { <OpenForm form={form}/> }
     <dialog.ConfirmDialog/>
     <toasts.ToastList/>
     <tooltips.Tooltips/>
   </div>
+}
+
+view OpenForm(form: Form) {
+  match form {
+    :new_person(role) => <NewPersonForm role={role}/>
+    :details(id) => if roster.find(store.daycare, id) is some(person) {
+      <DetailsForm key={id} person={person}/>
+    }
+    :hours(id) => if roster.find(store.daycare, id) is some(person) {
+      <HoursForm key={id} person={person}/>
+    }
+  }
 }

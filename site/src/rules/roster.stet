@@ -37,18 +37,44 @@ pub fn find(daycare: Daycare, id: PersonId) -> Person? {
   everyone(daycare).first_where(person => person.id() == id)
 }
 
-pub fn change_hours(edit daycare: Daycare, id: PersonId, changed: pure fn(Hours) -> Hours) {
-  change_attendance(edit daycare, id, it => it.hours = changed(it.hours))
+pub fn unused_id(daycare: Daycare) -> Int {
+  ((daycare.booked + daycare.waiting).map(child => child.id).max() else 0) + 1
 }
 
-fn change_attendance(edit daycare: Daycare, id: PersonId, change: pure fn(edit Attendance)) {
-  match id {
-    :helper => if edit daycare.helper is some(helper) { change(edit helper.attendance) }
-    :child(number) => change_child(edit daycare, number, child => change(edit child.attendance))
+// Adds someone, or replaces whoever has their id. A child is only ever on one of the two lists.
+pub fn put(edit daycare: Daycare, person: Person) {
+  match person {
+    :helper(helper) => daycare.helper = helper
+    :booked(child) => put_child(child, edit daycare.booked, edit daycare.waiting)
+    :waiting(child) => put_child(child, edit daycare.waiting, edit daycare.booked)
   }
 }
 
-fn change_child(edit daycare: Daycare, id: Int, change: pure fn(edit Child)) {
-  if edit daycare.booked.first_where(it => it.id == id) is some(child) { change(edit child) }
-  if edit daycare.waiting.first_where(it => it.id == id) is some(child) { change(edit child) }
+fn put_child(child: Child, edit list: List<Child>, edit other_list: List<Child>) {
+  other_list.retain(other => other.id != child.id)
+  match list.find_where(other => other.id == child.id) {
+    some(position) => list[position] = child
+    none => list.push(child)
+  }
+}
+
+pub fn remove(edit daycare: Daycare, id: PersonId) {
+  match id {
+    :helper => daycare.helper = none
+    :child(number) => {
+      daycare.booked.retain(child => child.id != number)
+      daycare.waiting.retain(child => child.id != number)
+    }
+  }
+}
+
+pub fn change_hours(edit daycare: Daycare, id: PersonId, changed: pure fn(Hours) -> Hours) {
+  person = find(daycare, id) else return
+  hours = changed(person.attendance().hours)
+  put(edit daycare, match person {
+    :helper(helper) =>
+      :helper(Helper { ..helper, attendance: Attendance { ..helper.attendance, hours } })
+    :booked(child) => :booked(child.with_hours(hours))
+    :waiting(child) => :waiting(child.with_hours(hours))
+  })
 }

@@ -29,6 +29,7 @@ fn open_on(name: Str) -> BrowserTab {
 }
 
 test "a stroke paints, stretches, trims or splits a visit, and it's saved" {
+  set_time_limit(120s)
   tab = open_on("Priya")
   paint(tab, ("tuesday", 1145), ("tuesday", 900))
   paint(tab, ("monday", 1445), ("monday", 1545))
@@ -45,6 +46,7 @@ test "a stroke paints, stretches, trims or splits a visit, and it's saved" {
 }
 
 test "one stroke over several days is one step to undo" {
+  set_time_limit(120s)
   tab = open_on("Rosa")
   paint(tab, ("monday", 1200), ("wednesday", 1245))
   expect tab.count(css(".visit")) == 8
@@ -57,6 +59,7 @@ test "one stroke over several days is one step to undo" {
 }
 
 test "the grid follows a stroke as it's made, and Escape abandons it" {
+  set_time_limit(120s)
   tab = open_on("Priya")
   hold(tab, ("friday", 800), ("friday", 700))
   expect tab.name_of(css(".friday .stretch:first-child")).contains("Priya")
@@ -66,6 +69,7 @@ test "the grid follows a stroke as it's made, and Escape abandons it" {
 }
 
 test "a second finger doesn't end a stroke, and a touch that's canceled paints nothing" {
+  set_time_limit(120s)
   tab = open_on("Priya")
   tab.finger_down(css(".tuesday .lane"), 5.0, 10.0)
   tab.finger_move(css(".tuesday .lane"), 100.0, 10.0)

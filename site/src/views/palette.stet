@@ -1,10 +1,13 @@
 // The row of people from which the brush is loaded.
+import icons { Icon }
 import ../rules/people { Child }
 import ../rules/roster { Person }
 import ../state/brush
+import ../state/forms
 import ../state/shown_week
 import ../state/store
 import ./lane { color_of }
+import ./person_form { AddButton }
 import ./words
 
 pub view Palette() {
@@ -12,6 +15,8 @@ pub view Palette() {
 
   <div class="people" role="group" aria-label="Whose hours to paint">
     for person in @enrolled key person.id() { <Chip person={person}/> }
+    <AddButton role={:booked}/>
+    if store.daycare.helper is none { <AddButton role={:helper}/> }
   </div>
   if brush.person is some(person) { <Details person={person}/> }
 }
@@ -34,6 +39,12 @@ view Chip(person: Person) {
 view Details(person: Person) {
   <div class="details">
     <p id="about"><b>{person.name()}</b> " · {facts(person).join(" · ")}"</p>
+    <button class="ghost small" on.click={forms.open(:hours(person.id()))}>
+      <Icon name={icons.clock}/>"Type hours"
+    </button>
+    <button class="ghost small" on.click={forms.open(:details(person.id()))}>
+      <Icon name={icons.pencil}/>"Edit details"
+    </button>
   </div>
 }
 

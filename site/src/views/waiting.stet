@@ -1,18 +1,22 @@
 // The waiting list, with what can be offered to each family.
+import icons { Icon }
 import extra/sortable { Move, Sortable }
 import ../rules/alternatives { Alternative }
 import ../rules/outlook { Outlook }
 import ../state/brush
+import ../state/forms
 import ../state/shown_week
 import ../state/store
 import ../state/waiting_list
 import ./offer_words
+import ./person_form { AddButton }
 import ./words
 
 pub view WaitingList() {
   <section class="panel waiting-panel" aria-label="Waiting list">
     <header>
       <h2>"Waiting list"</h2>
+      <AddButton role={:waiting}/>
     </header>
     if waiting_list.outlooks.is_empty() {
       <p class="empty">"Nobody is waiting. Add a family to find its earliest start."</p>
@@ -64,6 +68,13 @@ view Family(outlook: Outlook) {
         on.click={show_in_week()}
       >
         "Show in week"
+      </button>
+      <button
+        class="ghost small icon"
+        aria-label="Edit {@child.name}"
+        on.click={forms.open(:details(:child(@child.id)))}
+      >
+        <Icon name={icons.pencil}/>
       </button>
     </header>
     <p class="asked muted">{offer_words.request(@child)}</p>

@@ -1,0 +1,166 @@
+// The forms for a child's or the helper's details and hours.
+import icons { Icon }
+import widgets/toasts
+import ../rules/calendar { date_of }
+import ../rules/entry { Entry, Role }
+import ../rules/hours { Hours, quarters_per_day }
+import ../rules/roster { Person }
+import ../state/brush
+import ../state/forms
+import ../state/store
+import ./form_parts { Block, BlockFields, FormDialog }
+import ./words
+
+pub table add_label(role: Role) -> Str {
+  :booked  => "Add a child"
+  :waiting => "Add a family"
+  :helper  => "Add your helper"
+}
+
+fn opening_block() -> Block {
+  open = store.daycare.open
+  Block { weekdays: open.weekdays, from: open.from, to: open.to }
+}
+
+fn save_and_pick(person: Person) {
+  store.change(it => roster.put(edit it, person))
+  brush.pick(person.id())
+  forms.close()
+}
+
+pub view NewPersonForm(role: Role) {
+  var typed = Entry { role, first_day: date_of(store.today) }
+  var block = opening_block()
+  var mistake = ""
+
+  fn save() {
+    person = @typed.to_person(
+      roster.unused_id(store.daycare),
+      @block.hours(),
+      store.today,
+    ) catch e {
+      @mistake = e.message
+      return
+    }
+
+    @mistake = @block.mistake()
+    if @mistake.is_empty() { save_and_pick(person) }
+  }
+
+  <FormDialog title={add_label(role)} mistake={@mistake} on.save={save()}>
+    <EntryFields typed={edit @typed}/>
+    <BlockFields legend="Usual hours, which you can repaint later" block={edit @block}/>
+  </FormDialog>
+}
+
+pub view DetailsForm(person: Person) {
+  var typed = Entry.of(person)
+  var mistake = ""
+
+  fn save() {
+    // Another tab may have booked this child while the form was open.
+    @typed.role = Entry.of(person).role
+    id = if person.id() is :child(number) { number } else { 0 }
+    save_and_pick(@typed.to_person(id, person.attendance().hours, store.today)) catch e {
+      @mistake = e.message
+    }
+  }
+
+  fn remove() {
+    id = person.id()
+    toasts.show("{person.name()} was removed. Undo brings them back.")
+    store.change(it => roster.remove(edit it, id))
+    forms.close()
+  }
+
+  <FormDialog title="{person.name()}’s details" mistake={@mistake} on.save={save()}>
+    <EntryFields typed={edit @typed}/>
+    <div class="row">
+      if person is :booked(child) {
+        <button type="button" class="small" on.click={save_and_pick(:waiting(child))}>
+          "Move to the waiting list"
+        </button>
+      }
+      <button type="button" class="small danger" on.click={remove()}>"Remove"</button>
+    </div>
+  </FormDialog>
+}
+
+view EntryFields(edit typed: Entry) {
+  live is_child = @typed.role != :helper
+
+  <div class="pair">
+    <label>
+      if @is_child { "Child’s name" } else { "Name" }
+      <input autofocus autocomplete="off" maxlength="30" value={edit @typed.name}/>
+    </label>
+    if @is_child {
+      <label>"Birth or due date" <input type="date" value={edit @typed.born}/></label>
+    }
+  </div>
+  <div class="pair">
+    <label>
+      if @typed.role == :waiting { "First day wanted" } else { "First day" }
+      <input type="date" value={edit @typed.first_day}/>
+    </label>
+    <label>"Last day, if known" <input type="date" value={edit @typed.last_day}/></label>
+  </div>
+  if @is_child {
+    <label>
+      "Note"
+      <input
+        maxlength="200"
+        placeholder="A parent’s name or phone number"
+        value={edit @typed.note}
+      />
+    </label>
+  }
+}
+
+// This does with a keyboard what the lanes do with a pointer.
+pub view HoursForm(person: Person) {
+  var block = opening_block()
+  var effect = Effect.replace
+  var mistake = ""
+
+  fn save() {
+    @mistake = @block.mistake()
+    if not @mistake.is_empty() { return }
+    (id, chosen, chosen_effect) = (person.id(), @block, @effect)
+    store.change(
+      it => roster.change_hours(edit it, id, hours => chosen_effect.applied(hours, chosen))
+    )
+    forms.close()
+  }
+
+  <FormDialog title="{person.name()}’s hours" mistake={@mistake} on.save={save()}>
+    <p class="muted">{words.hours(person.attendance().hours)}</p>
+    <BlockFields legend="Days and times" block={edit @block}/>
+    <label>
+      "On those days"
+      <select value={edit @effect}>
+        for choice in Effect.all { <option value={choice.name}>{choice.label}</option> }
+      </select>
+    </label>
+  </FormDialog>
+}
+
+table Effect | label: Str {
+  replace    | "Use just these hours"
+  add        | "Add these hours"
+  erase      | "Erase these hours"
+}
+
+fn Effect.applied(self, hours: Hours, block: Block) -> Hours {
+  match self {
+    :replace => hours.minus(Hours.block(block.weekdays, 0, quarters_per_day)).plus(block.hours())
+    :add => hours.plus(block.hours())
+    :erase => hours.minus(block.hours())
+  }
+}
+
+pub view AddButton(role: Role) {
+  <button class="ghost small" on.click={forms.open(:new_person(role))}>
+    <Icon name={icons.plus}/>{add_label(role)}
+  </button>
+}

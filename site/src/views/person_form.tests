@@ -1,0 +1,108 @@
+import test_tabs { css, open_tab, role }
+import ../rules/samples { between, child, small_daycare, workweek }
+import ./visits { open_with, text_of }
+
+with test_tabs
+
+const all_day = between(workweek, 800, 1700)
+const leo = child("Leo", "2026-06-01", all_day)
+const ava = child("Ava", "2026-10-01", all_day)
+
+test "a child, a family and a helper are entered, and the offer follows each" {
+  tab = open_with(small_daycare([]))
+  for (button, name, born) in [
+    ("Add a child", "Noah", "2025-05-12"), ("Add a family", "Ava", "2026-10-01"),
+  ] {
+    tab.click(button)
+    tab.type("Child’s name", name)
+    tab.type("Birth or due date", born)
+    tab.click("Save")
+  }
+
+  expect text_of(tab, ".offer strong") == "Wed, May 12, 2027"
+  tab.click("Add your helper")
+  tab.type("Name", "Rosa")
+  tab.click("Save")
+  expect text_of(tab, ".offer strong") == "Mon, Mar 1, 2027"
+  tab.click("Edit details")
+  tab.type("Last day, if known", "2027-04-30")
+  tab.click("Save")
+  expect text_of(tab, ".offer strong") == "Wed, May 12, 2027"
+}
+
+test "each mistake in a form is explained, and a canceled form leaves nothing behind" {
+  tab = open_with(small_daycare([]))
+  tab.click("Add a child")
+  for (field, text, message) in [
+    ("Child’s name", "  ", "Enter a name."),
+    ("Child’s name", "Noah", "Enter the birth date, or the due date."),
+    ("Birth or due date", "1926-05-01", "Check the year of each date."),
+    ("Birth or due date", "2027-05-01", "The first day can’t be before the birth date."),
+    ("First day", "2030-03-02", "The first day has to be within three years."),
+    ("First day", "", "Enter the first day."),
+    ("Last day, if known", "2027-07-31", "Enter the first day."),
+    ("Until", "7am", "Enter the first day."),
+    ("First day", "2027-08-01", "The last day can’t be before the first day."),
+    ("Last day, if known", "", "“Until” has to be later than “From”."),
+  ] {
+    tab.type(field, text)
+    tab.click("Save")
+    expect text_of(tab, "form .alert") == message
+  }
+
+  tab.click("Cancel")
+  expect tab.count(css(".person")) == 0
+  tab.click("Add a child")
+  expect tab.value("Child’s name") == ""
+}
+
+test "a leaving date opens a place, and keeps the child's hours" {
+  tab = open_with(small_daycare([leo], waiting: [ava]))
+  tab.click("Edit details")
+  tab.type("Last day, if known", "2027-04-02")
+  tab.click("Save")
+  expect text_of(tab, "#about")
+    == "Leo · 9 months old · turns 2 on Jun 1, 2028 · last day Apr 2, 2027"
+  expect text_of(tab, ".offer strong") == "Mon, Apr 5, 2027" and tab.count(css(".visit")) == 5
+  expect text_of(tab, ".reason").starts_with("Room opens when Leo leaves on Apr 2.")
+}
+
+test "a child can go back to the waiting list, move up it, and be removed" {
+  set_time_limit(120s)
+  tab = open_with(small_daycare([leo], waiting: [ava]))
+  tab.click("Edit details")
+  tab.click("Move to the waiting list")
+  expect text_of(tab, ".family h3") == "Ava | Leo" and tab.count(css(".person")) == 0
+  tab.press_in(css(".families > li:last-of-type > button"), "space")
+  tab.press("up")
+  tab.press("space")
+  expect text_of(tab, ".family h3") == "Leo | Ava"
+  tab.click("Edit Ava")
+  tab.click("Remove")
+  expect text_of(tab, ".family h3") == "Leo"
+}
+
+test "hours can be typed in place of being painted" {
+  for (effect, expected) in [
+    ("Use just these hours", "12pm–6pm · Leo"),
+    ("Add these hours", "8am–6pm · Leo"),
+    ("Erase these hours", "8am–12pm · Leo"),
+  ] {
+    tab = open_with(small_daycare([leo]))
+    tab.click("Type hours")
+    tab.click(role(:checkbox, "Tue"))
+    tab.type("From", "12pm")
+    tab.type("On those days", effect)
+    tab.click("Save")
+    expect text_of(tab, ".monday .visit") == expected
+    expect text_of(tab, ".tuesday .visit") == "8am–5pm · Leo"
+  }
+}
+
+test "a year that's half typed stops the form, and isn't saved as no date" {
+  tab = open_with(small_daycare([leo]))
+  tab.click("Edit details")
+  tab.type("Last day, if known", "0027-04-02")
+  tab.click("Save")
+  expect tab.is_visible("Leo’s details") and tab.count(css("input:invalid")) == 1
+}
