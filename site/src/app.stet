@@ -8,6 +8,7 @@ import ./state/brush
 import ./state/forms { Form }
 import ./state/shown_week
 import ./state/store
+import ./views/license_form { LicenseForm }
 import ./views/palette { Palette }
 import ./views/toolbar { Toolbar }
 import ./views/person_form { DetailsForm, HoursForm, NewPersonForm }
@@ -63,6 +64,7 @@ view Page() {
 
 view OpenForm(form: Form) {
   match form {
+    :license => <LicenseForm/>
     :new_person(role) => <NewPersonForm role={role}/>
     :details(id) => if roster.find(store.daycare, id) is some(person) {
       <DetailsForm key={id} person={person}/>

@@ -3,6 +3,7 @@ import widgets/dialog { AlertDialog }
 import ../rules/calendar { Weekday }
 import ../rules/hours { Hours, quarters_per_day }
 import ../state/forms
+import ../state/store
 import ./words
 
 // A stray click outside doesn't close this, so it can't lose what has been typed.
@@ -22,6 +23,11 @@ pub view FormDialog(title: Str, mistake: Str, on.save, children: view()) {
 
 // Some days and a time of day as they're being chosen, which may not make sense yet.
 pub data Block { weekdays: List<Weekday>, from: Int, to: Int }
+
+pub fn opening_block() -> Block {
+  open = store.daycare.open
+  Block { weekdays: open.weekdays, from: open.from, to: open.to }
+}
 
 pub fn Block.mistake(self) -> Text {
   if @weekdays.is_empty() { return "Choose at least one day." }

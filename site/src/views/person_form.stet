@@ -8,18 +8,13 @@ import ../rules/roster { Person }
 import ../state/brush
 import ../state/forms
 import ../state/store
-import ./form_parts { Block, BlockFields, FormDialog }
+import ./form_parts { Block, BlockFields, FormDialog, opening_block }
 import ./words
 
 pub table add_label(role: Role) -> Str {
   :booked  => "Add a child"
   :waiting => "Add a family"
   :helper  => "Add your helper"
-}
-
-fn opening_block() -> Block {
-  open = store.daycare.open
-  Block { weekdays: open.weekdays, from: open.from, to: open.to }
 }
 
 fn save_and_pick(person: Person) {

@@ -1,4 +1,5 @@
 import icons { Icon }
+import ../state/forms
 import ../state/store
 
 pub view Toolbar() {
@@ -21,5 +22,6 @@ pub view Toolbar() {
     >
       <Icon name={icons.redo_2}/>
     </button>
+    <button on.click={forms.open(:license)}><Icon name={icons.scroll_text}/>"License"</button>
   </div>
 }

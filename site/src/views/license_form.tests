@@ -1,0 +1,55 @@
+import test_tabs { css }
+import ../rules/samples { between, child, helper_for, small_daycare, workweek }
+import ./visits { open_with, text_of }
+
+with test_tabs
+
+const all_day = between(workweek, 800, 1700)
+
+// Leo and Ava are both infants, and the helper only comes on Mondays.
+const crowded = small_daycare(
+  [child("Leo", "2026-06-01", all_day)],
+  helper_for(between([:monday], 800, 1700)),
+  [child("Ava", "2026-10-01", all_day)],
+)
+
+test "each of the license's numbers changes the offer" {
+  tab = open_with(crowded)
+  for (field, number, offer) in [
+    ("Plan ahead (months)", "15", "No start date yet"),
+    ("Plan ahead (months)", "16", "Thu, Jun 1, 2028"),
+    ("Infants are under (months)", "12", "Mon, May 31, 2027"),
+    ("Infants, alone", "2", "Mon, Mar 1, 2027"),
+    ("Infants, with a helper", "1", "Tue, Jun 1, 2027"),
+  ] {
+    tab.click("License")
+    tab.type(field, number)
+    tab.click("Save")
+    expect text_of(tab, ".offer strong") == offer
+  }
+}
+
+test "limits that make no sense aren't saved" {
+  tab = open_with(crowded)
+  tab.click("License")
+  for number in ["", "-1", "two", "3"] {
+    tab.type("Infants, alone", number)
+    tab.click("Save")
+    expect tab.is_visible("Your license")
+  }
+
+  expect text_of(tab, "form .alert") == "The infant limit can’t be above the limit on all children."
+}
+
+test "the grid follows the opening hours, and a shorter period" {
+  tab = open_with(crowded)
+  tab.type("Week shown", "40")
+  tab.click("License")
+  tab.click("Sat")
+  tab.type("From", "6am")
+  tab.type("All children, alone", "4")
+  tab.type("Plan ahead (months)", "1")
+  tab.click("Save")
+  expect tab.name_of(css(".saturday .stretch")) == "6am–6pm, alone: 0 of 4 children, 0 of 1 infant"
+  expect text_of(tab, "#week-title") == "Week of Mar 29, 2027"
+}
