@@ -8,6 +8,7 @@ import ./state/brush
 import ./state/forms { Form }
 import ./state/shown_week
 import ./state/store
+import ./views/ahead { MonthsAhead }
 import ./views/license_form { LicenseForm }
 import ./views/palette { Palette }
 import ./views/toolbar { Toolbar }
@@ -54,6 +55,7 @@ view Page() {
         <WeekGrid monday={shown_week.monday}/>
       </section>
       <WaitingList/>
+      <MonthsAhead/>
     </main>
     if forms.current is some(form) { <OpenForm form={form}/> }
     <dialog.ConfirmDialog/>

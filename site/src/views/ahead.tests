@@ -1,0 +1,38 @@
+import test_tabs { css, open_tab }
+import ./visits { style_of, text_of }
+
+with test_tabs
+
+test "each birthday and leaving says what it opens, and for whom" {
+  tab = open_tab("/")
+  expect text_of(tab, ".event h3 span")
+    == "Noah turns 2 | Owen leaves | Mateo turns 3 | Isla turns 2 | Theo starts | Wren turns 3"
+  expect text_of(tab, ".event:nth-child(1) p")
+    == "Opens an infant place: Mon–Thu 8am–8:30am and 4pm–5pm."
+  expect text_of(tab, ".event:nth-child(1) .badge") == "Fits Ava from Apr 15, 2027"
+  expect text_of(tab, ".event:nth-child(2) p")
+    == "Opens a place for any age: Wed 9am–1pm. Some or all of it is taken again on Oct 6, 2027."
+  expect tab.count(css(".event .badge")) == 1
+  tab.click("Fri, Jun 18, 2027")
+  expect text_of(tab, "#week-title") == "Week of Jun 14, 2027"
+}
+
+test "without Theo's booking, Owen's place goes to Sam" {
+  tab = open_tab("/")
+  tab.click(css(".person", text: "Theo"))
+  tab.click("Edit details")
+  tab.click("Remove")
+  expect text_of(tab, ".event:nth-child(2) .badge") == "Fits Sam from Jun 21, 2027"
+}
+
+test "the timeline draws each stay by age group" {
+  tab = open_tab("/")
+  expect text_of(tab, ".stay .name")
+    == "Theo | Isla | Noah | Wren | Mateo | Priya | Hana | Owen | Ava | Zoe"
+  expect tab.name_of(css("[data-name=Noah] .phase.infant")) == "Infant, Mar 1, 2027 to Apr 14, 2027"
+  expect tab.name_of(css("[data-name=Owen] .phase")) == "3 and up, Mar 1, 2027 to Jun 18, 2027"
+  expect tab.name_of(css("[data-name=Ava] .phase")) == "Infant, Apr 15, 2027 to Feb 29, 2028"
+
+  // Noah's birthday is 45 days into a timeline of 53 weeks.
+  expect style_of(tab, "[data-name=Noah] .phase.toddler").contains("left: 12.129")
+}

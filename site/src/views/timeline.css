@@ -1,0 +1,33 @@
+.timeline { --name-width: clamp(3.5rem, 12vw, 6.75rem); position: relative; margin-left: var(--name-width); }
+.stay { position: relative; height: 1.45rem; border-top: 1px solid var(--border); }
+
+.name, .phase { position: absolute; overflow: hidden; white-space: nowrap; text-overflow: ellipsis; }
+.name { right: 100%; width: var(--name-width); font-size: 0.85rem; font-weight: 600; line-height: 1.4rem; }
+
+.phase {
+  inset-block: 3px;
+  border-radius: 4px;
+  font-size: 0.68rem;
+  line-height: 1rem;
+  text-indent: 0.4rem;
+  color: #1d1a16;
+  background: var(--fill);
+}
+
+.offered .name { font-weight: 400; font-style: italic; }
+
+.offered .phase {
+  outline: 1.5px dashed var(--fill);
+  outline-offset: -1.5px;
+  color: var(--foreground);
+  background: color-mix(in srgb, var(--fill) 18%, var(--card));
+}
+
+.marker {
+  position: absolute;
+  inset-block: 1.25rem 0;
+  border: 2px solid var(--primary-text);
+  border-radius: 4px;
+  pointer-events: none;
+  transition: left 0.2s linear;
+}
