@@ -17,8 +17,9 @@
 .toddler { --fill: light-dark(#4dbba6, #4dbba6); }
 .preschool { --fill: light-dark(#7f9fe6, #7f9fe6); }
 .helper { --fill: #c897ea; }
-.free-for-any { --fill: light-dark(#fde7bd, #57431f); }
+.free-for-any { --fill: light-dark(#fde2ad, #57431f); }
 .free-for-older { --fill: light-dark(#e6e4e1, #383533); }
+.full { --fill: light-dark(#857d75, #8f877f); }
 .over { --fill: var(--stripes); }
 
 html, body { background: var(--paper); }
@@ -65,3 +66,16 @@ main {
 .pair { display: grid; grid-template-columns: repeat(auto-fit, minmax(8.5rem, 1fr)); gap: 0.75rem; align-items: end; width: 100%; }
 .weekdays { display: flex; flex-wrap: wrap; gap: 0.3rem 0.7rem; }
 .weekdays label { gap: 0.3rem; }
+
+.legend {
+  display: flex;
+  flex-wrap: wrap;
+  gap: 0.2rem 0.9rem;
+  margin: 0;
+  padding: 0;
+  font-size: 0.75rem;
+  color: var(--muted-foreground);
+}
+
+.legend li { display: flex; align-items: center; gap: 0.35rem; margin: 0; }
+.swatch { width: 1rem; height: 0.55rem; border-radius: 2px; background: var(--fill); }

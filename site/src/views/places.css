@@ -33,16 +33,4 @@
   transition: background-color 0.25s;
 }
 
-.legend {
-  display: flex;
-  flex-wrap: wrap;
-  gap: 0.2rem 0.9rem;
-  margin: 0;
-  padding: 0;
-  font-size: 0.75rem;
-  color: var(--muted-foreground);
-}
-
-.legend li { display: flex; align-items: center; gap: 0.35rem; margin: 0; }
-.swatch { width: 1rem; height: 0.55rem; border-radius: 2px; background: var(--fill); }
 .line { width: 1rem; border-top: 2px solid var(--limit-color); }

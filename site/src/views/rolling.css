@@ -15,20 +15,11 @@
 }
 
 .pin:hover { background: var(--selected); }
-.weeks { position: relative; display: flex; height: 1.7rem; }
+.weeks { position: relative; display: flex; }
 .weeks:has(:focus-visible) { outline: 2px solid var(--ring); outline-offset: 4px; }
 
-.week-bar {
-  position: relative;
-  flex: 1;
-  margin-inline: 0.5px;
-  border-radius: 2px;
-  overflow: hidden;
-  background: var(--fill, var(--muted));
-}
-
-.week-bar i { position: absolute; inset: auto 0 0; background: var(--fill); transition: height 0.25s; }
-.week-bar .free-for-any { box-shadow: inset 0 2px #f5a524; }
+.week-column { flex: 1; display: grid; gap: 1px; margin-inline: 0.5px; border-radius: 2px; }
+.week-column i { height: 6px; border-radius: 1px; background: var(--fill, none); transition: background-color 0.25s; }
 .shown { z-index: 1; outline: 2.5px solid var(--primary-text); }
 
 input {

@@ -1,9 +1,9 @@
 // The controls that roll the week forward.
 import icons { Icon }
 import locale
-import ../rules/calendar { date_of }
+import ../rules/calendar { Day, date_of }
 import ../rules/milestones { Kind }
-import ../rules/weeks { WeekSummary }
+import ../rules/room { Room, room_on }
 import ../state/shown_week
 import ../state/store
 import ./words
@@ -44,10 +44,8 @@ pub view WeekHeader() {
   </header>
 }
 
-// A bar for each week shows how much of it has room. A slider lies unseen over the bars.
+// A calendar of the whole period, with a column for each week. A slider lies unseen over it.
 pub view Scrubber() {
-  live summaries = weeks.summaries(store.forecast)
-
   <div class="scrubber">
     <div class="pins">
       for index, milestone in store.upcoming key index {
@@ -63,11 +61,8 @@ pub view Scrubber() {
         </button>
       }
     </div>
-    <div
-      class="weeks"
-      data-tip="Each bar is a week. Its color rises with the share of hours that have a free place."
-    >
-      for week in @summaries { <WeekBar week={week}/> }
+    <div class="weeks">
+      for monday in store.period.mondays() { <WeekColumn monday={monday}/> }
       <input
         type="range"
         aria-label="Week shown"
@@ -79,16 +74,28 @@ pub view Scrubber() {
       />
     </div>
     <MonthMarks/>
+    <ul class="legend" aria-label="Key to the calendar">
+      <li><i class="swatch free-for-any"></i>"Room all day, any age"</li>
+      <li><i class="swatch free-for-older"></i>"Room all day, but not for an infant"</li>
+      <li><i class="swatch full"></i>"Full at some time"</li>
+    </ul>
   </div>
 }
 
-view WeekBar(week: WeekSummary) {
-  <div class="week-bar" class.over={week.is_over} class.shown={week.monday == shown_week.monday}>
-    if week.open > 0 and not week.is_over {
-      <i class="free-for-older" style.height="{week.with_room * 100 / week.open}%"></i>
-      <i class="free-for-any" style.height="{week.with_infant_room * 100 / week.open}%"></i>
-    }
+view WeekColumn(monday: Day) {
+  live rooms = store.frame.weekdays.map(weekday => room_on(store.forecast, monday + Int(weekday)))
+
+  <div class="week-column" class.shown={monday == shown_week.monday}>
+    for index, found in @rooms key index { <i class={look_of(found)}></i> }
   </div>
+}
+
+table look_of(found: Room) -> Literal {
+  :closed    => "closed"
+  :for_any   => "free-for-any"
+  :for_older => "free-for-older"
+  :full      => "full"
+  :over      => "over"
 }
 
 pub view MonthMarks() {

@@ -29,12 +29,13 @@ test "the week rolls to the end of the period, and stops if it's moved by hand" 
   expect text_of(tab, "#week-title") == "Week of Mar 1, 2027"
 }
 
-test "a week's bar shows the share of its open hours that have room" {
-  // Of 11 hours a day, Noah leaves 5.5 for an infant until his birthday on the third Wednesday.
-  tab = open_with(small_daycare([child("Noah", "2025-03-17", between(workweek, 700, 1230))]))
-  for (week, percent) in [(2, 50), (3, 80), (4, 100)] {
-    expect style_of(tab, ".week-bar:nth-child({week}) .free-for-any").contains("{percent}%")
-    expect style_of(tab, ".week-bar:nth-child({week}) .free-for-older").contains("100%")
+test "the calendar shows which days have room, and for whom" {
+  noah = child("Noah", "2025-03-17", between(workweek, 700, 1230))
+  owen = child("Owen", "2023-01-01", between([:friday], 1215, 1700))
+  tab = open_with(small_daycare([noah, owen]))
+  looks = ["free-for-older", "free-for-older", "free-for-any", "free-for-any", "full"]
+  for row, look in looks {
+    expect tab.count(css(".week-column:nth-child(3) .{look}:nth-child({row + 1})")) == 1
   }
 
   expect text_of(tab, ".verdict p")
@@ -52,7 +53,7 @@ test "a limit that's broken months from now is reported, and can be seen" {
   )
   tab = open_with(small_daycare([ann, bea]))
   expect text_of(tab, ".verdict p") == "Over the infant limit on Tue, Jun 8, 2027, 11:45am–12pm."
-  expect tab.count(css(".week-bar.over")) == 2 and tab.count(css(".brick.over")) == 0
+  expect tab.count(css(".week-column .over")) == 2 and tab.count(css(".brick.over")) == 0
   tab.click("Show me")
   expect tab.count(css(".brick.over")) == 1 and text_of(tab, ".tuesday .danger") == "Over a limit"
 }
