@@ -79,3 +79,7 @@ main {
 
 .legend li { display: flex; align-items: center; gap: 0.35rem; margin: 0; }
 .swatch { width: 1rem; height: 0.55rem; border-radius: 2px; background: var(--fill); }
+
+.welcome { display: flex; flex-wrap: wrap; align-items: center; gap: 0.3rem 0.75rem; font-size: 0.9rem; }
+.welcome p { margin: 0; }
+.welcome button { border: 1px solid var(--primary-text); color: var(--primary-text); background: var(--card); }

@@ -11,6 +11,7 @@ import ./state/store
 import ./views/ahead { MonthsAhead }
 import ./views/license_form { LicenseForm }
 import ./views/palette { Palette }
+import ./views/starting { RestoreForm, Welcome }
 import ./views/toolbar { Toolbar }
 import ./views/person_form { DetailsForm, HoursForm, NewPersonForm }
 import ./views/rolling { Scrubber, WeekHeader }
@@ -47,6 +48,7 @@ view Page() {
       <Verdict/>
       <Toolbar/>
     </header>
+    <Welcome/>
     <main>
       <section class="panel week-panel" aria-label="The week">
         <WeekHeader/>
@@ -57,6 +59,9 @@ view Page() {
       <WaitingList/>
       <MonthsAhead/>
     </main>
+    <footer class="hint">
+      "What you enter stays in this browser. The page checks only the limits that you give it, and your license may have others."
+    </footer>
     if forms.current is some(form) { <OpenForm form={form}/> }
     <dialog.ConfirmDialog/>
     <toasts.ToastList/>
@@ -67,6 +72,7 @@ view Page() {
 view OpenForm(form: Form) {
   match form {
     :license => <LicenseForm/>
+    :restore => <RestoreForm/>
     :new_person(role) => <NewPersonForm role={role}/>
     :details(id) => if roster.find(store.daycare, id) is some(person) {
       <DetailsForm key={id} person={person}/>

@@ -2,7 +2,7 @@
 import ../rules/entry { Role }
 import ../rules/roster { PersonId }
 
-pub type Form = new_person(Role) | details(PersonId) | hours(PersonId) | license
+pub type Form = new_person(Role) | details(PersonId) | hours(PersonId) | license | restore
 
 pub var current: Form? = none
 

@@ -17,6 +17,7 @@ var history = History<Daycare>.new(max_steps: 200)
 live saved = storage.slot("daycare", example_daycare(@today), on.outside_change: @history.clear())
 
 pub live daycare = @saved.value
+pub live is_unreadable = @saved.is_unreadable
 pub live period = @daycare.period_from(@today)
 pub live forecast = Forecast(@daycare, @period)
 pub live upcoming = milestones_in(@forecast)

@@ -18,7 +18,13 @@ pub view Palette() {
     <AddButton role={:booked}/>
     if store.daycare.helper is none { <AddButton role={:helper}/> }
   </div>
-  if brush.person is some(person) { <Details person={person}/> }
+  if brush.person is some(person) {
+    <Details person={person}/>
+  } else {
+    <p class="details">
+      "Begin by adding the children in your care, and your helper if you have one."
+    </p>
+  }
 }
 
 view Chip(person: Person) {

@@ -1,6 +1,11 @@
+import browser
 import icons { Icon }
+import json
+import widgets/menus { Menu, MenuItem }
+import ../rules/calendar { date_of }
 import ../state/forms
 import ../state/store
+import ./starting
 
 pub view Toolbar() {
   <div class="toolbar">
@@ -23,5 +28,16 @@ pub view Toolbar() {
       <Icon name={icons.redo_2}/>
     </button>
     <button on.click={forms.open(:license)}><Icon name={icons.scroll_text}/>"License"</button>
+    <Menu class="ghost icon" aria-label="More">
+      view label() { <Icon name={icons.ellipsis}/> }
+      <MenuItem on.click={download_backup()}>"Save a backup"</MenuItem>
+      <MenuItem on.click={forms.open(:restore)}>"Restore a backup"</MenuItem>
+      <MenuItem on.click={starting.load_example()}>"Load the example"</MenuItem>
+      <MenuItem on.click={starting.start_empty()}>"Start over"</MenuItem>
+    </Menu>
   </div>
+}
+
+fn download_backup() {
+  Files.download(File([json.encode(store.daycare)], "daycare-{date_of(store.today)}.json"))
 }

@@ -1,0 +1,49 @@
+import test_tabs { css, open_tab }
+import ./visits { text_of }
+
+with test_tabs
+
+test "starting your own clears the example, and asks for the license" {
+  tab = open_tab("/")
+  tab.click("Start your own")
+  tab.type("All children, alone", "6")
+  tab.click("Save")
+  tab.reload()
+  expect tab.count(css(".person, .family, .event, .welcome")) == 0
+  expect tab.count(css(".monday .brick")) == 6
+
+  tab.click("More")
+  tab.click("Load the example")
+  expect tab.count(css(".person")) == 0
+  tab.click("Replace it")
+  expect tab.count(css(".person")) == 9
+}
+
+test "a backup carries the daycare to another browser, and any other file is refused" {
+  set_time_limit(120s)
+  tab = open_tab("/")
+  tab.click("Book Zoe")
+  tab.click("Book the place")
+  tab.click("More")
+  tab.click("Save a backup")
+  backup = tab.downloads()[0]
+  expect backup.name == "daycare-2027-03-01.json"
+
+  phone = open_tab("/", browser: "phone")
+  phone.add_file("menu.json", "application/json", `{"lunch": "soup"}`.bytes)
+  phone.add_file(backup.name, "application/json", backup.body)
+  phone.click("More")
+  phone.click("Restore a backup")
+  phone.drop_files(css(".drop-zone"), ["menu.json"])
+  expect phone.is_visible("That file isn’t a backup from this page.")
+  expect text_of(phone, ".family h3") == "Ava | Sam | Zoe"
+  phone.drop_files(css(".drop-zone"), [backup.name])
+  expect text_of(phone, ".family h3") == "Ava | Sam"
+  expect text_of(phone, ".family, .stay, .event") == text_of(tab, ".family, .stay, .event")
+}
+
+test "saved data that can't be read is reported" {
+  tab = open_tab("/")
+  tab.store(:local, "daycare", "not json")
+  expect text_of(tab, ".alert").starts_with("What was saved in this browser can’t be read")
+}
