@@ -53,9 +53,11 @@ fn fits_on(forecast: Forecast, child: Child, day: Day) -> Bool {
 
   weekday = weekday_of(day)
   is_infant = forecast.daycare.license.is_infant(child, day)
-  for quarter in 0..quarters_per_day {
-    is_wanted = child.attendance.hours.has(weekday, quarter)
-    if is_wanted and not forecast.has_room(day, quarter, is_infant) { return false }
+  for visit in child.attendance.hours.visits {
+    if visit.weekday != weekday { continue }
+    for quarter in visit.from..visit.to {
+      if not forecast.has_room(day, quarter, is_infant) { return false }
+    }
   }
 
   true
