@@ -97,6 +97,19 @@ pub fn Outlook.is_let_in_by(self, milestone: Milestone) -> Bool {
     and not breach.hours.shared_with(milestone.hours).is_empty()
 }
 
+// What ends a family's wait. With `short_stay`, they'd have left before the full day came round.
+pub type Cause = milestone(Milestone) | own_birthday(Day) | short_stay
+
+pub fn Outlook.causes(self, upcoming: [Milestone], license: License) -> List<Cause> {
+  some(:no_room(breach)) = @obstacle else return []
+  if @child.attendance.has_ended_by(breach.day + 7) { return [:short_stay] }
+
+  var found = upcoming.filter(it => @is_let_in_by(it)).map(it => Cause.milestone(it))
+  birthday = @child.turns(license.infant_months)
+  if breach.of_infants and breach.day < birthday <= breach.day + 7 { found.push(:own_birthday(birthday)) }
+  found
+}
+
 pub data Setback { name: Text, was: Day, becomes: Day? }
 
 // Returns what booking this child would cost the others who are waiting.

@@ -19,8 +19,9 @@ test "each of the license's numbers changes the offer" {
     ("Plan ahead (months)", "15", "No start date yet"),
     ("Plan ahead (months)", "16", "Thu, Jun 1, 2028"),
     ("Infants are under (months)", "12", "Mon, May 31, 2027"),
-    ("Infants, alone", "2", "Mon, Mar 1, 2027"),
     ("Infants, with a helper", "1", "Tue, Jun 1, 2027"),
+    ("Infants, with a helper", "2", "Mon, May 31, 2027"),
+    ("Infants, alone", "2", "Mon, Mar 1, 2027"),
   ] {
     tab.click("License")
     tab.type(field, number)
@@ -39,6 +40,9 @@ test "limits that make no sense aren't saved" {
   }
 
   expect text_of(tab, "form .alert") == "The infant limit can’t be above the limit on all children."
+  tab.type("All children, alone", "4")
+  tab.click("Save")
+  expect text_of(tab, "form .alert").starts_with("A limit can’t be lower with a helper.")
 }
 
 test "the grid follows the opening hours, and a shorter period" {
@@ -48,8 +52,10 @@ test "the grid follows the opening hours, and a shorter period" {
   tab.click("Sat")
   tab.type("From", "6am")
   tab.type("All children, alone", "4")
+  tab.type("All children, with a helper", "6")
   tab.type("Plan ahead (months)", "1")
   tab.click("Save")
   expect tab.name_of(css(".saturday .stretch")) == "6am–6pm, alone: 0 of 4 children, 0 of 1 infant"
+  expect tab.count(css(".monday .helped .brick")) == 6
   expect text_of(tab, "#week-title") == "Week of Mar 29, 2027"
 }

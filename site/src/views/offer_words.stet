@@ -33,16 +33,14 @@ fn what_makes_room(outlook: Outlook, breach: Breach) -> Text {
   if outlook.start is none { return why_never(breach) }
 
   license = store.daycare.license
-  var causes = store.upcoming
-    .filter(it => outlook.is_let_in_by(it))
-    .map(it => "{words.milestone(it, license)} on {words.short_date(it.day)}")
-  birthday = outlook.child.turns(license.infant_months)
-  if breach.of_infants and breach.day < birthday <= breach.day + 7 {
-    age = words.round_age(license.infant_months)
-    causes.push("{outlook.child.name} turns {age} on {words.short_date(birthday)}")
-  }
+  age = words.round_age(license.infant_months)
+  phrases: List<Text> = outlook.causes(store.upcoming, license).map(cause => match cause {
+    :milestone(it) => "when {words.milestone(it, license)} on {words.short_date(it.day)}"
+    :own_birthday(day) => "when {outlook.child.name} turns {age} on {words.short_date(day)}"
+    :short_stay => "only for the last days that they asked for"
+  })
 
-  "Room opens when {causes.join(" and ")}."
+  "Room opens {phrases.join(" and ")}."
 }
 
 // A place may look free for months, so it's worth saying who it's being held for.

@@ -78,3 +78,12 @@ test "an offer for today can't be accepted tomorrow" {
   tab.click("Book the place")
   expect text_of(tab, ".offer strong") == "Tue, Mar 2, 2027"
 }
+
+test "a short stay that only fits at its end is explained" {
+  mondays = child("Leo", "2026-06-01", between([:monday], 800, 1700))
+  visitor = child("Ava", "2026-10-01", all_day, until: "2027-03-19")
+  tab = open_with(small_daycare([mondays], waiting: [visitor]))
+  expect text_of(tab, ".offer strong") == "Tue, Mar 16, 2027"
+  expect text_of(tab, ".reason")
+    .starts_with("Room opens only for the last days that they asked for.")
+}
