@@ -44,9 +44,16 @@ main {
   align-items: start;
 }
 
-@media (width >= 68rem) {
+@media screen and (width >= 68rem) {
   main { grid-template: auto 1fr / minmax(0, 1fr) 25rem; }
-  .waiting-panel { grid-area: 1 / 2 / 3; }
+
+  .waiting-panel {
+    grid-area: 1 / 2 / 3;
+    position: sticky;
+    top: 0.75rem;
+    max-height: calc(100dvh - 1.5rem);
+    overflow-y: auto;
+  }
 }
 
 .panel {
@@ -60,7 +67,11 @@ main {
 }
 
 .panel > header { display: flex; flex-wrap: wrap; align-items: center; gap: 0.4rem; }
-.panel > header h2 { margin: 0 auto 0 0; font-size: 1.3rem; }
+.panel > header h2 { margin: 0 auto 0 0; font: 700 1.4rem var(--font-heading); }
+
+/* A tooltip may lie over a lane, and mustn't get in the way of painting it. */
+[role="tooltip"] { pointer-events: none; }
+
 .hint { margin: 0; font-size: 0.8rem; color: var(--muted-foreground); }
 .toolbar { display: flex; gap: 0.25rem; margin-left: auto; }
 .pair { display: grid; grid-template-columns: repeat(auto-fit, minmax(8.5rem, 1fr)); gap: 0.75rem; align-items: end; width: 100%; }

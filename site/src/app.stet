@@ -1,5 +1,6 @@
 import icons { Icon }
 import widgets/dialog
+import widgets/floating { Placement }
 import widgets/shortcuts { Command, Listener }
 import widgets/toasts
 import widgets/tooltips
@@ -65,7 +66,7 @@ view Page() {
     if forms.current is some(form) { <OpenForm form={form}/> }
     <dialog.ConfirmDialog/>
     <toasts.ToastList/>
-    <tooltips.Tooltips/>
+    <tooltips.Tooltips placement={Placement { side: :top, align: :center }}/>
   </div>
 }
 

@@ -46,26 +46,23 @@ fn effects(milestone: Milestone, openings: [Opening]) -> List<Text> {
   match openings {
     [] => [without_opening(milestone.kind)]
     [infant, older] if infant == Opening { ..older, for_infant: true } => [
-      describe("a place for any age", infant),
+      describe("a child of any age", infant),
     ]
-    else => openings.map(
-      it => describe(
-        if it.for_infant { "an infant place" } else { "a place for an older child" },
-        it,
-      )
-    )
+    else =>
+      openings.map(it => describe(if it.for_infant { "an infant" } else { "an older child" }, it))
   }
 }
 
-fn describe(place: Str, opening: Opening) -> Text {
-  sentence = "Opens {place}: {words.hours(opening.hours)}."
+fn describe(who: Str, opening: Opening) -> Text {
+  sentence = "Makes room for {who} where there was none: {words.hours(opening.hours)}."
   day = opening.narrows_on else return sentence
   "{sentence} Some or all of it is taken again on {words.date(day)}."
 }
 
 table without_opening(kind: milestones.Kind) -> Str {
-  :outgrows_infancy or :leaves(_) or :helper_starts => "No hours that were full open up that week."
-  :turns_three   => "This doesn’t change what your license counts."
-  :starts        => "This place is held, and every offer allows for it."
-  :helper_leaves => "After this day, your limits for working alone apply."
+  :outgrows_infancy            => "One infant fewer is counted, but no hours that were full open up that week."
+  :leaves(_) or :helper_starts => "No hours that were full open up that week."
+  :turns_three                 => "This doesn’t change what your license counts."
+  :starts                      => "This place is held, and every offer allows for it."
+  :helper_leaves               => "After this day, your limits for working alone apply."
 }

@@ -8,10 +8,10 @@ test "each birthday and leaving says what it opens, and for whom" {
   expect text_of(tab, ".event h3 span")
     == "Noah turns 2 | Owen leaves | Mateo turns 3 | Isla turns 2 | Theo starts | Wren turns 3"
   expect text_of(tab, ".event:nth-child(1) p")
-    == "Opens an infant place: Mon–Thu 8am–8:30am and 4pm–5pm."
+    == "Makes room for an infant where there was none: Mon–Thu 8am–8:30am and 4pm–5pm."
   expect text_of(tab, ".event:nth-child(1) .badge") == "Fits Ava from Apr 15, 2027"
   expect text_of(tab, ".event:nth-child(2) p")
-    == "Opens a place for any age: Wed 9am–1pm. Some or all of it is taken again on Oct 6, 2027."
+    == "Makes room for a child of any age where there was none: Wed 9am–1pm. Some or all of it is taken again on Oct 6, 2027."
   expect tab.count(css(".event .badge")) == 1
   tab.click("Fri, Jun 18, 2027")
   expect text_of(tab, "#week-title") == "Week of Jun 14, 2027"

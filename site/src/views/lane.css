@@ -1,7 +1,7 @@
 .lane {
   position: relative;
   height: 1.5rem;
-  margin-top: 4px;
+  margin-top: 5px;
   border-radius: 6px;
   background: linear-gradient(to left, var(--border) 1px, transparent 1px) 0 0 / calc(100% / var(--hours)), var(--muted);
   box-shadow: inset 0 0 0 1px var(--border);
@@ -23,17 +23,18 @@
   overflow: hidden;
   border-radius: 6px;
   white-space: nowrap;
-  color: #1d1a16;
-  background: var(--fill);
+  border: solid var(--fill);
+  border-width: 2px 7px;
+  background: color-mix(in srgb, var(--fill) 45%, var(--card));
 }
 
 .uncounted {
   border: 2px dashed var(--fill);
-  color: var(--foreground);
-  background: color-mix(in srgb, var(--fill) 22%, var(--card));
+  background: color-mix(in srgb, var(--fill) 15%, var(--card));
 }
 
 .clash { bottom: 0; height: 100%; border-radius: 4px; background: var(--stripes) bottom / 100% 5px no-repeat, color-mix(in srgb, var(--over) 30%, transparent); }
 
 @media (pointer: coarse) { .lane { height: 2.1rem; } }
+@media (width < 40rem) { .visit { border-inline-width: 2px; } }
 @media print { .prompt { display: none; } }

@@ -25,7 +25,7 @@ pub fn reason(outlook: Outlook) -> Text {
     :outside_period =>
       "Their dates fall outside your planning period, or too near its end to check a whole week."
     :already_over(breach) => "Your booked children are over {words.limit(breach)} as late as {words.breach_time(breach)}. Fix that first."
-    :no_room(breach) => "{what_makes_room(outlook, breach)} They’d be over {words.limit(breach)} as late as {words.breach_time(breach)}."
+    :no_room(breach) => "{what_makes_room(outlook, breach)} {outlook.child.name} would put you over {words.limit(breach)} as late as {words.breach_time(breach)}."
   }
 }
 

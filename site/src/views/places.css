@@ -1,7 +1,9 @@
+/* The height depends only on the license, so that the rows don't move under a stroke. */
 .places {
-  --brick: clamp(4px, 63px / var(--rows), 12px);
+  --height: max(63px, var(--most-allowed) * 5px);
+  --brick: calc(var(--height) / var(--rows));
   position: relative;
-  height: calc(var(--rows) * var(--brick) + 3px);
+  height: calc(var(--height) + 3px);
 }
 
 .stretch {

@@ -1,3 +1,4 @@
+.legend { margin-top: 0.25rem; }
 .roll { min-width: 7.6rem; }
 .pins { position: relative; height: 1.5rem; }
 

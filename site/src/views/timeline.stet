@@ -12,6 +12,7 @@ pub view Timeline() {
   <div class="timeline">
     <MonthMarks/>
     for child in store.daycare.booked.sorted_by(it => -it.born) {
+      if child.attendance.has_ended_by(store.today) { continue }
       <Stay child={child} start={child.attendance.first_day}/>
     }
     for outlook in waiting_list.outlooks key outlook.child.id {

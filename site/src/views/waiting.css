@@ -1,4 +1,4 @@
-.family { flex: 1; display: grid; grid-template-columns: minmax(0, 1fr); gap: 0.35rem; min-width: 0; font-size: 0.83rem; overflow-wrap: anywhere; }
+.family { flex: 1; display: grid; grid-template-columns: minmax(0, 1fr); gap: 0.35rem; min-width: 0; padding-block: 0.35rem; font-size: 0.83rem; overflow-wrap: anywhere; }
 .family header { display: flex; flex-wrap: wrap; align-items: center; }
 .family header small { margin: 0 auto 0 0.6rem; color: var(--muted-foreground); }
 h3 { margin: 0; font-size: 1.15rem; }
@@ -16,9 +16,11 @@ p { margin: 0; line-height: 1.4; }
 }
 
 .offer { background: var(--success-soft); }
+.offer button { border: 1px solid var(--success); color: var(--success); background: var(--card); }
 .offer small { display: block; font-size: 0.72rem; line-height: 1.2; color: var(--muted-foreground); }
 .offer strong { font-size: 1.05rem; color: var(--success); }
 .unplaced { background: var(--warning-soft); }
 .unplaced strong { color: var(--warning); }
 .reason { grid-column: 1 / -1; font-size: 0.78rem; }
-.suggestion { padding-block: 0.25rem; border: 1px dashed var(--input); }
+.suggestion { padding-block: 0.25rem; background: var(--muted); }
+.suggestion button { border: 1px solid var(--border); background: var(--card); }

@@ -15,8 +15,8 @@ test "each family gets its earliest start, the reason, and the changes that woul
   expect text_of(tab, ".offer strong") == "Thu, Apr 15, 2027 | No start date yet | Tue, Mar 9, 2027"
   expect text_of(tab, "[data-name=Sam] .asked") == "Wants Mon–Wed 9am–3pm from Mar 15, 2027"
   expect tab.texts(css(".reason")) == [
-    "Room opens when Noah turns 2 on Apr 15. They’d be over the infant limit as late as Tue, Apr 13, 2027, 8am–8:30am and 4pm–5pm.",
-    "No lasting place opens in your planning period. Theo’s is held from Oct 4, 2027. They’d be over the limit on all children as late as Wed, Feb 23, 2028, 9am–1pm.",
+    "Room opens when Noah turns 2 on Apr 15. Ava would put you over the infant limit as late as Tue, Apr 13, 2027, 8am–8:30am and 4pm–5pm.",
+    "No lasting place opens in your planning period. Theo’s is held from Oct 4, 2027. Sam would put you over the limit on all children as late as Wed, Feb 23, 2028, 9am–1pm.",
     "There’s room as soon as they want it.",
   ]
   expect tab.texts(css(".suggestion p")) == [

@@ -13,7 +13,11 @@ pub view WeekGrid(monday: Day) {
   live stretches = @days.map(day => grid.stretches(brush.preview, day, store.frame))
   live tallest = @stretches.flat_map(all => all.map(stretch => stretch.places().size)).max() else 0
 
-  <div class="week" style.--rows={max(@tallest, 1)}>
+  <div
+    class="week"
+    style.--rows={max(@tallest, 1)}
+    style.--most-allowed={store.daycare.license.with_helper.children}
+  >
     <HourMarks/>
     <div id="days">
       for index, day in @days key index { <DayRow day={day} stretches={@stretches[index]}/> }
