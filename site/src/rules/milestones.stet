@@ -46,6 +46,8 @@ pub fn milestones_in(forecast: Forecast) -> List<Milestone> {
     found.append(comings_and_goings(helper.name, helper.attendance, :helper_starts, :helper_leaves))
   }
 
+  // Someone who starts today is already here. That's everyone, on the day that they're all entered.
+  found.retain(it => it.day > forecast.period.first or it.kind is not :starts | :helper_starts)
   found.filter(it => forecast.period.has(it.day)).sorted_by(it => it.day)
 }
 

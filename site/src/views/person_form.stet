@@ -52,11 +52,13 @@ pub view DetailsForm(person: Person) {
   var typed = Entry.of(person)
   var mistake = ""
 
-  fn save() {
-    // Another tab may have booked this child while the form was open.
-    @typed.role = Entry.of(person).role
+  // Another tab may book this child while the form is open.
+  live current_role = Entry.of(person).role
+
+  fn save_as(role: Role) {
+    changed = Entry { ..@typed, role }
     id = if person.id() is :child(number) { number } else { 0 }
-    save_and_pick(@typed.to_person(id, person.attendance().hours, store.today)) catch e {
+    save_and_pick(changed.to_person(id, person.attendance().hours, store.today)) catch e {
       @mistake = e.message
     }
   }
@@ -68,11 +70,11 @@ pub view DetailsForm(person: Person) {
     forms.close()
   }
 
-  <FormDialog title="{person.name()}’s details" mistake={@mistake} on.save={save()}>
+  <FormDialog title="{person.name()}’s details" mistake={@mistake} on.save={save_as(@current_role)}>
     <EntryFields typed={edit @typed}/>
     <div class="row">
-      if person is :booked(child) {
-        <button type="button" class="small" on.click={save_and_pick(:waiting(child))}>
+      if @current_role == :booked {
+        <button type="button" class="small" on.click={save_as(:waiting)}>
           "Move to the waiting list"
         </button>
       }

@@ -20,6 +20,7 @@ test "a child, a family and a helper are entered, and the offer follows each" {
   }
 
   expect text_of(tab, ".offer strong") == "Wed, May 12, 2027"
+  expect text_of(tab, ".event h3 span") == "Noah turns 2"
   tab.click("Add your helper")
   tab.type("Name", "Rosa")
   tab.click("Save")
@@ -71,7 +72,9 @@ test "a child can go back to the waiting list, move up it, and be removed" {
   set_time_limit(120s)
   tab = open_with(small_daycare([leo], waiting: [ava]))
   tab.click("Edit details")
+  tab.type("Note", "Back in the fall")
   tab.click("Move to the waiting list")
+  expect tab.is_visible("Back in the fall")
   expect text_of(tab, ".family h3") == "Ava | Leo" and tab.count(css(".person")) == 0
   tab.press_in(css(".families > li:last-of-type > button"), "space")
   tab.press("up")
