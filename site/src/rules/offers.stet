@@ -108,6 +108,19 @@ pub fn book(edit daycare: Daycare, child: Child, start: EnteredDay, period: Peri
     every other in daycare.waiting { other.id != child.id }
   }
 
+  // A safe place is never refused, and the days before it begins aren't touched.
+  claim result
+    == ((any other in old daycare.waiting { other.with_hours(child.attendance.hours) == child })
+      and could_start(child, start, period)
+      and (every day in start..=period.last { is_safe_day(old daycare, child, day) }))
+  claim every day in period.first..start {
+    every quarter in 0..quarters_per_day {
+      daycare.headcount(day, quarter) == (old daycare).headcount(day, quarter)
+    }
+  }
+
+  claim daycare.license == old daycare.license and daycare.helper == old daycare.helper
+
   // An inspector who calls at any time after the child has started finds the limits kept.
   claim if result {
     every day in start..=period.last {

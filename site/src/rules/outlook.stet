@@ -37,8 +37,16 @@ fn breach_on(forecast: Forecast, day: Day) -> Breach {
 
 // Returns the first day on which the booked children break a limit.
 pub fn first_breach(forecast: Forecast) -> Breach? {
-  day = try forecast.period.days().first_where(day => forecast.is_over(day))
-  breach_on(forecast, day)
+  spec daycare = forecast.daycare
+  claim (result is none) == every day in forecast.period.first..=forecast.period.last {
+    every quarter in 0..quarters_per_day { daycare.license.allows(daycare.headcount(day, quarter)) }
+  }
+
+  for day in forecast.period.first..=forecast.period.last {
+    if forecast.is_over(day) { return breach_on(forecast, day) }
+  }
+
+  none
 }
 
 // Returns what would be wrong on a day if this child came too.
@@ -106,7 +114,10 @@ pub fn Outlook.causes(self, upcoming: [Milestone], license: License) -> List<Cau
 
   var found = upcoming.filter(it => @is_let_in_by(it)).map(it => Cause.milestone(it))
   birthday = @child.turns(license.infant_months)
-  if breach.of_infants and breach.day < birthday <= breach.day + 7 { found.push(:own_birthday(birthday)) }
+  if breach.of_infants and breach.day < birthday <= breach.day + 7 {
+    found.push(:own_birthday(birthday))
+  }
+
   found
 }
 
