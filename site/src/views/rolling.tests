@@ -64,3 +64,12 @@ test "the planning period moves on overnight" {
   expect text_of(tab, ".tuesday small") == "Today"
   expect text_of(tab, ".verdict p").ends_with("Mar 1, 2028.")
 }
+
+test "a birthday's pin stands over its own week" {
+  tab = open_tab("/")
+  tab.click("Noah turns 2, Apr 15, 2027")
+
+  // It's 45 days into 53 weeks, which is in the seventh.
+  expect style_of(tab, ".pin:first-child").contains("left: 12.129")
+  expect tab.count(css(".week-column.shown:nth-child(7)")) == 1
+}

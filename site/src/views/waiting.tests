@@ -87,3 +87,15 @@ test "a short stay that only fits at its end is explained" {
   expect text_of(tab, ".reason")
     .starts_with("Room opens only for the last days that they asked for.")
 }
+
+test "Undo can't erase a booking that another tab has made since" {
+  (first, second) = (open_tab("/"), open_tab("/"))
+  first.click("Book Zoe")
+  first.click("Book the place")
+  expect first.is_enabled("Undo")
+
+  // Zoe has taken the last place after the helper goes at 4pm.
+  second.click("Book Ava to come 8:30am–4pm on Mon, Tue, Thu")
+  second.click("Book the place")
+  expect text_of(first, ".family h3") == "Sam" and first.is_disabled("Undo")
+}

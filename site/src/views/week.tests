@@ -1,5 +1,6 @@
 // Page tests open on Monday, March 1, 2027, with the example daycare.
 import test_tabs { css, open_tab }
+import ./visits { style_of, text_of }
 
 with test_tabs
 
@@ -26,4 +27,22 @@ test "each place is drawn in the color of who has it, or who could" {
   tab = open_tab("/")
   looks = ["infant", "toddler", "preschool", "free-for-any", "free-for-older", "over"]
   expect looks.map(look => tab.count(css(".friday .helped .{look}"))) == [1, 1, 2, 2, 1, 0]
+}
+
+test "the limit's line steps up for just the helper's hours" {
+  tab = open_tab("/")
+  helped = style_of(tab, ".friday .helped")
+  expect helped.contains("--limit: 7") and helped.contains("--quarters: 18")
+  expect helped.contains("left: 13.63") and helped.contains("width: 40.9")
+  expect style_of(tab, ".friday .stretch:first-child").contains("--limit: 5")
+}
+
+test "a name is dimmed in the weeks before the child starts, and after they leave" {
+  tab = open_tab("/")
+  tab.click("Owen leaves, Jun 18, 2027")
+  expect text_of(tab, ".person.away") == "Theo"
+  tab.click("Next week")
+  expect text_of(tab, ".person.away") == "Owen | Theo"
+  tab.click("Theo starts, Oct 4, 2027")
+  expect text_of(tab, ".person.away") == "Owen"
 }
