@@ -10,6 +10,8 @@
   flex-wrap: wrap;
   align-items: center;
   gap: 0.2rem;
+  min-height: 2rem;
+  margin: 0;
   padding: 0.2rem 0.3rem 0.2rem 0.7rem;
   border-radius: 8px;
   font-size: 0.85rem;
