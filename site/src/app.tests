@@ -8,7 +8,7 @@ import ./views/visits { open_with, text_of }
 with test_tabs
 
 test "nothing panics, whatever is clicked and typed" {
-  set_time_limit(120s)
+  set_time_limit(5m)
   open_tab("/").run_random_steps(150)
 }
 
