@@ -23,12 +23,33 @@ pub table Weekday | short: Str | long: Str {
 
 pub Weekday is Json
 
-pub fn date_of(day: Day) -> Date { Date.from_day_number(day) }
+// Whether a day is in the years 0 to 9999, which are all that a Date can hold.
+pub spec fn has_date(day: Day) -> Bool { -719_528 <= day <= 2_932_896 }
 
-// Day 0 was a Thursday.
-pub fn weekday_of(day: Day) -> Weekday { Weekday.all[(day.floor_mod(7) + 3) % 7] }
+pub fn date_of(day: Day) -> Date {
+  claim result.day_number() == day
 
-pub fn monday_of(day: Day) -> Day { day - Int(weekday_of(day)) }
+  Date.from_day_number(day)
+}
+
+pub fn weekday_of(day: Day) -> Weekday {
+  claim if has_date(day) { Int(result) + 1 == date_of(day).weekday() }
+
+  // Day 0 was a Thursday.
+  Weekday.all[(day.floor_mod(7) + 3) % 7]
+}
+
+pub fn monday_of(day: Day) -> Day {
+  claim weekday_of(result) == :monday and result <= day < result + 7
+
+  day - Int(weekday_of(day))
+}
+
+// An age in whole months, as a parent would count it on a calendar. It's negative before the birth.
+pub spec fn months_old(born: Date, today: Date) -> Int {
+  months_apart = (today.year - born.year) * 12 + today.month - born.month
+  if today.day < born.day { months_apart - 1 } else { months_apart }
+}
 
 // Returns the first day on which that many whole months have passed. If that month is too short to
 // have the date, it's the first of the next month, so that nobody is counted as older too soon.
@@ -49,6 +70,14 @@ pub fn months_after(day: EnteredDay, months: AgeInMonths) -> Day {
 
   // December is never too short, so the next month is in the same year.
   Date { year: due.year, month: due.month + 1, day: 1 }.day_number()
+}
+
+// Every day before that one is under the age, and no day from it on is.
+pub proof fn age_changes_on_the_day(born: EnteredDay, months: AgeInMonths, day: Day) {
+  require has_date(day)
+  claim (day < months_after(born, months)) == (months_old(date_of(born), date_of(day)) < months)
+
+  time.epoch_day_is_monotonic(date_of(day), date_of(months_after(born, months)))
 }
 
 // The days that are planned for, including both ends.

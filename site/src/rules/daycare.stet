@@ -44,6 +44,11 @@ pub fn Daycare.period_from(self, today: EnteredDay) -> Period {
 pub fn latest_start(today: EnteredDay) -> Day { months_after(today, max_planning_months) }
 
 pub fn Daycare.has_helper(self, day: Day, quarter: Int) -> Bool {
+  claim result == match @helper {
+    some(helper) => helper.attendance.is_present(day, quarter)
+    none => false
+  }
+
   @helper is some(helper) and helper.attendance.is_present(day, quarter)
 }
 

@@ -39,6 +39,11 @@ pub fn Hours.block(weekdays: [Weekday], from: Int, to: Int) -> Hours {
 }
 
 pub fn Hours.has(self, weekday: Weekday, quarter: Int) -> Bool {
+  // The whole quarter hour lies between a drop-off and its pick-up.
+  claim result == any visit in @visits {
+    visit.weekday == weekday and visit.from <= quarter and quarter + 1 <= visit.to
+  }
+
   @visits.any(visit => visit.has(weekday, quarter))
 }
 
@@ -52,6 +57,9 @@ pub fn Hours.visits_on(self, weekday: Weekday) -> List<Visit> {
 }
 
 pub fn Hours.has_day(self, weekday: Weekday) -> Bool {
+  claim result == any quarter in 0..quarters_per_day { @has(weekday, quarter) }
+
+  prove every visit in @visits { @has(visit.weekday, visit.from) }
   @visits.any(visit => visit.weekday == weekday)
 }
 

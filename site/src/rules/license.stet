@@ -1,6 +1,6 @@
 // What a license allows in any one quarter hour.
 import json { Json }
-import ./calendar { Day }
+import ./calendar { Day, date_of, has_date, months_old }
 import ./people { Child }
 
 pub const preschool_months = 36
@@ -20,10 +20,23 @@ pub table AgeGroup | label: Str {
   preschool        | "3 and up"
 }
 
-pub fn License.is_infant(self, child: Child, day: Day) -> Bool { day < child.turns(@infant_months) }
+pub fn License.is_infant(self, child: Child, day: Day) -> Bool {
+  claim if has_date(day) {
+    result == (months_old(date_of(child.born), date_of(day)) < @infant_months)
+  } by {
+    calendar.age_changes_on_the_day(child.born, @infant_months, day)
+  }
+
+  day < child.turns(@infant_months)
+}
 
 pub fn License.age_group(self, child: Child, day: Day) -> AgeGroup {
   claim (result == :infant) == @is_infant(child, day)
+  claim if has_date(day) {
+    (result == :preschool) == (months_old(date_of(child.born), date_of(day)) >= 36)
+  } by {
+    calendar.age_changes_on_the_day(child.born, preschool_months, day)
+  }
 
   if @is_infant(child, day) { return :infant }
   if day < child.turns(preschool_months) { :toddler } else { :preschool }
@@ -42,6 +55,9 @@ pub fn License.limits(self, count: Headcount) -> Limits {
 }
 
 pub fn License.allows(self, count: Headcount) -> Bool {
+  spec binding = if count.has_helper { @with_helper } else { @alone }
+  claim result == (count.children <= binding.children and count.infants <= binding.infants)
+
   // A helper who isn't there never makes room for anyone.
   claim if result and not count.has_helper {
     count.children <= @alone.children and count.infants <= @alone.infants
@@ -53,6 +69,10 @@ pub fn License.allows(self, count: Headcount) -> Bool {
 
 // Whether the limits would be kept with one more child.
 pub fn License.has_room(self, count: Headcount, for_infant: Bool) -> Bool {
+  spec binding = if count.has_helper { @with_helper } else { @alone }
+  spec infants = if for_infant { count.infants + 1 } else { count.infants }
+  claim result == (count.children + 1 <= binding.children and infants <= binding.infants)
+
   limits = @limits(count)
   count.children < limits.children
     and if for_infant { count.infants < limits.infants } else { count.infants <= limits.infants }

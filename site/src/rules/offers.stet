@@ -27,6 +27,10 @@ pub spec fn is_safe_start(forecast: Forecast, child: Child, start: Day) -> Bool 
 // Whether this could be a child's first day, if there were room. A whole week of the period has to
 // be left, or a weekday that never has room could go unchecked.
 fn could_start(child: Child, day: Day, period: Period) -> Bool {
+  spec days_left = period.last - day + 1
+  spec would_come = any quarter in 0..quarters_per_day { child.attendance.is_present(day, quarter) }
+  claim result == (day >= period.first and days_left >= 7 and day >= child.born and would_come)
+
   period.first <= day <= period.last - 6
     and child.born <= day
     and child.attendance.covers(day)

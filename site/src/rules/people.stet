@@ -10,11 +10,24 @@ pub data Attendance is Json {
   last_day: EnteredDay? = none,
 }
 
-pub fn Attendance.covers(self, day: Day) -> Bool { @first_day <= day and not @has_ended_by(day) }
+pub fn Attendance.covers(self, day: Day) -> Bool {
+  claim result == (@first_day <= day <= (@last_day else day))
 
-pub fn Attendance.has_ended_by(self, day: Day) -> Bool { @last_day is some(last) and last < day }
+  @first_day <= day and not @has_ended_by(day)
+}
+
+pub fn Attendance.has_ended_by(self, day: Day) -> Bool {
+  claim result == (day > (@last_day else day))
+
+  @last_day is some(last) and last < day
+}
 
 pub fn Attendance.is_present(self, day: Day, quarter: Int) -> Bool {
+  claim result
+    == (@first_day <= day <= (@last_day else day) and any visit in @hours.visits {
+      visit.weekday == weekday_of(day) and visit.from <= quarter and quarter + 1 <= visit.to
+    })
+
   @covers(day) and @hours.has(weekday_of(day), quarter)
 }
 
@@ -32,5 +45,8 @@ pub data Child is Json {
 pub fn Child.turns(self, months: calendar.AgeInMonths) -> Day { months_after(@born, months) }
 
 pub fn Child.with_hours(self, hours: Hours) -> Child {
+  claim result == Child { ..self, attendance: result.attendance }
+  claim result.attendance == Attendance { ..@attendance, hours }
+
   Child { ..self, attendance: Attendance { ..@attendance, hours } }
 }
