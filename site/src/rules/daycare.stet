@@ -1,6 +1,6 @@
 // All that a provider enters.
 import json { Json }
-import ./calendar { Day, EnteredDay, Period, Weekday, months_after }
+import ./calendar { Day, EnteredDay, Period, Weekday, date_of, months_after, months_old }
 import ./hours { Time }
 import ./license { Headcount, License }
 import ./people { Child, Helper }
@@ -32,6 +32,15 @@ pub fn Daycare.period_from(self, today: EnteredDay) -> Period {
     if start <= latest_start(today) { start + 6 <= result.last }
   }
 
+  // It's no longer than that needs, since a full day at its far end turns a family away.
+  claim result.last == months_after(today, @planning_months) - 1 or any child in @booked {
+    start = child.attendance.first_day
+    start <= latest_start(today) and result.last == start + 6
+  }
+
+  // However the dates were mistyped, nobody waits on a day that's over three years and a week away.
+  claim result.last < months_after(today, 36) + 7
+
   var last = max(today, months_after(today, @planning_months) - 1)
   for child in @booked {
     start = child.attendance.first_day
@@ -41,7 +50,12 @@ pub fn Daycare.period_from(self, today: EnteredDay) -> Period {
   Period { first: today, last }
 }
 
-pub fn latest_start(today: EnteredDay) -> Day { months_after(today, max_planning_months) }
+pub fn latest_start(today: EnteredDay) -> Day {
+  claim months_old(date_of(today), date_of(result)) == 36
+  claim months_old(date_of(today), date_of(result - 1)) < 36
+
+  months_after(today, max_planning_months)
+}
 
 pub fn Daycare.has_helper(self, day: Day, quarter: Int) -> Bool {
   claim result == match @helper {

@@ -70,3 +70,20 @@ test "the period is stretched to hold a place that's booked for after its end" {
   expect period.last == day("2028-04-09")
   expect earliest_start(Forecast(daycare, period), ava) is none
 }
+
+test "a full day just after the period turns nobody away" {
+  var daycare = small_daycare([noah], helper_for(all_day, until: "2027-03-31"))
+  daycare.license.infant_months = 36
+  for (months, start) in [(1, some(spring.first)), (2, none)] {
+    daycare.planning_months = months
+    expect earliest_start(Forecast(daycare, daycare.period_from(spring.first)), ava) == start
+  }
+}
+
+test "only a booked child who starts within three years stretches the period" {
+  for (from, last) in [("2030-03-01", "2030-03-07"), ("2030-03-02", "2028-02-29")] {
+    theo = child("Theo", "2028-01-01", all_day, from: from)
+    expect small_daycare([theo]).period_from(spring.first).last == day(last)
+    expect small_daycare([], waiting: [theo]).period_from(spring.first).last == day("2028-02-29")
+  }
+}
