@@ -98,6 +98,13 @@ pub fn earliest_start(forecast: Forecast, child: Child) -> Day? {
   first_possible_start(child, forecast.period, from)
 }
 
+// Whether this child is still waiting, with these hours or others, and this start is still safe.
+spec fn is_bookable(daycare: Daycare, child: Child, start: Day, period: Period) -> Bool {
+  (any other in daycare.waiting { other.with_hours(child.attendance.hours) == child })
+    and could_start(child, start, period)
+    and every day in start..=period.last { is_safe_day(daycare, child, day) }
+}
+
 // Gives a waiting child a place from `start`. Another tab may have changed things since the offer
 // was shown, so it's checked again, and the result says whether it was booked.
 pub fn book(edit daycare: Daycare, child: Child, start: EnteredDay, period: Period) -> Bool {
@@ -108,22 +115,20 @@ pub fn book(edit daycare: Daycare, child: Child, start: EnteredDay, period: Peri
     identical(daycare, old daycare)
   }
 
+  // The other families keep their details and their order, and nothing but the two lists changes.
   claim if result {
-    every other in daycare.waiting { other.id != child.id }
+    daycare.waiting == (old daycare).waiting.filter(other => other.id != child.id)
   }
 
+  claim daycare == Daycare { ..old daycare, booked: daycare.booked, waiting: daycare.waiting }
+
   // A safe place is never refused, and the days before it begins aren't touched.
-  claim result
-    == ((any other in old daycare.waiting { other.with_hours(child.attendance.hours) == child })
-      and could_start(child, start, period)
-      and (every day in start..=period.last { is_safe_day(old daycare, child, day) }))
+  claim result == is_bookable(old daycare, child, start, period)
   claim every day in period.first..start {
     every quarter in 0..quarters_per_day {
       daycare.headcount(day, quarter) == (old daycare).headcount(day, quarter)
     }
   }
-
-  claim daycare.license == old daycare.license and daycare.helper == old daycare.helper
 
   // An inspector who calls at any time after the child has started finds the limits kept.
   claim if result {
@@ -145,4 +150,25 @@ pub fn book(edit daycare: Daycare, child: Child, start: EnteredDay, period: Peri
   daycare.booked.push(newcomer)
   daycare.waiting.retain(other => other.id != child.id)
   true
+}
+
+// Books a place for the planning period that this daycare has today. The page books through here,
+// so that it can't check a place against a period that another tab has lengthened since.
+pub fn accept(edit daycare: Daycare, child: Child, start: EnteredDay, today: EnteredDay) -> Bool {
+  spec period = (old daycare).period_from(today)
+  claim result == is_bookable(old daycare, child, start, period)
+  claim if not result { identical(daycare, old daycare) }
+
+  // A booking never stretches the period over days that it wasn't checked against.
+  claim daycare.period_from(today) == period
+
+  // No booking puts her over a limit in a quarter hour that was within them.
+  claim every day in period.first..=period.last {
+    every quarter in 0..quarters_per_day {
+      daycare.license.allows(daycare.headcount(day, quarter))
+        or not (old daycare).license.allows((old daycare).headcount(day, quarter))
+    }
+  }
+
+  book(edit daycare, child, start, daycare.period_from(today))
 }

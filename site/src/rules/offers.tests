@@ -63,6 +63,15 @@ test "a place can't be booked early, twice, or for two families" {
   expect daycare.booked.map(it => it.name) == ["Noah", "Ava"] and daycare.waiting == [zoe]
 }
 
+test "a booking leaves the other families in their order, and the settings as they were" {
+  (zoe, sam) = (child("Zoe", "2026-11-01", all_day), child("Sam", "2023-01-01", all_day))
+  before = Daycare { ..small_daycare([], waiting: [zoe, ava, sam, noah]), planning_months: 3 }
+  var daycare = copy before
+  expect accept(edit daycare, ava, spring.first, spring.first)
+  placed = child("Ava", "2026-10-01", all_day, from: "2027-03-01")
+  expect daycare == Daycare { ..before, booked: [placed], waiting: [zoe, sam, noah] }
+}
+
 test "the period is stretched to hold a place that's booked for after its end" {
   expect small_daycare([]).period_from(spring.first).last == day("2028-02-29")
   daycare = small_daycare([child("Theo", "2028-01-01", all_day, from: "2028-04-03")])

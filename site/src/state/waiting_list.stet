@@ -20,8 +20,8 @@ pub action book(child: Child, start: Day) {
   detail = "{words.hours(child.attendance.hours)}. {effects.join(" ")}"
   if not await dialog.confirm(question, detail: detail.trim(), accept: "Book the place") { return }
 
-  period = store.period
-  if store.change(it => offers.book(edit it, child, start, period)) {
+  today = store.today
+  if store.change(it => offers.accept(edit it, child, start, today)) {
     brush.pick(:child(child.id))
     shown_week.show(start)
     toasts.show("{child.name} starts on {words.full_date(start)}.", kind: :success)

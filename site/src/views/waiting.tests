@@ -1,5 +1,5 @@
 import test_tabs { css, open_tab, wait }
-import ../rules/samples { between, child, small_daycare, workweek }
+import ../rules/samples { between, child, helper_for, small_daycare, workweek }
 import ./visits { open_with, text_of }
 
 with test_tabs
@@ -69,6 +69,20 @@ test "two tabs can't both give away one place" {
   second.click("Book the place")
   expect second.is_visible("Things have changed since that offer, so it wasn’t booked.")
   expect text_of(second, ".family h3") == "Zoe" and second.is_disabled("Undo")
+}
+
+test "an offer is checked again if another tab has lengthened the period" {
+  leo = child("Leo", "2026-06-01", all_day)
+  helper = helper_for(all_day, until: "2028-02-29")
+  first = open_with(small_daycare([leo], helper, [ava]))
+  second = open_tab("/")
+  first.click("Book Ava")
+  second.click("License")
+  second.type("Plan ahead (months)", "13")
+  second.click("Save")
+  first.click("Book the place")
+  expect first.is_visible("Things have changed since that offer, so it wasn’t booked.")
+  expect text_of(first, ".offer strong") == "No start date yet"
 }
 
 test "an offer for today can't be accepted tomorrow" {
