@@ -82,10 +82,12 @@ fn day_swaps(hours: Hours, open: OpeningHours) -> List<Proposal> {
 fn day_drops(hours: Hours) -> List<Proposal> {
   weekdays = hours.weekdays()
   if weekdays.size < min_days_to_drop_one { return [] }
-  weekdays.map(dropped => Proposal {
+  drops = weekdays.map(dropped => Proposal {
     change: :drop(dropped),
     hours: Hours { visits: hours.visits.filter(visit => visit.weekday != dropped) },
   })
+
+  drops.filter(proposal => proposal.hours.size() * 2 >= hours.size())
 }
 
 // For each quarter hour of the week, the day from which it always has room for a certain child.
@@ -117,38 +119,57 @@ fn Openings.day_for(self, visit: Visit) -> Day {
 }
 
 // Finds the soonest start within `reach` quarter hours of the times that were asked for, and then
-// moves each visit as little as that start needs.
+// moves each visit as little as that start needs. Visits are kept apart, since two that met would
+// be booked as one, which isn't what the family was told.
 fn retimed(forecast: Forecast, child: Child, openings: Openings, reach: Int) -> Proposal {
   visits = child.attendance.hours.visits
-  choices = visits.map(visit => nearby_visits(visit, reach, forecast.daycare.open))
+  choices = List.filled_by(visits.size, index => {
+    nearby = nearby_visits(visits[index], reach, forecast.daycare.open)
+    nearby.filter(visit => fits_between(visits[..index], visit, visits[index + 1..]))
+  })
+
   soonest_each = choices.filter_map(nearby => nearby.map(visit => openings.day_for(visit)).min())
   soonest = soonest_each.max() else forecast.period.first
   start = first_possible_start(child, forecast.period, soonest) else soonest
 
   var retimings = List<Retiming>(), hours = Hours {}
   for index, asked in visits {
-    offered = choices[index].first_where(visit => openings.day_for(visit) <= start) else asked
+    offered = choices[index].first_where(
+      visit => openings.day_for(visit) <= start and fits_between(hours.visits, visit, [])
+    ) else asked
     if offered != asked { retimings.push(Retiming { asked, offered }) }
     hours.visits.push(offered)
   }
 
-  Proposal { change: :retime(retimings), hours: hours.tidied() }
+  Proposal { change: :retime(retimings), hours }
+}
+
+fn fits_between(earlier: [Visit], visit: Visit, later: [Visit]) -> Bool {
+  earlier.all(other => other.is_before(visit)) and later.all(other => visit.is_before(other))
 }
 
 // Returns the visits that could stand in for this one, nearest first. None is longer than it, or
 // under half as long, or moves into a time when the daycare is closed.
 fn nearby_visits(asked: Visit, reach: Int, open: OpeningHours) -> List<Visit> {
-  earliest = max(asked.from - reach, min(open.from, asked.from))
-  latest = min(asked.to + reach, max(open.to, asked.to))
   var visits = List<Visit>()
-  for from in earliest..=asked.from + reach {
-    for to in asked.to - reach..=latest {
+  for from in max(asked.from - reach, 0)..=asked.from + reach {
+    for to in asked.to - reach..=min(asked.to + reach, quarters_per_day) {
       size = to - from
-      if size <= asked.size() <= size * 2 {
-        visits.push(Visit { weekday: asked.weekday, from, to })
-      }
+      if not (size <= asked.size() <= size * 2) { continue }
+      visit = Visit { weekday: asked.weekday, from, to }
+      if adds_only_open_time(visit, asked, open) { visits.push(visit) }
     }
   }
 
   visits.sorted_by(visit => (visit.from - asked.from).abs() + (visit.to - asked.to).abs())
+}
+
+fn adds_only_open_time(visit: Visit, asked: Visit, open: OpeningHours) -> Bool {
+  for quarter in visit.from..visit.to {
+    if not asked.has(visit.weekday, quarter) and not open.has(visit.weekday, quarter) {
+      return false
+    }
+  }
+
+  true
 }

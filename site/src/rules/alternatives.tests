@@ -58,3 +58,36 @@ test "no change is suggested unless it gains a week" {
   expect suggested([child("Noah", "2025-03-08", early)], all_day)
     == [(between(workweek, 815, 1700), spring.first)]
 }
+
+test "a visit isn't moved onto the child's next one" {
+  early = infant(between(workweek, 700, 900))
+  first_visit = between(workweek, 800, 900)
+  expect suggested([early], first_visit.plus(between(workweek, 915, 1200))).is_empty()
+  expect suggested([early], first_visit.plus(between(workweek, 930, 1200))).is_empty()
+  next_visit = between(workweek, 945, 1200)
+  expect suggested([early], first_visit.plus(next_visit))
+    == [(between(workweek, 900, 930).plus(next_visit), spring.first)]
+}
+
+test "two visits aren't both moved into the one gap between them" {
+  for gap_ends in [930, 1000] {
+    gap = between(workweek, 900, gap_ends)
+    asked = between(workweek, 800, gap_ends + 100).minus(gap)
+    expect suggested([infant(between(workweek, 700, 1800).minus(gap))], asked).is_empty()
+  }
+}
+
+test "a visit outside the opening hours isn't moved to another time that's closed" {
+  for (weekday, from) in [(Weekday.monday, 500), (Weekday.saturday, 900)] {
+    asked = between([weekday], from, from + 100)
+    expect suggested([infant(asked)], asked).all(((hours, _)) => not hours.has_day(weekday))
+  }
+}
+
+test "a day isn't given up if it's more than half of the hours" {
+  booked = infant(between([:wednesday, :thursday, :friday], 700, 1800))
+  short_days = between([:monday, :tuesday], 800, 1000)
+  expect suggested([booked], short_days.plus(between([:wednesday], 800, 1200)))
+    == [(short_days, spring.first)]
+  expect suggested([booked], short_days.plus(between([:wednesday], 800, 1215))).is_empty()
+}

@@ -12,6 +12,10 @@ pub type PlanningMonths = Int where 1 <= it <= max_planning_months, "Enter 1 to 
 pub data OpeningHours is Json { weekdays: List<Weekday>, from: Time, to: Time }
   where from < to and not weekdays.is_empty()
 
+pub fn OpeningHours.has(self, weekday: Weekday, quarter: Int) -> Bool {
+  @weekdays.has(weekday) and @from <= quarter < @to
+}
+
 pub data Daycare is Json {
   license: License,
   open: OpeningHours,

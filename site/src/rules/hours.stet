@@ -16,6 +16,11 @@ pub fn Visit.has(self, weekday: Weekday, quarter: Int) -> Bool {
   @weekday == weekday and @from <= quarter < @to
 }
 
+// Whether this is earlier in the week than another visit, and doesn't touch it.
+pub fn Visit.is_before(self, other: Visit) -> Bool {
+  if @weekday == other.weekday { @to < other.from } else { Int(@weekday) < Int(other.weekday) }
+}
+
 pub data Hours is Json { visits: List<Visit> = [] }
 
 // Returns the quarter hours that pass a test, as visits that are in order and don't touch.

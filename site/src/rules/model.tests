@@ -1,101 +1,131 @@
-// Compares the offers for generated daycares with a slow model. The model works from calendar dates
-// and its own records, so it also checks the small helpers that the claims share with the code.
+// A slow model of the rules, and the offers for drawn daycares compared with it. The model works
+// from calendar dates, and only reads the records' fields. It mustn't call the code that it checks.
 import time { Date }
-import ./calendar { Period, Weekday }
-import ./forecast { Forecast }
-import ./hours { Hours }
+import ./daycare { Daycare }
+import ./drawn
+import ./license { Headcount, License }
 import ./milestones { milestones_in }
-import ./outlook { Outlook }
-import ./people { Attendance, Child, Helper }
-import ./samples { day, small_daycare }
+import ./offers { earliest_start }
+import ./outlook { Outlook, first_breach }
+import ./people { Attendance, Child }
 
-// There are few days and times, so that people often overlap.
-type Offset = Int where 0 <= it < 35
-type Quarters = Int where 1 <= it <= 6
+fn date(day: Int) -> Date { Date.from_day_number(day) }
 
-data Someone {
-  turns_two: Offset,
-  starts: Offset,
-  stays: Offset?,
-  days: [Bool; 3],
-  from: Quarters,
-  size: Quarters,
-}
+fn months_between(from: Int, to: Int) -> Int { date(from).months_until(date(to)) }
 
-const period = Period { first: day("2027-03-03"), last: day("2027-04-13") }
-
-fn Someone.born(self) -> Int { day("2025-03-10") + @turns_two }
-
-fn Someone.comes_on(self, number: Int) -> Bool {
-  days_in = number - period.first - @starts
-  0 <= days_in <= (@stays else 999)
-    and (@days.get(Date.from_day_number(number).weekday() - 1) else false)
-}
-
-fn Someone.is_there(self, number: Int, quarter: Int) -> Bool {
-  @comes_on(number) and 0 <= quarter - 40 - @from < @size
-}
-
-fn is_legal(children: [Someone], helper: Someone, number: Int) -> Bool {
-  date = Date.from_day_number(number)
-  for quarter in 40..55 {
-    there = children.filter(it => it.is_there(number, quarter))
-    infants = there.count(it => Date.from_day_number(it.born()).months_until(date) < 24)
-    extra = if helper.is_there(number, quarter) { 1 } else { 0 }
-    if there.size > 2 + extra or infants > 1 + extra { return false }
+pub fn planned_days(daycare: Daycare, today: Int) -> List<Int> {
+  var last = today
+  while months_between(today, last + 1) < daycare.planning_months { last += 1 }
+  for child in daycare.booked {
+    start = child.attendance.first_day
+    if months_between(today, start - 1) < 36 { last = max(last, start + 6) }
   }
 
-  true
+  List.filled_by(last - today + 1, offset => today + offset)
 }
 
-fn Someone.child(self, id: Int) -> Child {
-  weekdays = Weekday.all.filter(it => @days.get(Int(it)) else false)
-  var attendance = Attendance {
-    hours: Hours.block(weekdays, 40 + @from, 40 + @from + @size),
-    first_day: period.first + @starts,
+// Returns the quarter hours of a day in which someone is there.
+pub fn quarters_there(attendance: Attendance, day: Int) -> List<Int> {
+  var quarters = List<Int>()
+  if day < attendance.first_day or day > (attendance.last_day else day) { return quarters }
+  weekday = date(day).weekday()
+  for visit in attendance.hours.visits {
+    if Int(visit.weekday) + 1 != weekday { continue }
+    for quarter in visit.from..visit.to { quarters.push(quarter) }
   }
 
-  if @stays is some(stays) { attendance.last_day = attendance.first_day + stays }
-  Child { id, name: "Child {id}", born: @born(), attendance }
+  quarters
 }
 
-fn forecast_for(booked: [Someone], helper: Someone) -> Forecast {
-  children = List.filled_by(booked.size, id => booked[id].child(id))
-  Forecast(
-    small_daycare(children, Helper { name: "Rosa", attendance: helper.child(0).attendance }),
-    period,
-  )
+pub fn is_infant(license: License, child: Child, day: Int) -> Bool {
+  months_between(child.born, day) < license.infant_months
 }
 
-test "the earliest start is the model's" (booked: [Someone; 3], helper: Someone, waiting: Someone) {
-  everyone: List<Someone> = [booked[0], booked[1], booked[2], waiting]
-  illegal_days = period.days().filter(number => not is_legal(everyone, helper, number))
-  expected = period.days().first_where(start => {
-    waiting.comes_on(start) and start + 6 <= period.last and illegal_days.all(it => it < start)
+pub fn counts_on(daycare: Daycare, day: Int) -> List<Headcount> {
+  var counts = List.filled(96, Headcount { children: 0, infants: 0, has_helper: false })
+  for child in daycare.booked {
+    infants = if is_infant(daycare.license, child, day) { 1 } else { 0 }
+    for quarter in quarters_there(child.attendance, day) {
+      counts[quarter].children += 1
+      counts[quarter].infants += infants
+    }
+  }
+
+  helper = daycare.helper else return counts
+  for quarter in quarters_there(helper.attendance, day) { counts[quarter].has_helper = true }
+  counts
+}
+
+pub fn is_legal(license: License, count: Headcount) -> Bool {
+  limits = if count.has_helper { license.with_helper } else { license.alone }
+  count.children <= limits.children and count.infants <= limits.infants
+}
+
+fn is_legal_day(daycare: Daycare, day: Int) -> Bool {
+  counts_on(daycare, day).all(count => is_legal(daycare.license, count))
+}
+
+pub fn illegal_days(daycare: Daycare, today: Int) -> List<Int> {
+  planned_days(daycare, today).filter(day => not is_legal_day(daycare, day))
+}
+
+// Enrolls the child, and returns the first of their days after which nothing is wrong.
+pub fn first_start(daycare: Daycare, child: Child, today: Int) -> Int? {
+  days = planned_days(daycare, today)
+  enrolled = Daycare { ..daycare, booked: daycare.booked + [child] }
+  last_illegal = days.last_where(day => not is_legal_day(enrolled, day)) else 0
+  days.first_where(day => {
+    comes = day >= child.born and not quarters_there(child.attendance, day).is_empty()
+    comes and day > last_illegal and days.has(day + 6)
   })
-
-  expect Outlook(forecast_for(booked, helper), waiting.child(9)).start == expected
 }
 
-test "a suggestion is small, and sooner" (booked: [Someone; 3], helper: Someone, waiting: Someone) {
-  outlook = Outlook(forecast_for(booked, helper), waiting.child(9))
-  asked = outlook.child.attendance.hours
-  for alternative in outlook.alternatives {
-    offered = alternative.child.attendance.hours
-    expect alternative.child == outlook.child.with_hours(offered)
-    expect alternative.start + 7 <= (outlook.start else Int.max_value())
-    expect offered != asked and offered.size() <= asked.size() <= offered.size() * 2
+test "the period, each count and the first breach are the model's" (seed: u64) {
+  set_time_limit(120s)
+  scene = drawn.scene(seed)
+  forecast = scene.forecast()
+  expect forecast.period.days() == planned_days(scene.daycare, scene.today)
+  for day in forecast.period.days() {
+    counts = List.filled_by(96, quarter => forecast.headcount(day, quarter))
+    expect counts == counts_on(scene.daycare, day)
+  }
+
+  expect first_breach(forecast)?.day == illegal_days(scene.daycare, scene.today).first()
+}
+
+test "the earliest start is the model's" (seed: u64) {
+  set_time_limit(120s)
+  scene = drawn.scene(seed)
+  forecast = scene.forecast()
+  for child in scene.daycare.waiting {
+    expect Outlook(forecast, child).start == first_start(scene.daycare, child, scene.today)
   }
 }
 
-test "a wait that ends has a cause to show" (
-  booked: [Someone; 3],
-  helper: Someone,
-  waiting: Someone,
-) {
-  forecast = forecast_for(booked, helper)
-  outlook = Outlook(forecast, waiting.child(9))
-  if outlook.start is not none and outlook.obstacle is some(:no_room(_)) {
-    expect not outlook.causes(milestones_in(forecast), forecast.daycare.license).is_empty()
+test "a suggestion is small, and sooner" (seed: u64) {
+  set_time_limit(120s)
+  scene = drawn.scene(seed)
+  forecast = scene.forecast()
+  for child in scene.daycare.waiting {
+    outlook = Outlook(forecast, child)
+    asked = child.attendance.hours
+    for alternative in outlook.alternatives {
+      offered = alternative.child.attendance.hours
+      expect alternative.child == child.with_hours(offered)
+      expect alternative.start + 7 <= (outlook.start else Int.max_value())
+      expect offered != asked and offered.size() <= asked.size() <= offered.size() * 2
+    }
+  }
+}
+
+test "a wait that ends has a cause to show" (seed: u64) {
+  set_time_limit(120s)
+  scene = drawn.scene(seed)
+  forecast = scene.forecast()
+  for child in scene.daycare.waiting {
+    outlook = Outlook(forecast, child)
+    if outlook.start is not none and outlook.obstacle is some(:no_room(_)) {
+      expect not outlook.causes(milestones_in(forecast), forecast.daycare.license).is_empty()
+    }
   }
 }

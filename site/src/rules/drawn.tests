@@ -1,0 +1,148 @@
+// Draws whole daycares for the generated tests. They're nearly full, and their dates and times are
+// close together, so that families have to wait and things often happen on the same day.
+import random { Rng }
+import time { Date }
+import ./calendar { EnteredDay, Period, Weekday }
+import ./daycare { Daycare, OpeningHours }
+import ./forecast { Forecast }
+import ./hours { Hours, Visit }
+import ./license { License, Limits }
+import ./model
+import ./outlook
+import ./people { Attendance, Child, Helper }
+import ./samples { day }
+
+pub data Scene { daycare: Daycare, today: EnteredDay }
+
+pub fn Scene.period(self) -> Period { @daycare.period_from(@today) }
+
+pub fn Scene.forecast(self) -> Forecast { Forecast(@daycare, @period()) }
+
+pub fn scene(seed: u64, today: EnteredDay? = none) -> Scene {
+  var rng = random.new(seed)
+  first = today else rng.between(day("2026-01-01"), day("2032-12-31"))
+  planning_months = if rng.chance(0.1) { rng.between(1, 36) } else { rng.between(1, 5) }
+  days = planning_months * 31
+  eventful_days = List.filled_by(3, _ => first + rng.below(days))
+  open = opening_hours(edit rng)
+  var dice = Dice { rng, today: first, days, open, eventful_days }
+  Scene { daycare: dice.daycare(planning_months), today: first }
+}
+
+fn opening_hours(edit rng: Rng) -> OpeningHours {
+  var weekdays = Weekday.all.filter(_ => rng.chance(0.7))
+  if weekdays.is_empty() { weekdays.push(:sunday) }
+  size = rng.between(8, 44)
+  from = rng.between(-10, 106 - size).clamp(0, 96 - size)
+  OpeningHours { weekdays, from, to: from + size }
+}
+
+type Dice { rng: Rng, today: Int, days: Int, open: OpeningHours, eventful_days: List<Int> }
+
+fn Dice.daycare(edit self, planning_months: Int) -> Daycare {
+  var daycare = Daycare { license: @license(), open: @open, planning_months }
+  if @rng.chance(0.7) {
+    daycare.helper = Helper { name: "Rosa", attendance: @attendance() }
+  }
+
+  // A few providers have booked more children than they may.
+  is_careless = @rng.chance(0.15)
+  for id in 0..@rng.between(0, 14) {
+    daycare.booked.push(@child(id, daycare.license))
+    if not is_careless and not model.illegal_days(daycare, @today).is_empty() {
+      _ = daycare.booked.pop()
+    }
+  }
+
+  for id in 20..23 { daycare.waiting.push(@child(id, daycare.license)) }
+  daycare
+}
+
+fn Dice.license(edit self) -> License {
+  children = if @rng.chance(0.8) { @rng.between(1, 3) } else { @rng.between(0, 8) }
+  alone = Limits { children, infants: @rng.between(0, children) }
+  helped = children + @rng.below(3)
+  with_helper = Limits { children: helped, infants: @rng.between(alone.infants, helped) }
+  License { infant_months: @rng.between(1, 36), alone, with_helper }
+}
+
+fn Dice.child(edit self, id: Int, license: License) -> Child {
+  Child { id, name: "Child {id}", born: @birth_date(license), attendance: @attendance() }
+}
+
+// Many children outgrow infancy in the period, and many were born in the last days of a month.
+fn Dice.birth_date(edit self, license: License) -> Int {
+  if @rng.chance(0.3) { return @today - @rng.between(-40, 1800) }
+  due = Date.from_day_number(@some_day())
+  born = due.plus_months(-license.infant_months) else panic("it's far from the year 0")
+  if @rng.chance(0.6) { return born.day_number() }
+  last = time.days_in_month(born.year, born.month)
+  Date { ..born, day: last - @rng.below(3) }.day_number()
+}
+
+fn Dice.some_day(edit self) -> Int {
+  if @rng.chance(0.5) { return @today + @rng.below(@days + 20) }
+  @eventful_days[@rng.below(@eventful_days.size)]
+}
+
+fn Dice.attendance(edit self) -> Attendance {
+  first_day = if @rng.chance(0.7) { @today - @rng.below(30) } else { @some_day() }
+  var attendance = Attendance { hours: @hours(), first_day }
+  if @rng.chance(0.45) { attendance.last_day = max(first_day, @some_day()) }
+  attendance
+}
+
+// Most days are alike. A few are days on which the daycare is closed.
+fn Dice.hours(edit self) -> Hours {
+  usual = @times()
+  var visits = List<Visit>()
+  for weekday in Weekday.all {
+    if not @rng.chance(if @open.weekdays.has(weekday) { 0.7 } else { 0.05 }) { continue }
+    times = if @rng.chance(0.8) { usual } else { @times() }
+    for (from, to) in times { visits.push(Visit { weekday, from, to }) }
+  }
+
+  Hours { visits }
+}
+
+// Returns up to three visits that don't touch, which may begin or end outside the opening hours.
+fn Dice.times(edit self) -> List<(Int, Int)> {
+  choices =
+    List.filled_by(97, quarter => quarter).filter(it => @open.from - 3 <= it <= @open.to + 3)
+  count = if @rng.chance(0.6) { 1 } else { @rng.between(2, 3) }
+  ends = @rng.sample(choices, count * 2).sorted()
+  List.filled_by(count, index => (ends[index * 2], ends[index * 2 + 1]))
+}
+
+// If the dice stopped giving one of these, the generated tests would pass without trying it.
+test "the drawn daycares have every kind of answer" {
+  set_time_limit(120s)
+  var seen = Map<Text, Int>()
+  for seed in 0..100 {
+    drawn = scene(u64(seed))
+    forecast = drawn.forecast()
+    for child in drawn.daycare.waiting {
+      found = outlook.Outlook(forecast, child)
+      answer = match (found.start, found.obstacle) {
+        (some(_), none) => "at once"
+        (some(_), some(:no_room(_))) => "after a wait"
+        (none, some(:no_room(_))) => "never"
+        (_, some(:already_over(_))) => "already over"
+        else => "no possible day"
+      }
+
+      seen.get_or_insert(answer, 0) += 1
+      for alternative in found.alternatives {
+        change = match alternative.change {
+          :retime(_) => "retime"
+          :swap(_, _) => "swap"
+          :drop(_) => "drop"
+        }
+
+        seen.get_or_insert(change, 0) += 1
+      }
+    }
+  }
+
+  expect seen.size == 8 and seen.all((_, count) => count >= 5)
+}
