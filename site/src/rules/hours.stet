@@ -23,19 +23,58 @@ pub fn Visit.is_before(self, other: Visit) -> Bool {
 
 pub data Hours is Json { visits: List<Visit> = [] }
 
-// Returns the quarter hours that pass a test, as visits that are in order and don't touch.
-pub fn Hours.matching(is_included: fn(Weekday, Int) -> Bool) -> Hours {
-  var visits = List<Visit>()
-  for weekday in Weekday.all {
-    var from = 0
-    for quarter in 0..=quarters_per_day {
-      if quarter < quarters_per_day and is_included(weekday, quarter) { continue }
-      if from < quarter { visits.push(Visit { weekday, from, to: quarter }) }
-      from = quarter + 1
+// Whether the visits are in order and don't touch, so that each has a real drop-off and pick-up.
+pub spec fn is_tidy(visits: [Visit]) -> Bool {
+  every later in 0..visits.size {
+    every earlier in 0..later { visits[earlier].is_before(visits[later]) }
+  }
+}
+
+// Returns the quarter hours that pass a test.
+pub fn Hours.matching(is_included: pure fn(Weekday, Int) -> Bool) -> Hours {
+  claim is_tidy(result.visits)
+  claim every weekday: Weekday {
+    every quarter in 0..quarters_per_day {
+      result.has(weekday, quarter) == is_included(weekday, quarter)
     }
   }
 
+  var visits = List<Visit>()
+  for index, weekday in Weekday.all {
+    invariant is_tidy(visits) and every visit in visits { Int(visit.weekday) < index }
+    invariant every day: Weekday {
+      every quarter in 0..quarters_per_day {
+        visits.any(it => it.has(day, quarter)) == (Int(day) < index and is_included(day, quarter))
+      }
+    }
+
+    visits.append(visits_matching(weekday, is_included))
+  }
+
   Hours { visits }
+}
+
+fn visits_matching(weekday: Weekday, is_included: pure fn(Weekday, Int) -> Bool) -> List<Visit> {
+  claim is_tidy(result) and every visit in result { visit.weekday == weekday }
+  claim every quarter in 0..quarters_per_day {
+    result.any(it => it.has(weekday, quarter)) == is_included(weekday, quarter)
+  }
+
+  var visits = List<Visit>(), from = 0
+  for quarter in 0..quarters_per_day {
+    invariant 0 <= from <= quarter and is_tidy(visits)
+    invariant every visit in visits { visit.weekday == weekday and visit.to < from }
+    invariant every done in 0..quarter {
+      (done >= from or visits.any(it => it.has(weekday, done))) == is_included(weekday, done)
+    }
+
+    if is_included(weekday, quarter) { continue }
+    if from < quarter { visits.push(Visit { weekday, from, to: quarter }) }
+    from = quarter + 1
+  }
+
+  if from < quarters_per_day { visits.push(Visit { weekday, from, to: quarters_per_day }) }
+  visits
 }
 
 // Returns the same times on each of several days.
@@ -79,7 +118,19 @@ pub fn Hours.minus(self, other: Hours) -> Hours {
 }
 
 // Returns the same quarter hours, with visits that overlap or touch joined.
-pub fn Hours.tidied(self) -> Hours { Hours.matching((weekday, quarter) => @has(weekday, quarter)) }
+pub fn Hours.tidied(self) -> Hours {
+  claim is_tidy(result.visits) and has_same_times(result, self)
+
+  Hours.matching((weekday, quarter) => @has(weekday, quarter))
+}
+
+pub spec fn has_same_times(first: Hours, second: Hours) -> Bool {
+  every weekday: Weekday {
+    every quarter in 0..quarters_per_day {
+      first.has(weekday, quarter) == second.has(weekday, quarter)
+    }
+  }
+}
 
 pub fn Hours.shared_with(self, other: Hours) -> Hours {
   Hours.matching((weekday, quarter) => @has(weekday, quarter) and other.has(weekday, quarter))

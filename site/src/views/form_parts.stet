@@ -1,7 +1,8 @@
 // The pieces that the forms share.
 import widgets/dialog { AlertDialog }
 import ../rules/calendar { Weekday }
-import ../rules/hours { Hours, quarters_per_day }
+import ../rules/hours { quarters_per_day }
+import ../rules/typed_hours { Block }
 import ../state/forms
 import ../state/store
 import ./words
@@ -21,20 +22,10 @@ pub view FormDialog(title: Str, mistake: Str, on.save, children: view()) {
   </AlertDialog>
 }
 
-// Some days and a time of day as they're being chosen, which may not make sense yet.
-pub data Block { weekdays: List<Weekday>, from: Int, to: Int }
-
 pub fn opening_block() -> Block {
   open = store.daycare.open
   Block { weekdays: open.weekdays, from: open.from, to: open.to }
 }
-
-pub fn Block.mistake(self) -> Text {
-  if @weekdays.is_empty() { return "Choose at least one day." }
-  if @from < @to { "" } else { "“Until” has to be later than “From”." }
-}
-
-pub fn Block.hours(self) -> Hours { Hours.block(@weekdays, @from, @to) }
 
 pub view BlockFields(legend: Str, edit block: Block) {
   fn set_day(changed: Weekday, is_on: Bool) {

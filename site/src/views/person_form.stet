@@ -3,12 +3,12 @@ import icons { Icon }
 import widgets/toasts
 import ../rules/calendar { date_of }
 import ../rules/entry { Entry, Role }
-import ../rules/hours { Hours, quarters_per_day }
 import ../rules/roster { Person }
+import ../rules/typed_hours { Effect }
 import ../state/brush
 import ../state/forms
 import ../state/store
-import ./form_parts { Block, BlockFields, FormDialog, opening_block }
+import ./form_parts { BlockFields, FormDialog, opening_block }
 import ./words
 
 pub table add_label(role: Role) -> Str {
@@ -140,20 +140,6 @@ pub view HoursForm(person: Person) {
       </select>
     </label>
   </FormDialog>
-}
-
-table Effect | label: Str {
-  replace    | "Use just these hours"
-  add        | "Add these hours"
-  erase      | "Erase these hours"
-}
-
-fn Effect.applied(self, hours: Hours, block: Block) -> Hours {
-  match self {
-    :replace => hours.minus(Hours.block(block.weekdays, 0, quarters_per_day)).plus(block.hours())
-    :add => hours.plus(block.hours())
-    :erase => hours.minus(block.hours())
-  }
 }
 
 pub view AddButton(role: Role) {
