@@ -1,9 +1,10 @@
 // Looks for a small change of hours that would let a child start sooner. The search only proposes
 // hours. Their start date always comes from `earliest_start`, so it carries an offer's promise.
 import ./calendar { Day, Weekday, weekday_of }
+import ./changes { Change, Retiming, gives, is_small, is_small_move, lists_the_moves }
 import ./daycare { OpeningHours }
 import ./forecast { Forecast }
-import ./hours { Hours, Visit, quarters_per_day }
+import ./hours { Hours, Visit, is_tidy, quarters_per_day }
 import ./offers { earliest_start, first_possible_start, is_safe_start }
 import ./people { Child }
 
@@ -16,19 +17,31 @@ const min_days_gained = 7
 // Giving up a day is only a small change for a child who'd come on at least this many.
 const min_days_to_drop_one = 3
 
-pub data Retiming { asked: Visit, offered: Visit }
-
-pub type Change = retime(List<Retiming>) | swap(from: Weekday, to: Weekday) | drop(Weekday)
-
 // `child` has the changed hours.
 pub data Alternative { change: Change, child: Child, start: Day }
 
 data Proposal { change: Change, hours: Hours }
 
+// This is the promise that a suggestion makes to the family of `asking`.
+pub spec fn is_fair(forecast: Forecast, asking: Child, found: Alternative, to_beat: Day?) -> Bool {
+  (asked, offered) = (asking.attendance.hours, found.child.attendance.hours)
+  found.child == asking.with_hours(offered)
+    and gives(found.change, asked, offered)
+    and is_small(found.change, asked, offered, forecast.daycare.open)
+    and earliest_start(forecast, found.child) == found.start
+    and if to_beat is some(day) { found.start + 7 <= day }
+}
+
+spec fn is_sound(proposal: Proposal, asked: Hours, open: OpeningHours) -> Bool {
+  gives(proposal.change, asked, proposal.hours)
+    and is_small(proposal.change, asked, proposal.hours, open)
+}
+
 // Returns the changes that would help, from the smallest to the largest. `asked_start` is the
 // earliest start with no change.
 pub fn alternatives(forecast: Forecast, child: Child, asked_start: Day?) -> List<Alternative> {
   claim every found in result { is_safe_start(forecast, found.child, found.start) }
+  claim every found in result { is_fair(forecast, child, found, asked_start) }
 
   var found = List<Alternative>()
   soonest = first_possible_start(child, forecast.period, forecast.period.first) else return found
@@ -54,7 +67,12 @@ fn is_worthwhile(start: Day, to_beat: Day?) -> Bool {
 }
 
 fn best_of(forecast: Forecast, child: Child, proposals: [Proposal], to_beat: Day?) -> Alternative? {
+  proved require every proposal in proposals {
+    is_sound(proposal, child.attendance.hours, forecast.daycare.open)
+  }
+
   claim if result is some(best) { is_safe_start(forecast, best.child, best.start) }
+  claim if result is some(best) { is_fair(forecast, child, best, to_beat) }
 
   var best: Alternative? = none
   for proposal in proposals {
@@ -69,6 +87,8 @@ fn best_of(forecast: Forecast, child: Child, proposals: [Proposal], to_beat: Day
 }
 
 fn day_swaps(hours: Hours, open: OpeningHours) -> List<Proposal> {
+  claim every proposal in result { is_sound(proposal, hours, open) }
+
   unused = open.weekdays.filter(weekday => not hours.has_day(weekday))
   hours.weekdays().flat_map(from => unused.map(to => Proposal {
     change: :swap(from, to),
@@ -80,14 +100,15 @@ fn day_swaps(hours: Hours, open: OpeningHours) -> List<Proposal> {
 }
 
 fn day_drops(hours: Hours) -> List<Proposal> {
+  claim every open: OpeningHours {
+    every proposal in result { is_sound(proposal, hours, open) }
+  }
+
   weekdays = hours.weekdays()
   if weekdays.size < min_days_to_drop_one { return [] }
-  drops = weekdays.map(dropped => Proposal {
-    change: :drop(dropped),
-    hours: Hours { visits: hours.visits.filter(visit => visit.weekday != dropped) },
-  })
-
-  drops.filter(proposal => proposal.hours.size() * 2 >= hours.size())
+  weekdays
+    .map(dropped => Proposal { change: :drop(dropped), hours: hours.without_day(dropped) })
+    .filter(proposal => proposal.hours.size() * 2 >= hours.size())
 }
 
 // For each quarter hour of the week, the day from which it always has room for a certain child.
@@ -122,6 +143,9 @@ fn Openings.day_for(self, visit: Visit) -> Day {
 // moves each visit as little as that start needs. Visits are kept apart, since two that met would
 // be booked as one, which isn't what the family was told.
 fn retimed(forecast: Forecast, child: Child, openings: Openings, reach: Int) -> Proposal {
+  proved require 0 <= reach <= max_quarters_moved
+  claim is_sound(result, child.attendance.hours, forecast.daycare.open)
+
   visits = child.attendance.hours.visits
   choices = List.filled_by(visits.size, index => {
     nearby = nearby_visits(visits[index], reach, forecast.daycare.open)
@@ -134,6 +158,17 @@ fn retimed(forecast: Forecast, child: Child, openings: Openings, reach: Int) -> 
 
   var retimings = List<Retiming>(), hours = Hours {}
   for index, asked in visits {
+    invariant lists_the_moves(retimings, visits[..index], hours.visits)
+    invariant every told in retimings {
+      is_small_move(told.asked, told.offered, forecast.daycare.open)
+    }
+
+    invariant if is_tidy(visits) {
+      is_tidy(hours.visits) and every done in hours.visits {
+        every later in index..visits.size { done.is_before(visits[later]) }
+      }
+    }
+
     offered = choices[index].first_where(
       visit => openings.day_for(visit) <= start and fits_between(hours.visits, visit, [])
     ) else asked
@@ -151,9 +186,16 @@ fn fits_between(earlier: [Visit], visit: Visit, later: [Visit]) -> Bool {
 // Returns the visits that could stand in for this one, nearest first. None is longer than it, or
 // under half as long, or moves into a time when the daycare is closed.
 fn nearby_visits(asked: Visit, reach: Int, open: OpeningHours) -> List<Visit> {
+  proved require 0 <= reach <= max_quarters_moved
+  claim every visit in result { is_small_move(asked, visit, open) }
+
   var visits = List<Visit>()
   for from in max(asked.from - reach, 0)..=asked.from + reach {
+    invariant every visit in visits { is_small_move(asked, visit, open) }
+
     for to in asked.to - reach..=min(asked.to + reach, quarters_per_day) {
+      invariant every visit in visits { is_small_move(asked, visit, open) }
+
       size = to - from
       if not (size <= asked.size() <= size * 2) { continue }
       visit = Visit { weekday: asked.weekday, from, to }
@@ -165,6 +207,10 @@ fn nearby_visits(asked: Visit, reach: Int, open: OpeningHours) -> List<Visit> {
 }
 
 fn adds_only_open_time(visit: Visit, asked: Visit, open: OpeningHours) -> Bool {
+  claim result == every quarter in visit.from..visit.to {
+    asked.has(visit.weekday, quarter) or open.has(visit.weekday, quarter)
+  }
+
   for quarter in visit.from..visit.to {
     if not asked.has(visit.weekday, quarter) and not open.has(visit.weekday, quarter) {
       return false

@@ -109,6 +109,16 @@ pub fn Hours.has_day(self, weekday: Weekday) -> Bool {
 
 pub fn Hours.weekdays(self) -> List<Weekday> { Weekday.all.filter(weekday => @has_day(weekday)) }
 
+pub fn Hours.without_day(self, dropped: Weekday) -> Hours {
+  claim every weekday: Weekday {
+    every quarter in 0..quarters_per_day {
+      result.has(weekday, quarter) == (weekday != dropped and @has(weekday, quarter))
+    }
+  }
+
+  Hours { visits: @visits.filter(visit => visit.weekday != dropped) }
+}
+
 pub fn Hours.plus(self, other: Hours) -> Hours {
   Hours.matching((weekday, quarter) => @has(weekday, quarter) or other.has(weekday, quarter))
 }

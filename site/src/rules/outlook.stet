@@ -1,6 +1,6 @@
 // All that there is to tell a waiting family: when they can start, why not sooner, and what else
 // would work.
-import ./alternatives { Alternative, alternatives }
+import ./alternatives { Alternative, alternatives, is_fair }
 import ./calendar { Day, weekday_of }
 import ./forecast { Forecast }
 import ./hours { Hours, quarters_per_day }
@@ -68,10 +68,13 @@ pub type Obstacle = no_hours | outside_period | already_over(Breach) | no_room(B
 pub data Outlook { child: Child, start: Day?, obstacle: Obstacle?, alternatives: List<Alternative> }
 
 pub fn Outlook.new(forecast: Forecast, child: Child) -> Outlook {
+  claim result.child == child
   claim result.start == offers.earliest_start(forecast, result.child)
   claim every other in result.alternatives {
     offers.is_safe_start(forecast, other.child, other.start)
   }
+
+  claim every other in result.alternatives { is_fair(forecast, child, other, result.start) }
 
   start = offers.earliest_start(forecast, child)
   obstacle = obstacle_for(forecast, child)

@@ -1,5 +1,5 @@
 // The sentences that explain an offer.
-import ../rules/alternatives { Change, Retiming }
+import ../rules/changes { Change, Retiming }
 import ../rules/outlook { Breach, Outlook }
 import ../rules/people { Child }
 import ../state/store
