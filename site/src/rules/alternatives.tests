@@ -1,3 +1,4 @@
+import ./drawn
 import ./samples { between, child, day, small_daycare, spring, workweek }
 
 const all_day = between(workweek, 800, 1700)
@@ -90,4 +91,74 @@ test "a day isn't given up if it's more than half of the hours" {
   expect suggested([booked], short_days.plus(between([:wednesday], 800, 1200)))
     == [(short_days, spring.first)]
   expect suggested([booked], short_days.plus(between([:wednesday], 800, 1215))).is_empty()
+}
+
+// Returns the soonest start that any of these hours would have, if that gains a week. A family
+// whose dates have no possible first day is told that, since room isn't what they lack.
+fn best_start(forecast: Forecast, asking: Child, tried: [Hours]) -> Day? {
+  if first_possible_start(asking, forecast.period, forecast.period.first) is none { return none }
+  best = try tried.filter_map(hours => earliest_start(forecast, asking.with_hours(hours))).min()
+  if best + 7 <= (earliest_start(forecast, asking) else Int.max_value()) { best } else { none }
+}
+
+test "the best day to swap or give up is always found" (seed: u64) {
+  set_time_limit(120s)
+  scene = drawn.scene(seed)
+  forecast = scene.forecast()
+  for asking in scene.daycare.waiting {
+    asked = asking.attendance.hours
+    var swaps = List<Hours>(), drops = List<Hours>()
+    for from in asked.weekdays() {
+      rest = asked.minus(between([from], 0, 2400))
+      if asked.weekdays().size >= 3 and rest.size() * 2 >= asked.size() { drops.push(rest) }
+      for to in scene.daycare.open.weekdays.filter(it => not asked.has_day(it)) {
+        moved = asked.visits_on(from).map(visit => Visit { ..visit, weekday: to })
+        swaps.push(rest.plus(Hours { visits: moved }))
+      }
+    }
+
+    found = alternatives(forecast, asking, earliest_start(forecast, asking))
+    expect found.first_where(it => it.change is :swap(_, _))?.start
+      == best_start(forecast, asking, swaps)
+    expect found.first_where(it => it.change is :drop(_))?.start
+      == best_start(forecast, asking, drops)
+  }
+}
+
+// Returns the visit with its ends moved, or as it was if that isn't a small change.
+fn shifted(visit: Visit, drop_off: Int, pick_up: Int, open: OpeningHours) -> Visit {
+  (from, to) = (visit.from + drop_off, visit.to + pick_up)
+  if not (to - from <= visit.size() <= (to - from) * 2) { return visit }
+  for quarter in from..to {
+    is_open = open.weekdays.has(visit.weekday) and open.from <= quarter < open.to
+    if not is_open and not visit.has(visit.weekday, quarter) { return visit }
+  }
+
+  Visit { ..visit, from, to }
+}
+
+// Two visits within two hours of each other can compete for the gap, and the search then gives it
+// to the first. So it only promises this to a family that has no such pair.
+test "no other moving of the times beats the suggestions by a week" (seed: u64) {
+  set_time_limit(120s)
+  scene = drawn.scene(seed)
+  forecast = scene.forecast()
+  for asking in scene.daycare.waiting {
+    visits = asking.attendance.hours.visits
+    if visits.any(a => visits.any(b => a.weekday == b.weekday and 0 < b.from - a.to <= 8)) {
+      continue
+    }
+
+    var tried = List<Hours>()
+    for drop_off in -4..=4 {
+      for pick_up in -4..=4 {
+        moved = visits.map(visit => shifted(visit, drop_off, pick_up, scene.daycare.open))
+        tried.push(Hours { visits: moved })
+      }
+    }
+
+    best = best_start(forecast, asking, tried) else continue
+    found = alternatives(forecast, asking, earliest_start(forecast, asking))
+    expect found.any(it => it.change is :retime(_) and it.start < best + 7)
+  }
 }

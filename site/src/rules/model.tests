@@ -5,7 +5,6 @@ import ./daycare { Daycare }
 import ./drawn
 import ./license { Headcount, License }
 import ./milestones { milestones_in }
-import ./offers { earliest_start }
 import ./outlook { Outlook, first_breach }
 import ./people { Attendance, Child }
 

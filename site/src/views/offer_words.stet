@@ -1,5 +1,7 @@
 // The sentences that explain an offer.
-import ../rules/changes { Change, Retiming }
+import ../rules/alternatives { Alternative }
+import ../rules/changes { Retiming }
+import ../rules/hours { Hours }
 import ../rules/outlook { Breach, Outlook }
 import ../rules/people { Child }
 import ../state/store
@@ -55,20 +57,28 @@ fn why_never(breach: Breach) -> Text {
 }
 
 // Returns the words that follow "if they".
-pub fn change(suggested: Change) -> Text {
-  match suggested {
+pub fn change(suggestion: Alternative) -> Text {
+  match suggestion.change {
     :swap(from, to) => "come on {to.long} instead of {from.long}"
     :drop(weekday) => "do without {weekday.long}"
     :retime(retimings) => {
-      groups = words.by_weekdays(retimings.map(it => (it.asked.weekday, new_times(it))))
+      hours = suggestion.child.attendance.hours
+      groups = words.by_weekdays(retimings.map(it => (it.asked.weekday, new_times(it, hours))))
       groups.map(((days, times)) => "{times} on {days}").join(", and ")
     }
   }
 }
 
-fn new_times(retiming: Retiming) -> Text {
+fn new_times(retiming: Retiming, hours: Hours) -> Text {
   (asked, offered) = (retiming.asked, retiming.offered)
-  if offered.to == asked.to { return "arrive at {words.time(offered.from)}" }
-  if offered.from == asked.from { return "leave at {words.time(offered.to)}" }
-  "come {words.times(offered.from, offered.to)}"
+  (phrase, former) = if offered.to == asked.to {
+    ("arrive at {words.time(offered.from)}", words.time(asked.from))
+  } else if offered.from == asked.from {
+    ("leave at {words.time(offered.to)}", words.time(asked.to))
+  } else {
+    ("come {words.times(offered.from, offered.to)}", words.times(asked.from, asked.to))
+  }
+
+  // On a day with several visits, the family has to hear which one moves.
+  if hours.visits_on(asked.weekday).size == 1 { phrase } else { "{phrase} instead of {former}" }
 }

@@ -110,7 +110,7 @@ view Offer(outlook: Outlook) {
 }
 
 view Suggestion(alternative: Alternative) {
-  live change = offer_words.change(alternative.change)
+  live change = offer_words.change(alternative)
 
   <div class="suggestion">
     <p><b>"Or {words.full_date(alternative.start)}"</b> " if they {@change}."</p>

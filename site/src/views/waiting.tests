@@ -113,3 +113,11 @@ test "Undo can't erase a booking that another tab has made since" {
   second.click("Book the place")
   expect text_of(first, ".family h3") == "Sam" and first.is_disabled("Undo")
 }
+
+test "a suggestion for a day with two visits says which one moves" {
+  before_and_after = between([:monday], 700, 830).plus(between([:monday, :tuesday], 1500, 1730))
+  leo = child("Leo", "2026-06-01", between(workweek, 1700, 1800))
+  tab = open_with(small_daycare([leo], waiting: [ava.with_hours(before_and_after)]))
+  expect text_of(tab, ".suggestion p")
+    == "Or Mon, Mar 1, 2027 if they leave at 5pm instead of 5:30pm on Mon, and leave at 5pm on Tue."
+}
