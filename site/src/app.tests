@@ -36,9 +36,9 @@ fn large_daycare() -> Daycare {
 
     child = Child { id, name: "Child {id}", born: day("2023-01-01") + id * 40, attendance }
     if id < 14 {
-      daycare.booked.push(child)
+      daycare.put_booked(child)
     } else {
-      daycare.waiting.push(child.with_hours(between(workweek[..3], 800, 1700)))
+      daycare.put_waiting(child.with_hours(between(workweek[..3], 800, 1700)))
     }
   }
 

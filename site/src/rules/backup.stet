@@ -1,19 +1,28 @@
-import json
-import ./daycare { Daycare }
-import ./people { Child }
+import json { Json }
+import ./daycare { Daycare, OpeningHours, PlanningMonths }
+import ./license { License }
+import ./people { Child, Helper }
 
-// Reads a backup file. It may have been edited by hand, so the children get new ids, in case two
-// of them share one.
+// A Daycare as a file holds it. The file may have been edited by hand, so two of its children may
+// share an id, which a Daycare doesn't allow.
+data Backup is Json {
+  license: License,
+  open: OpeningHours,
+  planning_months: PlanningMonths = 12,
+  helper: Helper? = none,
+  booked: List<Child> = [],
+  waiting: List<Child> = [],
+  is_example: Bool = false,
+}
+
 pub fn read_backup(text: Str) -> Daycare? {
-  var daycare = try json.try_decode<Daycare>(text)
-  tidy(edit daycare.booked, 1)
-  tidy(edit daycare.waiting, daycare.booked.size + 1)
+  backup = try json.try_decode<Backup>(text)
+  var daycare = Daycare(backup.license, backup.open)
+  daycare.planning_months = backup.planning_months
+  daycare.helper = backup.helper
+  daycare.is_example = backup.is_example
+  daycare.set_children(backup.booked.map(tidied), backup.waiting.map(tidied))
   daycare
 }
 
-fn tidy(edit children: List<Child>, first_id: Int) {
-  for index, edit child in children {
-    child.id = first_id + index
-    child.attendance.hours = child.attendance.hours.tidied()
-  }
-}
+fn tidied(child: Child) -> Child { child.with_hours(child.attendance.hours.tidied()) }

@@ -1,5 +1,6 @@
 // All that a provider enters.
 import json { Json }
+import extra/sortable/moves { Move }
 import ./calendar { Day, EnteredDay, Period, Weekday, date_of, months_after, months_old }
 import ./hours { Time }
 import ./license { Headcount, License }
@@ -16,15 +17,106 @@ pub fn OpeningHours.has(self, weekday: Weekday, quarter: Int) -> Bool {
   @weekdays.has(weekday) and @from <= quarter < @to
 }
 
-pub data Daycare is Json {
-  license: License,
-  open: OpeningHours,
-  planning_months: PlanningMonths = 12,
-  helper: Helper? = none,
+// Only this file can change the two lists, so no handler can break the claims on them.
+pub type Daycare {
+  pub license: License,
+  pub open: OpeningHours,
+  pub planning_months: PlanningMonths = 12,
+  pub helper: Helper? = none,
   // These are the children who have a place, including those who start later.
-  booked: List<Child> = [],
-  waiting: List<Child> = [],
-  is_example: Bool = false,
+  pub readonly booked: List<Child> = [],
+  pub readonly waiting: List<Child> = [],
+  pub is_example: Bool = false,
+}
+  // Every child has an id of their own, and is on just one of the two lists.
+  // allow(slow-guard): a home daycare has a few dozen children at most.
+  claim have_own_ids(@booked) and have_own_ids(@waiting)
+  // allow(slow-guard): as above.
+  claim every child in @booked {
+    every other in @waiting { child.id != other.id }
+  }
+
+pub Daycare is Json
+
+spec fn have_own_ids(children: [Child]) -> Bool {
+  every later in 0..children.size {
+    every earlier in 0..later { children[earlier].id != children[later].id }
+  }
+}
+
+pub fn Daycare.new(license: License, open: OpeningHours) -> Daycare { Daycare { license, open } }
+
+// Whether two daycares differ in nothing but their people.
+pub spec fn has_same_settings(before: Daycare, after: Daycare) -> Bool {
+  after == Daycare { ..before, helper: after.helper, booked: after.booked, waiting: after.waiting }
+}
+
+pub spec fn without(children: [Child], id: Int) -> [Child] { children.filter(it => it.id != id) }
+
+// Whether a child has kept their position in a list, or joined its end, with the others untouched.
+pub spec fn is_put_in(before: [Child], child: Child, after: [Child]) -> Bool {
+  if before.any(it => it.id == child.id) {
+    after.size == before.size and every index, was in before {
+      after[index] == if was.id == child.id { child } else { was }
+    }
+  } else {
+    after == before + [child]
+  }
+}
+
+// Adds a child to the booked ones, in place of whoever has their id on either list.
+pub fn Daycare.put_booked(edit self, child: Child) {
+  claim is_put_in(old @booked, child, @booked) and @waiting == without(old @waiting, child.id)
+  claim has_same_settings(old self, self) and @helper == old @helper
+
+  @waiting.retain(other => other.id != child.id)
+  put_in(edit @booked, child)
+}
+
+pub fn Daycare.put_waiting(edit self, child: Child) {
+  claim is_put_in(old @waiting, child, @waiting) and @booked == without(old @booked, child.id)
+  claim has_same_settings(old self, self) and @helper == old @helper
+
+  @booked.retain(other => other.id != child.id)
+  put_in(edit @waiting, child)
+}
+
+fn put_in(edit children: List<Child>, child: Child) {
+  match children.find_where(other => other.id == child.id) {
+    some(position) => children[position] = child
+    none => children.push(child)
+  }
+}
+
+pub fn Daycare.remove_child(edit self, id: Int) {
+  claim @booked == without(old @booked, id) and @waiting == without(old @waiting, id)
+  claim has_same_settings(old self, self) and @helper == old @helper
+
+  @booked.retain(child => child.id != id)
+  @waiting.retain(child => child.id != id)
+}
+
+pub fn Daycare.reorder_waiting(edit self, move: Move<Int>) {
+  claim is_permutation(@waiting, old @waiting)
+  claim without(@waiting, move.id) == without(old @waiting, move.id)
+  claim has_same_settings(old self, self) and @helper == old @helper and @booked == old @booked
+
+  move.apply(edit @waiting, child => child.id)
+}
+
+// Replaces both lists, and numbers the children afresh.
+pub fn Daycare.set_children(edit self, booked: [Child], waiting: [Child]) {
+  claim differ_only_in_ids(booked, @booked) and differ_only_in_ids(waiting, @waiting)
+  claim has_same_settings(old self, self) and @helper == old @helper
+
+  @booked = List.filled_by(booked.size, index => Child { ..booked[index], id: index + 1 })
+  @waiting =
+    List.filled_by(waiting.size, index => Child { ..waiting[index], id: booked.size + index + 1 })
+}
+
+pub spec fn differ_only_in_ids(before: [Child], after: [Child]) -> Bool {
+  after.size == before.size
+    and every index, child in after { child == Child { ..before[index], id: child.id } }
 }
 
 // The period is stretched to take in the first week of a child who's booked to start after it, so

@@ -40,7 +40,8 @@ fn opening_hours(edit rng: Rng) -> OpeningHours {
 type Dice { rng: Rng, today: Int, days: Int, open: OpeningHours, eventful_days: List<Int> }
 
 fn Dice.daycare(edit self, planning_months: Int) -> Daycare {
-  var daycare = Daycare { license: @license(), open: @open, planning_months }
+  var daycare = Daycare(@license(), @open)
+  daycare.planning_months = planning_months
   if @rng.chance(0.7) {
     daycare.helper = Helper { name: "Rosa", attendance: @attendance() }
   }
@@ -48,13 +49,13 @@ fn Dice.daycare(edit self, planning_months: Int) -> Daycare {
   // A few providers have booked more children than they may.
   is_careless = @rng.chance(0.15)
   for id in 0..@rng.between(0, 14) {
-    daycare.booked.push(@child(id, daycare.license))
+    daycare.put_booked(@child(id, daycare.license))
     if not is_careless and not model.illegal_days(daycare, @today).is_empty() {
-      _ = daycare.booked.pop()
+      daycare.remove_child(id)
     }
   }
 
-  for id in 20..23 { daycare.waiting.push(@child(id, daycare.license)) }
+  for id in 20..23 { daycare.put_waiting(@child(id, daycare.license)) }
   daycare
 }
 

@@ -10,99 +10,63 @@ const monday_to_thursday: List<Weekday> = [:monday, :tuesday, :wednesday, :thurs
 const monday_to_friday: List<Weekday> = [:monday, :tuesday, :wednesday, :thursday, :friday]
 
 pub fn empty_daycare() -> Daycare {
-  Daycare {
-    license: License {
-      infant_months: 24,
-      alone: Limits { children: 5, infants: 2 },
-      with_helper: Limits { children: 7, infants: 3 },
-    },
-    open: OpeningHours { weekdays: monday_to_friday, from: time(700), to: time(1800) },
+  license = License {
+    infant_months: 24,
+    alone: Limits { children: 5, infants: 2 },
+    with_helper: Limits { children: 7, infants: 3 },
   }
+
+  Daycare(license, OpeningHours { weekdays: monday_to_friday, from: time(700), to: time(1800) })
 }
 
 pub fn example_daycare(today: Day) -> Daycare {
   monday = calendar.monday_of(today)
   hours = between(monday_to_thursday, 830, 1600).plus(between([:friday], 830, 1300))
-  Daycare {
-    ..empty_daycare(),
-    helper: Helper { name: "Rosa", attendance: Attendance { hours, first_day: monday - 182 } },
-    booked: booked.map(sketch => sketch.child(monday)),
-    waiting: waiting.map(sketch => sketch.child(monday)),
-    is_example: true,
+  var daycare = empty_daycare()
+  daycare.helper = Helper {
+    name: "Rosa",
+    attendance: Attendance { hours, first_day: monday - 182 },
   }
+
+  daycare.set_children(booked.map(it => it.child(monday)), waiting.map(it => it.child(monday)))
+  daycare.is_example = true
+  daycare
 }
 
-// A child whose dates are in days from the Monday.
-data Sketch {
-  id: Int,
-  name: Text,
-  born: Int,
-  hours: Hours,
-  starts: Int = -182,
-  leaves: Int? = none,
-}
+// A child whose dates are in days from the Monday, and who gets an id from the daycare.
+data Sketch { name: Text, born: Int, hours: Hours, starts: Int = -182, leaves: Int? = none }
 
 fn Sketch.child(self, monday: Day) -> Child {
   var attendance = Attendance { hours: @hours, first_day: monday + @starts }
   if @leaves is some(leaves) { attendance.last_day = monday + leaves }
-  Child { id: @id, name: @name, born: monday + @born, attendance }
+  Child { id: 0, name: @name, born: monday + @born, attendance }
 }
 
 const booked: List<Sketch> = [
-  Sketch { id: 1, name: "Noah", born: -685, hours: between(monday_to_friday, 730, 1700) },
-  Sketch { id: 2, name: "Isla", born: -530, hours: between(monday_to_thursday, 800, 1730) },
-  Sketch { id: 3, name: "Mateo", born: -950, hours: between(monday_to_friday, 800, 1630) },
-  Sketch {
-    id: 4,
-    name: "Priya",
-    born: -1250,
-    hours: between([:monday, :wednesday, :friday], 830, 1500),
-  },
-  Sketch {
-    id: 5,
-    name: "Wren",
-    born: -815,
-    hours: between([:tuesday, :wednesday, :thursday], 900, 1300),
-  },
-  Sketch { id: 6, name: "Hana", born: -1420, hours: between(monday_to_thursday, 900, 1530) },
-  Sketch {
-    id: 7,
-    name: "Owen",
-    born: -1750,
-    hours: between(monday_to_friday, 700, 1730),
-    leaves: 109,
-  },
-  Sketch {
-    id: 8,
-    name: "Theo",
-    born: -20,
-    hours: between(monday_to_friday, 800, 1700),
-    starts: 217,
-  },
+  Sketch { name: "Noah", born: -685, hours: between(monday_to_friday, 730, 1700) },
+  Sketch { name: "Isla", born: -530, hours: between(monday_to_thursday, 800, 1730) },
+  Sketch { name: "Mateo", born: -950, hours: between(monday_to_friday, 800, 1630) },
+  Sketch { name: "Priya", born: -1250, hours: between([:monday, :wednesday, :friday], 830, 1500) },
+  Sketch { name: "Wren", born: -815, hours: between([:tuesday, :wednesday, :thursday], 900, 1300) },
+  Sketch { name: "Hana", born: -1420, hours: between(monday_to_thursday, 900, 1530) },
+  Sketch { name: "Owen", born: -1750, hours: between(monday_to_friday, 700, 1730), leaves: 109 },
+  Sketch { name: "Theo", born: -20, hours: between(monday_to_friday, 800, 1700), starts: 217 },
 ]
 
 const waiting: List<Sketch> = [
   Sketch {
-    id: 9,
     name: "Ava",
     born: -150,
     hours: between([:monday, :tuesday, :thursday, :friday], 800, 1700),
     starts: 7,
   },
   Sketch {
-    id: 10,
     name: "Sam",
     born: -1160,
     hours: between([:monday, :tuesday, :wednesday], 900, 1500),
     starts: 14,
   },
-  Sketch {
-    id: 11,
-    name: "Zoe",
-    born: -900,
-    hours: between([:tuesday, :thursday], 1300, 1700),
-    starts: 8,
-  },
+  Sketch { name: "Zoe", born: -900, hours: between([:tuesday, :thursday], 1300, 1700), starts: 8 },
 ]
 
 // Reads a time on a 24-hour clock, so 1630 is half past four.

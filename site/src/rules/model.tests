@@ -71,7 +71,8 @@ pub fn illegal_days(daycare: Daycare, today: Int) -> List<Int> {
 // Enrolls the child, and returns the first of their days after which nothing is wrong.
 pub fn first_start(daycare: Daycare, child: Child, today: Int) -> Int? {
   days = planned_days(daycare, today)
-  enrolled = Daycare { ..daycare, booked: daycare.booked + [child] }
+  var enrolled = copy daycare
+  enrolled.put_booked(child)
   last_illegal = days.last_where(day => not is_legal_day(enrolled, day)) else 0
   days.first_where(day => {
     comes = day >= child.born and not quarters_there(child.attendance, day).is_empty()

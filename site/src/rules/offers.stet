@@ -1,6 +1,6 @@
 // Finds the earliest day on which a waiting child can start, and books the place.
 import ./calendar { Day, EnteredDay, Period, weekday_of }
-import ./daycare { Daycare }
+import ./daycare { Daycare, has_same_settings }
 import ./forecast { Forecast }
 import ./hours { quarters_per_day }
 import ./people { Attendance, Child }
@@ -120,7 +120,7 @@ pub fn book(edit daycare: Daycare, child: Child, start: EnteredDay, period: Peri
     daycare.waiting == (old daycare).waiting.filter(other => other.id != child.id)
   }
 
-  claim daycare == Daycare { ..old daycare, booked: daycare.booked, waiting: daycare.waiting }
+  claim has_same_settings(old daycare, daycare) and daycare.helper == old daycare.helper
 
   // A safe place is never refused, and the days before it begins aren't touched.
   claim result == is_bookable(old daycare, child, start, period)
@@ -147,8 +147,7 @@ pub fn book(edit daycare: Daycare, child: Child, start: EnteredDay, period: Peri
 
   var newcomer = child
   newcomer.attendance.first_day = start
-  daycare.booked.push(newcomer)
-  daycare.waiting.retain(other => other.id != child.id)
+  daycare.put_booked(newcomer)
   true
 }
 

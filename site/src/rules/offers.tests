@@ -65,11 +65,13 @@ test "a place can't be booked early, twice, or for two families" {
 
 test "a booking leaves the other families in their order, and the settings as they were" {
   (zoe, sam) = (child("Zoe", "2026-11-01", all_day), child("Sam", "2023-01-01", all_day))
-  before = Daycare { ..small_daycare([], waiting: [zoe, ava, sam, noah]), planning_months: 3 }
-  var daycare = copy before
+  var daycare = small_daycare([], waiting: [zoe, ava, sam, noah])
+  daycare.planning_months = 3
   expect accept(edit daycare, ava, spring.first, spring.first)
   placed = child("Ava", "2026-10-01", all_day, from: "2027-03-01")
-  expect daycare == Daycare { ..before, booked: [placed], waiting: [zoe, sam, noah] }
+  var expected = small_daycare([placed], waiting: [zoe, sam, noah])
+  expected.planning_months = 3
+  expect daycare == expected
 }
 
 test "the period is stretched to hold a place that's booked for after its end" {

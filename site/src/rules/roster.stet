@@ -45,26 +45,15 @@ pub fn unused_id(daycare: Daycare) -> Int {
 pub fn put(edit daycare: Daycare, person: Person) {
   match person {
     :helper(helper) => daycare.helper = helper
-    :booked(child) => put_child(child, edit daycare.booked, edit daycare.waiting)
-    :waiting(child) => put_child(child, edit daycare.waiting, edit daycare.booked)
-  }
-}
-
-fn put_child(child: Child, edit list: List<Child>, edit other_list: List<Child>) {
-  other_list.retain(other => other.id != child.id)
-  match list.find_where(other => other.id == child.id) {
-    some(position) => list[position] = child
-    none => list.push(child)
+    :booked(child) => daycare.put_booked(child)
+    :waiting(child) => daycare.put_waiting(child)
   }
 }
 
 pub fn remove(edit daycare: Daycare, id: PersonId) {
   match id {
     :helper => daycare.helper = none
-    :child(number) => {
-      daycare.booked.retain(child => child.id != number)
-      daycare.waiting.retain(child => child.id != number)
-    }
+    :child(number) => daycare.remove_child(number)
   }
 }
 

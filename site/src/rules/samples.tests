@@ -48,5 +48,10 @@ pub fn small_daycare(
   }
 
   open = OpeningHours { weekdays: workweek, from: at(700), to: at(1800) }
-  Daycare { license, open, helper, booked, waiting }
+  var daycare = Daycare(license, open)
+  daycare.helper = helper
+  for it in booked { daycare.put_booked(it) }
+  for it in waiting { daycare.put_waiting(it) }
+  if daycare.booked != booked or daycare.waiting != waiting { panic("two children share an id") }
+  daycare
 }

@@ -1,5 +1,7 @@
+import json
 import test_tabs { css, open_tab }
-import ./visits { text_of }
+import ../rules/samples { between, child, small_daycare, workweek }
+import ./visits { open_with, text_of }
 
 with test_tabs
 
@@ -45,5 +47,16 @@ test "a backup carries the daycare to another browser, and any other file is ref
 test "saved data that can't be read is reported" {
   tab = open_tab("/")
   tab.store(:local, "daycare", "not json")
+  expect text_of(tab, ".alert").starts_with("What was saved in this browser can’t be read")
+}
+
+test "saved data in which two children share an id is reported, and isn't worked on" {
+  all_day = between(workweek, 800, 1700)
+  daycare = small_daycare([child("Leo", "2026-06-01", all_day)], waiting: [
+    child("Ava", "2026-10-01", all_day),
+  ])
+  tab = open_with(daycare)
+  expect text_of(tab, ".alert") == ""
+  tab.store(:local, "daycare", json.encode(daycare).replace(`"id":65`, `"id":76`))
   expect text_of(tab, ".alert").starts_with("What was saved in this browser can’t be read")
 }

@@ -40,9 +40,7 @@ pub view WaitingList() {
   </section>
 }
 
-fn reorder(move: Move<Int>) {
-  store.change(it => move.apply(edit it.waiting, child => child.id))
-}
+fn reorder(move: Move<Int>) { store.change(it => it.reorder_waiting(move)) }
 
 view Family(outlook: Outlook) {
   live child = outlook.child
