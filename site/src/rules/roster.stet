@@ -1,5 +1,5 @@
 // Finds and changes the people in a daycare.
-import ./daycare { Daycare }
+import ./daycare { Daycare, has_same_settings, is_put_in, without }
 import ./hours { Hours }
 import ./people { Attendance, Child, Helper }
 
@@ -27,22 +27,68 @@ pub fn Person.attendance(self) -> Attendance {
   }
 }
 
+fn Person.with_hours(self, hours: Hours) -> Person {
+  claim result.attendance() == Attendance { ..@attendance(), hours }
+  claim match (self, result) {
+    (:helper(was), :helper(now)) => now == Helper { ..was, attendance: now.attendance }
+    (:booked(was), :booked(now)) | (:waiting(was), :waiting(now)) => now == was.with_hours(hours)
+    else => false
+  }
+
+  match self {
+    :helper(helper) =>
+      :helper(Helper { ..helper, attendance: Attendance { ..helper.attendance, hours } })
+    :booked(child) => :booked(child.with_hours(hours))
+    :waiting(child) => :waiting(child.with_hours(hours))
+  }
+}
+
 pub fn everyone(daycare: Daycare) -> List<Person> {
   var all = daycare.booked.map(child => Person.booked(child))
   if daycare.helper is some(helper) { all.push(:helper(helper)) }
   all + daycare.waiting.map(child => Person.waiting(child))
 }
 
+spec fn is_in(daycare: Daycare, person: Person) -> Bool {
+  match person {
+    :helper(helper) => daycare.helper == helper
+    :booked(child) => daycare.booked.has(child)
+    :waiting(child) => daycare.waiting.has(child)
+  }
+}
+
+// Whether the settings, and everyone but this person, are as they were and in the same order.
+spec fn changes_only(id: PersonId, before: Daycare, after: Daycare) -> Bool {
+  has_same_settings(before, after) and match id {
+    :helper => after.booked == before.booked and after.waiting == before.waiting
+    :child(number) => after.helper == before.helper
+      and without(after.booked, number) == without(before.booked, number)
+      and without(after.waiting, number) == without(before.waiting, number)
+  }
+}
+
 pub fn find(daycare: Daycare, id: PersonId) -> Person? {
-  everyone(daycare).first_where(person => person.id() == id)
+  claim if result is some(person) { is_in(daycare, person) and person.id() == id }
+  claim every person: Person {
+    if is_in(daycare, person) and person.id() == id { result == person }
+  }
+
+  match id {
+    :helper => :helper(try daycare.helper)
+    :child(number) => {
+      if daycare.booked.first_where(it => it.id == number) is some(child) { return :booked(child) }
+      :waiting(try daycare.waiting.first_where(it => it.id == number))
+    }
+  }
 }
 
-pub fn unused_id(daycare: Daycare) -> Int {
-  ((daycare.booked + daycare.waiting).map(child => child.id).max() else 0) + 1
-}
-
-// Adds someone, or replaces whoever has their id. A child is only ever on one of the two lists.
+// Adds someone, or replaces whoever has their id.
 pub fn put(edit daycare: Daycare, person: Person) {
+  claim is_in(daycare, person) and changes_only(person.id(), old daycare, daycare)
+
+  // A family doesn't lose its turn because its details were corrected.
+  claim if person is :waiting(child) { is_put_in(old daycare.waiting, child, daycare.waiting) }
+
   match person {
     :helper(helper) => daycare.helper = helper
     :booked(child) => daycare.put_booked(child)
@@ -50,7 +96,39 @@ pub fn put(edit daycare: Daycare, person: Person) {
   }
 }
 
+// Adds someone new, and returns their id. A child's is chosen here, from the daycare that's being
+// changed, so that it can't be one that another tab has just given out.
+pub fn add(edit daycare: Daycare, person: Person) -> PersonId {
+  claim changes_only(result, old daycare, daycare)
+  claim match (person, result) {
+    (:helper(helper), :helper) => daycare.helper == helper
+    (:booked(child), :child(id)) => daycare.booked == old daycare.booked + [Child { ..child, id }]
+      and daycare.waiting == old daycare.waiting
+    (:waiting(child), :child(id)) => daycare.booked == old daycare.booked
+      and daycare.waiting == old daycare.waiting + [Child { ..child, id }]
+    else => false
+  }
+
+  id = unused_id(daycare)
+  newcomer: Person = match person {
+    :helper(_) => person
+    :booked(child) => :booked(Child { ..child, id })
+    :waiting(child) => :waiting(Child { ..child, id })
+  }
+
+  put(edit daycare, newcomer)
+  newcomer.id()
+}
+
+fn unused_id(daycare: Daycare) -> Int {
+  claim every child in daycare.booked + daycare.waiting { child.id != result }
+
+  ((daycare.booked + daycare.waiting).map(child => child.id).max() else 0) + 1
+}
+
 pub fn remove(edit daycare: Daycare, id: PersonId) {
+  claim find(daycare, id) is none and changes_only(id, old daycare, daycare)
+
   match id {
     :helper => daycare.helper = none
     :child(number) => daycare.remove_child(number)
@@ -58,12 +136,13 @@ pub fn remove(edit daycare: Daycare, id: PersonId) {
 }
 
 pub fn change_hours(edit daycare: Daycare, id: PersonId, changed: pure fn(Hours) -> Hours) {
+  claim changes_only(id, old daycare, daycare)
+
+  // They keep their name, their dates, their list and their turn.
+  claim find(daycare, id)
+    == find(old daycare, id).map(was => was.with_hours(changed(was.attendance().hours)))
+  claim daycare.waiting.map(it => it.id) == (old daycare).waiting.map(it => it.id)
+
   person = find(daycare, id) else return
-  hours = changed(person.attendance().hours)
-  put(edit daycare, match person {
-    :helper(helper) =>
-      :helper(Helper { ..helper, attendance: Attendance { ..helper.attendance, hours } })
-    :booked(child) => :booked(child.with_hours(hours))
-    :waiting(child) => :waiting(child.with_hours(hours))
-  })
+  put(edit daycare, person.with_hours(changed(person.attendance().hours)))
 }

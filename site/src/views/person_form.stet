@@ -3,7 +3,7 @@ import icons { Icon }
 import widgets/toasts
 import ../rules/calendar { date_of }
 import ../rules/entry { Entry, Role }
-import ../rules/roster { Person }
+import ../rules/roster { Person, PersonId }
 import ../rules/typed_hours { Effect }
 import ../state/brush
 import ../state/forms
@@ -17,9 +17,8 @@ pub table add_label(role: Role) -> Str {
   :helper  => "Add your helper"
 }
 
-fn save_and_pick(person: Person) {
-  store.change(it => roster.put(edit it, person))
-  brush.pick(person.id())
+fn close_and_pick(id: PersonId) {
+  brush.pick(id)
   forms.close()
 }
 
@@ -29,17 +28,15 @@ pub view NewPersonForm(role: Role) {
   var mistake = ""
 
   fn save() {
-    person = @typed.to_person(
-      roster.unused_id(store.daycare),
-      @block.hours(),
-      store.today,
-    ) catch e {
+    person = @typed.to_person(0, @block.hours(), store.today) catch e {
       @mistake = e.message
       return
     }
 
     @mistake = @block.mistake()
-    if @mistake.is_empty() { save_and_pick(person) }
+    if @mistake.is_empty() {
+      close_and_pick(store.change(it => roster.add(edit it, person)))
+    }
   }
 
   <FormDialog title={add_label(role)} mistake={@mistake} on.save={save()}>
@@ -58,9 +55,13 @@ pub view DetailsForm(person: Person) {
   fn save_as(role: Role) {
     changed = Entry { ..@typed, role }
     id = if person.id() is :child(number) { number } else { 0 }
-    save_and_pick(changed.to_person(id, person.attendance().hours, store.today)) catch e {
+    edited = changed.to_person(id, person.attendance().hours, store.today) catch e {
       @mistake = e.message
+      return
     }
+
+    store.change(it => roster.put(edit it, edited))
+    close_and_pick(edited.id())
   }
 
   fn remove() {

@@ -109,3 +109,17 @@ test "a year that's half typed stops the form, and isn't saved as no date" {
   tab.click("Save")
   expect tab.is_visible("Leo’s details") and tab.count(css("input:invalid")) == 1
 }
+
+test "two tabs can each add a family at the same time" {
+  first = open_with(small_daycare([leo]))
+  second = open_tab("/")
+  for (tab, name) in [(first, "Ava"), (second, "Zoe")] {
+    tab.click("Add a family")
+    tab.type("Child’s name", name)
+    tab.type("Birth or due date", "2026-10-01")
+  }
+
+  second.click("Save")
+  first.click("Save")
+  expect text_of(second, ".person, .family h3") == "Leo | Zoe | Ava"
+}
