@@ -27,7 +27,21 @@ pub table Mistake     | message: Str {
   leaves_before_start | "The last day can’t be before the first day."
 }
 
+// Whether a person has these dates, and is on this list. The helper has no birth date.
+spec fn Entry.has_dates_of(self, person: Person) -> Bool {
+  @first_day?.day_number() == person.attendance().first_day
+    and @last_day?.day_number() == person.attendance().last_day
+    and match person {
+      :helper(_) => @role == :helper
+      :booked(child) => @role == :booked and @born?.day_number() == child.born
+      :waiting(child) => @role == :waiting and @born?.day_number() == child.born
+    }
+}
+
 pub fn Entry.of(person: Person) -> Entry {
+  claim result.has_dates_of(person) and result.name == person.name()
+  claim if person is :booked(child) | :waiting(child) { result.note == child.note }
+
   attendance = person.attendance()
   common = Entry {
     role: :helper,
@@ -48,8 +62,53 @@ pub fn Entry.of(person: Person) -> Entry {
   }
 }
 
+// Another tab may change someone while their form is open, as by booking them from a later day. So
+// a form only saves the fields that differ from those that it `opened` with.
+pub fn Entry.merged(self, opened: Entry, current: Entry) -> Entry {
+  claim if self == opened { result == current }
+  claim if current == opened { result == self }
+
+  // A date that she didn't touch is never put back to what it used to be.
+  claim if @born == opened.born { result.born == current.born }
+  claim if @first_day == opened.first_day { result.first_day == current.first_day }
+  claim if @last_day == opened.last_day { result.last_day == current.last_day }
+
+  Entry {
+    role: if @role == opened.role { current.role } else { @role },
+    name: if @name == opened.name { current.name } else { @name },
+    born: if @born == opened.born { current.born } else { @born },
+    first_day: if @first_day == opened.first_day { current.first_day } else { @first_day },
+    last_day: if @last_day == opened.last_day { current.last_day } else { @last_day },
+    note: if @note == opened.note { current.note } else { @note },
+  }
+}
+
+// Whether a date has been entered, and is in one of the years that the page takes.
+spec fn is_likely(date: Date?) -> Bool { date is some(it) and 2000 <= it.year <= 2099 }
+
+spec fn Entry.makes_sense(self, today: EnteredDay) -> Bool {
+  first_day = @first_day else return false
+  not @name.trim().is_empty()
+    and is_likely(first_day)
+    and first_day.day_number() <= latest_start(today)
+    and (if @last_day is some(last) {
+      is_likely(last) and first_day.day_number() <= last.day_number()
+    })
+    and (@role == :helper or is_likely(@born))
+    and if @role == :booked and @born is some(born) { born.day_number() <= first_day.day_number() }
+}
+
 // `id` is only used for a child.
 pub fn Entry.to_person(self, id: Int, hours: Hours, today: EnteredDay) -> Person fails Mistake {
+  claim succeeds == @makes_sense(today)
+  claim if succeeds {
+    @has_dates_of(result) and result.name() == @name.trim() and result.attendance().hours == hours
+  }
+
+  claim if succeeds and result is :booked(child) | :waiting(child) {
+    child.id == id and child.note == @note.trim()
+  }
+
   name = @name.trim()
   if name.is_empty() { fail Mistake.no_name }
   attendance = @attendance(hours, today)
@@ -73,5 +132,8 @@ fn Entry.attendance(self, hours: Hours, today: EnteredDay) -> Attendance {
 }
 
 fn entered(date: Date) -> EnteredDay {
+  claim succeeds == is_likely(date)
+  claim if succeeds { result == date.day_number() }
+
   EnteredDay.of(date.day_number()) else fail Mistake.unlikely_year
 }

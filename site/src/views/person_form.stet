@@ -46,14 +46,15 @@ pub view NewPersonForm(role: Role) {
 }
 
 pub view DetailsForm(person: Person) {
+  var opened = Entry.of(person)
   var typed = Entry.of(person)
   var mistake = ""
 
   // Another tab may book this child while the form is open.
-  live current_role = Entry.of(person).role
+  live current = Entry.of(person)
 
   fn save_as(role: Role) {
-    changed = Entry { ..@typed, role }
+    changed = Entry { ..@typed.merged(@opened, @current), role }
     id = if person.id() is :child(number) { number } else { 0 }
     edited = changed.to_person(id, person.attendance().hours, store.today) catch e {
       @mistake = e.message
@@ -71,10 +72,10 @@ pub view DetailsForm(person: Person) {
     forms.close()
   }
 
-  <FormDialog title="{person.name()}’s details" mistake={@mistake} on.save={save_as(@current_role)}>
+  <FormDialog title="{person.name()}’s details" mistake={@mistake} on.save={save_as(@current.role)}>
     <EntryFields typed={edit @typed}/>
     <div class="row">
-      if @current_role == :booked {
+      if @current.role == :booked {
         <button type="button" class="small" on.click={save_as(:waiting)}>
           "Move to the waiting list"
         </button>

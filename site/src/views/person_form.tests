@@ -123,3 +123,16 @@ test "two tabs can each add a family at the same time" {
   first.click("Save")
   expect text_of(second, ".person, .family h3") == "Leo | Zoe | Ava"
 }
+
+test "saving a form doesn't undo a booking that another tab made while it was open" {
+  leaver = child("Leo", "2026-06-01", all_day, until: "2027-04-02")
+  first = open_with(small_daycare([leaver], waiting: [ava]))
+  second = open_tab("/")
+  first.click("Edit Ava")
+  first.type("Note", "Call Dad first")
+  second.click("Book Ava")
+  second.click("Book the place")
+  first.click("Save")
+  expect text_of(first, "#about").ends_with("starts Apr 5, 2027 · Call Dad first")
+  expect text_of(first, ".verdict p").starts_with("Every quarter hour")
+}
