@@ -13,6 +13,24 @@ pub data Limits is Json { children: Places, infants: Places }
 
 pub data License is Json { infant_months: InfantMonths, alone: Limits, with_helper: Limits }
 
+// Returns what's wrong with limits that no license would have.
+pub fn License.mistake(self) -> Text? {
+  claim (result is none)
+    == (@alone.infants <= @alone.children <= @with_helper.children
+      and @alone.infants <= @with_helper.infants <= @with_helper.children)
+
+  (alone, helped) = (@alone, @with_helper)
+  if alone.infants > alone.children or helped.infants > helped.children {
+    return "The infant limit can’t be above the limit on all children."
+  }
+
+  if helped.children < alone.children or helped.infants < alone.infants {
+    return "A limit can’t be lower with a helper. If a helper makes no difference, enter the same numbers."
+  }
+
+  none
+}
+
 // Only infants have a limit of their own. The other two groups differ just in how they're shown.
 pub table AgeGroup | label: Str {
   infant           | "Infant"

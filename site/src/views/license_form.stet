@@ -1,6 +1,6 @@
 // The form for the license's limits, the opening hours and the planning period.
 import ../rules/daycare { OpeningHours }
-import ../rules/license { License, Limits }
+import ../rules/license { Limits }
 import ../state/forms
 import ../state/store
 import ./form_parts { BlockFields, FormDialog, opening_block }
@@ -12,7 +12,7 @@ pub view LicenseForm() {
   var mistake = ""
 
   fn save() {
-    @mistake = mistake_in(@terms) else @block.mistake()
+    @mistake = @terms.mistake() else @block.mistake()
     if not @mistake.is_empty() { return }
 
     open = OpeningHours { weekdays: @block.weekdays, from: @block.from, to: @block.to }
@@ -43,19 +43,6 @@ pub view LicenseForm() {
     <LimitFields staff="with a helper" limits={edit @terms.with_helper}/>
     <BlockFields legend="When you’re open" block={edit @block}/>
   </FormDialog>
-}
-
-fn mistake_in(terms: License) -> Text? {
-  (alone, helped) = (terms.alone, terms.with_helper)
-  if alone.infants > alone.children or helped.infants > helped.children {
-    return "The infant limit can’t be above the limit on all children."
-  }
-
-  if helped.children < alone.children or helped.infants < alone.infants {
-    return "A limit can’t be lower with a helper. If a helper makes no difference, enter the same numbers."
-  }
-
-  none
 }
 
 view LimitFields(staff: Str, edit limits: Limits) {
