@@ -1,8 +1,9 @@
 // The days on which something changes, and the room that each change makes.
 import ./calendar { Day, weekday_of }
+import ./daycare { Daycare }
 import ./forecast { Forecast }
 import ./hours { Hours }
-import ./license { Headcount, preschool_months }
+import ./license { Headcount, License, preschool_months }
 import ./people { Attendance }
 
 pub type Kind =
@@ -62,17 +63,28 @@ fn comings_and_goings(
   [start, Milestone { ..start, day: last_day, kind: leaves }]
 }
 
-// Hours that have room for one more child, and wouldn't without a milestone. `narrows_on` is the
-// first day on which some of that room is gone again.
+// Hours that have room for one more child, and wouldn't without a milestone and any that follow it
+// that week. `narrows_on` is the first day on which some of that room is gone again.
 pub data Opening { for_infant: Bool, hours: Hours, narrows_on: Day? }
 
+// A booked child, and whether they were an infant on the eve of a milestone.
+data Stay { attendance: Attendance, was_infant: Bool }
+
 pub fn Milestone.openings(self, forecast: Forecast) -> List<Opening> {
-  from = @takes_effect()
+  (from, daycare) = (@takes_effect(), forecast.daycare)
+  stays = daycare.booked.map(child => Stay {
+    attendance: child.attendance,
+    was_infant: daycare.license.is_infant(child, from - 1),
+  })
+
   var found = List<Opening>()
   for for_infant in [true, false] {
     hours = Hours.matching((weekday, quarter) => {
       day = from + (Int(weekday) - Int(weekday_of(from))).floor_mod(7)
-      @hours.has(weekday, quarter) and @makes_room(forecast, day, quarter, for_infant)
+      if not @hours.has(weekday, quarter) or not forecast.period.has(day) { return false }
+      if not forecast.has_room(day, quarter, for_infant) { return false }
+      otherwise = count_otherwise(daycare, stays, from - 1, day, quarter)
+      eases(@kind, daycare.license, otherwise, for_infant)
     })
 
     if hours.is_empty() { continue }
@@ -83,28 +95,42 @@ pub fn Milestone.openings(self, forecast: Forecast) -> List<Opening> {
   found
 }
 
-fn Milestone.makes_room(
-  self,
-  forecast: Forecast,
+// Returns what a quarter hour's count would be, had nothing made room after the day `since`. Twins'
+// birthdays have to be undone together, or each would seem to make no difference.
+fn count_otherwise(
+  daycare: Daycare,
+  stays: [Stay],
+  since: Day,
   day: Day,
   quarter: Int,
-  for_infant: Bool,
-) -> Bool {
-  if not forecast.period.has(day) or not forecast.has_room(day, quarter, for_infant) {
-    return false
+) -> Headcount {
+  had_helper = daycare.helper is some(helper) and helper.attendance.first_day <= since
+  var count = Headcount {
+    children: 0,
+    infants: 0,
+    has_helper: had_helper and daycare.has_helper(day, quarter),
   }
 
-  otherwise = count_without(@kind, forecast.headcount(day, quarter))
-  not forecast.daycare.license.has_room(otherwise, for_infant)
+  for stay in stays {
+    is_enrolled = stay.attendance.covers(since) or stay.attendance.covers(day)
+    if is_enrolled and stay.attendance.hours.has(weekday_of(day), quarter) {
+      count = count.plus_one(stay.was_infant)
+    }
+  }
+
+  count
 }
 
-// Returns what a quarter hour's count would have been, had this not happened.
-fn count_without(kind: Kind, count: Headcount) -> Headcount {
+// Whether this kind of milestone eases a limit that one more child would break.
+fn eases(kind: Kind, license: License, count: Headcount, for_infant: Bool) -> Bool {
+  (wanted, limits) = (count.plus_one(for_infant), license.limits(count))
+  (of_children, of_infants) = (wanted.children > limits.children, wanted.infants > limits.infants)
   match kind {
-    :outgrows_infancy => Headcount { ..count, infants: count.infants + 1 }
-    :leaves(as_infant) => count.plus_one(as_infant)
-    :helper_starts => Headcount { ..count, has_helper: false }
-    :turns_three | :starts | :helper_leaves => count
+    :outgrows_infancy => of_infants
+    :leaves(as_infant) => of_children or (as_infant and of_infants)
+    :helper_starts => (of_children and license.with_helper.children > limits.children)
+      or (of_infants and license.with_helper.infants > limits.infants)
+    :turns_three | :starts | :helper_leaves => false
   }
 }
 

@@ -1,3 +1,5 @@
+import ./drawn
+import ./model
 import ./people { Child }
 import ./samples { between, child, day, helper_for, small_daycare, spring, workweek }
 
@@ -38,4 +40,70 @@ test "an older child's leaving doesn't open a place for an infant if those are f
   owen = child("Owen", "2023-01-01", all_day, until: "2027-03-03")
   expect first_openings([noah, owen])
     == [Opening { for_infant: false, hours: all_day, narrows_on: none }]
+}
+
+test "a birthday that twins share opens a place" {
+  (ann, bea) = (child("Ann", "2025-03-17", all_day), child("Bea", "2025-03-17", all_day))
+  forecast = Forecast(small_daycare([ann, bea], helper_for(all_day)), spring)
+  opening = Opening { for_infant: true, hours: all_day, narrows_on: none }
+  expect milestones_in(forecast).map(it => it.openings(forecast)) == [[opening], [opening]]
+}
+
+test "of two children who leave in one week, the first opens every day" {
+  owen = child("Owen", "2023-01-01", all_day, until: "2027-03-08")
+  mia = child("Mia", "2023-01-01", all_day, until: "2027-03-09")
+  forecast = Forecast(small_daycare([owen, mia]), spring)
+  found = milestones_in(forecast).map(it => it.openings(forecast).map(opening => opening.hours))
+  expect found == [[all_day, all_day], []]
+}
+
+test "a birthday isn't credited with the room that a leaving makes that week" {
+  owen = child("Owen", "2023-01-01", all_day, until: "2027-03-17")
+  var daycare = small_daycare([noah, owen])
+  daycare.license.alone.infants = 2
+  forecast = Forecast(daycare, spring)
+  expect milestones_in(forecast).map(it => (it.name, it.openings(forecast).size))
+    == [("Noah", 0), ("Owen", 2)]
+}
+
+test "no place opens without a milestone that says so" (seed: u64) {
+  set_time_limit(120s)
+  scene = drawn.scene(seed)
+  (forecast, license) = (scene.forecast(), scene.daycare.license)
+  told = milestones_in(forecast).map(it => (it.takes_effect(), it.openings(forecast)))
+  for day in scene.today + 7..=forecast.period.last {
+    (was, now) = (model.counts_on(scene.daycare, day - 7), model.counts_on(scene.daycare, day))
+    if was == now { continue }
+    that_week = told.filter(it => day - 7 < it.0 <= day).flat_map(it => it.1)
+    for quarter in 0..96 {
+      for for_infant in [true, false] {
+        if model.has_room(license, was[quarter], for_infant) { continue }
+        expect model.has_room(license, now[quarter], for_infant) == that_week.any(
+          it => it.for_infant == for_infant and it.hours.has(weekday_of(day), quarter)
+        )
+      }
+    }
+  }
+}
+
+test "an opening has room until the day that it says" (seed: u64) {
+  set_time_limit(120s)
+  scene = drawn.scene(seed)
+  forecast = scene.forecast()
+  for milestone in milestones_in(forecast) {
+    for opening in milestone.openings(forecast) {
+      newcomer = Attendance { hours: opening.hours, first_day: milestone.takes_effect() }
+      first_full_day = forecast.period.days().first_where(day => {
+        quarters = model.quarters_there(newcomer, day)
+        if quarters.is_empty() { return false }
+        counts = model.counts_on(scene.daycare, day)
+        quarters.any(
+          it => not model.has_room(scene.daycare.license, counts[it], opening.for_infant)
+        )
+      })
+
+      expect opening.narrows_on == first_full_day
+      expect (first_full_day else Int.max_value()) >= newcomer.first_day + 7
+    }
+  }
 }

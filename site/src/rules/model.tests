@@ -60,6 +60,11 @@ pub fn is_legal(license: License, count: Headcount) -> Bool {
   count.children <= limits.children and count.infants <= limits.infants
 }
 
+pub fn has_room(license: License, count: Headcount, for_infant: Bool) -> Bool {
+  infants = count.infants + if for_infant { 1 } else { 0 }
+  is_legal(license, Headcount { ..count, children: count.children + 1, infants })
+}
+
 fn is_legal_day(daycare: Daycare, day: Int) -> Bool {
   counts_on(daycare, day).all(count => is_legal(daycare.license, count))
 }
