@@ -1,3 +1,5 @@
+import ./drawn
+import ./model
 import ./people { Child }
 import ./samples { at, between, child, helper_for, small_daycare, spring, workweek }
 
@@ -31,4 +33,31 @@ test "the grid grows to show hours when the daycare is closed" {
   frame = frame_of(small_daycare([child("Owen", "2023-01-01", between([:sunday], 615, 1915))]))
   expect frame
     == OpeningHours { weekdays: workweek + [Weekday.sunday], from: at(600), to: at(2000) }
+}
+
+test "the bricks are the model's, and one is red exactly when a limit is broken" (seed: u64) {
+  set_time_limit(120s)
+  scene = drawn.scene(seed)
+  (daycare, license, frame) = (scene.daycare, scene.daycare.license, frame_of(scene.daycare))
+  for day in scene.today..scene.today + 14 {
+    found = stretches(daycare, day, frame)
+    is_shown = frame.weekdays.has(calendar.weekday_of(day))
+    for quarter, count in model.counts_on(daycare, day) {
+      covering = found.filter(it => is_shown and it.from <= quarter < it.to)
+      [stretch] = covering else {
+        // The grid may only leave out a time when nobody is there.
+        expect covering.is_empty() and count.children == 0 and not count.has_helper
+        continue
+      }
+
+      places = stretch.places()
+      expect stretch.count == count
+      expect places.count(it => it is :taken(_) | :over(_)) == count.children
+      expect places.any(it => it is :over(_)) == not model.is_legal(license, count)
+      if not model.is_legal(license, count) { continue }
+      expect places.size
+        == (if count.has_helper { license.with_helper } else { license.alone }).children
+      expect places.has(:free_for_any) == model.has_room(license, count, true)
+    }
+  }
 }

@@ -42,6 +42,17 @@ pub fn first_breach(forecast: Forecast) -> Breach? {
     every quarter in 0..quarters_per_day { daycare.license.allows(daycare.headcount(day, quarter)) }
   }
 
+  // The warning names the first such day, and just the quarter hours that are over a limit.
+  claim if result is some(breach) {
+    forecast.period.has(breach.day)
+      and forecast.is_over(breach.day)
+      and (every day in forecast.period.first..breach.day { not forecast.is_over(day) })
+      and every quarter in 0..quarters_per_day {
+        breach.hours.has(weekday_of(breach.day), quarter)
+          == not daycare.license.allows(daycare.headcount(breach.day, quarter))
+      }
+  }
+
   for day in forecast.period.first..=forecast.period.last {
     if forecast.is_over(day) { return breach_on(forecast, day) }
   }

@@ -1,4 +1,6 @@
+import ./drawn
 import ./milestones { milestones_in }
+import ./model
 import ./samples { between, child, day, small_daycare, spring, workweek }
 
 const all_day = between(workweek, 800, 1700)
@@ -32,4 +34,22 @@ test "the first breach is found, however far ahead it is" {
   expect first_breach(Forecast(small_daycare([ava]), spring)) is none
   breach = first_breach(Forecast(small_daycare([ava, leo]), spring))
   expect breach?.day == spring.last and breach?.hours == between([:wednesday], 1645, 1700)
+}
+
+test "before a booking, just the families whose date it moves are named" (seed: u64) {
+  set_time_limit(120s)
+  scene = drawn.scene(seed)
+  (before, today, forecast) = (scene.daycare, scene.today, scene.forecast())
+  for asking in before.waiting {
+    start = offers.earliest_start(forecast, asking) else continue
+    var after = copy before
+    expect offers.accept(edit after, asking, start, today)
+    expected = after.waiting.filter_map(other => {
+      was = try model.first_start(before, other, today)
+      becomes = model.first_start(after, other, today)
+      if becomes == was { none } else { some(Setback { name: other.name, was, becomes }) }
+    })
+
+    expect setbacks(forecast, asking, start) == expected
+  }
 }

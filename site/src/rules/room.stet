@@ -1,10 +1,38 @@
 // Sums up each day of the planning period by who else could come for the whole of it.
 import ./calendar { Day, weekday_of }
+import ./daycare { Daycare }
 import ./forecast { Forecast }
+import ./hours { quarters_per_day }
 
 pub type Room = closed | for_any | for_older | full | over
 
+spec fn takes_all_day(daycare: Daycare, day: Day, for_infant: Bool) -> Bool {
+  every quarter in daycare.open.from..daycare.open.to {
+    daycare.license.has_room(daycare.headcount(day, quarter), for_infant)
+  }
+}
+
 pub fn room_on(forecast: Forecast, day: Day) -> Room {
+  spec daycare = forecast.daycare
+  spec is_planned = forecast.period.first <= day <= forecast.period.last
+  spec is_open = is_planned and daycare.open.weekdays.has(weekday_of(day))
+  claim (result == :over)
+    == (is_planned and any quarter in 0..quarters_per_day {
+      not daycare.license.allows(daycare.headcount(day, quarter))
+    })
+
+  claim result == :over
+    or result
+      == if not is_open {
+        :closed
+      } else if takes_all_day(daycare, day, true) {
+        :for_any
+      } else if takes_all_day(daycare, day, false) {
+        :for_older
+      } else {
+        :full
+      }
+
   if not forecast.period.has(day) { return :closed }
   if forecast.is_over(day) { return :over }
   if not forecast.daycare.open.weekdays.has(weekday_of(day)) { return :closed }
