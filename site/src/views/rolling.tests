@@ -1,4 +1,5 @@
-import test_tabs { css, open_tab, wait }
+import json
+import test_tabs { css, open_blank_tab, open_tab, wait }
 import ../rules/samples { between, child, small_daycare, workweek }
 import ./visits { open_with, style_of, text_of }
 
@@ -72,4 +73,19 @@ test "a birthday's pin stands over its own week" {
   // It's 45 days into 53 weeks, which is in the seventh.
   expect style_of(tab, ".pin:first-child").contains("left: 12.129")
   expect tab.count(css(".week-column.shown:nth-child(7)")) == 1
+}
+
+// The tests' clock is at 9am in Greenwich, which is still the day before in Hawaii.
+test "a birthday comes on the provider's own date, wherever she is" {
+  noah = child("Noah", "2025-03-01", between(workweek, 800, 1700))
+  for (zone, about) in [
+    ("Pacific/Honolulu", "Noah · 23 months old · turns 2 on Mar 1, 2027"),
+    ("Pacific/Auckland", "Noah · 2 years old · born Mar 1, 2025"),
+  ] {
+    tab = open_blank_tab()
+    tab.set_time_zone(zone)
+    tab.store(:local, "daycare", json.encode(small_daycare([noah])))
+    tab.visit("/")
+    expect text_of(tab, "#about") == about
+  }
 }

@@ -1,5 +1,10 @@
+import json
 import test_tabs { css, open_tab, wait }
-import ../rules/samples { between, child, helper_for, small_daycare, workweek }
+import time { Date }
+import ../rules/daycare { Daycare }
+import ../rules/drawn
+import ../rules/model
+import ../rules/samples { between, child, day, helper_for, small_daycare, workweek }
 import ./visits { open_with, text_of }
 
 with test_tabs
@@ -120,4 +125,34 @@ test "a suggestion for a day with two visits says which one moves" {
   tab = open_with(small_daycare([leo], waiting: [ava.with_hours(before_and_after)]))
   expect text_of(tab, ".suggestion p")
     == "Or Mon, Mar 1, 2027 if they leave at 5pm instead of 5:30pm on Mon, and leave at 5pm on Tue."
+}
+
+fn written(number: Int) -> Text {
+  date = Date.from_day_number(number)
+  weekday = "MonTueWedThuFriSatSun"[date.weekday() * 3 - 3..][..3]
+  month = "JanFebMarAprMayJunJulAugSepOctNovDec"[date.month * 3 - 3..][..3]
+  "{weekday}, {month} {date.day}, {date.year}"
+}
+
+test "the page shows the model's dates for a drawn daycare, and after each booking" {
+  set_time_limit(120s)
+  today = day("2027-03-01")
+  var daycare = drawn.scene(u64(each(0..8)), today: today).daycare
+  tab = open_with(daycare)
+  loop {
+    starts = daycare.waiting.map(it => model.first_start(daycare, it, today))
+    expect tab.texts(css(".offer strong"))
+      == starts.map(it => it.map(written) else "No start date yet")
+    illegal_days = model.illegal_days(daycare, today)
+    expect tab.count(css(".verdict.broken")) == min(illegal_days.size, 1)
+
+    position = starts.find_where(it => it is not none) else break
+    var chosen = copy daycare.waiting[position]
+    tab.click("Book {chosen.name}")
+    tab.click("Book the place")
+    chosen.attendance.first_day = starts[position] else panic("it was just found")
+    daycare.put_booked(chosen)
+    expect json.decode<Daycare>(tab.stored(:local, "daycare") else "") == daycare
+    expect model.illegal_days(daycare, today) == illegal_days
+  }
 }
