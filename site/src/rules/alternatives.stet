@@ -194,8 +194,6 @@ fn nearby_visits(asked: Visit, reach: Int, open: OpeningHours) -> List<Visit> {
     invariant every visit in visits { is_small_move(asked, visit, open) }
 
     for to in asked.to - reach..=min(asked.to + reach, quarters_per_day) {
-      invariant every visit in visits { is_small_move(asked, visit, open) }
-
       size = to - from
       if not (size <= asked.size() <= size * 2) { continue }
       visit = Visit { weekday: asked.weekday, from, to }

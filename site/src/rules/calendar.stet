@@ -76,8 +76,6 @@ pub fn months_after(day: EnteredDay, months: AgeInMonths) -> Day {
 pub proof fn age_changes_on_the_day(born: EnteredDay, months: AgeInMonths, day: Day) {
   require has_date(day)
   claim (day < months_after(born, months)) == (months_old(date_of(born), date_of(day)) < months)
-
-  time.epoch_day_is_monotonic(date_of(day), date_of(months_after(born, months)))
 }
 
 // The days that are planned for, including both ends.

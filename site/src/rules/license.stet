@@ -41,8 +41,6 @@ pub table AgeGroup | label: Str {
 pub fn License.is_infant(self, child: Child, day: Day) -> Bool {
   claim if has_date(day) {
     result == (months_old(date_of(child.born), date_of(day)) < @infant_months)
-  } by {
-    calendar.age_changes_on_the_day(child.born, @infant_months, day)
   }
 
   day < child.turns(@infant_months)
