@@ -26,7 +26,10 @@ pub data Hours is Json { visits: List<Visit> = [] }
 // Whether the visits are in order and don't touch, so that each has a real drop-off and pick-up.
 pub spec fn is_tidy(visits: [Visit]) -> Bool {
   every later in 0..visits.size {
-    every earlier in 0..later { visits[earlier].is_before(visits[later]) }
+    every earlier in 0..later {
+      (first, second) = (visits[earlier], visits[later])
+      (Int(first.weekday), first.to) < (Int(second.weekday), second.from)
+    }
   }
 }
 
