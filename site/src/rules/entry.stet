@@ -68,7 +68,9 @@ pub fn Entry.merged(self, opened: Entry, current: Entry) -> Entry {
   claim if self == opened { result == current }
   claim if current == opened { result == self }
 
-  // A date that she didn't touch is never put back to what it used to be.
+  // What she didn't touch is never put back to what it used to be.
+  claim if @name == opened.name { result.name == current.name }
+  claim if @note == opened.note { result.note == current.note }
   claim if @born == opened.born { result.born == current.born }
   claim if @first_day == opened.first_day { result.first_day == current.first_day }
   claim if @last_day == opened.last_day { result.last_day == current.last_day }

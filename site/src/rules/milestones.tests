@@ -107,3 +107,23 @@ test "an opening has room until the day that it says" (seed: u64) {
     }
   }
 }
+
+test "an older child's leaving isn't credited with the infant's place that a birthday opens" {
+  var daycare = small_daycare([noah, child("Owen", "2023-01-01", all_day, until: "2027-03-16")])
+  daycare.license.alone.children = 3
+  forecast = Forecast(daycare, spring)
+  expect milestones_in(forecast).map(it => (it.name, it.openings(forecast).size))
+    == [("Owen", 0), ("Noah", 1)]
+}
+
+test "a helper who raises no limit isn't credited with the room that a leaving makes" {
+  leo = child("Leo", "2026-06-01", all_day, until: "2027-03-16")
+  var daycare = small_daycare(
+    [leo, child("Owen", "2023-01-01", all_day)],
+    helper_for(all_day, from: "2027-03-17"),
+  )
+  daycare.license.with_helper = daycare.license.alone
+  forecast = Forecast(daycare, spring)
+  expect milestones_in(forecast).map(it => (it.name, it.openings(forecast).size))
+    == [("Leo", 2), ("Rosa", 0)]
+}

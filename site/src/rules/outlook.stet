@@ -2,6 +2,7 @@
 // would work.
 import ./alternatives { Alternative, alternatives, is_fair }
 import ./calendar { Day, weekday_of }
+import ./daycare { Daycare }
 import ./forecast { Forecast }
 import ./hours { Hours, quarters_per_day }
 import ./license { Headcount, License }
@@ -35,6 +36,19 @@ fn breach_on(forecast: Forecast, day: Day) -> Breach {
   breach_among(forecast.daycare.license, day, counts)
 }
 
+// Whether a warning names each limit that's broken on its day, and no other.
+spec fn names_the_limits(breach: Breach, daycare: Daycare) -> Bool {
+  license = daycare.license
+  breach.of_infants == (any quarter in 0..quarters_per_day {
+    count = daycare.headcount(breach.day, quarter)
+    count.infants > (if count.has_helper { license.with_helper } else { license.alone }).infants
+  })
+    and breach.of_children == any quarter in 0..quarters_per_day {
+      count = daycare.headcount(breach.day, quarter)
+      count.children > (if count.has_helper { license.with_helper } else { license.alone }).children
+    }
+}
+
 // Returns the first day on which the booked children break a limit.
 pub fn first_breach(forecast: Forecast) -> Breach? {
   spec daycare = forecast.daycare
@@ -52,6 +66,8 @@ pub fn first_breach(forecast: Forecast) -> Breach? {
           == not daycare.license.allows(daycare.headcount(breach.day, quarter))
       }
   }
+
+  claim if result is some(breach) { names_the_limits(breach, daycare) }
 
   for day in forecast.period.first..=forecast.period.last {
     if forecast.is_over(day) { return breach_on(forecast, day) }

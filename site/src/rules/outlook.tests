@@ -53,3 +53,40 @@ test "before a booking, just the families whose date it moves are named" (seed: 
     expect setbacks(forecast, asking, start) == expected
   }
 }
+
+test "a leaving isn't credited if it's in other hours, or frees the wrong limit" {
+  mornings = between(workweek, 800, 1200)
+  for other in [
+    child("Leo", "2026-06-01", between(workweek, 1300, 1700), until: "2027-03-17"),
+    child("Owen", "2023-01-01", mornings, until: "2027-03-17"),
+  ] {
+    var daycare = small_daycare([child("Noah", "2025-03-17", mornings), other])
+    daycare.license.alone.children = 3
+    forecast = Forecast(daycare, spring)
+    outlook = Outlook(forecast, ava.with_hours(mornings))
+    expect milestones_in(forecast).filter(it => outlook.is_let_in_by(it)).map(it => it.name)
+      == ["Noah"]
+  }
+}
+
+test "a milestone is credited only if it comes within a week of the last full day" {
+  outlook = Outlook(Forecast(small_daycare([noah]), spring), ava)
+  credited = ["2027-03-16", "2027-03-17", "2027-03-23", "2027-03-24"].map(text => {
+    outlook.is_let_in_by(Milestone {
+      day: day(text),
+      kind: :outgrows_infancy,
+      name: "Leo",
+      hours: all_day,
+    })
+  })
+
+  expect credited == [false, true, true, false]
+}
+
+test "only infants are involved when just the infant limit is broken" {
+  license = small_daycare([]).license
+  breach = Breach { day: spring.first, hours: all_day, of_infants: true, of_children: false }
+  owen = child("Owen", "2023-01-01", all_day)
+  expect breach.involves(ava, license) and not breach.involves(owen, license)
+  expect Breach { ..breach, of_children: true }.involves(owen, license)
+}

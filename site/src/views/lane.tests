@@ -1,6 +1,7 @@
 import test_tabs { BrowserTab, css, open_tab }
-import ../rules/samples { at }
-import ./visits { text_of }
+import ../rules/hours { Hours }
+import ../rules/samples { at, child, small_daycare }
+import ./visits { open_with, text_of }
 
 with test_tabs
 
@@ -78,4 +79,14 @@ test "a second finger doesn't end a stroke, and a touch that's canceled paints n
   expect tab.count(css(".visit")) == 4
   tab.cancel_touch()
   expect tab.count(css(".visit")) == 3 and tab.is_disabled("Undo")
+}
+
+test "a stroke down the week skips a day on which the daycare is closed" {
+  set_time_limit(120s)
+  var daycare = small_daycare([child("Leo", "2026-06-01", Hours {})])
+  daycare.open.weekdays = [:monday, :wednesday, :friday]
+  tab = open_with(daycare)
+  tab.resize(1360, 1000)
+  paint(tab, ("monday", 900), ("wednesday", 1145))
+  expect text_of(tab, ".day:has(.visit) h3") == "Mon Mar 1 | Wed Mar 3"
 }

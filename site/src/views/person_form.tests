@@ -1,5 +1,7 @@
+import json
 import test_tabs { css, open_tab, role }
-import ../rules/samples { between, child, small_daycare, workweek }
+import ../rules/people { Child }
+import ../rules/samples { between, child, helper_for, small_daycare, workweek }
 import ./visits { open_with, text_of }
 
 with test_tabs
@@ -135,4 +137,26 @@ test "saving a form doesn't undo a booking that another tab made while it was op
   first.click("Save")
   expect text_of(first, "#about").ends_with("starts Apr 5, 2027 · Call Dad first")
   expect text_of(first, ".verdict p").starts_with("Every quarter hour")
+}
+
+test "saving any form untouched changes nothing" {
+  set_time_limit(120s)
+  var daycare = small_daycare(
+    [
+      Child {
+        ..child("Leo", "2026-06-01", between([:sunday], 615, 900), until: "2027-04-02"),
+        note: "Nuts",
+      },
+    ],
+    helper_for(all_day, from: "2027-03-09", until: "2027-05-31"),
+    [Child { ..ava, note: "Call Dad" }, child("Zoe", "2025-06-02", all_day)],
+  )
+  daycare.planning_months = 4
+  daycare.license.infant_months = 18
+  tab = open_with(daycare)
+  for buttons in ["License", "Leo, Edit details", "Rosa, Edit details", "Edit Ava"] {
+    for button in buttons.split_text(", ") { tab.click(role(:button, button)) }
+    tab.click("Save")
+    expect tab.count(css("dialog")) == 0 and tab.stored(:local, "daycare") == json.encode(daycare)
+  }
 }
