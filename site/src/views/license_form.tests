@@ -1,4 +1,4 @@
-import test_tabs { css }
+import test_tabs { css, open_tab }
 import ../rules/samples { between, child, helper_for, small_daycare, workweek }
 import ./visits { open_with, text_of }
 
@@ -58,4 +58,18 @@ test "the grid follows the opening hours, and a shorter period" {
   expect tab.name_of(css(".saturday .stretch")) == "6am–6pm, alone: 0 of 4 children, 0 of 1 infant"
   expect tab.count(css(".monday .helped .brick")) == 6
   expect text_of(tab, "#week-title") == "Week of Mar 29, 2027"
+}
+
+test "saving the form doesn't put back a limit that another tab has lowered" {
+  first = open_with(crowded)
+  second = open_tab("/")
+  first.click("License")
+  first.type("Plan ahead (months)", "6")
+  second.click("License")
+  second.type("Infants, alone", "0")
+  second.click("Save")
+  first.click("Save")
+  expect text_of(first, ".verdict p") == "Over the infant limit on Tue, Mar 2, 2027, 8am–5pm."
+  second.click("License")
+  expect second.value("Plan ahead (months)") == "6"
 }
