@@ -3,6 +3,7 @@ import time { Date }
 import ./calendar { EnteredDay, date_of }
 import ./daycare { latest_start }
 import ./hours { Hours }
+import ./merging { keeps_both }
 import ./people { Attendance, Child, Helper }
 import ./roster { Person }
 
@@ -65,15 +66,12 @@ pub fn Entry.of(person: Person) -> Entry {
 // Another tab may change someone while their form is open, as by booking them from a later day. So
 // a form only saves the fields that differ from those that it `opened` with.
 pub fn Entry.merged(self, opened: Entry, current: Entry) -> Entry {
-  claim if self == opened { result == current }
-  claim if current == opened { result == self }
-
-  // What she didn't touch is never put back to what it used to be.
-  claim if @name == opened.name { result.name == current.name }
-  claim if @note == opened.note { result.note == current.note }
-  claim if @born == opened.born { result.born == current.born }
-  claim if @first_day == opened.first_day { result.first_day == current.first_day }
-  claim if @last_day == opened.last_day { result.last_day == current.last_day }
+  claim keeps_both(opened.role, @role, current.role, result.role)
+  claim keeps_both(opened.name, @name, current.name, result.name)
+  claim keeps_both(opened.note, @note, current.note, result.note)
+  claim keeps_both(opened.born, @born, current.born, result.born)
+  claim keeps_both(opened.first_day, @first_day, current.first_day, result.first_day)
+  claim keeps_both(opened.last_day, @last_day, current.last_day, result.last_day)
 
   Entry {
     role: if @role == opened.role { current.role } else { @role },

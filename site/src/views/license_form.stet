@@ -1,28 +1,25 @@
 // The form for the license's limits, the opening hours and the planning period.
-import ../rules/daycare { OpeningHours }
 import ../rules/license { Limits }
+import ../rules/settings { Settings }
 import ../state/forms
 import ../state/store
-import ./form_parts { BlockFields, FormDialog, opening_block }
+import ./form_parts { BlockFields, FormDialog }
 
 pub view LicenseForm() {
-  var terms = store.daycare.license
-  var block = opening_block()
-  var planning_months = store.daycare.planning_months
+  var opened = Settings.of(store.daycare)
+  var typed = Settings.of(store.daycare)
   var mistake = ""
 
   fn save() {
-    @mistake = @terms.mistake() else @block.mistake()
+    // The form takes in the other tab's changes, so that a mistake is about numbers that she sees.
+    current = Settings.of(store.daycare)
+    entered = @typed.merged(@opened, current)
+    @opened = current
+    @typed = entered
+    @mistake = entered.mistake()
     if not @mistake.is_empty() { return }
 
-    open = OpeningHours { weekdays: @block.weekdays, from: @block.from, to: @block.to }
-    (entered, months) = (@terms, @planning_months)
-    store.change(it => {
-      it.license = copy entered
-      it.open = copy open
-      it.planning_months = months
-    })
-
+    store.change(it => entered.apply_to(edit it))
     forms.close()
   }
 
@@ -33,15 +30,16 @@ pub view LicenseForm() {
     <div class="pair">
       <label>
         "Infants are under (months)"
-        <input inputmode="numeric" required value={edit @terms.infant_months}/>
+        <input inputmode="numeric" required value={edit @typed.license.infant_months}/>
       </label>
       <label>
-        "Plan ahead (months)" <input inputmode="numeric" required value={edit @planning_months}/>
+        "Plan ahead (months)"
+        <input inputmode="numeric" required value={edit @typed.planning_months}/>
       </label>
     </div>
-    <LimitFields staff="alone" limits={edit @terms.alone}/>
-    <LimitFields staff="with a helper" limits={edit @terms.with_helper}/>
-    <BlockFields legend="When you’re open" block={edit @block}/>
+    <LimitFields staff="alone" limits={edit @typed.license.alone}/>
+    <LimitFields staff="with a helper" limits={edit @typed.license.with_helper}/>
+    <BlockFields legend="When you’re open" block={edit @typed.open}/>
   </FormDialog>
 }
 
