@@ -3,7 +3,7 @@ import time { Date }
 import ./calendar { EnteredDay, date_of }
 import ./daycare { latest_start }
 import ./hours { Hours }
-import ./merging { keeps_both }
+import ./merging { keeps_both, newer }
 import ./people { Attendance, Child, Helper }
 import ./roster { Person }
 
@@ -63,8 +63,7 @@ pub fn Entry.of(person: Person) -> Entry {
   }
 }
 
-// Another tab may change someone while their form is open, as by booking them from a later day. So
-// a form only saves the fields that differ from those that it `opened` with.
+// Returns this entry, with whatever another tab has changed since the form `opened`.
 pub fn Entry.merged(self, opened: Entry, current: Entry) -> Entry {
   claim keeps_both(opened.role, @role, current.role, result.role)
   claim keeps_both(opened.name, @name, current.name, result.name)
@@ -74,12 +73,12 @@ pub fn Entry.merged(self, opened: Entry, current: Entry) -> Entry {
   claim keeps_both(opened.last_day, @last_day, current.last_day, result.last_day)
 
   Entry {
-    role: if @role == opened.role { current.role } else { @role },
-    name: if @name == opened.name { current.name } else { @name },
-    born: if @born == opened.born { current.born } else { @born },
-    first_day: if @first_day == opened.first_day { current.first_day } else { @first_day },
-    last_day: if @last_day == opened.last_day { current.last_day } else { @last_day },
-    note: if @note == opened.note { current.note } else { @note },
+    role: newer(opened.role, @role, current.role),
+    name: newer(opened.name, @name, current.name),
+    born: newer(opened.born, @born, current.born),
+    first_day: newer(opened.first_day, @first_day, current.first_day),
+    last_day: newer(opened.last_day, @last_day, current.last_day),
+    note: newer(opened.note, @note, current.note),
   }
 }
 

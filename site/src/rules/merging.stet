@@ -5,3 +5,7 @@
 pub spec fn keeps_both<T: Equal>(opened: T, typed: T, current: T, saved: T) -> Bool {
   (saved == typed or typed == opened) and (saved == current or typed != opened)
 }
+
+pub fn newer<T: Equal + Copy>(opened: T, typed: T, current: T) -> T {
+  if typed == opened { current } else { typed }
+}

@@ -1,7 +1,7 @@
 // What the license's form shows, and how it's saved.
 import ./daycare { Daycare, OpeningHours, PlanningMonths }
 import ./license { License, Limits }
-import ./merging { keeps_both }
+import ./merging { keeps_both, newer }
 import ./typed_hours { Block }
 
 pub data Settings { license: License, open: Block, planning_months: PlanningMonths }
@@ -39,8 +39,30 @@ pub fn Settings.merged(self, opened: Settings, current: Settings) -> Settings {
     opened.planning_months, @planning_months, current.planning_months, result.planning_months,
   )
 
-  _ = (opened, current)
-  self
+  Settings {
+    license: merged_license(opened.license, @license, current.license),
+    open: Block {
+      weekdays: newer(opened.open.weekdays, @open.weekdays, current.open.weekdays),
+      from: newer(opened.open.from, @open.from, current.open.from),
+      to: newer(opened.open.to, @open.to, current.open.to),
+    },
+    planning_months: newer(opened.planning_months, @planning_months, current.planning_months),
+  }
+}
+
+fn merged_license(opened: License, typed: License, current: License) -> License {
+  License {
+    infant_months: newer(opened.infant_months, typed.infant_months, current.infant_months),
+    alone: merged_limits(opened.alone, typed.alone, current.alone),
+    with_helper: merged_limits(opened.with_helper, typed.with_helper, current.with_helper),
+  }
+}
+
+fn merged_limits(opened: Limits, typed: Limits, current: Limits) -> Limits {
+  Limits {
+    children: newer(opened.children, typed.children, current.children),
+    infants: newer(opened.infants, typed.infants, current.infants),
+  }
 }
 
 // Returns what's wrong with the settings, or else nothing.

@@ -73,3 +73,20 @@ test "saving the form doesn't put back a limit that another tab has lowered" {
   second.click("License")
   expect second.value("Plan ahead (months)") == "6"
 }
+
+test "two tabs' changes that make no sense together are shown, and aren't saved" {
+  first = open_with(crowded)
+  second = open_tab("/")
+  first.click("License")
+  first.type("Infants, alone", "2")
+  second.click("License")
+  second.type("All children, alone", "1")
+  second.click("Save")
+  first.click("Save")
+  expect text_of(first, "form .alert")
+    == "The infant limit can’t be above the limit on all children."
+  expect first.value("All children, alone") == "1"
+  first.type("All children, alone", "2")
+  first.click("Save")
+  expect text_of(second, ".offer strong") == "Mon, Mar 1, 2027"
+}
