@@ -90,6 +90,18 @@ test "an offer is checked again if another tab has lengthened the period" {
   expect text_of(first, ".offer strong") == "No start date yet"
 }
 
+test "an offer isn't booked if another tab has changed the family's hours" {
+  first = open_with(small_daycare([], waiting: [ava]))
+  second = open_tab("/")
+  first.click("Book Ava")
+  second.click("Type hours")
+  second.type("From", "12pm")
+  second.click("Save")
+  first.click("Book the place")
+  expect text_of(first, ".asked") == "Wants Mon–Fri 12pm–6pm"
+  expect first.is_visible("Things have changed since that offer, so it wasn’t booked.")
+}
+
 test "an offer for today can't be accepted tomorrow" {
   tab = open_with(small_daycare([], waiting: [ava]))
   tab.click("Book Ava")
