@@ -2,7 +2,7 @@
 import ./calendar { Day, EnteredDay, Period, weekday_of }
 import ./daycare { Daycare, has_same_settings }
 import ./forecast { Forecast }
-import ./hours { quarters_per_day }
+import ./hours { Hours, quarters_per_day }
 import ./people { Attendance, Child }
 
 // Whether every quarter hour of a day would be within the limits, with this child added.
@@ -98,17 +98,35 @@ pub fn earliest_start(forecast: Forecast, child: Child) -> Day? {
   first_possible_start(child, forecast.period, from)
 }
 
-// Whether this child is still waiting, with these hours or others, and this start is still safe.
-spec fn is_bookable(daycare: Daycare, child: Child, start: Day, period: Period) -> Bool {
-  (any other in daycare.waiting { other.with_hours(child.attendance.hours) == child })
+// Whether a family is still waiting just as it was, and this start is still safe with these hours.
+spec fn is_bookable(
+  daycare: Daycare,
+  asking: Child,
+  hours: Hours,
+  start: Day,
+  period: Period,
+) -> Bool {
+  child = asking.with_hours(hours)
+  daycare.waiting.has(asking)
     and could_start(child, start, period)
     and every day in start..=period.last { is_safe_day(daycare, child, day) }
 }
 
-// Gives a waiting child a place from `start`. Another tab may have changed things since the offer
-// was shown, so it's checked again, and the result says whether it was booked.
-pub fn book(edit daycare: Daycare, child: Child, start: EnteredDay, period: Period) -> Bool {
-  spec placed = Child { ..child, attendance: Attendance { ..child.attendance, first_day: start } }
+// Gives a waiting child a place from `start`, for the hours that they asked for or those of a
+// suggestion. Another tab may have changed things since the offer was shown, so it's checked again,
+// and the result says whether it was booked.
+pub fn book(
+  edit daycare: Daycare,
+  asking: Child,
+  hours: Hours,
+  start: EnteredDay,
+  period: Period,
+) -> Bool {
+  spec placed = Child {
+    ..asking,
+    attendance: Attendance { ..asking.attendance, hours, first_day: start },
+  }
+
   claim if result {
     daycare.booked == old daycare.booked + [placed]
   } else {
@@ -117,13 +135,13 @@ pub fn book(edit daycare: Daycare, child: Child, start: EnteredDay, period: Peri
 
   // The other families keep their details and their order, and nothing but the two lists changes.
   claim if result {
-    daycare.waiting == (old daycare).waiting.filter(other => other.id != child.id)
+    daycare.waiting == (old daycare).waiting.filter(other => other.id != asking.id)
   }
 
   claim has_same_settings(old daycare, daycare) and daycare.helper == old daycare.helper
 
   // A safe place is never refused, and the days before it begins aren't touched.
-  claim result == is_bookable(old daycare, child, start, period)
+  claim result == is_bookable(old daycare, asking, hours, start, period)
   claim every day in period.first..start {
     every quarter in 0..quarters_per_day {
       daycare.headcount(day, quarter) == (old daycare).headcount(day, quarter)
@@ -139,7 +157,7 @@ pub fn book(edit daycare: Daycare, child: Child, start: EnteredDay, period: Peri
     }
   }
 
-  // The hours may differ from those asked for, if the family has accepted a change.
+  child = asking.with_hours(hours)
   is_waiting = daycare.waiting.any(other => other.with_hours(child.attendance.hours) == child)
   if not is_waiting { return false }
   if not could_start(child, start, period) { return false }
@@ -153,9 +171,15 @@ pub fn book(edit daycare: Daycare, child: Child, start: EnteredDay, period: Peri
 
 // Books a place for the planning period that this daycare has today. The page books through here,
 // so that it can't check a place against a period that another tab has lengthened since.
-pub fn accept(edit daycare: Daycare, child: Child, start: EnteredDay, today: EnteredDay) -> Bool {
+pub fn accept(
+  edit daycare: Daycare,
+  asking: Child,
+  hours: Hours,
+  start: EnteredDay,
+  today: EnteredDay,
+) -> Bool {
   spec period = (old daycare).period_from(today)
-  claim result == is_bookable(old daycare, child, start, period)
+  claim result == is_bookable(old daycare, asking, hours, start, period)
   claim if not result { identical(daycare, old daycare) }
 
   // A booking never stretches the period over days that it wasn't checked against.
@@ -169,5 +193,5 @@ pub fn accept(edit daycare: Daycare, child: Child, start: EnteredDay, today: Ent
     }
   }
 
-  book(edit daycare, child, start, daycare.period_from(today))
+  book(edit daycare, asking, hours, start, daycare.period_from(today))
 }

@@ -56,10 +56,10 @@ test "nothing is offered until the booked children are within the limits" {
 test "a place can't be booked early, twice, or for two families" {
   zoe = child("Zoe", "2026-11-01", all_day)
   var daycare = small_daycare([noah], waiting: [ava, zoe])
-  expect not book(edit daycare, ava, day("2027-03-16"), spring)
-  expect book(edit daycare, ava, day("2027-03-17"), spring)
-  expect not book(edit daycare, ava, day("2027-03-17"), spring)
-  expect not book(edit daycare, zoe, day("2027-03-17"), spring)
+  expect not book(edit daycare, ava, all_day, day("2027-03-16"), spring)
+  expect book(edit daycare, ava, all_day, day("2027-03-17"), spring)
+  expect not book(edit daycare, ava, all_day, day("2027-03-17"), spring)
+  expect not book(edit daycare, zoe, all_day, day("2027-03-17"), spring)
   expect daycare.booked.map(it => it.name) == ["Noah", "Ava"] and daycare.waiting == [zoe]
 }
 
@@ -67,7 +67,7 @@ test "a booking leaves the other families in their order, and the settings as th
   (zoe, sam) = (child("Zoe", "2026-11-01", all_day), child("Sam", "2023-01-01", all_day))
   var daycare = small_daycare([], waiting: [zoe, ava, sam, noah])
   daycare.planning_months = 3
-  expect accept(edit daycare, ava, spring.first, spring.first)
+  expect accept(edit daycare, ava, all_day, spring.first, spring.first)
   placed = child("Ava", "2026-10-01", all_day, from: "2027-03-01")
   var expected = small_daycare([placed], waiting: [zoe, sam, noah])
   expected.planning_months = 3

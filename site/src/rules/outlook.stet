@@ -154,9 +154,9 @@ pub fn Outlook.causes(self, upcoming: [Milestone], license: License) -> List<Cau
 pub data Setback { name: Text, was: Day, becomes: Day? }
 
 // Returns what booking this child would cost the others who are waiting.
-pub fn setbacks(forecast: Forecast, child: Child, start: Day) -> List<Setback> {
+pub fn setbacks(forecast: Forecast, child: Child, hours: Hours, start: Day) -> List<Setback> {
   var daycare = copy forecast.daycare
-  if not offers.book(edit daycare, child, start, forecast.period) { return [] }
+  if not offers.book(edit daycare, child, hours, start, forecast.period) { return [] }
   afterward = Forecast(daycare, forecast.period)
   daycare.waiting.filter_map(other => {
     was = try offers.earliest_start(forecast, other)

@@ -2,6 +2,7 @@
 import widgets/dialog
 import widgets/toasts
 import ../rules/calendar { Day }
+import ../rules/hours { Hours }
 import ../rules/offers
 import ../rules/outlook { Outlook, Setback }
 import ../rules/people { Child }
@@ -12,16 +13,16 @@ import ./store
 
 pub live outlooks = store.daycare.waiting.map(child => Outlook(store.forecast, child))
 
-pub action book(child: Child, start: Day) {
+pub action book(child: Child, hours: Hours, start: Day) {
   skip if running
 
   question = "Book {child.name} from {words.full_date(start)}?"
-  effects = outlook.setbacks(store.forecast, child, start).map(describe)
-  detail = "{words.hours(child.attendance.hours)}. {effects.join(" ")}"
+  effects = outlook.setbacks(store.forecast, child, hours, start).map(describe)
+  detail = "{words.hours(hours)}. {effects.join(" ")}"
   if not await dialog.confirm(question, detail: detail.trim(), accept: "Book the place") { return }
 
   today = store.today
-  if store.change(it => offers.accept(edit it, child, start, today)) {
+  if store.change(it => offers.accept(edit it, child, hours, start, today)) {
     brush.pick(:child(child.id))
     shown_week.show(start)
     toasts.show("{child.name} starts on {words.full_date(start)}.", kind: :success)

@@ -3,6 +3,7 @@ import icons { Icon }
 import extra/sortable { Move, Sortable }
 import ../rules/alternatives { Alternative }
 import ../rules/outlook { Outlook }
+import ../rules/people { Child }
 import ../state/brush
 import ../state/forms
 import ../state/shown_week
@@ -79,7 +80,7 @@ view Family(outlook: Outlook) {
     if not @child.note.is_empty() { <p class="muted">{@child.note}</p> }
     <Offer outlook={outlook}/>
     for index, alternative in outlook.alternatives key index {
-      <Suggestion alternative={alternative}/>
+      <Suggestion asking={@child} alternative={alternative}/>
     }
   </article>
 }
@@ -98,7 +99,7 @@ view Offer(outlook: Outlook) {
       <button
         class="small"
         aria-label="Book {outlook.child.name}"
-        on.click={waiting_list.book(outlook.child, start)}
+        on.click={waiting_list.book(outlook.child, outlook.child.attendance.hours, start)}
       >
         "Book"
       </button>
@@ -107,7 +108,7 @@ view Offer(outlook: Outlook) {
   </div>
 }
 
-view Suggestion(alternative: Alternative) {
+view Suggestion(asking: Child, alternative: Alternative) {
   live change = offer_words.change(alternative)
 
   <div class="suggestion">
@@ -115,7 +116,7 @@ view Suggestion(alternative: Alternative) {
     <button
       class="ghost small"
       aria-label="Book {alternative.child.name} to {@change}"
-      on.click={waiting_list.book(alternative.child, alternative.start)}
+      on.click={waiting_list.book(asking, alternative.child.attendance.hours, alternative.start)}
     >
       "Book"
     </button>
