@@ -158,8 +158,7 @@ pub fn book(
   }
 
   child = asking.with_hours(hours)
-  is_waiting = daycare.waiting.any(other => other.with_hours(child.attendance.hours) == child)
-  if not is_waiting { return false }
+  if not daycare.waiting.has(asking) { return false }
   if not could_start(child, start, period) { return false }
   if last_misfit(Forecast(daycare, period), child) is some(day) and day >= start { return false }
 
