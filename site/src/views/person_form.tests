@@ -126,6 +126,20 @@ test "two tabs can each add a family at the same time" {
   expect text_of(second, ".person, .family h3") == "Leo | Zoe | Ava"
 }
 
+test "adding a helper doesn't replace one that another tab has just added" {
+  first = open_with(small_daycare([leo]))
+  second = open_tab("/")
+  for (tab, name) in [(first, "Maria"), (second, "Rosa")] {
+    tab.click("Add your helper")
+    tab.type("Name", name)
+  }
+
+  second.click("Save")
+  first.click("Save")
+  expect text_of(second, ".person") == "Leo | Rosa"
+  expect text_of(first, "form .alert").starts_with("Another tab has just added a helper")
+}
+
 test "saving a form doesn't undo a booking that another tab made while it was open" {
   leaver = child("Leo", "2026-06-01", all_day, until: "2027-04-02")
   first = open_with(small_daycare([leaver], waiting: [ava]))
