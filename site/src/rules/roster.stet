@@ -99,6 +99,11 @@ pub fn put(edit daycare: Daycare, person: Person) {
 // Adds someone new, and returns their id. A child's is chosen here, from the daycare that's being
 // changed, so that it can't be one that another tab has just given out.
 pub fn add(edit daycare: Daycare, person: Person) -> PersonId {
+  // Nobody is lost to make room for the newcomer.
+  claim every other: Person {
+    if is_in(old daycare, other) { is_in(daycare, other) }
+  }
+
   claim changes_only(result, old daycare, daycare)
   claim match (person, result) {
     (:helper(helper), :helper) => daycare.helper == helper
