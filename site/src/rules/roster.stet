@@ -97,23 +97,25 @@ pub fn put(edit daycare: Daycare, person: Person) {
 }
 
 // Adds someone new, and returns their id. A child's is chosen here, from the daycare that's being
-// changed, so that it can't be one that another tab has just given out.
-pub fn add(edit daycare: Daycare, person: Person) -> PersonId {
+// changed, so that it can't be one that another tab has just given out. A second helper is refused.
+pub fn add(edit daycare: Daycare, person: Person) -> PersonId? {
   // Nobody is lost to make room for the newcomer.
   claim every other: Person {
     if is_in(old daycare, other) { is_in(daycare, other) }
   }
 
-  claim changes_only(result, old daycare, daycare)
+  claim if result is some(id) { changes_only(id, old daycare, daycare) } else { identical(daycare, old daycare) }
   claim match (person, result) {
-    (:helper(helper), :helper) => daycare.helper == helper
-    (:booked(child), :child(id)) => daycare.booked == old daycare.booked + [Child { ..child, id }]
+    (:helper(_), none) => (old daycare).helper is not none
+    (:helper(helper), some(:helper)) => daycare.helper == helper
+    (:booked(child), some(:child(id))) => daycare.booked == old daycare.booked + [Child { ..child, id }]
       and daycare.waiting == old daycare.waiting
-    (:waiting(child), :child(id)) => daycare.booked == old daycare.booked
+    (:waiting(child), some(:child(id))) => daycare.booked == old daycare.booked
       and daycare.waiting == old daycare.waiting + [Child { ..child, id }]
     else => false
   }
 
+  if person is :helper(_) and daycare.helper is not none { return none }
   id = unused_id(daycare)
   newcomer: Person = match person {
     :helper(_) => person

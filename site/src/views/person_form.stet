@@ -34,8 +34,10 @@ pub view NewPersonForm(role: Role) {
     }
 
     @mistake = @block.mistake()
-    if @mistake.is_empty() {
-      close_and_pick(store.change(it => roster.add(edit it, person)))
+    if not @mistake.is_empty() { return }
+    match store.change(it => roster.add(edit it, person)) {
+      some(id) => close_and_pick(id)
+      none => @mistake = "Another tab has just added a helper, and the page plans for only one."
     }
   }
 
