@@ -153,6 +153,40 @@ test "saving a form doesn't undo a booking that another tab made while it was op
   expect text_of(first, ".verdict p").starts_with("Every quarter hour")
 }
 
+test "a form isn't saved onto another child who has been given the same id" {
+  first = open_with(small_daycare([leo]))
+  first.click("Edit details")
+  first.type("Last day, if known", "2027-04-02")
+
+  // Another tab restores a backup, which numbers the children afresh.
+  restored = json.encode(small_daycare([Child { ..ava, id: leo.id }, Child { ..leo, id: ava.id }]))
+  first.store(:local, "daycare", restored)
+  first.click("Save")
+  expect first.stored(:local, "daycare") == restored
+  expect text_of(first, "form .alert").starts_with("Another tab has removed them")
+}
+
+test "what's typed stays in sight if another tab removes the child" {
+  first = open_with(small_daycare([leo]))
+  first.click("Edit details")
+  first.type("Note", "Call Dad first")
+  first.store(:local, "daycare", json.encode(small_daycare([])))
+  expect first.count(css("dialog")) == 1 and first.value("Note") == "Call Dad first"
+}
+
+test "the first day that a family wanted doesn't move a booking that another tab has made" {
+  leaver = child("Leo", "2026-06-01", all_day, until: "2027-04-02")
+  first = open_with(small_daycare([leaver], waiting: [ava]))
+  second = open_tab("/")
+  first.click("Edit Ava")
+  first.type("First day wanted", "2027-03-15")
+  second.click("Book Ava")
+  second.click("Book the place")
+  first.click("Save")
+  expect text_of(first, ".verdict p").starts_with("Every quarter hour")
+  expect text_of(first, "form .alert").starts_with("Another tab has just booked them")
+}
+
 test "saving any form untouched changes nothing" {
   set_time_limit(120s)
   var daycare = small_daycare(
