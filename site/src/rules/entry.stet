@@ -85,7 +85,7 @@ pub fn Entry.merged(self, opened: Entry, current: Entry) -> Entry {
 // Whether a date has been entered, and is in one of the years that the page takes.
 spec fn is_likely(date: Date?) -> Bool { date is some(it) and 2000 <= it.year <= 2099 }
 
-spec fn Entry.makes_sense(self, today: EnteredDay) -> Bool {
+pub spec fn Entry.makes_sense(self, today: EnteredDay) -> Bool {
   first_day = @first_day else return false
   not @name.trim().is_empty()
     and is_likely(first_day)

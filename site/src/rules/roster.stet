@@ -58,7 +58,7 @@ spec fn is_in(daycare: Daycare, person: Person) -> Bool {
 }
 
 // Whether the settings, and everyone but this person, are as they were and in the same order.
-spec fn changes_only(id: PersonId, before: Daycare, after: Daycare) -> Bool {
+pub spec fn changes_only(id: PersonId, before: Daycare, after: Daycare) -> Bool {
   has_same_settings(before, after) and match id {
     :helper => after.booked == before.booked and after.waiting == before.waiting
     :child(number) => after.helper == before.helper
@@ -104,11 +104,17 @@ pub fn add(edit daycare: Daycare, person: Person) -> PersonId? {
     if is_in(old daycare, other) { is_in(daycare, other) }
   }
 
-  claim if result is some(id) { changes_only(id, old daycare, daycare) } else { identical(daycare, old daycare) }
+  claim if result is some(id) {
+    changes_only(id, old daycare, daycare)
+  } else {
+    identical(daycare, old daycare)
+  }
+
   claim match (person, result) {
     (:helper(_), none) => (old daycare).helper is not none
     (:helper(helper), some(:helper)) => daycare.helper == helper
-    (:booked(child), some(:child(id))) => daycare.booked == old daycare.booked + [Child { ..child, id }]
+    (:booked(child), some(:child(id))) => daycare.booked
+        == old daycare.booked + [Child { ..child, id }]
       and daycare.waiting == old daycare.waiting
     (:waiting(child), some(:child(id))) => daycare.booked == old daycare.booked
       and daycare.waiting == old daycare.waiting + [Child { ..child, id }]

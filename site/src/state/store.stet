@@ -26,7 +26,7 @@ pub live can_undo = @history.can_undo()
 pub live can_redo = @history.can_redo()
 
 // Every change goes through here, and is one step for Undo.
-pub fn change<R: Owned>(make_change: pure fn(edit Daycare) -> R) -> R {
+pub fn change<R: Owned, E>(make_change: pure fn(edit Daycare) -> R fails E) -> R fails E {
   (before, outcome) = @saved.change(it => {
     unchanged = copy it
     (unchanged, make_change(edit it))

@@ -2,6 +2,7 @@
 import icons { Icon }
 import widgets/toasts
 import ../rules/calendar { date_of }
+import ../rules/editing { Edit }
 import ../rules/entry { Entry, Role }
 import ../rules/roster { Person, PersonId }
 import ../rules/typed_hours { Effect }
@@ -47,38 +48,33 @@ pub view NewPersonForm(role: Role) {
   </FormDialog>
 }
 
+// Returns why the form can't be saved, or else closes it.
+fn saved(change: Edit, person: Person) -> Text {
+  today = store.today
+  store.change(it => change.save(edit it, person, today)) catch e { return e.message }
+  close_and_pick(person.id())
+  ""
+}
+
 pub view DetailsForm(person: Person) {
-  var opened = Entry.of(person)
+  var opened = person
   var typed = Entry.of(person)
   var mistake = ""
 
-  // Another tab may book this child while the form is open.
-  live current = Entry.of(person)
-
-  fn save_as(role: Role) {
-    changed = Entry { ..@typed.merged(@opened, @current), role }
-    id = if person.id() is :child(number) { number } else { 0 }
-    edited = changed.to_person(id, person.attendance().hours, store.today) catch e {
-      @mistake = e.message
-      return
-    }
-
-    store.change(it => roster.put(edit it, edited))
-    close_and_pick(edited.id())
-  }
+  fn save(to_waiting: Bool) { @mistake = saved(:details(@typed, to_waiting), @opened) }
 
   fn remove() {
-    id = person.id()
-    toasts.show("{person.name()} was removed. Undo brings them back.")
-    store.change(it => roster.remove(edit it, id))
-    forms.close()
+    @mistake = saved(:removal, @opened)
+    if @mistake.is_empty() {
+      toasts.show("{person.name()} was removed. Undo brings them back.")
+    }
   }
 
-  <FormDialog title="{person.name()}’s details" mistake={@mistake} on.save={save_as(@current.role)}>
+  <FormDialog title="{person.name()}’s details" mistake={@mistake} on.save={save(false)}>
     <EntryFields typed={edit @typed}/>
     <div class="row">
-      if @current.role == :booked {
-        <button type="button" class="small" on.click={save_as(:waiting)}>
+      if person is :booked(_) {
+        <button type="button" class="small" on.click={save(true)}>
           "Move to the waiting list"
         </button>
       }
@@ -120,18 +116,14 @@ view EntryFields(edit typed: Entry) {
 
 // This does with a keyboard what the lanes do with a pointer.
 pub view HoursForm(person: Person) {
+  var opened = person
   var block = opening_block()
   var effect = Effect.replace
   var mistake = ""
 
   fn save() {
     @mistake = @block.mistake()
-    if not @mistake.is_empty() { return }
-    (id, chosen, chosen_effect) = (person.id(), @block, @effect)
-    store.change(
-      it => roster.change_hours(edit it, id, hours => chosen_effect.applied(hours, chosen))
-    )
-    forms.close()
+    if @mistake.is_empty() { @mistake = saved(:hours(@effect, @block), @opened) }
   }
 
   <FormDialog title="{person.name()}’s hours" mistake={@mistake} on.save={save()}>

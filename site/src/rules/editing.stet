@@ -1,0 +1,67 @@
+// Saves a form that's about one person. Another tab may have changed anything since it was opened.
+import ./calendar { EnteredDay }
+import ./daycare { Daycare }
+import ./entry { Entry, Mistake }
+import ./roster { Person, changes_only }
+import ./typed_hours { Block, Effect }
+
+pub type Edit = details(typed: Entry, to_waiting: Bool) | hours(Effect, Block) | removal
+
+// Ids are given out again after a removal or a restore, so an id alone doesn't say who someone is.
+spec fn is_same_person(was: Person, now: Person) -> Bool {
+  match (was, now) {
+    (:helper(first), :helper(second)) => first.name == second.name
+    (:booked(first) | :waiting(first), :booked(second) | :waiting(second)) =>
+      first.id == second.id and first.name == second.name and first.born == second.born
+    else => false
+  }
+}
+
+// `was` is the person as they were when the form opened.
+pub fn Edit.save(self, edit daycare: Daycare, was: Person, today: EnteredDay) fails Mistake {
+  spec found = roster.find(old daycare, was.id())
+  claim if fails { identical(daycare, old daycare) }
+  claim changes_only(was.id(), old daycare, daycare)
+
+  // What was meant for one person is never done to another.
+  claim if succeeds { found is some(now) and is_same_person(was, now) }
+
+  // A form that was opened for a waiting family can't change a place that has been booked.
+  claim if was is :waiting(_) {
+    daycare.booked.size == (old daycare).booked.size and every index, child in daycare.booked {
+      before = (old daycare).booked[index]
+      child.born == before.born and child.attendance == before.attendance
+    }
+  }
+
+  // If no other tab has touched them, only a mistake in the details is refused.
+  claim if found == was {
+    succeeds == match self {
+      :details(typed, to_waiting) =>
+        Entry { ..typed, role: role_for(was, to_waiting) }.makes_sense(today)
+      else => true
+    }
+  }
+
+  now = roster.find(daycare, was.id()) else return
+  match self {
+    :details(typed, to_waiting) => {
+      changed = Entry {
+        ..typed.merged(Entry.of(was), Entry.of(now)),
+        role: role_for(now, to_waiting),
+      }
+
+      id = if now.id() is :child(number) { number } else { 0 }
+      roster.put(edit daycare, changed.to_person(id, now.attendance().hours, today))
+    }
+    :hours(effect, block) =>
+      roster.change_hours(edit daycare, now.id(), hours => effect.applied(hours, block))
+    :removal => roster.remove(edit daycare, now.id())
+  }
+}
+
+table role_for(person: Person, to_waiting: Bool) -> entry.Role {
+  :helper(_) | _     => :helper
+  :booked(_) | false => :booked
+  _          | _     => :waiting
+}
