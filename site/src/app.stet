@@ -4,7 +4,6 @@ import widgets/floating { Placement }
 import widgets/shortcuts { Command, Listener }
 import widgets/toasts
 import widgets/tooltips
-import ./rules/roster
 import ./state/brush
 import ./state/forms { Form }
 import ./state/shown_week
@@ -75,11 +74,7 @@ view OpenForm(form: Form) {
     :license => <LicenseForm/>
     :restore => <RestoreForm/>
     :new_person(role) => <NewPersonForm role={role}/>
-    :details(id) => if roster.find(store.daycare, id) is some(person) {
-      <DetailsForm key={id} person={person}/>
-    }
-    :hours(id) => if roster.find(store.daycare, id) is some(person) {
-      <HoursForm key={id} person={person}/>
-    }
+    :details(person) => <DetailsForm key={person.id()} person={person}/>
+    :hours(person) => <HoursForm key={person.id()} person={person}/>
   }
 }

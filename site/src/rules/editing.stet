@@ -43,12 +43,31 @@ pub fn Edit.save(self, edit daycare: Daycare, was: Person, today: EnteredDay) fa
     }
   }
 
-  now = roster.find(daycare, was.id()) else return
+  // The edit is really made.
+  claim if succeeds and found is some(now) {
+    saved = roster.find(daycare, was.id())
+    match self {
+      :details(typed, to_waiting) => saved is some(person)
+        and person.attendance().hours == now.attendance().hours
+        and if now == was {
+          Entry { ..typed, role: role_for(was, to_waiting) }.has_dates_of(person)
+        }
+      :hours(effect, block) => saved is some(person) and person.attendance().hours == effect.applied(now.attendance().hours, block)
+      :removal => saved is none
+    }
+  }
+
+  now = roster.find(daycare, was.id()) else fail Mistake.gone
+  (opened, current) = (Entry.of(was), Entry.of(now))
+  if current.name != opened.name or current.born != opened.born { fail Mistake.gone }
+
+  is_newly_booked = was is :waiting(_) and now is :booked(_)
+  if is_newly_booked and self is not :details(_, _) { fail Mistake.booked_since }
   match self {
     :details(typed, to_waiting) => {
-      changed = Entry {
-        ..typed.merged(Entry.of(was), Entry.of(now)),
-        role: role_for(now, to_waiting),
+      changed = Entry { ..typed.merged(opened, current), role: role_for(now, to_waiting) }
+      if is_newly_booked and changed != Entry { ..current, name: changed.name, note: changed.note } {
+        fail Mistake.booked_since
       }
 
       id = if now.id() is :child(number) { number } else { 0 }

@@ -26,10 +26,12 @@ pub table Mistake     | message: Str {
   starts_before_birth | "The first day can’t be before the birth date."
   starts_too_late     | "The first day has to be within three years."
   leaves_before_start | "The last day can’t be before the first day."
+  gone | "Another tab has removed them, or changed their name or birth date, so nothing was saved."
+  booked_since | "Another tab has just booked them. Open them again to change more than the name or the note."
 }
 
 // Whether a person has these dates, and is on this list. The helper has no birth date.
-spec fn Entry.has_dates_of(self, person: Person) -> Bool {
+pub spec fn Entry.has_dates_of(self, person: Person) -> Bool {
   @first_day?.day_number() == person.attendance().first_day
     and @last_day?.day_number() == person.attendance().last_day
     and match person {

@@ -1,8 +1,9 @@
 // Which form is open, if any.
 import ../rules/entry { Role }
-import ../rules/roster { PersonId }
+import ../rules/roster { Person }
 
-pub type Form = new_person(Role) | details(PersonId) | hours(PersonId) | license | restore
+// A form holds its person as they were when it opened, so it stays open whatever another tab does.
+pub type Form = new_person(Role) | details(Person) | hours(Person) | license | restore
 
 pub var current: Form? = none
 

@@ -45,10 +45,10 @@ view Chip(person: Person) {
 view Details(person: Person) {
   <div class="details">
     <p id="about"><b>{person.name()}</b> " · {facts(person).join(" · ")}"</p>
-    <button class="ghost small" on.click={forms.open(:hours(person.id()))}>
+    <button class="ghost small" on.click={forms.open(:hours(person))}>
       <Icon name={icons.clock}/>"Type hours"
     </button>
-    <button class="ghost small" on.click={forms.open(:details(person.id()))}>
+    <button class="ghost small" on.click={forms.open(:details(person))}>
       <Icon name={icons.pencil}/>"Edit details"
     </button>
   </div>

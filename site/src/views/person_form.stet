@@ -57,14 +57,13 @@ fn saved(change: Edit, person: Person) -> Text {
 }
 
 pub view DetailsForm(person: Person) {
-  var opened = person
   var typed = Entry.of(person)
   var mistake = ""
 
-  fn save(to_waiting: Bool) { @mistake = saved(:details(@typed, to_waiting), @opened) }
+  fn save(to_waiting: Bool) { @mistake = saved(:details(@typed, to_waiting), person) }
 
   fn remove() {
-    @mistake = saved(:removal, @opened)
+    @mistake = saved(:removal, person)
     if @mistake.is_empty() {
       toasts.show("{person.name()} was removed. Undo brings them back.")
     }
@@ -116,14 +115,13 @@ view EntryFields(edit typed: Entry) {
 
 // This does with a keyboard what the lanes do with a pointer.
 pub view HoursForm(person: Person) {
-  var opened = person
   var block = opening_block()
   var effect = Effect.replace
   var mistake = ""
 
   fn save() {
     @mistake = @block.mistake()
-    if @mistake.is_empty() { @mistake = saved(:hours(@effect, @block), @opened) }
+    if @mistake.is_empty() { @mistake = saved(:hours(@effect, @block), person) }
   }
 
   <FormDialog title="{person.name()}’s hours" mistake={@mistake} on.save={save()}>

@@ -71,7 +71,7 @@ view Family(outlook: Outlook) {
       <button
         class="ghost small icon"
         aria-label="Edit {@child.name}"
-        on.click={forms.open(:details(:child(@child.id)))}
+        on.click={forms.open(:details(:waiting(@child)))}
       >
         <Icon name={icons.pencil}/>
       </button>
