@@ -112,6 +112,16 @@ test "a year that's half typed stops the form, and isn't saved as no date" {
   expect tab.is_visible("Leo’s details") and tab.count(css("input:invalid")) == 1
 }
 
+test "moving a child to the waiting list doesn't lose a last day that's half typed" {
+  daycare = small_daycare([child("Leo", "2026-06-01", all_day, until: "2027-04-02")])
+  tab = open_with(daycare)
+  tab.click("Edit details")
+  tab.type("Last day, if known", "0027-04-09")
+  tab.click("Move to the waiting list")
+  expect tab.stored(:local, "daycare") == json.encode(daycare)
+  expect tab.is_visible("Leo’s details")
+}
+
 test "two tabs can each add a family at the same time" {
   first = open_with(small_daycare([leo]))
   second = open_tab("/")
