@@ -122,6 +122,27 @@ test "moving a child to the waiting list doesn't lose a last day that's half typ
   expect tab.is_visible("Leo’s details")
 }
 
+test "no button but Remove changes anything while a field can't be read" {
+  set_time_limit(120s)
+  daycare = small_daycare([leo], helper_for(all_day), [ava])
+  for (buttons, field, text) in [
+    ("Edit details", "Last day, if known", "0027-04-02"),
+    ("Rosa, Edit details", "Last day, if known", "0027-04-02"),
+    ("Edit Ava", "Last day, if known", "0027-04-02"),
+    ("License", "Infants, alone", "two"),
+  ] {
+    for position in 0..Int.max_value() {
+      tab = open_with(daycare)
+      for button in buttons.split_text(", ") { tab.click(role(:button, button)) }
+      tab.type(field, text)
+      label = tab.texts(css("dialog button")).get(position) else break
+      if label != "Remove" { tab.click(role(:button, label)) }
+      expect tab.stored(:local, "daycare") == json.encode(daycare)
+      tab.close()
+    }
+  }
+}
+
 test "two tabs can each add a family at the same time" {
   first = open_with(small_daycare([leo]))
   second = open_tab("/")
