@@ -58,9 +58,10 @@ fn saved(change: Edit, person: Person) -> Text {
 
 pub view DetailsForm(person: Person) {
   var typed = Entry.of(person)
+  var to_waiting = false
   var mistake = ""
 
-  fn save(to_waiting: Bool) { @mistake = saved(:details(@typed, to_waiting), person) }
+  fn save() { @mistake = saved(:details(@typed, @to_waiting), person) }
 
   fn remove() {
     @mistake = saved(:removal, person)
@@ -69,14 +70,12 @@ pub view DetailsForm(person: Person) {
     }
   }
 
-  <FormDialog title="{person.name()}’s details" mistake={@mistake} on.save={save(false)}>
+  <FormDialog title="{person.name()}’s details" mistake={@mistake} on.save={save()}>
     <EntryFields typed={edit @typed}/>
+    if person is :booked(_) {
+      <label><input type="checkbox" checked={edit @to_waiting}/>"Move to the waiting list"</label>
+    }
     <div class="row">
-      if person is :booked(_) {
-        <button type="button" class="small" on.click={save(true)}>
-          "Move to the waiting list"
-        </button>
-      }
       <button type="button" class="small danger" on.click={remove()}>"Remove"</button>
     </div>
   </FormDialog>

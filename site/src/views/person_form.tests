@@ -76,6 +76,7 @@ test "a child can go back to the waiting list, move up it, and be removed" {
   tab.click("Edit details")
   tab.type("Note", "Back in the fall")
   tab.click("Move to the waiting list")
+  tab.click("Save")
   expect tab.is_visible("Back in the fall")
   expect text_of(tab, ".family h3") == "Ava | Leo" and tab.count(css(".person")) == 0
   tab.press_in(css(".families > li:last-of-type > button"), "space")
@@ -118,6 +119,7 @@ test "moving a child to the waiting list doesn't lose a last day that's half typ
   tab.click("Edit details")
   tab.type("Last day, if known", "0027-04-09")
   tab.click("Move to the waiting list")
+  tab.click("Save")
   expect tab.stored(:local, "daycare") == json.encode(daycare)
   expect tab.is_visible("Leo’s details")
 }
