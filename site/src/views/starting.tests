@@ -21,6 +21,13 @@ test "starting your own clears the example, and asks for the license" {
   expect tab.count(css(".person")) == 9
 }
 
+test "canceling the license's form doesn't leave her with limits that she never entered" {
+  tab = open_tab("/")
+  tab.click("Start your own")
+  tab.click("Cancel")
+  expect tab.is_visible("This is an example daycare.")
+}
+
 test "a backup carries the daycare to another browser, and any other file is refused" {
   set_time_limit(120s)
   tab = open_tab("/")
