@@ -28,6 +28,23 @@ test "canceling the license's form doesn't leave her with limits that she never 
   expect tab.is_visible("This is an example daycare.")
 }
 
+test "nothing is replaced until a license has been saved, however its form is left" {
+  daycare = small_daycare([child("Leo", "2026-06-01", between(workweek, 800, 1700))])
+  tab = open_with(daycare)
+  for button in ["More", "Start over", "Replace it"] { tab.click(button) }
+  match each("cancel", "escape", "reload", "mistake") {
+    "cancel" => tab.click("Cancel")
+    "escape" => tab.press("escape")
+    "reload" => tab.reload()
+    else => {
+      tab.type("Infants, alone", "9")
+      tab.click("Save")
+    }
+  }
+
+  expect tab.stored(:local, "daycare") == json.encode(daycare)
+}
+
 test "a backup carries the daycare to another browser, and any other file is refused" {
   set_time_limit(120s)
   tab = open_tab("/")
