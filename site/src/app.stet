@@ -11,7 +11,7 @@ import ./state/store
 import ./views/ahead { MonthsAhead }
 import ./views/license_form { LicenseForm }
 import ./views/palette { Palette }
-import ./views/starting { RestoreForm, Welcome }
+import ./views/starting { FirstLicenseForm, RestoreForm, Welcome }
 import ./views/toolbar { Toolbar }
 import ./views/person_form { DetailsForm, HoursForm, NewPersonForm }
 import ./views/rolling { Scrubber, WeekHeader }
@@ -72,6 +72,7 @@ view Page() {
 view OpenForm(form: Form) {
   match form {
     :license => <LicenseForm/>
+    :first_license => <FirstLicenseForm/>
     :restore => <RestoreForm/>
     :new_person(role) => <NewPersonForm role={role}/>
     :details(person) => <DetailsForm key={person.id()} person={person}/>

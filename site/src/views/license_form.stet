@@ -23,7 +23,11 @@ pub view LicenseForm() {
     forms.close()
   }
 
-  <FormDialog title="Your license" mistake={@mistake} on.save={save()}>
+  <SettingsDialog typed={edit @typed} mistake={@mistake} on.save={save()}/>
+}
+
+pub view SettingsDialog(edit typed: Settings, mistake: Str, on.save) {
+  <FormDialog title="Your license" mistake={mistake} on.save={on.save()}>
     <p class="hint">
       "Copy these from your own license, since the rules differ from place to place."
     </p>

@@ -5,9 +5,11 @@ import widgets/toasts
 import ../rules/backup { read_backup }
 import ../rules/daycare { Daycare }
 import ../rules/example { empty_daycare, example_daycare }
+import ../rules/settings { Settings }
 import ../state/forms
 import ../state/shown_week
 import ../state/store
+import ./license_form { SettingsDialog }
 
 fn replace_with(daycare: Daycare) {
   store.change(it => it = copy daycare)
@@ -28,9 +30,25 @@ fn may_replace() -> Bool {
 pub action start_empty() {
   skip if running
 
-  if not await may_replace() { return }
-  replace_with(empty_daycare())
-  forms.open(:license)
+  if await may_replace() { forms.open(:first_license) }
+}
+
+// Nothing is replaced until this is saved, so no place is offered against limits that aren't hers.
+pub view FirstLicenseForm() {
+  var typed = Settings.of(empty_daycare())
+  var mistake = ""
+
+  fn save() {
+    @mistake = @typed.mistake()
+    if not @mistake.is_empty() { return }
+
+    var daycare = empty_daycare()
+    @typed.apply_to(edit daycare)
+    replace_with(daycare)
+    forms.close()
+  }
+
+  <SettingsDialog typed={edit @typed} mistake={@mistake} on.save={save()}/>
 }
 
 pub action load_example() {
