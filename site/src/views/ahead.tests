@@ -1,7 +1,11 @@
 import test_tabs { css, open_tab }
-import ./visits { style_of, text_of }
+import ../rules/samples { between, child, helper_for, small_daycare, workweek }
+import ./visits { open_with, style_of, text_of }
 
 with test_tabs
+
+const all_day = between(workweek, 800, 1700)
+const noah = child("Noah", "2025-03-17", all_day)
 
 test "each birthday and leaving says what it opens, and for whom" {
   tab = open_tab("/")
@@ -23,6 +27,25 @@ test "without Theo's booking, Owen's place goes to Sam" {
   tab.click("Edit details")
   tab.click("Remove")
   expect text_of(tab, ".event:nth-child(2) .badge") == "Fits Sam from Jun 21, 2027"
+}
+
+test "a birthday names a family that asked to start on that day, or later" {
+  for (from, badge) in [("2027-03-17", "Mar 17, 2027"), ("2027-04-01", "Apr 1, 2027")] {
+    tab = open_with(small_daycare([noah], waiting: [
+      child("Ava", "2026-10-01", all_day, from: from),
+    ]))
+    expect text_of(tab, ".event .badge") == "Fits Ava from {badge}"
+  }
+}
+
+test "a helper who raises no limit isn't said to let a family in" {
+  var daycare = small_daycare([noah], helper_for(all_day, from: "2027-03-18"), [
+    child("Ava", "2026-10-01", all_day),
+  ])
+  daycare.license.with_helper = daycare.license.alone
+  tab = open_with(daycare)
+  expect text_of(tab, ".event:has(.badge) h3 span") == "Noah turns 2"
+  expect text_of(tab, ".reason").starts_with("Room opens when Noah turns 2 on Mar 17. ")
 }
 
 test "the timeline draws each stay by age group" {
