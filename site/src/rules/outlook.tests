@@ -1,6 +1,7 @@
 import ./drawn
 import ./milestones { milestones_in }
 import ./model
+import ./people { Attendance }
 import ./samples { between, child, day, small_daycare, spring, workweek }
 
 const all_day = between(workweek, 800, 1700)
@@ -51,6 +52,62 @@ test "before a booking, just the families whose date it moves are named" (seed: 
     })
 
     expect setbacks(forecast, asking, asking.attendance.hours, start) == expected
+  }
+}
+
+// Adds up by how much one more child would be over the limits, in all of their hours that day.
+fn excess(daycare: Daycare, hours: Hours, on: Day, is_infant: Bool) -> Int {
+  counts = model.counts_on(daycare, on)
+  model.quarters_there(Attendance { hours, first_day: on }, on).sum(quarter => {
+    count = counts[quarter]
+    limits = if count.has_helper { daycare.license.with_helper } else { daycare.license.alone }
+    infants = if is_infant { count.infants + 1 } else { count.infants }
+    max(count.children + 1 - limits.children, 0) + max(infants - limits.infants, 0)
+  })
+}
+
+// Returns the daycare just before a milestone and just after it, had it come by an earlier day.
+fn brought_forward(daycare: Daycare, milestone: Milestone, to: Day) -> (Daycare, Daycare) {
+  var before = copy daycare, after = copy daycare
+  if milestone.kind == :helper_starts and edit after.helper is some(helper) {
+    if (helper.attendance.last_day else to + 7) >= to + 7 { helper.attendance.first_day = to }
+  }
+
+  for it in daycare.booked.filter(it => it.name == milestone.name) {
+    older = Child { ..it, born: day("2000-01-01") }
+    if milestone.kind == :outgrows_infancy { after.put_booked(older) }
+    if milestone.kind == :leaves(false) { before.put_booked(older) }
+    if milestone.kind is :leaves(_) { after.remove_child(it.id) }
+  }
+
+  (before, after)
+}
+
+test "a family is named by just the milestones that would have eased its last full day" (
+  seed: u64,
+) {
+  set_time_limit(120s)
+  scene = drawn.scene(seed)
+  (daycare, forecast) = (scene.daycare, scene.forecast())
+  illegal_days = model.illegal_days(daycare, scene.today)
+  for asking in daycare.waiting {
+    (hours, last_day) = (asking.attendance.hours, asking.attendance.last_day else Int.max_value())
+    full_day = forecast.period.days().last_where(it => {
+      is_infant = model.is_infant(daycare.license, asking, it)
+      illegal_days.has(it) or (it <= last_day and excess(daycare, hours, it, is_infant) > 0)
+    })
+
+    outlook = Outlook(forecast, asking)
+    expected = milestones_in(forecast).filter(milestone => {
+      (some(full), some(start)) = (full_day, outlook.start) else return false
+      if illegal_days.has(full) { return false }
+      is_infant = model.is_infant(daycare.license, asking, start)
+      (before, after) = brought_forward(daycare, milestone, full)
+      full < milestone.takes_effect() <= min(full + 7, last_day)
+        and excess(after, hours, full, is_infant) < excess(before, hours, full, is_infant)
+    })
+
+    expect milestones_in(forecast).filter(it => outlook.is_let_in_by(it)) == expected
   }
 }
 
