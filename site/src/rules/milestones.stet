@@ -14,8 +14,8 @@ pub type Kind =
   | helper_starts
   | helper_leaves
 
-// `hours` are those of the person that it happens to.
-pub data Milestone { day: Day, kind: Kind, name: Text, hours: Hours }
+// `attendance` is that of the person that it happens to.
+pub data Milestone { day: Day, kind: Kind, name: Text, attendance: Attendance }
 
 // Someone who leaves is still there on their last day.
 pub fn Milestone.takes_effect(self) -> Day {
@@ -38,7 +38,7 @@ pub fn milestones_in(forecast: Forecast) -> List<Milestone> {
 
     for (day, kind) in birthdays {
       if attendance.covers(day - 1) and attendance.covers(day) {
-        found.push(Milestone { day, kind, name, hours: attendance.hours })
+        found.push(Milestone { day, kind, name, attendance })
       }
     }
   }
@@ -58,7 +58,7 @@ fn comings_and_goings(
   starts: Kind,
   leaves: Kind,
 ) -> List<Milestone> {
-  start = Milestone { day: attendance.first_day, kind: starts, name, hours: attendance.hours }
+  start = Milestone { day: attendance.first_day, kind: starts, name, attendance }
   last_day = attendance.last_day else return [start]
   [start, Milestone { ..start, day: last_day, kind: leaves }]
 }
@@ -81,7 +81,7 @@ pub fn Milestone.openings(self, forecast: Forecast) -> List<Opening> {
   for for_infant in [true, false] {
     hours = Hours.matching((weekday, quarter) => {
       day = from + (Int(weekday) - Int(weekday_of(from))).floor_mod(7)
-      if not @hours.has(weekday, quarter) or not forecast.period.has(day) { return false }
+      if not @attendance.hours.has(weekday, quarter) or not forecast.period.has(day) { return false }
       if not forecast.has_room(day, quarter, for_infant) { return false }
       otherwise = count_otherwise(daycare, stays, from - 1, day, quarter)
       eases(@kind, daycare.license, otherwise, for_infant)
@@ -119,6 +119,24 @@ fn count_otherwise(
   }
 
   count
+}
+
+// Whether this eases a limit that one more child would break in these hours of a day, by the time
+// that the day comes round again.
+pub fn Milestone.relieves(self, forecast: Forecast, day: Day, hours: Hours, for_infant: Bool) -> Bool {
+  if not (day < @takes_effect() <= day + 7) { return false }
+
+  // A helper makes room by being there afterward, and a child by having been there before.
+  counted_on = if @kind == :helper_starts { day + 7 } else { day }
+  if not @attendance.covers(counted_on) { return false }
+  for visit in hours.shared_with(@attendance.hours).visits_on(weekday_of(day)) {
+    for quarter in visit.from..visit.to {
+      count = forecast.headcount(day, quarter)
+      if eases(@kind, forecast.daycare.license, count, for_infant) { return true }
+    }
+  }
+
+  false
 }
 
 // Whether this kind of milestone eases a limit that one more child would break.

@@ -4,7 +4,6 @@ import time { Date }
 import ./daycare { Daycare }
 import ./drawn
 import ./license { Headcount, License }
-import ./milestones { milestones_in }
 import ./outlook { Outlook, first_breach }
 import ./people { Attendance, Child }
 
@@ -130,7 +129,7 @@ test "a wait that ends has a cause to show" (seed: u64) {
   for child in scene.daycare.waiting {
     outlook = Outlook(forecast, child)
     if outlook.start is not none and outlook.obstacle is some(:no_room(_)) {
-      expect not outlook.causes(milestones_in(forecast), forecast.daycare.license).is_empty()
+      expect not outlook.causes(forecast).is_empty()
     }
   }
 }

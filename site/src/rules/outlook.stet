@@ -6,7 +6,7 @@ import ./daycare { Daycare }
 import ./forecast { Forecast }
 import ./hours { Hours, quarters_per_day }
 import ./license { Headcount, License }
-import ./milestones { Milestone }
+import ./milestones { Milestone, milestones_in }
 import ./offers
 import ./people { Child }
 
@@ -92,7 +92,14 @@ pub fn breach_with(forecast: Forecast, child: Child, day: Day) -> Breach {
 // way.
 pub type Obstacle = no_hours | outside_period | already_over(Breach) | no_room(Breach)
 
-pub data Outlook { child: Child, start: Day?, obstacle: Obstacle?, alternatives: List<Alternative> }
+// `last_misfit` is the last day with no room for the child, even if it's before they want to start.
+pub data Outlook {
+  child: Child,
+  start: Day?,
+  last_misfit: Day?,
+  obstacle: Obstacle?,
+  alternatives: List<Alternative>,
+}
 
 pub fn Outlook.new(forecast: Forecast, child: Child) -> Outlook {
   claim result.child == child
@@ -104,46 +111,47 @@ pub fn Outlook.new(forecast: Forecast, child: Child) -> Outlook {
   claim every other in result.alternatives { is_fair(forecast, child, other, result.start) }
 
   start = offers.earliest_start(forecast, child)
-  obstacle = obstacle_for(forecast, child)
-  Outlook { child, start, obstacle, alternatives: alternatives(forecast, child, start) }
+  last_misfit = offers.last_misfit(forecast, child)
+  obstacle = obstacle_for(forecast, child, last_misfit)
+  Outlook {
+    child,
+    start,
+    last_misfit,
+    obstacle,
+    alternatives: alternatives(forecast, child, start),
+  }
 }
 
-fn obstacle_for(forecast: Forecast, child: Child) -> Obstacle? {
+fn obstacle_for(forecast: Forecast, child: Child, last_misfit: Day?) -> Obstacle? {
   if child.attendance.hours.is_empty() { return :no_hours }
   wanted = offers.first_possible_start(child, forecast.period, forecast.period.first)
     else return :outside_period
-  day = try offers.last_misfit(forecast, child)
+  day = try last_misfit
   if day < wanted { return none }
   if forecast.is_over(day) { return :already_over(breach_on(forecast, day)) }
   :no_room(breach_with(forecast, child, day))
 }
 
-// Whether this milestone is what lets the child in. The last day in the way comes round again a
+// Whether this milestone is what makes room for the child. The last full day comes round again a
 // week later with room in it, so whatever made that room happened in between.
-pub fn Outlook.is_let_in_by(self, milestone: Milestone) -> Bool {
-  some(:no_room(breach)) = @obstacle else return false
-  helps = match milestone.kind {
-    :outgrows_infancy => breach.of_infants
-    :leaves(as_infant) => as_infant or breach.of_children
-    :helper_starts => true
-    :turns_three | :starts | :helper_leaves => false
-  }
-
-  helps
-    and @start is not none
-    and breach.day < milestone.takes_effect() <= breach.day + 7
-    and not breach.hours.shared_with(milestone.hours).is_empty()
+pub fn Outlook.is_let_in_by(self, milestone: Milestone, forecast: Forecast) -> Bool {
+  (some(start), some(day)) = (@start, @last_misfit) else return false
+  is_infant = forecast.daycare.license.is_infant(@child, start)
+  not forecast.is_over(day)
+    and not @child.attendance.has_ended_by(milestone.takes_effect())
+    and milestone.relieves(forecast, day, @child.attendance.hours, is_infant)
 }
 
 // What ends a family's wait. With `short_stay`, they'd have left before the full day came round.
 pub type Cause = milestone(Milestone) | own_birthday(Day) | short_stay
 
-pub fn Outlook.causes(self, upcoming: [Milestone], license: License) -> List<Cause> {
+pub fn Outlook.causes(self, forecast: Forecast) -> List<Cause> {
   some(:no_room(breach)) = @obstacle else return []
   if @child.attendance.has_ended_by(breach.day + 7) { return [:short_stay] }
 
-  var found = upcoming.filter(it => @is_let_in_by(it)).map(it => Cause.milestone(it))
-  birthday = @child.turns(license.infant_months)
+  var found =
+    milestones_in(forecast).filter(it => @is_let_in_by(it, forecast)).map(it => Cause.milestone(it))
+  birthday = @child.turns(forecast.daycare.license.infant_months)
   if breach.of_infants and breach.day < birthday <= breach.day + 7 {
     found.push(:own_birthday(birthday))
   }

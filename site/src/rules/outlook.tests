@@ -1,5 +1,4 @@
 import ./drawn
-import ./milestones { milestones_in }
 import ./model
 import ./people { Attendance }
 import ./samples { between, child, day, small_daycare, spring, workweek }
@@ -26,7 +25,7 @@ test "of two milestones in one week, only the one that made the room gets the cr
   owen = child("Owen", "2023-01-01", between(workweek, 1300, 1700), until: "2027-03-16")
   forecast = Forecast(small_daycare([noah, owen]), spring)
   outlook = Outlook(forecast, ava)
-  expect milestones_in(forecast).filter(it => outlook.is_let_in_by(it)).map(it => it.name)
+  expect milestones_in(forecast).filter(it => outlook.is_let_in_by(it, forecast)).map(it => it.name)
     == ["Noah"]
 }
 
@@ -107,7 +106,7 @@ test "a family is named by just the milestones that would have eased its last fu
         and excess(after, hours, full, is_infant) < excess(before, hours, full, is_infant)
     })
 
-    expect milestones_in(forecast).filter(it => outlook.is_let_in_by(it)) == expected
+    expect milestones_in(forecast).filter(it => outlook.is_let_in_by(it, forecast)) == expected
   }
 }
 
@@ -121,20 +120,25 @@ test "a leaving isn't credited if it's in other hours, or frees the wrong limit"
     daycare.license.alone.children = 3
     forecast = Forecast(daycare, spring)
     outlook = Outlook(forecast, ava.with_hours(mornings))
-    expect milestones_in(forecast).filter(it => outlook.is_let_in_by(it)).map(it => it.name)
+    expect milestones_in(forecast)
+        .filter(it => outlook.is_let_in_by(it, forecast))
+        .map(it => it.name)
       == ["Noah"]
   }
 }
 
 test "a milestone is credited only if it comes within a week of the last full day" {
-  outlook = Outlook(Forecast(small_daycare([noah]), spring), ava)
+  forecast = Forecast(small_daycare([noah]), spring)
+  outlook = Outlook(forecast, ava)
   credited = ["2027-03-16", "2027-03-17", "2027-03-23", "2027-03-24"].map(text => {
-    outlook.is_let_in_by(Milestone {
+    birthday = Milestone {
       day: day(text),
       kind: :outgrows_infancy,
-      name: "Leo",
-      hours: all_day,
-    })
+      name: "Noah",
+      attendance: noah.attendance,
+    }
+
+    outlook.is_let_in_by(birthday, forecast)
   })
 
   expect credited == [false, true, true, false]

@@ -36,7 +36,7 @@ fn what_makes_room(outlook: Outlook, breach: Breach) -> Text {
 
   license = store.daycare.license
   age = words.round_age(license.infant_months)
-  phrases: List<Text> = outlook.causes(store.upcoming, license).map(cause => match cause {
+  phrases: List<Text> = outlook.causes(store.forecast).map(cause => match cause {
     :milestone(it) => "when {words.milestone(it, license)} on {words.short_date(it.day)}"
     :own_birthday(day) => "when {outlook.child.name} turns {age} on {words.short_date(day)}"
     :short_stay => "only for the last days that they asked for"
