@@ -81,7 +81,10 @@ pub fn Milestone.openings(self, forecast: Forecast) -> List<Opening> {
   for for_infant in [true, false] {
     hours = Hours.matching((weekday, quarter) => {
       day = from + (Int(weekday) - Int(weekday_of(from))).floor_mod(7)
-      if not @attendance.hours.has(weekday, quarter) or not forecast.period.has(day) { return false }
+      if not @attendance.hours.has(weekday, quarter) or not forecast.period.has(day) {
+        return false
+      }
+
       if not forecast.has_room(day, quarter, for_infant) { return false }
       otherwise = count_otherwise(daycare, stays, from - 1, day, quarter)
       eases(@kind, daycare.license, otherwise, for_infant)
@@ -123,7 +126,13 @@ fn count_otherwise(
 
 // Whether this eases a limit that one more child would break in these hours of a day, by the time
 // that the day comes round again.
-pub fn Milestone.relieves(self, forecast: Forecast, day: Day, hours: Hours, for_infant: Bool) -> Bool {
+pub fn Milestone.relieves(
+  self,
+  forecast: Forecast,
+  day: Day,
+  hours: Hours,
+  for_infant: Bool,
+) -> Bool {
   if not (day < @takes_effect() <= day + 7) { return false }
 
   // A helper makes room by being there afterward, and a child by having been there before.

@@ -42,6 +42,12 @@ test "an older child's leaving doesn't open a place for an infant if those are f
     == [Opening { for_infant: false, hours: all_day, narrows_on: none }]
 }
 
+test "a birthday or a leaving in the period's last week opens a whole week's hours" {
+  opening = Opening { for_infant: true, hours: all_day, narrows_on: none }
+  expect first_openings([child("Noah", "2025-06-29", all_day)]) == [opening]
+  expect first_openings([child("Leo", "2026-06-01", all_day, until: "2027-06-30")]) == [opening]
+}
+
 test "a birthday that twins share opens a place" {
   (ann, bea) = (child("Ann", "2025-03-17", all_day), child("Bea", "2025-03-17", all_day))
   forecast = Forecast(small_daycare([ann, bea], helper_for(all_day)), spring)
