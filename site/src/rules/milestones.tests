@@ -1,3 +1,4 @@
+import ./calendar { Period }
 import ./drawn
 import ./model
 import ./people { Child }
@@ -89,6 +90,17 @@ test "no place opens without a milestone that says so" (seed: u64) {
         )
       }
     }
+  }
+}
+
+test "the hours that a milestone opens don't depend on how far ahead she plans" (seed: u64) {
+  set_time_limit(120s)
+  scene = drawn.scene(seed)
+  (forecast, period) = (scene.forecast(), scene.period())
+  longer = Forecast(scene.daycare, Period { ..period, last: period.last + 14 })
+  for milestone in milestones_in(forecast) {
+    expect milestone.openings(forecast).map(it => (it.for_infant, it.hours))
+      == milestone.openings(longer).map(it => (it.for_infant, it.hours))
   }
 }
 
