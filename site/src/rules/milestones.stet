@@ -81,11 +81,10 @@ pub fn Milestone.openings(self, forecast: Forecast) -> List<Opening> {
   for for_infant in [true, false] {
     hours = Hours.matching((weekday, quarter) => {
       day = from + (Int(weekday) - Int(weekday_of(from))).floor_mod(7)
-      if not @attendance.hours.has(weekday, quarter) or not forecast.period.has(day) {
-        return false
-      }
+      if not @attendance.hours.has(weekday, quarter) { return false }
 
-      if not forecast.has_room(day, quarter, for_infant) { return false }
+      // The week may run past the end of the forecast.
+      if not daycare.license.has_room(daycare.headcount(day, quarter), for_infant) { return false }
       otherwise = count_otherwise(daycare, stays, from - 1, day, quarter)
       eases(@kind, daycare.license, otherwise, for_infant)
     })
