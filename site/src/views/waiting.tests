@@ -119,6 +119,19 @@ test "a short stay that only fits at its end is explained" {
     .starts_with("Room opens only for the last days that they asked for.")
 }
 
+test "a short stay that can't be placed isn't blamed on the planning period" {
+  noah = child("Noah", "2025-04-01", all_day)
+  mondays = between([:monday], 800, 1700)
+  tab = open_with(small_daycare([noah], waiting: [
+    child("Ava", "2026-10-01", all_day, until: "2027-03-19"),
+    child("Bea", "2023-10-01", mondays, from: "2027-03-09", until: "2027-03-11"),
+  ]))
+  expect tab.texts(css(".reason")) == [
+    "No place opens that lasts to their last day. Ava would put you over the infant limit as late as Fri, Mar 19, 2027, 8am–5pm.",
+    "No day that they could come is left by their last day. Check their dates and hours.",
+  ]
+}
+
 test "Undo can't erase a booking that another tab has made since" {
   (first, second) = (open_tab("/"), open_tab("/"))
   first.click("Book Zoe")
