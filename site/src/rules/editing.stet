@@ -52,7 +52,8 @@ pub fn Edit.save(self, edit daycare: Daycare, was: Person, today: EnteredDay) fa
         and if now == was {
           Entry { ..typed, role: role_for(was, to_waiting) }.has_dates_of(person)
         }
-      :hours(effect, block) => saved is some(person) and person.attendance().hours == effect.applied(now.attendance().hours, block)
+      :hours(effect, block) => saved is some(person)
+        and person.attendance().hours == effect.applied(now.attendance().hours, block)
       :removal => saved is none
     }
   }
@@ -66,7 +67,8 @@ pub fn Edit.save(self, edit daycare: Daycare, was: Person, today: EnteredDay) fa
   match self {
     :details(typed, to_waiting) => {
       changed = Entry { ..typed.merged(opened, current), role: role_for(now, to_waiting) }
-      if is_newly_booked and changed != Entry { ..current, name: changed.name, note: changed.note } {
+      if is_newly_booked
+          and changed != Entry { ..current, name: changed.name, note: changed.note } {
         fail Mistake.booked_since
       }
 

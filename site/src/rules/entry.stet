@@ -26,8 +26,8 @@ pub table Mistake     | message: Str {
   starts_before_birth | "The first day can’t be before the birth date."
   starts_too_late     | "The first day has to be within three years."
   leaves_before_start | "The last day can’t be before the first day."
-  gone | "Another tab has removed them, or changed their name or birth date, so nothing was saved."
-  booked_since | "Another tab has just booked them. Open them again to change more than the name or the note."
+  gone                | "Another tab has removed them, or changed their name or birth date, so nothing was saved."
+  booked_since        | "Another tab has just booked them. Open them again to change more than the name or the note."
 }
 
 // Whether a person has these dates, and is on this list. The helper has no birth date.

@@ -3,7 +3,13 @@ import ../rules/entry { Role }
 import ../rules/roster { Person }
 
 // A form holds its person as they were when it opened, so it stays open whatever another tab does.
-pub type Form = new_person(Role) | details(Person) | hours(Person) | license | first_license | restore
+pub type Form =
+  | new_person(Role)
+  | details(Person)
+  | hours(Person)
+  | license
+  | first_license
+  | restore
 
 pub var current: Form? = none
 

@@ -1,6 +1,7 @@
 // The sentences that explain an offer.
 import ../rules/alternatives { Alternative }
 import ../rules/changes { Retiming }
+import ../rules/forecast { Forecast }
 import ../rules/hours { Hours }
 import ../rules/outlook { Breach, Outlook }
 import ../rules/people { Child }
@@ -20,23 +21,23 @@ pub fn request(child: Child) -> Text {
   text
 }
 
-pub fn reason(outlook: Outlook) -> Text {
+pub fn reason(outlook: Outlook, forecast: Forecast) -> Text {
   obstacle = outlook.obstacle else return "There’s room as soon as they want it."
   match obstacle {
     :no_hours => "Paint the hours that they want in the week’s grid."
     :outside_period =>
       "Their dates fall outside your planning period, or too near its end to check a whole week."
     :already_over(breach) => "Your booked children are over {words.limit(breach)} as late as {words.breach_time(breach)}. Fix that first."
-    :no_room(breach) => "{what_makes_room(outlook, breach)} {outlook.child.name} would put you over {words.limit(breach)} as late as {words.breach_time(breach)}."
+    :no_room(breach) => "{what_makes_room(outlook, breach, forecast)} {outlook.child.name} would put you over {words.limit(breach)} as late as {words.breach_time(breach)}."
   }
 }
 
-fn what_makes_room(outlook: Outlook, breach: Breach) -> Text {
-  if outlook.start is none { return why_never(breach) }
+fn what_makes_room(outlook: Outlook, breach: Breach, forecast: Forecast) -> Text {
+  if outlook.start is none { return why_never(breach, forecast) }
 
-  license = store.daycare.license
+  license = forecast.daycare.license
   age = words.round_age(license.infant_months)
-  phrases: List<Text> = outlook.causes(store.forecast).map(cause => match cause {
+  phrases: List<Text> = outlook.causes(forecast).map(cause => match cause {
     :milestone(it) => "when {words.milestone(it, license)} on {words.short_date(it.day)}"
     :own_birthday(day) => "when {outlook.child.name} turns {age} on {words.short_date(day)}"
     :short_stay => "only for the last days that they asked for"
@@ -46,11 +47,11 @@ fn what_makes_room(outlook: Outlook, breach: Breach) -> Text {
 }
 
 // A place may look free for months, so it's worth saying who it's being held for.
-fn why_never(breach: Breach) -> Text {
-  holders = store.daycare.booked
+fn why_never(breach: Breach, forecast: Forecast) -> Text {
+  holders = forecast.daycare.booked
     .filter(
-      child => child.attendance.first_day > store.today
-        and breach.involves(child, store.daycare.license)
+      child => child.attendance.first_day > forecast.period.first
+        and breach.involves(child, forecast.daycare.license)
     )
     .map(child => " {child.name}’s is held from {words.date(child.attendance.first_day)}.")
   "No lasting place opens in your planning period.{holders.join("")}"

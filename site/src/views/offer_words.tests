@@ -85,3 +85,18 @@ test "a family that does as a suggestion says has the hours that get booked" (se
     }
   }
 }
+
+test "the planning period isn't blamed for a stay whose last day leaves a week of it" (seed: u64) {
+  set_time_limit(120s)
+  scene = drawn.scene(seed)
+  forecast = scene.forecast()
+  for child in scene.daycare.waiting {
+    outlook = Outlook(forecast, child)
+    if outlook.start is not none or outlook.obstacle is some(:no_hours | :already_over(_)) {
+      continue
+    }
+
+    days_to_spare = forecast.period.last - (child.attendance.last_day else forecast.period.last)
+    expect reason(outlook, forecast).contains("planning period") == (days_to_spare < 6)
+  }
+}

@@ -104,7 +104,7 @@ view Offer(outlook: Outlook) {
         "Book"
       </button>
     }
-    <p class="reason">{offer_words.reason(outlook)}</p>
+    <p class="reason">{offer_words.reason(outlook, store.forecast)}</p>
   </div>
 }
 
