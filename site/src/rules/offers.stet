@@ -37,6 +37,11 @@ fn could_start(child: Child, day: Day, period: Period) -> Bool {
     and child.attendance.hours.has_day(weekday_of(day))
 }
 
+// Whether a child would leave early enough that planning further ahead couldn't give them a start.
+pub fn leaves_early_in(child: Child, period: Period) -> Bool {
+  child.attendance.last_day is some(last) and last <= period.last - 6
+}
+
 pub fn first_possible_start(child: Child, period: Period, from: Day) -> Day? {
   claim if result is some(start) { from <= start and could_start(child, start, period) }
   claim every day in from..(result else period.last) { not could_start(child, day, period) }

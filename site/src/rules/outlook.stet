@@ -90,7 +90,7 @@ pub fn breach_with(forecast: Forecast, child: Child, day: Day) -> Breach {
 
 // Why a child can't start as soon as the family would like. A Breach here is the last one in the
 // way.
-pub type Obstacle = no_hours | outside_period | already_over(Breach) | no_room(Breach)
+pub type Obstacle = no_hours | no_day_left | outside_period | already_over(Breach) | no_room(Breach)
 
 // `last_misfit` is the last day with no room for the child, even if it's before they want to start.
 pub data Outlook {
@@ -104,6 +104,10 @@ pub data Outlook {
 pub fn Outlook.new(forecast: Forecast, child: Child) -> Outlook {
   claim result.child == child
   claim result.start == offers.earliest_start(forecast, result.child)
+
+  // "There’s room as soon as they want it" is said exactly when that's so.
+  claim (result.obstacle is none) == (result.start is not none and result.start == offers.first_possible_start(child, forecast.period, forecast.period.first))
+
   claim every other in result.alternatives {
     offers.is_safe_start(forecast, other.child, other.start)
   }
@@ -125,7 +129,7 @@ pub fn Outlook.new(forecast: Forecast, child: Child) -> Outlook {
 fn obstacle_for(forecast: Forecast, child: Child, last_misfit: Day?) -> Obstacle? {
   if child.attendance.hours.is_empty() { return :no_hours }
   wanted = offers.first_possible_start(child, forecast.period, forecast.period.first)
-    else return :outside_period
+    else return if offers.leaves_early_in(child, forecast.period) { :no_day_left } else { :outside_period }
   day = try last_misfit
   if day < wanted { return none }
   if forecast.is_over(day) { return :already_over(breach_on(forecast, day)) }

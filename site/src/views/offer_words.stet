@@ -3,6 +3,7 @@ import ../rules/alternatives { Alternative }
 import ../rules/changes { Retiming }
 import ../rules/forecast { Forecast }
 import ../rules/hours { Hours }
+import ../rules/offers { leaves_early_in }
 import ../rules/outlook { Breach, Outlook }
 import ../rules/people { Child }
 import ../state/store
@@ -25,6 +26,8 @@ pub fn reason(outlook: Outlook, forecast: Forecast) -> Text {
   obstacle = outlook.obstacle else return "There’s room as soon as they want it."
   match obstacle {
     :no_hours => "Paint the hours that they want in the week’s grid."
+    :no_day_left =>
+      "No day that they could come is left by their last day. Check their dates and hours."
     :outside_period =>
       "Their dates fall outside your planning period, or too near its end to check a whole week."
     :already_over(breach) => "Your booked children are over {words.limit(breach)} as late as {words.breach_time(breach)}. Fix that first."
@@ -33,7 +36,7 @@ pub fn reason(outlook: Outlook, forecast: Forecast) -> Text {
 }
 
 fn what_makes_room(outlook: Outlook, breach: Breach, forecast: Forecast) -> Text {
-  if outlook.start is none { return why_never(breach, forecast) }
+  if outlook.start is none { return why_never(outlook.child, breach, forecast) }
 
   license = forecast.daycare.license
   age = words.round_age(license.infant_months)
@@ -47,14 +50,20 @@ fn what_makes_room(outlook: Outlook, breach: Breach, forecast: Forecast) -> Text
 }
 
 // A place may look free for months, so it's worth saying who it's being held for.
-fn why_never(breach: Breach, forecast: Forecast) -> Text {
+fn why_never(asking: Child, breach: Breach, forecast: Forecast) -> Text {
   holders = forecast.daycare.booked
     .filter(
       child => child.attendance.first_day > forecast.period.first
         and breach.involves(child, forecast.daycare.license)
     )
     .map(child => " {child.name}’s is held from {words.date(child.attendance.first_day)}.")
-  "No lasting place opens in your planning period.{holders.join("")}"
+  verdict = if leaves_early_in(asking, forecast.period) {
+    "No place opens that lasts to their last day."
+  } else {
+    "No lasting place opens in your planning period."
+  }
+
+  "{verdict}{holders.join("")}"
 }
 
 // Returns the words that follow "if they".

@@ -1,7 +1,10 @@
 // A family only hears the words. So these tests do as the words say, and compare the hours.
+import messages
 import ../rules/calendar { Weekday }
 import ../rules/drawn
 import ../rules/hours { Visit }
+
+with Intl = messages.English {}
 
 fn heard_time(text: Str) -> Int {
   (hour, minutes) = text[..text.size - 2].cut(':')
