@@ -70,6 +70,13 @@ test "a visit isn't moved onto the child's next one" {
     == [(between(workweek, 900, 930).plus(next_visit), spring.first)]
 }
 
+test "a visit makes way for its neighbor, if that's the only change that works" {
+  early = infant(between(workweek, 700, 900))
+  asked = between(workweek, 800, 900).plus(between(workweek, 915, 1200))
+  expect suggested([early], asked)
+    == [(between(workweek, 900, 930).plus(between(workweek, 945, 1200)), spring.first)]
+}
+
 test "two visits aren't both moved into the one gap between them" {
   for gap_ends in [930, 1000] {
     gap = between(workweek, 900, gap_ends)
