@@ -1,4 +1,6 @@
+import random
 import ./drawn
+import ./model
 import ./samples { between, child, day, small_daycare, spring, workweek }
 
 const all_day = between(workweek, 800, 1700)
@@ -144,28 +146,70 @@ fn shifted(visit: Visit, drop_off: Int, pick_up: Int, open: OpeningHours) -> Vis
   Visit { ..visit, from, to }
 }
 
-// Two visits within two hours of each other can compete for the gap, and the search then gives it
-// to the first. So it only promises this to a family that has no such pair.
+// Tries every small change to one day's visits, for one that keeps them apart and in free times.
+fn can_place(visits: [Visit], after: Int, free: Hours, open: OpeningHours) -> Bool {
+  visit = visits.first() else return true
+  for drop_off in -4..=4 {
+    for pick_up in -4..=4 {
+      moved = shifted(visit, drop_off, pick_up, open)
+      is_free = free.visits.any(
+        it => it.weekday == moved.weekday and it.from <= moved.from and moved.to <= it.to
+      )
+      if is_free and moved.from > after and can_place(visits[1..], moved.to, free, open) {
+        return true
+      }
+    }
+  }
+
+  false
+}
+
+// Whether some moving of the times would start a family a week sooner than any that it's offered.
+fn misses_a_retiming(forecast: Forecast, asking: Child) -> Bool {
+  (daycare, period) = (forecast.daycare, forecast.period)
+  asked_start = earliest_start(forecast, asking)
+  found = alternatives(forecast, asking, asked_start).filter(it => it.change is :retime(_))
+  best = found.map(it => it.start).min() else asked_start else Int.max_value()
+  start = period.days()
+      .last_where(it => it + 7 <= best and first_possible_start(asking, period, it) == it)
+    else return false
+  if model.illegal_days(daycare, period.first).any(it => it >= start) { return false }
+
+  var free = between(Weekday.all, 0, 2400)
+  for it in start..=min(period.last, asking.attendance.last_day else period.last) {
+    (counts, is_infant) =
+      (model.counts_on(daycare, it), model.is_infant(daycare.license, asking, it))
+    free = free.minus(
+      Hours.matching(
+        (weekday, quarter) => weekday == weekday_of(it)
+          and not model.has_room(daycare.license, counts[quarter], is_infant)
+      )
+    )
+  }
+
+  Weekday.all.all(it => can_place(asking.attendance.hours.visits_on(it), -1, free, daycare.open))
+}
+
 test "no other moving of the times beats the suggestions by a week" (seed: u64) {
   set_time_limit(120s)
   scene = drawn.scene(seed)
   forecast = scene.forecast()
-  for asking in scene.daycare.waiting {
-    visits = asking.attendance.hours.visits
-    if visits.any(a => visits.any(b => a.weekday == b.weekday and 0 < b.from - a.to <= 8)) {
-      continue
-    }
+  for asking in scene.daycare.waiting { expect not misses_a_retiming(forecast, asking) }
+}
 
-    var tried = List<Hours>()
-    for drop_off in -4..=4 {
-      for pick_up in -4..=4 {
-        moved = visits.map(visit => shifted(visit, drop_off, pick_up, scene.daycare.open))
-        tried.push(Hours { visits: moved })
-      }
-    }
+// Here nearly every visit has to compete with a neighbor for the same gap.
+test "nor does it in a morning that's crowded with short visits" (seed: u64) {
+  set_time_limit(120s)
+  var rng = random.new(seed)
+  quarters = List.filled_by(21, index => 32 + index)
+  hours = List.filled_by(3, _ => {
+    ends = rng.sample(quarters, rng.between(1, 3) * 2).sorted()
+    Hours { visits: ends.chunks(2).map(it => Visit { weekday: :monday, from: it[0], to: it[1] }) }
+  })
 
-    best = best_start(forecast, asking, tried) else continue
-    found = alternatives(forecast, asking, earliest_start(forecast, asking))
-    expect found.any(it => it.change is :retime(_) and it.start < best + 7)
-  }
+  leaver = child("Max", "2026-06-01", hours[0].minus(hours[1]), until: "2027-03-12")
+  var daycare = small_daycare([leaver, infant(hours[1])])
+  daycare.planning_months = 1
+  forecast = Forecast(daycare, daycare.period_from(spring.first))
+  expect not misses_a_retiming(forecast, child("Ava", "2026-10-01", hours[2]))
 }
