@@ -51,8 +51,8 @@ pub fn alternatives(forecast: Forecast, child: Child, asked_start: Day?) -> List
   openings = Openings(forecast, child)
   for reach in 1..=max_quarters_moved {
     to_beat = found.last()?.start else asked_start
-    proposals = [retimed(forecast, child, openings, reach)]
-    if best_of(forecast, child, proposals, to_beat) is some(best) { found.push(best) }
+    proposal = retimed(forecast, child, openings, reach) else continue
+    if best_of(forecast, child, [proposal], to_beat) is some(best) { found.push(best) }
   }
 
   swaps = day_swaps(child.attendance.hours, forecast.daycare.open)
@@ -139,48 +139,66 @@ fn Openings.day_for(self, visit: Visit) -> Day {
   slots.max() else panic("a visit is never empty")
 }
 
-// Finds the soonest start within `reach` quarter hours of the times that were asked for, and then
-// moves each visit as little as that start needs. Visits are kept apart, since two that met would
-// be booked as one, which isn't what the family was told.
-fn retimed(forecast: Forecast, child: Child, openings: Openings, reach: Int) -> Proposal {
+// Finds the soonest start within `reach` quarter hours of the times that were asked for.
+fn retimed(forecast: Forecast, child: Child, openings: Openings, reach: Int) -> Proposal? {
   proved require 0 <= reach <= max_quarters_moved
-  claim is_sound(result, child.attendance.hours, forecast.daycare.open)
+  claim if result is some(proposal) {
+    is_sound(proposal, child.attendance.hours, forecast.daycare.open)
+  }
 
-  visits = child.attendance.hours.visits
-  choices = List.filled_by(visits.size, index => {
-    nearby = nearby_visits(visits[index], reach, forecast.daycare.open)
-    nearby.filter(visit => fits_between(visits[..index], visit, visits[index + 1..]))
-  })
+  // More times become possible only on a day when one of them opens.
+  (asked, open) = (child.attendance.hours, forecast.daycare.open)
+  nearby = asked.visits.flat_map(visit => nearby_visits(visit, reach, open))
+  for day in Set.of(nearby.map(visit => openings.day_for(visit))).keys().sorted() {
+    start = try first_possible_start(child, forecast.period, day)
+    if retimed_for(start, asked, open, openings, reach) is some(proposal) { return proposal }
+  }
 
-  soonest_each = choices.filter_map(nearby => nearby.map(visit => openings.day_for(visit)).min())
-  soonest = soonest_each.max() else forecast.period.first
-  start = first_possible_start(child, forecast.period, soonest) else soonest
+  none
+}
+
+// Moves each visit in turn as little as this start needs. Visits are kept apart, since two that met
+// would be booked as one, which isn't what the family was told.
+fn retimed_for(
+  start: Day,
+  asked: Hours,
+  open: OpeningHours,
+  openings: Openings,
+  reach: Int,
+) -> Proposal? {
+  proved require 0 <= reach <= max_quarters_moved
+  claim if result is some(proposal) { is_sound(proposal, asked, open) }
+
+  // Going backward leaves each visit only those times that the later ones can make way for.
+  visits = asked.visits
+  var choices = List.filled(visits.size, List<Visit>())
+  for index in reverse 0..visits.size {
+    invariant choices.size == visits.size and every at, times in choices {
+      every visit in times { is_small_move(visits[at], visit, open) }
+    }
+
+    var usable =
+      nearby_visits(visits[index], reach, open).filter(it => openings.day_for(it) <= start)
+    if choices.get(index + 1) is some(next) {
+      usable.retain(it => next.any(other => it.is_before(other)))
+    }
+
+    if usable.is_empty() { return none }
+    choices[index] = usable
+  }
 
   var retimings = List<Retiming>(), hours = Hours {}
-  for index, asked in visits {
-    invariant lists_the_moves(retimings, visits[..index], hours.visits)
-    invariant every told in retimings {
-      is_small_move(told.asked, told.offered, forecast.daycare.open)
-    }
+  for index, visit in visits {
+    invariant lists_the_moves(retimings, visits[..index], hours.visits) and is_tidy(hours.visits)
+    invariant every told in retimings { is_small_move(told.asked, told.offered, open) }
 
-    invariant if is_tidy(visits) {
-      is_tidy(hours.visits) and every done in hours.visits {
-        every later in index..visits.size { done.is_before(visits[later]) }
-      }
-    }
-
-    offered = choices[index].first_where(
-      visit => openings.day_for(visit) <= start and fits_between(hours.visits, visit, [])
-    ) else asked
-    if offered != asked { retimings.push(Retiming { asked, offered }) }
+    offered = choices[index].first_where(it => hours.visits.all(done => done.is_before(it)))
+      else panic("the visit before this one left room for it")
+    if offered != visit { retimings.push(Retiming { asked: visit, offered }) }
     hours.visits.push(offered)
   }
 
   Proposal { change: :retime(retimings), hours }
-}
-
-fn fits_between(earlier: [Visit], visit: Visit, later: [Visit]) -> Bool {
-  earlier.all(other => other.is_before(visit)) and later.all(other => visit.is_before(other))
 }
 
 // Returns the visits that could stand in for this one, nearest first. None is longer than it, or

@@ -65,11 +65,11 @@ test "no change is suggested unless it gains a week" {
 test "a visit isn't moved onto the child's next one" {
   early = infant(between(workweek, 700, 900))
   first_visit = between(workweek, 800, 900)
-  expect suggested([early], first_visit.plus(between(workweek, 915, 1200))).is_empty()
-  expect suggested([early], first_visit.plus(between(workweek, 930, 1200))).is_empty()
   next_visit = between(workweek, 945, 1200)
-  expect suggested([early], first_visit.plus(next_visit))
-    == [(between(workweek, 900, 930).plus(next_visit), spring.first)]
+  for next_begins in [930, 945] {
+    expect suggested([early], first_visit.plus(between(workweek, next_begins, 1200)))
+      == [(between(workweek, 900, 930).plus(next_visit), spring.first)]
+  }
 }
 
 test "a visit makes way for its neighbor, if that's the only change that works" {
