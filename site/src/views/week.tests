@@ -1,5 +1,5 @@
 // Page tests open on Monday, March 1, 2027, with the example daycare.
-import test_tabs { css, open_tab }
+import test_tabs { css, open_tab, wait }
 import ./visits { style_of, text_of }
 
 with test_tabs
@@ -21,6 +21,20 @@ test "a day shows who's there, against the limits that apply at the time" {
     "5pm–5:30pm, alone: 1 of 5 children, 0 of 2 infants (Owen)",
     "5:30pm–6pm, alone: 0 of 5 children, 0 of 2 infants",
   ]
+}
+
+test "the keyboard can find out who's there" {
+  set_time_limit(120s)
+  tab = open_tab("/")
+  tab.focus("Edit details")
+  tab.press("tab")
+  expect tab.is_focused(css(".monday .stretch:first-child"))
+  tab.press("right")
+  wait(1s)
+  expect text_of(tab, "[role=tooltip]")
+    == "7:30am–8am, alone: 2 of 5 children, 1 of 2 infants (Noah, Owen)"
+  tab.press("tab")
+  expect tab.is_focused(css(".tuesday .stretch:first-child"))
 }
 
 test "each place is drawn in the color of who has it, or who could" {
