@@ -12,6 +12,12 @@ test "nothing panics, whatever is clicked and typed" {
   open_tab("/").run_random_steps(150)
 }
 
+test "whatever has a tooltip can take the focus" {
+  tab = open_tab("/")
+  expect tab.count(css("[data-tip]")) > 0
+  expect tab.count(css("[data-tip]:not(button):not([tabindex])")) == 0
+}
+
 test "the page fits a phone" {
   set_time_limit(120s)
   tab = open_tab("/")
