@@ -12,7 +12,7 @@
   flex-direction: column-reverse;
 }
 
-.stretch:hover { z-index: 1; border-radius: 2px; outline: 2px solid var(--ring); }
+.stretch:hover, .stretch:focus-visible { z-index: 1; border-radius: 2px; outline: 2px solid var(--ring); }
 
 /* This line is the limit on all children, which steps up while the helper is in. */
 .stretch::after {

@@ -1,16 +1,29 @@
 // One day's places. Each column is a quarter hour, and each brick in it is a place on the license.
+import widgets/list_keys
+import ../rules/calendar { Weekday }
 import ../rules/grid { Place, Stretch }
 import ../rules/license { AgeGroup }
 import ./span { TimeSpan }
 import ./words
 
-pub view Places(stretches: [Stretch]) {
+// A day is one stop for the Tab key, and the arrows move along it.
+pub view Places(weekday: Weekday, stretches: [Stretch]) {
+  var focused = 0
+
+  fn move_focus(from: Size, event: KeyEvent) {
+    move = list_keys.move_for(event.key, :row) else return
+    to = list_keys.item_after(move, from, stretches.size, :stop, _ => true) else return
+    event.prevent_default()
+    Window.focus("stretch-{weekday.name}-{to}")
+  }
+
   <div class="places">
-    for stretch in stretches {
+    for index, stretch in stretches {
       description = describe(stretch)
       <TimeSpan
         from={stretch.from}
         to={stretch.to}
+        id="stretch-{weekday.name}-{index}"
         class="stretch"
         class.helped={stretch.count.has_helper}
         style.--quarters={stretch.to - stretch.from}
@@ -18,6 +31,9 @@ pub view Places(stretches: [Stretch]) {
         role="img"
         aria-label={description}
         data-tip={description}
+        tabindex={if index == min(@focused, stretches.size - 1) { 0 } else { -1 }}
+        on.focus={@focused = index}
+        on.keydown={move_focus(index, event)}
       >
         for position, place in stretch.places() key position {
           <i class="brick {look_of(place)}"></i>

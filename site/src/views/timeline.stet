@@ -40,6 +40,7 @@ view Stay(child: Child, start: Day, is_offer: Bool = false) {
         role="img"
         aria-label={label}
         data-tip={label}
+        tabindex="0"
       >
         if is_offer { "{phase.group.label}, if booked" } else { {phase.group.label} }
       </span>

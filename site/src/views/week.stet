@@ -59,7 +59,7 @@ view DayRow(day: Day, stretches: [Stretch]) {
       if @is_over { <small class="danger">"Over a limit"</small> }
     </div>
     <div class="track">
-      <Places stretches={stretches}/>
+      <Places weekday={@weekday} stretches={stretches}/>
       if brush.person is some(person) { <Lane person={person} day={day}/> }
     </div>
   </div>
