@@ -106,7 +106,10 @@ pub fn Outlook.new(forecast: Forecast, child: Child) -> Outlook {
   claim result.start == offers.earliest_start(forecast, result.child)
 
   // "There’s room as soon as they want it" is said exactly when that's so.
-  claim (result.obstacle is none) == (result.start is not none and result.start == offers.first_possible_start(child, forecast.period, forecast.period.first))
+  claim (result.obstacle is none)
+    == (result.start is not none
+      and result.start
+        == offers.first_possible_start(child, forecast.period, forecast.period.first))
 
   claim every other in result.alternatives {
     offers.is_safe_start(forecast, other.child, other.start)
@@ -129,7 +132,12 @@ pub fn Outlook.new(forecast: Forecast, child: Child) -> Outlook {
 fn obstacle_for(forecast: Forecast, child: Child, last_misfit: Day?) -> Obstacle? {
   if child.attendance.hours.is_empty() { return :no_hours }
   wanted = offers.first_possible_start(child, forecast.period, forecast.period.first)
-    else return if offers.leaves_early_in(child, forecast.period) { :no_day_left } else { :outside_period }
+    else return if offers.leaves_early_in(child, forecast.period) {
+      :no_day_left
+    } else {
+      :outside_period
+    }
+
   day = try last_misfit
   if day < wanted { return none }
   if forecast.is_over(day) { return :already_over(breach_on(forecast, day)) }
