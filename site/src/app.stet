@@ -4,6 +4,7 @@ import widgets/floating { Placement }
 import widgets/shortcuts { Command, Listener }
 import widgets/toasts
 import widgets/tooltips
+import ./rules/offers
 import ./state/brush
 import ./state/forms { Form }
 import ./state/shown_week
@@ -19,9 +20,13 @@ import ./views/verdict { Verdict }
 import ./views/waiting { WaitingList }
 import ./views/week { WeekGrid }
 
+// No place is booked until she has said yes.
+claim before offers.accept { dialog.confirm returned true }
+
 type Shortcut = undo | redo | cancel_stroke
 
-const commands: List<Command<Shortcut>> = [
+// As a constant, its keys would have to be proved well formed for the claim above.
+live commands: List<Command<Shortcut>> = [
   Command { id: Shortcut.undo, label: "Undo", keys: "mod+z" },
   Command { id: Shortcut.redo, label: "Redo", keys: "mod+shift+z" },
   Command { id: Shortcut.cancel_stroke, label: "Cancel the stroke", keys: "escape" },
@@ -41,7 +46,7 @@ view Page() {
 
   <div
     class="page"
-    on.keydown={if @listener.press(event, commands) is some(id) { run_shortcut(id) }}
+    on.keydown={if @listener.press(event, @commands) is some(id) { run_shortcut(id) }}
   >
     <header class="masthead">
       <h1><Icon name={icons.blocks}/>"Daycare Places Grid"</h1>
