@@ -51,6 +51,8 @@ pub fn Edit.save(self, edit daycare: Daycare, was: Person, today: EnteredDay) fa
         and person.attendance().hours == now.attendance().hours
         and if now == was {
           Entry { ..typed, role: role_for(was, to_waiting) }.has_dates_of(person)
+            and person.name() == typed.name.trim()
+            and if person is :booked(child) | :waiting(child) { child.note == typed.note.trim() }
         }
       :hours(effect, block) => saved is some(person)
         and person.attendance().hours == effect.applied(now.attendance().hours, block)
