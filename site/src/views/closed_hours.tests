@@ -1,0 +1,100 @@
+// The warning about hours at which she's closed, on a family's card and in Book's question.
+import test_tabs { BrowserTab, css, open_tab }
+import ../rules/calendar { Weekday }
+import ../rules/hours { Hours }
+import ../rules/people { Child }
+import ../rules/samples { between, child, small_daycare, workweek }
+import ./visits { open_with, text_of }
+
+with test_tabs
+
+const heading = "Outside your opening hours:"
+
+fn cleo(hours: Hours) -> Child { child("Cleo", "2023-01-01", hours) }
+
+// Ana and Ben fill one day, and Cleo wants the mornings of Monday, Tuesday and Saturday.
+fn open_with_full(weekday: Weekday) -> BrowserTab {
+  booked = ["Ana", "Ben"].map(name => child(name, "2023-01-01", between([weekday], 800, 1700)))
+  open_with(small_daycare(booked, waiting: [
+    cleo(between([:monday, :tuesday, :saturday], 800, 1200)),
+  ]))
+}
+
+// Returns the hours that an element warns of, if it warns at all.
+fn warning_in(tab: BrowserTab, selector: Str) -> Text? {
+  text = text_of(tab, selector)
+  hours = try text.cut_text(heading).1
+  Text(hours.cut('.').0.trim())
+}
+
+test "a day on which she's closed is warned of, and can still be booked" {
+  tab = open_with(small_daycare([], waiting: [cleo(between([:saturday], 500, 1200))]))
+  expect text_of(tab, ".offer strong") == "Sat, Mar 6, 2027"
+  expect warning_in(tab, ".family") == "Sat 5am–12pm"
+  tab.click("Book Cleo")
+  expect warning_in(tab, "dialog") == "Sat 5am–12pm"
+  tab.click("Book the place")
+  expect tab.is_visible("Cleo starts on Sat, Mar 6, 2027.")
+}
+
+test "only the closed part is listed, and it goes when she opens for just those hours" {
+  tab = open_with(small_daycare([], waiting: [cleo(between(workweek, 630, 1815))]))
+  expect text_of(tab, ".offer strong") == "Mon, Mar 1, 2027"
+  expect warning_in(tab, ".family") == "Mon–Fri 6:30am–7am and 6pm–6:15pm"
+  tab.click("License")
+  tab.type("From", "6:30am")
+  tab.type("Until", "6:15pm")
+  tab.click("Save")
+  expect warning_in(tab, ".family") is none
+  tab.click("Book Cleo")
+  expect warning_in(tab, "dialog") is none
+}
+
+test "the warning follows the family's hours" {
+  tab = open_with(small_daycare([], waiting: [cleo(between(workweek, 700, 1800))]))
+  expect warning_in(tab, ".family") is none
+  tab.click("Type hours")
+  tab.type("From", "6:45am")
+  tab.click("Save")
+  expect warning_in(tab, ".family") == "Mon–Fri 6:45am–7am"
+  tab.click("Undo")
+  expect warning_in(tab, ".family") is none
+}
+
+test "a family with no start date is warned of, and so is a suggestion that keeps those hours" {
+  tab = open_with_full(:monday)
+  expect text_of(tab, ".offer strong") == "No start date yet"
+  expect warning_in(tab, ".family") == "Sat 8am–12pm"
+  tab.click("Book Cleo to do without Monday")
+  expect tab.is_visible("Book Cleo from Tue, Mar 2, 2027?")
+  expect warning_in(tab, "dialog") == "Sat 8am–12pm"
+}
+
+test "the question doesn't warn of hours that a suggestion gives up" {
+  tab = open_with_full(:saturday)
+  expect warning_in(tab, ".family") == "Sat 8am–12pm"
+  tab.click("Book Cleo to do without Saturday")
+  expect tab.is_visible("Book Cleo from Mon, Mar 1, 2027?")
+  expect warning_in(tab, "dialog") is none
+  tab.click("Book the place")
+  expect tab.is_visible("Cleo starts on Mon, Mar 1, 2027.")
+}
+
+test "if another tab changes her opening hours, a yes books only what the question told of" {
+  (opens, is_booked) = each(("7:15am", false), ("6:45am", true), ("6am", true))
+  first = open_with(small_daycare([], waiting: [cleo(between(workweek, 630, 1200))]))
+  second = open_tab("/")
+  first.click("Book Cleo")
+  second.click("License")
+  second.type("From", opens)
+  second.click("Save")
+  first.click("Book the place")
+  expect first.count(css(".family")) == if is_booked { 0 } else { 1 }
+  if is_booked { return }
+
+  expect first.is_visible("Things have changed since that offer, so it wasn’t booked.")
+  first.click("Book Cleo")
+  expect warning_in(first, "dialog") == "Mon–Fri 6:30am–7:15am"
+  first.click("Book the place")
+  expect first.count(css(".family")) == 0
+}
