@@ -19,9 +19,14 @@ import ./views/rolling { Scrubber, WeekHeader }
 import ./views/verdict { Verdict }
 import ./views/waiting { WaitingList }
 import ./views/week { WeekGrid }
+import ./views/words
 
-// No place is booked until she has said yes.
-claim before offers.accept { dialog.confirm returned true }
+// No place is booked until she has said yes, to a question with the warning that it relies on.
+claim before offers.accept(hours: hours, warned_of: closed) {
+  any dialog.confirm(detail: detail) returned true {
+    detail.starts_with(words.booked_hours(hours, closed))
+  }
+}
 
 type Shortcut = undo | redo | cancel_stroke
 

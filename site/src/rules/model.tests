@@ -1,8 +1,9 @@
 // A slow model of the rules, and the offers for drawn daycares compared with it. The model works
 // from calendar dates, and only reads the records' fields. It mustn't call the code that it checks.
 import time { Date }
-import ./daycare { Daycare }
+import ./daycare { Daycare, OpeningHours }
 import ./drawn
+import ./hours { Hours, Visit }
 import ./license { Headcount, License }
 import ./outlook { Outlook, first_breach }
 import ./people { Attendance, Child }
@@ -82,6 +83,24 @@ pub fn first_start(daycare: Daycare, child: Child, today: Int) -> Int? {
     comes = day >= child.born and not quarters_there(child.attendance, day).is_empty()
     comes and day > last_illegal and days.has(day + 6)
   })
+}
+
+// Cuts each visit at the times that she opens and closes, and keeps the parts that are outside.
+pub fn closed_part(open: OpeningHours, hours: Hours) -> Hours {
+  var visits = List<Visit>()
+  for visit in hours.visits {
+    if not open.weekdays.has(visit.weekday) {
+      visits.push(visit)
+      continue
+    }
+
+    if visit.from < open.from { visits.push(Visit { ..visit, to: min(visit.to, open.from) }) }
+    if visit.to > open.to {
+      visits.push(Visit { ..visit, from: max(visit.from, open.to) })
+    }
+  }
+
+  Hours { visits }
 }
 
 test "the period, each count and the first breach are the model's" (seed: u64) {

@@ -1,6 +1,6 @@
 // Finds the earliest day on which a waiting child can start, and books the place.
-import ./calendar { Day, EnteredDay, Period, weekday_of }
-import ./daycare { Daycare, has_same_settings }
+import ./calendar { Day, EnteredDay, Period, Weekday, weekday_of }
+import ./daycare { Daycare, OpeningHours, has_same_settings }
 import ./forecast { Forecast }
 import ./hours { Hours, quarters_per_day }
 import ./people { Attendance, Child }
@@ -173,17 +173,32 @@ pub fn book(
   true
 }
 
+spec fn is_open_or_warned(open: OpeningHours, hours: Hours, warned_of: Hours) -> Bool {
+  every weekday: Weekday {
+    every quarter in 0..quarters_per_day {
+      is_open = open.weekdays.has(weekday) and open.from <= quarter and quarter + 1 <= open.to
+      if hours.has(weekday, quarter) { is_open or warned_of.has(weekday, quarter) }
+    }
+  }
+}
+
 // Books a place for the planning period that this daycare has today. The page books through here,
 // so that it can't check a place against a period that another tab has lengthened since.
+// `warned_of` has the hours that she was told are outside her opening hours.
 pub fn accept(
   edit daycare: Daycare,
   asking: Child,
   hours: Hours,
   start: EnteredDay,
   today: EnteredDay,
+  warned_of: Hours,
 ) -> Bool {
   spec period = (old daycare).period_from(today)
-  claim result == is_bookable(old daycare, asking, hours, start, period)
+
+  // She never promises a quarter hour in which she's closed without having been told of it.
+  claim result
+    == (is_bookable(old daycare, asking, hours, start, period)
+      and is_open_or_warned((old daycare).open, hours, warned_of))
   claim if not result { identical(daycare, old daycare) }
 
   // A booking never stretches the period over days that it wasn't checked against.

@@ -67,7 +67,7 @@ test "a booking leaves the other families in their order, and the settings as th
   (zoe, sam) = (child("Zoe", "2026-11-01", all_day), child("Sam", "2023-01-01", all_day))
   var daycare = small_daycare([], waiting: [zoe, ava, sam, noah])
   daycare.planning_months = 3
-  expect accept(edit daycare, ava, all_day, spring.first, spring.first)
+  expect accept(edit daycare, ava, all_day, spring.first, spring.first, Hours {})
   placed = child("Ava", "2026-10-01", all_day, from: "2027-03-01")
   var expected = small_daycare([placed], waiting: [zoe, sam, noah])
   expected.planning_months = 3

@@ -43,14 +43,15 @@ test "before a booking, just the families whose date it moves are named" (seed: 
   for asking in before.waiting {
     start = offers.earliest_start(forecast, asking) else continue
     var after = copy before
-    expect offers.accept(edit after, asking, asking.attendance.hours, start, today)
+    hours = asking.attendance.hours
+    expect offers.accept(edit after, asking, hours, start, today, warned_of: hours)
     expected = after.waiting.filter_map(other => {
       was = try model.first_start(before, other, today)
       becomes = model.first_start(after, other, today)
       if becomes == was { none } else { some(Setback { name: other.name, was, becomes }) }
     })
 
-    expect setbacks(forecast, asking, asking.attendance.hours, start) == expected
+    expect setbacks(forecast, asking, hours, start) == expected
   }
 }
 

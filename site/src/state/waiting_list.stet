@@ -22,7 +22,7 @@ pub action book(child: Child, hours: Hours, start: Day) {
   if not await dialog.confirm(question, detail: detail.trim(), accept: "Book the place") { return }
 
   today = store.today
-  if store.change(it => offers.accept(edit it, child, hours, start, today)) {
+  if store.change(it => offers.accept(edit it, child, hours, start, today, warned_of: Hours {})) {
     brush.pick(:child(child.id))
     shown_week.show(start)
     toasts.show("{child.name} starts on {words.full_date(start)}.", kind: :success)

@@ -1,10 +1,15 @@
 // The warning about hours at which she's closed, on a family's card and in Book's question.
+import json
 import test_tabs { BrowserTab, css, open_tab }
 import ../rules/calendar { Weekday }
+import ../rules/daycare { Daycare }
+import ../rules/drawn
 import ../rules/hours { Hours }
+import ../rules/model
 import ../rules/people { Child }
-import ../rules/samples { between, child, small_daycare, workweek }
+import ../rules/samples { between, child, day, small_daycare, workweek }
 import ./visits { open_with, text_of }
+import ./words
 
 with test_tabs
 
@@ -97,4 +102,30 @@ test "if another tab changes her opening hours, a yes books only what the questi
   expect warning_in(first, "dialog") == "Mon–Fri 6:30am–7:15am"
   first.click("Book the place")
   expect first.count(css(".family")) == 0
+}
+
+fn expected_warning(daycare: Daycare, child: Child) -> Text? {
+  closed = model.closed_part(daycare.open, child.attendance.hours)
+  if closed.is_empty() { none } else { some(words.hours(closed)) }
+}
+
+test "each card, and each question that books a place, warns of just the closed hours" {
+  set_time_limit(120s)
+  daycare = drawn.scene(u64(each(0..8)), today: day("2027-03-01")).daycare
+  tab = open_with(daycare)
+  for asking in daycare.waiting {
+    card = "[data-name='{asking.name}'].family"
+    expect warning_in(tab, card) == expected_warning(daycare, asking)
+    for position in 1..=tab.count(css("{card} > div")) {
+      button = css("{card} > div:nth-of-type({position}) button")
+      if tab.count(button) == 0 { continue }
+      tab.click(button)
+      warning = warning_in(tab, "dialog")
+      tab.click("Book the place")
+      saved = json.decode<Daycare>(tab.stored(:local, "daycare") else "")
+      placed = saved.booked.first_where(it => it.id == asking.id) else panic("it wasn't booked")
+      expect warning == expected_warning(daycare, placed)
+      tab.click("Undo")
+    }
+  }
 }

@@ -24,6 +24,13 @@ pub fn hours(week: Hours) -> Text {
   groups.map(((days, text)) => "{days} {text}").join("; ")
 }
 
+pub fn closed_warning(closed: Hours) -> Text { "Outside your opening hours: {hours(closed)}." }
+
+// Returns the hours that a booking is for, with a warning if she's closed for any of them.
+pub fn booked_hours(week: Hours, closed: Hours) -> Text {
+  if closed.is_empty() { "{hours(week)}." } else { "{hours(week)}. {closed_warning(closed)}" }
+}
+
 // Gathers the days that have the same text, and returns their names with it.
 pub fn by_weekdays(entries: [(Weekday, Text)]) -> List<(Text, Text)> {
   var groups = Map<Text, List<Weekday>>()
