@@ -2,7 +2,7 @@
 import json { Json }
 import extra/sortable/moves { Move }
 import ./calendar { Day, EnteredDay, Period, Weekday, date_of, months_after, months_old }
-import ./hours { Time }
+import ./hours { Hours, Time, quarters_per_day }
 import ./license { Headcount, License }
 import ./people { Child, Helper }
 
@@ -15,6 +15,19 @@ pub data OpeningHours is Json { weekdays: List<Weekday>, from: Time, to: Time }
 
 pub fn OpeningHours.has(self, weekday: Weekday, quarter: Int) -> Bool {
   @weekdays.has(weekday) and @from <= quarter < @to
+}
+
+// Returns the part of someone's hours in which she's closed.
+pub fn OpeningHours.closed_part(self, hours: Hours) -> Hours {
+  // Arriving as she opens, or leaving as she closes, is inside.
+  claim every weekday: Weekday {
+    every quarter in 0..quarters_per_day {
+      is_inside = @weekdays.has(weekday) and @from <= quarter and quarter + 1 <= @to
+      result.has(weekday, quarter) == (hours.has(weekday, quarter) and not is_inside)
+    }
+  }
+
+  Hours.matching((weekday, quarter) => hours.has(weekday, quarter) and not @has(weekday, quarter))
 }
 
 // Only this file can change the two lists, so no handler can break the claims on them.

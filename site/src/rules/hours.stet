@@ -94,7 +94,14 @@ pub fn Hours.has(self, weekday: Weekday, quarter: Int) -> Bool {
   @visits.any(visit => visit.has(weekday, quarter))
 }
 
-pub fn Hours.is_empty(self) -> Bool { @visits.is_empty() }
+pub fn Hours.is_empty(self) -> Bool {
+  claim result == every weekday: Weekday {
+    every quarter in 0..quarters_per_day { not @has(weekday, quarter) }
+  }
+
+  prove @visits.is_empty() or @has(@visits[0].weekday, @visits[0].from)
+  @visits.is_empty()
+}
 
 // Counts the quarter hours in the week.
 pub fn Hours.size(self) -> Int { @visits.sum(visit => visit.size()) }

@@ -212,5 +212,7 @@ pub fn accept(
     }
   }
 
+  // Another tab may have shortened her opening hours since she was asked.
+  if not daycare.open.closed_part(hours).minus(warned_of).is_empty() { return false }
   book(edit daycare, asking, hours, start, daycare.period_from(today))
 }

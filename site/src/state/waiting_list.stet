@@ -18,11 +18,12 @@ pub action book(child: Child, hours: Hours, start: Day) {
 
   question = "Book {child.name} from {words.full_date(start)}?"
   effects = outlook.setbacks(store.forecast, child, hours, start).map(describe)
-  detail = "{words.hours(hours)}. {effects.join(" ")}"
-  if not await dialog.confirm(question, detail: detail.trim(), accept: "Book the place") { return }
+  closed = store.daycare.open.closed_part(hours)
+  detail = words.booked_hours(hours, closed) + effects.map(it => " {it}").join("")
+  if not await dialog.confirm(question, detail: detail, accept: "Book the place") { return }
 
   today = store.today
-  if store.change(it => offers.accept(edit it, child, hours, start, today, warned_of: Hours {})) {
+  if store.change(it => offers.accept(edit it, child, hours, start, today, warned_of: closed)) {
     brush.pick(:child(child.id))
     shown_week.show(start)
     toasts.show("{child.name} starts on {words.full_date(start)}.", kind: :success)

@@ -6,6 +6,19 @@ p { margin: 0; line-height: 1.4; }
 .picked h3 { color: var(--primary-text); text-decoration: underline; text-underline-offset: 4px; }
 .dot { display: inline-block; width: 0.6rem; height: 0.6rem; margin-right: 0.3rem; border-radius: 50%; background: var(--fill); }
 
+.closed-hours {
+  display: flex;
+  gap: 0.4rem;
+  padding: 0.45rem 0.6rem;
+  border: 1px solid var(--warning);
+  border-radius: 8px;
+  font-weight: 600;
+  color: var(--warning);
+  background: var(--warning-soft);
+}
+
+.closed-hours svg { flex: none; margin-top: 0.15em; }
+
 .offer, .suggestion {
   display: grid;
   grid-template-columns: minmax(0, 1fr) auto;

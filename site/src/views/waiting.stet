@@ -45,6 +45,7 @@ fn reorder(move: Move<Int>) { store.change(it => it.reorder_waiting(move)) }
 
 view Family(outlook: Outlook) {
   live child = outlook.child
+  live closed = store.daycare.open.closed_part(@child.attendance.hours)
 
   fn show_in_week() {
     brush.pick(:child(@child.id))
@@ -77,6 +78,9 @@ view Family(outlook: Outlook) {
       </button>
     </header>
     <p class="asked muted">{offer_words.request(@child)}</p>
+    if not @closed.is_empty() {
+      <p class="closed-hours"><Icon name={icons.triangle_alert}/>{words.closed_warning(@closed)}</p>
+    }
     if not @child.note.is_empty() { <p class="muted">{@child.note}</p> }
     <Offer outlook={outlook}/>
     for index, alternative in outlook.alternatives key index {
