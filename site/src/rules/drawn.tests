@@ -83,8 +83,10 @@ fn Dice.birth_date(edit self, license: License) -> Int {
 
 fn Dice.some_day(edit self) -> Int {
   if @rng.chance(0.5) { return @today + @rng.below(@days + 20) }
-  @eventful_days[@rng.below(@eventful_days.size)]
+  @eventful_day()
 }
+
+fn Dice.eventful_day(edit self) -> Int { @eventful_days[@rng.below(@eventful_days.size)] }
 
 fn Dice.attendance(edit self) -> Attendance {
   first_day = if @rng.chance(0.7) { @today - @rng.below(30) } else { @some_day() }
@@ -113,6 +115,48 @@ fn Dice.times(edit self) -> List<(Int, Int)> {
   count = if @rng.chance(0.6) { 1 } else { @rng.between(2, 3) }
   ends = @rng.sample(choices, count * 2).sorted()
   List.filled_by(count, index => (ends[index * 2], ends[index * 2 + 1]))
+}
+
+// A full daycare in which most children leave or outgrow infancy in the same eight days, so that
+// several changes often ease one full day. It's open for two quarter hours, which are enough for
+// one change to free some of a family's hours, and another the rest.
+pub fn busy_week(seed: u64) -> Scene {
+  var rng = random.new(seed)
+  today = rng.between(day("2026-01-01"), day("2032-12-31"))
+  open = OpeningHours { weekdays: Weekday.all.filter(_ => true), from: 40, to: 42 }
+  eventful_days = List.filled_by(8, offset => today + 8 + offset)
+  var dice = Dice { rng, today, days: 31, open, eventful_days }
+  var daycare = Daycare(dice.license(), open)
+  daycare.planning_months = 1
+  if dice.rng.chance(0.5) {
+    daycare.helper = Helper { name: "Rosa", attendance: dice.busy_attendance(0.7, 0.2) }
+  }
+
+  for id in 0..14 {
+    daycare.put_booked(dice.busy_child(id, daycare.license, dice.busy_attendance(0.1, 0.8)))
+    if not model.illegal_days(daycare, today).is_empty() { daycare.remove_child(id) }
+  }
+
+  for id in 20..23 {
+    daycare.put_waiting(dice.busy_child(id, daycare.license, dice.busy_attendance(0.2, 0.1)))
+  }
+
+  Scene { daycare, today }
+}
+
+fn Dice.busy_child(edit self, id: Int, license: License, attendance: Attendance) -> Child {
+  due = Date.from_day_number(if @rng.chance(0.6) { @eventful_day() } else { @today + @rng.between(-20, 28) })
+  born = due.plus_months(-license.infant_months) else panic("it's far from the year 0")
+  Child { id, name: "Child {id}", born: born.day_number(), attendance }
+}
+
+fn Dice.busy_attendance(edit self, share_starting: F64, share_leaving: F64) -> Attendance {
+  weekdays = @open.weekdays.filter(_ => @rng.chance(0.9))
+  (from, to) = [(40, 41), (41, 42), (40, 42), (40, 42)][@rng.below(4)]
+  first_day = if @rng.chance(share_starting) { @eventful_day() } else { @today }
+  var attendance = Attendance { hours: Hours.block(weekdays, from, to), first_day }
+  if @rng.chance(share_leaving) { attendance.last_day = max(first_day, @eventful_day()) }
+  attendance
 }
 
 // If the dice stopped giving one of these, the generated tests would pass without trying it.

@@ -83,31 +83,131 @@ fn brought_forward(daycare: Daycare, milestone: Milestone, to: Day) -> (Daycare,
   (before, after)
 }
 
-test "a family is named by just the milestones that would have eased its last full day" (
+// Whether a child would fit on a day, if some of the changes before it were still to come.
+fn fits_before(
+  to_come: [Milestone],
+  daycare: Daycare,
+  asking: Child,
+  on: Day,
+  is_infant: Bool,
+) -> Bool {
+  counts = model.counts_on(daycare, on)
+  wanted = Attendance { hours: asking.attendance.hours, first_day: on }
+  model.quarters_there(wanted, on).all(quarter => {
+    has_helper = counts[quarter].has_helper and not to_come.any(it => it.kind == :helper_starts)
+    is_young = is_infant or to_come.any(it => it.name == asking.name)
+    var count = Headcount { children: 1, infants: if is_young { 1 } else { 0 }, has_helper }
+    for child in daycare.booked {
+      if not child.attendance.hours.has(weekday_of(on), quarter) { continue }
+      kinds = to_come.filter(it => it.name == child.name).map(it => it.kind)
+      is_there = model.quarters_there(child.attendance, on).has(quarter)
+      if is_there or kinds.any(it => it is :leaves(_)) { count.children += 1 }
+      is_held_back = kinds.any(it => it is :outgrows_infancy | :leaves(true))
+      if is_held_back or (is_there and model.is_infant(daycare.license, child, on)) {
+        count.infants += 1
+      }
+    }
+
+    model.is_legal(daycare.license, count)
+  })
+}
+
+// Takes the changes that would have eased a family's last full day, until they make room.
+fn changes_to_name(scene: drawn.Scene, asking: Child) -> List<Milestone> {
+  (daycare, forecast, license) = (scene.daycare, scene.forecast(), scene.daycare.license)
+  (hours, last_day) = (asking.attendance.hours, asking.attendance.last_day else Int.max_value())
+  illegal_days = model.illegal_days(daycare, scene.today)
+  start = model.first_start(daycare, asking, scene.today) else return []
+  full = forecast.period.days().last_where(it => {
+    is_infant = model.is_infant(license, asking, it)
+    illegal_days.has(it) or (it <= last_day and excess(daycare, hours, it, is_infant) > 0)
+  }) else return []
+
+  if illegal_days.has(full) { return [] }
+  was_wanted = full >= max(asking.born, asking.attendance.first_day)
+  is_infant = model.is_infant(license, asking, if was_wanted { full } else { start })
+  var easing = milestones_in(forecast).filter(milestone => {
+    (before, after) = brought_forward(daycare, milestone, full)
+    excess(after, hours, full, is_infant) < excess(before, hours, full, is_infant)
+  })
+
+  birthday = forecast.period.days().first_where(it => not model.is_infant(license, asking, it))
+  if birthday is some(day)
+      and excess(daycare, hours, full, false) < excess(daycare, hours, full, is_infant) {
+    easing.push(Milestone {
+      day,
+      kind: :outgrows_infancy,
+      name: asking.name,
+      attendance: asking.attendance,
+    })
+  }
+
+  is_still_infant = is_infant and model.is_infant(license, asking, full + 7)
+  var named = List<Milestone>()
+  for day in full + 1..=min(full + 7, last_day) {
+    named.append(easing.filter(it => it.takes_effect() == day))
+    to_come = easing.filter(it => day < it.takes_effect() <= full + 7)
+    if fits_before(to_come, daycare, asking, full + 7, is_still_infant) { break }
+  }
+
+  named
+}
+
+fn names_and_days(outlook: Outlook, forecast: Forecast) -> List<(Text, Day)> {
+  outlook.causes(forecast).filter_map(cause => match cause {
+    :milestone(it) => some((it.name, it.day))
+    :own_birthday(day) => some((outlook.child.name, day))
+    :short_stay => none
+  })
+}
+
+test "a family is named by just the changes that ease its last full day, until there's room" (
   seed: u64,
 ) {
   set_time_limit(120s)
-  scene = drawn.scene(seed)
+  for scene in [drawn.scene(seed), drawn.busy_week(seed)] {
+    forecast = scene.forecast()
+    for asking in scene.daycare.waiting {
+      (outlook, expected) = (Outlook(forecast, asking), changes_to_name(scene, asking))
+      expect milestones_in(forecast).filter(it => outlook.is_let_in_by(it, forecast))
+        == milestones_in(forecast).filter(it => expected.has(it))
+      (some(_), some(:no_room(breach))) = (outlook.start, outlook.obstacle) else continue
+      if asking.attendance.has_ended_by(breach.day + 7) { continue }
+      expect names_and_days(outlook, forecast) == expected.map(it => (it.name, it.day))
+      expect not expected.is_empty()
+    }
+  }
+}
+
+// Returns the daycare as it would go on if, after a day, nobody left or grew and no helper started.
+fn held_as_on(daycare: Daycare, day: Day) -> Daycare {
+  var held = copy daycare
+  if (daycare.helper?.attendance.first_day else day) > day { held.helper = none }
+  for child in daycare.booked {
+    var staying = copy child
+    if (child.attendance.last_day else day) >= day { staying.attendance.last_day = none }
+    if model.is_infant(daycare.license, child, day) { staying.born = day }
+    held.put_booked(staying)
+  }
+
+  held
+}
+
+// Otherwise she'd refuse a child who asked to stay on, for a place that doesn't depend on them.
+test "no change is named if the family would have had room with things as they were on its eve" (
+  seed: u64,
+) {
+  set_time_limit(120s)
+  scene = drawn.busy_week(seed)
   (daycare, forecast) = (scene.daycare, scene.forecast())
-  illegal_days = model.illegal_days(daycare, scene.today)
   for asking in daycare.waiting {
-    (hours, last_day) = (asking.attendance.hours, asking.attendance.last_day else Int.max_value())
-    full_day = forecast.period.days().last_where(it => {
-      is_infant = model.is_infant(daycare.license, asking, it)
-      illegal_days.has(it) or (it <= last_day and excess(daycare, hours, it, is_infant) > 0)
-    })
-
     outlook = Outlook(forecast, asking)
-    expected = milestones_in(forecast).filter(milestone => {
-      (some(full), some(start)) = (full_day, outlook.start) else return false
-      if illegal_days.has(full) { return false }
-      is_infant = model.is_infant(daycare.license, asking, start)
-      (before, after) = brought_forward(daycare, milestone, full)
-      full < milestone.takes_effect() <= min(full + 7, last_day)
-        and excess(after, hours, full, is_infant) < excess(before, hours, full, is_infant)
-    })
-
-    expect milestones_in(forecast).filter(it => outlook.is_let_in_by(it, forecast)) == expected
+    full = offers.last_misfit(forecast, asking) else continue
+    for milestone in milestones_in(forecast).filter(it => outlook.is_let_in_by(it, forecast)) {
+      eve = milestone.takes_effect() - 1
+      is_infant = model.is_infant(daycare.license, asking, eve)
+      expect excess(held_as_on(daycare, eve), asking.attendance.hours, full + 7, is_infant) > 0
+    }
   }
 }
 
