@@ -4,7 +4,7 @@ import ./daycare { Daycare }
 import ./forecast { Forecast }
 import ./hours { Hours }
 import ./license { Headcount, License, preschool_months }
-import ./people { Attendance }
+import ./people { Attendance, Child }
 
 pub type Kind =
   | outgrows_infancy
@@ -123,15 +123,87 @@ fn count_otherwise(
   count
 }
 
-// Whether this eases a limit that one more child would break in these hours of a day, by the time
-// that the day comes round again.
-pub fn Milestone.relieves(
-  self,
+// Returns the changes that make room for a child, in the order in which they take effect. Their
+// last full day comes round again a week later with room in it, so whatever made it happened in
+// between.
+pub fn openers_for(forecast: Forecast, child: Child, full_day: Day, start: Day) -> List<Milestone> {
+  if forecast.is_over(full_day) { return [] }
+  (license, hours) = (forecast.daycare.license, child.attendance.hours)
+  own_birthday = Milestone {
+    day: child.turns(license.infant_months),
+    kind: :outgrows_infancy,
+    name: child.name,
+    attendance: Attendance { hours, first_day: child.born },
+  }
+
+  // A family that wants to start later only needs an infant's place if they'll have an infant then.
+  was_wanted = child.born <= full_day and child.attendance.covers(full_day)
+  is_infant = license.is_infant(child, if was_wanted { full_day } else { start })
+  easing = (milestones_in(forecast) + [own_birthday])
+    .filter(it => it.relieves(forecast, full_day, hours, is_infant))
+    .sorted_by(it => it.takes_effect())
+
+  is_still_infant = is_infant and license.is_infant(child, full_day + 7)
+  needed = until_enough(easing, day => {
+    later = easing.filter(it => it.takes_effect() > day)
+    has_room_without(later, forecast, full_day + 7, hours, is_still_infant)
+  })
+
+  needed.filter(it => not child.attendance.has_ended_by(it.takes_effect()))
+}
+
+// Returns the changes up to the first day by which they're enough.
+fn until_enough(changes: [Milestone], is_enough_by: pure fn(Day) -> Bool) -> List<Milestone> {
+  // A wait never loses its last cause, and a change is left out exactly when it comes too late.
+  claim result.is_empty() == changes.is_empty()
+  claim every change in changes {
+    result.has(change) == not any earlier in changes {
+      earlier.takes_effect() < change.takes_effect() and is_enough_by(earlier.takes_effect())
+    }
+  }
+
+  days = changes.map(it => it.takes_effect())
+  last_needed = days.filter(day => is_enough_by(day)).min() else return changes
+  changes.filter(it => it.takes_effect() <= last_needed)
+}
+
+// Whether one more child would fit in these hours of a day, had some changes not happened. All else
+// is as it will be then, so a child who starts in the meantime is counted.
+fn has_room_without(
+  changes: [Milestone],
   forecast: Forecast,
   day: Day,
   hours: Hours,
   for_infant: Bool,
 ) -> Bool {
+  weekday = weekday_of(day)
+  for visit in hours.visits_on(weekday) {
+    for quarter in visit.from..visit.to {
+      var count = forecast.headcount(day, quarter)
+      for change in changes {
+        if change.attendance.hours.has(weekday, quarter) { count = undone(change.kind, count) }
+      }
+
+      if not forecast.daycare.license.has_room(count, for_infant) { return false }
+    }
+  }
+
+  true
+}
+
+// Returns what a count would be without the room that this kind of milestone makes.
+fn undone(kind: Kind, count: Headcount) -> Headcount {
+  match kind {
+    :outgrows_infancy => Headcount { ..count, infants: count.infants + 1 }
+    :leaves(as_infant) => count.plus_one(as_infant)
+    :helper_starts => Headcount { ..count, has_helper: false }
+    :turns_three | :starts | :helper_leaves => count
+  }
+}
+
+// Whether this eases a limit that one more child would break in these hours of a day, by the time
+// that the day comes round again.
+fn Milestone.relieves(self, forecast: Forecast, day: Day, hours: Hours, for_infant: Bool) -> Bool {
   if not (day < @takes_effect() <= day + 7) { return false }
 
   // A helper makes room by being there afterward, and a child by having been there before.

@@ -145,3 +145,19 @@ test "a helper who raises no limit isn't credited with the room that a leaving m
   expect milestones_in(forecast).map(it => (it.name, it.openings(forecast).size))
     == [("Leo", 2), ("Rosa", 0)]
 }
+
+test "a milestone eases a full day only if it comes within a week of it" {
+  forecast = Forecast(small_daycare([noah]), spring)
+  eased = ["2027-03-16", "2027-03-17", "2027-03-23", "2027-03-24"].map(text => {
+    birthday = Milestone {
+      day: day(text),
+      kind: :outgrows_infancy,
+      name: "Noah",
+      attendance: noah.attendance,
+    }
+
+    birthday.relieves(forecast, day("2027-03-16"), all_day, true)
+  })
+
+  expect eased == [false, true, true, false]
+}

@@ -148,7 +148,7 @@ test "a wait that ends has a cause to show" (seed: u64) {
   for child in scene.daycare.waiting {
     outlook = Outlook(forecast, child)
     if outlook.start is not none and outlook.obstacle is some(:no_room(_)) {
-      expect not outlook.causes(forecast).is_empty()
+      expect not outlook.causes().is_empty()
     }
   }
 }

@@ -6,7 +6,7 @@ import ./daycare { Daycare }
 import ./forecast { Forecast }
 import ./hours { Hours, quarters_per_day }
 import ./license { Headcount, License }
-import ./milestones { Milestone, milestones_in }
+import ./milestones { Milestone, openers_for }
 import ./offers
 import ./people { Child }
 
@@ -92,11 +92,11 @@ pub fn breach_with(forecast: Forecast, child: Child, day: Day) -> Breach {
 // way.
 pub type Obstacle = no_hours | no_day_left | outside_period | already_over(Breach) | no_room(Breach)
 
-// `last_misfit` is the last day with no room for the child, even if it's before they want to start.
+// `openers` are the changes that make room for the child, even if that's before they want to start.
 pub data Outlook {
   child: Child,
   start: Day?,
-  last_misfit: Day?,
+  openers: List<Milestone>,
   obstacle: Obstacle?,
   alternatives: List<Alternative>,
 }
@@ -123,7 +123,10 @@ pub fn Outlook.new(forecast: Forecast, child: Child) -> Outlook {
   Outlook {
     child,
     start,
-    last_misfit,
+    openers: match (last_misfit, start) {
+      (some(full_day), some(first_day)) => openers_for(forecast, child, full_day, first_day)
+      else => []
+    },
     obstacle,
     alternatives: alternatives(forecast, child, start),
   }
@@ -144,31 +147,15 @@ fn obstacle_for(forecast: Forecast, child: Child, last_misfit: Day?) -> Obstacle
   :no_room(breach_with(forecast, child, day))
 }
 
-// Whether this milestone is what makes room for the child. The last full day comes round again a
-// week later with room in it, so whatever made that room happened in between.
-pub fn Outlook.is_let_in_by(self, milestone: Milestone, forecast: Forecast) -> Bool {
-  (some(start), some(day)) = (@start, @last_misfit) else return false
-  is_infant = forecast.daycare.license.is_infant(@child, start)
-  not forecast.is_over(day)
-    and not @child.attendance.has_ended_by(milestone.takes_effect())
-    and milestone.relieves(forecast, day, @child.attendance.hours, is_infant)
-}
+pub fn Outlook.is_let_in_by(self, milestone: Milestone) -> Bool { @openers.has(milestone) }
 
 // What ends a family's wait. With `short_stay`, they'd have left before the full day came round.
-pub type Cause = milestone(Milestone) | own_birthday(Day) | short_stay
+pub type Cause = milestone(Milestone) | short_stay
 
-pub fn Outlook.causes(self, forecast: Forecast) -> List<Cause> {
+pub fn Outlook.causes(self) -> List<Cause> {
   some(:no_room(breach)) = @obstacle else return []
   if @child.attendance.has_ended_by(breach.day + 7) { return [:short_stay] }
-
-  var found =
-    milestones_in(forecast).filter(it => @is_let_in_by(it, forecast)).map(it => Cause.milestone(it))
-  birthday = @child.turns(forecast.daycare.license.infant_months)
-  if breach.of_infants and breach.day < birthday <= breach.day + 7 {
-    found.push(:own_birthday(birthday))
-  }
-
-  found
+  @openers.map(it => Cause.milestone(it))
 }
 
 pub data Setback { name: Text, was: Day, becomes: Day? }

@@ -1,4 +1,5 @@
 import ./drawn
+import ./milestones { milestones_in }
 import ./model
 import ./people { Attendance }
 import ./samples { between, child, day, small_daycare, spring, workweek }
@@ -25,7 +26,7 @@ test "of two milestones in one week, only the one that made the room gets the cr
   owen = child("Owen", "2023-01-01", between(workweek, 1300, 1700), until: "2027-03-16")
   forecast = Forecast(small_daycare([noah, owen]), spring)
   outlook = Outlook(forecast, ava)
-  expect milestones_in(forecast).filter(it => outlook.is_let_in_by(it, forecast)).map(it => it.name)
+  expect milestones_in(forecast).filter(it => outlook.is_let_in_by(it)).map(it => it.name)
     == ["Noah"]
 }
 
@@ -153,10 +154,9 @@ fn changes_to_name(scene: drawn.Scene, asking: Child) -> List<Milestone> {
   named
 }
 
-fn names_and_days(outlook: Outlook, forecast: Forecast) -> List<(Text, Day)> {
-  outlook.causes(forecast).filter_map(cause => match cause {
+fn names_and_days(outlook: Outlook) -> List<(Text, Day)> {
+  outlook.causes().filter_map(cause => match cause {
     :milestone(it) => some((it.name, it.day))
-    :own_birthday(day) => some((outlook.child.name, day))
     :short_stay => none
   })
 }
@@ -169,11 +169,11 @@ test "a family is named by just the changes that ease its last full day, until t
     forecast = scene.forecast()
     for asking in scene.daycare.waiting {
       (outlook, expected) = (Outlook(forecast, asking), changes_to_name(scene, asking))
-      expect milestones_in(forecast).filter(it => outlook.is_let_in_by(it, forecast))
+      expect milestones_in(forecast).filter(it => outlook.is_let_in_by(it))
         == milestones_in(forecast).filter(it => expected.has(it))
       (some(_), some(:no_room(breach))) = (outlook.start, outlook.obstacle) else continue
       if asking.attendance.has_ended_by(breach.day + 7) { continue }
-      expect names_and_days(outlook, forecast) == expected.map(it => (it.name, it.day))
+      expect names_and_days(outlook) == expected.map(it => (it.name, it.day))
       expect not expected.is_empty()
     }
   }
@@ -203,7 +203,7 @@ test "no change is named if the family would have had room with things as they w
   for asking in daycare.waiting {
     outlook = Outlook(forecast, asking)
     full = offers.last_misfit(forecast, asking) else continue
-    for milestone in milestones_in(forecast).filter(it => outlook.is_let_in_by(it, forecast)) {
+    for milestone in milestones_in(forecast).filter(it => outlook.is_let_in_by(it)) {
       eve = milestone.takes_effect() - 1
       is_infant = model.is_infant(daycare.license, asking, eve)
       expect excess(held_as_on(daycare, eve), asking.attendance.hours, full + 7, is_infant) > 0
@@ -221,28 +221,9 @@ test "a leaving isn't credited if it's in other hours, or frees the wrong limit"
     daycare.license.alone.children = 3
     forecast = Forecast(daycare, spring)
     outlook = Outlook(forecast, ava.with_hours(mornings))
-    expect milestones_in(forecast)
-        .filter(it => outlook.is_let_in_by(it, forecast))
-        .map(it => it.name)
+    expect milestones_in(forecast).filter(it => outlook.is_let_in_by(it)).map(it => it.name)
       == ["Noah"]
   }
-}
-
-test "a milestone is credited only if it comes within a week of the last full day" {
-  forecast = Forecast(small_daycare([noah]), spring)
-  outlook = Outlook(forecast, ava)
-  credited = ["2027-03-16", "2027-03-17", "2027-03-23", "2027-03-24"].map(text => {
-    birthday = Milestone {
-      day: day(text),
-      kind: :outgrows_infancy,
-      name: "Noah",
-      attendance: noah.attendance,
-    }
-
-    outlook.is_let_in_by(birthday, forecast)
-  })
-
-  expect credited == [false, true, true, false]
 }
 
 test "only infants are involved when just the infant limit is broken" {

@@ -22,8 +22,7 @@ pub view MonthsAhead() {
 
 view Event(milestone: Milestone) {
   live openings = milestone.openings(store.forecast)
-  live families =
-    waiting_list.outlooks.filter(outlook => outlook.is_let_in_by(milestone, store.forecast))
+  live families = waiting_list.outlooks.filter(outlook => outlook.is_let_in_by(milestone))
 
   <li class="event" class.opens={not @openings.is_empty()}>
     <span class="sign"><MilestoneIcon kind={milestone.kind}/></span>

@@ -39,10 +39,8 @@ fn what_makes_room(outlook: Outlook, breach: Breach, forecast: Forecast) -> Text
   if outlook.start is none { return why_never(outlook.child, breach, forecast) }
 
   license = forecast.daycare.license
-  age = words.round_age(license.infant_months)
-  phrases: List<Text> = outlook.causes(forecast).map(cause => match cause {
+  phrases: List<Text> = outlook.causes().map(cause => match cause {
     :milestone(it) => "when {words.milestone(it, license)} on {words.short_date(it.day)}"
-    :own_birthday(day) => "when {outlook.child.name} turns {age} on {words.short_date(day)}"
     :short_stay => "only for the last days that they asked for"
   })
 
