@@ -145,7 +145,9 @@ pub fn busy_week(seed: u64) -> Scene {
 }
 
 fn Dice.busy_child(edit self, id: Int, license: License, attendance: Attendance) -> Child {
-  due = Date.from_day_number(if @rng.chance(0.6) { @eventful_day() } else { @today + @rng.between(-20, 28) })
+  due = Date.from_day_number(
+    if @rng.chance(0.6) { @eventful_day() } else { @today + @rng.between(-20, 28) }
+  )
   born = due.plus_months(-license.infant_months) else panic("it's far from the year 0")
   Child { id, name: "Child {id}", born: born.day_number(), attendance }
 }
