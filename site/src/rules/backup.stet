@@ -1,8 +1,8 @@
 import json { Json }
-import ./daycare { Daycare, OpeningHours, PlanningMonths }
-import ./hours { has_same_times, is_tidy }
+import ./daycare { Daycare, OpeningHours, PlanningMonths, have_no_changes }
+import ./hours { Hours, has_same_times, is_tidy }
 import ./license { License }
-import ./people { Attendance, Child, Helper }
+import ./people { Attendance, Child, Helper, HoursChange }
 
 // A Daycare as a file holds it. The file may have been edited by hand, so two of its children may
 // share an id, which a Daycare doesn't allow.
@@ -18,16 +18,17 @@ data Backup {
 
 Backup is Json { is_saved = true }
 
-// Returns none if the file isn't a backup, or has limits that the license's form would refuse.
+// Returns none if the file isn't a backup, or has what the page's forms would refuse.
 pub fn read_backup(text: Str) -> Daycare? {
   claim match json.try_decode<Backup>(text) {
-    some(backup) if backup.license.mistake() is none =>
+    some(backup) if backup.license.mistake() is none and have_no_changes(backup.waiting) =>
       result is some(daycare) and holds_all_of(backup, daycare)
     else => result is none
   }
 
   backup = try json.try_decode<Backup>(text)
   if backup.license.mistake() is not none { return none }
+  if not have_no_changes(backup.waiting) { return none }
   restored(backup)
 }
 
@@ -55,12 +56,20 @@ spec fn are_same_children(before: [Child], after: [Child]) -> Bool {
 }
 
 spec fn is_tidied(before: Attendance, after: Attendance) -> Bool {
-  after == Attendance { ..before, hours: after.hours }
-    and has_same_times(after.hours, before.hours)
-    and is_tidy(after.hours.visits)
+  after == Attendance { ..before, hours: after.hours, changes: after.changes }
+    and are_tidied(before.hours, after.hours)
+    and after.changes.size == before.changes.size
+    and every index, now in after.changes {
+      now.day == before.changes[index].day and are_tidied(before.changes[index].hours, now.hours)
+    }
+}
+
+spec fn are_tidied(before: Hours, after: Hours) -> Bool {
+  has_same_times(after, before) and is_tidy(after.visits)
 }
 
 fn restored(backup: Backup) -> Daycare {
+  require have_no_changes(backup.waiting)
   claim holds_all_of(backup, result)
 
   var daycare = Daycare(backup.license, backup.open)
@@ -78,5 +87,6 @@ fn restored(backup: Backup) -> Daycare {
 fn tidied(attendance: Attendance) -> Attendance {
   claim is_tidied(attendance, result)
 
-  Attendance { ..attendance, hours: attendance.hours.tidied() }
+  changes = attendance.changes.map(change => HoursChange { ..change, hours: change.hours.tidied() })
+  Attendance { ..attendance, hours: attendance.hours.tidied(), changes }
 }

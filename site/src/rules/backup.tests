@@ -1,6 +1,6 @@
 import ./drawn
 import ./hours { Hours }
-import ./samples { between, child, helper_for, small_daycare, workweek }
+import ./samples { between, changing, child, day, helper_for, small_daycare, workweek }
 
 test "children who share an id in a file are told apart, and nothing else changes" {
   twin = child("Ann", "2026-06-01", between(workweek, 800, 1700))
@@ -40,4 +40,33 @@ test "a file is refused if a helper would lower a limit" {
   var daycare = small_daycare([])
   daycare.license.with_helper.infants = 0
   expect read_backup(json.encode(daycare)) is none
+}
+
+test "a backup from before there were changes of hours is restored" {
+  file = """
+    \{"license":\{"infant_months":24,"alone":\{"children":2,"infants":1},
+    "with_helper":\{"children":3,"infants":2}},"open":\{"weekdays":["monday"],"from":28,"to":72},
+    "planning_months":12,"helper":null,"booked":[\{"id":1,"name":"Ann","born":20605,"attendance":
+    \{"hours":\{"visits":[\{"weekday":"monday","from":32,"to":68}]},"first_day":20822,
+    "last_day":null},"note":""}],"waiting":[],"is_example":false}
+    """
+  ann = Child { ..child("Ann", "2026-06-01", between([:monday], 800, 1700)), id: 1 }
+  expect read_backup(file)?.booked == [ann] and json.decode<Daycare>(file).booked == [ann]
+}
+
+test "a change's visits are joined too" {
+  visits = between([:monday], 1100, 1700).visits + between([:monday], 800, 1200).visits
+  ann = changing(child("Ann", "2026-06-01", Hours {}), "2027-04-01", Hours { visits })
+  expect read_backup(json.encode(small_daycare([ann])))?.booked.first()?.attendance.changes
+    == [HoursChange { day: day("2027-04-01"), hours: between([:monday], 800, 1700) }]
+}
+
+test "a file is refused if two changes share a day, or a waiting family has one" {
+  ann = changing(child("Ann", "2026-06-01", Hours {}), "2027-04-01", Hours {})
+  daycare = small_daycare([changing(ann, "2027-04-02", Hours {})])
+  file = json.encode(daycare)
+  expect read_backup(file) is not none
+  expect read_backup(file.replace("{day("2027-04-02")}", "{day("2027-04-01")}")) is none
+  waiting = Backup { license: daycare.license, open: daycare.open, waiting: [ann] }
+  expect read_backup(json.encode(waiting)) is none
 }

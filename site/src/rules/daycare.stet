@@ -4,7 +4,7 @@ import extra/sortable/moves { Move }
 import ./calendar { Day, EnteredDay, Period, Weekday, date_of, months_after, months_old }
 import ./hours { Hours, Time, quarters_per_day }
 import ./license { Headcount, License }
-import ./people { Child, Helper }
+import ./people { Attendance, Child, Helper }
 
 pub const max_planning_months = 36
 
@@ -48,6 +48,7 @@ pub type Daycare {
   claim every child in @booked {
     every other in @waiting { child.id != other.id }
   }
+  claim have_no_changes(@waiting)
 
 pub Daycare is Json
 
@@ -55,6 +56,11 @@ spec fn have_own_ids(children: [Child]) -> Bool {
   every later in 0..children.size {
     every earlier in 0..later { children[earlier].id != children[later].id }
   }
+}
+
+// A waiting family asks for one set of hours.
+pub fn have_no_changes(children: [Child]) -> Bool {
+  children.all(child => child.attendance.changes.is_empty())
 }
 
 pub fn Daycare.new(license: License, open: OpeningHours) -> Daycare { Daycare { license, open } }
@@ -87,6 +93,7 @@ pub fn Daycare.put_booked(edit self, child: Child) {
 }
 
 pub fn Daycare.put_waiting(edit self, child: Child) {
+  require child.attendance.changes.is_empty()
   claim is_put_in(old @waiting, child, @waiting) and @booked == without(old @booked, child.id)
   claim has_same_settings(old self, self) and @helper == old @helper
 
@@ -119,6 +126,7 @@ pub fn Daycare.reorder_waiting(edit self, move: Move<Int>) {
 
 // Replaces both lists, and numbers the children afresh.
 pub fn Daycare.set_children(edit self, booked: [Child], waiting: [Child]) {
+  require have_no_changes(waiting)
   claim differ_only_in_ids(booked, @booked) and differ_only_in_ids(waiting, @waiting)
   claim has_same_settings(old self, self) and @helper == old @helper
 
@@ -132,8 +140,19 @@ pub spec fn differ_only_in_ids(before: [Child], after: [Child]) -> Bool {
     and every index, child in after { child == Child { ..before[index], id: child.id } }
 }
 
-// The period is stretched to take in the first week of a child who's booked to start after it, so
-// that their place can't be given away. Nobody can be booked more than three years ahead.
+// Whether a booked child or the helper has a change of hours on a day of their stay.
+spec fn Daycare.has_change_on(self, day: Day) -> Bool {
+  (any child in @booked { changes_in_stay_on(child.attendance, day) })
+    or (@helper is some(helper) and changes_in_stay_on(helper.attendance, day))
+}
+
+spec fn changes_in_stay_on(attendance: Attendance, day: Day) -> Bool {
+  attendance.first_day <= day <= (attendance.last_day else day)
+    and any change in attendance.changes { change.day == day }
+}
+
+// The period is stretched to take in the first week of a child who's booked to start after it, or
+// of a change of hours, so that the place can't be given away. It looks three years ahead for them.
 pub fn Daycare.period_from(self, today: EnteredDay) -> Period {
   claim result.first == today and result.last >= months_after(today, @planning_months) - 1
   claim every child in @booked {
@@ -141,11 +160,17 @@ pub fn Daycare.period_from(self, today: EnteredDay) -> Period {
     if start <= latest_start(today) { start + 6 <= result.last }
   }
 
-  // It's no longer than that needs, since a full day at its far end turns a family away.
-  claim result.last == months_after(today, @planning_months) - 1 or any child in @booked {
-    start = child.attendance.first_day
-    start <= latest_start(today) and result.last == start + 6
+  claim every day: Day {
+    if day <= latest_start(today) and @has_change_on(day) { day + 6 <= result.last }
   }
+
+  // It's no longer than that needs, since a full day at its far end turns a family away.
+  claim result.last == months_after(today, @planning_months) - 1
+    or (result.last - 6 <= latest_start(today) and @has_change_on(result.last - 6))
+    or any child in @booked {
+      start = child.attendance.first_day
+      start <= latest_start(today) and result.last == start + 6
+    }
 
   // However the dates were mistyped, nobody waits on a day that's over three years and a week away.
   claim result.last < months_after(today, 36) + 7
@@ -154,9 +179,20 @@ pub fn Daycare.period_from(self, today: EnteredDay) -> Period {
   for child in @booked {
     start = child.attendance.first_day
     if start <= latest_start(today) { last = max(last, start + 6) }
+    if last_change(child.attendance, today) is some(day) { last = max(last, day + 6) }
+  }
+
+  if @helper is some(helper) and last_change(helper.attendance, today) is some(day) {
+    last = max(last, day + 6)
   }
 
   Period { first: today, last }
+}
+
+// Returns the day of someone's last change that's inside their stay and within three years.
+fn last_change(attendance: Attendance, today: EnteredDay) -> Day? {
+  latest = latest_start(today)
+  attendance.changes.last_where(it => it.day <= latest and attendance.covers(it.day))?.day
 }
 
 pub fn latest_start(today: EnteredDay) -> Day {

@@ -1,7 +1,7 @@
 // Saves a form that's about one person. Another tab may have changed anything since it was opened.
 import ./calendar { EnteredDay }
 import ./daycare { Daycare }
-import ./entry { Entry, Mistake }
+import ./entry { Entry, Mistake, keeps_hours }
 import ./roster { Person, changes_only }
 import ./typed_hours { Block, Effect }
 
@@ -48,7 +48,7 @@ pub fn Edit.save(self, edit daycare: Daycare, was: Person, today: EnteredDay) fa
     saved = roster.find(daycare, was.id())
     match self {
       :details(typed, to_waiting) => saved is some(person)
-        and person.attendance().hours == now.attendance().hours
+        and keeps_hours(person, now.attendance().hours, now.attendance().changes, today)
         and if now == was {
           Entry { ..typed, role: role_for(was, to_waiting) }.has_dates_of(person)
             and person.name() == typed.name.trim()
@@ -75,7 +75,8 @@ pub fn Edit.save(self, edit daycare: Daycare, was: Person, today: EnteredDay) fa
       }
 
       id = if now.id() is :child(number) { number } else { 0 }
-      roster.put(edit daycare, changed.to_person(id, now.attendance().hours, today))
+      kept = now.attendance()
+      roster.put(edit daycare, changed.to_person(id, kept.hours, today, changes: kept.changes))
     }
     :hours(effect, block) =>
       roster.change_hours(edit daycare, now.id(), hours => effect.applied(hours, block))

@@ -1,10 +1,10 @@
 // What someone types about a child or the helper, and how it's checked.
 import time { Date }
-import ./calendar { EnteredDay, date_of }
+import ./calendar { Day, EnteredDay, date_of }
 import ./daycare { latest_start }
 import ./hours { Hours }
 import ./merging { keeps_both, newer }
-import ./people { Attendance, Child, Helper }
+import ./people { Attendance, Child, Helper, HoursChanges }
 import ./roster { Person }
 
 pub type Role = booked | waiting | helper
@@ -99,12 +99,29 @@ pub spec fn Entry.makes_sense(self, today: EnteredDay) -> Bool {
     and if @role == :booked and @born is some(born) { born.day_number() <= first_day.day_number() }
 }
 
-// `id` is only used for a child.
-pub fn Entry.to_person(self, id: Int, hours: Hours, today: EnteredDay) -> Person fails Mistake {
-  claim succeeds == @makes_sense(today)
-  claim if succeeds {
-    @has_dates_of(result) and result.name() == @name.trim() and result.attendance().hours == hours
+// Whether someone has kept their hours and every change, whatever their dates now are. A waiting
+// family has just the set that would count today, or on their first day if that's later.
+pub spec fn keeps_hours(person: Person, hours: Hours, changes: HoursChanges, today: Day) -> Bool {
+  now = person.attendance()
+  if person is :waiting(_) {
+    now.changes.is_empty()
+      and now.hours == Attendance { ..now, hours, changes }.hours_on(max(today, now.first_day))
+  } else {
+    now.hours == hours and now.changes == changes
   }
+}
+
+// `id` is only used for a child.
+pub fn Entry.to_person(
+  self,
+  id: Int,
+  hours: Hours,
+  today: EnteredDay,
+  changes: HoursChanges = [],
+) -> Person fails Mistake {
+  claim succeeds == @makes_sense(today)
+  claim if succeeds { @has_dates_of(result) and result.name() == @name.trim() }
+  claim if succeeds { keeps_hours(result, hours, changes, today) }
 
   claim if succeeds and result is :booked(child) | :waiting(child) {
     child.id == id and child.note == @note.trim()
@@ -112,14 +129,17 @@ pub fn Entry.to_person(self, id: Int, hours: Hours, today: EnteredDay) -> Person
 
   name = @name.trim()
   if name.is_empty() { fail Mistake.no_name }
-  attendance = @attendance(hours, today)
+  attendance = Attendance { ..@attendance(hours, today), changes }
   if @role == :helper { return :helper(Helper { name, attendance }) }
 
   born = entered(@born else fail Mistake.no_birth_date)
   child = Child { id, name, born, attendance, note: @note.trim() }
 
   // A family that's expecting can leave the first day alone, since no offer comes before the birth.
-  if @role == :waiting { return :waiting(child) }
+  if @role == :waiting {
+    return :waiting(Child { ..child, attendance: attendance.as_request(today) })
+  }
+
   if attendance.first_day < born { fail Mistake.starts_before_birth }
   :booked(child)
 }

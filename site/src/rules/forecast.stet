@@ -23,8 +23,8 @@ fn count_day(daycare: Daycare, day: Day) -> DayCount {
   enrolled = daycare.booked.filter(child => child.attendance.covers(day))
   infants = enrolled.filter(child => daycare.license.is_infant(child, day))
   quarters = List.filled_by(quarters_per_day, quarter => Headcount {
-    children: enrolled.count(child => child.attendance.hours.has(weekday, quarter)),
-    infants: infants.count(child => child.attendance.hours.has(weekday, quarter)),
+    children: enrolled.count(child => child.attendance.hours_on(day).has(weekday, quarter)),
+    infants: infants.count(child => child.attendance.hours_on(day).has(weekday, quarter)),
     has_helper: daycare.has_helper(day, quarter),
   })
 

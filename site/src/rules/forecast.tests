@@ -1,5 +1,8 @@
+import ./hours { Hours }
 import ./people { Child }
-import ./samples { at, between, child, day, helper_for, small_daycare, spring, workweek }
+import ./samples {
+  at, between, changing, child, day, helper_changing, helper_for, small_daycare, spring, workweek,
+}
 
 const all_day = between(workweek, 800, 1700)
 
@@ -35,4 +38,22 @@ test "the helper doesn't count before she starts or after she leaves" {
   forecast = Forecast(small_daycare(twins, helper), spring)
   expect List.filled_by(5, offset => forecast.is_over(spring.first + offset))
     == [true, false, false, false, true]
+}
+
+test "a change of hours counts from its own day until the next, and only inside the stay" {
+  var mia = child("Mia", "2023-01-01", Hours {}, from: "2027-03-02", until: "2027-03-09")
+  mia = changing(mia, "2027-03-01", all_day)
+  mia = changing(mia, "2027-03-03", between(workweek, 1500, 1700))
+  mia = changing(mia, "2027-03-05", all_day)
+  mia = changing(mia, "2027-03-11", all_day)
+  forecast = Forecast(small_daycare([mia]), spring)
+  expect List.filled_by(11, offset => forecast.headcount(spring.first + offset, at(900)).children)
+    == [0, 1, 0, 0, 1, 0, 0, 1, 1, 0, 0]
+}
+
+test "the helper doesn't count on her days off" {
+  away = helper_changing(helper_for(all_day), "2027-03-02", Hours {})
+  forecast = Forecast(small_daycare(twins, helper_changing(away, "2027-03-04", all_day)), spring)
+  expect List.filled_by(5, offset => forecast.is_over(spring.first + offset))
+    == [false, true, true, false, false]
 }

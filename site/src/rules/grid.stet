@@ -2,12 +2,15 @@
 import ./calendar { Day, Weekday }
 import ./daycare { Daycare, OpeningHours }
 import ./license { AgeGroup, Headcount, Limits }
+import ./roster
 
 // Returns the days and times to draw. Hours outside the opening hours still count, so the grid
 // grows to keep them in sight.
 pub fn frame_of(daycare: Daycare) -> OpeningHours {
-  var visits = (daycare.booked + daycare.waiting).flat_map(child => child.attendance.hours.visits)
-  if daycare.helper is some(helper) { visits.extend(helper.attendance.hours.visits) }
+  visits = roster.everyone(daycare).flat_map(person => {
+    attendance = person.attendance()
+    attendance.hours.visits + attendance.changes.flat_map(change => change.hours.visits)
+  })
 
   open = daycare.open
   from = min(open.from, visits.map(visit => visit.from).min() else open.from)

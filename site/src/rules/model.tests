@@ -20,15 +20,32 @@ pub fn planned_days(daycare: Daycare, today: Int) -> List<Int> {
     if months_between(today, start - 1) < 36 { last = max(last, start + 6) }
   }
 
+  var stays = daycare.booked.map(child => child.attendance)
+  if daycare.helper is some(helper) { stays.push(helper.attendance) }
+  for stay in stays {
+    for change in stay.changes {
+      is_near = months_between(today, change.day - 1) < 36
+      if is_near and is_in_stay(stay, change.day) { last = max(last, change.day + 6) }
+    }
+  }
+
   List.filled_by(last - today + 1, offset => today + offset)
+}
+
+pub fn is_in_stay(attendance: Attendance, day: Int) -> Bool {
+  attendance.first_day <= day and day <= (attendance.last_day else day)
+}
+
+pub fn hours_in_force(attendance: Attendance, day: Int) -> Hours {
+  attendance.changes.filter(it => it.day <= day).max_by(it => it.day)?.hours else attendance.hours
 }
 
 // Returns the quarter hours of a day in which someone is there.
 pub fn quarters_there(attendance: Attendance, day: Int) -> List<Int> {
   var quarters = List<Int>()
-  if day < attendance.first_day or day > (attendance.last_day else day) { return quarters }
+  if not is_in_stay(attendance, day) { return quarters }
   weekday = date(day).weekday()
-  for visit in attendance.hours.visits {
+  for visit in hours_in_force(attendance, day).visits {
     if Int(visit.weekday) + 1 != weekday { continue }
     for quarter in visit.from..visit.to { quarters.push(quarter) }
   }

@@ -1,5 +1,7 @@
 import ./hours { Hours }
-import ./samples { between, child, day, helper_for, small_daycare, spring, workweek }
+import ./samples {
+  between, changing, child, day, helper_changing, helper_for, small_daycare, spring, workweek,
+}
 
 const all_day = between(workweek, 800, 1700)
 const noah = child("Noah", "2025-03-17", all_day)
@@ -96,5 +98,18 @@ test "only a booked child who starts within three years stretches the period" {
     theo = child("Theo", "2028-01-01", all_day, from: from)
     expect small_daycare([theo]).period_from(spring.first).last == day(last)
     expect small_daycare([], waiting: [theo]).period_from(spring.first).last == day("2028-02-29")
+  }
+}
+
+test "only a change that's inside its stay and within three years stretches the period" {
+  for (from, until, last) in [
+    ("2030-03-01", "2030-03-01", "2030-03-07"),
+    ("2030-03-01", "2030-02-28", "2028-02-29"),
+    ("2030-03-02", "2031-01-01", "2028-02-29"),
+  ] {
+    leo = changing(child("Leo", "2026-06-01", all_day, until: until), from, Hours {})
+    rosa = helper_changing(helper_for(all_day, until: until), from, Hours {})
+    expect small_daycare([leo]).period_from(spring.first).last == day(last)
+    expect small_daycare([], rosa).period_from(spring.first).last == day(last)
   }
 }

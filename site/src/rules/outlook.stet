@@ -17,7 +17,7 @@ pub data Breach { day: Day, hours: Hours, of_infants: Bool, of_children: Bool }
 pub fn Breach.involves(self, child: Child, license: License) -> Bool {
   child.attendance.covers(@day)
     and (@of_children or license.is_infant(child, @day))
-    and not @hours.shared_with(child.attendance.hours).is_empty()
+    and not @hours.shared_with(child.attendance.hours_on(@day)).is_empty()
 }
 
 fn breach_among(license: License, day: Day, counts: [Headcount]) -> Breach {

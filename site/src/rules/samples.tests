@@ -4,7 +4,7 @@ import ./calendar { EnteredDay, Period, Weekday }
 import ./daycare { Daycare, OpeningHours }
 import ./hours { Hours }
 import ./license { License, Limits }
-import ./people { Attendance, Child, Helper }
+import ./people { Attendance, Child, Helper, HoursChange }
 
 pub const workweek: List<Weekday> = [:monday, :tuesday, :wednesday, :thursday, :friday]
 
@@ -33,6 +33,17 @@ pub fn child(
 pub fn helper_for(hours: Hours, from: Str = "2027-01-04", until: Str? = none) -> Helper {
   attendance = Attendance { hours, first_day: day(from), last_day: until.map(text => day(text)) }
   Helper { name: "Rosa", attendance }
+}
+
+// Changes have to be given in order.
+pub fn changing(take child: Child, from: Str, hours: Hours) -> Child {
+  child.attendance.changes += [HoursChange { day: day(from), hours }]
+  child
+}
+
+pub fn helper_changing(take helper: Helper, from: Str, hours: Hours) -> Helper {
+  helper.attendance.changes += [HoursChange { day: day(from), hours }]
+  helper
 }
 
 // Alone, she may have two children, one of them under two. A helper adds one to each limit.

@@ -75,6 +75,11 @@ pub view DetailsForm(person: Person) {
     if person is :booked(_) {
       <label><input type="checkbox" checked={edit @to_waiting}/>"Move to the waiting list"</label>
     }
+    if @to_waiting and not person.attendance().changes.is_empty() {
+      <p class="hint">
+        "A waiting family asks for one set of hours, so their changes will go. They keep the hours that they have today, or on their first day if that’s later."
+      </p>
+    }
     <div class="row">
       <button type="button" class="small danger" on.click={remove()}>"Remove"</button>
     </div>

@@ -1,7 +1,7 @@
 import json
 import test_tabs { css, open_tab, role }
 import ../rules/people { Child }
-import ../rules/samples { between, child, helper_for, small_daycare, workweek }
+import ../rules/samples { between, changing, child, helper_for, small_daycare, workweek }
 import ./visits { open_with, text_of }
 
 with test_tabs
@@ -240,4 +240,17 @@ test "saving any form untouched changes nothing" {
     tab.click("Save")
     expect tab.count(css("dialog")) == 0 and tab.stored(:local, "daycare") == json.encode(daycare)
   }
+}
+
+test "a child who goes back to the waiting list asks for the hours that they have today" {
+  mornings = changing(leo, "2027-03-01", between(workweek, 800, 1200))
+  daycare = small_daycare([changing(mornings, "2027-03-02", between(workweek, 1500, 1700))])
+  tab = open_with(daycare)
+  tab.click("Edit details")
+  tab.click("Move to the waiting list")
+  expect text_of(tab, "form .hint").contains("their changes will go")
+  tab.click("Save")
+  expect text_of(tab, ".asked") == "Wants Mon–Fri 8am–12pm"
+  tab.click("Undo")
+  expect tab.stored(:local, "daycare") == json.encode(daycare)
 }
