@@ -9,7 +9,7 @@ import ./hours { Hours, Visit }
 import ./license { License, Limits }
 import ./model
 import ./outlook
-import ./people { Attendance, Child, Helper }
+import ./people { Attendance, Child, Helper, HoursChange }
 import ./samples { day }
 
 pub data Scene { daycare: Daycare, today: EnteredDay }
@@ -42,14 +42,16 @@ type Dice { rng: Rng, today: Int, days: Int, open: OpeningHours, eventful_days: 
 fn Dice.daycare(edit self, planning_months: Int) -> Daycare {
   var daycare = Daycare(@license(), @open)
   daycare.planning_months = planning_months
+  share_changing = if @rng.chance(0.4) { 0.0 } else { 0.5 }
   if @rng.chance(0.7) {
-    daycare.helper = Helper { name: "Rosa", attendance: @attendance() }
+    daycare.helper = Helper { name: "Rosa", attendance: @changing(@attendance(), share_changing) }
   }
 
   // A few providers have booked more children than they may.
   is_careless = @rng.chance(0.15)
   for id in 0..@rng.between(0, 14) {
-    daycare.put_booked(@child(id, daycare.license))
+    child = @child(id, daycare.license)
+    daycare.put_booked(Child { ..child, attendance: @changing(child.attendance, share_changing) })
     if not is_careless and not model.illegal_days(daycare, @today).is_empty() {
       daycare.remove_child(id)
     }
@@ -95,6 +97,22 @@ fn Dice.attendance(edit self) -> Attendance {
   attendance
 }
 
+// Gives a share of people up to four changes. Some are only days apart, and some outside the stay.
+fn Dice.changing(edit self, take attendance: Attendance, share: F64) -> Attendance {
+  if not @rng.chance(share) { return attendance }
+  days = List.filled_by(@rng.between(1, 4), _ => @some_day() + @rng.below(3) * @rng.below(3))
+  attendance.changes = Set.of(days).keys().sorted().map(day => HoursChange {
+    day,
+    hours: match @rng.below(4) {
+      0 => Hours {}
+      1 => attendance.hours
+      else => @hours()
+    },
+  })
+
+  attendance
+}
+
 // Most days are alike. A few are days on which the daycare is closed.
 fn Dice.hours(edit self) -> Hours {
   usual = @times()
@@ -117,9 +135,9 @@ fn Dice.times(edit self) -> List<(Int, Int)> {
   List.filled_by(count, index => (ends[index * 2], ends[index * 2 + 1]))
 }
 
-// A full daycare in which most children leave or outgrow infancy in the same eight days, so that
-// several changes often ease one full day. It's open for two quarter hours, which are enough for
-// one change to free some of a family's hours, and another the rest.
+// A full daycare in which most children leave, outgrow infancy or change hours in the same eight
+// days, so that several changes often ease one full day. It's open for two quarter hours, which are
+// enough for one change to free some of a family's hours, and another the rest.
 pub fn busy_week(seed: u64) -> Scene {
   var rng = random.new(seed)
   today = rng.between(day("2026-01-01"), day("2032-12-31"))
@@ -128,12 +146,15 @@ pub fn busy_week(seed: u64) -> Scene {
   var dice = Dice { rng, today, days: 31, open, eventful_days }
   var daycare = Daycare(dice.license(), open)
   daycare.planning_months = 1
+  share_changing = if dice.rng.chance(0.4) { 0.0 } else { 0.7 }
   if dice.rng.chance(0.5) {
-    daycare.helper = Helper { name: "Rosa", attendance: dice.busy_attendance(0.7, 0.2) }
+    attendance = dice.busy_changing(dice.busy_attendance(0.7, 0.2), share_changing)
+    daycare.helper = Helper { name: "Rosa", attendance }
   }
 
   for id in 0..14 {
-    daycare.put_booked(dice.busy_child(id, daycare.license, dice.busy_attendance(0.1, 0.8)))
+    attendance = dice.busy_changing(dice.busy_attendance(0.1, 0.8), share_changing)
+    daycare.put_booked(dice.busy_child(id, daycare.license, attendance))
     if not model.illegal_days(daycare, today).is_empty() { daycare.remove_child(id) }
   }
 
@@ -161,6 +182,17 @@ fn Dice.busy_attendance(edit self, share_starting: F64, share_leaving: F64) -> A
   attendance
 }
 
+fn Dice.busy_changing(edit self, take attendance: Attendance, share: F64) -> Attendance {
+  if not @rng.chance(share) { return attendance }
+  if @rng.chance(0.6) { attendance.last_day = none }
+  attendance.changes = @rng.sample(@eventful_days, @rng.between(1, 4)).sorted().map(day => {
+    hours = if @rng.chance(0.4) { Hours {} } else { @busy_attendance(0.0, 0.0).hours }
+    HoursChange { day, hours }
+  })
+
+  attendance
+}
+
 // If the dice stopped giving one of these, the generated tests would pass without trying it.
 test "the drawn daycares have every kind of answer" {
   set_time_limit(120s)
@@ -179,6 +211,10 @@ test "the drawn daycares have every kind of answer" {
       }
 
       seen.get_or_insert(answer, 0) += 1
+      if found.openers.any(it => it.kind is :changes_hours(_) | :helper_changes_hours) {
+        seen.get_or_insert("let in by a change of hours", 0) += 1
+      }
+
       for alternative in found.alternatives {
         change = match alternative.change {
           :retime(_) => "retime"
@@ -191,5 +227,5 @@ test "the drawn daycares have every kind of answer" {
     }
   }
 
-  expect seen.size == 8 and seen.all((_, count) => count >= 5)
+  expect seen.size == 9 and seen.all((_, count) => count >= 5)
 }

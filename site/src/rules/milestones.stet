@@ -11,8 +11,10 @@ pub type Kind =
   | turns_three
   | starts
   | leaves(as_infant: Bool)
+  | changes_hours(as_infant: Bool)
   | helper_starts
   | helper_leaves
+  | helper_changes_hours
 
 // `attendance` is that of the person that it happens to.
 pub data Milestone { day: Day, kind: Kind, name: Text, attendance: Attendance }
@@ -30,6 +32,10 @@ pub fn milestones_in(forecast: Forecast) -> List<Milestone> {
     (name, attendance) = (child.name, child.attendance)
     as_infant = attendance.last_day is some(last) and license.is_infant(child, last)
     found.append(comings_and_goings(name, attendance, :starts, :leaves(as_infant)))
+    for change in attendance.changes_in_stay() {
+      kind = Kind.changes_hours(license.is_infant(child, change.day - 1))
+      found.push(Milestone { day: change.day, kind, name, attendance })
+    }
 
     var birthdays: List<(Day, Kind)> = [(child.turns(license.infant_months), :outgrows_infancy)]
     if license.infant_months < preschool_months {
@@ -44,7 +50,11 @@ pub fn milestones_in(forecast: Forecast) -> List<Milestone> {
   }
 
   if forecast.daycare.helper is some(helper) {
-    found.append(comings_and_goings(helper.name, helper.attendance, :helper_starts, :helper_leaves))
+    (name, attendance) = (helper.name, helper.attendance)
+    found.append(comings_and_goings(name, attendance, :helper_starts, :helper_leaves))
+    for change in attendance.changes_in_stay() {
+      found.push(Milestone { day: change.day, kind: :helper_changes_hours, name, attendance })
+    }
   }
 
   // Someone who starts today is already here. That's everyone, on the day that they're all entered.
@@ -61,6 +71,44 @@ fn comings_and_goings(
   start = Milestone { day: attendance.first_day, kind: starts, name, attendance }
   last_day = attendance.last_day else return [start]
   [start, Milestone { ..start, day: last_day, kind: leaves }]
+}
+
+// Whether this bears on a quarter hour of a day in the week that follows it. A child has to give
+// the quarter hour up, or the helper to take it on, and no later change may take that back by the
+// day.
+fn Milestone.bears_on(self, day: Day, quarter: Int) -> Bool {
+  (from, weekday) = (@takes_effect(), weekday_of(day))
+  holds_it = @attendance.holds(from - 1, weekday, quarter)
+  match @kind {
+    :outgrows_infancy => is_counted_since(@attendance, from, day, quarter)
+    :leaves(_) | :changes_hours(_) =>
+      holds_it and not any_day(from, day, it => @attendance.holds(it, weekday, quarter))
+    :helper_starts =>
+      not any_day(from, day, it => not @attendance.hours_on(it).has(weekday, quarter))
+    :helper_changes_hours => not holds_it
+      and @attendance.covers(from - 1)
+      and not any_day(from, day, it => not @attendance.holds(it, weekday, quarter))
+    :turns_three | :starts | :helper_leaves => false
+  }
+}
+
+fn any_day(first: Day, last: Day, is_so: pure fn(Day) -> Bool) -> Bool {
+  for day in first..=last {
+    if is_so(day) { return true }
+  }
+
+  false
+}
+
+// Whether something would be so on a day, had it not ended after `since`. What was so a week before
+// the day hasn't ended just because it pauses on `since`.
+fn would_last(since: Day, day: Day, is_so: pure fn(Day) -> Bool) -> Bool {
+  is_so(since) or is_so(day) or (is_so(day - 7) and any_day(since, day, is_so))
+}
+
+// Whether a child would be there in a quarter hour, had they given up no hours after `since`.
+fn is_counted_since(attendance: Attendance, since: Day, day: Day, quarter: Int) -> Bool {
+  would_last(since, day, it => attendance.holds(it, weekday_of(day), quarter))
 }
 
 // Hours that have room for one more child, and wouldn't without a milestone and any that follow it
@@ -81,7 +129,7 @@ pub fn Milestone.openings(self, forecast: Forecast) -> List<Opening> {
   for for_infant in [true, false] {
     hours = Hours.matching((weekday, quarter) => {
       day = from + (Int(weekday) - Int(weekday_of(from))).floor_mod(7)
-      if not @attendance.hours.has(weekday, quarter) { return false }
+      if not @bears_on(day, quarter) { return false }
 
       // The week may run past the end of the forecast.
       if not daycare.license.has_room(daycare.headcount(day, quarter), for_infant) { return false }
@@ -106,16 +154,11 @@ fn count_otherwise(
   day: Day,
   quarter: Int,
 ) -> Headcount {
-  had_helper = daycare.helper is some(helper) and helper.attendance.first_day <= since
-  var count = Headcount {
-    children: 0,
-    infants: 0,
-    has_helper: had_helper and daycare.has_helper(day, quarter),
-  }
-
+  has_helper = daycare.helper is some(helper)
+    and not would_last(since, day, it => not helper.attendance.holds(it, weekday_of(day), quarter))
+  var count = Headcount { children: 0, infants: 0, has_helper }
   for stay in stays {
-    is_enrolled = stay.attendance.covers(since) or stay.attendance.covers(day)
-    if is_enrolled and stay.attendance.hours.has(weekday_of(day), quarter) {
+    if is_counted_since(stay.attendance, since, day, quarter) {
       count = count.plus_one(stay.was_infant)
     }
   }
@@ -168,7 +211,7 @@ fn until_enough(changes: [Milestone], is_enough_by: pure fn(Day) -> Bool) -> Lis
 }
 
 // Whether one more child would fit in these hours of a day, had some changes not happened. All else
-// is as it will be then, so a child who starts in the meantime is counted.
+// is as it will be then, so a child who starts or takes up hours in the meantime is counted.
 fn has_room_without(
   changes: [Milestone],
   forecast: Forecast,
@@ -176,12 +219,11 @@ fn has_room_without(
   hours: Hours,
   for_infant: Bool,
 ) -> Bool {
-  weekday = weekday_of(day)
-  for visit in hours.visits_on(weekday) {
+  for visit in hours.visits_on(weekday_of(day)) {
     for quarter in visit.from..visit.to {
       var count = forecast.headcount(day, quarter)
       for change in changes {
-        if change.attendance.hours.has(weekday, quarter) { count = undone(change.kind, count) }
+        if change.bears_on(day, quarter) { count = undone(change.kind, count) }
       }
 
       if not forecast.daycare.license.has_room(count, for_infant) { return false }
@@ -195,8 +237,8 @@ fn has_room_without(
 fn undone(kind: Kind, count: Headcount) -> Headcount {
   match kind {
     :outgrows_infancy => Headcount { ..count, infants: count.infants + 1 }
-    :leaves(as_infant) => count.plus_one(as_infant)
-    :helper_starts => Headcount { ..count, has_helper: false }
+    :leaves(as_infant) | :changes_hours(as_infant) => count.plus_one(as_infant)
+    :helper_starts | :helper_changes_hours => Headcount { ..count, has_helper: false }
     :turns_three | :starts | :helper_leaves => count
   }
 }
@@ -207,10 +249,11 @@ fn Milestone.relieves(self, forecast: Forecast, day: Day, hours: Hours, for_infa
   if not (day < @takes_effect() <= day + 7) { return false }
 
   // A helper makes room by being there afterward, and a child by having been there before.
-  counted_on = if @kind == :helper_starts { day + 7 } else { day }
-  if not @attendance.covers(counted_on) { return false }
-  for visit in hours.shared_with(@attendance.hours).visits_on(weekday_of(day)) {
+  counted_on = if @kind is :helper_starts | :helper_changes_hours { day + 7 } else { day }
+  for visit in hours.visits_on(weekday_of(day)) {
     for quarter in visit.from..visit.to {
+      if not @attendance.is_present(counted_on, quarter) { continue }
+      if not @bears_on(day + 7, quarter) { continue }
       count = forecast.headcount(day, quarter)
       if eases(@kind, forecast.daycare.license, count, for_infant) { return true }
     }
@@ -225,8 +268,9 @@ fn eases(kind: Kind, license: License, count: Headcount, for_infant: Bool) -> Bo
   (of_children, of_infants) = (wanted.children > limits.children, wanted.infants > limits.infants)
   match kind {
     :outgrows_infancy => of_infants
-    :leaves(as_infant) => of_children or (as_infant and of_infants)
-    :helper_starts => (of_children and license.with_helper.children > limits.children)
+    :leaves(as_infant) | :changes_hours(as_infant) => of_children or (as_infant and of_infants)
+    :helper_starts | :helper_changes_hours => (of_children
+        and license.with_helper.children > limits.children)
       or (of_infants and license.with_helper.infants > limits.infants)
     :turns_three | :starts | :helper_leaves => false
   }

@@ -2,7 +2,10 @@ import ./calendar { Period }
 import ./drawn
 import ./model
 import ./people { Child }
-import ./samples { between, child, day, helper_for, small_daycare, spring, workweek }
+import ./roster
+import ./samples {
+  between, changing, child, day, helper_changing, helper_for, small_daycare, spring, workweek,
+}
 
 const all_day = between(workweek, 800, 1700)
 const noah = child("Noah", "2025-03-17", all_day)
@@ -75,7 +78,10 @@ test "a birthday isn't credited with the room that a leaving makes that week" {
 
 test "no place opens without a milestone that says so" (seed: u64) {
   set_time_limit(120s)
-  scene = drawn.scene(seed)
+  for scene in [drawn.scene(seed), drawn.busy_week(seed)] { expect_every_opening_told(scene) }
+}
+
+fn expect_every_opening_told(scene: drawn.Scene) {
   (forecast, license) = (scene.forecast(), scene.daycare.license)
   told = milestones_in(forecast).map(it => (it.takes_effect(), it.openings(forecast)))
   for day in scene.today + 7..=forecast.period.last {
@@ -160,4 +166,54 @@ test "a milestone eases a full day only if it comes within a week of it" {
   })
 
   expect eased == [false, true, true, false]
+}
+
+test "two days off open just those days, and a later leaving opens the week" {
+  owen = child("Owen", "2023-01-01", all_day, until: "2027-03-12")
+  resting = changing(changing(owen, "2027-03-09", Hours {}), "2027-03-11", all_day)
+  forecast = Forecast(small_daycare([resting, child("Mia", "2023-01-01", all_day)]), spring)
+  days_off = between([:tuesday, :wednesday], 800, 1700)
+  expect milestones_in(forecast).map(it => it.openings(forecast).map(opening => opening.hours))
+    == [[days_off, days_off], [], [all_day, all_day]]
+}
+
+test "a leaving isn't said to open hours that are only full on the helper's day off" {
+  rosa = helper_changing(helper_for(all_day), "2027-03-11", Hours {})
+  owen = child("Owen", "2023-01-01", all_day, until: "2027-03-09")
+  mia = child("Mia", "2023-01-01", all_day)
+  forecast =
+    Forecast(small_daycare([owen, mia], helper_changing(rosa, "2027-03-12", all_day)), spring)
+  expect milestones_in(forecast)[0].openings(forecast).map(it => it.hours)
+    == List.filled(2, between([:thursday], 800, 1700))
+}
+
+test "each change in a stay is listed, and opens only hours that it really frees" (seed: u64) {
+  set_time_limit(120s)
+  for scene in [drawn.scene(seed), drawn.busy_week(seed)] {
+    forecast = scene.forecast()
+    listed =
+      milestones_in(forecast).filter(it => it.kind is :changes_hours(_) | :helper_changes_hours)
+    for person in roster.everyone(scene.daycare) {
+      stay = person.attendance()
+      expect listed.filter(it => it.name == person.name()).map(it => it.day)
+        == forecast.period.days()
+          .filter(day => model.is_in_stay(stay, day) and stay.changes.any(it => it.day == day))
+    }
+
+    for change in listed {
+      (stay, is_helper) = (change.attendance, change.kind == :helper_changes_hours)
+      for opening in change.openings(forecast) {
+        for day in change.day..change.day + 7 {
+          (was, now) =
+            (model.quarters_as_on(stay, change.day - 1, day), model.quarters_there(stay, day))
+          for quarter in model.quarters_there(
+            Attendance { hours: opening.hours, first_day: day },
+            day,
+          ) {
+            expect was.has(quarter) != is_helper and now.has(quarter) == is_helper
+          }
+        }
+      }
+    }
+  }
 }

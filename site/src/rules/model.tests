@@ -53,6 +53,12 @@ pub fn quarters_there(attendance: Attendance, day: Int) -> List<Int> {
   quarters
 }
 
+// Returns the quarter hours that someone would have on a day, if things stayed as on another.
+pub fn quarters_as_on(attendance: Attendance, as_on: Int, day: Int) -> List<Int> {
+  if not is_in_stay(attendance, as_on) { return [] }
+  quarters_there(Attendance { hours: hours_in_force(attendance, as_on), first_day: day }, day)
+}
+
 pub fn is_infant(license: License, child: Child, day: Int) -> Bool {
   months_between(child.born, day) < license.infant_months
 }

@@ -67,18 +67,68 @@ fn excess(daycare: Daycare, hours: Hours, on: Day, is_infant: Bool) -> Int {
   })
 }
 
+// Returns the quarter hours of the day `on` that someone has under each day's hours, from a day up
+// to that one.
+fn quarters_from(attendance: Attendance, from: Day, on: Day) -> List<List<Int>> {
+  List.filled_by(
+    max(on - from + 1, 0),
+    offset => model.quarters_as_on(attendance, from + offset, on),
+  )
+}
+
+// Returns the quarter hours of a later day that a child gave up at a milestone, and hasn't taken
+// back, or that the helper took on and has kept.
+fn freed_by(milestone: Milestone, on: Day) -> List<Int> {
+  (attendance, from) = (milestone.attendance, milestone.takes_effect())
+  (had, since) =
+    (model.quarters_as_on(attendance, from - 1, on), quarters_from(attendance, from, on))
+  match milestone.kind {
+    :leaves(_) | :changes_hours(_) => had.filter(quarter => not since.any(it => it.has(quarter)))
+    :helper_changes_hours if from == attendance.first_day => []
+    :helper_starts | :helper_changes_hours => model.quarters_there(attendance, on)
+      .filter(quarter => not had.has(quarter) and since.all(it => it.has(quarter)))
+    else => []
+  }
+}
+
+fn only_on(on: Day, quarters: [Int]) -> Attendance {
+  Attendance { hours: Hours.matching((_, quarter) => quarters.has(quarter)), first_day: on }
+}
+
 // Returns the daycare just before a milestone and just after it, had it come by an earlier day.
 fn brought_forward(daycare: Daycare, milestone: Milestone, to: Day) -> (Daycare, Daycare) {
   var before = copy daycare, after = copy daycare
-  if milestone.kind == :helper_starts and edit after.helper is some(helper) {
-    if (helper.attendance.last_day else to + 7) >= to + 7 { helper.attendance.first_day = to }
+  (there, freed) = (model.quarters_there(milestone.attendance, to), freed_by(milestone, to + 7))
+  if milestone.kind is :helper_starts | :helper_changes_hours
+      and edit after.helper is some(helper) {
+    helper.attendance = only_on(to, there + freed)
   }
 
   for it in daycare.booked.filter(it => it.name == milestone.name) {
     older = Child { ..it, born: day("2000-01-01") }
-    if milestone.kind == :outgrows_infancy { after.put_booked(older) }
-    if milestone.kind == :leaves(false) { before.put_booked(older) }
-    if milestone.kind is :leaves(_) { after.remove_child(it.id) }
+    if milestone.kind == :outgrows_infancy {
+      // A birthday does nothing for the hours that the child has given up by then.
+      kept = quarters_from(it.attendance, milestone.day, to + 7).flat_map(quarters => quarters)
+      after.put_booked(Child {
+        ..it,
+        attendance: only_on(to, there.filter(at => not kept.has(at))),
+      })
+
+      after.put_booked(Child {
+        ..older,
+        id: -1,
+        attendance: only_on(to, there.filter(at => kept.has(at))),
+      })
+    }
+
+    if milestone.kind is :leaves(as_infant) | :changes_hours(as_infant) {
+      aged = if as_infant { it } else { older }
+      before.put_booked(aged)
+      after.put_booked(Child {
+        ..aged,
+        attendance: only_on(to, there.filter(at => not freed.has(at))),
+      })
+    }
   }
 
   (before, after)
@@ -95,15 +145,17 @@ fn fits_before(
   counts = model.counts_on(daycare, on)
   wanted = Attendance { hours: asking.attendance.hours, first_day: on }
   model.quarters_there(wanted, on).all(quarter => {
-    has_helper = counts[quarter].has_helper and not to_come.any(it => it.kind == :helper_starts)
+    freeing = to_come.filter(it => freed_by(it, on).has(quarter))
+    has_helper =
+      counts[quarter].has_helper and not freeing.any(it => it.name == daycare.helper?.name)
     is_young = is_infant or to_come.any(it => it.name == asking.name)
     var count = Headcount { children: 1, infants: if is_young { 1 } else { 0 }, has_helper }
     for child in daycare.booked {
-      if not child.attendance.hours.has(weekday_of(on), quarter) { continue }
-      kinds = to_come.filter(it => it.name == child.name).map(it => it.kind)
+      kinds = freeing.filter(it => it.name == child.name).map(it => it.kind)
       is_there = model.quarters_there(child.attendance, on).has(quarter)
-      if is_there or kinds.any(it => it is :leaves(_)) { count.children += 1 }
-      is_held_back = kinds.any(it => it is :outgrows_infancy | :leaves(true))
+      if is_there or not kinds.is_empty() { count.children += 1 }
+      is_held_back = kinds.any(it => it is :leaves(true) | :changes_hours(true))
+        or to_come.any(it => it.name == child.name and would_be_an_infant_in(it, on, quarter))
       if is_held_back or (is_there and model.is_infant(daycare.license, child, on)) {
         count.infants += 1
       }
@@ -111,6 +163,14 @@ fn fits_before(
 
     model.is_legal(daycare.license, count)
   })
+}
+
+// Whether this is a birthday without which an infant would have a quarter hour of a later day.
+fn would_be_an_infant_in(milestone: Milestone, on: Day, quarter: Int) -> Bool {
+  if milestone.kind != :outgrows_infancy { return false }
+  since = quarters_from(milestone.attendance, milestone.day, on).map(it => it.has(quarter))
+  was_there = model.quarters_there(milestone.attendance, on - 7).has(quarter)
+  since.first() == true or since.last() == true or (was_there and since.has(true))
 }
 
 // Takes the changes that would have eased a family's last full day, until they make room.
@@ -179,13 +239,19 @@ test "a family is named by just the changes that ease its last full day, until t
   }
 }
 
-// Returns the daycare as it would go on if, after a day, nobody left or grew and no helper started.
-fn held_as_on(daycare: Daycare, day: Day) -> Daycare {
+// Returns the daycare as it would be on a later day if, after `day`, no child left, grew or gave up
+// hours, and the helper took none on.
+fn held_as_on(daycare: Daycare, day: Day, later: Day) -> Daycare {
   var held = copy daycare
-  if (daycare.helper?.attendance.first_day else day) > day { held.helper = none }
+  if edit held.helper is some(helper) {
+    sets = quarters_from(helper.attendance, day, later)
+    helper.attendance = only_on(later, sets[0].filter(quarter => sets.all(it => it.has(quarter))))
+  }
+
   for child in daycare.booked {
     var staying = copy child
-    if (child.attendance.last_day else day) >= day { staying.attendance.last_day = none }
+    staying.attendance =
+      only_on(later, quarters_from(child.attendance, day, later).flat_map(it => it))
     if model.is_infant(daycare.license, child, day) { staying.born = day }
     held.put_booked(staying)
   }
@@ -206,7 +272,8 @@ test "no change is named if the family would have had room with things as they w
     for milestone in milestones_in(forecast).filter(it => outlook.is_let_in_by(it)) {
       eve = milestone.takes_effect() - 1
       is_infant = model.is_infant(daycare.license, asking, eve)
-      expect excess(held_as_on(daycare, eve), asking.attendance.hours, full + 7, is_infant) > 0
+      held = held_as_on(daycare, eve, full + 7)
+      expect excess(held, asking.attendance.hours, full + 7, is_infant) > 0
     }
   }
 }

@@ -1,6 +1,6 @@
 // The children and the helper, and when each of them is there.
 import json { Json }
-import ./calendar { Day, EnteredDay, months_after, weekday_of }
+import ./calendar { Day, EnteredDay, Weekday, months_after, weekday_of }
 import ./hours { Hours }
 
 // A whole week of hours, which hold from this very day until the next change.
@@ -74,6 +74,11 @@ pub fn Attendance.is_present(self, day: Day, quarter: Int) -> Bool {
     })
 
   @covers(day) and @hours_on(day).has(weekday_of(day), quarter)
+}
+
+// Whether a quarter hour of the week is theirs, as things stand on a day that may be any weekday.
+pub fn Attendance.holds(self, day: Day, weekday: Weekday, quarter: Int) -> Bool {
+  @covers(day) and @hours_on(day).has(weekday, quarter)
 }
 
 pub data Helper is Json { name: Text, attendance: Attendance }

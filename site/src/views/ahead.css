@@ -16,4 +16,5 @@
 h3 { display: flex; flex-wrap: wrap; align-items: baseline; column-gap: 0.6rem; margin: 0; font-size: 0.95rem; }
 h3 button { font-size: 0.85rem; font-weight: 400; }
 .event p { margin: 0.1rem 0 0; font-size: 0.83rem; color: var(--muted-foreground); }
+.event .new-hours { color: var(--foreground); }
 .badge { margin: 0.3rem 0.3rem 0 0; }

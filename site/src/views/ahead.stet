@@ -1,4 +1,5 @@
-// The months ahead: who grows up, leaves or starts, and which family each opening would suit.
+// The months ahead: who grows up, leaves, starts or changes hours, and which family each opening
+// would suit.
 import ../rules/milestones { Milestone, Opening }
 import ../state/shown_week
 import ../state/store
@@ -33,6 +34,11 @@ view Event(milestone: Milestone) {
           {words.full_date(milestone.day)}
         </button>
       </h3>
+      if milestone.kind is :changes_hours(_) | :helper_changes_hours {
+        <p class="new-hours">
+          "{words.hours_or_away(milestone.attendance.hours_on(milestone.day))}."
+        </p>
+      }
       for index, sentence in effects(milestone, @openings) key index { <p>{sentence}</p> }
       for outlook in @families key outlook.child.id {
         start = outlook.start else continue
@@ -60,9 +66,10 @@ fn describe(who: Str, opening: Opening) -> Text {
 }
 
 table without_opening(kind: milestones.Kind) -> Str {
-  :outgrows_infancy            => "One infant fewer is counted, but no hours that were full open up that week."
-  :leaves(_) or :helper_starts => "No hours that were full open up that week."
-  :turns_three                 => "This doesn’t change what your license counts."
-  :starts                      => "This place is held, and every offer allows for it."
-  :helper_leaves               => "After this day, your limits for working alone apply."
+  :outgrows_infancy                          => "One infant fewer is counted, but no hours that were full open up that week."
+  :leaves(_) or :helper_starts               => "No hours that were full open up that week."
+  :changes_hours(_) or :helper_changes_hours => "No hours that were full open up that week."
+  :turns_three                               => "This doesn’t change what your license counts."
+  :starts                                    => "This place is held, and every offer allows for it."
+  :helper_leaves                             => "After this day, your limits for working alone apply."
 }

@@ -50,11 +50,12 @@ fn what_makes_room(outlook: Outlook, breach: Breach, forecast: Forecast) -> Text
 // A place may look free for months, so it's worth saying who it's being held for.
 fn why_never(asking: Child, breach: Breach, forecast: Forecast) -> Text {
   holders = forecast.daycare.booked
-    .filter(
-      child => child.attendance.first_day > forecast.period.first
-        and breach.involves(child, forecast.daycare.license)
-    )
-    .map(child => " {child.name}’s is held from {words.date(child.attendance.first_day)}.")
+    .filter(child => breach.involves(child, forecast.daycare.license))
+    .filter_map(child => {
+      day = try breach.held_from(child, forecast.period.first)
+      some(" {child.name}’s is held from {words.date(day)}.")
+    })
+
   verdict = if leaves_early_in(asking, forecast.period) {
     "No place opens that lasts to their last day."
   } else {

@@ -4,7 +4,7 @@ import test_tabs
 import ../rules/daycare { Daycare }
 import ../rules/hours { Hours }
 import ../rules/people { Child }
-import ../rules/samples { between, child, helper_for, small_daycare, workweek }
+import ../rules/samples { between, changing, child, helper_for, small_daycare, workweek }
 import ./visits { open_with, text_of }
 
 with test_tabs
@@ -107,4 +107,26 @@ test "an infant's place doesn't fit a child who'll be older by the time that the
   asking = child("Cleo", "2025-09-20", all_day, from: "2027-10-01")
   expect told(small_daycare([infant_ana], waiting: [asking]))
     == ["Fri, Oct 1, 2027", "There’s room as soon as they want it", ""]
+}
+
+test "of a leaving and a change of hours, only those up to the one that makes room are named" {
+  (from, start, reason, fitting) = each(
+    ("2027-08-31", "Tue, Aug 31", "when Dev’s hours change on Aug 31", "Dev’s hours change"),
+    (
+      "2027-09-01",
+      "Wed, Sep 1",
+      "when Ana leaves on Aug 31 and when Dev’s hours change on Sep 1",
+      "Ana leaves | Dev’s hours change",
+    ),
+    ("2027-09-02", "Wed, Sep 1", "when Ana leaves on Aug 31", "Ana leaves"),
+  )
+  dev = changing(child("Dev", "2023-01-01", all_day), from, Hours {})
+  expect told(small_daycare([ana, dev], waiting: [cleo]))
+    == ["{start}, 2027", "Room opens {reason}", fitting]
+}
+
+test "days off that are over before the full day comes round aren't named" {
+  away = changing(child("Dev", "2023-01-01", all_day), "2027-09-01", Hours {})
+  expect told(small_daycare([ben, changing(away, "2027-09-03", all_day)], waiting: [cleo]))
+    == ["Wed, Sep 1, 2027", "Room opens when Ben leaves on Sep 2", "Ben leaves"]
 }

@@ -119,5 +119,6 @@ pub view MilestoneIcon(kind: Kind) {
     :turns_three => <Icon name={icons.sprout}/>
     :starts | :helper_starts => <Icon name={icons.user_plus}/>
     :leaves(_) | :helper_leaves => <Icon name={icons.door_open}/>
+    :changes_hours(_) | :helper_changes_hours => <Icon name={icons.calendar_clock}/>
   }
 }

@@ -24,6 +24,10 @@ pub fn hours(week: Hours) -> Text {
   groups.map(((days, text)) => "{days} {text}").join("; ")
 }
 
+pub fn hours_or_away(week: Hours) -> Text {
+  if week.is_empty() { "Away, with no hours" } else { hours(week) }
+}
+
 pub fn closed_warning(closed: Hours) -> Text { "Outside your opening hours: {hours(closed)}." }
 
 // Returns the hours that a booking is for, with a warning if she's closed for any of them.
@@ -74,6 +78,7 @@ pub fn milestone(it: Milestone, license: License) -> Text {
     :turns_three => "{it.name} turns 3"
     :starts | :helper_starts => "{it.name} starts"
     :leaves(_) | :helper_leaves => "{it.name} leaves"
+    :changes_hours(_) | :helper_changes_hours => "{it.name}’s hours change"
   }
 }
 
