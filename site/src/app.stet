@@ -86,6 +86,6 @@ view OpenForm(form: Form) {
     :restore => <RestoreForm/>
     :new_person(role) => <NewPersonForm role={role}/>
     :details(person) => <DetailsForm key={person.id()} person={person}/>
-    :hours(person) => <HoursForm key={person.id()} person={person}/>
+    :hours(person, set) => <HoursForm key={person.id()} person={person} set={set}/>
   }
 }

@@ -2,10 +2,15 @@
 import ./calendar { EnteredDay }
 import ./daycare { Daycare }
 import ./entry { Entry, Mistake, keeps_hours }
+import ./hour_sets { ChangeEdit, SetId, hours_of, repainted }
 import ./roster { Person, changes_only }
 import ./typed_hours { Block, Effect }
 
-pub type Edit = details(typed: Entry, to_waiting: Bool) | hours(Effect, Block) | removal
+pub type Edit =
+  | details(typed: Entry, to_waiting: Bool)
+  | hours(SetId, Effect, Block)
+  | change(ChangeEdit)
+  | removal
 
 // Ids are given out again after a removal or a restore, so an id alone doesn't say who someone is.
 spec fn is_same_person(was: Person, now: Person) -> Bool {
@@ -34,12 +39,14 @@ pub fn Edit.save(self, edit daycare: Daycare, was: Person, today: EnteredDay) fa
     }
   }
 
-  // If no other tab has touched them, only a mistake in the details is refused.
+  // If no other tab has touched them, only a mistake in what was entered is refused.
   claim if found == was {
     succeeds == match self {
       :details(typed, to_waiting) =>
         Entry { ..typed, role: role_for(was, to_waiting) }.makes_sense(today)
-      else => true
+      :hours(set, _, _) => hours_of(was.attendance(), set) is not none
+      :change(change) => was is not :waiting(_) and change.is_allowed(was.attendance())
+      :removal => true
     }
   }
 
@@ -54,8 +61,12 @@ pub fn Edit.save(self, edit daycare: Daycare, was: Person, today: EnteredDay) fa
             and person.name() == typed.name.trim()
             and if person is :booked(child) | :waiting(child) { child.note == typed.note.trim() }
         }
-      :hours(effect, block) => saved is some(person)
-        and person.attendance().hours == effect.applied(now.attendance().hours, block)
+      :hours(set, effect, block) => saved is some(person)
+        and hours_of(now.attendance(), set) is not none
+        and person.attendance() == repainted(now.attendance(), set, it => effect.applied(it, block))
+      :change(change) => saved is some(person)
+        and change.is_allowed(now.attendance())
+        and change.is_made(now.attendance(), person.attendance())
       :removal => saved is none
     }
   }
@@ -78,8 +89,14 @@ pub fn Edit.save(self, edit daycare: Daycare, was: Person, today: EnteredDay) fa
       kept = now.attendance()
       roster.put(edit daycare, changed.to_person(id, kept.hours, today, changes: kept.changes))
     }
-    :hours(effect, block) =>
-      roster.change_hours(edit daycare, now.id(), hours => effect.applied(hours, block))
+    :hours(set, effect, block) => {
+      if hours_of(now.attendance(), set) is none { fail Mistake.change_gone }
+      roster.change_hours(edit daycare, now.id(), set, hours => effect.applied(hours, block))
+    }
+    :change(change) => {
+      if now is :waiting(_) { fail Mistake.waiting_since }
+      roster.put(edit daycare, now.with_attendance(change.applied(now.attendance())))
+    }
     :removal => roster.remove(edit daycare, now.id())
   }
 }

@@ -26,6 +26,12 @@ pub table Mistake     | message: Str {
   starts_before_birth | "The first day can’t be before the birth date."
   starts_too_late     | "The first day has to be within three years."
   leaves_before_start | "The last day can’t be before the first day."
+  no_change_day       | "Enter the date."
+  change_too_early    | "A change has to come after their first day."
+  change_too_late     | "A change can’t come after their last day."
+  change_day_taken    | "They already have a change on that date."
+  change_gone         | "Another tab has moved or removed that change, so nothing was saved."
+  waiting_since       | "Another tab has moved them to the waiting list, where a family has one set of hours."
   gone                | "Another tab has removed them, or changed their name or birth date, so nothing was saved."
   booked_since        | "Another tab has just booked them. Open them again to change more than the name or the note."
 }
@@ -85,7 +91,7 @@ pub fn Entry.merged(self, opened: Entry, current: Entry) -> Entry {
 }
 
 // Whether a date has been entered, and is in one of the years that the page takes.
-spec fn is_likely(date: Date?) -> Bool { date is some(it) and 2000 <= it.year <= 2099 }
+pub spec fn is_likely(date: Date?) -> Bool { date is some(it) and 2000 <= it.year <= 2099 }
 
 pub spec fn Entry.makes_sense(self, today: EnteredDay) -> Bool {
   first_day = @first_day else return false
@@ -152,7 +158,7 @@ fn Entry.attendance(self, hours: Hours, today: EnteredDay) -> Attendance {
   Attendance { hours, first_day, last_day }
 }
 
-fn entered(date: Date) -> EnteredDay {
+pub fn entered(date: Date) -> EnteredDay {
   claim succeeds == is_likely(date)
   claim if succeeds { result == date.day_number() }
 

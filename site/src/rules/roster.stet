@@ -1,5 +1,6 @@
 // Finds and changes the people in a daycare.
 import ./daycare { Daycare, has_same_settings, is_put_in, without }
+import ./hour_sets { SetId, repainted }
 import ./hours { Hours }
 import ./people { Attendance, Child, Helper }
 
@@ -27,19 +28,19 @@ pub fn Person.attendance(self) -> Attendance {
   }
 }
 
-fn Person.with_hours(self, hours: Hours) -> Person {
-  claim result.attendance() == Attendance { ..@attendance(), hours }
+pub fn Person.with_attendance(self, attendance: Attendance) -> Person {
+  claim result.attendance() == attendance
   claim match (self, result) {
     (:helper(was), :helper(now)) => now == Helper { ..was, attendance: now.attendance }
-    (:booked(was), :booked(now)) | (:waiting(was), :waiting(now)) => now == was.with_hours(hours)
+    (:booked(was), :booked(now)) | (:waiting(was), :waiting(now)) => now
+      == Child { ..was, attendance }
     else => false
   }
 
   match self {
-    :helper(helper) =>
-      :helper(Helper { ..helper, attendance: Attendance { ..helper.attendance, hours } })
-    :booked(child) => :booked(child.with_hours(hours))
-    :waiting(child) => :waiting(child.with_hours(hours))
+    :helper(helper) => :helper(Helper { ..helper, attendance })
+    :booked(child) => :booked(Child { ..child, attendance })
+    :waiting(child) => :waiting(Child { ..child, attendance })
   }
 }
 
@@ -148,14 +149,19 @@ pub fn remove(edit daycare: Daycare, id: PersonId) {
   }
 }
 
-pub fn change_hours(edit daycare: Daycare, id: PersonId, changed: pure fn(Hours) -> Hours) {
+pub fn change_hours(
+  edit daycare: Daycare,
+  id: PersonId,
+  set: SetId,
+  changed: pure fn(Hours) -> Hours,
+) {
   claim changes_only(id, old daycare, daycare)
 
   // They keep their name, their dates, their list and their turn.
-  claim find(daycare, id)
-    == find(old daycare, id).map(was => was.with_hours(changed(was.attendance().hours)))
+  claim find(daycare, id) == find(old daycare, id)
+    .map(was => was.with_attendance(repainted(was.attendance(), set, changed)))
   claim daycare.waiting.map(it => it.id) == (old daycare).waiting.map(it => it.id)
 
   person = find(daycare, id) else return
-  put(edit daycare, person.with_hours(changed(person.attendance().hours)))
+  put(edit daycare, person.with_attendance(repainted(person.attendance(), set, changed)))
 }

@@ -1,13 +1,17 @@
 // Whose hours are being painted, and the stroke that's under way.
 import ../rules/calendar { Weekday }
 import ../rules/daycare { Daycare }
-import ../rules/roster { PersonId }
+import ../rules/hour_sets { SetId, dates_of, hours_of, set_on }
+import ../rules/roster { Person, PersonId }
 import ../rules/stroke { Cell, Stroke }
+import ./shown_week
 import ./store
 
-data Drag { pointer: Int, person: PersonId, stroke: Stroke }
+data Drag { pointer: Int, person: PersonId, set: SetId, stroke: Stroke }
+data Choice { person: PersonId, set: SetId }
 
 var picked: PersonId? = none
+var choice: Choice? = none
 var drag: Drag? = none
 
 // The grid draws this, so that it follows a stroke which is only saved when it ends.
@@ -20,14 +24,39 @@ pub live preview = if @drag is some(drag) {
 live everyone = roster.everyone(@preview)
 pub live person = @everyone.first_where(it => it.id() == @picked) else @everyone.first()
 
-pub fn pick(id: PersonId) { @picked = id }
+// Until she chooses a set of hours, it's the one with which the shown week begins.
+pub live set = if @person is some(person) { set_for(person, @choice) } else { SetId.first }
+
+fn set_for(person: Person, choice: Choice?) -> SetId {
+  attendance = person.attendance()
+  if choice is some(it) and it.person == person.id() and hours_of(attendance, it.set) is not none {
+    return it.set
+  }
+
+  day = max(max(shown_week.monday, store.today), attendance.first_day)
+  set_on(attendance, min(day, attendance.last_day else day))
+}
+
+pub fn pick(id: PersonId) {
+  if not is_picked(id) { @choice = none }
+  @picked = id
+}
+
+// Puts the brush on one of the picked person's sets, and shows a week in which that counts.
+pub fn choose(chosen: SetId) {
+  whose = @person else return
+  @choice = Choice { person: whose.id(), set: chosen }
+  dates = dates_of(whose.attendance(), chosen) else return
+  monday = shown_week.monday
+  if dates.first > monday + 6 or (dates.last else monday) < monday { shown_week.show(dates.first) }
+}
 
 pub fn is_picked(id: PersonId) -> Bool { @person?.id() == id }
 
 pub fn press(pointer: Int, cell: Cell) {
   id = @person?.id() else return
   if @drag is some(drag) and drag.pointer != pointer { return }
-  @drag = Drag { pointer, person: id, stroke: Stroke { anchor: cell, tip: cell } }
+  @drag = Drag { pointer, person: id, set: @set, stroke: Stroke { anchor: cell, tip: cell } }
 }
 
 pub fn move(pointer: Int, cell: Cell) {
@@ -47,6 +76,11 @@ pub fn release(pointer: Int) {
 pub fn cancel() { @drag = none }
 
 fn painted(take daycare: Daycare, drag: Drag, shown: [Weekday]) -> Daycare {
-  roster.change_hours(edit daycare, drag.person, hours => drag.stroke.applied_to(hours, shown))
+  roster.change_hours(
+    edit daycare,
+    drag.person,
+    drag.set,
+    hours => drag.stroke.applied_to(hours, shown),
+  )
   daycare
 }

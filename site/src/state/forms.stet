@@ -1,12 +1,13 @@
 // Which form is open, if any.
 import ../rules/entry { Role }
+import ../rules/hour_sets { SetId }
 import ../rules/roster { Person }
 
 // A form holds its person as they were when it opened, so it stays open whatever another tab does.
 pub type Form =
   | new_person(Role)
   | details(Person)
-  | hours(Person)
+  | hours(Person, SetId)
   | license
   | first_license
   | restore

@@ -12,10 +12,10 @@
 }
 
 .lane:hover { box-shadow: inset 0 0 0 1px var(--ring); }
-.prompt, .visit, .clash { pointer-events: none; }
+.prompt, .visit, .other-visit, .clash { pointer-events: none; }
 .prompt { position: absolute; inset: 0; display: grid; place-items: center; overflow: hidden; color: var(--muted-foreground); }
 
-.visit {
+.visit, .other-visit {
   inset-block: 0;
   display: flex;
   align-items: center;
@@ -35,6 +35,10 @@
 
 .clash { bottom: 0; height: 100%; border-radius: 4px; background: var(--stripes) bottom / 100% 5px no-repeat, color-mix(in srgb, var(--over) 30%, transparent); }
 
-@media (pointer: coarse) { .lane { height: 2.1rem; } }
+.split-lane { height: 3rem; }
+.split-lane .visit { bottom: 50%; }
+.split-lane .other-visit, .split-lane .prompt { top: 50%; }
+
+@media (pointer: coarse) { .lane:not(.split-lane) { height: 2.1rem; } }
 @media (width < 40rem) { .visit { border-inline-width: 2px; } }
 @media print { .prompt { display: none; } }

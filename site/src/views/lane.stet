@@ -1,6 +1,7 @@
 // The strip under each day's places, in which one person's hours are painted.
 import page
 import ../rules/calendar { Day, weekday_of }
+import ../rules/hour_sets { hours_of, set_on }
 import ../rules/hours { Visit }
 import ../rules/outlook
 import ../rules/roster { Person }
@@ -10,19 +11,36 @@ import ../state/store
 import ./span { TimeSpan }
 import ./words
 
+// On a day that has another set of hours than the brush's, the lane is split to show both.
 pub view Lane(person: Person, day: Day) {
-  live visits = person.attendance().hours.visits_on(weekday_of(day))
-  live is_counted = person is not :waiting(_) and person.attendance().covers(day)
+  live attendance = person.attendance()
+  live is_counted = person is not :waiting(_) and @attendance.covers(day)
+  live is_split = @is_counted and set_on(@attendance, day) != brush.set
+  live painted = hours_of(@attendance, brush.set)?.visits_on(weekday_of(day)) else []
+  live visits = if @is_split {
+    @attendance.hours_on(day).visits_on(weekday_of(day))
+  } else {
+    @painted
+  }
 
   <div
     class="lane {color_of(person, day)}"
+    class.split-lane={@is_split}
     style.--hours={(store.frame.to - store.frame.from) / 4}
     on.pointerdown={if event.button == 0 { brush.press(event.id, cell_under(event)) }}
     on.pointermove={brush.move(event.id, cell_under(event))}
     on.pointerup={brush.release(event.id)}
     on.pointercancel={brush.cancel()}
   >
-    if @visits.is_empty() {
+    if @is_split {
+      dates = words.set_dates(@attendance, brush.set)
+      if @painted.is_empty() { <span class="prompt">"Drag here to paint · {dates}"</span> }
+      for index, visit in @painted key index {
+        <TimeSpan from={visit.from} to={visit.to} class="other-visit uncounted">
+          <span>"{words.times(visit.from, visit.to)} · {dates}"</span>
+        </TimeSpan>
+      }
+    } else if @visits.is_empty() {
       <span class="prompt">"Drag here to paint {person.name()}’s hours"</span>
     }
     for index, visit in @visits key index {

@@ -1,6 +1,6 @@
 import test_tabs { BrowserTab, css, open_tab }
 import ../rules/hours { Hours }
-import ../rules/samples { at, child, small_daycare }
+import ../rules/samples { at, between, changing, child, small_daycare, workweek }
 import ./visits { open_with, text_of }
 
 with test_tabs
@@ -89,4 +89,21 @@ test "a stroke down the week skips a day on which the daycare is closed" {
   tab.resize(1360, 1000)
   paint(tab, ("monday", 900), ("wednesday", 1145))
   expect text_of(tab, ".day:has(.visit) h3") == "Mon Mar 1 | Wed Mar 3"
+}
+
+test "a stroke paints the chosen set, even from a day that has another" {
+  set_time_limit(120s)
+  ana = child("Ana", "2023-01-01", between(workweek, 800, 1700))
+  tab = open_with(small_daycare([changing(ana, "2027-09-08", between(workweek, 1500, 1700))]))
+  tab.resize(1360, 1000)
+  tab.type("Hours for", "Sep 8, 2027 onward")
+  paint(tab, ("monday", 1400), ("friday", 1445))
+  expect text_of(tab, ".visit").replace(" · Ana", "")
+    == "8am–5pm | 8am–5pm | 2pm–5pm | 2pm–5pm | 2pm–5pm"
+  expect tab.texts(css(".other-visit")) == List.filled(2, "2pm–5pm · Sep 8, 2027 onward")
+
+  tab.type("Hours for", "Jan 4, 2027 to Sep 7, 2027")
+  paint(tab, ("tuesday", 800), ("friday", 845))
+  expect text_of(tab, ".visit").replace(" · Ana", "")
+    == "8am–5pm | 9am–5pm | 2pm–5pm | 2pm–5pm | 2pm–5pm"
 }

@@ -45,7 +45,7 @@ view Chip(person: Person) {
 view Details(person: Person) {
   <div class="details">
     <p id="about"><b>{person.name()}</b> " · {facts(person).join(" · ")}"</p>
-    <button class="ghost small" on.click={forms.open(:hours(person))}>
+    <button class="ghost small" on.click={forms.open(:hours(person, brush.set))}>
       <Icon name={icons.clock}/>"Type hours"
     </button>
     <button class="ghost small" on.click={forms.open(:details(person))}>

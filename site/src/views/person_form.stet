@@ -4,6 +4,7 @@ import widgets/toasts
 import ../rules/calendar { date_of }
 import ../rules/editing { Edit }
 import ../rules/entry { Entry, Role }
+import ../rules/hour_sets { SetId, hours_of }
 import ../rules/roster { Person, PersonId }
 import ../rules/typed_hours { Effect }
 import ../state/brush
@@ -118,18 +119,29 @@ view EntryFields(edit typed: Entry) {
 }
 
 // This does with a keyboard what the lanes do with a pointer.
-pub view HoursForm(person: Person) {
+pub view HoursForm(person: Person, set: SetId) {
   var block = opening_block()
   var effect = Effect.replace
   var mistake = ""
 
+  // Another tab may alter the dates that the set covers, or take the set away.
+  live attendance = (roster.find(store.daycare, person.id()) else person).attendance()
+
   fn save() {
     @mistake = @block.mistake()
-    if @mistake.is_empty() { @mistake = saved(:hours(@effect, @block), person) }
+    if @mistake.is_empty() { @mistake = saved(:hours(set, @effect, @block), person) }
   }
 
   <FormDialog title="{person.name()}’s hours" mistake={@mistake} on.save={save()}>
-    <p class="muted">{words.hours(person.attendance().hours)}</p>
+    if hours_of(@attendance, set) is some(hours) {
+      if person is :waiting(_) {
+        <p class="muted">{words.hours(hours)}</p>
+      } else {
+        <p class="muted">
+          <b>"{words.set_dates(@attendance, set)}:"</b> " {words.hours_or_away(hours)}"
+        </p>
+      }
+    }
     <BlockFields legend="Days and times" block={edit @block}/>
     <label>
       "On those days"

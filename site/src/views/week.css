@@ -11,7 +11,7 @@
 .hour { inset-block: 0; padding-left: 3px; border-left: 1px solid var(--border); }
 
 /* Painting finds the day under the pointer by dividing, so the rows must be equally tall. */
-#days { display: grid; grid-auto-rows: 1fr; }
+#days { display: grid; grid-auto-rows: 1fr; scroll-margin-top: 6rem; }
 
 .day {
   display: grid;

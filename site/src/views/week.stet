@@ -5,6 +5,7 @@ import ../state/brush
 import ../state/store
 import ./lane { Lane }
 import ./places { Legend, Places }
+import ./set_picker { SetPicker }
 import ./span { TimeSpan }
 import ./words
 
@@ -18,6 +19,9 @@ pub view WeekGrid(monday: Day) {
     style.--rows={max(@tallest, 1)}
     style.--most-allowed={store.daycare.license.with_helper.children}
   >
+    if brush.person is some(person) and person is not :waiting(_) {
+      <SetPicker attendance={person.attendance()}/>
+    }
     <HourMarks/>
     <div id="days">
       for index, day in @days key index { <DayRow day={day} stretches={@stretches[index]}/> }

@@ -1,10 +1,12 @@
 // How times, hours, dates and ages are written on the page.
 import locale
 import ../rules/calendar { Day, Weekday, date_of, weekday_of }
+import ../rules/hour_sets { SetId, dates_of }
 import ../rules/hours as weekly { Hours, Visit }
 import ../rules/license { License }
 import ../rules/milestones { Milestone }
 import ../rules/outlook { Breach }
+import ../rules/people { Attendance }
 
 pub fn time(quarter: Int) -> Text {
   (hour, minute) = (quarter / 4 % 24, quarter % 4 * 15)
@@ -55,6 +57,21 @@ pub fn date(day: Day) -> Text { locale.date(date_of(day)) }
 pub fn short_date(day: Day) -> Text { locale.date(date_of(day), :month_and_day) }
 
 pub fn full_date(day: Day) -> Text { "{weekday_of(day).short}, {date(day)}" }
+
+// Returns the dates that a set of hours covers, or why it covers none.
+pub fn set_dates(attendance: Attendance, set: SetId) -> Text {
+  if dates_of(attendance, set) is some(dates) {
+    last = dates.last else return "{date(dates.first)} onward"
+    return if last == dates.first {
+      "{date(last)} only"
+    } else {
+      "{date(dates.first)} to {date(last)}"
+    }
+  }
+
+  :change(day) = set else return "No days (their first hours)"
+  "No days ({date(day)} is outside their stay)"
+}
 
 pub fn children(count: Int) -> Text { count.with_noun("child", "children") }
 

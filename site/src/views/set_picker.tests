@@ -1,0 +1,62 @@
+import json
+import test_tabs { css }
+import ../rules/samples { between, changing, child, small_daycare, workweek }
+import ./visits { open_with, text_of }
+
+with test_tabs
+
+const unchanged = child("Ana", "2023-01-01", between(workweek, 800, 1700))
+const ana = changing(unchanged, "2027-09-08", between(workweek, 1500, 1700))
+
+test "the brush follows the shown week until she chooses a set" {
+  tab = open_with(small_daycare([ana, child("Ben", "2023-01-01", between(workweek, 800, 1700))]))
+  expect text_of(tab, "#hours-for option") == "Jan 4, 2027 to Sep 7, 2027 | Sep 8, 2027 onward"
+  tab.type("Week shown", "30")
+  expect tab.value("Hours for") == "1" and tab.count(css(".other-visit")) == 0
+
+  tab.type("Hours for", "Jan 4, 2027 to Sep 7, 2027")
+  expect text_of(tab, "#week-title") == "Week of Mar 1, 2027"
+  tab.type("Week shown", "30")
+  expect text_of(tab, ".monday .visit, .monday .other-visit")
+    == "8am–5pm · Jan 4, 2027 to Sep 7, 2027 | 3pm–5pm · Ana"
+  tab.click("Ben")
+  expect text_of(tab, ".set-picker") == "Hours for Jan 4, 2027 onward"
+}
+
+test "typed hours go to the chosen set, whose dates the form shows" {
+  tab = open_with(small_daycare([ana]))
+  tab.type("Hours for", "Sep 8, 2027 onward")
+  tab.click("Type hours")
+  expect text_of(tab, "form .muted") == "Sep 8, 2027 onward: Mon–Fri 3pm–5pm"
+  tab.click("Save")
+  expect tab.stored(:local, "daycare")
+    == json.encode(small_daycare([changing(unchanged, "2027-09-08", between(workweek, 700, 1800))]))
+}
+
+test "hours that were typed for a change that another tab has removed go nowhere" {
+  tab = open_with(small_daycare([ana]))
+  tab.type("Hours for", "Sep 8, 2027 onward")
+  tab.click("Type hours")
+  without_change = json.encode(small_daycare([unchanged]))
+  tab.store(:local, "daycare", without_change)
+  tab.click("Save")
+  expect text_of(tab, "form .alert").starts_with("Another tab has moved or removed that change")
+  expect tab.stored(:local, "daycare") == without_change
+}
+
+test "the grid grows to show a change's hours when she's closed" {
+  tab = open_with(small_daycare([
+    changing(unchanged, "2027-03-02", between([:saturday], 600, 900)),
+  ]))
+  expect text_of(tab, ".saturday .visit") == "6am–9am · Ana"
+}
+
+test "on a phone, the set's dates stay in sight at the end of the week" {
+  set_time_limit(120s)
+  tab = open_with(small_daycare([ana]))
+  tab.resize(340, 500)
+  tab.type("Hours for", "Sep 8, 2027 onward")
+  tab.hover(css(".friday .lane"))
+  expect 0.0 <= tab.bounding_box("Hours for").y < 400.0
+  expect not tab.overflows_horizontally(css("html"))
+}
