@@ -10,6 +10,7 @@ import ./state/forms { Form }
 import ./state/shown_week
 import ./state/store
 import ./views/ahead { MonthsAhead }
+import ./views/change_form { ChangeForm }
 import ./views/license_form { LicenseForm }
 import ./views/palette { Palette }
 import ./views/starting { FirstLicenseForm, RestoreForm, Welcome }
@@ -87,5 +88,6 @@ view OpenForm(form: Form) {
     :new_person(role) => <NewPersonForm role={role}/>
     :details(person) => <DetailsForm key={person.id()} person={person}/>
     :hours(person, set) => <HoursForm key={person.id()} person={person} set={set}/>
+    :change(person, day) => <ChangeForm key={person.id()} person={person} day={day}/>
   }
 }

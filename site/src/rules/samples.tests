@@ -66,3 +66,18 @@ pub fn small_daycare(
   if daycare.booked != booked or daycare.waiting != waiting { panic("two children share an id") }
   daycare
 }
+
+// The owner's cases have children of four, and room for two of them alone or four with a helper.
+pub fn older_child(name: Str, hours: Hours, until: Str? = none) -> Child {
+  child(name, "2023-01-01", hours, from: "2026-01-01", until: until)
+}
+
+pub fn two_or_four(
+  booked: List<Child>,
+  helper: Helper? = none,
+  waiting: List<Child> = [],
+) -> Daycare {
+  var daycare = small_daycare(booked, helper, waiting)
+  daycare.license.with_helper.children = 4
+  daycare
+}

@@ -1,4 +1,5 @@
 // Which form is open, if any.
+import ../rules/calendar { Day }
 import ../rules/entry { Role }
 import ../rules/hour_sets { SetId }
 import ../rules/roster { Person }
@@ -8,6 +9,7 @@ pub type Form =
   | new_person(Role)
   | details(Person)
   | hours(Person, SetId)
+  | change(Person, day: Day?)
   | license
   | first_license
   | restore

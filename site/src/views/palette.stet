@@ -48,6 +48,11 @@ view Details(person: Person) {
     <button class="ghost small" on.click={forms.open(:hours(person, brush.set))}>
       <Icon name={icons.clock}/>"Type hours"
     </button>
+    if person is not :waiting(_) {
+      <button class="ghost small" on.click={forms.open(:change(person, none))}>
+        <Icon name={icons.calendar_clock}/>"Change from a date"
+      </button>
+    }
     <button class="ghost small" on.click={forms.open(:details(person))}>
       <Icon name={icons.pencil}/>"Edit details"
     </button>

@@ -1,15 +1,17 @@
 // Which of someone's sets of hours the brush is on, and the dates that it covers.
 import ../rules/hour_sets { sets_of }
-import ../rules/people { Attendance }
+import ../rules/roster { Person }
 import ../state/brush
+import ../state/forms
 import ./words
 
-pub view SetPicker(attendance: Attendance) {
-  live sets = sets_of(attendance)
+pub view SetPicker(person: Person) {
+  live attendance = person.attendance()
+  live sets = sets_of(@attendance)
 
   <div class="set-picker">
     if @sets.size == 1 {
-      <p>"Hours for " <b>{words.set_dates(attendance, :first)}</b></p>
+      <p>"Hours for " <b>{words.set_dates(@attendance, :first)}</b></p>
     } else {
       <label for="hours-for">"Hours for"</label>
       <select
@@ -18,9 +20,14 @@ pub view SetPicker(attendance: Attendance) {
         on.change={brush.choose(@sets[value])}
       >
         for index, set in @sets key index {
-          <option value="{index}">{words.set_dates(attendance, set)}</option>
+          <option value="{index}">{words.set_dates(@attendance, set)}</option>
         }
       </select>
+      if brush.set is :change(day) {
+        <button class="ghost small" on.click={forms.open(:change(person, day))}>
+          "Move or remove"
+        </button>
+      }
     }
   </div>
 }

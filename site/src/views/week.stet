@@ -20,7 +20,7 @@ pub view WeekGrid(monday: Day) {
     style.--most-allowed={store.daycare.license.with_helper.children}
   >
     if brush.person is some(person) and person is not :waiting(_) {
-      <SetPicker attendance={person.attendance()}/>
+      <SetPicker person={person}/>
     }
     <HourMarks/>
     <div id="days">
