@@ -11,7 +11,7 @@ import ./words
 pub view MonthsAhead() {
   <section class="panel" aria-label="When places open">
     <header><h2>"When places open"</h2></header>
-    if not store.daycare.booked.is_empty() { <Timeline/> }
+    <Timeline/>
     if store.upcoming.is_empty() {
       <p class="empty">"Nobody changes age group, starts or leaves in your planning period."</p>
     }

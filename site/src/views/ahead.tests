@@ -1,5 +1,8 @@
 import test_tabs { css, open_tab }
-import ../rules/samples { between, child, helper_for, small_daycare, workweek }
+import ../rules/hours { Hours }
+import ../rules/samples {
+  between, changing, child, helper_changing, helper_for, small_daycare, workweek,
+}
 import ./visits { open_with, style_of, text_of }
 
 with test_tabs
@@ -58,4 +61,25 @@ test "the timeline draws each stay by age group" {
 
   // Noah's birthday is 45 days into a timeline of 53 weeks.
   expect style_of(tab, "[data-name=Noah] .phase.toddler").contains("left: 12.129")
+}
+
+test "the timeline marks each change in a stay, the helper's too" {
+  leaver = child("Leo", "2026-06-01", all_day, until: "2027-06-30")
+  leo = changing(
+    changing(leaver, "2027-04-15", between(workweek, 800, 1200)),
+    "2027-07-01",
+    all_day,
+  )
+  rosa = helper_changing(helper_for(all_day), "2027-07-12", Hours {})
+  tab = open_with(small_daycare([leo], rosa))
+  expect tab.name_of(css("[data-name=Leo] .change-mark")) == "From Apr 15, 2027: Mon–Fri 8am–12pm"
+  expect style_of(tab, "[data-name=Leo] .change-mark").contains("left: 12.129")
+  expect tab.name_of(css("[data-name=Rosa] .change-mark"))
+    == "From Jul 12, 2027: Away, with no hours"
+}
+
+test "with no children, there's a timeline only if the helper's hours change" {
+  rosa = helper_for(all_day)
+  (helper, count) = each((rosa, 0), (helper_changing(rosa, "2027-07-12", Hours {}), 1))
+  expect open_with(small_daycare([], helper)).count(css(".timeline")) == count
 }

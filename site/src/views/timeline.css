@@ -14,6 +14,17 @@
   background: var(--fill);
 }
 
+.change-mark {
+  position: absolute;
+  top: 50%;
+  width: 0.7rem;
+  height: 0.7rem;
+  border: 1.5px solid var(--card);
+  background: var(--foreground);
+  translate: -50% -50%;
+  rotate: 45deg;
+}
+
 .offered .name { font-weight: 400; font-style: italic; }
 
 .offered .phase {
