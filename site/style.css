@@ -72,6 +72,14 @@ main {
 /* A tooltip may lie over a lane, and mustn't get in the way of painting it. */
 [role="tooltip"] { pointer-events: none; }
 
+/* Book's question has a line for each thing that she should read. One that wraps is indented. */
+dialog.confirm:has(.primary) p {
+  white-space: pre-line;
+  text-indent: 1em hanging each-line;
+  line-height: 1.7;
+  color: var(--foreground);
+}
+
 .hint { margin: 0; font-size: 0.8rem; color: var(--muted-foreground); }
 .toolbar { display: flex; gap: 0.25rem; margin-left: auto; }
 .pair { display: grid; grid-template-columns: repeat(auto-fit, minmax(8.5rem, 1fr)); gap: 0.75rem; align-items: end; width: 100%; }

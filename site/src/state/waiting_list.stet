@@ -19,7 +19,7 @@ pub action book(child: Child, hours: Hours, start: Day) {
   question = "Book {child.name} from {words.full_date(start)}?"
   effects = outlook.setbacks(store.forecast, child, hours, start).map(describe)
   closed = store.daycare.open.closed_part(hours)
-  detail = words.booked_hours(hours, closed) + effects.map(it => " {it}").join("")
+  detail = words.booked_hours(hours, closed) + effects.map(it => "\n{it}").join("")
   if not await dialog.confirm(question, detail: detail, accept: "Book the place") { return }
 
   today = store.today

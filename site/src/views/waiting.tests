@@ -181,3 +181,18 @@ test "the page shows the model's dates for a drawn daycare, and after each booki
     expect model.illegal_days(daycare, today) == illegal_days
   }
 }
+
+test "the question has a line for the hours, the warning and each family that's pushed back" {
+  set_time_limit(120s)
+  saturdays = between([:saturday], 800, 900)
+  families = ["Ava", "Bo", "Cy"].map(name => child(name, "2026-10-01", saturdays))
+  tab = open_with(small_daycare([], waiting: [ava]))
+  tab.click("Book Ava")
+  one_line = tab.bounding_box(css("dialog p")).height
+  tab.press("escape")
+  tab.store(:local, "daycare", json.encode(small_daycare([], waiting: families)))
+  tab.click("Book Ava")
+  expect (tab.bounding_box(css("dialog p")).height / one_line).round() == 4.0
+  expect text_of(tab, "dialog p")
+    == "Sat 8am–9am. Outside your opening hours: Sat 8am–9am. Bo would no longer have a place. Cy would no longer have a place."
+}

@@ -34,7 +34,7 @@ pub fn closed_warning(closed: Hours) -> Text { "Outside your opening hours: {hou
 
 // Returns the hours that a booking is for, with a warning if she's closed for any of them.
 pub fn booked_hours(week: Hours, closed: Hours) -> Text {
-  if closed.is_empty() { "{hours(week)}." } else { "{hours(week)}. {closed_warning(closed)}" }
+  if closed.is_empty() { "{hours(week)}." } else { "{hours(week)}.\n{closed_warning(closed)}" }
 }
 
 // Gathers the days that have the same text, and returns their names with it.
