@@ -23,9 +23,15 @@ import ./views/week { WeekGrid }
 import ./views/words
 
 // No place is booked until she has said yes, to a question with the warning that it relies on.
-claim before offers.accept(hours: hours, warned_of: closed) {
+claim before offers.accept(
+  asking: asking,
+  hours: hours,
+  start: start,
+  warned_of: closed,
+  moves_up: moves_up,
+) {
   any dialog.confirm(detail: detail) returned true {
-    detail.starts_with(words.booked_hours(hours, closed))
+    detail.starts_with(words.booked_hours(hours, start, asking.attendance.hours, moves_up, closed))
   }
 }
 

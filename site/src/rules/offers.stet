@@ -3,7 +3,7 @@ import ./calendar { Day, EnteredDay, Period, Weekday, weekday_of }
 import ./daycare { Daycare, OpeningHours, has_same_settings }
 import ./forecast { Forecast }
 import ./hours { Hours, quarters_per_day }
-import ./people { Attendance, Child }
+import ./people { Attendance, Child, HoursChange }
 
 // Whether every quarter hour of a day would be within the limits, with this child added.
 spec fn is_safe_day(daycare: Daycare, child: Child, day: Day) -> Bool {
@@ -11,7 +11,7 @@ spec fn is_safe_day(daycare: Daycare, child: Child, day: Day) -> Bool {
     count = daycare.headcount(day, quarter)
     limits = if count.has_helper { daycare.license.with_helper } else { daycare.license.alone }
     is_there = not child.attendance.has_ended_by(day)
-      and child.attendance.hours.has(weekday_of(day), quarter)
+      and child.attendance.hours_on(day).has(weekday_of(day), quarter)
     is_infant = day < child.turns(daycare.license.infant_months)
     count.children + (if is_there { 1 } else { 0 }) <= limits.children
       and count.infants + (if is_there and is_infant { 1 } else { 0 }) <= limits.infants
@@ -34,7 +34,7 @@ fn could_start(child: Child, day: Day, period: Period) -> Bool {
   period.first <= day <= period.last - 6
     and child.born <= day
     and child.attendance.covers(day)
-    and child.attendance.hours.has_day(weekday_of(day))
+    and child.attendance.hours_on(day).has_day(weekday_of(day))
 }
 
 // Whether a child would leave early enough that planning further ahead couldn't give them a start.
@@ -62,7 +62,7 @@ fn fits_on(forecast: Forecast, child: Child, day: Day) -> Bool {
 
   weekday = weekday_of(day)
   is_infant = forecast.daycare.license.is_infant(child, day)
-  for visit in child.attendance.hours.visits {
+  for visit in child.attendance.hours_on(day).visits {
     if visit.weekday != weekday { continue }
     for quarter in visit.from..visit.to {
       if not forecast.has_room(day, quarter, is_infant) { return false }
@@ -103,33 +103,51 @@ pub fn earliest_start(forecast: Forecast, child: Child) -> Day? {
   first_possible_start(child, forecast.period, from)
 }
 
-// Whether a family is still waiting just as it was, and this start is still safe with these hours.
-spec fn is_bookable(
+// Whether it's safe to start with these hours, and to keep them or else to move up, on the day
+// `moves_up`, to those that were asked for. That day has to leave a week of the period too.
+pub spec fn is_safe_offer(
   daycare: Daycare,
   asking: Child,
   hours: Hours,
   start: Day,
+  moves_up: Day?,
   period: Period,
 ) -> Bool {
-  child = asking.with_hours(hours)
-  daycare.waiting.has(asking)
-    and could_start(child, start, period)
-    and every day in start..=period.last { is_safe_day(daycare, child, day) }
+  starting = asking.with_hours(hours)
+  could_start(starting, start, period)
+    and (if moves_up is some(day) { start < day and could_start(asking, day, period) })
+    and every day in start..=period.last {
+      is_safe_day(
+        daycare,
+        if moves_up is some(from) and from <= day { asking } else { starting },
+        day,
+      )
+    }
 }
 
 // Gives a waiting child a place from `start`, for the hours that they asked for or those of a
-// suggestion. Another tab may have changed things since the offer was shown, so it's checked again,
-// and the result says whether it was booked.
+// suggestion, from which they may move up. Another tab may have changed things since the offer was
+// shown, so it's checked again, and the result says whether it was booked.
 pub fn book(
   edit daycare: Daycare,
   asking: Child,
   hours: Hours,
   start: EnteredDay,
   period: Period,
+  moves_up: EnteredDay? = none,
 ) -> Bool {
   spec placed = Child {
     ..asking,
-    attendance: Attendance { ..asking.attendance, hours, first_day: start },
+    attendance: Attendance {
+      ..asking.attendance,
+      hours,
+      first_day: start,
+      changes: if moves_up is some(day) {
+        [HoursChange { day, hours: asking.attendance.hours }]
+      } else {
+        []
+      },
+    },
   }
 
   claim if result {
@@ -146,7 +164,9 @@ pub fn book(
   claim has_same_settings(old daycare, daycare) and daycare.helper == old daycare.helper
 
   // A safe place is never refused, and the days before it begins aren't touched.
-  claim result == is_bookable(old daycare, asking, hours, start, period)
+  claim result
+    == ((old daycare).waiting.has(asking)
+      and is_safe_offer(old daycare, asking, hours, start, moves_up, period))
   claim every day in period.first..start {
     every quarter in 0..quarters_per_day {
       daycare.headcount(day, quarter) == (old daycare).headcount(day, quarter)
@@ -162,15 +182,24 @@ pub fn book(
     }
   }
 
-  child = asking.with_hours(hours)
+  var child = asking.with_hours(hours)
   if not daycare.waiting.has(asking) { return false }
   if not could_start(child, start, period) { return false }
+  if moves_up is some(day) {
+    if day <= start or not could_start(asking, day, period) { return false }
+    child.attendance.changes = [HoursChange { day, hours: asking.attendance.hours }]
+  }
+
   if last_misfit(Forecast(daycare, period), child) is some(day) and day >= start { return false }
 
-  var newcomer = child
-  newcomer.attendance.first_day = start
-  daycare.put_booked(newcomer)
+  child.attendance.first_day = start
+  daycare.put_booked(child)
   true
+}
+
+// Returns the quarter hours of an offer in which she's closed, before or after any moving up.
+pub fn closed_hours(open: OpeningHours, asking: Child, hours: Hours, moves_up: Day?) -> Hours {
+  open.closed_part(if moves_up is none { hours } else { hours.plus(asking.attendance.hours) })
 }
 
 spec fn is_open_or_warned(open: OpeningHours, hours: Hours, warned_of: Hours) -> Bool {
@@ -192,13 +221,17 @@ pub fn accept(
   start: EnteredDay,
   today: EnteredDay,
   warned_of: Hours,
+  moves_up: EnteredDay? = none,
 ) -> Bool {
   spec period = (old daycare).period_from(today)
 
   // She never promises a quarter hour in which she's closed without having been told of it.
   claim result
-    == (is_bookable(old daycare, asking, hours, start, period)
-      and is_open_or_warned((old daycare).open, hours, warned_of))
+    == ((old daycare).waiting.has(asking)
+      and is_safe_offer(old daycare, asking, hours, start, moves_up, period)
+      and is_open_or_warned((old daycare).open, hours, warned_of)
+      and (moves_up is none
+        or is_open_or_warned((old daycare).open, asking.attendance.hours, warned_of)))
   claim if not result { identical(daycare, old daycare) }
 
   // A booking never stretches the period over days that it wasn't checked against.
@@ -213,6 +246,9 @@ pub fn accept(
   }
 
   // Another tab may have shortened her opening hours since she was asked.
-  if not daycare.open.closed_part(hours).minus(warned_of).is_empty() { return false }
-  book(edit daycare, asking, hours, start, daycare.period_from(today))
+  if not closed_hours(daycare.open, asking, hours, moves_up).minus(warned_of).is_empty() {
+    return false
+  }
+
+  book(edit daycare, asking, hours, start, daycare.period_from(today), moves_up: moves_up)
 }

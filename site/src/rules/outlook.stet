@@ -133,6 +133,12 @@ pub fn Outlook.new(forecast: Forecast, child: Child) -> Outlook {
 
   claim every other in result.alternatives { is_fair(forecast, child, other, result.start) }
 
+  // It's as safe to take a suggestion only until the earliest start, and to move up then.
+  claim every other in result.alternatives {
+    hours = other.child.attendance.hours
+    offers.is_safe_offer(forecast.daycare, child, hours, other.start, result.start, forecast.period)
+  }
+
   start = offers.earliest_start(forecast, child)
   last_misfit = offers.last_misfit(forecast, child)
   obstacle = obstacle_for(forecast, child, last_misfit)
@@ -177,9 +183,18 @@ pub fn Outlook.causes(self) -> List<Cause> {
 pub data Setback { name: Text, was: Day, becomes: Day? }
 
 // Returns what booking this child would cost the others who are waiting.
-pub fn setbacks(forecast: Forecast, child: Child, hours: Hours, start: Day) -> List<Setback> {
+pub fn setbacks(
+  forecast: Forecast,
+  child: Child,
+  hours: Hours,
+  start: Day,
+  moves_up: Day? = none,
+) -> List<Setback> {
   var daycare = copy forecast.daycare
-  if not offers.book(edit daycare, child, hours, start, forecast.period) { return [] }
+  if not offers.book(edit daycare, child, hours, start, forecast.period, moves_up: moves_up) {
+    return []
+  }
+
   afterward = Forecast(daycare, forecast.period)
   daycare.waiting.filter_map(other => {
     was = try offers.earliest_start(forecast, other)

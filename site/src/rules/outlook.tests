@@ -1,7 +1,7 @@
 import ./drawn
 import ./milestones { milestones_in }
 import ./model
-import ./people { Attendance }
+import ./people { Attendance, HoursChange }
 import ./samples { between, child, day, small_daycare, spring, workweek }
 
 const all_day = between(workweek, 800, 1700)
@@ -37,6 +37,14 @@ test "the first breach is found, however far ahead it is" {
   expect breach?.day == spring.last and breach?.hours == between([:wednesday], 1645, 1700)
 }
 
+fn model_setbacks(before: Daycare, after: Daycare, today: Day) -> List<Setback> {
+  after.waiting.filter_map(other => {
+    was = try model.first_start(before, other, today)
+    becomes = model.first_start(after, other, today)
+    if becomes == was { none } else { some(Setback { name: other.name, was, becomes }) }
+  })
+}
+
 test "before a booking, just the families whose date it moves are named" (seed: u64) {
   set_time_limit(120s)
   scene = drawn.scene(seed)
@@ -46,13 +54,7 @@ test "before a booking, just the families whose date it moves are named" (seed: 
     var after = copy before
     hours = asking.attendance.hours
     expect offers.accept(edit after, asking, hours, start, today, warned_of: hours)
-    expected = after.waiting.filter_map(other => {
-      was = try model.first_start(before, other, today)
-      becomes = model.first_start(after, other, today)
-      if becomes == was { none } else { some(Setback { name: other.name, was, becomes }) }
-    })
-
-    expect setbacks(forecast, asking, hours, start) == expected
+    expect setbacks(forecast, asking, hours, start) == model_setbacks(before, after, today)
   }
 }
 
@@ -299,4 +301,40 @@ test "only infants are involved when just the infant limit is broken" {
   owen = child("Owen", "2023-01-01", all_day)
   expect breach.involves(ava, license) and not breach.involves(owen, license)
   expect Breach { ..breach, of_children: true }.involves(owen, license)
+}
+
+test "moving up books one change, breaks no limit, and names just those whom it pushes back" (
+  seed: u64,
+) {
+  set_time_limit(120s)
+  scene = drawn.scene(seed)
+  (before, today, forecast) = (scene.daycare, scene.today, scene.forecast())
+  for asking in before.waiting {
+    outlook = Outlook(forecast, asking)
+    moves_up = outlook.start else continue
+    for suggestion in outlook.alternatives {
+      (asked, hours, start) =
+        (asking.attendance.hours, suggestion.child.attendance.hours, suggestion.start)
+      var after = copy before
+      expect offers.accept(
+        edit after,
+        asking,
+        hours,
+        start,
+        today,
+        hours.plus(asked),
+        moves_up: moves_up,
+      )
+      expect after.booked.last()?.attendance == Attendance {
+        hours,
+        first_day: start,
+        last_day: asking.attendance.last_day,
+        changes: [HoursChange { day: moves_up, hours: asked }],
+      }
+
+      expect model.illegal_days(after, today) == model.illegal_days(before, today)
+      expect setbacks(forecast, asking, hours, start, moves_up: moves_up)
+        == model_setbacks(before, after, today)
+    }
+  }
 }

@@ -13,17 +13,21 @@ import ./store
 
 pub live outlooks = store.daycare.waiting.map(child => Outlook(store.forecast, child))
 
-pub action book(child: Child, hours: Hours, start: Day) {
+// On the day `moves_up`, the child goes from `hours` to those that they asked for.
+pub action book(child: Child, hours: Hours, start: Day, moves_up: Day? = none) {
   skip if running
 
   question = "Book {child.name} from {words.full_date(start)}?"
-  effects = outlook.setbacks(store.forecast, child, hours, start).map(describe)
-  closed = store.daycare.open.closed_part(hours)
-  detail = words.booked_hours(hours, closed) + effects.map(it => "\n{it}").join("")
+  effects = outlook.setbacks(store.forecast, child, hours, start, moves_up: moves_up).map(describe)
+  closed = offers.closed_hours(store.daycare.open, child, hours, moves_up)
+  detail = words.booked_hours(hours, start, child.attendance.hours, moves_up, closed)
+    + effects.map(it => "\n{it}").join("")
   if not await dialog.confirm(question, detail: detail, accept: "Book the place") { return }
 
   today = store.today
-  if store.change(it => offers.accept(edit it, child, hours, start, today, warned_of: closed)) {
+  if store.change(
+    it => offers.accept(edit it, child, hours, start, today, warned_of: closed, moves_up: moves_up)
+  ) {
     brush.pick(:child(child.id))
     shown_week.show(start)
     toasts.show("{child.name} starts on {words.full_date(start)}.", kind: :success)

@@ -105,7 +105,9 @@ test "if another tab changes her opening hours, a yes books only what the questi
 }
 
 fn expected_warning(daycare: Daycare, child: Child) -> Text? {
-  closed = model.closed_part(daycare.open, child.attendance.hours)
+  var hours = copy child.attendance.hours
+  for change in child.attendance.changes { hours = hours.plus(change.hours) }
+  closed = model.closed_part(daycare.open, hours)
   if closed.is_empty() { none } else { some(words.hours(closed)) }
 }
 

@@ -19,7 +19,7 @@ p { margin: 0; line-height: 1.4; }
 
 .closed-hours svg { flex: none; margin-top: 0.15em; }
 
-.offer, .suggestion {
+.offer, .suggestion, .move-up {
   display: grid;
   grid-template-columns: minmax(0, 1fr) auto;
   align-items: center;
@@ -35,5 +35,6 @@ p { margin: 0; line-height: 1.4; }
 .unplaced { background: var(--warning-soft); }
 .unplaced strong { color: var(--warning); }
 .reason { grid-column: 1 / -1; font-size: 0.78rem; }
-.suggestion { padding-block: 0.25rem; background: var(--muted); }
-.suggestion button { border: 1px solid var(--border); background: var(--card); }
+.suggestion, .move-up { padding-block: 0.25rem; background: var(--muted); }
+.move-up { margin: -0.2rem 0 0 0.75rem; }
+.suggestion button, .move-up button { border: 1px solid var(--border); background: var(--card); }

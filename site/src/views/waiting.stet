@@ -2,6 +2,7 @@
 import icons { Icon }
 import extra/sortable { Move, Sortable }
 import ../rules/alternatives { Alternative }
+import ../rules/calendar { Day }
 import ../rules/outlook { Outlook }
 import ../rules/people { Child }
 import ../state/brush
@@ -85,6 +86,9 @@ view Family(outlook: Outlook) {
     <Offer outlook={outlook}/>
     for index, alternative in outlook.alternatives key index {
       <Suggestion asking={@child} alternative={alternative}/>
+      if outlook.start is some(day) {
+        <MoveUp asking={@child} alternative={alternative} day={day}/>
+      }
     }
   </article>
 }
@@ -121,6 +125,25 @@ view Suggestion(asking: Child, alternative: Alternative) {
       class="ghost small"
       aria-label="Book {alternative.child.name} to {@change}"
       on.click={waiting_list.book(asking, alternative.child.attendance.hours, alternative.start)}
+    >
+      "Book"
+    </button>
+  </div>
+}
+
+// A suggestion that's only taken until the family's earliest start.
+view MoveUp(asking: Child, alternative: Alternative, day: Day) {
+  live hours = alternative.child.attendance.hours
+
+  <div class="move-up">
+    <p>
+      "Or start that way on " <b>{words.full_date(alternative.start)}</b>
+      ", and move up to the hours that they asked for on " <b>{words.full_date(day)}</b> "."
+    </p>
+    <button
+      class="ghost small"
+      aria-label="Book {asking.name} to {offer_words.change(alternative)}, and move up later"
+      on.click={waiting_list.book(asking, @hours, alternative.start, moves_up: day)}
     >
       "Book"
     </button>
