@@ -35,6 +35,7 @@
 
 .clash { bottom: 0; height: 100%; border-radius: 4px; background: var(--stripes) bottom / 100% 5px no-repeat, color-mix(in srgb, var(--over) 30%, transparent); }
 
+.other-visit span { overflow: hidden; text-overflow: ellipsis; }
 .split-lane { height: 3rem; }
 .split-lane .visit { bottom: 50%; }
 .split-lane .other-visit, .split-lane .prompt { top: 50%; }

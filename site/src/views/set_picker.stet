@@ -1,4 +1,5 @@
 // Which of someone's sets of hours the brush is on, and the dates that it covers.
+import icons { Icon }
 import ../rules/hour_sets { sets_of }
 import ../rules/roster { Person }
 import ../state/brush
@@ -25,7 +26,7 @@ pub view SetPicker(person: Person) {
       </select>
       if brush.set is :change(day) {
         <button class="ghost small" on.click={forms.open(:change(person, day))}>
-          "Move or remove"
+          <Icon name={icons.pencil}/>"Move or remove"
         </button>
       }
     }
