@@ -22,9 +22,11 @@ fn count_day(daycare: Daycare, day: Day) -> DayCount {
   weekday = weekday_of(day)
   enrolled = daycare.booked.filter(child => child.attendance.covers(day))
   infants = enrolled.filter(child => daycare.license.is_infant(child, day))
+  all_hours = enrolled.map(child => child.attendance.hours_on(day))
+  infant_hours = infants.map(child => child.attendance.hours_on(day))
   quarters = List.filled_by(quarters_per_day, quarter => Headcount {
-    children: enrolled.count(child => child.attendance.hours_on(day).has(weekday, quarter)),
-    infants: infants.count(child => child.attendance.hours_on(day).has(weekday, quarter)),
+    children: all_hours.count(hours => hours.has(weekday, quarter)),
+    infants: infant_hours.count(hours => hours.has(weekday, quarter)),
     has_helper: daycare.has_helper(day, quarter),
   })
 
