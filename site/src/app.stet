@@ -23,15 +23,14 @@ import ./views/week { WeekGrid }
 import ./views/words
 
 // No place is booked until she has said yes, to a question with the warning that it relies on.
-claim before offers.accept(
-  asking: asking,
-  hours: hours,
-  start: start,
-  warned_of: closed,
-  moves_up: moves_up,
-) {
+claim before offers.accept(asking: asking, hours: hours, warned_of: closed, moves_up: moves_up) {
   any dialog.confirm(detail: detail) returned true {
-    detail.starts_with(words.booked_hours(hours, start, asking.attendance.hours, moves_up, closed))
+    if moves_up is none {
+      detail.starts_with(words.booked_hours(hours, closed))
+    } else {
+      detail.contains(words.hours(hours))
+        and detail.contains(words.booked_hours(asking.attendance.hours, closed))
+    }
   }
 }
 

@@ -176,7 +176,15 @@ pub fn Daycare.period_from(self, today: EnteredDay) -> Period {
   claim result.last < months_after(today, 36) + 7
 
   var last = max(today, months_after(today, @planning_months) - 1)
-  for child in @booked {
+  for index, child in @booked {
+    invariant every done in @booked[..index] {
+      every day: Day {
+        if day <= latest_start(today) and changes_in_stay_on(done.attendance, day) {
+          day + 6 <= last
+        }
+      }
+    }
+
     start = child.attendance.first_day
     if start <= latest_start(today) { last = max(last, start + 6) }
     if last_change(child.attendance, today) is some(day) { last = max(last, day + 6) }
@@ -191,6 +199,16 @@ pub fn Daycare.period_from(self, today: EnteredDay) -> Period {
 
 // Returns the day of someone's last change that's inside their stay and within three years.
 fn last_change(attendance: Attendance, today: EnteredDay) -> Day? {
+  claim if result is some(day) {
+    day <= latest_start(today) and changes_in_stay_on(attendance, day)
+  }
+
+  claim every day: Day {
+    if day <= latest_start(today) and changes_in_stay_on(attendance, day) {
+      result is some(last) and day <= last
+    }
+  }
+
   latest = latest_start(today)
   attendance.changes.last_where(it => it.day <= latest and attendance.covers(it.day))?.day
 }

@@ -118,6 +118,7 @@ pub data Outlook {
 }
 
 pub fn Outlook.new(forecast: Forecast, child: Child) -> Outlook {
+  require child.attendance.changes.is_empty()
   claim result.child == child
   claim result.start == offers.earliest_start(forecast, result.child)
 

@@ -20,8 +20,14 @@ pub action book(child: Child, hours: Hours, start: Day, moves_up: Day? = none) {
   question = "Book {child.name} from {words.full_date(start)}?"
   effects = outlook.setbacks(store.forecast, child, hours, start, moves_up: moves_up).map(describe)
   closed = offers.closed_hours(store.daycare.open, child, hours, moves_up)
-  detail = words.booked_hours(hours, start, child.attendance.hours, moves_up, closed)
-    + effects.map(it => "\n{it}").join("")
+  last_lines = effects.map(it => "\n{it}").join("")
+  detail = if moves_up is some(day) {
+    later = words.booked_hours(child.attendance.hours, closed)
+    in_two_sets(words.full_date(start), words.hours(hours), words.full_date(day), later, last_lines)
+  } else {
+    words.booked_hours(hours, closed) + last_lines
+  }
+
   if not await dialog.confirm(question, detail: detail, accept: "Book the place") { return }
 
   today = store.today
@@ -34,6 +40,16 @@ pub action book(child: Child, hours: Hours, start: Day, moves_up: Day? = none) {
   } else {
     toasts.show("Things have changed since that offer, so it wasn’t booked.", kind: :error)
   }
+}
+
+fn in_two_sets(start: Str, first: Str, moves_up: Str, later: Str, last_lines: Str) -> Text {
+  claim result.contains(first) and result.contains(later)
+
+  (opening, middle) = ("From {start}: ", ".\nFrom {moves_up}: ")
+  text = opening + first + middle + later + last_lines
+  proof appears_at_starts_with(text, first, opening.size)
+  proof appears_at_starts_with(text, later, opening.size + first.size + middle.size)
+  text
 }
 
 fn describe(setback: Setback) -> Text {

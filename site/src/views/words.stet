@@ -32,16 +32,9 @@ pub fn hours_or_away(week: Hours) -> Text {
 
 pub fn closed_warning(closed: Hours) -> Text { "Outside your opening hours: {hours(closed)}." }
 
-// Returns a line for each set of hours that a booking is for, and a warning if she's closed for any
-// of them.
-pub fn booked_hours(week: Hours, start: Day, asked: Hours, moves_up: Day?, closed: Hours) -> Text {
-  sets = if moves_up is some(day) {
-    "From {full_date(start)}: {hours(week)}.\nFrom {full_date(day)}: {hours(asked)}."
-  } else {
-    "{hours(week)}."
-  }
-
-  if closed.is_empty() { sets } else { "{sets}\n{closed_warning(closed)}" }
+// Returns the hours that a booking is for, with a warning if she's closed for any of them.
+pub fn booked_hours(week: Hours, closed: Hours) -> Text {
+  if closed.is_empty() { "{hours(week)}." } else { "{hours(week)}.\n{closed_warning(closed)}" }
 }
 
 // Gathers the days that have the same text, and returns their names with it.
