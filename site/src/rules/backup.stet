@@ -1,4 +1,5 @@
 import json { Json }
+import ./closures { Closure }
 import ./daycare { Daycare, OpeningHours, PlanningMonths, have_no_changes }
 import ./hours { Hours, has_same_times, is_tidy }
 import ./license { License }
@@ -14,6 +15,7 @@ data Backup {
   booked: List<Child> = [],
   waiting: List<Child> = [],
   is_example: Bool = false,
+  closures: List<Closure> = [],
 }
 
 Backup is Json { is_saved = true }
@@ -38,6 +40,7 @@ spec fn holds_all_of(backup: Backup, daycare: Daycare) -> Bool {
     and daycare.open == backup.open
     and daycare.planning_months == backup.planning_months
     and daycare.is_example == backup.is_example
+    and daycare.closures == backup.closures
     and are_same_children(backup.booked, daycare.booked)
     and are_same_children(backup.waiting, daycare.waiting)
     and match (backup.helper, daycare.helper) {
@@ -75,6 +78,7 @@ fn restored(backup: Backup) -> Daycare {
   var daycare = Daycare(backup.license, backup.open)
   daycare.planning_months = backup.planning_months
   daycare.is_example = backup.is_example
+  daycare.closures = backup.closures
   daycare.helper = backup.helper.map(it => Helper { ..it, attendance: tidied(it.attendance) })
   daycare.set_children(
     backup.booked.map(it => Child { ..it, attendance: tidied(it.attendance) }),

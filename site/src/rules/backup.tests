@@ -1,6 +1,6 @@
 import ./drawn
 import ./hours { Hours }
-import ./samples { between, changing, child, day, helper_for, small_daycare, workweek }
+import ./samples { between, changing, child, closed, day, helper_for, small_daycare, workweek }
 
 test "children who share an id in a file are told apart, and nothing else changes" {
   twin = child("Ann", "2026-06-01", between(workweek, 800, 1700))
@@ -69,4 +69,20 @@ test "a file is refused if two changes share a day, or a waiting family has one"
   expect read_backup(file.replace("{day("2027-04-02")}", "{day("2027-04-01")}")) is none
   waiting = Backup { license: daycare.license, open: daycare.open, waiting: [ann] }
   expect read_backup(json.encode(waiting)) is none
+}
+
+test "a backup keeps its closures, and is refused if one has dates that the form would refuse" {
+  daycare = closed(small_daycare([]), "2027-12-20", "2027-12-24")
+  file = json.encode(daycare)
+  expect read_backup(file) == daycare
+  for last in [day("2027-12-19"), day("2099-12-31") + 1] {
+    expect read_backup(file.replace("{day("2027-12-24")}", "{last}")) is none
+  }
+}
+
+test "a backup, or saved data, from before there were closures is read" {
+  daycare = small_daycare([])
+  file = json.encode(daycare).replace(`,"closures":[]`, "")
+  expect not file.contains("closures")
+  expect read_backup(file) == daycare and json.decode<Daycare>(file) == daycare
 }

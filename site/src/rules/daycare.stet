@@ -2,8 +2,9 @@
 import json { Json }
 import extra/sortable/moves { Move }
 import ./calendar { Day, EnteredDay, Period, Weekday, date_of, months_after, months_old }
+import ./closures { Closure }
 import ./hours { Hours, Time, quarters_per_day }
-import ./license { Headcount, License }
+import ./license { Headcount, License, nobody }
 import ./people { Attendance, Child, Helper }
 
 pub const max_planning_months = 36
@@ -40,6 +41,7 @@ pub type Daycare {
   pub readonly booked: List<Child> = [],
   pub readonly waiting: List<Child> = [],
   pub is_example: Bool = false,
+  pub closures: List<Closure> = [],
 }
   // Every child has an id of their own, and is on just one of the two lists.
   // allow(slow-guard): a home daycare has a few dozen children at most.
@@ -220,6 +222,13 @@ pub fn latest_start(today: EnteredDay) -> Day {
   months_after(today, max_planning_months)
 }
 
+// Whether a closure covers a date. Her weekly opening hours have no part in this.
+pub fn Daycare.is_closed(self, day: Day) -> Bool {
+  claim result == any closure in @closures { closure.first <= day and day <= closure.last }
+
+  @closures.any(closure => closure.covers(day))
+}
+
 pub fn Daycare.has_helper(self, day: Day, quarter: Int) -> Bool {
   claim result == match @helper {
     some(helper) => helper.attendance.is_present(day, quarter)
@@ -232,6 +241,14 @@ pub fn Daycare.has_helper(self, day: Day, quarter: Int) -> Bool {
 // This is the plain count that the claims are written in. The page reads a Forecast, which is
 // quicker, and is proved to agree with this.
 pub fn Daycare.headcount(self, day: Day, quarter: Int) -> Headcount {
+  // Nobody comes on a closed date, so no license can be broken on one.
+  claim if @is_closed(day) {
+    result.children == 0 and result.infants == 0 and not result.has_helper
+  }
+
+  claim if @is_closed(day) { @license.allows(result) }
+
+  if @is_closed(day) { return nobody }
   Headcount {
     children: @booked.count(child => child.attendance.is_present(day, quarter)),
     infants: @booked.count(

@@ -2,7 +2,7 @@
 import ./calendar { Day, Period, weekday_of }
 import ./daycare { Daycare }
 import ./hours { quarters_per_day }
-import ./license { Headcount }
+import ./license { Headcount, nobody }
 
 pub data DayCount { quarters: List<Headcount>, is_over: Bool }
 
@@ -18,6 +18,10 @@ spec fn is_count_of(count: DayCount, daycare: Daycare, day: Day) -> Bool {
 
 fn count_day(daycare: Daycare, day: Day) -> DayCount {
   claim is_count_of(result, daycare, day)
+
+  if daycare.is_closed(day) {
+    return DayCount { quarters: List.filled(quarters_per_day, nobody), is_over: false }
+  }
 
   weekday = weekday_of(day)
   enrolled = daycare.booked.filter(child => child.attendance.covers(day))

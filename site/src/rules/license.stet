@@ -61,6 +61,8 @@ pub fn License.age_group(self, child: Child, day: Day) -> AgeGroup {
 // Who's there in one quarter hour.
 pub data Headcount { children: Int, infants: Int, has_helper: Bool }
 
+pub const nobody = Headcount { children: 0, infants: 0, has_helper: false }
+
 pub fn Headcount.plus_one(self, is_infant: Bool) -> Headcount {
   infants = if is_infant { @infants + 1 } else { @infants }
   Headcount { ..self, children: @children + 1, infants }

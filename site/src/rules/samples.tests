@@ -1,6 +1,7 @@
 // Short ways for tests to write dates, hours and children.
 import time { Date }
 import ./calendar { EnteredDay, Period, Weekday }
+import ./closures { Closure }
 import ./daycare { Daycare, OpeningHours }
 import ./hours { Hours }
 import ./license { License, Limits }
@@ -79,5 +80,12 @@ pub fn two_or_four(
 ) -> Daycare {
   var daycare = small_daycare(booked, helper, waiting)
   daycare.license.with_helper.children = 4
+  daycare
+}
+
+pub fn closure(first: Str, last: Str) -> Closure { Closure { first: day(first), last: day(last) } }
+
+pub fn closed(take daycare: Daycare, first: Str, last: Str) -> Daycare {
+  daycare.closures.push(closure(first, last))
   daycare
 }

@@ -72,6 +72,7 @@ pub fn Settings.apply_to(self, edit daycare: Daycare) {
   require @mistake().is_empty()
   claim Settings.of(daycare) == self and daycare.helper == old daycare.helper
   claim daycare.booked == old daycare.booked and daycare.waiting == old daycare.waiting
+  claim daycare.closures == old daycare.closures
 
   daycare.license = @license
   daycare.open = OpeningHours { weekdays: @open.weekdays, from: @open.from, to: @open.to }
