@@ -5,7 +5,7 @@ import ./changes { Change, Retiming, gives, is_small, is_small_move, lists_the_m
 import ./daycare { OpeningHours }
 import ./forecast { Forecast }
 import ./hours { Hours, Visit, is_tidy, quarters_per_day }
-import ./offers { earliest_start, first_possible_start, is_safe_start }
+import ./offers { earliest_start, first_possible_start, is_safe_start, wanted_start }
 import ./people { Child }
 
 // A drop-off or a pick-up is moved by an hour at most.
@@ -44,7 +44,7 @@ pub fn alternatives(forecast: Forecast, child: Child, asked_start: Day?) -> List
   claim every found in result { is_fair(forecast, child, found, asked_start) }
 
   var found = List<Alternative>()
-  soonest = first_possible_start(child, forecast.period, forecast.period.first) else return found
+  soonest = wanted_start(child, forecast.period) else return found
   if not is_worthwhile(soonest, asked_start) { return found }
 
   // Moving the times further is only suggested if it does better than moving them less.
@@ -120,7 +120,7 @@ fn Openings.new(forecast: Forecast, child: Child) -> Openings {
   var days = List.filled(7 * quarters_per_day, forecast.period.first)
   for day in forecast.period.first..=forecast.period.last {
     if forecast.is_over(day) { days.fill(day + 1) }
-    if child.attendance.has_ended_by(day) { continue }
+    if forecast.is_closed(day) or child.attendance.has_ended_by(day) { continue }
 
     weekday = weekday_of(day)
     is_infant = forecast.daycare.license.is_infant(child, day)
@@ -150,7 +150,7 @@ fn retimed(forecast: Forecast, child: Child, openings: Openings, reach: Int) -> 
   (asked, open) = (child.attendance.hours, forecast.daycare.open)
   nearby = asked.visits.flat_map(visit => nearby_visits(visit, reach, open))
   for day in Set.of(nearby.map(visit => openings.day_for(visit))).keys().sorted() {
-    start = try first_possible_start(child, forecast.period, day)
+    start = try first_possible_start(forecast, child, day)
     if retimed_for(start, asked, open, openings, reach) is some(proposal) { return proposal }
   }
 

@@ -105,7 +105,7 @@ test "a day isn't given up if it's more than half of the hours" {
 // Returns the soonest start that any of these hours would have, if that gains a week. A family
 // whose dates have no possible first day is told that, since room isn't what they lack.
 fn best_start(forecast: Forecast, asking: Child, tried: [Hours]) -> Day? {
-  if first_possible_start(asking, forecast.period, forecast.period.first) is none { return none }
+  if wanted_start(asking, forecast.period) is none { return none }
   best = try tried.filter_map(hours => earliest_start(forecast, asking.with_hours(hours))).min()
   if best + 7 <= (earliest_start(forecast, asking) else Int.max_value()) { best } else { none }
 }
@@ -171,7 +171,7 @@ fn misses_a_retiming(forecast: Forecast, asking: Child) -> Bool {
   found = alternatives(forecast, asking, asked_start).filter(it => it.change is :retime(_))
   best = found.map(it => it.start).min() else asked_start else Int.max_value()
   start = period.days()
-      .last_where(it => it + 7 <= best and first_possible_start(asking, period, it) == it)
+      .last_where(it => it + 7 <= best and first_possible_start(forecast, asking, it) == it)
     else return false
   if model.illegal_days(daycare, period.first).any(it => it >= start) { return false }
 

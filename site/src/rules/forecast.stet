@@ -4,10 +4,11 @@ import ./daycare { Daycare }
 import ./hours { quarters_per_day }
 import ./license { Headcount, nobody }
 
-pub data DayCount { quarters: List<Headcount>, is_over: Bool }
+pub data DayCount { quarters: List<Headcount>, is_over: Bool, is_closed: Bool }
 
 spec fn is_count_of(count: DayCount, daycare: Daycare, day: Day) -> Bool {
   count.quarters.size == quarters_per_day
+    and count.is_closed == daycare.is_closed(day)
     and (every quarter in 0..quarters_per_day {
       count.quarters[quarter] == daycare.headcount(day, quarter)
     })
@@ -20,7 +21,7 @@ fn count_day(daycare: Daycare, day: Day) -> DayCount {
   claim is_count_of(result, daycare, day)
 
   if daycare.is_closed(day) {
-    return DayCount { quarters: List.filled(quarters_per_day, nobody), is_over: false }
+    return DayCount { quarters: List.filled(quarters_per_day, nobody), is_over: false, is_closed: true }
   }
 
   weekday = weekday_of(day)
@@ -35,7 +36,7 @@ fn count_day(daycare: Daycare, day: Day) -> DayCount {
   })
 
   is_over = quarters.any(count => not daycare.license.allows(count))
-  DayCount { quarters, is_over }
+  DayCount { quarters, is_over, is_closed: false }
 }
 
 pub type Forecast {
@@ -74,4 +75,11 @@ pub fn Forecast.is_over(self, day: Day) -> Bool {
   }
 
   @days[day - @period.first].is_over
+}
+
+pub fn Forecast.is_closed(self, day: Day) -> Bool {
+  require @period.has(day)
+  claim result == @daycare.is_closed(day)
+
+  @days[day - @period.first].is_closed
 }

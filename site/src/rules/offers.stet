@@ -10,7 +10,8 @@ spec fn is_safe_day(daycare: Daycare, child: Child, day: Day) -> Bool {
   every quarter in 0..quarters_per_day {
     count = daycare.headcount(day, quarter)
     limits = if count.has_helper { daycare.license.with_helper } else { daycare.license.alone }
-    is_there = not child.attendance.has_ended_by(day)
+    is_there = not daycare.is_closed(day)
+      and not child.attendance.has_ended_by(day)
       and child.attendance.hours_on(day).has(weekday_of(day), quarter)
     is_infant = day < child.turns(daycare.license.infant_months)
     count.children + (if is_there { 1 } else { 0 }) <= limits.children
@@ -20,13 +21,18 @@ spec fn is_safe_day(daycare: Daycare, child: Child, day: Day) -> Bool {
 
 // This is the promise that an offer makes.
 pub spec fn is_safe_start(forecast: Forecast, child: Child, start: Day) -> Bool {
-  could_start(child, start, forecast.period)
+  could_start(forecast.daycare, child, start, forecast.period)
     and every day in start..=forecast.period.last { is_safe_day(forecast.daycare, child, day) }
 }
 
-// Whether this could be a child's first day, if there were room. A whole week of the period has to
-// be left, or a weekday that never has room could go unchecked.
-fn could_start(child: Child, day: Day, period: Period) -> Bool {
+// Whether this could be a child's first day, if there were room.
+fn could_start(daycare: Daycare, child: Child, day: Day, period: Period) -> Bool {
+  suits_as_start(child, day, period) and not daycare.is_closed(day)
+}
+
+// Whether a first day suits a family's dates and hours. A whole week of the period has to be left,
+// or a weekday that never has room could go unchecked.
+fn suits_as_start(child: Child, day: Day, period: Period) -> Bool {
   spec days_left = period.last - day + 1
   spec would_come = any quarter in 0..quarters_per_day { child.attendance.is_present(day, quarter) }
   claim result == (day >= period.first and days_left >= 7 and day >= child.born and would_come)
@@ -42,12 +48,30 @@ pub fn leaves_early_in(child: Child, period: Period) -> Bool {
   child.attendance.last_day is some(last) and last <= period.last - 6
 }
 
-pub fn first_possible_start(child: Child, period: Period, from: Day) -> Day? {
-  claim if result is some(start) { from <= start and could_start(child, start, period) }
-  claim every day in from..(result else period.last) { not could_start(child, day, period) }
+// Returns the day on which a child would start, if there were room and no closures.
+pub fn wanted_start(child: Child, period: Period) -> Day? {
+  claim if result is some(start) { suits_as_start(child, start, period) }
+  claim every day in period.first..(result else period.last) {
+    not suits_as_start(child, day, period)
+  }
 
-  for day in from..period.last {
-    if could_start(child, day, period) { return day }
+  for day in period.first..period.last {
+    if suits_as_start(child, day, period) { return day }
+  }
+
+  none
+}
+
+pub fn first_possible_start(forecast: Forecast, child: Child, from: Day) -> Day? {
+  spec daycare = forecast.daycare
+  spec period = forecast.period
+  claim if result is some(start) { from <= start and could_start(daycare, child, start, period) }
+  claim every day in from..(result else period.last) {
+    not could_start(daycare, child, day, period)
+  }
+
+  for day in from..forecast.period.last {
+    if could_start(forecast.daycare, child, day, forecast.period) { return day }
   }
 
   none
@@ -58,7 +82,7 @@ fn fits_on(forecast: Forecast, child: Child, day: Day) -> Bool {
   claim result == is_safe_day(forecast.daycare, child, day)
 
   if forecast.is_over(day) { return false }
-  if child.attendance.has_ended_by(day) { return true }
+  if forecast.is_closed(day) or child.attendance.has_ended_by(day) { return true }
 
   weekday = weekday_of(day)
   is_infant = forecast.daycare.license.is_infant(child, day)
@@ -93,6 +117,7 @@ pub fn last_misfit(forecast: Forecast, child: Child) -> Day? {
 
 pub fn earliest_start(forecast: Forecast, child: Child) -> Day? {
   claim if result is some(start) { is_safe_start(forecast, child, start) }
+  claim if result is some(start) { not forecast.daycare.is_closed(start) }
 
   // No family is kept waiting, or turned away, when an earlier day would have been safe.
   claim every day in forecast.period.first..=forecast.period.last {
@@ -100,7 +125,7 @@ pub fn earliest_start(forecast: Forecast, child: Child) -> Day? {
   }
 
   from = if last_misfit(forecast, child) is some(day) { day + 1 } else { forecast.period.first }
-  first_possible_start(child, forecast.period, from)
+  first_possible_start(forecast, child, from)
 }
 
 // Whether it's safe to start with these hours, and to keep them or else to move up, on the day
@@ -114,8 +139,8 @@ pub spec fn is_safe_offer(
   period: Period,
 ) -> Bool {
   starting = asking.with_hours(hours)
-  could_start(starting, start, period)
-    and (if moves_up is some(day) { start < day and could_start(asking, day, period) })
+  could_start(daycare, starting, start, period)
+    and (if moves_up is some(day) { start < day and could_start(daycare, asking, day, period) })
     and every day in start..=period.last {
       is_safe_day(
         daycare,
@@ -184,9 +209,9 @@ pub fn book(
 
   var child = asking.with_hours(hours)
   if not daycare.waiting.has(asking) { return false }
-  if not could_start(child, start, period) { return false }
+  if not could_start(daycare, child, start, period) { return false }
   if moves_up is some(day) {
-    if day <= start or not could_start(asking, day, period) { return false }
+    if day <= start or not could_start(daycare, asking, day, period) { return false }
     child.attendance.changes = [HoursChange { day, hours: asking.attendance.hours }]
   }
 
@@ -233,6 +258,14 @@ pub fn accept(
       and (moves_up is none
         or is_open_or_warned((old daycare).open, asking.attendance.hours, warned_of)))
   claim if not result { identical(daycare, old daycare) }
+
+  // No family is told to come for their first day, or to move up, when the door is locked.
+  claim if result {
+    every closure in daycare.closures {
+      not (closure.first <= start <= closure.last)
+        and if moves_up is some(day) { not (closure.first <= day <= closure.last) }
+    }
+  }
 
   // A booking never stretches the period over days that it wasn't checked against.
   claim daycare.period_from(today) == period

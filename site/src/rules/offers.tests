@@ -1,6 +1,7 @@
 import ./hours { Hours }
 import ./samples {
-  between, changing, child, day, helper_changing, helper_for, small_daycare, spring, workweek,
+  between, changing, child, closed, day, helper_changing, helper_for, small_daycare, spring,
+  workweek,
 }
 
 const all_day = between(workweek, 800, 1700)
@@ -112,4 +113,24 @@ test "only a change that's inside its stay and within three years stretches the 
     expect small_daycare([leo]).period_from(spring.first).last == day(last)
     expect small_daycare([], rosa).period_from(spring.first).last == day(last)
   }
+}
+
+test "neither a start nor a move up is booked on a closed date" {
+  var daycare = closed(small_daycare([], waiting: [ava]), "2027-03-09", "2027-03-09")
+  (tuesdays, closed_day) = (between([:tuesday], 800, 1700), day("2027-03-09"))
+  expect not book(edit daycare, ava, all_day, closed_day, spring)
+  expect not book(edit daycare, ava, tuesdays, closed_day - 7, spring, moves_up: closed_day)
+  expect book(edit daycare, ava, tuesdays, closed_day - 7, spring, moves_up: closed_day + 1)
+}
+
+test "a closed date is in nobody's way, even if she may have no infants alone" {
+  rosa = helper_changing(
+    helper_changing(helper_for(all_day), "2027-04-05", Hours {}),
+    "2027-04-12",
+    all_day,
+  )
+  var daycare = small_daycare([], rosa)
+  daycare.license.alone.infants = 0
+  expect start_of(daycare, ava) == day("2027-04-12")
+  expect start_of(closed(daycare, "2027-04-05", "2027-04-09"), ava) == spring.first
 }

@@ -105,8 +105,14 @@ pub fn breach_with(forecast: Forecast, child: Child, day: Day) -> Breach {
 }
 
 // Why a child can't start as soon as the family would like. A Breach here is the last one in the
-// way.
-pub type Obstacle = no_hours | no_day_left | outside_period | already_over(Breach) | no_room(Breach)
+// way, and `closed` has the day on which they'd otherwise start.
+pub type Obstacle =
+  | no_hours
+  | no_day_left
+  | outside_period
+  | closed(Day)
+  | already_over(Breach)
+  | no_room(Breach)
 
 // `openers` are the changes that make room for the child, even if that's before they want to start.
 pub data Outlook {
@@ -125,8 +131,18 @@ pub fn Outlook.new(forecast: Forecast, child: Child) -> Outlook {
   // "There’s room as soon as they want it" is said exactly when that's so.
   claim (result.obstacle is none)
     == (result.start is not none
-      and result.start
-        == offers.first_possible_start(child, forecast.period, forecast.period.first))
+      and result.start == offers.wanted_start(child, forecast.period))
+
+  // A family that gets the first day on which she's open for them, and wanted one before it, is
+  // told that she's closed, unless a limit is broken in between.
+  spec wanted = offers.wanted_start(child, forecast.period)
+  claim every day: Day {
+    (result.obstacle == :closed(day))
+      == (wanted == day
+        and forecast.daycare.is_closed(day)
+        and result.start == offers.first_possible_start(forecast, child, day)
+        and (offers.last_misfit(forecast, child) else day - 1) < day)
+  }
 
   claim every other in result.alternatives {
     offers.is_safe_start(forecast, other.child, other.start)
@@ -157,17 +173,19 @@ pub fn Outlook.new(forecast: Forecast, child: Child) -> Outlook {
 
 fn obstacle_for(forecast: Forecast, child: Child, last_misfit: Day?) -> Obstacle? {
   if child.attendance.hours.is_empty() { return :no_hours }
-  wanted = offers.first_possible_start(child, forecast.period, forecast.period.first)
+  wanted = offers.wanted_start(child, forecast.period)
     else return if offers.leaves_early_in(child, forecast.period) {
       :no_day_left
     } else {
       :outside_period
     }
 
-  day = try last_misfit
-  if day < wanted { return none }
-  if forecast.is_over(day) { return :already_over(breach_on(forecast, day)) }
-  :no_room(breach_with(forecast, child, day))
+  if last_misfit is some(day) and day >= wanted {
+    if forecast.is_over(day) { return :already_over(breach_on(forecast, day)) }
+    return :no_room(breach_with(forecast, child, day))
+  }
+
+  if forecast.is_closed(wanted) { :closed(wanted) } else { none }
 }
 
 pub fn Outlook.is_let_in_by(self, milestone: Milestone) -> Bool { @openers.has(milestone) }

@@ -30,6 +30,12 @@ pub fn reason(outlook: Outlook, forecast: Forecast) -> Text {
       "No day that they could come is left by their last day. Check their dates and hours."
     :outside_period =>
       "Their dates fall outside your planning period, or too near its end to check a whole week."
+    :closed(_) if outlook.start is none => if leaves_early_in(outlook.child, forecast.period) {
+      "You’re closed on every day that they could start."
+    } else {
+      "You’re closed on every day in your planning period that they could start."
+    }
+    :closed(day) => "They wait only because you’re closed on {words.full_date(day)}, when they’d have started."
     :already_over(breach) => "Your booked children are over {words.limit(breach)} as late as {words.breach_time(breach)}. Fix that first."
     :no_room(breach) => "{what_makes_room(outlook, breach, forecast)} {outlook.child.name} would put you over {words.limit(breach)} as late as {words.breach_time(breach)}."
   }

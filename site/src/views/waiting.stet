@@ -52,6 +52,7 @@ view Family(outlook: Outlook) {
     brush.pick(:child(@child.id))
     shown_week.reveal_day(match outlook.obstacle {
       some(:no_room(breach) | :already_over(breach)) => breach.day
+      some(:closed(day)) => day
       else => outlook.start else store.today
     })
   }

@@ -1,0 +1,54 @@
+// What the waiting families are offered, and told, around the dates on which she's closed.
+import json
+import test_tabs { css }
+import ../rules/people { Child }
+import ../rules/samples { between, changing, child, closed, older_child, two_or_four, workweek }
+import ./visits { open_with, text_of }
+
+with test_tabs
+
+const all_day = between(workweek, 800, 1700)
+const mondays = between([:monday], 800, 1700)
+const ana = older_child("Ana", all_day)
+const ben = older_child("Ben", all_day)
+const cleo = older_child("Cleo", all_day)
+const eli = older_child("Eli", mondays)
+
+test "a family that waits only for a closure is told so, with no warning" {
+  tab = open_with(closed(two_or_four([ana], waiting: [cleo, eli]), "2027-02-26", "2027-03-02"))
+  expect text_of(tab, ".offer strong") == "Wed, Mar 3, 2027 | Mon, Mar 8, 2027"
+  expect tab.texts(css(".reason")) == List.filled(
+    2,
+    "They wait only because you’re closed on Mon, Mar 1, 2027, when they’d have started.",
+  )
+  expect tab.count(css(".closed-hours, .suggestion, .event")) == 0
+  tab.click("Book Eli")
+  expect text_of(tab, "dialog p") == "Mon 8am–5pm. Cleo would no longer have a place."
+}
+
+test "no suggestion starts, and nobody moves up, on a closed date" {
+  booked: List<Child> = [older_child("Ana", mondays, until: "2027-08-30"), ben]
+  daycare = closed(two_or_four(booked, waiting: [cleo]), "2027-03-02", "2027-03-02")
+  tab = open_with(closed(daycare, "2027-08-31", "2027-08-31"))
+  expect text_of(tab, ".offer strong") == "Wed, Sep 1, 2027"
+  expect text_of(tab, ".reason").starts_with("Room opens when Ana leaves on Aug 30.")
+  expect tab.texts(css(":is(.suggestion, .move-up) p")) == [
+    "Or Wed, Mar 3, 2027 if they do without Monday.",
+    "Or start that way on Wed, Mar 3, 2027, and move up to the hours that they asked for on Wed, Sep 1, 2027.",
+  ]
+
+  tab.click("Book Cleo to do without Monday, and move up later")
+  tab.click("Book the place")
+  starting = child("Cleo", "2023-01-01", all_day.minus(mondays), from: "2027-03-03")
+  placed = two_or_four(booked + [changing(starting, "2027-09-01", all_day)])
+  expect tab.stored(:local, "daycare")
+    == json.encode(closed(closed(placed, "2027-03-02", "2027-03-02"), "2027-08-31", "2027-08-31"))
+}
+
+test "a family whose every day is closed is told so, and may be offered another weekday" {
+  visitor = older_child("Eli", mondays, until: "2027-03-12")
+  daycare = closed(two_or_four([ana], waiting: [visitor]), "2027-03-01", "2027-03-01")
+  tab = open_with(closed(daycare, "2027-03-08", "2027-03-08"))
+  expect text_of(tab, ".offer strong, .reason, .suggestion p")
+    == "No start date yet | You’re closed on every day that they could start. | Or Tue, Mar 2, 2027 if they come on Tuesday instead of Monday."
+}
