@@ -5,7 +5,9 @@ import ./changes { Change, Retiming, gives, is_small, is_small_move, lists_the_m
 import ./daycare { OpeningHours }
 import ./forecast { Forecast }
 import ./hours { Hours, Visit, is_tidy, quarters_per_day }
-import ./offers { earliest_start, first_possible_start, is_safe_start, wanted_start }
+import ./offers {
+  days_past_period, earliest_start, first_possible_start, is_safe_start, wanted_start,
+}
 import ./people { Child }
 
 // A drop-off or a pick-up is moved by an hour at most.
@@ -134,6 +136,23 @@ fn Openings.new(forecast: Forecast, child: Child) -> Openings {
   Openings { days }
 }
 
+// Takes out the times that have no room on a date past the period, which this start depends on.
+fn Openings.for_start(self, forecast: Forecast, child: Child, start: Day) -> Openings {
+  daycare = forecast.daycare
+  var days = copy @days
+  for day in days_past_period(daycare, start, forecast.period) {
+    if child.attendance.has_ended_by(day) { continue }
+    is_infant = daycare.license.is_infant(child, day)
+    for quarter in 0..quarters_per_day {
+      if not daycare.license.has_room(daycare.headcount(day, quarter), is_infant) {
+        days[slot_of(weekday_of(day), quarter)] = day + 1
+      }
+    }
+  }
+
+  Openings { days }
+}
+
 fn Openings.day_for(self, visit: Visit) -> Day {
   slots = @days[slot_of(visit.weekday, visit.from)..slot_of(visit.weekday, visit.to)]
   slots.max() else panic("a visit is never empty")
@@ -151,7 +170,8 @@ fn retimed(forecast: Forecast, child: Child, openings: Openings, reach: Int) -> 
   nearby = asked.visits.flat_map(visit => nearby_visits(visit, reach, open))
   for day in Set.of(nearby.map(visit => openings.day_for(visit))).keys().sorted() {
     start = try first_possible_start(forecast, child, day)
-    if retimed_for(start, asked, open, openings, reach) is some(proposal) { return proposal }
+    usable = openings.for_start(forecast, child, start)
+    if retimed_for(start, asked, open, usable, reach) is some(proposal) { return proposal }
   }
 
   none

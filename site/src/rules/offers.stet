@@ -23,6 +23,55 @@ spec fn is_safe_day(daycare: Daycare, child: Child, day: Day) -> Bool {
 pub spec fn is_safe_start(forecast: Forecast, child: Child, start: Day) -> Bool {
   could_start(forecast.daycare, child, start, forecast.period)
     and every day in start..=forecast.period.last { is_safe_day(forecast.daycare, child, day) }
+    and fits_past_period(forecast.daycare, child, start, forecast.period)
+}
+
+// Closures may cover a weekday from a child's start to the end of the period. It could then be
+// always full and go unchecked, so their hours need room on the date when it next comes round.
+spec fn fits_past_period(daycare: Daycare, child: Child, start: Day, period: Period) -> Bool {
+  every day in period.last - 6..=period.last {
+    if daycare.last_open(day) < start { has_own_room(daycare, child, daycare.next_open(day)) }
+  }
+}
+
+// Whether there's room in a child's own hours, on a day that needn't be in the period.
+fn has_own_room(daycare: Daycare, child: Child, day: Day) -> Bool {
+  claim result
+    == (child.attendance.has_ended_by(day) or every quarter in 0..quarters_per_day {
+      if child.attendance.hours_on(day).has(weekday_of(day), quarter) {
+        daycare.license.has_room(
+          daycare.headcount(day, quarter),
+          daycare.license.is_infant(child, day),
+        )
+      }
+    })
+
+  if child.attendance.has_ended_by(day) { return true }
+  is_infant = daycare.license.is_infant(child, day)
+  for visit in child.attendance.hours_on(day).visits {
+    if visit.weekday != weekday_of(day) { continue }
+    for quarter in visit.from..visit.to {
+      if not daycare.license.has_room(daycare.headcount(day, quarter), is_infant) { return false }
+    }
+  }
+
+  true
+}
+
+// Returns the dates past the period that stand in for the weekdays which are closed until its end.
+pub fn days_past_period(daycare: Daycare, start: Day, period: Period) -> List<Day> {
+  List
+    .filled_by(7, offset => period.last - 6 + offset)
+    .filter(day => daycare.last_open(day) < start)
+    .map(day => daycare.next_open(day))
+}
+
+pub fn misfit_past_period(daycare: Daycare, child: Child, start: Day, period: Period) -> Day? {
+  claim (result is none) == fits_past_period(daycare, child, start, period)
+
+  days_past_period(daycare, start, period)
+    .filter(day => not has_own_room(daycare, child, day))
+    .max()
 }
 
 // Whether this could be a child's first day, if there were room.
@@ -125,7 +174,14 @@ pub fn earliest_start(forecast: Forecast, child: Child) -> Day? {
   }
 
   from = if last_misfit(forecast, child) is some(day) { day + 1 } else { forecast.period.first }
-  first_possible_start(forecast, child, from)
+  start = try first_possible_start(forecast, child, from)
+
+  // A later start would leave the same weekday unchecked.
+  if misfit_past_period(forecast.daycare, child, start, forecast.period) is none {
+    start
+  } else {
+    none
+  }
 }
 
 // Whether it's safe to start with these hours, and to keep them or else to move up, on the day
@@ -148,6 +204,12 @@ pub spec fn is_safe_offer(
         day,
       )
     }
+    and fits_past_period(
+      daycare,
+      if moves_up is none { starting } else { asking },
+      moves_up else start,
+      period,
+    )
 }
 
 // Gives a waiting child a place from `start`, for the hours that they asked for or those of a
@@ -216,6 +278,10 @@ pub fn book(
   }
 
   if last_misfit(Forecast(daycare, period), child) is some(day) and day >= start { return false }
+  in_the_end = if moves_up is none { child } else { asking }
+  if misfit_past_period(daycare, in_the_end, moves_up else start, period) is not none {
+    return false
+  }
 
   child.attendance.first_day = start
   daycare.put_booked(child)

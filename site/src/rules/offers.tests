@@ -134,3 +134,28 @@ test "a closed date is in nobody's way, even if she may have no infants alone" {
   expect start_of(daycare, ava) == day("2027-04-12")
   expect start_of(closed(daycare, "2027-04-05", "2027-04-09"), ava) == spring.first
 }
+
+// The period's last Monday is June 28.
+test "a weekday that's always full isn't missed because it's closed at the end of the period" {
+  mondays = between([:monday], 800, 1700)
+  full = small_daycare([child("Finn", "2026-06-01", mondays)], waiting: [ava])
+  var daycare = closed(full, "2027-06-28", "2027-06-28")
+  expect start_of(daycare, ava) is none
+  expect not book(edit daycare, ava, all_day, day("2027-06-22"), spring)
+  expect not book(
+    edit daycare,
+    ava,
+    all_day.minus(mondays),
+    day("2027-03-02"),
+    spring,
+    moves_up: day("2027-06-22"),
+  )
+  expect start_of(daycare, child("Ava", "2026-10-01", all_day, until: "2027-07-02"))
+    == day("2027-06-22")
+  daycare.put_booked(child("Finn", "2026-06-01", mondays, until: "2027-06-28"))
+  expect start_of(daycare, ava) == day("2027-06-22")
+}
+
+test "a closure that outlasts the period turns away nobody for whom there's room" {
+  expect start_of(closed(small_daycare([]), "2027-03-02", "2099-12-31"), ava) == spring.first
+}

@@ -96,7 +96,7 @@ pub fn first_breach(forecast: Forecast) -> Breach? {
 pub fn breach_with(forecast: Forecast, child: Child, day: Day) -> Breach {
   license = forecast.daycare.license
   counts = List.filled_by(quarters_per_day, quarter => {
-    count = forecast.headcount(day, quarter)
+    count = forecast.daycare.headcount(day, quarter)
     is_wanted = child.attendance.hours.has(weekday_of(day), quarter)
     if is_wanted { count.plus_one(license.is_infant(child, day)) } else { count }
   })
@@ -130,8 +130,7 @@ pub fn Outlook.new(forecast: Forecast, child: Child) -> Outlook {
 
   // "There’s room as soon as they want it" is said exactly when that's so.
   claim (result.obstacle is none)
-    == (result.start is not none
-      and result.start == offers.wanted_start(child, forecast.period))
+    == (result.start is not none and result.start == offers.wanted_start(child, forecast.period))
 
   // A family that gets the first day on which she's open for them, and wanted one before it, is
   // told that she's closed, unless a limit is broken in between.
@@ -182,6 +181,11 @@ fn obstacle_for(forecast: Forecast, child: Child, last_misfit: Day?) -> Obstacle
 
   if last_misfit is some(day) and day >= wanted {
     if forecast.is_over(day) { return :already_over(breach_on(forecast, day)) }
+    return :no_room(breach_with(forecast, child, day))
+  }
+
+  if offers.first_possible_start(forecast, child, wanted) is some(start)
+      and offers.misfit_past_period(forecast.daycare, child, start, forecast.period) is some(day) {
     return :no_room(breach_with(forecast, child, day))
   }
 

@@ -2,7 +2,7 @@ import ./drawn
 import ./milestones { milestones_in }
 import ./model
 import ./people { Attendance, HoursChange }
-import ./samples { between, child, day, small_daycare, spring, workweek }
+import ./samples { between, child, closed, day, small_daycare, spring, workweek }
 
 const all_day = between(workweek, 800, 1700)
 const noah = child("Noah", "2025-03-17", between(workweek, 700, 1200))
@@ -337,4 +337,15 @@ test "moving up books one change, breaks no limit, and names just those whom it 
         == model_setbacks(before, after, today)
     }
   }
+}
+
+test "a family that wants the period's last week is told of the full day after its closure" {
+  finn = child("Finn", "2026-06-01", between([:monday], 800, 830))
+  forecast = Forecast(closed(small_daycare([finn]), "2027-06-28", "2027-06-28"), spring)
+  outlook = Outlook(forecast, child("Ava", "2026-10-01", all_day, from: "2027-06-22"))
+  hours = finn.attendance.hours
+  expect outlook.start is none
+    and outlook.obstacle
+      == :no_room(Breach { day: day("2027-07-05"), hours, of_infants: true, of_children: false })
+  expect outlook.alternatives[0].child.attendance.hours == all_day.minus(hours)
 }
