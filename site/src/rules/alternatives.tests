@@ -176,7 +176,8 @@ fn misses_a_retiming(forecast: Forecast, asking: Child) -> Bool {
   if model.illegal_days(daycare, period.first).any(it => it >= start) { return false }
 
   var free = between(Weekday.all, 0, 2400)
-  for it in start..=min(period.last, asking.attendance.last_day else period.last) {
+  for it in period.days().filter(it => it >= start) + model.first_week(daycare, start) {
+    if model.is_closed(daycare, it) or not model.is_in_stay(asking.attendance, it) { continue }
     (counts, is_infant) =
       (model.counts_on(daycare, it), model.is_infant(daycare.license, asking, it))
     free = free.minus(

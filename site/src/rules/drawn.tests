@@ -3,6 +3,7 @@
 import random { Rng }
 import time { Date }
 import ./calendar { EnteredDay, Period, Weekday }
+import ./closures { Closure }
 import ./daycare { Daycare, OpeningHours }
 import ./forecast { Forecast }
 import ./hours { Hours, Visit }
@@ -58,7 +59,19 @@ fn Dice.daycare(edit self, planning_months: Int) -> Daycare {
   }
 
   for id in 20..23 { daycare.put_waiting(@child(id, daycare.license)) }
+  daycare.closures = @closures(daycare.period_from(@today))
   daycare
+}
+
+// Half of the daycares close, mostly near the other events, today or the end of the period.
+fn Dice.closures(edit self, period: Period) -> List<Closure> {
+  if @rng.chance(0.5) { return [] }
+  List.filled_by(@rng.between(1, 5), _ => {
+    near =
+      [period.first, period.last - 6, @some_day(), @eventful_day(), @eventful_day()][@rng.below(5)]
+    first = near + @rng.between(-4, 7)
+    Closure { first, last: first + @rng.below([1, 7, 7, 20][@rng.below(4)]) }
+  })
 }
 
 fn Dice.license(edit self) -> License {
@@ -162,6 +175,7 @@ pub fn busy_week(seed: u64) -> Scene {
     daycare.put_waiting(dice.busy_child(id, daycare.license, dice.busy_attendance(0.2, 0.1)))
   }
 
+  daycare.closures = dice.closures(daycare.period_from(today))
   Scene { daycare, today }
 }
 
@@ -206,6 +220,7 @@ test "the drawn daycares have every kind of answer" {
         (some(_), none) => "at once"
         (some(_), some(:no_room(_))) => "after a wait"
         (none, some(:no_room(_))) => "never"
+        (_, some(:closed(_))) => "closed"
         (_, some(:already_over(_))) => "already over"
         else => "no possible day"
       }
@@ -227,5 +242,5 @@ test "the drawn daycares have every kind of answer" {
     }
   }
 
-  expect seen.size == 9 and seen.all((_, count) => count >= 5)
+  expect seen.size == 10 and seen.all((_, count) => count >= 5)
 }

@@ -21,7 +21,11 @@ fn count_day(daycare: Daycare, day: Day) -> DayCount {
   claim is_count_of(result, daycare, day)
 
   if daycare.is_closed(day) {
-    return DayCount { quarters: List.filled(quarters_per_day, nobody), is_over: false, is_closed: true }
+    return DayCount {
+      quarters: List.filled(quarters_per_day, nobody),
+      is_over: false,
+      is_closed: true,
+    }
   }
 
   weekday = weekday_of(day)

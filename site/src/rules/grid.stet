@@ -34,7 +34,9 @@ pub data Stretch {
   occupants: List<Occupant>,
 }
 
+// A closed date has no places, taken or free.
 pub fn stretches(daycare: Daycare, day: Day, frame: OpeningHours) -> List<Stretch> {
+  if daycare.is_closed(day) { return [] }
   var found = List<Stretch>()
   for quarter in frame.from..frame.to {
     count = daycare.headcount(day, quarter)

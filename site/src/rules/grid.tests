@@ -41,6 +41,7 @@ test "the bricks are the model's, and one is red exactly when a limit is broken"
   (daycare, license, frame) = (scene.daycare, scene.daycare.license, frame_of(scene.daycare))
   for day in scene.today..scene.today + 14 {
     found = stretches(daycare, day, frame)
+    expect found.is_empty() == model.is_closed(daycare, day)
     is_shown = frame.weekdays.has(calendar.weekday_of(day))
     for quarter, count in model.counts_on(daycare, day) {
       covering = found.filter(it => is_shown and it.from <= quarter < it.to)

@@ -1,5 +1,5 @@
 // The days on which something changes, and the room that each change makes.
-import ./calendar { Day, weekday_of }
+import ./calendar { Day, Period, Weekday, weekday_of }
 import ./daycare { Daycare }
 import ./forecast { Forecast }
 import ./hours { Hours }
@@ -26,9 +26,13 @@ pub fn Milestone.takes_effect(self) -> Day {
 
 // Returns the milestones in the planning period, in order.
 pub fn milestones_in(forecast: Forecast) -> List<Milestone> {
-  license = forecast.daycare.license
+  milestones_of(forecast.daycare, forecast.period)
+}
+
+pub fn milestones_of(daycare: Daycare, period: Period) -> List<Milestone> {
+  license = daycare.license
   var found = List<Milestone>()
-  for child in forecast.daycare.booked {
+  for child in daycare.booked {
     (name, attendance) = (child.name, child.attendance)
     as_infant = attendance.last_day is some(last) and license.is_infant(child, last)
     found.append(comings_and_goings(name, attendance, :starts, :leaves(as_infant)))
@@ -49,7 +53,7 @@ pub fn milestones_in(forecast: Forecast) -> List<Milestone> {
     }
   }
 
-  if forecast.daycare.helper is some(helper) {
+  if daycare.helper is some(helper) {
     (name, attendance) = (helper.name, helper.attendance)
     found.append(comings_and_goings(name, attendance, :helper_starts, :helper_leaves))
     for change in attendance.changes_in_stay() {
@@ -58,8 +62,8 @@ pub fn milestones_in(forecast: Forecast) -> List<Milestone> {
   }
 
   // Someone who starts today is already here. That's everyone, on the day that they're all entered.
-  found.retain(it => it.day > forecast.period.first or it.kind is not :starts | :helper_starts)
-  found.filter(it => forecast.period.has(it.day)).sorted_by(it => it.day)
+  found.retain(it => it.day > period.first or it.kind is not :starts | :helper_starts)
+  found.filter(it => period.has(it.day)).sorted_by(it => it.day)
 }
 
 fn comings_and_goings(
@@ -73,42 +77,53 @@ fn comings_and_goings(
   [start, Milestone { ..start, day: last_day, kind: leaves }]
 }
 
-// Whether this bears on a quarter hour of a day in the week that follows it. A child has to give
-// the quarter hour up, or the helper to take it on, and no later change may take that back by the
-// day.
-fn Milestone.bears_on(self, day: Day, quarter: Int) -> Bool {
-  (from, weekday) = (@takes_effect(), weekday_of(day))
+// Two dates of one weekday, on either side of a change. They're a week apart, unless she's closed
+// on those in between.
+data Turn { before: Day, after: Day }
+
+fn turn_at(daycare: Daycare, from: Day, weekday: Weekday) -> Turn {
+  day = from + (Int(weekday) - Int(weekday_of(from))).floor_mod(7)
+  Turn { before: daycare.last_open(day - 7), after: daycare.next_open(day) }
+}
+
+// Whether this bears on a quarter hour when its weekday next comes round. A child has to give the
+// quarter hour up, or the helper to take it on, and no later change may take that back by the day.
+fn Milestone.bears_on(self, turn: Turn, quarter: Int) -> Bool {
+  (from, day, weekday) = (@takes_effect(), turn.after, weekday_of(turn.after))
   holds_it = @attendance.holds(from - 1, weekday, quarter)
   match @kind {
-    :outgrows_infancy => is_counted_since(@attendance, from, day, quarter)
-    :leaves(_) | :changes_hours(_) =>
-      holds_it and not any_day(from, day, it => @attendance.holds(it, weekday, quarter))
+    :outgrows_infancy => is_counted_since(@attendance, from, turn, quarter)
+    :leaves(_) | :changes_hours(_) => holds_it
+      and not any_day(@attendance, from, day, it => @attendance.holds(it, weekday, quarter))
     :helper_starts =>
-      not any_day(from, day, it => not @attendance.hours_on(it).has(weekday, quarter))
+      not any_day(@attendance, from, day, it => not @attendance.hours_on(it).has(weekday, quarter))
     :helper_changes_hours => not holds_it
       and @attendance.covers(from - 1)
-      and not any_day(from, day, it => not @attendance.holds(it, weekday, quarter))
+      and not any_day(@attendance, from, day, it => not @attendance.holds(it, weekday, quarter))
     :turns_three | :starts | :helper_leaves => false
   }
 }
 
-fn any_day(first: Day, last: Day, is_so: pure fn(Day) -> Bool) -> Bool {
-  for day in first..=last {
-    if is_so(day) { return true }
-  }
-
-  false
+// Whether something about a person's hours is so on any of these days. A closure may put them years
+// apart, so this only tries the days on which their hours can become different.
+fn any_day(attendance: Attendance, first: Day, last: Day, is_so: pure fn(Day) -> Bool) -> Bool {
+  is_so(first)
+    or (first < attendance.first_day <= last and is_so(attendance.first_day))
+    or (attendance.last_day is some(day) and first <= day < last and is_so(day + 1))
+    or attendance.changes.any(it => first < it.day <= last and is_so(it.day))
 }
 
-// Whether something would be so on a day, had it not ended after `since`. What was so a week before
-// the day hasn't ended just because it pauses on `since`.
-fn would_last(since: Day, day: Day, is_so: pure fn(Day) -> Bool) -> Bool {
-  is_so(since) or is_so(day) or (is_so(day - 7) and any_day(since, day, is_so))
+// Whether something would be so after a turn, had it not ended after `since`. What was so before
+// the turn hasn't ended just because it pauses on `since`.
+fn would_last(attendance: Attendance, since: Day, turn: Turn, is_so: pure fn(Day) -> Bool) -> Bool {
+  is_so(since)
+    or is_so(turn.after)
+    or (is_so(turn.before) and any_day(attendance, since, turn.after, is_so))
 }
 
 // Whether a child would be there in a quarter hour, had they given up no hours after `since`.
-fn is_counted_since(attendance: Attendance, since: Day, day: Day, quarter: Int) -> Bool {
-  would_last(since, day, it => attendance.holds(it, weekday_of(day), quarter))
+fn is_counted_since(attendance: Attendance, since: Day, turn: Turn, quarter: Int) -> Bool {
+  would_last(attendance, since, turn, it => attendance.holds(it, weekday_of(turn.after), quarter))
 }
 
 // Hours that have room for one more child, and wouldn't without a milestone and any that follow it
@@ -125,15 +140,20 @@ pub fn Milestone.openings(self, forecast: Forecast) -> List<Opening> {
     was_infant: daycare.license.is_infant(child, from - 1),
   })
 
+  turns = Weekday.all.map(weekday => turn_at(daycare, from, weekday))
   var found = List<Opening>()
   for for_infant in [true, false] {
     hours = Hours.matching((weekday, quarter) => {
-      day = from + (Int(weekday) - Int(weekday_of(from))).floor_mod(7)
-      if not @bears_on(day, quarter) { return false }
+      turn = turns[Int(weekday)]
+      if not @bears_on(turn, quarter) { return false }
 
       // The week may run past the end of the forecast.
-      if not daycare.license.has_room(daycare.headcount(day, quarter), for_infant) { return false }
-      otherwise = count_otherwise(daycare, stays, from - 1, day, quarter)
+      if not daycare.license.has_room(daycare.headcount(turn.after, quarter), for_infant) {
+        return false
+      }
+
+      if had_room_before_closing(forecast, from, turn, quarter, for_infant) { return false }
+      otherwise = count_otherwise(daycare, stays, from - 1, turn, quarter)
       eases(@kind, daycare.license, otherwise, for_infant)
     })
 
@@ -145,20 +165,40 @@ pub fn Milestone.openings(self, forecast: Forecast) -> List<Opening> {
   found
 }
 
+// Hours that were only full while she was closed, as in the helper's week off, were never full.
+fn had_room_before_closing(
+  forecast: Forecast,
+  from: Day,
+  turn: Turn,
+  quarter: Int,
+  for_infant: Bool,
+) -> Bool {
+  daycare = forecast.daycare
+  (turn.before < from - 7 or daycare.is_closed(from - 1))
+    and forecast.period.has(turn.before)
+    and forecast.has_room(turn.before, quarter, for_infant)
+}
+
 // Returns what a quarter hour's count would be, had nothing made room after the day `since`. Twins'
 // birthdays have to be undone together, or each would seem to make no difference.
 fn count_otherwise(
   daycare: Daycare,
   stays: [Stay],
   since: Day,
-  day: Day,
+  turn: Turn,
   quarter: Int,
 ) -> Headcount {
+  weekday = weekday_of(turn.after)
   has_helper = daycare.helper is some(helper)
-    and not would_last(since, day, it => not helper.attendance.holds(it, weekday_of(day), quarter))
+    and not would_last(
+      helper.attendance,
+      since,
+      turn,
+      it => not helper.attendance.holds(it, weekday, quarter),
+    )
   var count = Headcount { children: 0, infants: 0, has_helper }
   for stay in stays {
-    if is_counted_since(stay.attendance, since, day, quarter) {
+    if is_counted_since(stay.attendance, since, turn, quarter) {
       count = count.plus_one(stay.was_infant)
     }
   }
@@ -167,8 +207,8 @@ fn count_otherwise(
 }
 
 // Returns the changes that make room for a child, in the order in which they take effect. Their
-// last full day comes round again a week later with room in it, so whatever made it happened in
-// between.
+// last full day comes round again with room in it, so whatever made it happened in between. That's
+// a week later, unless she's closed then, which may put it past the period.
 pub fn openers_for(forecast: Forecast, child: Child, full_day: Day, start: Day) -> List<Milestone> {
   if forecast.is_over(full_day) { return [] }
   (license, hours) = (forecast.daycare.license, child.attendance.hours)
@@ -182,14 +222,16 @@ pub fn openers_for(forecast: Forecast, child: Child, full_day: Day, start: Day) 
   // A family that wants to start later only needs an infant's place if they'll have an infant then.
   was_wanted = child.born <= full_day and child.attendance.covers(full_day)
   is_infant = license.is_infant(child, if was_wanted { full_day } else { start })
-  easing = (milestones_in(forecast) + [own_birthday])
-    .filter(it => it.relieves(forecast, full_day, hours, is_infant))
+  turn = Turn { before: full_day, after: forecast.daycare.next_open(full_day + 7) }
+  period = Period { ..forecast.period, last: max(forecast.period.last, turn.after) }
+  easing = (milestones_of(forecast.daycare, period) + [own_birthday])
+    .filter(it => it.relieves(forecast, turn, hours, is_infant))
     .sorted_by(it => it.takes_effect())
 
-  is_still_infant = is_infant and license.is_infant(child, full_day + 7)
+  is_still_infant = is_infant and license.is_infant(child, turn.after)
   needed = until_enough(easing, day => {
     later = easing.filter(it => it.takes_effect() > day)
-    has_room_without(later, forecast, full_day + 7, hours, is_still_infant)
+    has_room_without(later, forecast.daycare, turn, hours, is_still_infant)
   })
 
   needed.filter(it => not child.attendance.has_ended_by(it.takes_effect()))
@@ -210,23 +252,23 @@ fn until_enough(changes: [Milestone], is_enough_by: pure fn(Day) -> Bool) -> Lis
   changes.filter(it => it.takes_effect() <= last_needed)
 }
 
-// Whether one more child would fit in these hours of a day, had some changes not happened. All else
-// is as it will be then, so a child who starts or takes up hours in the meantime is counted.
+// Whether one more child would fit in these hours after a turn, had some changes not happened. All
+// else is as it will be then, so a child who starts or takes up hours in the meantime is counted.
 fn has_room_without(
   changes: [Milestone],
-  forecast: Forecast,
-  day: Day,
+  daycare: Daycare,
+  turn: Turn,
   hours: Hours,
   for_infant: Bool,
 ) -> Bool {
-  for visit in hours.visits_on(weekday_of(day)) {
+  for visit in hours.visits_on(weekday_of(turn.after)) {
     for quarter in visit.from..visit.to {
-      var count = forecast.headcount(day, quarter)
+      var count = daycare.headcount(turn.after, quarter)
       for change in changes {
-        if change.bears_on(day, quarter) { count = undone(change.kind, count) }
+        if change.bears_on(turn, quarter) { count = undone(change.kind, count) }
       }
 
-      if not forecast.daycare.license.has_room(count, for_infant) { return false }
+      if not daycare.license.has_room(count, for_infant) { return false }
     }
   }
 
@@ -245,15 +287,22 @@ fn undone(kind: Kind, count: Headcount) -> Headcount {
 
 // Whether this eases a limit that one more child would break in these hours of a day, by the time
 // that the day comes round again.
-fn Milestone.relieves(self, forecast: Forecast, day: Day, hours: Hours, for_infant: Bool) -> Bool {
-  if not (day < @takes_effect() <= day + 7) { return false }
+fn Milestone.relieves(
+  self,
+  forecast: Forecast,
+  turn: Turn,
+  hours: Hours,
+  for_infant: Bool,
+) -> Bool {
+  day = turn.before
+  if not (day < @takes_effect() <= turn.after) { return false }
 
   // A helper makes room by being there afterward, and a child by having been there before.
-  counted_on = if @kind is :helper_starts | :helper_changes_hours { day + 7 } else { day }
+  counted_on = if @kind is :helper_starts | :helper_changes_hours { turn.after } else { day }
   for visit in hours.visits_on(weekday_of(day)) {
     for quarter in visit.from..visit.to {
       if not @attendance.is_present(counted_on, quarter) { continue }
-      if not @bears_on(day + 7, quarter) { continue }
+      if not @bears_on(turn, quarter) { continue }
       count = forecast.headcount(day, quarter)
       if eases(@kind, forecast.daycare.license, count, for_infant) { return true }
     }
@@ -278,6 +327,7 @@ fn eases(kind: Kind, license: License, count: Headcount, for_infant: Bool) -> Bo
 
 fn first_day_without_room(forecast: Forecast, hours: Hours, from: Day, for_infant: Bool) -> Day? {
   for day in from..=forecast.period.last {
+    if forecast.is_closed(day) { continue }
     for visit in hours.visits_on(weekday_of(day)) {
       for quarter in visit.from..visit.to {
         if not forecast.has_room(day, quarter, for_infant) { return day }

@@ -4,7 +4,8 @@ import ./model
 import ./people { Child }
 import ./roster
 import ./samples {
-  between, changing, child, day, helper_changing, helper_for, small_daycare, spring, workweek,
+  between, changing, child, closed, day, helper_changing, helper_for, small_daycare, spring,
+  workweek,
 }
 
 const all_day = between(workweek, 800, 1700)
@@ -85,9 +86,11 @@ fn expect_every_opening_told(scene: drawn.Scene) {
   (forecast, license) = (scene.forecast(), scene.daycare.license)
   told = milestones_in(forecast).map(it => (it.takes_effect(), it.openings(forecast)))
   for day in scene.today + 7..=forecast.period.last {
-    (was, now) = (model.counts_on(scene.daycare, day - 7), model.counts_on(scene.daycare, day))
+    before = model.open_again(scene.daycare, day, step: -7)
+    if model.is_closed(scene.daycare, day) or before < scene.today { continue }
+    (was, now) = (model.counts_on(scene.daycare, before), model.counts_on(scene.daycare, day))
     if was == now { continue }
-    that_week = told.filter(it => day - 7 < it.0 <= day).flat_map(it => it.1)
+    that_week = told.filter(it => before < it.0 <= day).flat_map(it => it.1)
     for quarter in 0..96 {
       for for_infant in [true, false] {
         if model.has_room(license, was[quarter], for_infant) { continue }
@@ -119,7 +122,7 @@ test "an opening has room until the day that it says" (seed: u64) {
       newcomer = Attendance { hours: opening.hours, first_day: milestone.takes_effect() }
       first_full_day = forecast.period.days().first_where(day => {
         quarters = model.quarters_there(newcomer, day)
-        if quarters.is_empty() { return false }
+        if quarters.is_empty() or model.is_closed(scene.daycare, day) { return false }
         counts = model.counts_on(scene.daycare, day)
         quarters.any(
           it => not model.has_room(scene.daycare.license, counts[it], opening.for_infant)
@@ -162,7 +165,12 @@ test "a milestone eases a full day only if it comes within a week of it" {
       attendance: noah.attendance,
     }
 
-    birthday.relieves(forecast, day("2027-03-16"), all_day, true)
+    birthday.relieves(
+      forecast,
+      Turn { before: day("2027-03-16"), after: day("2027-03-23") },
+      all_day,
+      true,
+    )
   })
 
   expect eased == [false, true, true, false]
@@ -203,7 +211,7 @@ test "each change in a stay is listed, and opens only hours that it really frees
     for change in listed {
       (stay, is_helper) = (change.attendance, change.kind == :helper_changes_hours)
       for opening in change.openings(forecast) {
-        for day in change.day..change.day + 7 {
+        for day in model.first_week(scene.daycare, change.day) {
           (was, now) =
             (model.quarters_as_on(stay, change.day - 1, day), model.quarters_there(stay, day))
           for quarter in model.quarters_there(
@@ -215,5 +223,29 @@ test "each change in a stay is listed, and opens only hours that it really frees
         }
       }
     }
+  }
+}
+
+test "a closure in the week after a leaving doesn't alter the hours that it opens" {
+  owen = child("Owen", "2023-01-01", all_day, until: "2027-03-05")
+  daycare = small_daycare([owen, child("Mia", "2023-01-01", all_day)])
+  forecast = Forecast(closed(daycare, "2027-03-08", each("2027-03-08", "2099-12-31")), spring)
+  expect milestones_in(forecast)[0].openings(forecast).map(it => (it.hours, it.narrows_on))
+    == List.filled(2, (all_day, none))
+}
+
+test "hours that are free only while she's closed, or were full only then, aren't an opening" {
+  (owen, mia) = (child("Owen", "2023-01-01", all_day), child("Mia", "2023-01-01", all_day))
+  resting = changing(changing(owen, "2027-03-08", Hours {}), "2027-03-15", all_day)
+  rosa = helper_changing(
+    helper_changing(helper_for(all_day), "2027-03-08", Hours {}),
+    "2027-03-15",
+    all_day,
+  )
+  for daycare in [small_daycare([resting, mia]), small_daycare([owen, mia], rosa)] {
+    (usual, shut) =
+      (Forecast(daycare, spring), Forecast(closed(daycare, "2027-03-08", "2027-03-12"), spring))
+    expect milestones_in(usual).sum(it => it.openings(usual).size) == 2
+    expect milestones_in(shut).sum(it => it.openings(shut).size) == 0
   }
 }

@@ -4,7 +4,7 @@ import time { Date }
 import ./daycare { Daycare, OpeningHours }
 import ./drawn
 import ./hours { Hours, Visit }
-import ./license { Headcount, License }
+import ./license { Headcount, License, Limits }
 import ./outlook { Outlook, first_breach }
 import ./people { Attendance, Child }
 
@@ -63,8 +63,20 @@ pub fn is_infant(license: License, child: Child, day: Int) -> Bool {
   months_between(child.born, day) < license.infant_months
 }
 
+pub fn is_closed(daycare: Daycare, day: Int) -> Bool {
+  daycare.closures.any(it => it.first <= day and day <= it.last)
+}
+
+// Steps a week at a time, forward or back, to another date on which she isn't closed.
+pub fn open_again(daycare: Daycare, day: Int, step: Int = 7) -> Int {
+  var found = day + step
+  while is_closed(daycare, found) { found += step }
+  found
+}
+
 pub fn counts_on(daycare: Daycare, day: Int) -> List<Headcount> {
   var counts = List.filled(96, Headcount { children: 0, infants: 0, has_helper: false })
+  if is_closed(daycare, day) { return counts }
   for child in daycare.booked {
     infants = if is_infant(daycare.license, child, day) { 1 } else { 0 }
     for quarter in quarters_there(child.attendance, day) {
@@ -104,8 +116,21 @@ pub fn first_start(daycare: Daycare, child: Child, today: Int) -> Int? {
   last_illegal = days.last_where(day => not is_legal_day(enrolled, day)) else 0
   days.first_where(day => {
     comes = day >= child.born and not quarters_there(child.attendance, day).is_empty()
-    comes and day > last_illegal and days.has(day + 6)
+    comes
+      and not is_closed(daycare, day)
+      and day > last_illegal
+      and days.has(day + 6)
+      and first_week(daycare, day).all(it => {
+        counts = counts_on(enrolled, it)
+        quarters_there(child.attendance, it)
+          .all(quarter => is_legal(daycare.license, counts[quarter]))
+      })
   })
+}
+
+// Returns the first date of each weekday, from a day on, on which she isn't closed.
+pub fn first_week(daycare: Daycare, from: Int) -> List<Int> {
+  List.filled_by(7, offset => open_again(daycare, from + offset - 7))
 }
 
 // Cuts each visit at the times that she opens and closes, and keeps the parts that are outside.
@@ -171,7 +196,27 @@ test "a wait that ends has a cause to show" (seed: u64) {
   for child in scene.daycare.waiting {
     outlook = Outlook(forecast, child)
     if outlook.start is not none and outlook.obstacle is some(:no_room(_)) {
-      expect not outlook.causes().is_empty()
+      expect not outlook.causes(scene.daycare).is_empty()
     }
+  }
+}
+
+test "a family is told that she's closed just when that's all that they wait for" (seed: u64) {
+  set_time_limit(120s)
+  scene = drawn.scene(seed)
+  (daycare, today, forecast) = (scene.daycare, scene.today, scene.forecast())
+  for child in daycare.waiting {
+    var roomy = Daycare(daycare.license, daycare.open)
+    roomy.license.alone = Limits { children: 30, infants: 30 }
+    roomy.license.with_helper = roomy.license.alone
+    roomy.helper = daycare.helper
+    for booked in daycare.booked { roomy.put_booked(booked) }
+    wanted = first_start(roomy, child, today) else continue
+    roomy.closures = daycare.closures
+    start = first_start(daycare, child, today) else continue
+    is_for_closure = start > wanted
+      and start == first_start(roomy, child, today)
+      and illegal_days(daycare, today).all(it => it < wanted)
+    expect (Outlook(forecast, child).obstacle == :closed(wanted)) == is_for_closure
   }
 }

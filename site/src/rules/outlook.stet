@@ -197,9 +197,9 @@ pub fn Outlook.is_let_in_by(self, milestone: Milestone) -> Bool { @openers.has(m
 // What ends a family's wait. With `short_stay`, they'd have left before the full day came round.
 pub type Cause = milestone(Milestone) | short_stay
 
-pub fn Outlook.causes(self) -> List<Cause> {
+pub fn Outlook.causes(self, daycare: Daycare) -> List<Cause> {
   some(:no_room(breach)) = @obstacle else return []
-  if @child.attendance.has_ended_by(breach.day + 7) { return [:short_stay] }
+  if @child.attendance.has_ended_by(daycare.next_open(breach.day + 7)) { return [:short_stay] }
   @openers.map(it => Cause.milestone(it))
 }
 

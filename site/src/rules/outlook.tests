@@ -1,5 +1,6 @@
+import ./calendar { Period }
 import ./drawn
-import ./milestones { milestones_in }
+import ./milestones { milestones_in, milestones_of }
 import ./model
 import ./people { Attendance, HoursChange }
 import ./samples { between, child, closed, day, small_daycare, spring, workweek }
@@ -60,6 +61,7 @@ test "before a booking, just the families whose date it moves are named" (seed: 
 
 // Adds up by how much one more child would be over the limits, in all of their hours that day.
 fn excess(daycare: Daycare, hours: Hours, on: Day, is_infant: Bool) -> Int {
+  if model.is_closed(daycare, on) { return 0 }
   counts = model.counts_on(daycare, on)
   model.quarters_there(Attendance { hours, first_day: on }, on).sum(quarter => {
     count = counts[quarter]
@@ -100,7 +102,8 @@ fn only_on(on: Day, quarters: [Int]) -> Attendance {
 // Returns the daycare just before a milestone and just after it, had it come by an earlier day.
 fn brought_forward(daycare: Daycare, milestone: Milestone, to: Day) -> (Daycare, Daycare) {
   var before = copy daycare, after = copy daycare
-  (there, freed) = (model.quarters_there(milestone.attendance, to), freed_by(milestone, to + 7))
+  again = model.open_again(daycare, to)
+  (there, freed) = (model.quarters_there(milestone.attendance, to), freed_by(milestone, again))
   if milestone.kind is :helper_starts | :helper_changes_hours
       and edit after.helper is some(helper) {
     helper.attendance = only_on(to, there + freed)
@@ -110,7 +113,7 @@ fn brought_forward(daycare: Daycare, milestone: Milestone, to: Day) -> (Daycare,
     older = Child { ..it, born: day("2000-01-01") }
     if milestone.kind == :outgrows_infancy {
       // A birthday does nothing for the hours that the child has given up by then.
-      kept = quarters_from(it.attendance, milestone.day, to + 7).flat_map(quarters => quarters)
+      kept = quarters_from(it.attendance, milestone.day, again).flat_map(quarters => quarters)
       after.put_booked(Child {
         ..it,
         attendance: only_on(to, there.filter(at => not kept.has(at))),
@@ -157,7 +160,9 @@ fn fits_before(
       is_there = model.quarters_there(child.attendance, on).has(quarter)
       if is_there or not kinds.is_empty() { count.children += 1 }
       is_held_back = kinds.any(it => it is :leaves(true) | :changes_hours(true))
-        or to_come.any(it => it.name == child.name and would_be_an_infant_in(it, on, quarter))
+        or to_come.any(
+          it => it.name == child.name and would_be_an_infant_in(daycare, it, on, quarter)
+        )
       if is_held_back or (is_there and model.is_infant(daycare.license, child, on)) {
         count.infants += 1
       }
@@ -168,10 +173,11 @@ fn fits_before(
 }
 
 // Whether this is a birthday without which an infant would have a quarter hour of a later day.
-fn would_be_an_infant_in(milestone: Milestone, on: Day, quarter: Int) -> Bool {
+fn would_be_an_infant_in(daycare: Daycare, milestone: Milestone, on: Day, quarter: Int) -> Bool {
   if milestone.kind != :outgrows_infancy { return false }
   since = quarters_from(milestone.attendance, milestone.day, on).map(it => it.has(quarter))
-  was_there = model.quarters_there(milestone.attendance, on - 7).has(quarter)
+  was_there =
+    model.quarters_there(milestone.attendance, model.open_again(daycare, on, step: -7)).has(quarter)
   since.first() == true or since.last() == true or (was_there and since.has(true))
 }
 
@@ -189,12 +195,14 @@ fn changes_to_name(scene: drawn.Scene, asking: Child) -> List<Milestone> {
   if illegal_days.has(full) { return [] }
   was_wanted = full >= max(asking.born, asking.attendance.first_day)
   is_infant = model.is_infant(license, asking, if was_wanted { full } else { start })
-  var easing = milestones_in(forecast).filter(milestone => {
+  again = model.open_again(daycare, full)
+  period = Period { first: scene.today, last: again }
+  var easing = milestones_of(daycare, period).filter(milestone => {
     (before, after) = brought_forward(daycare, milestone, full)
     excess(after, hours, full, is_infant) < excess(before, hours, full, is_infant)
   })
 
-  birthday = forecast.period.days().first_where(it => not model.is_infant(license, asking, it))
+  birthday = period.days().first_where(it => not model.is_infant(license, asking, it))
   if birthday is some(day)
       and excess(daycare, hours, full, false) < excess(daycare, hours, full, is_infant) {
     easing.push(Milestone {
@@ -205,19 +213,19 @@ fn changes_to_name(scene: drawn.Scene, asking: Child) -> List<Milestone> {
     })
   }
 
-  is_still_infant = is_infant and model.is_infant(license, asking, full + 7)
+  is_still_infant = is_infant and model.is_infant(license, asking, again)
   var named = List<Milestone>()
-  for day in full + 1..=min(full + 7, last_day) {
+  for day in full + 1..=min(again, last_day) {
     named.append(easing.filter(it => it.takes_effect() == day))
-    to_come = easing.filter(it => day < it.takes_effect() <= full + 7)
-    if fits_before(to_come, daycare, asking, full + 7, is_still_infant) { break }
+    to_come = easing.filter(it => day < it.takes_effect() <= again)
+    if fits_before(to_come, daycare, asking, again, is_still_infant) { break }
   }
 
   named
 }
 
-fn names_and_days(outlook: Outlook) -> List<(Text, Day)> {
-  outlook.causes().filter_map(cause => match cause {
+fn names_and_days(outlook: Outlook, daycare: Daycare) -> List<(Text, Day)> {
+  outlook.causes(daycare).filter_map(cause => match cause {
     :milestone(it) => some((it.name, it.day))
     :short_stay => none
   })
@@ -234,8 +242,8 @@ test "a family is named by just the changes that ease its last full day, until t
       expect milestones_in(forecast).filter(it => outlook.is_let_in_by(it))
         == milestones_in(forecast).filter(it => expected.has(it))
       (some(_), some(:no_room(breach))) = (outlook.start, outlook.obstacle) else continue
-      if asking.attendance.has_ended_by(breach.day + 7) { continue }
-      expect names_and_days(outlook) == expected.map(it => (it.name, it.day))
+      if asking.attendance.has_ended_by(model.open_again(scene.daycare, breach.day)) { continue }
+      expect names_and_days(outlook, scene.daycare) == expected.map(it => (it.name, it.day))
       expect not expected.is_empty()
     }
   }
@@ -274,8 +282,8 @@ test "no change is named if the family would have had room with things as they w
     for milestone in milestones_in(forecast).filter(it => outlook.is_let_in_by(it)) {
       eve = milestone.takes_effect() - 1
       is_infant = model.is_infant(daycare.license, asking, eve)
-      held = held_as_on(daycare, eve, full + 7)
-      expect excess(held, asking.attendance.hours, full + 7, is_infant) > 0
+      again = model.open_again(daycare, full)
+      expect excess(held_as_on(daycare, eve, again), asking.attendance.hours, again, is_infant) > 0
     }
   }
 }

@@ -45,6 +45,15 @@ test "no suggestion starts, and nobody moves up, on a closed date" {
     == json.encode(closed(closed(placed, "2027-03-02", "2027-03-02"), "2027-08-31", "2027-08-31"))
 }
 
+test "a change is named if the full weekday is closed until after it" {
+  booked: List<Child> = [older_child("Ana", mondays, until: "2027-09-06"), ben]
+  tab = open_with(closed(two_or_four(booked, waiting: [cleo]), "2027-09-06", "2027-09-06"))
+  expect text_of(tab, ".offer strong") == "Tue, Aug 31, 2027"
+  expect text_of(tab, ".reason")
+    == "Room opens when Ana leaves on Sep 6. Cleo would put you over the limit on all children as late as Mon, Aug 30, 2027, 8am–5pm."
+  expect text_of(tab, ".event .badge") == "Fits Cleo from Aug 31, 2027"
+}
+
 test "a family whose every day is closed is told so, and may be offered another weekday" {
   visitor = older_child("Eli", mondays, until: "2027-03-12")
   daycare = closed(two_or_four([ana], waiting: [visitor]), "2027-03-01", "2027-03-01")

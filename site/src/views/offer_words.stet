@@ -35,7 +35,8 @@ pub fn reason(outlook: Outlook, forecast: Forecast) -> Text {
     } else {
       "You’re closed on every day in your planning period that they could start."
     }
-    :closed(day) => "They wait only because you’re closed on {words.full_date(day)}, when they’d have started."
+    :closed(day) =>
+      "They wait only because you’re closed on {words.full_date(day)}, when they’d have started."
     :already_over(breach) => "Your booked children are over {words.limit(breach)} as late as {words.breach_time(breach)}. Fix that first."
     :no_room(breach) => "{what_makes_room(outlook, breach, forecast)} {outlook.child.name} would put you over {words.limit(breach)} as late as {words.breach_time(breach)}."
   }
@@ -45,7 +46,7 @@ fn what_makes_room(outlook: Outlook, breach: Breach, forecast: Forecast) -> Text
   if outlook.start is none { return why_never(outlook.child, breach, forecast) }
 
   license = forecast.daycare.license
-  phrases: List<Text> = outlook.causes().map(cause => match cause {
+  phrases: List<Text> = outlook.causes(forecast.daycare).map(cause => match cause {
     :milestone(it) => "when {words.milestone(it, license)} on {words.short_date(it.day)}"
     :short_stay => "only for the last days that they asked for"
   })
