@@ -11,6 +11,7 @@ import ./state/shown_week
 import ./state/store
 import ./views/ahead { MonthsAhead }
 import ./views/change_form { ChangeForm }
+import ./views/closures_form { ClosuresForm }
 import ./views/license_form { LicenseForm }
 import ./views/palette { Palette }
 import ./views/starting { FirstLicenseForm, RestoreForm, Welcome }
@@ -87,6 +88,7 @@ view Page() {
 
 view OpenForm(form: Form) {
   match form {
+    :closures => <ClosuresForm/>
     :license => <LicenseForm/>
     :first_license => <FirstLicenseForm/>
     :restore => <RestoreForm/>

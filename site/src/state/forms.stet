@@ -10,6 +10,7 @@ pub type Form =
   | details(Person)
   | hours(Person, SetId)
   | change(Person, day: Day?)
+  | closures
   | license
   | first_license
   | restore

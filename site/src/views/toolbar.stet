@@ -27,6 +27,7 @@ pub view Toolbar() {
     >
       <Icon name={icons.redo_2}/>
     </button>
+    <button on.click={forms.open(:closures)}><Icon name={icons.calendar_off}/>"Closures"</button>
     <button on.click={forms.open(:license)}><Icon name={icons.scroll_text}/>"License"</button>
     <Menu class="ghost icon" aria-label="More">
       view label() { <Icon name={icons.ellipsis}/> }
