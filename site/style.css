@@ -20,6 +20,7 @@
 .free-for-any { --fill: light-dark(#fde2ad, #57431f); }
 .free-for-older { --fill: light-dark(#e6e4e1, #383533); }
 .full { --fill: light-dark(#857d75, #8f877f); }
+.closed-date { --fill: repeating-linear-gradient(45deg, light-dark(#8fa6c4, #5d7494) 0 1.5px, transparent 1.5px 4px); }
 .over { --fill: var(--stripes); }
 
 html, body { background: var(--paper); }

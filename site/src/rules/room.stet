@@ -4,7 +4,8 @@ import ./daycare { Daycare }
 import ./forecast { Forecast }
 import ./hours { quarters_per_day }
 
-pub type Room = closed | for_any | for_older | full | over
+// `closed` is for a weekday on which she never opens, and a day outside the period.
+pub type Room = closed | in_closure | for_any | for_older | full | over
 
 spec fn takes_all_day(daycare: Daycare, day: Day, for_infant: Bool) -> Bool {
   every quarter in daycare.open.from..daycare.open.to {
@@ -23,7 +24,9 @@ pub fn room_on(forecast: Forecast, day: Day) -> Room {
 
   claim result == :over
     or result
-      == if not is_open {
+      == if is_planned and daycare.is_closed(day) {
+        :in_closure
+      } else if not is_open {
         :closed
       } else if takes_all_day(daycare, day, true) {
         :for_any
@@ -34,6 +37,7 @@ pub fn room_on(forecast: Forecast, day: Day) -> Room {
       }
 
   if not forecast.period.has(day) { return :closed }
+  if forecast.is_closed(day) { return :in_closure }
   if forecast.is_over(day) { return :over }
   if not forecast.daycare.open.weekdays.has(weekday_of(day)) { return :closed }
   if has_room_all_day(forecast, day, true) { return :for_any }

@@ -1,4 +1,5 @@
-// What the waiting families are offered, and told, around the dates on which she's closed.
+// What the page shows, and what the waiting families are offered, around the dates on which she's
+// closed.
 import json
 import test_tabs { css }
 import ../rules/people { Child }
@@ -60,4 +61,31 @@ test "a family whose every day is closed is told so, and may be offered another 
   tab = open_with(closed(daycare, "2027-03-08", "2027-03-08"))
   expect text_of(tab, ".offer strong, .reason, .suggestion p")
     == "No start date yet | You’re closed on every day that they could start. | Or Tue, Mar 2, 2027 if they come on Tuesday instead of Monday."
+}
+
+test "the week and the calendar show closed dates as closed, with nobody counted and no room" {
+  tab = open_with(closed(two_or_four([ana], waiting: [cleo, eli]), "2027-02-26", "2027-03-02"))
+  expect text_of(tab, ".day:has(.closed-date) h3") == "Mon Mar 1 | Tue Mar 2"
+  expect text_of(tab, ".day .closed-date") == "Closed | Closed"
+  expect tab.count(css(":is(.monday, .tuesday) .brick")) == 0
+  expect text_of(tab, ".day:has(.visit.uncounted) h3") == "Mon Mar 1 | Tue Mar 2"
+  for weekday in ["wednesday", "thursday", "friday"] {
+    expect tab.name_of(css(".{weekday} .stretch:nth-child(2)"))
+      == "8am–5pm, alone: 1 of 2 children, 0 of 1 infant (Ana)"
+  }
+
+  looks = ["closed-date", "closed-date", "free-for-any", "free-for-any", "free-for-any"]
+  for row, look in looks {
+    expect tab.count(css(".week-column:first-child .{look}:nth-child({row + 1})")) == 1
+  }
+
+  expect tab.count(css(".week-column .closed-date")) == 2
+  expect text_of(tab, ".scrubber .legend li:last-child") == "Closed"
+}
+
+test "a waiting family's hours aren't marked in red on a closed date" {
+  var daycare = two_or_four([], waiting: [child("Ava", "2026-10-01", all_day)])
+  daycare.license.alone.infants = 0
+  tab = open_with(closed(daycare, "2027-03-02", "2027-03-04"))
+  expect text_of(tab, ".day:has(.clash) h3") == "Mon Mar 1 | Fri Mar 5"
 }

@@ -14,8 +14,9 @@ import ./words
 // On a day that has another set of hours than the brush's, the lane is split to show both.
 pub view Lane(person: Person, day: Day) {
   live attendance = person.attendance()
-  live is_counted = person is not :waiting(_) and @attendance.covers(day)
-  live is_split = @is_counted and set_on(@attendance, day) != brush.set
+  live is_in_stay = person is not :waiting(_) and @attendance.covers(day)
+  live is_counted = @is_in_stay and not store.daycare.is_closed(day)
+  live is_split = @is_in_stay and set_on(@attendance, day) != brush.set
   live painted = hours_of(@attendance, brush.set)?.visits_on(weekday_of(day)) else []
   live visits = if @is_split {
     @attendance.hours_on(day).visits_on(weekday_of(day))
@@ -70,7 +71,7 @@ pub fn color_of(person: Person, day: Day) -> Literal {
 // Returns the parts of a waiting child's day for which there's no room.
 fn clashes(person: Person, day: Day) -> List<Visit> {
   :waiting(child) = person else return []
-  if not store.period.has(day) { return [] }
+  if not store.period.has(day) or store.daycare.is_closed(day) { return [] }
   outlook.breach_with(store.forecast, child, day).hours.shared_with(child.attendance.hours).visits
 }
 

@@ -6,6 +6,9 @@
   height: calc(var(--height) + 3px);
 }
 
+.closed-date { display: grid; place-items: center; border-radius: 6px; background: var(--fill); }
+.closed-date span { padding: 0.1rem 0.7rem; border-radius: 1rem; font-size: 0.85rem; font-weight: 600; background: var(--card); }
+
 .stretch {
   inset-block: 0;
   display: flex;

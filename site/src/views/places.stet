@@ -43,6 +43,10 @@ pub view Places(weekday: Weekday, stretches: [Stretch]) {
   </div>
 }
 
+pub view NoPlaces() {
+  <div class="places closed-date"><span>"Closed"</span></div>
+}
+
 pub view Legend() {
   <ul class="legend" aria-label="Key to the colors">
     for group in AgeGroup.all { <li><i class="swatch {group.name}"></i>{group.label}</li> }

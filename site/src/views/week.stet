@@ -4,7 +4,7 @@ import ../rules/grid { Stretch }
 import ../state/brush
 import ../state/store
 import ./lane { Lane }
-import ./places { Legend, Places }
+import ./places { Legend, NoPlaces, Places }
 import ./set_picker { SetPicker }
 import ./span { TimeSpan }
 import ./words
@@ -66,7 +66,7 @@ view DayRow(day: Day, stretches: [Stretch]) {
       if @is_over { <small class="danger">"Over a limit"</small> }
     </div>
     <div class="track">
-      <Places weekday={@weekday} stretches={stretches}/>
+      if store.daycare.is_closed(day) { <NoPlaces/> } else { <Places weekday={@weekday} stretches={stretches}/> }
       if brush.person is some(person) { <Lane person={person} day={day}/> }
     </div>
   </div>
