@@ -82,7 +82,14 @@ dialog.confirm:has(.primary) p {
 }
 
 .hint { margin: 0; font-size: 0.8rem; color: var(--muted-foreground); }
-.toolbar { display: flex; gap: 0.25rem; margin-left: auto; }
+.toolbar { display: flex; flex-wrap: wrap; gap: 0.25rem; margin-left: auto; }
+
+/* A small phone has room for these buttons' words, but not for their icons too. */
+@media (width < 25rem) {
+  .toolbar > button:not(.icon) { padding-inline: 0.4rem; }
+  .toolbar > button:not(.icon) svg { display: none; }
+}
+
 .pair { display: grid; grid-template-columns: repeat(auto-fit, minmax(8.5rem, 1fr)); gap: 0.75rem; align-items: end; width: 100%; }
 .weekdays { display: flex; flex-wrap: wrap; gap: 0.3rem 0.7rem; }
 .weekdays label { gap: 0.3rem; }

@@ -1,4 +1,4 @@
-import test_tabs { css, open_tab }
+import test_tabs { css, open_blank_tab, open_tab }
 import ./rules/daycare { Daycare }
 import ./rules/license { Limits }
 import ./rules/people { Attendance, Child }
@@ -25,6 +25,16 @@ test "the page fits a phone" {
   expect not tab.overflows_horizontally(css("html"))
   tab.click("License")
   expect not tab.overflows_horizontally(css("dialog"))
+}
+
+test "the toolbar fits a touch screen, whose buttons are larger" {
+  set_time_limit(120s)
+  tab = open_blank_tab()
+  tab.add_touch_screen()
+  tab.visit("/")
+  tab.resize(340, 700)
+  expect not tab.overflows_horizontally(css("html"))
+  expect tab.bounding_box("Undo").y == tab.bounding_box("More").y
 }
 
 // Fourteen children fill every place until the first of them leaves, and twenty more are waiting.
