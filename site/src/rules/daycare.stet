@@ -232,7 +232,9 @@ pub fn Daycare.is_closed(self, day: Day) -> Bool {
 // Returns a day, or if that's closed, the next date of its weekday that isn't.
 pub fn Daycare.next_open(self, day: Day) -> Day {
   claim result >= day and (result - day) % 7 == 0 and not @is_closed(result)
-  claim every skipped in day..result { if (skipped - day) % 7 == 0 { @is_closed(skipped) } }
+  claim every skipped in day..result {
+    if (skipped - day) % 7 == 0 { @is_closed(skipped) }
+  }
 
   var found = day
   while @closures.first_where(it => it.covers(found)) is some(closure) {
@@ -245,7 +247,9 @@ pub fn Daycare.next_open(self, day: Day) -> Day {
 // Returns a day, or if that's closed, the latest date of its weekday that wasn't.
 pub fn Daycare.last_open(self, day: Day) -> Day {
   claim result <= day and (day - result) % 7 == 0 and not @is_closed(result)
-  claim every skipped in result + 1..=day { if (day - skipped) % 7 == 0 { @is_closed(skipped) } }
+  claim every skipped in result + 1..=day {
+    if (day - skipped) % 7 == 0 { @is_closed(skipped) }
+  }
 
   var found = day
   while @closures.first_where(it => it.covers(found)) is some(closure) {

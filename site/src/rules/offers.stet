@@ -60,10 +60,22 @@ fn has_own_room(daycare: Daycare, child: Child, day: Day) -> Bool {
 
 // Returns the dates past the period that stand in for the weekdays which are closed until its end.
 pub fn days_past_period(daycare: Daycare, start: Day, period: Period) -> List<Day> {
-  List
-    .filled_by(7, offset => period.last - 6 + offset)
-    .filter(day => daycare.last_open(day) < start)
-    .map(day => daycare.next_open(day))
+  claim every day in period.last - 6..=period.last {
+    if daycare.last_open(day) < start { result.has(daycare.next_open(day)) }
+  }
+
+  claim every found in result {
+    any day in period.last - 6..=period.last {
+      daycare.last_open(day) < start and found == daycare.next_open(day)
+    }
+  }
+
+  var days = List<Day>()
+  for day in period.last - 6..=period.last {
+    if daycare.last_open(day) < start { days.push(daycare.next_open(day)) }
+  }
+
+  days
 }
 
 pub fn misfit_past_period(daycare: Daycare, child: Child, start: Day, period: Period) -> Day? {

@@ -78,7 +78,9 @@ pub view Scrubber() {
       <li><i class="swatch free-for-any"></i>"Room all day, any age"</li>
       <li><i class="swatch free-for-older"></i>"Room all day, but not for an infant"</li>
       <li><i class="swatch full"></i>"Full at some time"</li>
-      if not store.daycare.closures.is_empty() { <li><i class="swatch closed-date"></i>"Closed"</li> }
+      if not store.daycare.closures.is_empty() {
+        <li><i class="swatch closed-date"></i>"Closed"</li>
+      }
     </ul>
   </div>
 }
@@ -92,12 +94,12 @@ view WeekColumn(monday: Day) {
 }
 
 table look_of(found: Room) -> Literal {
-  :closed    => "closed"
+  :closed     => "closed"
   :in_closure => "closed-date"
-  :for_any   => "free-for-any"
-  :for_older => "free-for-older"
-  :full      => "full"
-  :over      => "over"
+  :for_any    => "free-for-any"
+  :for_older  => "free-for-older"
+  :full       => "full"
+  :over       => "over"
 }
 
 pub view MonthMarks() {

@@ -66,7 +66,11 @@ view DayRow(day: Day, stretches: [Stretch]) {
       if @is_over { <small class="danger">"Over a limit"</small> }
     </div>
     <div class="track">
-      if store.daycare.is_closed(day) { <NoPlaces/> } else { <Places weekday={@weekday} stretches={stretches}/> }
+      if store.daycare.is_closed(day) {
+        <NoPlaces/>
+      } else {
+        <Places weekday={@weekday} stretches={stretches}/>
+      }
       if brush.person is some(person) { <Lane person={person} day={day}/> }
     </div>
   </div>
