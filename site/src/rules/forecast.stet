@@ -39,6 +39,14 @@ fn count_day(daycare: Daycare, day: Day) -> DayCount {
     has_helper: daycare.has_helper(day, quarter),
   })
 
+  prove every quarter in 0..quarters_per_day {
+    quarters[quarter].children == daycare.headcount(day, quarter).children
+  }
+
+  prove every quarter in 0..quarters_per_day {
+    quarters[quarter].infants == daycare.headcount(day, quarter).infants
+  }
+
   is_over = quarters.any(count => not daycare.license.allows(count))
   DayCount { quarters, is_over, is_closed: false }
 }
