@@ -82,3 +82,85 @@ These look deliberate, and each was tried.
   full storage.
 - Markup and long names, on a phone 360 pixels wide.
 - 30 booked, 40 waiting and 100 closures over 36 months: 1.4 seconds to load, and about 2 to book.
+
+## 2027-01-08, a second look, at 71f5a5a
+
+Four more bugs, each seen in the built page in Chromium. The program wasn't changed, so those above
+still stand. The cases have the same daycare as above, but only the children that they name.
+
+### Bugs
+
+**5. A level stroke along one day's strip also erases the next day's hours.**
+
+- Input: Ana is booked. So are Ben, for Mon 8am–5pm, and Dev, for Tue 8am–5pm, who both change to just
+  Thu 3pm–5pm from Thu, Mar 4. That Thursday is over a limit. On a touch screen of 390 × 844, choose
+  Ana, and drag from 3pm to 5pm along the middle of Thursday's strip, without moving up or down.
+- Right answer: Ana has Thu 8am–3pm, and her other days are as they were. README.md says that a stroke
+  "changes just the chosen quarter hours", and that it takes a drag down to cover more days.
+- What it did: the rows moved under the finger, and it saved 8am–3pm for Friday too, which was still so
+  after a reload. Ana is no longer counted from 3pm to 5pm on any Friday.
+- It's the same at 360 × 740, and with a mouse at 1400 × 900 if today is Mar 4. It depends on how many
+  labels are under the day's name, and how long they are. One change of hours, for a child called
+  Charlotte, was enough at 360 × 740 when that day was today.
+
+**6. A short stay is told to swap to a day that's full.**
+
+- Input: Ana is booked, and Ben for Tue and Wed 8am–5pm. Cleo is waiting for Mon and Tue 8am–5pm, from
+  Mon, Mar 8 to Tue, Mar 9.
+- Right answer: no swap to Wednesday, since every Wednesday is full. The spec asks for a change of hours
+  "that would work". Thursday and Friday have room, though they too are after her last day.
+- What it did: "Or Mon, Mar 8, 2027 if they come on Wednesday instead of Tuesday." **Book** asked about
+  "Mon, Wed 8am–5pm", with no warning, and the all-clear stayed. Her last day is still Mar 9, so she's
+  counted on Monday alone. If she comes on Wednesday, as she was told to, there are three children:
+  making Mar 10 her last day shows the limit broken.
+- A long stay gets it too. With Ben on Tue–Fri, and Cleo wanting Mon and Tue from today to Tue, Jun 29,
+  it's "Or Mon, Jun 28, 2027 if they come on Wednesday instead of Tuesday."
+- Nor does a suggestion say that it's for just the end of a stay, though README.md has "and the page
+  says so". With Ben on every day but Thursday, and Cleo wanting Mon–Fri until Fri, Jun 25, it's
+  "Or Thu, Jun 24, 2027 if they do without Friday". That's one day of care, and no other day but
+  Thursday ever has room.
+
+**7. A "Start your own" form that was left open wipes out another tab's daycare, without asking.**
+
+- Input: on a first visit, press **Start your own**, and leave the form open. In a second tab, start
+  your own, and add Ana. Go back to the first tab, and press **Save** in its form, "Your license".
+- Right answer: Ana stays, or the page asks "Replace everything that's here?", as it does whenever
+  there's something to lose before the form opens. README.md says that if another tab changes the
+  license while its form is open, "saving it changes only the fields that were edited".
+- What it did: emptied the daycare in both tabs, with no question. Undo in the first tab brings Ana back,
+  but it's off in the second. Once the first is reloaded, nothing on the page does.
+
+**8. "When places open" lists an opening in hours that were never full.**
+
+- Input: Ana's last day is Fri, Aug 27, and Dev is booked from Mon, Aug 30. Nobody else is booked, so
+  there's one child on every day, and the calendar shows room for any age all year.
+- Right answer: "No hours that were full open up that week", as it says without Dev.
+- What it did: under "Ana leaves", "Makes room for a child of any age where there was none: Mon–Fri
+  8am–5pm". Counting Dev may be meant, but there was room, and there's no more of it afterward.
+- It says the same of a helper who starts on the day that a second child does, and the like of an
+  infant's birthday in the week before another infant starts. No closure is needed, unlike in bug 4.
+
+### For the owner to decide
+
+Each was tried.
+
+- **Should Book say that a family would lose its only suggestion?** Ana is booked, and Ben for Fridays.
+  Cleo has no start, but could come today without Friday. Booking Eli for Mon–Thu takes that away, and
+  the question doesn't name her.
+- **Should "Replace everything" promise Undo "until you close or reload the page"?** Any change in
+  another tab turns Undo off too, and then the page can't bring back what was replaced.
+- **Is a night one visit?** A family wants Mon 7pm to Tue 7am, and Monday's last hour is full. It's
+  offered a start "if they leave at 11pm on Mon", and would be due back at midnight.
+- **Should a click on the calendar show just that week?** It does for 12 months at 1400 pixels wide.
+  Toward either end it's a week out for 36 months, and up to three at 390 pixels.
+
+### Tried, with nothing found
+
+- Ctrl+Z in the forms for details, hours, a change, closures and the license, and in **Book**'s question.
+- Reordering the waiting list by keyboard and by dragging, and undoing it.
+- Midnight passing while **Book**'s question is open, and going Back to the page after another tab booked.
+- Four languages and time zones, from UTC−11 to UTC+14, and the age that's shown at a short month's end.
+- An infant age that's blank, 0, 37, 1.5, 1e1 or in Arabic digits, and an emoji at a name's length limit.
+- Backups with no closures or changes in them, with a byte-order mark, empty, or of other JSON.
+- 14 children with 24 changes each, 60 who have left and 15 waiting, over 36 months: 1.8 seconds to load,
+  and 0.8 for a stroke.
