@@ -199,6 +199,35 @@ pub fn Daycare.period_from(self, today: EnteredDay) -> Period {
   Period { first: today, last }
 }
 
+spec fn Daycare.has_start_or_change_on(self, day: Day) -> Bool {
+  (any child in @booked { child.attendance.first_day == day }) or @has_change_on(day)
+}
+
+// Whether a date is the first open one of its weekday, from a booked start or change of hours that
+// the period takes in.
+spec fn Daycare.is_held_day(self, period: Period, day: Day) -> Bool {
+  any from: Day {
+    from + 6 <= period.last
+      and @has_start_or_change_on(from)
+      and any first in from..=from + 6 { @next_open(first) == day }
+  }
+}
+
+// Whether the offers and the warning have to answer for a date. A closure may put the first week of
+// a booked start or change of hours past the period, and it's then checked there.
+pub spec fn Daycare.must_check(self, period: Period, day: Day) -> Bool {
+  period.first <= day and (day <= period.last or @is_held_day(period, day))
+}
+
+// No closure hides a booked start or change of hours that's up to three years ahead. For each day
+// of its first week, that weekday's first open date is checked, unless it has gone by.
+pub proof fn no_closure_hides(daycare: Daycare, today: EnteredDay, from: EnteredDay, day: Day) {
+  require daycare.has_start_or_change_on(from) and from <= latest_start(today)
+  require from <= day <= from + 6
+  spec first_open = daycare.next_open(day)
+  claim first_open < today or daycare.must_check(daycare.period_from(today), first_open)
+}
+
 // Returns the day of someone's last change that's inside their stay and within three years.
 fn last_change(attendance: Attendance, today: EnteredDay) -> Day? {
   claim if result is some(day) {

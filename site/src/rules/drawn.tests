@@ -179,6 +179,38 @@ pub fn busy_week(seed: u64) -> Scene {
   Scene { daycare, today }
 }
 
+// A daycare like the busy week's, in which children start, and hours change, around the period's
+// end. She's closed for some of that, so a place may first be taken on a date past the period.
+pub fn held_place(seed: u64) -> Scene {
+  var rng = random.new(seed)
+  today = rng.between(day("2026-01-01"), day("2032-12-31"))
+  open = OpeningHours { weekdays: Weekday.all.filter(_ => true), from: 40, to: 42 }
+  eventful_days = List.filled_by(4, offset => today + 28 + offset * 2)
+  var dice = Dice { rng, today, days: 31, open, eventful_days }
+  var daycare = Daycare(dice.license(), open)
+  daycare.planning_months = 1
+  if dice.rng.chance(0.5) {
+    attendance = dice.busy_changing(dice.busy_attendance(0.0, 0.2), 0.7)
+    daycare.helper = Helper { name: "Rosa", attendance }
+  }
+
+  for id in 0..daycare.license.alone.children + dice.rng.below(2) {
+    attendance = dice.busy_changing(dice.busy_attendance(0.6, 0.1), 0.3)
+    daycare.put_booked(dice.busy_child(id, daycare.license, attendance))
+  }
+
+  for id in 20..23 {
+    daycare.put_waiting(dice.busy_child(id, daycare.license, dice.busy_attendance(0.1, 0.2)))
+  }
+
+  daycare.closures = List.filled_by(dice.rng.between(1, 3), _ => {
+    first = dice.eventful_day() - dice.rng.below(7)
+    Closure { first, last: first + dice.rng.below(20) }
+  })
+
+  Scene { daycare, today }
+}
+
 fn Dice.busy_child(edit self, id: Int, license: License, attendance: Attendance) -> Child {
   due = Date.from_day_number(
     if @rng.chance(0.6) { @eventful_day() } else { @today + @rng.between(-20, 28) }

@@ -12,24 +12,31 @@ fn date(day: Int) -> Date { Date.from_day_number(day) }
 
 fn months_between(from: Int, to: Int) -> Int { date(from).months_until(date(to)) }
 
-pub fn planned_days(daycare: Daycare, today: Int) -> List<Int> {
-  var last = today
-  while months_between(today, last + 1) < daycare.planning_months { last += 1 }
-  for child in daycare.booked {
-    start = child.attendance.first_day
-    if months_between(today, start - 1) < 36 { last = max(last, start + 6) }
-  }
-
+// Returns the dates of the booked starts and changes of hours, up to three years ahead.
+fn starts_and_changes(daycare: Daycare, today: Int) -> List<Int> {
+  var days = daycare.booked.map(child => Int(child.attendance.first_day))
   var stays = daycare.booked.map(child => child.attendance)
   if daycare.helper is some(helper) { stays.push(helper.attendance) }
   for stay in stays {
     for change in stay.changes {
-      is_near = months_between(today, change.day - 1) < 36
-      if is_near and is_in_stay(stay, change.day) { last = max(last, change.day + 6) }
+      if is_in_stay(stay, change.day) { days.push(change.day) }
     }
   }
 
+  days.filter(day => months_between(today, day - 1) < 36)
+}
+
+pub fn planned_days(daycare: Daycare, today: Int) -> List<Int> {
+  var last = today
+  while months_between(today, last + 1) < daycare.planning_months { last += 1 }
+  for day in starts_and_changes(daycare, today) { last = max(last, day + 6) }
   List.filled_by(last - today + 1, offset => today + offset)
+}
+
+// Adds the first open date of each weekday from each start or change, wherever that falls.
+pub fn checked_days(daycare: Daycare, today: Int) -> List<Int> {
+  firsts = starts_and_changes(daycare, today).flat_map(day => first_week(daycare, day))
+  Set.of(planned_days(daycare, today) + firsts.filter(day => day >= today)).keys().sorted()
 }
 
 pub fn is_in_stay(attendance: Attendance, day: Int) -> Bool {
@@ -105,7 +112,7 @@ fn is_legal_day(daycare: Daycare, day: Int) -> Bool {
 }
 
 pub fn illegal_days(daycare: Daycare, today: Int) -> List<Int> {
-  planned_days(daycare, today).filter(day => not is_legal_day(daycare, day))
+  checked_days(daycare, today).filter(day => not is_legal_day(daycare, day))
 }
 
 // Enrolls the child, and returns the first of their days after which nothing is wrong.
@@ -113,7 +120,8 @@ pub fn first_start(daycare: Daycare, child: Child, today: Int) -> Int? {
   days = planned_days(daycare, today)
   var enrolled = copy daycare
   enrolled.put_booked(child)
-  last_illegal = days.last_where(day => not is_legal_day(enrolled, day)) else 0
+  last_illegal =
+    checked_days(daycare, today).last_where(day => not is_legal_day(enrolled, day)) else 0
   days.first_where(day => {
     comes = day >= child.born and not quarters_there(child.attendance, day).is_empty()
     comes
@@ -170,6 +178,18 @@ test "the earliest start is the model's" (seed: u64) {
   forecast = scene.forecast()
   for child in scene.daycare.waiting {
     expect Outlook(forecast, child).start == first_start(scene.daycare, child, scene.today)
+  }
+}
+
+test "a late start or change is held, and warned of, whatever is closed around it" (seed: u64) {
+  set_time_limit(120s)
+  scene = drawn.held_place(seed)
+  (daycare, today, forecast) = (scene.daycare, scene.today, scene.forecast())
+  expect first_breach(forecast)?.day == illegal_days(daycare, today).first()
+  for child in daycare.waiting {
+    outlook = Outlook(forecast, child)
+    expect outlook.start == first_start(daycare, child, today)
+    for it in outlook.alternatives { expect first_start(daycare, it.child, today) == it.start }
   }
 }
 

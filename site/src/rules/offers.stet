@@ -22,7 +22,11 @@ spec fn is_safe_day(daycare: Daycare, child: Child, day: Day) -> Bool {
 // This is the promise that an offer makes.
 pub spec fn is_safe_start(forecast: Forecast, child: Child, start: Day) -> Bool {
   could_start(forecast.daycare, child, start, forecast.period)
-    and every day in start..=forecast.period.last { is_safe_day(forecast.daycare, child, day) }
+    and (every day: Day {
+      if start <= day and forecast.daycare.must_check(forecast.period, day) {
+        is_safe_day(forecast.daycare, child, day)
+      }
+    })
     and fits_past_period(forecast.daycare, child, start, forecast.period)
 }
 
@@ -209,13 +213,10 @@ pub spec fn is_safe_offer(
   starting = asking.with_hours(hours)
   could_start(daycare, starting, start, period)
     and (if moves_up is some(day) { start < day and could_start(daycare, asking, day, period) })
-    and every day in start..=period.last {
-      is_safe_day(
-        daycare,
-        if moves_up is some(from) and from <= day { asking } else { starting },
-        day,
-      )
-    }
+    and (every day: Day {
+      coming = if moves_up is some(from) and from <= day { asking } else { starting }
+      if start <= day and daycare.must_check(period, day) { is_safe_day(daycare, coming, day) }
+    })
     and fits_past_period(
       daycare,
       if moves_up is none { starting } else { asking },
@@ -272,9 +273,10 @@ pub fn book(
     }
   }
 
-  // An inspector who calls at any time after the child has started finds the limits kept.
-  claim if result {
-    every day in start..=period.last {
+  // An inspector who calls at any time after the child has started finds the limits kept, so no
+  // place that was held has been given away.
+  claim every day: Day {
+    if result and start <= day and (old daycare).must_check(period, day) {
       every quarter in 0..quarters_per_day {
         daycare.license.allows(daycare.headcount(day, quarter))
       }
@@ -349,10 +351,12 @@ pub fn accept(
   claim daycare.period_from(today) == period
 
   // No booking puts her over a limit in a quarter hour that was within them.
-  claim every day in period.first..=period.last {
-    every quarter in 0..quarters_per_day {
-      daycare.license.allows(daycare.headcount(day, quarter))
-        or not (old daycare).license.allows((old daycare).headcount(day, quarter))
+  claim every day: Day {
+    if (old daycare).must_check(period, day) {
+      every quarter in 0..quarters_per_day {
+        daycare.license.allows(daycare.headcount(day, quarter))
+          or not (old daycare).license.allows((old daycare).headcount(day, quarter))
+      }
     }
   }
 

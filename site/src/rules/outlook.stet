@@ -65,18 +65,24 @@ spec fn names_the_limits(breach: Breach, daycare: Daycare) -> Bool {
     }
 }
 
+spec fn is_within_limits(daycare: Daycare, day: Day) -> Bool {
+  every quarter in 0..quarters_per_day { daycare.license.allows(daycare.headcount(day, quarter)) }
+}
+
 // Returns the first day on which the booked children break a limit.
 pub fn first_breach(forecast: Forecast) -> Breach? {
   spec daycare = forecast.daycare
-  claim (result is none) == every day in forecast.period.first..=forecast.period.last {
-    every quarter in 0..quarters_per_day { daycare.license.allows(daycare.headcount(day, quarter)) }
+  claim (result is none) == every day: Day {
+    if daycare.must_check(forecast.period, day) { is_within_limits(daycare, day) }
   }
 
   // The warning names the first such day, and just the quarter hours that are over a limit.
   claim if result is some(breach) {
-    forecast.period.has(breach.day)
-      and forecast.is_over(breach.day)
-      and (every day in forecast.period.first..breach.day { not forecast.is_over(day) })
+    daycare.must_check(forecast.period, breach.day)
+      and not is_within_limits(daycare, breach.day)
+      and (every day in forecast.period.first..breach.day {
+        if daycare.must_check(forecast.period, day) { is_within_limits(daycare, day) }
+      })
       and every quarter in 0..quarters_per_day {
         breach.hours.has(weekday_of(breach.day), quarter)
           == not daycare.license.allows(daycare.headcount(breach.day, quarter))
