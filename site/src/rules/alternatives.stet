@@ -120,7 +120,7 @@ fn slot_of(weekday: Weekday, quarter: Int) -> Int { Int(weekday) * quarters_per_
 
 fn Openings.new(forecast: Forecast, child: Child) -> Openings {
   var days = List.filled(7 * quarters_per_day, forecast.period.first)
-  for day in forecast.period.first..=forecast.period.last {
+  for day in forecast.dates {
     if forecast.is_over(day) { days.fill(day + 1) }
     if forecast.is_closed(day) or child.attendance.has_ended_by(day) { continue }
 

@@ -176,7 +176,8 @@ fn misses_a_retiming(forecast: Forecast, asking: Child) -> Bool {
   if model.illegal_days(daycare, period.first).any(it => it >= start) { return false }
 
   var free = between(Weekday.all, 0, 2400)
-  for it in period.days().filter(it => it >= start) + model.first_week(daycare, start) {
+  checked = model.checked_days(daycare, period.first).filter(it => it >= start)
+  for it in checked + model.first_week(daycare, start) {
     if model.is_closed(daycare, it) or not model.is_in_stay(asking.attendance, it) { continue }
     (counts, is_infant) =
       (model.counts_on(daycare, it), model.is_infant(daycare.license, asking, it))
@@ -193,9 +194,10 @@ fn misses_a_retiming(forecast: Forecast, asking: Child) -> Bool {
 
 test "no other moving of the times beats the suggestions by a week" (seed: u64) {
   set_time_limit(120s)
-  scene = drawn.scene(seed)
-  forecast = scene.forecast()
-  for asking in scene.daycare.waiting { expect not misses_a_retiming(forecast, asking) }
+  for scene in [drawn.scene(seed), drawn.held_place(seed)] {
+    forecast = scene.forecast()
+    for asking in scene.daycare.waiting { expect not misses_a_retiming(forecast, asking) }
+  }
 }
 
 // Here nearly every visit has to compete with a neighbor for the same gap.

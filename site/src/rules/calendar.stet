@@ -91,4 +91,9 @@ pub fn Period.mondays(self) -> List<Day> {
   List.filled_by((@last - first) / 7 + 1, week => first + week * 7)
 }
 
-pub fn Period.days(self) -> List<Day> { List.filled_by(@size(), offset => @first + offset) }
+pub fn Period.days(self) -> List<Day> {
+  claim every day: Day { result.has(day) == @has(day) }
+  claim result.size == @size() and every offset, day in result { day == @first + offset }
+
+  List.filled_by(@size(), offset => @first + offset)
+}

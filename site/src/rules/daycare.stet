@@ -203,29 +203,71 @@ spec fn Daycare.has_start_or_change_on(self, day: Day) -> Bool {
   (any child in @booked { child.attendance.first_day == day }) or @has_change_on(day)
 }
 
-// Whether a date is the first open one of its weekday, from a booked start or change of hours that
-// the period takes in.
-spec fn Daycare.is_held_day(self, period: Period, day: Day) -> Bool {
-  any from: Day {
-    from + 6 <= period.last
-      and @has_start_or_change_on(from)
-      and any first in from..=from + 6 { @next_open(first) == day }
+// Whether a date is the first open one of its weekday, from a day on.
+spec fn Daycare.is_first_open(self, from: Day, day: Day) -> Bool {
+  from <= day and not @is_closed(day) and every earlier in from..day {
+    if (day - earlier) % 7 == 0 { @is_closed(earlier) }
   }
 }
 
 // Whether the offers and the warning have to answer for a date. A closure may put the first week of
 // a booked start or change of hours past the period, and it's then checked there.
 pub spec fn Daycare.must_check(self, period: Period, day: Day) -> Bool {
-  period.first <= day and (day <= period.last or @is_held_day(period, day))
+  period.first <= day
+    and (day <= period.last or any from: Day {
+      from + 6 <= period.last and @has_start_or_change_on(from) and @is_first_open(from, day)
+    })
 }
 
-// No closure hides a booked start or change of hours that's up to three years ahead. For each day
-// of its first week, that weekday's first open date is checked, unless it has gone by.
-pub proof fn no_closure_hides(daycare: Daycare, today: EnteredDay, from: EnteredDay, day: Day) {
+// Returns the days on which a booked child starts, or someone's hours change inside their stay.
+fn Daycare.starts_and_changes(self) -> List<Day> {
+  claim every day: Day { result.has(day) == @has_start_or_change_on(day) }
+
+  starts = @booked.map(child => Int(child.attendance.first_day))
+  changes = @booked.flat_map(child => change_days(child.attendance))
+  helper = @helper else return starts + changes
+  starts + changes + change_days(helper.attendance)
+}
+
+fn change_days(attendance: Attendance) -> List<Day> {
+  claim every day: Day { result.has(day) == changes_in_stay_on(attendance, day) }
+
+  attendance.changes_in_stay().map(change => Int(change.day))
+}
+
+// Returns the dates past the period that have to be checked.
+pub fn Daycare.held_days_past(self, period: Period) -> Set<Day> {
+  claim every day: Day {
+    result.has(day) == (day > period.last and @must_check(period, day))
+  }
+
+  var days = List<Day>()
+  froms = @starts_and_changes().filter(from => from + 6 <= period.last)
+  for index, from in froms {
+    invariant every day: Day {
+      days.has(day) == any done in froms[..index] { @is_first_open(done, day) }
+    }
+
+    days.append(@first_open_dates(from))
+  }
+
+  Set.of(days.filter(day => day > period.last))
+}
+
+fn Daycare.first_open_dates(self, from: Day) -> List<Day> {
+  claim every day: Day { result.has(day) == @is_first_open(from, day) }
+
+  var dates = List<Day>()
+  for first in from..=from + 6 { dates.push(@next_open(first)) }
+  dates
+}
+
+// No closure hides a booked start or change of hours that's up to three years ahead. The first open
+// date of each weekday from then on is checked, unless it has gone by.
+pub proof fn no_closure_hides(daycare: Daycare, today: EnteredDay, from: Day, day: Day) {
   require daycare.has_start_or_change_on(from) and from <= latest_start(today)
-  require from <= day <= from + 6
-  spec first_open = daycare.next_open(day)
-  claim first_open < today or daycare.must_check(daycare.period_from(today), first_open)
+  require daycare.is_first_open(from, day) and today <= day
+  claim daycare.must_check(daycare.period_from(today), day)
 }
 
 // Returns the day of someone's last change that's inside their stay and within three years.

@@ -1,4 +1,4 @@
-// Rolls the week forward, and counts every quarter hour of every day in the planning period.
+// Rolls the week forward, and counts every quarter hour of every day that has to be checked.
 import ./calendar { Day, Period, weekday_of }
 import ./daycare { Daycare }
 import ./hours { quarters_per_day }
@@ -51,28 +51,62 @@ fn count_day(daycare: Daycare, day: Day) -> DayCount {
   DayCount { quarters, is_over, is_closed: false }
 }
 
+// `dates` has the period's days, and then those past it on which a place is held.
 pub type Forecast {
   pub readonly daycare: Daycare,
   pub readonly period: Period,
+  pub readonly dates: List<Day>,
   days: List<DayCount>,
+  held_days: Map<Day, DayCount>,
 }
+  claim every day: Day { @dates.has(day) == @daycare.must_check(@period, day) }
+  claim every later in 0..@dates.size {
+    every earlier in 0..later { @dates[earlier] <= @dates[later] }
+  }
   claim @days.size == @period.last - @period.first + 1
   claim every day in @period.first..=@period.last {
     is_count_of(@days[day - @period.first], @daycare, day)
   }
+  claim every day: Day {
+    @held_days.has(day) == (day > @period.last and @daycare.must_check(@period, day))
+  }
+  claim every day, count in @held_days { is_count_of(count, @daycare, day) }
 
 pub fn Forecast.new(daycare: Daycare, period: Period) -> Forecast {
   claim identical(result.daycare, daycare) and result.period == period
 
   days = List.filled_by(period.size(), offset => count_day(daycare, period.first + offset))
-  Forecast { daycare, period, days }
+  held = daycare.held_days_past(period).keys().sorted()
+  var held_days = Map<Day, DayCount>()
+  for index, day in held {
+    invariant every it: Day { held_days.has(it) == held[..index].has(it) }
+    invariant every it, count in held_days { is_count_of(count, daycare, it) }
+
+    held_days[day] = count_day(daycare, day)
+  }
+
+  Forecast { daycare, period, dates: period.days() + held, days, held_days }
+}
+
+pub fn Forecast.has(self, day: Day) -> Bool {
+  claim result == @daycare.must_check(@period, day)
+
+  @period.has(day) or @held_days.has(day)
+}
+
+fn Forecast.count_on(self, day: Day) -> read DayCount {
+  require @has(day)
+  claim is_count_of(result, @daycare, day)
+
+  if day <= @period.last { return @days[day - @period.first] }
+  @held_days.get(day) else panic("each held day was counted")
 }
 
 pub fn Forecast.headcount(self, day: Day, quarter: Int) -> Headcount {
-  require @period.has(day) and 0 <= quarter < quarters_per_day
+  require @has(day) and 0 <= quarter < quarters_per_day
   claim result == @daycare.headcount(day, quarter)
 
-  @days[day - @period.first].quarters[quarter]
+  @count_on(day).quarters[quarter]
 }
 
 pub fn Forecast.has_room(self, day: Day, quarter: Int, for_infant: Bool) -> Bool {
@@ -81,17 +115,17 @@ pub fn Forecast.has_room(self, day: Day, quarter: Int, for_infant: Bool) -> Bool
 
 // Whether the children who are booked break a limit at any time that day.
 pub fn Forecast.is_over(self, day: Day) -> Bool {
-  require @period.has(day)
+  require @has(day)
   claim result == any quarter in 0..quarters_per_day {
     not @daycare.license.allows(@daycare.headcount(day, quarter))
   }
 
-  @days[day - @period.first].is_over
+  @count_on(day).is_over
 }
 
 pub fn Forecast.is_closed(self, day: Day) -> Bool {
-  require @period.has(day)
+  require @has(day)
   claim result == @daycare.is_closed(day)
 
-  @days[day - @period.first].is_closed
+  @count_on(day).is_closed
 }

@@ -115,6 +115,12 @@ pub fn illegal_days(daycare: Daycare, today: Int) -> List<Int> {
   checked_days(daycare, today).filter(day => not is_legal_day(daycare, day))
 }
 
+// Whether a booking left each date as it was, of those that were checked and those that now are.
+pub fn breaks_no_limit(before: Daycare, after: Daycare, today: Int) -> Bool {
+  days = Set.of(checked_days(before, today) + checked_days(after, today)).keys()
+  days.all(day => is_legal_day(after, day) == is_legal_day(before, day))
+}
+
 // Enrolls the child, and returns the first of their days after which nothing is wrong.
 pub fn first_start(daycare: Daycare, child: Child, today: Int) -> Int? {
   days = planned_days(daycare, today)
@@ -164,7 +170,8 @@ test "the period, each count and the first breach are the model's" (seed: u64) {
   scene = drawn.scene(seed)
   forecast = scene.forecast()
   expect forecast.period.days() == planned_days(scene.daycare, scene.today)
-  for day in forecast.period.days() {
+  expect forecast.dates == checked_days(scene.daycare, scene.today)
+  for day in forecast.dates {
     counts = List.filled_by(96, quarter => forecast.headcount(day, quarter))
     expect counts == counts_on(scene.daycare, day)
   }

@@ -143,7 +143,7 @@ pub fn first_possible_start(forecast: Forecast, child: Child, from: Day) -> Day?
 }
 
 fn fits_on(forecast: Forecast, child: Child, day: Day) -> Bool {
-  require forecast.period.has(day)
+  require forecast.has(day)
   claim result == is_safe_day(forecast.daycare, child, day)
 
   if forecast.is_over(day) { return false }
@@ -161,19 +161,21 @@ fn fits_on(forecast: Forecast, child: Child, day: Day) -> Bool {
   true
 }
 
-// A place has to last, so the search goes backward from the end of the period. Room that someone
-// else is booked to take later is then never offered.
+// A place has to last, so the search goes backward from the last date that's checked. Room that
+// someone else is booked to take later is then never offered.
 pub fn last_misfit(forecast: Forecast, child: Child) -> Day? {
-  spec period = forecast.period
+  spec daycare = forecast.daycare
   claim if result is some(day) {
-    period.has(day) and not is_safe_day(forecast.daycare, child, day)
+    daycare.must_check(forecast.period, day) and not is_safe_day(daycare, child, day)
   }
 
-  claim every day in period.first..=period.last {
-    is_safe_day(forecast.daycare, child, day) or (result is some(last) and day <= last)
+  claim every day: Day {
+    if daycare.must_check(forecast.period, day) {
+      is_safe_day(daycare, child, day) or (result is some(last) and day <= last)
+    }
   }
 
-  for day in reverse forecast.period.first..=forecast.period.last {
+  for day in reverse forecast.dates {
     if not fits_on(forecast, child, day) { return day }
   }
 

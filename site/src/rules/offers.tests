@@ -159,3 +159,12 @@ test "a weekday that's always full isn't missed because it's closed at the end o
 test "a closure that outlasts the period turns away nobody for whom there's room" {
   expect start_of(closed(small_daycare([]), "2027-03-02", "2099-12-31"), ava) == spring.first
 }
+
+test "a closure hides no start within three years, however long it is, and a later one isn't held" {
+  for (from, start) in [("2030-03-01", none), ("2030-03-02", some(spring.first))] {
+    theo = child("Theo", "2030-01-01", all_day, from: from)
+    var daycare = closed(small_daycare([theo]), "2030-03-01", "2099-12-31")
+    daycare.put_booked(child("Mia", "2023-01-01", all_day))
+    expect earliest_start(Forecast(daycare, daycare.period_from(spring.first)), ava) == start
+  }
+}

@@ -91,7 +91,7 @@ pub fn first_breach(forecast: Forecast) -> Breach? {
 
   claim if result is some(breach) { names_the_limits(breach, daycare) }
 
-  for day in forecast.period.first..=forecast.period.last {
+  for day in forecast.dates {
     if forecast.is_over(day) { return breach_on(forecast, day) }
   }
 

@@ -3,7 +3,7 @@ import ./drawn
 import ./milestones { milestones_in, milestones_of }
 import ./model
 import ./people { Attendance, HoursChange }
-import ./samples { between, child, closed, day, small_daycare, spring, workweek }
+import ./samples { between, child, closed, day, helper_for, small_daycare, spring, workweek }
 
 const all_day = between(workweek, 800, 1700)
 const noah = child("Noah", "2025-03-17", between(workweek, 700, 1200))
@@ -340,7 +340,7 @@ test "moving up books one change, breaks no limit, and names just those whom it 
         changes: [HoursChange { day: moves_up, hours: asked }],
       }
 
-      expect model.illegal_days(after, today) == model.illegal_days(before, today)
+      expect model.breaks_no_limit(before, after, today)
       expect setbacks(forecast, asking, hours, start, moves_up: moves_up)
         == model_setbacks(before, after, today)
     }
@@ -356,4 +356,15 @@ test "a family that wants the period's last week is told of the full day after i
     and outlook.obstacle
       == :no_room(Breach { day: day("2027-07-05"), hours, of_infants: true, of_children: false })
   expect outlook.alternatives[0].child.attendance.hours == all_day.minus(hours)
+}
+
+// The helper leaves as the period ends. Ava's start is then a booked one, so it has July 5 checked.
+test "a booking can bring to light a limit that others break past the period" {
+  booked = ["Ben", "Cy", "Dev"].map(it => child(it, "2023-01-01", between([:monday], 800, 1700)))
+  asking = child("Ava", "2023-01-01", between([:tuesday], 800, 1700), from: "2027-06-22")
+  helped = small_daycare(booked, helper_for(all_day, until: "2027-06-30"), [asking])
+  var daycare = closed(helped, "2027-06-28", "2027-06-28")
+  expect first_breach(Forecast(daycare, spring)) is none
+  expect offers.book(edit daycare, asking, asking.attendance.hours, day("2027-06-22"), spring)
+  expect first_breach(Forecast(daycare, spring))?.day == day("2027-07-05")
 }
