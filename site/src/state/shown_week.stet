@@ -8,8 +8,13 @@ pub var is_rolling = false
 pub live first_monday = monday_of(store.period.first)
 pub live count = store.period.mondays().size
 
-// The period can shrink, or move on overnight, so the choice is kept inside it here.
-pub live monday = monday_of(@chosen_day.clamp(store.period.first, store.period.last))
+// The period can shrink, or move on overnight, so the choice is kept inside it here. A date past it
+// is shown only if it's checked, as a warning's may be.
+pub live monday = if store.forecast.has(@chosen_day) {
+  monday_of(@chosen_day)
+} else {
+  monday_of(@chosen_day.clamp(store.period.first, store.period.last))
+}
 pub live index = (@monday - @first_monday) / 7
 
 pub fn show(day: Day) {
@@ -24,7 +29,7 @@ pub fn reveal_day(day: Day) {
 }
 
 pub fn toggle_rolling() {
-  if not @is_rolling and @index == @count - 1 { @chosen_day = store.today }
+  if not @is_rolling and @index >= @count - 1 { @chosen_day = store.today }
   @is_rolling = not @is_rolling
 }
 

@@ -76,3 +76,22 @@ test "neither a start nor a move up is booked into a place that another tab has 
   expect tab.is_visible("Things have changed since that offer, so it wasn’t booked.")
   expect tab.stored(:local, "daycare") == json.encode(daycare)
 }
+
+test "Show me goes to a broken limit that's past the period, and the way back is by its last week" {
+  daycare = two_or_four([ana, ben, dev(all_day, "2028-07-03")])
+  tab = open_with(closed(daycare, "2028-07-03", "2028-07-18"))
+  expect tab.count(css(".marker")) == 1
+  tab.click("Show me")
+  expect text_of(tab, ".day:has(.danger):not(.outside) h3")
+    == "Wed Jul 19 | Thu Jul 20 | Fri Jul 21"
+  expect tab.is_disabled("Next week") and tab.count(css(".marker")) == 0
+  tab.click("Previous week")
+  expect text_of(tab, "#week-title") == "Week of Jul 3, 2028"
+}
+
+test "a family's hours are marked in red where a place is held past the period" {
+  daycare = two_or_four([ana, dev(mondays, "2028-09-04")], waiting: [cleo])
+  tab = open_with(closed(daycare, "2028-09-04", "2028-09-04"))
+  tab.click("Show Cleo in the week")
+  expect text_of(tab, ".day:has(.clash) h3") == "Mon Sep 11"
+}

@@ -71,7 +71,7 @@ pub fn color_of(person: Person, day: Day) -> Literal {
 // Returns the parts of a waiting child's day for which there's no room.
 fn clashes(person: Person, day: Day) -> List<Visit> {
   :waiting(child) = person else return []
-  if not store.period.has(day) or store.daycare.is_closed(day) { return [] }
+  if not store.forecast.has(day) or store.daycare.is_closed(day) { return [] }
   outlook.breach_with(store.forecast, child, day).hours.shared_with(child.attendance.hours).visits
 }
 

@@ -29,7 +29,7 @@ pub view WeekHeader() {
     <button
       class="icon small"
       aria-label="Next week"
-      disabled={shown_week.index == shown_week.count - 1}
+      disabled={shown_week.index >= shown_week.count - 1}
       on.click={shown_week.show(shown_week.monday + 7)}
     >
       <Icon name={icons.chevron_right}/>

@@ -32,11 +32,13 @@ pub view Timeline() {
     for outlook in waiting_list.outlooks key outlook.child.id {
       if outlook.start is some(start) { <Stay child={outlook.child} start={start} is_offer/> }
     }
-    <i
-      class="marker"
-      style.left="{percent_at(shown_week.monday)}%"
-      style.width="{100.0 / F64(shown_week.count)}%"
-    ></i>
+    if shown_week.index < shown_week.count {
+      <i
+        class="marker"
+        style.left="{percent_at(shown_week.monday)}%"
+        style.width="{100.0 / F64(shown_week.count)}%"
+      ></i>
+    }
   </div>
 }
 

@@ -53,7 +53,7 @@ view DayRow(day: Day, stretches: [Stretch]) {
 
   <div
     class="day {@weekday.name}"
-    class.outside={not store.period.has(day)}
+    class.outside={not store.forecast.has(day)}
     role="group"
     aria-label={@weekday.long}
   >
