@@ -199,12 +199,12 @@ pub fn Daycare.period_from(self, today: EnteredDay) -> Period {
   Period { first: today, last }
 }
 
-spec fn Daycare.has_start_or_change_on(self, day: Day) -> Bool {
+pub spec fn Daycare.has_start_or_change_on(self, day: Day) -> Bool {
   (any child in @booked { child.attendance.first_day == day }) or @has_change_on(day)
 }
 
 // Whether a date is the first open one of its weekday, from a day on.
-spec fn Daycare.is_first_open(self, from: Day, day: Day) -> Bool {
+pub spec fn Daycare.is_first_open(self, from: Day, day: Day) -> Bool {
   from <= day and not @is_closed(day) and every earlier in from..day {
     if (day - earlier) % 7 == 0 { @is_closed(earlier) }
   }
@@ -254,7 +254,7 @@ pub fn Daycare.held_days_past(self, period: Period) -> Set<Day> {
   Set.of(days.filter(day => day > period.last))
 }
 
-fn Daycare.first_open_dates(self, from: Day) -> List<Day> {
+pub fn Daycare.first_open_dates(self, from: Day) -> List<Day> {
   claim every day: Day { result.has(day) == @is_first_open(from, day) }
 
   var dates = List<Day>()

@@ -33,8 +33,8 @@ pub spec fn is_safe_start(forecast: Forecast, child: Child, start: Day) -> Bool 
 // Closures may cover a weekday from a child's start to the end of the period. It could then be
 // always full and go unchecked, so their hours need room on the date when it next comes round.
 spec fn fits_past_period(daycare: Daycare, child: Child, start: Day, period: Period) -> Bool {
-  every day in period.last - 6..=period.last {
-    if daycare.last_open(day) < start { has_own_room(daycare, child, daycare.next_open(day)) }
+  every day: Day {
+    if day > period.last and daycare.is_first_open(start, day) { has_own_room(daycare, child, day) }
   }
 }
 
@@ -64,22 +64,11 @@ fn has_own_room(daycare: Daycare, child: Child, day: Day) -> Bool {
 
 // Returns the dates past the period that stand in for the weekdays which are closed until its end.
 pub fn days_past_period(daycare: Daycare, start: Day, period: Period) -> List<Day> {
-  claim every day in period.last - 6..=period.last {
-    if daycare.last_open(day) < start { result.has(daycare.next_open(day)) }
+  claim every day: Day {
+    result.has(day) == (day > period.last and daycare.is_first_open(start, day))
   }
 
-  claim every found in result {
-    any day in period.last - 6..=period.last {
-      daycare.last_open(day) < start and found == daycare.next_open(day)
-    }
-  }
-
-  var days = List<Day>()
-  for day in period.last - 6..=period.last {
-    if daycare.last_open(day) < start { days.push(daycare.next_open(day)) }
-  }
-
-  days
+  daycare.first_open_dates(start).filter(day => day > period.last)
 }
 
 pub fn misfit_past_period(daycare: Daycare, child: Child, start: Day, period: Period) -> Day? {
@@ -227,6 +216,21 @@ pub spec fn is_safe_offer(
     )
 }
 
+// Whether each quarter hour of a day that was within the limits still is.
+spec fn breaks_no_limit(before: Daycare, after: Daycare, day: Day) -> Bool {
+  every quarter in 0..quarters_per_day {
+    after.license.allows(after.headcount(day, quarter))
+      or not before.license.allows(before.headcount(day, quarter))
+  }
+}
+
+proof fn own_room_is_enough(before: Daycare, after: Daycare, child: Child, day: Day) {
+  require after.booked == before.booked + [child]
+  require has_same_settings(before, after) and after.helper == before.helper
+  require has_own_room(before, child, day)
+  claim breaks_no_limit(before, after, day)
+}
+
 // Gives a waiting child a place from `start`, for the hours that they asked for or those of a
 // suggestion, from which they may move up. Another tab may have changed things since the offer was
 // shown, so it's checked again, and the result says whether it was booked.
@@ -285,6 +289,13 @@ pub fn book(
     }
   }
 
+  // The booking is a start too, which may have more dates checked. It breaks no limit on those.
+  claim every day: Day {
+    if daycare.must_check(period, day) and not (old daycare).must_check(period, day) {
+      breaks_no_limit(old daycare, daycare, day)
+    }
+  }
+
   var child = asking.with_hours(hours)
   if not daycare.waiting.has(asking) { return false }
   if not could_start(daycare, child, start, period) { return false }
@@ -301,6 +312,26 @@ pub fn book(
 
   child.attendance.first_day = start
   daycare.put_booked(child)
+  prove every day: Day {
+    if daycare.has_start_or_change_on(day) {
+      (old daycare).has_start_or_change_on(day) or day == start or moves_up == day
+    }
+  }
+
+  prove every day: Day {
+    if daycare.must_check(period, day) and not (old daycare).must_check(period, day) {
+      day > period.last and (old daycare).is_first_open(moves_up else start, day)
+    }
+  }
+
+  prove every day: Day {
+    if day > period.last and (old daycare).is_first_open(moves_up else start, day) {
+      breaks_no_limit(old daycare, daycare, day)
+    }
+  } by {
+    own_room_is_enough(old daycare, daycare, child, day)
+  }
+
   true
 }
 
@@ -352,13 +383,11 @@ pub fn accept(
   // A booking never stretches the period over days that it wasn't checked against.
   claim daycare.period_from(today) == period
 
-  // No booking puts her over a limit in a quarter hour that was within them.
+  // No booking puts her over a limit in a quarter hour that was within them, even on a date that's
+  // only checked because of this booking.
   claim every day: Day {
-    if (old daycare).must_check(period, day) {
-      every quarter in 0..quarters_per_day {
-        daycare.license.allows(daycare.headcount(day, quarter))
-          or not (old daycare).license.allows((old daycare).headcount(day, quarter))
-      }
+    if (old daycare).must_check(period, day) or daycare.must_check(period, day) {
+      breaks_no_limit(old daycare, daycare, day)
     }
   }
 

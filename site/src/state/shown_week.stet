@@ -15,6 +15,7 @@ pub live monday = if store.forecast.has(@chosen_day) {
 } else {
   monday_of(@chosen_day.clamp(store.period.first, store.period.last))
 }
+
 pub live index = (@monday - @first_monday) / 7
 
 pub fn show(day: Day) {
