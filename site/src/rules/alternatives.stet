@@ -2,11 +2,11 @@
 // hours. Their start date always comes from `earliest_start`, so it carries an offer's promise.
 import ./calendar { Day, Weekday, weekday_of }
 import ./changes { Change, Retiming, gives, is_small, is_small_move, lists_the_moves }
-import ./daycare { OpeningHours }
+import ./daycare { Daycare, OpeningHours }
 import ./forecast { Forecast }
 import ./hours { Hours, Visit, is_tidy, quarters_per_day }
 import ./offers {
-  days_past_period, earliest_start, first_possible_start, is_safe_start, wanted_start,
+  days_past_period, earliest_start, first_possible_start, has_own_room, is_safe_start, wanted_start,
 }
 import ./people { Child }
 
@@ -31,7 +31,18 @@ pub spec fn is_fair(forecast: Forecast, asking: Child, found: Alternative, to_be
     and gives(found.change, asked, offered)
     and is_small(found.change, asked, offered, forecast.daycare.open)
     and earliest_start(forecast, found.child) == found.start
-    and if to_beat is some(day) { found.start + 7 <= day }
+    and (if to_beat is some(day) { found.start + 7 <= day })
+    and if found.change is :swap(_, to) { has_place_on(forecast.daycare, found, to) }
+}
+
+// Whether a family would really come on a weekday, and find room, between their start and last day.
+spec fn has_place_on(daycare: Daycare, found: Alternative, weekday: Weekday) -> Bool {
+  any day: Day {
+    found.start <= day <= (found.child.attendance.last_day else day)
+      and weekday_of(day) == weekday
+      and not daycare.is_closed(day)
+      and has_own_room(daycare, found.child, day)
+  }
 }
 
 spec fn is_sound(proposal: Proposal, asked: Hours, open: OpeningHours) -> Bool {

@@ -112,7 +112,17 @@ fn best_start(forecast: Forecast, asking: Child, tried: [Hours]) -> Day? {
 
 test "the best day to swap or give up is always found" (seed: u64) {
   set_time_limit(120s)
-  scene = drawn.scene(seed)
+  for scene in [drawn.scene(seed), drawn.short_stays(seed)] { expect_the_best_days(scene) }
+}
+
+// Whether a family with these hours would come on a weekday, on some open date of their stay.
+fn would_come(forecast: Forecast, swapped: Child, weekday: Weekday) -> Bool {
+  start = earliest_start(forecast, swapped) else return false
+  model.first_week(forecast.daycare, start)
+    .any(it => weekday_of(it) == weekday and model.is_in_stay(swapped.attendance, it))
+}
+
+fn expect_the_best_days(scene: drawn.Scene) {
   forecast = scene.forecast()
   for asking in scene.daycare.waiting {
     asked = asking.attendance.hours
@@ -122,7 +132,8 @@ test "the best day to swap or give up is always found" (seed: u64) {
       if asked.weekdays().size >= 3 and rest.size() * 2 >= asked.size() { drops.push(rest) }
       for to in scene.daycare.open.weekdays.filter(it => not asked.has_day(it)) {
         moved = asked.visits_on(from).map(visit => Visit { ..visit, weekday: to })
-        swaps.push(rest.plus(Hours { visits: moved }))
+        swapped = rest.plus(Hours { visits: moved })
+        if would_come(forecast, asking.with_hours(swapped), to) { swaps.push(swapped) }
       }
     }
 

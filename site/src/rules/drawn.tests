@@ -11,7 +11,7 @@ import ./license { License, Limits }
 import ./model
 import ./outlook
 import ./people { Attendance, Child, Helper, HoursChange }
-import ./samples { day }
+import ./samples { day, small_daycare, workweek }
 
 pub data Scene { daycare: Daycare, today: EnteredDay }
 
@@ -206,6 +206,30 @@ pub fn held_place(seed: u64) -> Scene {
   daycare.closures = List.filled_by(dice.rng.between(1, 3), _ => {
     first = dice.eventful_day() - dice.rng.below(7)
     Closure { first, last: first + dice.rng.below(20) }
+  })
+
+  Scene { daycare, today }
+}
+
+// A daycare in which some weekdays are full, and each family wants from a day to three weeks.
+pub fn short_stays(seed: u64) -> Scene {
+  var rng = random.new(seed)
+  today = day("2027-03-01")
+  var daycare = small_daycare([])
+  daycare.planning_months = 1
+  for id in [0, 1, 2, 20, 21, 22] {
+    hours = Hours.block(workweek.filter(_ => rng.chance(0.6)), 40, rng.between(46, 48))
+    first_day = today + rng.below(7)
+    var attendance = Attendance { hours, first_day, last_day: first_day + rng.below(21) }
+    if id < 2 { attendance = Attendance { hours, first_day: today } }
+    if id == 2 { attendance.last_day = first_day + rng.below(4) }
+    child = Child { id, name: "Child {id}", born: day("2023-01-01"), attendance }
+    if id < 20 { daycare.put_booked(child) } else { daycare.put_waiting(child) }
+  }
+
+  daycare.closures = List.filled_by(rng.below(3), _ => {
+    first = today + rng.below(28)
+    Closure { first, last: first + rng.below(3) }
   })
 
   Scene { daycare, today }

@@ -107,7 +107,7 @@ pub fn has_room(license: License, count: Headcount, for_infant: Bool) -> Bool {
   is_legal(license, Headcount { ..count, children: count.children + 1, infants })
 }
 
-fn is_legal_day(daycare: Daycare, day: Int) -> Bool {
+pub fn is_legal_day(daycare: Daycare, day: Int) -> Bool {
   counts_on(daycare, day).all(count => is_legal(daycare.license, count))
 }
 

@@ -39,7 +39,7 @@ spec fn fits_past_period(daycare: Daycare, child: Child, start: Day, period: Per
 }
 
 // Whether there's room in a child's own hours, on a day that needn't be in the period.
-fn has_own_room(daycare: Daycare, child: Child, day: Day) -> Bool {
+pub fn has_own_room(daycare: Daycare, child: Child, day: Day) -> Bool {
   claim result
     == (child.attendance.has_ended_by(day) or every quarter in 0..quarters_per_day {
       if child.attendance.hours_on(day).has(weekday_of(day), quarter) {
