@@ -1,6 +1,6 @@
 // Looks for a small change of hours that would let a child start sooner. The search only proposes
 // hours. Their start date always comes from `earliest_start`, so it carries an offer's promise.
-import ./calendar { Day, Weekday, weekday_of }
+import ./calendar { Day, Weekday, next_date_of, weekday_of }
 import ./changes { Change, Retiming, gives, is_small, is_small_move, lists_the_moves }
 import ./daycare { Daycare, OpeningHours }
 import ./forecast { Forecast }
@@ -92,11 +92,17 @@ fn best_of(forecast: Forecast, child: Child, proposals: [Proposal], to_beat: Day
     changed = child.with_hours(proposal.hours)
     start = earliest_start(forecast, changed) else continue
     if not is_worthwhile(start, to_beat) { continue }
+    if proposal.change is :swap(_, to) and not would_come(forecast, changed, start, to) { continue }
     if best is some(rival) and rival.start <= start { continue }
     best = Alternative { change: proposal.change, child: changed, start }
   }
 
   best
+}
+
+// A weekday that only comes round after a child's last day is never checked, so it may be full.
+fn would_come(forecast: Forecast, child: Child, start: Day, weekday: Weekday) -> Bool {
+  not child.attendance.has_ended_by(forecast.daycare.next_open(next_date_of(weekday, start)))
 }
 
 fn day_swaps(hours: Hours, open: OpeningHours) -> List<Proposal> {

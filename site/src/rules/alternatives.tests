@@ -116,7 +116,7 @@ test "the best day to swap or give up is always found" (seed: u64) {
 }
 
 // Whether a family with these hours would come on a weekday, on some open date of their stay.
-fn would_come(forecast: Forecast, swapped: Child, weekday: Weekday) -> Bool {
+fn comes_on(forecast: Forecast, swapped: Child, weekday: Weekday) -> Bool {
   start = earliest_start(forecast, swapped) else return false
   model.first_week(forecast.daycare, start)
     .any(it => weekday_of(it) == weekday and model.is_in_stay(swapped.attendance, it))
@@ -133,7 +133,7 @@ fn expect_the_best_days(scene: drawn.Scene) {
       for to in scene.daycare.open.weekdays.filter(it => not asked.has_day(it)) {
         moved = asked.visits_on(from).map(visit => Visit { ..visit, weekday: to })
         swapped = rest.plus(Hours { visits: moved })
-        if would_come(forecast, asking.with_hours(swapped), to) { swaps.push(swapped) }
+        if comes_on(forecast, asking.with_hours(swapped), to) { swaps.push(swapped) }
       }
     }
 

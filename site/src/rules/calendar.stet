@@ -45,6 +45,13 @@ pub fn monday_of(day: Day) -> Day {
   day - Int(weekday_of(day))
 }
 
+// Returns the first date of a weekday, from a day on.
+pub fn next_date_of(weekday: Weekday, from: Day) -> Day {
+  claim weekday_of(result) == weekday and from <= result < from + 7
+
+  from + (Int(weekday) - Int(weekday_of(from))).floor_mod(7)
+}
+
 // An age in whole months, as a parent would count it on a calendar. It's negative before the birth.
 pub spec fn months_old(born: Date, today: Date) -> Int {
   months_apart = (today.year - born.year) * 12 + today.month - born.month

@@ -1,5 +1,5 @@
 // The days on which something changes, and the room that each change makes.
-import ./calendar { Day, Period, Weekday, weekday_of }
+import ./calendar { Day, Period, Weekday, next_date_of, weekday_of }
 import ./daycare { Daycare }
 import ./forecast { Forecast }
 import ./hours { Hours }
@@ -82,7 +82,7 @@ fn comings_and_goings(
 data Turn { before: Day, after: Day }
 
 fn turn_at(daycare: Daycare, from: Day, weekday: Weekday) -> Turn {
-  day = from + (Int(weekday) - Int(weekday_of(from))).floor_mod(7)
+  day = next_date_of(weekday, from)
   Turn { before: daycare.last_open(day - 7), after: daycare.next_open(day) }
 }
 

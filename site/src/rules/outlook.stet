@@ -205,8 +205,20 @@ pub type Cause = milestone(Milestone) | short_stay
 
 pub fn Outlook.causes(self, daycare: Daycare) -> List<Cause> {
   some(:no_room(breach)) = @obstacle else return []
-  if @child.attendance.has_ended_by(daycare.next_open(breach.day + 7)) { return [:short_stay] }
+  if leaves_before_it_recurs(daycare, @child, breach.day) { return [:short_stay] }
   @openers.map(it => Cause.milestone(it))
+}
+
+fn leaves_before_it_recurs(daycare: Daycare, child: Child, full_day: Day) -> Bool {
+  child.attendance.has_ended_by(daycare.next_open(full_day + 7))
+}
+
+// Whether a suggestion leaves out the beginning of a stay, and works only because the stay ends.
+pub fn is_for_last_days(forecast: Forecast, suggestion: Alternative) -> Bool {
+  child = suggestion.child
+  offers.first_possible_start(forecast, child, forecast.period.first) != suggestion.start
+    and offers.last_misfit(forecast, child) is some(full_day)
+    and leaves_before_it_recurs(forecast.daycare, child, full_day)
 }
 
 pub data Setback { name: Text, was: Day, becomes: Day? }

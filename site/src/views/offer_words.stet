@@ -9,6 +9,8 @@ import ../rules/people { Child }
 import ../state/store
 import ./words
 
+pub const last_days = "only for the last days that they asked for"
+
 pub fn request(child: Child) -> Text {
   attendance = child.attendance
   var text = if attendance.hours.is_empty() {
@@ -48,7 +50,7 @@ fn what_makes_room(outlook: Outlook, breach: Breach, forecast: Forecast) -> Text
   license = forecast.daycare.license
   phrases: List<Text> = outlook.causes(forecast.daycare).map(cause => match cause {
     :milestone(it) => "when {words.milestone(it, license)} on {words.short_date(it.day)}"
-    :short_stay => "only for the last days that they asked for"
+    :short_stay => last_days
   })
 
   "Room opens {phrases.join(" and ")}."

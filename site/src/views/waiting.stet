@@ -3,7 +3,7 @@ import icons { Icon }
 import extra/sortable { Move, Sortable }
 import ../rules/alternatives { Alternative }
 import ../rules/calendar { Day }
-import ../rules/outlook { Outlook }
+import ../rules/outlook { Outlook, is_for_last_days }
 import ../rules/people { Child }
 import ../state/brush
 import ../state/forms
@@ -121,7 +121,10 @@ view Suggestion(asking: Child, alternative: Alternative) {
   live change = offer_words.change(alternative)
 
   <div class="suggestion">
-    <p><b>"Or {words.full_date(alternative.start)}"</b> " if they {@change}."</p>
+    <p>
+      <b>"Or {words.full_date(alternative.start)}"</b> " if they {@change}."
+      if is_for_last_days(store.forecast, alternative) { " That’s {offer_words.last_days}." }
+    </p>
     <button
       class="ghost small"
       aria-label="Book {alternative.child.name} to {@change}"
