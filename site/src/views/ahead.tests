@@ -1,7 +1,8 @@
 import test_tabs { css, open_tab }
 import ../rules/hours { Hours }
 import ../rules/samples {
-  between, changing, child, helper_changing, helper_for, small_daycare, workweek,
+  between, changing, child, helper_changing, helper_for, older_child, small_daycare, two_or_four,
+  workweek,
 }
 import ./visits { open_with, style_of, text_of }
 
@@ -49,6 +50,22 @@ test "a helper who raises no limit isn't said to let a family in" {
   tab = open_with(daycare)
   expect text_of(tab, ".event:has(.badge) h3 span") == "Noah turns 2"
   expect text_of(tab, ".reason").starts_with("Room opens when Noah turns 2 on Mar 17. ")
+}
+
+test "a helper who comes for two days opens just those" {
+  booked = [older_child("Ana", all_day, until: "2027-06-08"), older_child("Ben", all_day)]
+  rosa = helper_for(all_day, from: "2027-06-07", until: "2027-06-08")
+  tab = open_with(two_or_four(booked, rosa, [older_child("Cleo", all_day)]))
+  expect tab.texts(css(".event :is(h3 span, p)")) == [
+    "Rosa starts",
+    "Makes room for a child of any age where there was none: Mon, Tue 8am–5pm.",
+    "Ana leaves",
+    "Makes room for a child of any age where there was none: Mon–Fri 8am–5pm.",
+    "Rosa leaves",
+    "After this day, your limits for working alone apply.",
+  ]
+  expect text_of(tab, ".offer strong") == "Mon, Jun 7, 2027"
+  expect text_of(tab, ".reason").starts_with("Room opens when Ana leaves on Jun 8. ")
 }
 
 test "the timeline draws each stay by age group" {
