@@ -226,6 +226,25 @@ test "each change in a stay is listed, and opens only hours that it really frees
   }
 }
 
+test "a helper opens only hours that she's there for, and a child only those that they've left" (
+  seed: u64,
+) {
+  set_time_limit(120s)
+  for scene in [drawn.scene(seed), drawn.busy_week(seed)] {
+    forecast = scene.forecast()
+    for milestone in milestones_in(forecast).filter(it => it.kind != :outgrows_infancy) {
+      is_helper = milestone.name == scene.daycare.helper?.name
+      for opening in milestone.openings(forecast) {
+        for day in model.first_week(scene.daycare, milestone.takes_effect()) {
+          there = model.quarters_there(milestone.attendance, day)
+          opened = model.quarters_there(Attendance { hours: opening.hours, first_day: day }, day)
+          expect opened.all(quarter => there.has(quarter) == is_helper)
+        }
+      }
+    }
+  }
+}
+
 test "a closure in the week after a leaving doesn't alter the hours that it opens" {
   owen = child("Owen", "2023-01-01", all_day, until: "2027-03-05")
   daycare = small_daycare([owen, child("Mia", "2023-01-01", all_day)])
