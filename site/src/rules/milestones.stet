@@ -96,7 +96,7 @@ fn Milestone.bears_on(self, turn: Turn, quarter: Int) -> Bool {
     :leaves(_) | :changes_hours(_) => holds_it
       and not any_day(@attendance, from, day, it => @attendance.holds(it, weekday, quarter))
     :helper_starts =>
-      not any_day(@attendance, from, day, it => not @attendance.hours_on(it).has(weekday, quarter))
+      not any_day(@attendance, from, day, it => not @attendance.holds(it, weekday, quarter))
     :helper_changes_hours => not holds_it
       and @attendance.covers(from - 1)
       and not any_day(@attendance, from, day, it => not @attendance.holds(it, weekday, quarter))
