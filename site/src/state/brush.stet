@@ -7,7 +7,11 @@ import ../rules/stroke { Cell, Stroke }
 import ./shown_week
 import ./store
 
-data Drag { pointer: Int, person: PersonId, set: SetId, stroke: Stroke }
+// A finger that has moved fewer pixels than this hasn't set off in any direction.
+const tap_reach = 10.0
+
+// `landing` is where in the window a finger came down, until it has set off.
+data Drag { pointer: Int, person: PersonId, set: SetId, stroke: Stroke, landing: (F64, F64)? }
 data Choice { person: PersonId, set: SetId }
 
 var picked: PersonId? = none
@@ -53,16 +57,36 @@ pub fn choose(chosen: SetId) {
 
 pub fn is_picked(id: PersonId) -> Bool { @person?.id() == id }
 
-pub fn press(pointer: Int, cell: Cell) {
+pub fn press(event: PointerEvent, cell: Cell) {
   id = @person?.id() else return
-  if @drag is some(drag) and drag.pointer != pointer { return }
-  @drag = Drag { pointer, person: id, set: @set, stroke: Stroke { anchor: cell, tip: cell } }
+  if @drag is some(drag) and drag.pointer != event.id { return }
+  @drag = Drag {
+    pointer: event.id,
+    person: id,
+    set: @set,
+    stroke: Stroke { anchor: cell, tip: cell },
+    landing: if event.touch { (event.client_x, event.client_y) } else { none },
+  }
 }
 
-pub fn move(pointer: Int, cell: Cell) {
-  if @drag is some(drag) and drag.pointer == pointer and drag.stroke.tip != cell {
-    @drag = Drag { ..drag, stroke: Stroke { ..drag.stroke, tip: cell } }
+// A finger that sets off up or down is scrolling. The browser cancels it too, but only after it has
+// gone further, by which time it may have crossed into another day.
+pub fn move(event: PointerEvent, cell: Cell) {
+  var moved = @drag else return
+  if moved.pointer != event.id { return }
+  moved.stroke.tip = cell
+  if moved.landing is some((x, y)) {
+    (across, down) = ((event.client_x - x).abs(), (event.client_y - y).abs())
+    if max(across, down) < tap_reach {
+      moved.stroke.tip.weekday = moved.stroke.anchor.weekday
+    } else if across > down {
+      moved.landing = none
+    } else {
+      return cancel()
+    }
   }
+
+  if @drag != moved { @drag = moved }
 }
 
 pub fn release(pointer: Int) {

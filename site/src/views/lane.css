@@ -7,7 +7,7 @@
   box-shadow: inset 0 0 0 1px var(--border);
   font-size: 0.75rem;
   cursor: crosshair;
-  touch-action: none;
+  touch-action: pan-y;
   user-select: none;
 }
 

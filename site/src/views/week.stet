@@ -29,7 +29,7 @@ pub view WeekGrid(monday: Day) {
   </div>
   <Legend/>
   <p class="hint">
-    "Each brick is one place for a quarter hour. Drag along a strip to paint, and down to cover more days. "
+    "Each brick is one place for a quarter hour. Drag along a strip to paint, and then down to cover more days. "
     "Drag inside painted hours to erase."
     if brush.person?.attendance().changes.is_empty() == false {
       " On a day that has other hours, the set that you’re painting is dashed, under them."
