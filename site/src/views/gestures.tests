@@ -1,9 +1,10 @@
 // Hours change only where she means to paint them. These need a real layout, so they use Chromium.
 import json
-import test_tabs { BrowserTab, css, open_blank_tab }
+import test_tabs { BrowserTab, css, open_blank_tab, wait }
 import ../rules/daycare { Daycare }
 import ../rules/hours { Hours }
-import ../rules/samples { between, older_child, two_or_four, workweek }
+import ../rules/samples { between, changing, older_child, two_or_four, workweek }
+import ./visits { open_with }
 
 with test_tabs
 
@@ -90,4 +91,53 @@ test "a tap paints its own quarter hour, and a drag that sets off sideways may g
     expect saved(tab).booked == [ana.with_hours(all_day.minus(erased))]
     tab.press("ctrl+z")
   }
+}
+
+const late_thursday = between([:thursday], 1500, 1700)
+
+// From March 4, Ben and Dev both come late on Thursdays, which is over the limit if Ana is there.
+fn crowded_thursday(hours: Hours) -> Daycare {
+  two_or_four([
+    ana.with_hours(hours),
+    changing(older_child("Ben", between([:monday], 800, 1700)), "2027-03-04", late_thursday),
+    changing(older_child("Dev", between([:tuesday], 800, 1700)), "2027-03-04", late_thursday),
+  ])
+}
+
+// Drags from 3pm to 5pm on Thursday. It keeps to one height in the window, wherever the strip goes.
+fn drag_level(tab: BrowserTab, by_finger: Bool = false) {
+  lane = css(".thursday .lane")
+  tab.hover(lane)
+  start = tab.bounding_box(lane)
+  for step, quarter in [32.2, 34.0, 37.0, 39.2, 39.5, 39.8] {
+    x = start.width * quarter / 44.0
+    y = start.y + start.height / 2.0 - tab.bounding_box(lane).y
+    if not by_finger {
+      tab.point_at(lane, x, y)
+      if step == 0 { tab.pointer_down() }
+    } else if step == 0 {
+      tab.finger_down(lane, x, y)
+    } else {
+      tab.finger_move(lane, x, y)
+    }
+  }
+
+  if by_finger { tab.finger_up() } else { tab.pointer_up() }
+}
+
+test "a finger that erases the end of a day, and so clears its label, leaves the next day alone" {
+  set_time_limit(120s)
+  tab = open_on_phone(crowded_thursday(all_day))
+  drag_level(tab, by_finger: true)
+  expect saved(tab) == crowded_thursday(all_day.minus(late_thursday))
+}
+
+test "so does the mouse, on a day that has as many labels as fit beside it" {
+  set_time_limit(120s)
+  tab = open_with(crowded_thursday(all_day))
+  tab.resize(1400, 900)
+  wait(72h)
+  expect tab.count(css(".thursday .day-name small")) == 4
+  drag_level(tab)
+  expect saved(tab) == crowded_thursday(all_day.minus(late_thursday))
 }
