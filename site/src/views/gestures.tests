@@ -3,7 +3,7 @@ import json
 import test_tabs { BrowserTab, css, open_blank_tab, wait }
 import ../rules/daycare { Daycare }
 import ../rules/hours { Hours }
-import ../rules/samples { between, changing, older_child, two_or_four, workweek }
+import ../rules/samples { between, changing, helper_for, older_child, two_or_four, workweek }
 import ./visits { open_with }
 
 with test_tabs
@@ -140,4 +140,40 @@ test "so does the mouse, on a day that has as many labels as fit beside it" {
   expect tab.count(css(".thursday .day-name small")) == 4
   drag_level(tab)
   expect saved(tab) == crowded_thursday(all_day.minus(late_thursday))
+}
+
+test "no strip moves under a stroke, whatever makes labels come or go" {
+  set_time_limit(120s)
+  (width, height) = each((340, 700), (390, 844), (700, 900), (1400, 900))
+  var daycare = crowded_thursday(all_day.minus(late_thursday))
+  daycare.helper = helper_for(Hours {}, from: "2027-03-04")
+  tab = open_with(daycare)
+  tab.resize(width, height)
+  tab.click("Roll forward")
+  lane = css(".thursday .lane")
+  bring_to_middle(tab, lane)
+  strips = tab.bounding_boxes(css(".lane"))
+  tab.point_at(lane, strips[0].width * 42.5 / 44.0, 10.0)
+  tab.pointer_down()
+
+  // The stroke brings a label and takes it away.
+  for (quarter, labels) in [(35.5, 4), (41.5, 3)] {
+    tab.point_at(lane, strips[0].width * quarter / 44.0, 10.0)
+    expect tab.count(css(".thursday .day-name small")) == labels
+    expect tab.bounding_boxes(css(".lane")) == strips
+  }
+
+  // The week is due to roll on, and then another tab takes a label away.
+  wait(3s)
+  expect tab.bounding_boxes(css(".lane")) == strips
+  daycare.helper = helper_for(Hours {})
+  tab.store(:local, "daycare", json.encode(daycare))
+  expect tab.count(css(".thursday .day-name small")) == 2
+  expect tab.bounding_boxes(css(".lane")) == strips
+
+  tab.pointer_up()
+  expect saved(tab).booked[0].attendance.hours
+    == all_day.minus(late_thursday).plus(between([:thursday], 1715, 1745))
+  wait(2s)
+  expect not tab.is_visible("Week of Mar 1, 2027")
 }
