@@ -11,12 +11,17 @@ import ./store
 const tap_reach = 10.0
 
 // `landing` is where in the window a finger came down, until it has set off.
-data Drag { pointer: Int, person: PersonId, set: SetId, stroke: Stroke, landing: (F64, F64)? }
+data Drag { pointer: Int, person: PersonId, set: SetId, stroke: Stroke, landing: (F64, F64)?, grid_height: F64 }
 data Choice { person: PersonId, set: SetId }
 
 var picked: PersonId? = none
 var choice: Choice? = none
 var drag: Drag? = none
+
+pub live is_painting = @drag is not none
+
+// The grid keeps the height that it had when a stroke began, so no row moves under the pointer.
+pub live held_height = @drag?.grid_height
 
 // The grid draws this, so that it follows a stroke which is only saved when it ends.
 pub live preview = if @drag is some(drag) {
@@ -57,7 +62,7 @@ pub fn choose(chosen: SetId) {
 
 pub fn is_picked(id: PersonId) -> Bool { @person?.id() == id }
 
-pub fn press(event: PointerEvent, cell: Cell) {
+pub fn press(event: PointerEvent, cell: Cell, grid_height: F64) {
   id = @person?.id() else return
   if @drag is some(drag) and drag.pointer != event.id { return }
   @drag = Drag {
@@ -66,6 +71,7 @@ pub fn press(event: PointerEvent, cell: Cell) {
     set: @set,
     stroke: Stroke { anchor: cell, tip: cell },
     landing: if event.touch { (event.client_x, event.client_y) } else { none },
+    grid_height,
   }
 }
 

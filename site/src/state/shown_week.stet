@@ -1,5 +1,6 @@
 // Which week the grid shows.
 import ../rules/calendar { Day, monday_of }
+import ./brush
 import ./store
 
 var chosen_day: Day = store.today
@@ -34,8 +35,9 @@ pub fn toggle_rolling() {
   @is_rolling = not @is_rolling
 }
 
+// It waits for a stroke to end, since another week may be laid out differently.
 task roll {
-  run while @is_rolling
+  run while @is_rolling and not brush.is_painting
 
   while @index < @count - 1 {
     is_eventful = store.upcoming.any(it => monday_of(it.day) == @monday)

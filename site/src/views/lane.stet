@@ -28,7 +28,7 @@ pub view Lane(person: Person, day: Day) {
     class="lane {color_of(person, day)}"
     class.split-lane={@is_split}
     style.--hours={(store.frame.to - store.frame.from) / 4}
-    on.pointerdown={if event.button == 0 { brush.press(event, cell_under(event)) }}
+    on.pointerdown={if event.button == 0 { brush.press(event, cell_under(event), grid_box().height) }}
     on.pointermove={brush.move(event, cell_under(event))}
     on.pointerup={brush.release(event.id)}
     on.pointercancel={brush.cancel()}
@@ -75,10 +75,11 @@ fn clashes(person: Person, day: Day) -> List<Visit> {
   outlook.breach_with(store.forecast, child, day).hours.shared_with(child.attendance.hours).visits
 }
 
+fn grid_box() -> page.Rect { page.rect("#days") else panic("a lane is inside the grid") }
+
 // A drag keeps reporting to the lane that it began in, so the day comes from the whole grid's box.
 fn cell_under(event: PointerEvent) -> Cell {
-  frame = store.frame
-  days = page.rect("#days") else panic("a lane is inside the grid")
+  (frame, days) = (store.frame, grid_box())
   row = (event.client_y - days.y) / days.height * F64(frame.weekdays.size)
   column = event.x / event.width * F64(frame.to - frame.from)
   Cell {

@@ -11,7 +11,7 @@
 .hour { inset-block: 0; padding-left: 3px; border-left: 1px solid var(--border); }
 
 /* Painting finds the day under the pointer by dividing, so the rows must be equally tall. */
-#days { display: grid; grid-auto-rows: 1fr; scroll-margin-top: 6rem; }
+#days { display: grid; grid-auto-rows: minmax(0, 1fr); scroll-margin-top: 6rem; }
 
 .day {
   display: grid;
@@ -28,7 +28,9 @@ h3 span { font-weight: 400; color: var(--muted-foreground); }
 
 @media (width < 40rem) {
   .week { --name-width: 0px; }
-  .day { display: block; }
+
+  /* The strip keeps to the foot of its row, so a label that comes or goes above it can't move it. */
+  .day { display: flex; flex-direction: column; justify-content: flex-end; }
   .day-name { flex-flow: row wrap; align-items: baseline; column-gap: 0.6rem; }
   .hour:nth-child(even) { display: none; }
 }
