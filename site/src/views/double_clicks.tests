@@ -58,3 +58,64 @@ test "a double click on a closure's Remove removes just that one" {
   click_twice(tab, "Remove Mon, Apr 5, 2027", down: 0.75)
   expect text_of(tab, ".closure span") == "Mon, Apr 26, 2027 | Mon, May 17, 2027"
 }
+
+fn open_by(tab: BrowserTab, openers: [Text]) {
+  tab.store(:local, "daycare", json.encode(closed(usual, "2027-04-05", "2027-04-05")))
+  tab.visit("/")
+  for opener in openers { tab.click(opener) }
+  if openers == ["Closures"] {
+    for field in ["First date", "Last date"] { tab.type(field, "2027-07-05") }
+  }
+}
+
+// A dialog is in the middle of the window, so one of these heights puts a strip behind its button.
+test "whichever button it's on, and whatever is behind, a double click does what one click does" {
+  set_time_limit(120s)
+  cases: List<(List<Text>, Text)> = [
+    (["Book Cleo"], "Cancel"),
+    (["Edit details"], "Remove"),
+    (["Type hours"], "Save"),
+    (["Change from a date"], "Cancel"),
+    (["License"], "Save"),
+    (["Closures"], "Add closure"),
+    (["More", "Start over"], "Replace it"),
+    (["More", "Restore a backup"], "Cancel"),
+  ]
+
+  (openers, button) = cases[each(0..8)]
+  tab = open_blank_tab()
+  open_by(tab, openers)
+  tab.click(button)
+  once = (tab.stored(:local, "daycare"), tab.screen())
+  for height in 760..1000 by 48 {
+    tab.resize(1440, height)
+    open_by(tab, openers)
+    click_twice(tab, button)
+    expect (tab.stored(:local, "daycare"), tab.screen()) == once
+  }
+}
+
+// These scroll the week to the top of the window, which may bring a strip under the finger.
+test "a double tap paints nothing, on a dialog's button or on one that shows the week" {
+  set_time_limit(120s)
+  (opener, button) = each((some("Closures"), "Done"), (none, "Show Cleo in the week"))
+  tab = open_blank_tab()
+  tab.add_touch_screen()
+  tab.store(:local, "daycare", json.encode(usual))
+  for height in 760..1040 by 28 {
+    tab.resize(390, height)
+    tab.visit("/")
+    if opener is some(name) { tab.tap(name) }
+    tab.hover(button)
+    box = tab.bounding_box(button)
+    tab.tap(button)
+    wait(150ms)
+
+    // The finger comes down a little to one side.
+    behind = tab.bounding_box(css(".page"))
+    (x, y) = (box.x + box.width / 2.0 - 15.0, box.y + box.height / 2.0)
+    tab.finger_down(css(".page"), x - behind.x, y - behind.y)
+    tab.finger_up()
+    expect tab.stored(:local, "daycare") == json.encode(usual)
+  }
+}
