@@ -6,6 +6,7 @@ import widgets/toasts
 import widgets/tooltips
 import ./rules/offers
 import ./state/brush
+import ./state/double_clicks
 import ./state/forms { Form }
 import ./state/shown_week
 import ./state/store
@@ -58,6 +59,7 @@ view Page() {
 
   <div
     class="page"
+    on.mount={double_clicks.watch()}
     on.keydown={if @listener.press(event, @commands) is some(id) { run_shortcut(id) }}
   >
     <header class="masthead">

@@ -11,7 +11,15 @@ import ./store
 const tap_reach = 10.0
 
 // `landing` is where in the window a finger came down, until it has set off.
-data Drag { pointer: Int, person: PersonId, set: SetId, stroke: Stroke, landing: (F64, F64)?, grid_height: F64 }
+data Drag {
+  pointer: Int,
+  person: PersonId,
+  set: SetId,
+  stroke: Stroke,
+  landing: (F64, F64)?,
+  grid_height: F64,
+}
+
 data Choice { person: PersonId, set: SetId }
 
 var picked: PersonId? = none

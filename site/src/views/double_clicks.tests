@@ -119,3 +119,18 @@ test "a double tap paints nothing, on a dialog's button or on one that shows the
     expect tab.stored(:local, "daycare") == json.encode(usual)
   }
 }
+
+test "a click on a strip paints if it's elsewhere, or later, and quick presses of Next week count" {
+  set_time_limit(120s)
+  tab = open_with(usual)
+  tab.resize(1440, 790)
+  tab.click("Closures")
+  click_twice(tab, "Done")
+  wait(400ms)
+  tab.pointer_down()
+  tab.pointer_up()
+  expect tab.count(css(".visit")) == 6
+  click_twice(tab, "Next week")
+  tab.click(css(".monday .lane"))
+  expect tab.count(css(".visit")) == 7 and tab.is_visible("Week of Mar 15, 2027")
+}

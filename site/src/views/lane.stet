@@ -28,7 +28,9 @@ pub view Lane(person: Person, day: Day) {
     class="lane {color_of(person, day)}"
     class.split-lane={@is_split}
     style.--hours={(store.frame.to - store.frame.from) / 4}
-    on.pointerdown={if event.button == 0 { brush.press(event, cell_under(event), grid_box().height) }}
+    on.pointerdown={
+      if event.button == 0 { brush.press(event, cell_under(event), grid_box().height) }
+    }
     on.pointermove={brush.move(event, cell_under(event))}
     on.pointerup={brush.release(event.id)}
     on.pointercancel={brush.cancel()}

@@ -23,7 +23,10 @@ pub view WeekGrid(monday: Day) {
       <SetPicker person={person}/>
     }
     <HourMarks/>
-    <div id="days" style.height={if brush.held_height is some(height) { "{height}px" } else { "auto" }}>
+    <div
+      id="days"
+      style.height={if brush.held_height is some(height) { "{height}px" } else { "auto" }}
+    >
       for index, day in @days key index { <DayRow day={day} stretches={@stretches[index]}/> }
     </div>
   </div>
