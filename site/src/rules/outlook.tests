@@ -368,3 +368,27 @@ test "a booking can bring to light a limit that others break past the period" {
   expect offers.book(edit daycare, asking, asking.attendance.hours, day("2027-06-22"), spring)
   expect first_breach(Forecast(daycare, spring))?.day == day("2027-07-05")
 }
+
+// Whether a child loses days of care before a start, and leaves before the last day that was in
+// their way comes round again.
+fn has_only_the_end(daycare: Daycare, child: Child, start: Int) -> Bool {
+  var enrolled = copy daycare
+  enrolled.put_booked(child)
+  first = child.attendance.first_day
+  lost = List.filled_by(start - first, offset => first + offset)
+  full = lost.last_where(it => not model.is_legal_day(enrolled, it)) else return false
+  would_have_come = lost.any(
+    it => not model.is_closed(daycare, it)
+      and not model.quarters_there(child.attendance, it).is_empty()
+  )
+  would_have_come and not model.is_in_stay(child.attendance, model.open_again(daycare, full))
+}
+
+test "a suggestion of any kind is said to be for the last days just when it is" (seed: u64) {
+  set_time_limit(120s)
+  scene = drawn.short_stays(seed)
+  (daycare, forecast) = (scene.daycare, scene.forecast())
+  for it in daycare.waiting.flat_map(child => Outlook(forecast, child).alternatives) {
+    expect is_for_last_days(forecast, it) == has_only_the_end(daycare, it.child, it.start)
+  }
+}
