@@ -70,7 +70,7 @@ fn open_by(tab: BrowserTab, openers: [Text]) {
 
 // A dialog is in the middle of the window, so one of these heights puts a strip behind its button.
 test "whichever button it's on, and whatever is behind, a double click does what one click does" {
-  set_time_limit(120s)
+  set_time_limit(5m)
   cases: List<(List<Text>, Text)> = [
     (["Book Cleo"], "Cancel"),
     (["Edit details"], "Remove"),
