@@ -100,3 +100,38 @@ test "with no children, there's a timeline only if the helper's hours change" {
   (helper, count) = each((rosa, 0), (helper_changing(rosa, "2027-07-12", Hours {}), 1))
   expect open_with(small_daycare([], helper)).count(css(".timeline")) == count
 }
+
+test "a leaving that opens other hours for an infant than for an older child says both" {
+  tab = open_with(two_or_four([
+    older_child("Ana", all_day, until: "2027-06-30"),
+    older_child("Ben", between(workweek, 800, 1200)),
+    child("Dev", "2026-10-01", between(workweek, 1200, 1700), from: "2027-01-04"),
+  ]))
+  expect tab.texts(css(".event :is(h3 span, p)")) == [
+    "Ana leaves",
+    "Makes room for an infant where there was none: Mon–Fri 8am–12pm.",
+    "Makes room for an older child where there was none: Mon–Fri 8am–5pm.",
+  ]
+}
+
+test "a birthday at 18 months lets an infant in, unless the places for all children are full" {
+  var daycare = two_or_four([child("Ana", "2025-10-31", all_day, from: "2026-01-01")], waiting: [
+    child("Cleo", "2026-10-01", all_day, from: "2027-03-01"),
+  ])
+  daycare.license.infant_months = 18
+  tab = open_with(daycare)
+  expect text_of(tab, ".offer strong") == "Mon, May 3, 2027"
+  expect text_of(tab, ".reason").starts_with("Room opens when Ana turns 18 months on May 1. ")
+
+  daycare.put_booked(child("Ben", "2024-06-15", all_day, from: "2026-01-01"))
+  full = open_with(daycare)
+  expect text_of(full, ".offer strong") == "No start date yet"
+  expect full.texts(css(".event :is(h3 span, h3 button, p)")) == [
+    "Ana turns 18 months",
+    "Sat, May 1, 2027",
+    "One infant fewer is counted, but no hours that were full open up that week.",
+    "Ben turns 3",
+    "Tue, Jun 15, 2027",
+    "This doesn’t change what your license counts.",
+  ]
+}

@@ -89,3 +89,23 @@ test "a waiting family's hours aren't marked in red on a closed date" {
   tab = open_with(closed(daycare, "2027-03-02", "2027-03-04"))
   expect text_of(tab, ".day:has(.clash) h3") == "Mon Mar 1 | Fri Mar 5"
 }
+
+test "a closure that leaves no start in the period is blamed, and one that leaves a week isn't" {
+  (last, start, reason) = each(
+    (
+      "2027-03-25",
+      "No start date yet",
+      "You’re closed on every day in your planning period that they could start.",
+    ),
+    (
+      "2027-03-24",
+      "Thu, Mar 25, 2027",
+      "They wait only because you’re closed on Mon, Mar 1, 2027, when they’d have started.",
+    ),
+  )
+  var daycare =
+    two_or_four([ana], waiting: [child("Cleo", "2023-01-01", all_day, from: "2027-03-01")])
+  daycare.planning_months = 1
+  tab = open_with(closed(daycare, "2027-03-01", last))
+  expect tab.texts(css(".offer strong, .reason")) == [start, reason]
+}

@@ -1,10 +1,14 @@
 import json
 import test_tabs { css, open_tab, wait }
 import time { Date }
+import ../rules/calendar { Weekday }
 import ../rules/daycare { Daycare }
 import ../rules/drawn
 import ../rules/model
-import ../rules/samples { between, child, day, helper_for, small_daycare, workweek }
+import ../rules/hours { Hours }
+import ../rules/samples {
+  between, child, day, helper_for, older_child, small_daycare, two_or_four, workweek,
+}
 import ./visits { open_with, text_of }
 
 with test_tabs
@@ -195,4 +199,59 @@ test "the question has a line for the hours, the warning and each family that's 
   expect (tab.bounding_box(css("dialog p")).height / one_line).round() == 4.0
   expect text_of(tab, "dialog p")
     == "Sat 8am–9am. Outside your opening hours: Sat 8am–9am. Bo would no longer have a place. Cy would no longer have a place."
+}
+
+test "a reason and the warning both say when both limits are broken" {
+  var daycare = two_or_four(
+    [child("Ana", "2026-10-01", all_day, from: "2027-01-04"), older_child("Ben", all_day)],
+    waiting: [child("Cleo", "2026-10-01", all_day, from: "2027-03-01")],
+  )
+  daycare.planning_months = 6
+  tab = open_with(daycare)
+  expect tab.texts(css(".offer strong, .reason")) == [
+    "No start date yet",
+    "No lasting place opens in your planning period. Cleo would put you over both limits as late as Tue, Aug 31, 2027, 8am–5pm.",
+  ]
+
+  daycare.remove_child(daycare.waiting[0].id)
+  wednesdays = between([:wednesday], 900, 1200)
+  daycare.put_booked(child("Dev", "2026-10-01", wednesdays, from: "2027-05-03"))
+  expect text_of(open_with(daycare), ".verdict p")
+    == "Over both limits on Wed, May 5, 2027, 9am–12pm."
+}
+
+test "of several swaps that give the same start, only the first in the week is suggested" {
+  booked = [older_child("Ana", all_day), older_child("Ben", between([:monday], 800, 1700))]
+  asked = between([:monday, :wednesday], 800, 1700)
+  asking = child("Cleo", "2023-01-01", asked, from: "2027-03-03")
+  tab = open_with(two_or_four(booked, waiting: [asking]))
+  expect tab.texts(css(".offer strong, .suggestion p"))
+    == ["No start date yet", "Or Wed, Mar 3, 2027 if they come on Tuesday instead of Monday."]
+
+  swapped = between([:wednesday, each(Weekday.tuesday, :thursday, :friday)], 800, 1700)
+  other = open_with(two_or_four(booked, waiting: [asking.with_hours(swapped)]))
+  expect text_of(other, ".offer strong") == "Wed, Mar 3, 2027"
+}
+
+test "a family with no hours is asked for them" {
+  asking = child("Cleo", "2023-01-01", Hours {}, from: "2027-03-01")
+  tab = open_with(two_or_four([older_child("Ana", all_day)], waiting: [asking]))
+  expect tab.texts(css(".asked, .offer strong, .reason"))
+    == ["Wants a place", "No start date yet", "Paint the hours that they want in the week’s grid."]
+}
+
+test "a start has to leave a whole week of the period" {
+  (from, start, reason) = each(
+    (
+      "2028-02-24",
+      "No start date yet",
+      "Their dates fall outside your planning period, or too near its end to check a whole week.",
+    ),
+    ("2028-02-23", "Wed, Feb 23, 2028", "There’s room as soon as they want it."),
+  )
+  tab = open_with(two_or_four([older_child("Ana", all_day)], waiting: [
+    child("Cleo", "2023-01-01", Hours {}, from: "2027-03-01"),
+    child("Eli", "2023-01-01", all_day, from: from),
+  ]))
+  expect tab.texts(css("[data-name=Eli] :is(.offer strong, .reason)")) == [start, reason]
 }
