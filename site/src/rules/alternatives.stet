@@ -1,13 +1,13 @@
 // Looks for a small change of hours that would let a child start sooner. The search only proposes
 // hours. Their start date always comes from `earliest_start`, so it carries an offer's promise.
-import ./calendar { Day, Weekday, next_date_of, weekday_of }
+import ./calendar { Day, Period, Weekday, next_date_of, weekday_of }
 import ./changes { Change, Retiming, gives, is_small, is_small_move, lists_the_moves }
+import ./checked_dates { first_week_past, own_hours_fit }
 import ./daycare { Daycare, OpeningHours }
 import ./forecast { Forecast }
 import ./hours { Hours, Visit, is_tidy, quarters_per_day }
-import ./offers {
-  days_past_period, earliest_start, first_possible_start, has_own_room, is_safe_start, wanted_start,
-}
+import ./license { Headcount, License }
+import ./offers { earliest_start, first_possible_start, is_safe_start, wanted_start }
 import ./people { Child }
 
 // A drop-off or a pick-up is moved by an hour at most.
@@ -41,7 +41,7 @@ spec fn has_place_on(daycare: Daycare, found: Alternative, weekday: Weekday) -> 
     found.start <= day <= (found.child.attendance.last_day else day)
       and weekday_of(day) == weekday
       and not daycare.is_closed(day)
-      and has_own_room(daycare, found.child, day)
+      and own_hours_fit(daycare, found.child, day)
   }
 }
 
@@ -135,39 +135,59 @@ type Openings { days: List<Day> }
 
 fn slot_of(weekday: Weekday, quarter: Int) -> Int { Int(weekday) * quarters_per_day + quarter }
 
+// Goes by the whole dates that are checked for everyone.
 fn Openings.new(forecast: Forecast, child: Child) -> Openings {
-  var days = List.filled(7 * quarters_per_day, forecast.period.first)
+  var openings = Openings { days: List.filled(7 * quarters_per_day, forecast.period.first) }
   for day in forecast.dates {
-    if forecast.is_over(day) { days.fill(day + 1) }
-    if forecast.is_closed(day) or child.attendance.has_ended_by(day) { continue }
-
-    weekday = weekday_of(day)
-    is_infant = forecast.daycare.license.is_infant(child, day)
-    for quarter in 0..quarters_per_day {
-      if not forecast.has_room(day, quarter, is_infant) {
-        days[slot_of(weekday, quarter)] = day + 1
-      }
-    }
+    if forecast.is_over(day) { openings.days.fill(day + 1) }
+    if forecast.is_closed(day) { continue }
+    openings.rule_out_full_times(
+      forecast.daycare.license,
+      child,
+      day,
+      quarter => forecast.headcount(day, quarter),
+    )
   }
 
-  Openings { days }
+  openings
 }
 
-// Takes out the times that have no room on a date past the period, which this start depends on.
-fn Openings.for_start(self, forecast: Forecast, child: Child, start: Day) -> Openings {
-  daycare = forecast.daycare
-  var days = copy @days
-  for day in days_past_period(daycare, start, forecast.period) {
-    if child.attendance.has_ended_by(day) { continue }
-    is_infant = daycare.license.is_infant(child, day)
-    for quarter in 0..quarters_per_day {
-      if not daycare.license.has_room(daycare.headcount(day, quarter), is_infant) {
-        days[slot_of(weekday_of(day), quarter)] = day + 1
-      }
-    }
+// Adds the dates past the period on which this start needs room in the child's own hours.
+fn Openings.for_start(
+  self,
+  daycare: Daycare,
+  child: Child,
+  start: Day,
+  period: Period,
+) -> Openings {
+  var openings = copy self
+  for day in first_week_past(daycare, start, period) {
+    openings.rule_out_full_times(
+      daycare.license,
+      child,
+      day,
+      quarter => daycare.headcount(day, quarter),
+    )
   }
 
-  Openings { days }
+  openings
+}
+
+// A quarter hour that has no room for the child on a date is only usable from the day after.
+fn Openings.rule_out_full_times(
+  edit self,
+  license: License,
+  child: Child,
+  day: Day,
+  count_at: pure fn(Int) -> Headcount,
+) {
+  if child.attendance.has_ended_by(day) { return }
+  (weekday, is_infant) = (weekday_of(day), license.is_infant(child, day))
+  for quarter in 0..quarters_per_day {
+    if not license.has_room(count_at(quarter), is_infant) {
+      @days[slot_of(weekday, quarter)] = day + 1
+    }
+  }
 }
 
 fn Openings.day_for(self, visit: Visit) -> Day {
@@ -187,7 +207,7 @@ fn retimed(forecast: Forecast, child: Child, openings: Openings, reach: Int) -> 
   nearby = asked.visits.flat_map(visit => nearby_visits(visit, reach, open))
   for day in Set.of(nearby.map(visit => openings.day_for(visit))).keys().sorted() {
     start = try first_possible_start(forecast, child, day)
-    usable = openings.for_start(forecast, child, start)
+    usable = openings.for_start(forecast.daycare, child, start, forecast.period)
     if retimed_for(start, asked, open, usable, reach) is some(proposal) { return proposal }
   }
 

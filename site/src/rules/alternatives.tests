@@ -1,4 +1,5 @@
 import random
+import ./checked_dates { planning_period }
 import ./drawn
 import ./model
 import ./samples { between, child, day, small_daycare, spring, workweek }
@@ -224,6 +225,6 @@ test "nor does it in a morning that's crowded with short visits" (seed: u64) {
   leaver = child("Max", "2026-06-01", hours[0].minus(hours[1]), until: "2027-03-12")
   var daycare = small_daycare([leaver, infant(hours[1])])
   daycare.planning_months = 1
-  forecast = Forecast(daycare, daycare.period_from(spring.first))
+  forecast = Forecast(daycare, planning_period(daycare, spring.first))
   expect not misses_a_retiming(forecast, child("Ava", "2026-10-01", hours[2]))
 }

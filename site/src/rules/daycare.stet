@@ -1,11 +1,11 @@
-// All that a provider enters.
+// All that a provider enters, and who's there on a date.
 import json { Json }
 import extra/sortable/moves { Move }
-import ./calendar { Day, EnteredDay, Period, Weekday, date_of, months_after, months_old }
+import ./calendar { Day, Weekday }
 import ./closures { Closure }
 import ./hours { Hours, Time, quarters_per_day }
 import ./license { Headcount, License, nobody }
-import ./people { Attendance, Child, Helper }
+import ./people { Child, Helper }
 
 pub const max_planning_months = 36
 
@@ -140,157 +140,6 @@ pub fn Daycare.set_children(edit self, booked: [Child], waiting: [Child]) {
 pub spec fn differ_only_in_ids(before: [Child], after: [Child]) -> Bool {
   after.size == before.size
     and every index, child in after { child == Child { ..before[index], id: child.id } }
-}
-
-// Whether a booked child or the helper has a change of hours on a day of their stay.
-spec fn Daycare.has_change_on(self, day: Day) -> Bool {
-  (any child in @booked { changes_in_stay_on(child.attendance, day) })
-    or (@helper is some(helper) and changes_in_stay_on(helper.attendance, day))
-}
-
-spec fn changes_in_stay_on(attendance: Attendance, day: Day) -> Bool {
-  attendance.first_day <= day <= (attendance.last_day else day)
-    and any change in attendance.changes { change.day == day }
-}
-
-// The period is stretched to take in the first week of a child who's booked to start after it, or
-// of a change of hours, so that the place can't be given away. It looks three years ahead for them.
-pub fn Daycare.period_from(self, today: EnteredDay) -> Period {
-  claim result.first == today and result.last >= months_after(today, @planning_months) - 1
-  claim every child in @booked {
-    start = child.attendance.first_day
-    if start <= latest_start(today) { start + 6 <= result.last }
-  }
-
-  claim every day: Day {
-    if day <= latest_start(today) and @has_change_on(day) { day + 6 <= result.last }
-  }
-
-  // It's no longer than that needs, since a full day at its far end turns a family away.
-  claim result.last == months_after(today, @planning_months) - 1
-    or (result.last - 6 <= latest_start(today) and @has_change_on(result.last - 6))
-    or any child in @booked {
-      start = child.attendance.first_day
-      start <= latest_start(today) and result.last == start + 6
-    }
-
-  // However the dates were mistyped, nobody waits on a day that's over three years and a week away.
-  claim result.last < months_after(today, 36) + 7
-
-  var last = max(today, months_after(today, @planning_months) - 1)
-  for index, child in @booked {
-    invariant every done in @booked[..index] {
-      every day: Day {
-        if day <= latest_start(today) and changes_in_stay_on(done.attendance, day) {
-          day + 6 <= last
-        }
-      }
-    }
-
-    start = child.attendance.first_day
-    if start <= latest_start(today) { last = max(last, start + 6) }
-    if last_change(child.attendance, today) is some(day) { last = max(last, day + 6) }
-  }
-
-  if @helper is some(helper) and last_change(helper.attendance, today) is some(day) {
-    last = max(last, day + 6)
-  }
-
-  Period { first: today, last }
-}
-
-pub spec fn Daycare.has_start_or_change_on(self, day: Day) -> Bool {
-  (any child in @booked { child.attendance.first_day == day }) or @has_change_on(day)
-}
-
-// Whether a date is the first open one of its weekday, from a day on.
-pub spec fn Daycare.is_first_open(self, from: Day, day: Day) -> Bool {
-  from <= day and not @is_closed(day) and every earlier in from..day {
-    if (day - earlier) % 7 == 0 { @is_closed(earlier) }
-  }
-}
-
-// Whether the offers and the warning have to answer for a date. A closure may put the first week of
-// a booked start or change of hours past the period, and it's then checked there.
-pub spec fn Daycare.must_check(self, period: Period, day: Day) -> Bool {
-  period.first <= day
-    and (day <= period.last or any from: Day {
-      from + 6 <= period.last and @has_start_or_change_on(from) and @is_first_open(from, day)
-    })
-}
-
-// Returns the days on which a booked child starts, or someone's hours change inside their stay.
-fn Daycare.starts_and_changes(self) -> List<Day> {
-  claim every day: Day { result.has(day) == @has_start_or_change_on(day) }
-
-  starts = @booked.map(child => Int(child.attendance.first_day))
-  changes = @booked.flat_map(child => change_days(child.attendance))
-  helper = @helper else return starts + changes
-  starts + changes + change_days(helper.attendance)
-}
-
-fn change_days(attendance: Attendance) -> List<Day> {
-  claim every day: Day { result.has(day) == changes_in_stay_on(attendance, day) }
-
-  attendance.changes_in_stay().map(change => Int(change.day))
-}
-
-// Returns the dates past the period that have to be checked.
-pub fn Daycare.held_days_past(self, period: Period) -> Set<Day> {
-  claim every day: Day {
-    result.has(day) == (day > period.last and @must_check(period, day))
-  }
-
-  var days = List<Day>()
-  froms = @starts_and_changes().filter(from => from + 6 <= period.last)
-  for index, from in froms {
-    invariant every day: Day {
-      days.has(day) == any done in froms[..index] { @is_first_open(done, day) }
-    }
-
-    days.append(@first_open_dates(from))
-  }
-
-  Set.of(days.filter(day => day > period.last))
-}
-
-pub fn Daycare.first_open_dates(self, from: Day) -> List<Day> {
-  claim every day: Day { result.has(day) == @is_first_open(from, day) }
-
-  var dates = List<Day>()
-  for first in from..=from + 6 { dates.push(@next_open(first)) }
-  dates
-}
-
-// No closure hides a booked start or change of hours that's up to three years ahead. The first open
-// date of each weekday from then on is checked, unless it has gone by.
-pub proof fn no_closure_hides(daycare: Daycare, today: EnteredDay, from: Day, day: Day) {
-  require daycare.has_start_or_change_on(from) and from <= latest_start(today)
-  require daycare.is_first_open(from, day) and today <= day
-  claim daycare.must_check(daycare.period_from(today), day)
-}
-
-// Returns the day of someone's last change that's inside their stay and within three years.
-fn last_change(attendance: Attendance, today: EnteredDay) -> Day? {
-  claim if result is some(day) {
-    day <= latest_start(today) and changes_in_stay_on(attendance, day)
-  }
-
-  claim every day: Day {
-    if day <= latest_start(today) and changes_in_stay_on(attendance, day) {
-      result is some(last) and day <= last
-    }
-  }
-
-  latest = latest_start(today)
-  attendance.changes.last_where(it => it.day <= latest and attendance.covers(it.day))?.day
-}
-
-pub fn latest_start(today: EnteredDay) -> Day {
-  claim months_old(date_of(today), date_of(result)) == 36
-  claim months_old(date_of(today), date_of(result - 1)) < 36
-
-  months_after(today, max_planning_months)
 }
 
 // Whether a closure covers a date. Her weekly opening hours have no part in this.

@@ -3,6 +3,7 @@
 import random { Rng }
 import time { Date }
 import ./calendar { EnteredDay, Period, Weekday }
+import ./checked_dates { planning_period }
 import ./closures { Closure }
 import ./daycare { Daycare, OpeningHours }
 import ./forecast { Forecast }
@@ -15,7 +16,7 @@ import ./samples { day, small_daycare, workweek }
 
 pub data Scene { daycare: Daycare, today: EnteredDay }
 
-pub fn Scene.period(self) -> Period { @daycare.period_from(@today) }
+pub fn Scene.period(self) -> Period { planning_period(@daycare, @today) }
 
 pub fn Scene.forecast(self) -> Forecast { Forecast(@daycare, @period()) }
 
@@ -59,7 +60,7 @@ fn Dice.daycare(edit self, planning_months: Int) -> Daycare {
   }
 
   for id in 20..23 { daycare.put_waiting(@child(id, daycare.license)) }
-  daycare.closures = @closures(daycare.period_from(@today))
+  daycare.closures = @closures(planning_period(daycare, @today))
   daycare
 }
 
@@ -175,7 +176,7 @@ pub fn busy_week(seed: u64) -> Scene {
     daycare.put_waiting(dice.busy_child(id, daycare.license, dice.busy_attendance(0.2, 0.1)))
   }
 
-  daycare.closures = dice.closures(daycare.period_from(today))
+  daycare.closures = dice.closures(planning_period(daycare, today))
   Scene { daycare, today }
 }
 

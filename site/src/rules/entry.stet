@@ -1,7 +1,7 @@
 // What someone types about a child or the helper, and how it's checked.
 import time { Date }
 import ./calendar { Day, EnteredDay, date_of }
-import ./daycare { latest_start }
+import ./checked_dates { latest_start }
 import ./hours { Hours }
 import ./merging { keeps_both, newer }
 import ./people { Attendance, Child, Helper, HoursChanges }

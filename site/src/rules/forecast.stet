@@ -1,5 +1,6 @@
 // Rolls the week forward, and counts every quarter hour of every day that has to be checked.
 import ./calendar { Day, Period, weekday_of }
+import ./checked_dates { is_checked_date, whole_dates_past }
 import ./daycare { Daycare }
 import ./hours { quarters_per_day }
 import ./license { Headcount, nobody }
@@ -51,55 +52,55 @@ fn count_day(daycare: Daycare, day: Day) -> DayCount {
   DayCount { quarters, is_over, is_closed: false }
 }
 
-// `dates` has the period's days, and then those past it on which a place is held.
+// `dates` has the period's days, and then the whole dates that are checked past it.
 pub type Forecast {
   pub readonly daycare: Daycare,
   pub readonly period: Period,
   pub readonly dates: List<Day>,
-  days: List<DayCount>,
-  held_days: Map<Day, DayCount>,
+  counts: List<DayCount>,
+  counts_past: Map<Day, DayCount>,
 }
-  claim every day: Day { @dates.has(day) == @daycare.must_check(@period, day) }
+  claim every day: Day { @dates.has(day) == is_checked_date(@daycare, @period, day) }
   claim every later in 0..@dates.size {
     every earlier in 0..later { @dates[earlier] <= @dates[later] }
   }
-  claim @days.size == @period.last - @period.first + 1
+  claim @counts.size == @period.last - @period.first + 1
   claim every day in @period.first..=@period.last {
-    is_count_of(@days[day - @period.first], @daycare, day)
+    is_count_of(@counts[day - @period.first], @daycare, day)
   }
   claim every day: Day {
-    @held_days.has(day) == (day > @period.last and @daycare.must_check(@period, day))
+    @counts_past.has(day) == (day > @period.last and is_checked_date(@daycare, @period, day))
   }
-  claim every day, count in @held_days { is_count_of(count, @daycare, day) }
+  claim every day, count in @counts_past { is_count_of(count, @daycare, day) }
 
 pub fn Forecast.new(daycare: Daycare, period: Period) -> Forecast {
   claim identical(result.daycare, daycare) and result.period == period
 
-  days = List.filled_by(period.size(), offset => count_day(daycare, period.first + offset))
-  held = daycare.held_days_past(period).keys().sorted()
-  var held_days = Map<Day, DayCount>()
-  for index, day in held {
-    invariant every it: Day { held_days.has(it) == held[..index].has(it) }
-    invariant every it, count in held_days { is_count_of(count, daycare, it) }
+  counts = List.filled_by(period.size(), offset => count_day(daycare, period.first + offset))
+  dates_past = whole_dates_past(daycare, period).keys().sorted()
+  var counts_past = Map<Day, DayCount>()
+  for index, day in dates_past {
+    invariant every it: Day { counts_past.has(it) == dates_past[..index].has(it) }
+    invariant every it, count in counts_past { is_count_of(count, daycare, it) }
 
-    held_days[day] = count_day(daycare, day)
+    counts_past[day] = count_day(daycare, day)
   }
 
-  Forecast { daycare, period, dates: period.days() + held, days, held_days }
+  Forecast { daycare, period, dates: period.days() + dates_past, counts, counts_past }
 }
 
 pub fn Forecast.has(self, day: Day) -> Bool {
-  claim result == @daycare.must_check(@period, day)
+  claim result == is_checked_date(@daycare, @period, day)
 
-  @period.has(day) or @held_days.has(day)
+  @period.has(day) or @counts_past.has(day)
 }
 
 fn Forecast.count_on(self, day: Day) -> read DayCount {
   require @has(day)
   claim is_count_of(result, @daycare, day)
 
-  if day <= @period.last { return @days[day - @period.first] }
-  @held_days.get(day) else panic("each held day was counted")
+  if day <= @period.last { return @counts[day - @period.first] }
+  @counts_past.get(day) else panic("each date past the period was counted")
 }
 
 pub fn Forecast.headcount(self, day: Day, quarter: Int) -> Headcount {

@@ -1,5 +1,9 @@
 // Finds the earliest day on which a waiting child can start, and books the place.
 import ./calendar { Day, EnteredDay, Period, Weekday, weekday_of }
+import ./checked_dates {
+  has_start_or_change_on, is_checked_date, is_in_first_week, own_hours_fit, own_hours_fit_past,
+  own_hours_misfit_past, planning_period,
+}
 import ./daycare { Daycare, OpeningHours, has_same_settings }
 import ./forecast { Forecast }
 import ./hours { Hours, quarters_per_day }
@@ -23,60 +27,11 @@ spec fn is_safe_day(daycare: Daycare, child: Child, day: Day) -> Bool {
 pub spec fn is_safe_start(forecast: Forecast, child: Child, start: Day) -> Bool {
   could_start(forecast.daycare, child, start, forecast.period)
     and (every day: Day {
-      if start <= day and forecast.daycare.must_check(forecast.period, day) {
+      if start <= day and is_checked_date(forecast.daycare, forecast.period, day) {
         is_safe_day(forecast.daycare, child, day)
       }
     })
-    and fits_past_period(forecast.daycare, child, start, forecast.period)
-}
-
-// Closures may cover a weekday from a child's start to the end of the period. It could then be
-// always full and go unchecked, so their hours need room on the date when it next comes round.
-spec fn fits_past_period(daycare: Daycare, child: Child, start: Day, period: Period) -> Bool {
-  every day: Day {
-    if day > period.last and daycare.is_first_open(start, day) { has_own_room(daycare, child, day) }
-  }
-}
-
-// Whether there's room in a child's own hours, on a day that needn't be in the period.
-pub fn has_own_room(daycare: Daycare, child: Child, day: Day) -> Bool {
-  claim result
-    == (child.attendance.has_ended_by(day) or every quarter in 0..quarters_per_day {
-      if child.attendance.hours_on(day).has(weekday_of(day), quarter) {
-        daycare.license.has_room(
-          daycare.headcount(day, quarter),
-          daycare.license.is_infant(child, day),
-        )
-      }
-    })
-
-  if child.attendance.has_ended_by(day) { return true }
-  is_infant = daycare.license.is_infant(child, day)
-  for visit in child.attendance.hours_on(day).visits {
-    if visit.weekday != weekday_of(day) { continue }
-    for quarter in visit.from..visit.to {
-      if not daycare.license.has_room(daycare.headcount(day, quarter), is_infant) { return false }
-    }
-  }
-
-  true
-}
-
-// Returns the dates past the period that stand in for the weekdays which are closed until its end.
-pub fn days_past_period(daycare: Daycare, start: Day, period: Period) -> List<Day> {
-  claim every day: Day {
-    result.has(day) == (day > period.last and daycare.is_first_open(start, day))
-  }
-
-  daycare.first_open_dates(start).filter(day => day > period.last)
-}
-
-pub fn misfit_past_period(daycare: Daycare, child: Child, start: Day, period: Period) -> Day? {
-  claim (result is none) == fits_past_period(daycare, child, start, period)
-
-  days_past_period(daycare, start, period)
-    .filter(day => not has_own_room(daycare, child, day))
-    .max()
+    and own_hours_fit_past(forecast.daycare, child, start, forecast.period)
 }
 
 // Whether this could be a child's first day, if there were room.
@@ -155,11 +110,11 @@ fn fits_on(forecast: Forecast, child: Child, day: Day) -> Bool {
 pub fn last_misfit(forecast: Forecast, child: Child) -> Day? {
   spec daycare = forecast.daycare
   claim if result is some(day) {
-    daycare.must_check(forecast.period, day) and not is_safe_day(daycare, child, day)
+    is_checked_date(daycare, forecast.period, day) and not is_safe_day(daycare, child, day)
   }
 
   claim every day: Day {
-    if daycare.must_check(forecast.period, day) {
+    if is_checked_date(daycare, forecast.period, day) {
       is_safe_day(daycare, child, day) or (result is some(last) and day <= last)
     }
   }
@@ -184,7 +139,7 @@ pub fn earliest_start(forecast: Forecast, child: Child) -> Day? {
   start = try first_possible_start(forecast, child, from)
 
   // A later start would leave the same weekday unchecked.
-  if misfit_past_period(forecast.daycare, child, start, forecast.period) is none {
+  if own_hours_misfit_past(forecast.daycare, child, start, forecast.period) is none {
     start
   } else {
     none
@@ -206,9 +161,11 @@ pub spec fn is_safe_offer(
     and (if moves_up is some(day) { start < day and could_start(daycare, asking, day, period) })
     and (every day: Day {
       coming = if moves_up is some(from) and from <= day { asking } else { starting }
-      if start <= day and daycare.must_check(period, day) { is_safe_day(daycare, coming, day) }
+      if start <= day and is_checked_date(daycare, period, day) {
+        is_safe_day(daycare, coming, day)
+      }
     })
-    and fits_past_period(
+    and own_hours_fit_past(
       daycare,
       if moves_up is none { starting } else { asking },
       moves_up else start,
@@ -227,7 +184,7 @@ spec fn breaks_no_limit(before: Daycare, after: Daycare, day: Day) -> Bool {
 proof fn own_room_is_enough(before: Daycare, after: Daycare, child: Child, day: Day) {
   require after.booked == before.booked + [child]
   require has_same_settings(before, after) and after.helper == before.helper
-  require has_own_room(before, child, day)
+  require own_hours_fit(before, child, day)
   claim breaks_no_limit(before, after, day)
 }
 
@@ -282,7 +239,7 @@ pub fn book(
   // An inspector who calls at any time after the child has started finds the limits kept, so no
   // place that was held has been given away.
   claim every day: Day {
-    if result and start <= day and (old daycare).must_check(period, day) {
+    if result and start <= day and is_checked_date(old daycare, period, day) {
       every quarter in 0..quarters_per_day {
         daycare.license.allows(daycare.headcount(day, quarter))
       }
@@ -291,7 +248,7 @@ pub fn book(
 
   // The booking is a start too, which may have more dates checked. It breaks no limit on those.
   claim every day: Day {
-    if daycare.must_check(period, day) and not (old daycare).must_check(period, day) {
+    if is_checked_date(daycare, period, day) and not is_checked_date(old daycare, period, day) {
       breaks_no_limit(old daycare, daycare, day)
     }
   }
@@ -306,26 +263,26 @@ pub fn book(
 
   if last_misfit(Forecast(daycare, period), child) is some(day) and day >= start { return false }
   in_the_end = if moves_up is none { child } else { asking }
-  if misfit_past_period(daycare, in_the_end, moves_up else start, period) is not none {
+  if own_hours_misfit_past(daycare, in_the_end, moves_up else start, period) is not none {
     return false
   }
 
   child.attendance.first_day = start
   daycare.put_booked(child)
   prove every day: Day {
-    if daycare.has_start_or_change_on(day) {
-      (old daycare).has_start_or_change_on(day) or day == start or moves_up == day
+    if has_start_or_change_on(daycare, day) {
+      has_start_or_change_on(old daycare, day) or day == start or moves_up == day
     }
   }
 
   prove every day: Day {
-    if daycare.must_check(period, day) and not (old daycare).must_check(period, day) {
-      day > period.last and (old daycare).is_first_open(moves_up else start, day)
+    if is_checked_date(daycare, period, day) and not is_checked_date(old daycare, period, day) {
+      day > period.last and is_in_first_week(old daycare, moves_up else start, day)
     }
   }
 
   prove every day: Day {
-    if day > period.last and (old daycare).is_first_open(moves_up else start, day) {
+    if day > period.last and is_in_first_week(old daycare, moves_up else start, day) {
       breaks_no_limit(old daycare, daycare, day)
     }
   } by {
@@ -361,7 +318,7 @@ pub fn accept(
   warned_of: Hours,
   moves_up: EnteredDay? = none,
 ) -> Bool {
-  spec period = (old daycare).period_from(today)
+  spec period = planning_period(old daycare, today)
 
   // She never promises a quarter hour in which she's closed without having been told of it.
   claim result
@@ -381,12 +338,12 @@ pub fn accept(
   }
 
   // A booking never stretches the period over days that it wasn't checked against.
-  claim daycare.period_from(today) == period
+  claim planning_period(daycare, today) == period
 
   // No booking puts her over a limit in a quarter hour that was within them, even on a date that's
   // only checked because of this booking.
   claim every day: Day {
-    if (old daycare).must_check(period, day) or daycare.must_check(period, day) {
+    if is_checked_date(old daycare, period, day) or is_checked_date(daycare, period, day) {
       breaks_no_limit(old daycare, daycare, day)
     }
   }
@@ -396,5 +353,5 @@ pub fn accept(
     return false
   }
 
-  book(edit daycare, asking, hours, start, daycare.period_from(today), moves_up: moves_up)
+  book(edit daycare, asking, hours, start, planning_period(daycare, today), moves_up: moves_up)
 }

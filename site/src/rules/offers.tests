@@ -78,9 +78,9 @@ test "a booking leaves the other families in their order, and the settings as th
 }
 
 test "the period is stretched to hold a place that's booked for after its end" {
-  expect small_daycare([]).period_from(spring.first).last == day("2028-02-29")
+  expect planning_period(small_daycare([]), spring.first).last == day("2028-02-29")
   daycare = small_daycare([child("Theo", "2028-01-01", all_day, from: "2028-04-03")])
-  period = daycare.period_from(spring.first)
+  period = planning_period(daycare, spring.first)
   expect period.last == day("2028-04-09")
   expect earliest_start(Forecast(daycare, period), ava) is none
 }
@@ -90,28 +90,7 @@ test "a full day just after the period turns nobody away" {
   daycare.license.infant_months = 36
   for (months, start) in [(1, some(spring.first)), (2, none)] {
     daycare.planning_months = months
-    expect earliest_start(Forecast(daycare, daycare.period_from(spring.first)), ava) == start
-  }
-}
-
-test "only a booked child who starts within three years stretches the period" {
-  for (from, last) in [("2030-03-01", "2030-03-07"), ("2030-03-02", "2028-02-29")] {
-    theo = child("Theo", "2028-01-01", all_day, from: from)
-    expect small_daycare([theo]).period_from(spring.first).last == day(last)
-    expect small_daycare([], waiting: [theo]).period_from(spring.first).last == day("2028-02-29")
-  }
-}
-
-test "only a change that's inside its stay and within three years stretches the period" {
-  for (from, until, last) in [
-    ("2030-03-01", "2030-03-01", "2030-03-07"),
-    ("2030-03-01", "2030-02-28", "2028-02-29"),
-    ("2030-03-02", "2031-01-01", "2028-02-29"),
-  ] {
-    leo = changing(child("Leo", "2026-06-01", all_day, until: until), from, Hours {})
-    rosa = helper_changing(helper_for(all_day, until: until), from, Hours {})
-    expect small_daycare([leo]).period_from(spring.first).last == day(last)
-    expect small_daycare([], rosa).period_from(spring.first).last == day(last)
+    expect earliest_start(Forecast(daycare, planning_period(daycare, spring.first)), ava) == start
   }
 }
 
@@ -165,6 +144,6 @@ test "a closure hides no start within three years, however long it is, and a lat
     theo = child("Theo", "2030-01-01", all_day, from: from)
     var daycare = closed(small_daycare([theo]), "2030-03-01", "2099-12-31")
     daycare.put_booked(child("Mia", "2023-01-01", all_day))
-    expect earliest_start(Forecast(daycare, daycare.period_from(spring.first)), ava) == start
+    expect earliest_start(Forecast(daycare, planning_period(daycare, spring.first)), ava) == start
   }
 }

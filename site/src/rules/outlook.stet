@@ -2,6 +2,7 @@
 // would work.
 import ./alternatives { Alternative, alternatives, is_fair }
 import ./calendar { Day, weekday_of }
+import ./checked_dates { is_checked_date, own_hours_misfit_past }
 import ./daycare { Daycare }
 import ./forecast { Forecast }
 import ./hours { Hours, quarters_per_day }
@@ -73,15 +74,15 @@ spec fn is_within_limits(daycare: Daycare, day: Day) -> Bool {
 pub fn first_breach(forecast: Forecast) -> Breach? {
   spec daycare = forecast.daycare
   claim (result is none) == every day: Day {
-    if daycare.must_check(forecast.period, day) { is_within_limits(daycare, day) }
+    if is_checked_date(daycare, forecast.period, day) { is_within_limits(daycare, day) }
   }
 
   // The warning names the first such day, and just the quarter hours that are over a limit.
   claim if result is some(breach) {
-    daycare.must_check(forecast.period, breach.day)
+    is_checked_date(daycare, forecast.period, breach.day)
       and not is_within_limits(daycare, breach.day)
       and (every day in forecast.period.first..breach.day {
-        if daycare.must_check(forecast.period, day) { is_within_limits(daycare, day) }
+        if is_checked_date(daycare, forecast.period, day) { is_within_limits(daycare, day) }
       })
       and every quarter in 0..quarters_per_day {
         breach.hours.has(weekday_of(breach.day), quarter)
@@ -191,7 +192,7 @@ fn obstacle_for(forecast: Forecast, child: Child, last_misfit: Day?) -> Obstacle
   }
 
   if offers.first_possible_start(forecast, child, wanted) is some(start)
-      and offers.misfit_past_period(forecast.daycare, child, start, forecast.period) is some(day) {
+      and own_hours_misfit_past(forecast.daycare, child, start, forecast.period) is some(day) {
     return :no_room(breach_with(forecast, child, day))
   }
 

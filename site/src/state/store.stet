@@ -3,6 +3,7 @@ import locale
 import storage
 import extra/undo { History }
 import ../rules/calendar { EnteredDay }
+import ../rules/checked_dates { planning_period }
 import ../rules/daycare { Daycare }
 import ../rules/example { example_daycare }
 import ../rules/forecast { Forecast }
@@ -18,7 +19,7 @@ live saved = storage.slot("daycare", example_daycare(@today), on.outside_change:
 
 pub live daycare = @saved.value
 pub live is_unreadable = @saved.is_unreadable
-pub live period = @daycare.period_from(@today)
+pub live period = planning_period(@daycare, @today)
 pub live forecast = Forecast(@daycare, @period)
 pub live upcoming = milestones_in(@forecast)
 pub live frame = grid.frame_of(@daycare)
