@@ -283,7 +283,7 @@ test "the drawn daycares have every kind of answer" {
       }
 
       seen.get_or_insert(answer, 0) += 1
-      if found.openers.any(it => it.kind is :changes_hours(_) | :helper_changes_hours) {
+      if found.milestones.any(it => it.kind is :changes_hours(_) | :helper_changes_hours) {
         seen.get_or_insert("let in by a change of hours", 0) += 1
       }
 

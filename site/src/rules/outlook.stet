@@ -2,12 +2,13 @@
 // would work.
 import ./alternatives { Alternative, alternatives, is_fair }
 import ./calendar { Day, weekday_of }
+import ./causes { milestones_to_name }
 import ./checked_dates { is_checked_date, own_hours_misfit_past }
 import ./daycare { Daycare }
 import ./forecast { Forecast }
 import ./hours { Hours, quarters_per_day }
 import ./license { Headcount, License }
-import ./milestones { Milestone, openers_for }
+import ./milestones { Milestone }
 import ./offers
 import ./people { Child }
 
@@ -121,11 +122,11 @@ pub type Obstacle =
   | already_over(Breach)
   | no_room(Breach)
 
-// `openers` are the changes that make room for the child, even if that's before they want to start.
+// `milestones` are those that make room for the child, even if that's before they want to start.
 pub data Outlook {
   child: Child,
   start: Day?,
-  openers: List<Milestone>,
+  milestones: List<Milestone>,
   obstacle: Obstacle?,
   alternatives: List<Alternative>,
 }
@@ -168,8 +169,8 @@ pub fn Outlook.new(forecast: Forecast, child: Child) -> Outlook {
   Outlook {
     child,
     start,
-    openers: match (last_misfit, start) {
-      (some(full_day), some(first_day)) => openers_for(forecast, child, full_day, first_day)
+    milestones: match (last_misfit, start) {
+      (some(full_day), some(first_day)) => milestones_to_name(forecast, child, full_day, first_day)
       else => []
     },
     obstacle,
@@ -199,7 +200,7 @@ fn obstacle_for(forecast: Forecast, child: Child, last_misfit: Day?) -> Obstacle
   if forecast.is_closed(wanted) { :closed(wanted) } else { none }
 }
 
-pub fn Outlook.is_let_in_by(self, milestone: Milestone) -> Bool { @openers.has(milestone) }
+pub fn Outlook.is_let_in_by(self, milestone: Milestone) -> Bool { @milestones.has(milestone) }
 
 // What ends a family's wait. With `short_stay`, they'd have left before the full day came round.
 pub type Cause = milestone(Milestone) | short_stay
@@ -207,7 +208,7 @@ pub type Cause = milestone(Milestone) | short_stay
 pub fn Outlook.causes(self, daycare: Daycare) -> List<Cause> {
   some(:no_room(breach)) = @obstacle else return []
   if leaves_before_it_recurs(daycare, @child, breach.day) { return [:short_stay] }
-  @openers.map(it => Cause.milestone(it))
+  @milestones.map(it => Cause.milestone(it))
 }
 
 fn leaves_before_it_recurs(daycare: Daycare, child: Child, full_day: Day) -> Bool {

@@ -1,6 +1,6 @@
 import ./calendar { Period }
 import ./drawn
-import ./milestones { milestones_in, milestones_of }
+import ./milestones { milestones_in }
 import ./model
 import ./people { Attendance, HoursChange }
 import ./samples { between, child, closed, day, helper_for, small_daycare, spring, workweek }
@@ -27,7 +27,9 @@ test "of two milestones in one week, only the one that made the room gets the cr
   owen = child("Owen", "2023-01-01", between(workweek, 1300, 1700), until: "2027-03-16")
   forecast = Forecast(small_daycare([noah, owen]), spring)
   outlook = Outlook(forecast, ava)
-  expect milestones_in(forecast).filter(it => outlook.is_let_in_by(it)).map(it => it.name)
+  expect milestones_in(forecast.daycare, forecast.period)
+      .filter(it => outlook.is_let_in_by(it))
+      .map(it => it.name)
     == ["Noah"]
 }
 
@@ -197,7 +199,7 @@ fn changes_to_name(scene: drawn.Scene, asking: Child) -> List<Milestone> {
   is_infant = model.is_infant(license, asking, if was_wanted { full } else { start })
   again = model.open_again(daycare, full)
   period = Period { first: scene.today, last: again }
-  var easing = milestones_of(daycare, period).filter(milestone => {
+  var easing = milestones_in(daycare, period).filter(milestone => {
     (before, after) = brought_forward(daycare, milestone, full)
     excess(after, hours, full, is_infant) < excess(before, hours, full, is_infant)
   })
@@ -239,8 +241,8 @@ test "a family is named by just the changes that ease its last full day, until t
     forecast = scene.forecast()
     for asking in scene.daycare.waiting {
       (outlook, expected) = (Outlook(forecast, asking), changes_to_name(scene, asking))
-      expect milestones_in(forecast).filter(it => outlook.is_let_in_by(it))
-        == milestones_in(forecast).filter(it => expected.has(it))
+      expect milestones_in(forecast.daycare, forecast.period).filter(it => outlook.is_let_in_by(it))
+        == milestones_in(forecast.daycare, forecast.period).filter(it => expected.has(it))
       (some(_), some(:no_room(breach))) = (outlook.start, outlook.obstacle) else continue
       if asking.attendance.has_ended_by(model.open_again(scene.daycare, breach.day)) { continue }
       expect names_and_days(outlook, scene.daycare) == expected.map(it => (it.name, it.day))
@@ -279,7 +281,8 @@ test "no change is named if the family would have had room with things as they w
   for asking in daycare.waiting {
     outlook = Outlook(forecast, asking)
     full = offers.last_misfit(forecast, asking) else continue
-    for milestone in milestones_in(forecast).filter(it => outlook.is_let_in_by(it)) {
+    for milestone in milestones_in(forecast.daycare, forecast.period)
+        .filter(it => outlook.is_let_in_by(it)) {
       eve = milestone.takes_effect() - 1
       is_infant = model.is_infant(daycare.license, asking, eve)
       again = model.open_again(daycare, full)
@@ -298,7 +301,9 @@ test "a leaving isn't credited if it's in other hours, or frees the wrong limit"
     daycare.license.alone.children = 3
     forecast = Forecast(daycare, spring)
     outlook = Outlook(forecast, ava.with_hours(mornings))
-    expect milestones_in(forecast).filter(it => outlook.is_let_in_by(it)).map(it => it.name)
+    expect milestones_in(forecast.daycare, forecast.period)
+        .filter(it => outlook.is_let_in_by(it))
+        .map(it => it.name)
       == ["Noah"]
   }
 }

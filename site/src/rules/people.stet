@@ -81,6 +81,41 @@ pub fn Attendance.holds(self, day: Day, weekday: Weekday, quarter: Int) -> Bool 
   @covers(day) and @hours_on(day).has(weekday, quarter)
 }
 
+// Whether a quarter hour of the week is theirs on any day from `first` to `last`.
+pub fn Attendance.ever_holds(self, first: Day, last: Day, weekday: Weekday, quarter: Int) -> Bool {
+  @holds(first, weekday, quarter) or @ever_differs(first, last, weekday, quarter)
+}
+
+pub fn Attendance.always_holds(
+  self,
+  first: Day,
+  last: Day,
+  weekday: Weekday,
+  quarter: Int,
+) -> Bool {
+  @holds(first, weekday, quarter) and not @ever_differs(first, last, weekday, quarter)
+}
+
+// Whether they take a quarter hour up, or give it up, after `first` and by `last`. A closure may
+// put those years apart, so this tries only their start, the day after their last, and their
+// changes.
+fn Attendance.ever_differs(self, first: Day, last: Day, weekday: Weekday, quarter: Int) -> Bool {
+  @differs_on(@first_day, first, last, weekday, quarter)
+    or (@last_day is some(day) and @differs_on(day + 1, first, last, weekday, quarter))
+    or @changes.any(it => @differs_on(it.day, first, last, weekday, quarter))
+}
+
+fn Attendance.differs_on(
+  self,
+  day: Day,
+  first: Day,
+  last: Day,
+  weekday: Weekday,
+  quarter: Int,
+) -> Bool {
+  first < day <= last and @holds(day, weekday, quarter) != @holds(first, weekday, quarter)
+}
+
 pub data Helper is Json { name: Text, attendance: Attendance }
 
 // For a child who's waiting, the attendance is what the family has asked for.

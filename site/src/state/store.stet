@@ -21,7 +21,7 @@ pub live daycare = @saved.value
 pub live is_unreadable = @saved.is_unreadable
 pub live period = planning_period(@daycare, @today)
 pub live forecast = Forecast(@daycare, @period)
-pub live upcoming = milestones_in(@forecast)
+pub live upcoming = milestones_in(@daycare, @period)
 pub live frame = grid.frame_of(@daycare)
 pub live can_undo = @history.can_undo()
 pub live can_redo = @history.can_redo()

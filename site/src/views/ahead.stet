@@ -1,6 +1,7 @@
 // The months ahead: who grows up, leaves, starts or changes hours, and which family each opening
 // would suit.
-import ../rules/milestones { Milestone, Opening }
+import ../rules/milestones { Milestone }
+import ../rules/openings { Opening, openings_of }
 import ../state/shown_week
 import ../state/store
 import ../state/waiting_list
@@ -22,7 +23,7 @@ pub view MonthsAhead() {
 }
 
 view Event(milestone: Milestone) {
-  live openings = milestone.openings(store.forecast)
+  live openings = openings_of(milestone, store.forecast)
   live families = waiting_list.outlooks.filter(outlook => outlook.is_let_in_by(milestone))
 
   <li class="event" class.opens={not @openings.is_empty()}>

@@ -59,11 +59,11 @@ test "a double click on a closure's Remove removes just that one" {
   expect text_of(tab, ".closure span") == "Mon, Apr 26, 2027 | Mon, May 17, 2027"
 }
 
-fn open_by(tab: BrowserTab, openers: [Text]) {
+fn open_by(tab: BrowserTab, milestones: [Text]) {
   tab.store(:local, "daycare", json.encode(closed(usual, "2027-04-05", "2027-04-05")))
   tab.visit("/")
-  for opener in openers { tab.click(opener) }
-  if openers == ["Closures"] {
+  for opener in milestones { tab.click(opener) }
+  if milestones == ["Closures"] {
     for field in ["First date", "Last date"] { tab.type(field, "2027-07-05") }
   }
 }
@@ -82,14 +82,14 @@ test "whichever button it's on, and whatever is behind, a double click does what
     (["More", "Restore a backup"], "Cancel"),
   ]
 
-  (openers, button) = cases[each(0..8)]
+  (milestones, button) = cases[each(0..8)]
   tab = open_blank_tab()
-  open_by(tab, openers)
+  open_by(tab, milestones)
   tab.click(button)
   once = (tab.stored(:local, "daycare"), tab.screen())
   for height in 760..1000 by 48 {
     tab.resize(1440, height)
-    open_by(tab, openers)
+    open_by(tab, milestones)
     click_twice(tab, button)
     expect (tab.stored(:local, "daycare"), tab.screen()) == once
   }
