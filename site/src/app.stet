@@ -4,7 +4,7 @@ import widgets/floating { Placement }
 import widgets/shortcuts { Command, Listener }
 import widgets/toasts
 import widgets/tooltips
-import ./rules/offers
+import ./rules/booking
 import ./state/brush
 import ./state/double_clicks
 import ./state/forms { Form }
@@ -14,6 +14,7 @@ import ./views/ahead { MonthsAhead }
 import ./views/change_form { ChangeForm }
 import ./views/closures_form { ClosuresForm }
 import ./views/license_form { LicenseForm }
+import ./views/offer_words
 import ./views/palette { Palette }
 import ./views/starting { FirstLicenseForm, RestoreForm, Welcome }
 import ./views/toolbar { Toolbar }
@@ -25,13 +26,13 @@ import ./views/week { WeekGrid }
 import ./views/words
 
 // No place is booked until she has said yes, to a question with the warning that it relies on.
-claim before offers.accept(asking: asking, hours: hours, warned_of: closed, moves_up: moves_up) {
+claim before booking.accept(asking: asking, hours: hours, warned_of: closed, moves_up: moves_up) {
   any dialog.confirm(detail: detail) returned true {
     if moves_up is none {
-      detail.starts_with(words.booked_hours(hours, closed))
+      detail.starts_with(offer_words.booked_hours(hours, closed))
     } else {
       detail.contains(words.hours(hours))
-        and detail.contains(words.booked_hours(asking.attendance.hours, closed))
+        and detail.contains(offer_words.booked_hours(asking.attendance.hours, closed))
     }
   }
 }

@@ -1,11 +1,12 @@
 // A slow model of the rules, and the offers for drawn daycares compared with it. The model works
 // from calendar dates, and only reads the records' fields. It mustn't call the code that it checks.
 import time { Date }
+import ./breaches { first_breach }
 import ./daycare { Daycare, OpeningHours }
 import ./drawn
 import ./hours { Hours, Visit }
 import ./license { Headcount, License, Limits }
-import ./outlook { Outlook, first_breach }
+import ./outlook { Outlook }
 import ./people { Attendance, Child }
 
 fn date(day: Int) -> Date { Date.from_day_number(day) }

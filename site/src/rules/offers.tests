@@ -1,3 +1,5 @@
+import ./booking { book }
+import ./checked_dates { planning_period }
 import ./hours { Hours }
 import ./samples {
   between, changing, child, closed, day, helper_changing, helper_for, small_daycare, spring,
@@ -56,27 +58,6 @@ test "nothing is offered until the booked children are within the limits" {
     == day("2027-03-19")
 }
 
-test "a place can't be booked early, twice, or for two families" {
-  zoe = child("Zoe", "2026-11-01", all_day)
-  var daycare = small_daycare([noah], waiting: [ava, zoe])
-  expect not book(edit daycare, ava, all_day, day("2027-03-16"), spring)
-  expect book(edit daycare, ava, all_day, day("2027-03-17"), spring)
-  expect not book(edit daycare, ava, all_day, day("2027-03-17"), spring)
-  expect not book(edit daycare, zoe, all_day, day("2027-03-17"), spring)
-  expect daycare.booked.map(it => it.name) == ["Noah", "Ava"] and daycare.waiting == [zoe]
-}
-
-test "a booking leaves the other families in their order, and the settings as they were" {
-  (zoe, sam) = (child("Zoe", "2026-11-01", all_day), child("Sam", "2023-01-01", all_day))
-  var daycare = small_daycare([], waiting: [zoe, ava, sam, noah])
-  daycare.planning_months = 3
-  expect accept(edit daycare, ava, all_day, spring.first, spring.first, Hours {})
-  placed = child("Ava", "2026-10-01", all_day, from: "2027-03-01")
-  var expected = small_daycare([placed], waiting: [zoe, sam, noah])
-  expected.planning_months = 3
-  expect daycare == expected
-}
-
 test "the period is stretched to hold a place that's booked for after its end" {
   expect planning_period(small_daycare([]), spring.first).last == day("2028-02-29")
   daycare = small_daycare([child("Theo", "2028-01-01", all_day, from: "2028-04-03")])
@@ -92,14 +73,6 @@ test "a full day just after the period turns nobody away" {
     daycare.planning_months = months
     expect earliest_start(Forecast(daycare, planning_period(daycare, spring.first)), ava) == start
   }
-}
-
-test "neither a start nor a move up is booked on a closed date" {
-  var daycare = closed(small_daycare([], waiting: [ava]), "2027-03-09", "2027-03-09")
-  (tuesdays, closed_day) = (between([:tuesday], 800, 1700), day("2027-03-09"))
-  expect not book(edit daycare, ava, all_day, closed_day, spring)
-  expect not book(edit daycare, ava, tuesdays, closed_day - 7, spring, moves_up: closed_day)
-  expect book(edit daycare, ava, tuesdays, closed_day - 7, spring, moves_up: closed_day + 1)
 }
 
 test "a closed date is in nobody's way, even if she may have no infants alone" {

@@ -1,9 +1,11 @@
 import ./calendar { Period }
 import ./drawn
+import ./hours { Hours }
+import ./license { Headcount }
 import ./milestones { milestones_in }
 import ./model
-import ./people { Attendance, HoursChange }
-import ./samples { between, child, closed, day, helper_for, small_daycare, spring, workweek }
+import ./people { Attendance }
+import ./samples { between, child, closed, day, small_daycare, spring, workweek }
 
 const all_day = between(workweek, 800, 1700)
 const noah = child("Noah", "2025-03-17", between(workweek, 700, 1200))
@@ -31,34 +33,6 @@ test "of two milestones in one week, only the one that made the room gets the cr
       .filter(it => outlook.is_let_in_by(it))
       .map(it => it.name)
     == ["Noah"]
-}
-
-test "the first breach is found, however far ahead it is" {
-  leo = child("Leo", "2026-06-01", between([:wednesday], 1645, 1800), from: "2027-06-25")
-  expect first_breach(Forecast(small_daycare([ava]), spring)) is none
-  breach = first_breach(Forecast(small_daycare([ava, leo]), spring))
-  expect breach?.day == spring.last and breach?.hours == between([:wednesday], 1645, 1700)
-}
-
-fn model_setbacks(before: Daycare, after: Daycare, today: Day) -> List<Setback> {
-  after.waiting.filter_map(other => {
-    was = try model.first_start(before, other, today)
-    becomes = model.first_start(after, other, today)
-    if becomes == was { none } else { some(Setback { name: other.name, was, becomes }) }
-  })
-}
-
-test "before a booking, just the families whose date it moves are named" (seed: u64) {
-  set_time_limit(120s)
-  scene = drawn.scene(seed)
-  (before, today, forecast) = (scene.daycare, scene.today, scene.forecast())
-  for asking in before.waiting {
-    start = offers.earliest_start(forecast, asking) else continue
-    var after = copy before
-    hours = asking.attendance.hours
-    expect offers.accept(edit after, asking, hours, start, today, warned_of: hours)
-    expect setbacks(forecast, asking, hours, start) == model_setbacks(before, after, today)
-  }
 }
 
 // Adds up by how much one more child would be over the limits, in all of their hours that day.
@@ -308,50 +282,6 @@ test "a leaving isn't credited if it's in other hours, or frees the wrong limit"
   }
 }
 
-test "only infants are involved when just the infant limit is broken" {
-  license = small_daycare([]).license
-  breach = Breach { day: spring.first, hours: all_day, of_infants: true, of_children: false }
-  owen = child("Owen", "2023-01-01", all_day)
-  expect breach.involves(ava, license) and not breach.involves(owen, license)
-  expect Breach { ..breach, of_children: true }.involves(owen, license)
-}
-
-test "moving up books one change, breaks no limit, and names just those whom it pushes back" (
-  seed: u64,
-) {
-  set_time_limit(120s)
-  scene = drawn.scene(seed)
-  (before, today, forecast) = (scene.daycare, scene.today, scene.forecast())
-  for asking in before.waiting {
-    outlook = Outlook(forecast, asking)
-    moves_up = outlook.start else continue
-    for suggestion in outlook.alternatives {
-      (asked, hours, start) =
-        (asking.attendance.hours, suggestion.child.attendance.hours, suggestion.start)
-      var after = copy before
-      expect offers.accept(
-        edit after,
-        asking,
-        hours,
-        start,
-        today,
-        hours.plus(asked),
-        moves_up: moves_up,
-      )
-      expect after.booked.last()?.attendance == Attendance {
-        hours,
-        first_day: start,
-        last_day: asking.attendance.last_day,
-        changes: [HoursChange { day: moves_up, hours: asked }],
-      }
-
-      expect model.breaks_no_limit(before, after, today)
-      expect setbacks(forecast, asking, hours, start, moves_up: moves_up)
-        == model_setbacks(before, after, today)
-    }
-  }
-}
-
 test "a family that wants the period's last week is told of the full day after its closure" {
   finn = child("Finn", "2026-06-01", between([:monday], 800, 830))
   forecast = Forecast(closed(small_daycare([finn]), "2027-06-28", "2027-06-28"), spring)
@@ -361,17 +291,6 @@ test "a family that wants the period's last week is told of the full day after i
     and outlook.obstacle
       == :no_room(Breach { day: day("2027-07-05"), hours, of_infants: true, of_children: false })
   expect outlook.alternatives[0].child.attendance.hours == all_day.minus(hours)
-}
-
-// The helper leaves as the period ends. Ava's start is then a booked one, so it has July 5 checked.
-test "a booking can bring to light a limit that others break past the period" {
-  booked = ["Ben", "Cy", "Dev"].map(it => child(it, "2023-01-01", between([:monday], 800, 1700)))
-  asking = child("Ava", "2023-01-01", between([:tuesday], 800, 1700), from: "2027-06-22")
-  helped = small_daycare(booked, helper_for(all_day, until: "2027-06-30"), [asking])
-  var daycare = closed(helped, "2027-06-28", "2027-06-28")
-  expect first_breach(Forecast(daycare, spring)) is none
-  expect offers.book(edit daycare, asking, asking.attendance.hours, day("2027-06-22"), spring)
-  expect first_breach(Forecast(daycare, spring))?.day == day("2027-07-05")
 }
 
 // Whether a child loses days of care before a start, and leaves before the last day that was in

@@ -1,9 +1,9 @@
 // The strip under each day's places, in which one person's hours are painted.
 import page
+import ../rules/breaches
 import ../rules/calendar { Day, weekday_of }
 import ../rules/hour_sets { hours_of, set_on }
 import ../rules/hours { Visit }
-import ../rules/outlook
 import ../rules/roster { Person }
 import ../rules/stroke { Cell }
 import ../state/brush
@@ -74,7 +74,7 @@ pub fn color_of(person: Person, day: Day) -> Literal {
 fn clashes(person: Person, day: Day) -> List<Visit> {
   :waiting(child) = person else return []
   if not store.forecast.has(day) or store.daycare.is_closed(day) { return [] }
-  outlook.breach_with(store.forecast, child, day).hours.shared_with(child.attendance.hours).visits
+  breaches.breach_with(store.forecast, child, day).hours.shared_with(child.attendance.hours).visits
 }
 
 fn grid_box() -> page.Rect { page.rect("#days") else panic("a lane is inside the grid") }

@@ -1,10 +1,13 @@
-// The sentences that explain an offer.
+// The sentences that explain an offer, and those that ask whether to book it.
 import ../rules/alternatives { Alternative }
+import ../rules/booking { Setback }
+import ../rules/breaches { Breach }
+import ../rules/calendar { Day }
 import ../rules/changes { Retiming }
 import ../rules/forecast { Forecast }
 import ../rules/hours { Hours }
 import ../rules/offers { leaves_early_in }
-import ../rules/outlook { Breach, Outlook }
+import ../rules/outlook { Outlook }
 import ../rules/people { Child }
 import ../state/store
 import ./words
@@ -100,3 +103,54 @@ fn new_times(retiming: Retiming, hours: Hours) -> Text {
   // On a day with several visits, the family has to hear which one moves.
   if hours.visits_on(asked.weekday).size == 1 { phrase } else { "{phrase} instead of {former}" }
 }
+
+pub fn booking_question(child: Child, start: Day) -> Text {
+  "Book {child.name} from {words.full_date(start)}?"
+}
+
+// Returns the lines under the question: each set of hours, any warning, and who's pushed back.
+pub fn booking_detail(
+  asking: Child,
+  hours: Hours,
+  start: Day,
+  moves_up: Day?,
+  closed: Hours,
+  setbacks: [Setback],
+) -> Text {
+  last_lines = setbacks.map(it => "\n{pushed_back(it)}").join("")
+  day = moves_up else return booked_hours(hours, closed) + last_lines
+  later = booked_hours(asking.attendance.hours, closed)
+  in_two_sets(words.full_date(start), words.hours(hours), words.full_date(day), later, last_lines)
+}
+
+// Returns the hours that a booking is for, with a warning if she's closed for any of them.
+pub fn booked_hours(week: Hours, closed: Hours) -> Text {
+  if closed.is_empty() {
+    "{words.hours(week)}."
+  } else {
+    "{words.hours(week)}.\n{words.closed_warning(closed)}"
+  }
+}
+
+// The claim in app.stet needs to know that the question contains both sets of hours. The prover has
+// to be told where each one begins, so the text is joined from pieces whose sizes can be named.
+fn in_two_sets(start: Str, first: Str, moves_up: Str, later: Str, last_lines: Str) -> Text {
+  claim result.contains(first) and result.contains(later)
+
+  (before_first, before_later) = ("From {start}: ", ".\nFrom {moves_up}: ")
+  text = before_first + first + before_later + later + last_lines
+  proof appears_at_starts_with(text, first, before_first.size)
+  proof appears_at_starts_with(text, later, before_first.size + first.size + before_later.size)
+  text
+}
+
+fn pushed_back(setback: Setback) -> Text {
+  later = setback.becomes else return "{setback.name} would no longer have a place."
+  "{setback.name}’s earliest start would move from {words.date(setback.was)} to {words.date(later)}."
+}
+
+pub fn booked(child: Child, start: Day) -> Text {
+  "{child.name} starts on {words.full_date(start)}."
+}
+
+pub const not_booked = "Things have changed since that offer, so it wasn’t booked."

@@ -1,12 +1,12 @@
 import icons { Icon }
-import ../rules/outlook
+import ../rules/breaches
 import ../state/shown_week
 import ../state/store
 import ./words
 
 // Says whether the booked children keep the limits through the whole planning period.
 pub view Verdict() {
-  live breach = outlook.first_breach(store.forecast)
+  live breach = breaches.first_breach(store.forecast)
 
   <div class="verdict" class.broken={@breach is not none}>
     <Icon name={if @breach is none { icons.shield_check } else { icons.triangle_alert }}/>

@@ -1,11 +1,11 @@
 // How times, hours, dates and ages are written on the page.
 import locale
+import ../rules/breaches { Breach }
 import ../rules/calendar { Day, Weekday, date_of, weekday_of }
 import ../rules/hour_sets { SetId, dates_of }
 import ../rules/hours as weekly { Hours, Visit }
 import ../rules/license { License }
 import ../rules/milestones { Milestone }
-import ../rules/outlook { Breach }
 import ../rules/people { Attendance }
 
 pub fn time(quarter: Int) -> Text {
@@ -31,11 +31,6 @@ pub fn hours_or_away(week: Hours) -> Text {
 }
 
 pub fn closed_warning(closed: Hours) -> Text { "Outside your opening hours: {hours(closed)}." }
-
-// Returns the hours that a booking is for, with a warning if she's closed for any of them.
-pub fn booked_hours(week: Hours, closed: Hours) -> Text {
-  if closed.is_empty() { "{hours(week)}." } else { "{hours(week)}.\n{closed_warning(closed)}" }
-}
 
 // Gathers the days that have the same text, and returns their names with it.
 pub fn by_weekdays(entries: [(Weekday, Text)]) -> List<(Text, Text)> {
