@@ -55,7 +55,8 @@ fn is_still_safe(
 
   child = placed(asking, hours, start, moves_up)
   if last_misfit(Forecast(daycare, period), child) is some(day) and day >= start { return false }
-  own_hours_misfit_past(daycare, child, moves_up else start, period) is none
+  in_the_end = if moves_up is none { asking.with_hours(hours) } else { asking }
+  own_hours_misfit_past(daycare, in_the_end, moves_up else start, period) is none
 }
 
 // Returns a waiting child as they'd be once booked.

@@ -85,13 +85,21 @@ pub fn planning_period(daycare: Daycare, today: EnteredDay) -> Period {
   Period { first: today, last }
 }
 
-// Whether the period was stretched far enough for a start or change on this day, which then holds a
-// place. The next claim shows that this is the same as being within three years.
-fn is_planned_for(period: Period, from: Day) -> Bool { from + 6 <= period.last }
+// Whether a booked start or change of hours holds a place from this day. It does if the period was
+// stretched to take in its seven days, which is when it's within three years.
+spec fn is_held_from(daycare: Daycare, period: Period, from: Day) -> Bool {
+  has_start_or_change_on(daycare, from) and from + 6 <= period.last
+}
 
-pub proof fn plans_for_three_years(daycare: Daycare, today: EnteredDay, from: Day) {
-  require has_start_or_change_on(daycare, from)
-  claim is_planned_for(planning_period(daycare, today), from) == (from <= latest_start(today))
+pub proof fn is_held_within_three_years(daycare: Daycare, today: EnteredDay, from: Day) {
+  claim is_held_from(daycare, planning_period(daycare, today), from)
+    == (has_start_or_change_on(daycare, from) and from <= latest_start(today))
+}
+
+fn held_starts_and_changes(daycare: Daycare, period: Period) -> List<Day> {
+  claim every day: Day { result.has(day) == is_held_from(daycare, period, day) }
+
+  starts_and_changes(daycare).filter(from => from + 6 <= period.last)
 }
 
 // Whether a date is the first open one of its weekday, from a day on.
@@ -122,9 +130,7 @@ pub fn first_week_past(daycare: Daycare, from: Day, period: Period) -> List<Day>
 pub spec fn is_checked_date(daycare: Daycare, period: Period, day: Day) -> Bool {
   period.first <= day
     and (day <= period.last or any from: Day {
-      is_planned_for(period, from)
-        and has_start_or_change_on(daycare, from)
-        and is_in_first_week(daycare, from, day)
+      is_held_from(daycare, period, from) and is_in_first_week(daycare, from, day)
     })
 }
 
@@ -142,8 +148,8 @@ pub fn whole_dates_past(daycare: Daycare, period: Period) -> Set<Day> {
     result.has(day) == (day > period.last and is_checked_date(daycare, period, day))
   }
 
+  held_from = held_starts_and_changes(daycare, period)
   var days = List<Day>()
-  held_from = starts_and_changes(daycare).filter(from => is_planned_for(period, from))
   for index, from in held_from {
     invariant every day: Day {
       days.has(day)
