@@ -78,7 +78,7 @@ test "moving up books one change, breaks no limit, and names just those whom it 
   for asking in before.waiting {
     outlook = Outlook(forecast, asking)
     moves_up = outlook.start else continue
-    for suggestion in outlook.alternatives {
+    for suggestion in outlook.suggestions {
       (asked, hours, start) =
         (asking.attendance.hours, suggestion.child.attendance.hours, suggestion.start)
       var after = copy before

@@ -21,11 +21,14 @@ pub fn Breach.involves(self, child: Child, license: License) -> Bool {
 // starts then or takes them up.
 pub fn Breach.held_from(self, child: Child, today: Day) -> Day? {
   (attendance, weekday) = (child.attendance, weekday_of(@day))
-  turns: List<Day> = [Int(attendance.first_day)] + attendance.changes.map(it => Int(it.day))
+  starts_and_changes: List<Day> =
+    [Int(attendance.first_day)] + attendance.changes.map(it => Int(it.day))
   var days = List<Day>()
   for visit in @hours.shared_with(attendance.hours_on(@day)).visits {
     for quarter in visit.from..visit.to {
-      taken_up = turns.filter(it => it <= @day and not attendance.holds(it - 1, weekday, quarter))
+      taken_up = starts_and_changes.filter(
+        it => it <= @day and not attendance.holds(it - 1, weekday, quarter)
+      )
       if taken_up.max() is some(day) and day > today { days.push(day) }
     }
   }

@@ -150,8 +150,8 @@ fn Dice.times(edit self) -> List<(Int, Int)> {
 }
 
 // A full daycare in which most children leave, outgrow infancy or change hours in the same eight
-// days, so that several changes often ease one full day. It's open for two quarter hours, which are
-// enough for one change to free some of a family's hours, and another the rest.
+// days, so that several milestones often ease one full day. It's open for two quarter hours, which
+// are enough for one milestone to free some of a family's hours, and another the rest.
 pub fn busy_week(seed: u64) -> Scene {
   var rng = random.new(seed)
   today = rng.between(day("2026-01-01"), day("2032-12-31"))
@@ -287,14 +287,14 @@ test "the drawn daycares have every kind of answer" {
         seen.get_or_insert("let in by a change of hours", 0) += 1
       }
 
-      for alternative in found.alternatives {
-        change = match alternative.change {
+      for suggestion in found.suggestions {
+        kind = match suggestion.kind {
           :retime(_) => "retime"
           :swap(_, _) => "swap"
           :drop(_) => "drop"
         }
 
-        seen.get_or_insert(change, 0) += 1
+        seen.get_or_insert(kind, 0) += 1
       }
     }
   }

@@ -91,7 +91,7 @@ pub fn Edit.save(self, edit daycare: Daycare, was: Person, today: EnteredDay) fa
     }
     :hours(set, effect, block) => {
       if hours_of(now.attendance(), set) is none { fail Mistake.change_gone }
-      roster.change_hours(edit daycare, now.id(), set, hours => effect.applied(hours, block))
+      roster.repaint(edit daycare, now.id(), set, hours => effect.applied(hours, block))
     }
     :change(change) => {
       if now is :waiting(_) { fail Mistake.waiting_since }

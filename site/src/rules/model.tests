@@ -197,7 +197,7 @@ test "a late start or change is held, and warned of, whatever is closed around i
   for child in daycare.waiting {
     outlook = Outlook(forecast, child)
     expect outlook.start == first_start(daycare, child, today)
-    for it in outlook.alternatives { expect first_start(daycare, it.child, today) == it.start }
+    for it in outlook.suggestions { expect first_start(daycare, it.child, today) == it.start }
   }
 }
 
@@ -208,10 +208,10 @@ test "a suggestion is small, and sooner" (seed: u64) {
   for child in scene.daycare.waiting {
     outlook = Outlook(forecast, child)
     asked = child.attendance.hours
-    for alternative in outlook.alternatives {
-      offered = alternative.child.attendance.hours
-      expect alternative.child == child.with_hours(offered)
-      expect alternative.start + 7 <= (outlook.start else Int.max_value())
+    for suggestion in outlook.suggestions {
+      offered = suggestion.child.attendance.hours
+      expect suggestion.child == child.with_hours(offered)
+      expect suggestion.start + 7 <= (outlook.start else Int.max_value())
       expect offered != asked and offered.size() <= asked.size() <= offered.size() * 2
     }
   }

@@ -1,6 +1,5 @@
 // All that there is to tell a waiting family: when they can start, why not sooner, and what else
 // would work.
-import ./alternatives { Alternative, alternatives, is_fair }
 import ./booking { is_safe_offer }
 import ./breaches { Breach, breach_on, breach_with }
 import ./calendar { Day }
@@ -11,6 +10,7 @@ import ./forecast { Forecast }
 import ./milestones { Milestone }
 import ./offers
 import ./people { Child }
+import ./suggestions { Suggestion, suggestions, is_fair }
 
 // Why a child can't start as soon as the family would like. A Breach here is the last one in the
 // way, and `closed` has the day on which they'd otherwise start.
@@ -28,7 +28,7 @@ pub data Outlook {
   start: Day?,
   milestones: List<Milestone>,
   obstacle: Obstacle?,
-  alternatives: List<Alternative>,
+  suggestions: List<Suggestion>,
 }
 
 pub fn Outlook.new(forecast: Forecast, child: Child) -> Outlook {
@@ -51,14 +51,14 @@ pub fn Outlook.new(forecast: Forecast, child: Child) -> Outlook {
         and (offers.last_misfit(forecast, child) else day - 1) < day)
   }
 
-  claim every other in result.alternatives {
+  claim every other in result.suggestions {
     offers.is_safe_start(forecast, other.child, other.start)
   }
 
-  claim every other in result.alternatives { is_fair(forecast, child, other, result.start) }
+  claim every other in result.suggestions { is_fair(forecast, child, other, result.start) }
 
   // It's as safe to take a suggestion only until the earliest start, and to move up then.
-  claim every other in result.alternatives {
+  claim every other in result.suggestions {
     hours = other.child.attendance.hours
     is_safe_offer(forecast.daycare, child, hours, other.start, result.start, forecast.period)
   }
@@ -74,7 +74,7 @@ pub fn Outlook.new(forecast: Forecast, child: Child) -> Outlook {
       else => []
     },
     obstacle,
-    alternatives: alternatives(forecast, child, start),
+    suggestions: suggestions(forecast, child, start),
   }
 }
 
@@ -116,7 +116,7 @@ fn leaves_before_it_recurs(daycare: Daycare, child: Child, full_day: Day) -> Boo
 }
 
 // Whether a suggestion leaves out the beginning of a stay, and works only because the stay ends.
-pub fn is_for_last_days(forecast: Forecast, suggestion: Alternative) -> Bool {
+pub fn is_for_last_days(forecast: Forecast, suggestion: Suggestion) -> Bool {
   child = suggestion.child
   offers.first_possible_start(forecast, child, forecast.period.first) != suggestion.start
     and offers.last_misfit(forecast, child) is some(full_day)

@@ -115,7 +115,7 @@ fn brought_forward(daycare: Daycare, milestone: Milestone, to: Day) -> (Daycare,
   (before, after)
 }
 
-// Whether a child would fit on a day, if some of the changes before it were still to come.
+// Whether a child would fit on a day, if some of the milestones before it were still to come.
 fn fits_before(
   to_come: [Milestone],
   daycare: Daycare,
@@ -157,7 +157,7 @@ fn would_be_an_infant_in(daycare: Daycare, milestone: Milestone, on: Day, quarte
   since.first() == true or since.last() == true or (was_there and since.has(true))
 }
 
-// Takes the changes that would have eased a family's last full day, until they make room.
+// Takes the milestones that would have eased a family's last full day, until they make room.
 fn changes_to_name(scene: drawn.Scene, asking: Child) -> List<Milestone> {
   (daycare, forecast, license) = (scene.daycare, scene.forecast(), scene.daycare.license)
   (hours, last_day) = (asking.attendance.hours, asking.attendance.last_day else Int.max_value())
@@ -207,7 +207,7 @@ fn names_and_days(outlook: Outlook, daycare: Daycare) -> List<(Text, Day)> {
   })
 }
 
-test "a family is named by just the changes that ease its last full day, until there's room" (
+test "a family is named by just the milestones that ease its last full day, until there's room" (
   seed: u64,
 ) {
   set_time_limit(120s)
@@ -246,7 +246,7 @@ fn held_as_on(daycare: Daycare, day: Day, later: Day) -> Daycare {
 }
 
 // Otherwise she'd refuse a child who asked to stay on, for a place that doesn't depend on them.
-test "no change is named if the family would have had room with things as they were on its eve" (
+test "no milestone is named if the family would have had room with things as they were on its eve" (
   seed: u64,
 ) {
   set_time_limit(120s)
@@ -290,7 +290,7 @@ test "a family that wants the period's last week is told of the full day after i
   expect outlook.start is none
     and outlook.obstacle
       == :no_room(Breach { day: day("2027-07-05"), hours, of_infants: true, of_children: false })
-  expect outlook.alternatives[0].child.attendance.hours == all_day.minus(hours)
+  expect outlook.suggestions[0].child.attendance.hours == all_day.minus(hours)
 }
 
 // Whether a child loses days of care before a start, and leaves before the last day that was in
@@ -312,7 +312,7 @@ test "a suggestion of any kind is said to be for the last days just when it is" 
   set_time_limit(120s)
   scene = drawn.short_stays(seed)
   (daycare, forecast) = (scene.daycare, scene.forecast())
-  for it in daycare.waiting.flat_map(child => Outlook(forecast, child).alternatives) {
+  for it in daycare.waiting.flat_map(child => Outlook(forecast, child).suggestions) {
     expect is_for_last_days(forecast, it) == has_only_the_end(daycare, it.child, it.start)
   }
 }

@@ -149,12 +149,7 @@ pub fn remove(edit daycare: Daycare, id: PersonId) {
   }
 }
 
-pub fn change_hours(
-  edit daycare: Daycare,
-  id: PersonId,
-  set: SetId,
-  changed: pure fn(Hours) -> Hours,
-) {
+pub fn repaint(edit daycare: Daycare, id: PersonId, set: SetId, changed: pure fn(Hours) -> Hours) {
   claim changes_only(id, old daycare, daycare)
 
   // They keep their name, their dates, their list and their turn.

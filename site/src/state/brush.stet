@@ -114,11 +114,6 @@ pub fn release(pointer: Int) {
 pub fn cancel() { @drag = none }
 
 fn painted(take daycare: Daycare, drag: Drag, shown: [Weekday]) -> Daycare {
-  roster.change_hours(
-    edit daycare,
-    drag.person,
-    drag.set,
-    hours => drag.stroke.applied_to(hours, shown),
-  )
+  roster.repaint(edit daycare, drag.person, drag.set, hours => drag.stroke.applied_to(hours, shown))
   daycare
 }

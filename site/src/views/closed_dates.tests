@@ -46,7 +46,7 @@ test "no suggestion starts, and nobody moves up, on a closed date" {
     == json.encode(closed(closed(placed, "2027-03-02", "2027-03-02"), "2027-08-31", "2027-08-31"))
 }
 
-test "a change is named if the full weekday is closed until after it" {
+test "a leaving is named if the full weekday is closed until after it" {
   booked: List<Child> = [older_child("Ana", mondays, until: "2027-09-06"), ben]
   tab = open_with(closed(two_or_four(booked, waiting: [cleo]), "2027-09-06", "2027-09-06"))
   expect text_of(tab, ".offer strong") == "Tue, Aug 31, 2027"

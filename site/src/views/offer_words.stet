@@ -1,14 +1,14 @@
 // The sentences that explain an offer, and those that ask whether to book it.
-import ../rules/alternatives { Alternative }
 import ../rules/booking { Setback }
 import ../rules/breaches { Breach }
 import ../rules/calendar { Day }
-import ../rules/changes { Retiming }
 import ../rules/forecast { Forecast }
 import ../rules/hours { Hours }
 import ../rules/offers { leaves_early_in }
 import ../rules/outlook { Outlook }
 import ../rules/people { Child }
+import ../rules/suggestion_kinds { Retiming }
+import ../rules/suggestions { Suggestion }
 import ../state/store
 import ./words
 
@@ -78,8 +78,8 @@ fn why_never(asking: Child, breach: Breach, forecast: Forecast) -> Text {
 }
 
 // Returns the words that follow "if they".
-pub fn change(suggestion: Alternative) -> Text {
-  match suggestion.change {
+pub fn condition(suggestion: Suggestion) -> Text {
+  match suggestion.kind {
     :swap(from, to) => "come on {to.long} instead of {from.long}"
     :drop(weekday) => "do without {weekday.long}"
     :retime(retimings) => {

@@ -82,8 +82,8 @@ test "a family that does as a suggestion says has the hours that get booked" (se
   scene = drawn.scene(seed)
   forecast = scene.forecast()
   for child in scene.daycare.waiting {
-    for suggestion in Outlook(forecast, child).alternatives {
-      expect as_told(child.attendance.hours.visits, change(suggestion))
+    for suggestion in Outlook(forecast, child).suggestions {
+      expect as_told(child.attendance.hours.visits, condition(suggestion))
         == suggestion.child.attendance.hours.visits
     }
   }

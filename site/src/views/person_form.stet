@@ -50,9 +50,9 @@ pub view NewPersonForm(role: Role) {
 }
 
 // Returns why the form can't be saved, or else closes it.
-pub fn saved(change: Edit, person: Person) -> Text {
+pub fn saved(wanted: Edit, person: Person) -> Text {
   today = store.today
-  store.change(it => change.save(edit it, person, today)) catch e { return e.message }
+  store.change(it => wanted.save(edit it, person, today)) catch e { return e.message }
   close_and_pick(person.id())
   ""
 }

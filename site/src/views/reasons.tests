@@ -1,4 +1,4 @@
-// The changes that are named in a family's reason, and that say "Fits", when several come in a
+// The milestones that are named in a family's reason, and that say "Fits", when several come in a
 // week.
 import test_tabs
 import ../rules/daycare { Daycare }
@@ -24,7 +24,7 @@ fn leaver(name: Str, last_day: Str, hours: Hours = all_day) -> Child {
   child(name, "2023-01-01", hours, until: last_day)
 }
 
-// Returns the waiting family's start, the first sentence of its reason, and the changes that fit
+// Returns the waiting family's start, the first sentence of its reason, and the milestones that fit
 // it.
 fn told(daycare: Daycare) -> List<Text> {
   tab = open_with(daycare)

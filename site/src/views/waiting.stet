@@ -1,10 +1,10 @@
 // The waiting list, with what can be offered to each family.
 import icons { Icon }
 import extra/sortable { Move, Sortable }
-import ../rules/alternatives { Alternative }
 import ../rules/calendar { Day }
 import ../rules/outlook { Outlook, is_for_last_days }
 import ../rules/people { Child }
+import ../rules/suggestions { Suggestion }
 import ../state/brush
 import ../state/forms
 import ../state/shown_week
@@ -85,10 +85,10 @@ view Family(outlook: Outlook) {
     }
     if not @child.note.is_empty() { <p class="muted">{@child.note}</p> }
     <Offer outlook={outlook}/>
-    for index, alternative in outlook.alternatives key index {
-      <Suggestion asking={@child} alternative={alternative}/>
+    for index, suggestion in outlook.suggestions key index {
+      <SuggestionRow asking={@child} suggestion={suggestion}/>
       if outlook.start is some(day) {
-        <MoveUp asking={@child} alternative={alternative} day={day}/>
+        <MoveUp asking={@child} suggestion={suggestion} day={day}/>
       }
     }
   </article>
@@ -117,18 +117,18 @@ view Offer(outlook: Outlook) {
   </div>
 }
 
-view Suggestion(asking: Child, alternative: Alternative) {
-  live change = offer_words.change(alternative)
+view SuggestionRow(asking: Child, suggestion: Suggestion) {
+  live condition = offer_words.condition(suggestion)
 
   <div class="suggestion">
     <p>
-      <b>"Or {words.full_date(alternative.start)}"</b> " if they {@change}."
-      if is_for_last_days(store.forecast, alternative) { " That’s {offer_words.last_days}." }
+      <b>"Or {words.full_date(suggestion.start)}"</b> " if they {@condition}."
+      if is_for_last_days(store.forecast, suggestion) { " That’s {offer_words.last_days}." }
     </p>
     <button
       class="ghost small"
-      aria-label="Book {alternative.child.name} to {@change}"
-      on.click={waiting_list.book(asking, alternative.child.attendance.hours, alternative.start)}
+      aria-label="Book {suggestion.child.name} to {@condition}"
+      on.click={waiting_list.book(asking, suggestion.child.attendance.hours, suggestion.start)}
     >
       "Book"
     </button>
@@ -136,18 +136,18 @@ view Suggestion(asking: Child, alternative: Alternative) {
 }
 
 // A suggestion that's only taken until the family's earliest start.
-view MoveUp(asking: Child, alternative: Alternative, day: Day) {
-  live hours = alternative.child.attendance.hours
+view MoveUp(asking: Child, suggestion: Suggestion, day: Day) {
+  live hours = suggestion.child.attendance.hours
 
   <div class="move-up">
     <p>
-      "Or start that way on " <b>{words.full_date(alternative.start)}</b>
+      "Or start that way on " <b>{words.full_date(suggestion.start)}</b>
       ", and move up to the hours that they asked for on " <b>{words.full_date(day)}</b> "."
     </p>
     <button
       class="ghost small"
-      aria-label="Book {asking.name} to {offer_words.change(alternative)}, and move up later"
-      on.click={waiting_list.book(asking, @hours, alternative.start, moves_up: day)}
+      aria-label="Book {asking.name} to {offer_words.condition(suggestion)}, and move up later"
+      on.click={waiting_list.book(asking, @hours, suggestion.start, moves_up: day)}
     >
       "Book"
     </button>

@@ -4,8 +4,8 @@ import time { Date }
 import ../rules/calendar { Weekday }
 import ../rules/daycare { Daycare }
 import ../rules/drawn
-import ../rules/model
 import ../rules/hours { Hours }
+import ../rules/model
 import ../rules/samples {
   between, child, day, helper_for, older_child, small_daycare, two_or_four, workweek,
 }
@@ -17,7 +17,7 @@ const all_day = between(workweek, 800, 1700)
 const ava = child("Ava", "2026-10-01", all_day)
 const zoe = child("Zoe", "2025-06-02", all_day)
 
-test "each family gets its earliest start, the reason, and the changes that would help" {
+test "each family gets its earliest start, the reason, and the suggestions" {
   tab = open_tab("/")
 
   // Owen leaves a Wednesday place in June, but Theo is booked to fill it in October.
@@ -43,7 +43,7 @@ test "a family's hours are shown in the last week that has no room for them" {
   expect tab.count(css(".clash")) == 4 and tab.count(css(".thursday .clash")) == 0
 }
 
-test "booking a suggestion books the changed hours, and can be undone" {
+test "booking a suggestion books its hours, and can be undone" {
   tab = open_tab("/")
   tab.click("Book Ava to come 8:30am–4pm on Mon, Tue, Thu")
   tab.click("Book the place")

@@ -12,7 +12,7 @@ fn infant(hours: Hours) -> Child { child("Leo", "2026-06-01", hours) }
 fn suggested(booked: List<Child>, asked: Hours) -> List<(Hours, Day)> {
   forecast = Forecast(small_daycare(booked), spring)
   ava = child("Ava", "2026-10-01", asked)
-  found = alternatives(forecast, ava, earliest_start(forecast, ava))
+  found = suggestions(forecast, ava, earliest_start(forecast, ava))
   found.map(it => (it.child.attendance.hours, it.start))
 }
 
@@ -22,7 +22,7 @@ test "only the day that clashes is changed, and by no more than it needs" {
     == (between([:monday], 800, 1700).plus(between([:tuesday], 830, 1700)), spring.first)
 }
 
-test "an hour is a small change, and an hour and a quarter isn't" {
+test "a visit may be moved by an hour, but not by an hour and a quarter" {
   expect suggested([infant(between(workweek, 1600, 1800))], all_day)
     == [(between(workweek, 800, 1600), spring.first)]
   expect suggested([infant(between(workweek, 1545, 1800))], all_day).is_empty()
@@ -38,7 +38,7 @@ test "a visit isn't moved to before the daycare opens" {
   expect suggested([infant(between(workweek, 700, 1200))], between(workweek, 700, 800)).is_empty()
 }
 
-test "a larger change is listed too if it brings a sooner start" {
+test "a larger move is listed too if it brings a sooner start" {
   late = infant(between(workweek, 1645, 1800))
   leaver = child("Max", "2026-06-01", between(workweek, 1615, 1645), until: "2027-04-30")
   expect suggested([late, leaver], all_day) == [
@@ -55,7 +55,7 @@ test "a full day is swapped for an open one, or dropped" {
   ]
 }
 
-test "no change is suggested unless it gains a week" {
+test "nothing is suggested unless it gains a week" {
   expect suggested([], between([:friday], 800, 1700)).is_empty()
   early = between(workweek, 700, 815)
   expect suggested([child("Noah", "2025-03-05", early)], all_day).is_empty()
@@ -73,7 +73,7 @@ test "a visit isn't moved onto the child's next one" {
   }
 }
 
-test "a visit makes way for its neighbor, if that's the only change that works" {
+test "a visit makes way for its neighbor, if that's the only move that works" {
   early = infant(between(workweek, 700, 900))
   asked = between(workweek, 800, 900).plus(between(workweek, 915, 1200))
   expect suggested([early], asked)
@@ -138,15 +138,15 @@ fn expect_the_best_days(scene: drawn.Scene) {
       }
     }
 
-    found = alternatives(forecast, asking, earliest_start(forecast, asking))
-    expect found.first_where(it => it.change is :swap(_, _))?.start
+    found = suggestions(forecast, asking, earliest_start(forecast, asking))
+    expect found.first_where(it => it.kind is :swap(_, _))?.start
       == best_start(forecast, asking, swaps)
-    expect found.first_where(it => it.change is :drop(_))?.start
+    expect found.first_where(it => it.kind is :drop(_))?.start
       == best_start(forecast, asking, drops)
   }
 }
 
-// Returns the visit with its ends moved, or as it was if that isn't a small change.
+// Returns the visit with its ends moved, or as it was if that isn't a small move.
 fn shifted(visit: Visit, drop_off: Int, pick_up: Int, open: OpeningHours) -> Visit {
   (from, to) = (visit.from + drop_off, visit.to + pick_up)
   if not (to - from <= visit.size() <= (to - from) * 2) { return visit }
@@ -158,7 +158,7 @@ fn shifted(visit: Visit, drop_off: Int, pick_up: Int, open: OpeningHours) -> Vis
   Visit { ..visit, from, to }
 }
 
-// Tries every small change to one day's visits, for one that keeps them apart and in free times.
+// Tries every small move of one day's visits, for one that keeps them apart and in free times.
 fn can_place(visits: [Visit], after: Int, free: Hours, open: OpeningHours) -> Bool {
   visit = visits.first() else return true
   for drop_off in -4..=4 {
@@ -180,7 +180,7 @@ fn can_place(visits: [Visit], after: Int, free: Hours, open: OpeningHours) -> Bo
 fn misses_a_retiming(forecast: Forecast, asking: Child) -> Bool {
   (daycare, period) = (forecast.daycare, forecast.period)
   asked_start = earliest_start(forecast, asking)
-  found = alternatives(forecast, asking, asked_start).filter(it => it.change is :retime(_))
+  found = suggestions(forecast, asking, asked_start).filter(it => it.kind is :retime(_))
   best = found.map(it => it.start).min() else asked_start else Int.max_value()
   start = period.days()
       .last_where(it => it + 7 <= best and first_possible_start(forecast, asking, it) == it)

@@ -1,15 +1,15 @@
-// A small change of hours, which the provider reads out to a family, and what it has to mean.
+// The three kinds of suggestion that the provider reads out to a family, and what each has to mean.
 import ./calendar { Weekday }
 import ./daycare { OpeningHours }
 import ./hours { Hours, Visit, is_tidy, quarters_per_day }
 
 pub data Retiming { asked: Visit, offered: Visit }
 
-pub type Change = retime(List<Retiming>) | swap(from: Weekday, to: Weekday) | drop(Weekday)
+pub type SuggestionKind = retime(List<Retiming>) | swap(from: Weekday, to: Weekday) | drop(Weekday)
 
 // Whether a family that asked for some hours, and did just as they were told, would have these.
-pub spec fn gives(change: Change, asked: Hours, offered: Hours) -> Bool {
-  match change {
+pub spec fn gives(kind: SuggestionKind, asked: Hours, offered: Hours) -> Bool {
+  match kind {
     :retime(retimings) => lists_the_moves(retimings, asked.visits, offered.visits)
     :swap(from, to) => asked.has_day(from) and not asked.has_day(to) and every weekday: Weekday {
       every quarter in 0..quarters_per_day {
@@ -42,8 +42,13 @@ pub spec fn lists_the_moves(retimings: [Retiming], asked: [Visit], offered: [Vis
 }
 
 // These numbers are written out, so that a slip in the search's own constants is caught.
-pub spec fn is_small(change: Change, asked: Hours, offered: Hours, open: OpeningHours) -> Bool {
-  match change {
+pub spec fn is_small(
+  kind: SuggestionKind,
+  asked: Hours,
+  offered: Hours,
+  open: OpeningHours,
+) -> Bool {
+  match kind {
     :retime(retimings) => (every told in retimings {
       is_small_move(told.asked, told.offered, open)
     }) and if is_tidy(asked.visits) { is_tidy(offered.visits) }
@@ -54,7 +59,7 @@ pub spec fn is_small(change: Change, asked: Hours, offered: Hours, open: Opening
 }
 
 // Neither end moves by more than an hour. The visit gets no longer, keeps at least half of its
-// length, and gains no time at which the daycare is closed.
+// length, and gains no time outside the opening hours.
 pub spec fn is_small_move(asked: Visit, offered: Visit, open: OpeningHours) -> Bool {
   (was, becomes) = (asked.to - asked.from, offered.to - offered.from)
   offered.weekday == asked.weekday

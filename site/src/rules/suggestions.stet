@@ -1,7 +1,6 @@
-// Looks for a small change of hours that would let a child start sooner. The search only proposes
+// Suggests slightly different hours that would let a child start sooner. The search only proposes
 // hours. Their start date always comes from `earliest_start`, so it carries an offer's promise.
 import ./calendar { Day, Period, Weekday, next_date_of, weekday_of }
-import ./changes { Change, Retiming, gives, is_small, is_small_move, lists_the_moves }
 import ./checked_dates { first_week_past, own_hours_fit }
 import ./daycare { Daycare, OpeningHours }
 import ./forecast { Forecast }
@@ -9,6 +8,9 @@ import ./hours { Hours, Visit, is_tidy, quarters_per_day }
 import ./license { Headcount, License }
 import ./offers { earliest_start, first_possible_start, is_safe_start, wanted_start }
 import ./people { Child }
+import ./suggestion_kinds {
+  Retiming, SuggestionKind, gives, is_small, is_small_move, lists_the_moves,
+}
 
 // A drop-off or a pick-up is moved by an hour at most.
 const max_quarters_moved = 4
@@ -16,27 +18,28 @@ const max_quarters_moved = 4
 // No family would change its hours for good just to start a few days sooner.
 const min_days_gained = 7
 
-// Giving up a day is only a small change for a child who'd come on at least this many.
+// Giving up a day is only suggested for a child who'd come on at least this many.
 const min_days_to_drop_one = 3
 
-// `child` has the changed hours.
-pub data Alternative { change: Change, child: Child, start: Day }
+// `child` has the suggested hours.
+pub data Suggestion { kind: SuggestionKind, child: Child, start: Day }
 
-data Proposal { change: Change, hours: Hours }
+// Hours that the search would like to suggest, before they've been given a start.
+data Proposal { kind: SuggestionKind, hours: Hours }
 
 // This is the promise that a suggestion makes to the family of `asking`.
-pub spec fn is_fair(forecast: Forecast, asking: Child, found: Alternative, to_beat: Day?) -> Bool {
+pub spec fn is_fair(forecast: Forecast, asking: Child, found: Suggestion, to_beat: Day?) -> Bool {
   (asked, offered) = (asking.attendance.hours, found.child.attendance.hours)
   found.child == asking.with_hours(offered)
-    and gives(found.change, asked, offered)
-    and is_small(found.change, asked, offered, forecast.daycare.open)
+    and gives(found.kind, asked, offered)
+    and is_small(found.kind, asked, offered, forecast.daycare.open)
     and earliest_start(forecast, found.child) == found.start
     and (if to_beat is some(day) { found.start + 7 <= day })
-    and if found.change is :swap(_, to) { has_place_on(forecast.daycare, found, to) }
+    and if found.kind is :swap(_, to) { has_place_on(forecast.daycare, found, to) }
 }
 
 // Whether a family would really come on a weekday, and find room, between their start and last day.
-spec fn has_place_on(daycare: Daycare, found: Alternative, weekday: Weekday) -> Bool {
+spec fn has_place_on(daycare: Daycare, found: Suggestion, weekday: Weekday) -> Bool {
   any day: Day {
     found.start <= day <= (found.child.attendance.last_day else day)
       and weekday_of(day) == weekday
@@ -46,25 +49,25 @@ spec fn has_place_on(daycare: Daycare, found: Alternative, weekday: Weekday) -> 
 }
 
 spec fn is_sound(proposal: Proposal, asked: Hours, open: OpeningHours) -> Bool {
-  gives(proposal.change, asked, proposal.hours)
-    and is_small(proposal.change, asked, proposal.hours, open)
+  gives(proposal.kind, asked, proposal.hours)
+    and is_small(proposal.kind, asked, proposal.hours, open)
 }
 
-// Returns the changes that would help, from the smallest to the largest. `asked_start` is the
-// earliest start with no change.
-pub fn alternatives(forecast: Forecast, child: Child, asked_start: Day?) -> List<Alternative> {
+// Returns the suggestions, from the smallest to the largest. `asked_start` is the
+// earliest start with the hours that were asked for.
+pub fn suggestions(forecast: Forecast, child: Child, asked_start: Day?) -> List<Suggestion> {
   claim every found in result { is_safe_start(forecast, found.child, found.start) }
   claim every found in result { is_fair(forecast, child, found, asked_start) }
 
-  var found = List<Alternative>()
+  var found = List<Suggestion>()
   soonest = wanted_start(child, forecast.period) else return found
   if not is_worthwhile(soonest, asked_start) { return found }
 
   // Moving the times further is only suggested if it does better than moving them less.
-  openings = Openings(forecast, child)
+  room = LastingRoom(forecast, child)
   for reach in 1..=max_quarters_moved {
     to_beat = found.last()?.start else asked_start
-    proposal = retimed(forecast, child, openings, reach) else continue
+    proposal = retimed(forecast, child, room, reach) else continue
     if best_of(forecast, child, [proposal], to_beat) is some(best) { found.push(best) }
   }
 
@@ -79,7 +82,7 @@ fn is_worthwhile(start: Day, to_beat: Day?) -> Bool {
   start + min_days_gained <= (to_beat else return true)
 }
 
-fn best_of(forecast: Forecast, child: Child, proposals: [Proposal], to_beat: Day?) -> Alternative? {
+fn best_of(forecast: Forecast, child: Child, proposals: [Proposal], to_beat: Day?) -> Suggestion? {
   proved require every proposal in proposals {
     is_sound(proposal, child.attendance.hours, forecast.daycare.open)
   }
@@ -87,14 +90,14 @@ fn best_of(forecast: Forecast, child: Child, proposals: [Proposal], to_beat: Day
   claim if result is some(best) { is_safe_start(forecast, best.child, best.start) }
   claim if result is some(best) { is_fair(forecast, child, best, to_beat) }
 
-  var best: Alternative? = none
+  var best: Suggestion? = none
   for proposal in proposals {
-    changed = child.with_hours(proposal.hours)
-    start = earliest_start(forecast, changed) else continue
+    adjusted = child.with_hours(proposal.hours)
+    start = earliest_start(forecast, adjusted) else continue
     if not is_worthwhile(start, to_beat) { continue }
-    if proposal.change is :swap(_, to) and not would_come(forecast, changed, start, to) { continue }
+    if proposal.kind is :swap(_, to) and not would_come(forecast, adjusted, start, to) { continue }
     if best is some(rival) and rival.start <= start { continue }
-    best = Alternative { change: proposal.change, child: changed, start }
+    best = Suggestion { kind: proposal.kind, child: adjusted, start }
   }
 
   best
@@ -110,7 +113,7 @@ fn day_swaps(hours: Hours, open: OpeningHours) -> List<Proposal> {
 
   unused = open.weekdays.filter(weekday => not hours.has_day(weekday))
   hours.weekdays().flat_map(from => unused.map(to => Proposal {
-    change: :swap(from, to),
+    kind: :swap(from, to),
     hours: Hours.matching(
       (weekday, quarter) => weekday != from
         and hours.has(if weekday == to { from } else { weekday }, quarter)
@@ -126,22 +129,22 @@ fn day_drops(hours: Hours) -> List<Proposal> {
   weekdays = hours.weekdays()
   if weekdays.size < min_days_to_drop_one { return [] }
   weekdays
-    .map(dropped => Proposal { change: :drop(dropped), hours: hours.without_day(dropped) })
+    .map(dropped => Proposal { kind: :drop(dropped), hours: hours.without_day(dropped) })
     .filter(proposal => proposal.hours.size() * 2 >= hours.size())
 }
 
 // For each quarter hour of the week, the day from which it always has room for a certain child.
-type Openings { days: List<Day> }
+type LastingRoom { days: List<Day> }
 
 fn slot_of(weekday: Weekday, quarter: Int) -> Int { Int(weekday) * quarters_per_day + quarter }
 
 // Goes by the whole dates that are checked for everyone.
-fn Openings.new(forecast: Forecast, child: Child) -> Openings {
-  var openings = Openings { days: List.filled(7 * quarters_per_day, forecast.period.first) }
+fn LastingRoom.new(forecast: Forecast, child: Child) -> LastingRoom {
+  var room = LastingRoom { days: List.filled(7 * quarters_per_day, forecast.period.first) }
   for day in forecast.dates {
-    if forecast.is_over(day) { openings.days.fill(day + 1) }
+    if forecast.is_over(day) { room.days.fill(day + 1) }
     if forecast.is_closed(day) { continue }
-    openings.rule_out_full_times(
+    room.rule_out_full_times(
       forecast.daycare.license,
       child,
       day,
@@ -149,20 +152,20 @@ fn Openings.new(forecast: Forecast, child: Child) -> Openings {
     )
   }
 
-  openings
+  room
 }
 
 // Adds the dates past the period on which this start needs room in the child's own hours.
-fn Openings.for_start(
+fn LastingRoom.for_start(
   self,
   daycare: Daycare,
   child: Child,
   start: Day,
   period: Period,
-) -> Openings {
-  var openings = copy self
+) -> LastingRoom {
+  var room = copy self
   for day in first_week_past(daycare, start, period) {
-    openings.rule_out_full_times(
+    room.rule_out_full_times(
       daycare.license,
       child,
       day,
@@ -170,11 +173,11 @@ fn Openings.for_start(
     )
   }
 
-  openings
+  room
 }
 
 // A quarter hour that has no room for the child on a date is only usable from the day after.
-fn Openings.rule_out_full_times(
+fn LastingRoom.rule_out_full_times(
   edit self,
   license: License,
   child: Child,
@@ -190,13 +193,13 @@ fn Openings.rule_out_full_times(
   }
 }
 
-fn Openings.day_for(self, visit: Visit) -> Day {
+fn LastingRoom.day_for(self, visit: Visit) -> Day {
   slots = @days[slot_of(visit.weekday, visit.from)..slot_of(visit.weekday, visit.to)]
   slots.max() else panic("a visit is never empty")
 }
 
 // Finds the soonest start within `reach` quarter hours of the times that were asked for.
-fn retimed(forecast: Forecast, child: Child, openings: Openings, reach: Int) -> Proposal? {
+fn retimed(forecast: Forecast, child: Child, room: LastingRoom, reach: Int) -> Proposal? {
   proved require 0 <= reach <= max_quarters_moved
   claim if result is some(proposal) {
     is_sound(proposal, child.attendance.hours, forecast.daycare.open)
@@ -205,9 +208,9 @@ fn retimed(forecast: Forecast, child: Child, openings: Openings, reach: Int) -> 
   // More times become possible only on a day when one of them opens.
   (asked, open) = (child.attendance.hours, forecast.daycare.open)
   nearby = asked.visits.flat_map(visit => nearby_visits(visit, reach, open))
-  for day in Set.of(nearby.map(visit => openings.day_for(visit))).keys().sorted() {
+  for day in Set.of(nearby.map(visit => room.day_for(visit))).keys().sorted() {
     start = try first_possible_start(forecast, child, day)
-    usable = openings.for_start(forecast.daycare, child, start, forecast.period)
+    usable = room.for_start(forecast.daycare, child, start, forecast.period)
     if retimed_for(start, asked, open, usable, reach) is some(proposal) { return proposal }
   }
 
@@ -220,7 +223,7 @@ fn retimed_for(
   start: Day,
   asked: Hours,
   open: OpeningHours,
-  openings: Openings,
+  room: LastingRoom,
   reach: Int,
 ) -> Proposal? {
   proved require 0 <= reach <= max_quarters_moved
@@ -234,8 +237,7 @@ fn retimed_for(
       every visit in times { is_small_move(visits[at], visit, open) }
     }
 
-    var usable =
-      nearby_visits(visits[index], reach, open).filter(it => openings.day_for(it) <= start)
+    var usable = nearby_visits(visits[index], reach, open).filter(it => room.day_for(it) <= start)
     if choices.get(index + 1) is some(next) {
       usable.retain(it => next.any(other => it.is_before(other)))
     }
@@ -255,11 +257,11 @@ fn retimed_for(
     hours.visits.push(offered)
   }
 
-  Proposal { change: :retime(retimings), hours }
+  Proposal { kind: :retime(retimings), hours }
 }
 
 // Returns the visits that could stand in for this one, nearest first. None is longer than it, or
-// under half as long, or moves into a time when the daycare is closed.
+// under half as long, or moves into a time outside the opening hours.
 fn nearby_visits(asked: Visit, reach: Int, open: OpeningHours) -> List<Visit> {
   proved require 0 <= reach <= max_quarters_moved
   claim every visit in result { is_small_move(asked, visit, open) }
