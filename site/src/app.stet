@@ -26,13 +26,13 @@ import ./views/week { WeekGrid }
 import ./views/words
 
 // No place is booked until she has said yes, to a question with the warning that it relies on.
-claim before booking.accept(asking: asking, hours: hours, warned_of: closed, moves_up: moves_up) {
+claim before booking.accept(asking: asking, hours: hours, warned_of: outside, moves_up: moves_up) {
   any dialog.confirm(detail: detail) returned true {
     if moves_up is none {
-      detail.starts_with(offer_words.booked_hours(hours, closed))
+      detail.starts_with(offer_words.booked_hours(hours, outside))
     } else {
       detail.contains(words.hours(hours))
-        and detail.contains(offer_words.booked_hours(asking.attendance.hours, closed))
+        and detail.contains(offer_words.booked_hours(asking.attendance.hours, outside))
     }
   }
 }

@@ -3,7 +3,7 @@ import ./rules/daycare { Daycare }
 import ./rules/license { Limits }
 import ./rules/people { Attendance, Child }
 import ./rules/samples { between, day, helper_for, small_daycare, workweek }
-import ./views/visits { open_with, text_of }
+import ./views/page_helpers { open_with, text_of }
 
 with test_tabs
 

@@ -151,9 +151,10 @@ pub fn book(
   true
 }
 
-// Returns the quarter hours of an offer in which she's closed, before or after any moving up.
-pub fn closed_hours(open: OpeningHours, asking: Child, hours: Hours, moves_up: Day?) -> Hours {
-  open.closed_part(if moves_up is none { hours } else { hours.plus(asking.attendance.hours) })
+// Returns the quarter hours of an offer that are outside her opening hours, before or after any
+// moving up.
+pub fn outside_hours(open: OpeningHours, asking: Child, hours: Hours, moves_up: Day?) -> Hours {
+  open.outside_part(if moves_up is none { hours } else { hours.plus(asking.attendance.hours) })
 }
 
 spec fn is_open_or_warned(open: OpeningHours, hours: Hours, warned_of: Hours) -> Bool {
@@ -179,7 +180,7 @@ pub fn accept(
 ) -> Bool {
   spec period = planning_period(old daycare, today)
 
-  // She never promises a quarter hour in which she's closed without having been told of it.
+  // She never promises a quarter hour outside her opening hours without having been told of it.
   claim result
     == ((old daycare).waiting.has(asking)
       and is_safe_offer(old daycare, asking, hours, start, moves_up, period)
@@ -208,7 +209,7 @@ pub fn accept(
   }
 
   // Another tab may have shortened her opening hours since she was asked.
-  if not closed_hours(daycare.open, asking, hours, moves_up).minus(warned_of).is_empty() {
+  if not outside_hours(daycare.open, asking, hours, moves_up).minus(warned_of).is_empty() {
     return false
   }
 

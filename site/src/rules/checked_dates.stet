@@ -182,7 +182,7 @@ pub fn own_hours_misfit_past(daycare: Daycare, child: Child, start: Day, period:
     .max()
 }
 
-// Whether there's room in a child's own hours, on any date, whatever the rest of it is like.
+// Whether a child's own hours have room on a date, even if a limit is broken at another time.
 pub fn own_hours_fit(daycare: Daycare, child: Child, day: Day) -> Bool {
   claim result
     == (child.attendance.has_ended_by(day) or every quarter in 0..quarters_per_day {

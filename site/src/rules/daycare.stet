@@ -18,8 +18,8 @@ pub fn OpeningHours.has(self, weekday: Weekday, quarter: Int) -> Bool {
   @weekdays.has(weekday) and @from <= quarter < @to
 }
 
-// Returns the part of someone's hours in which she's closed.
-pub fn OpeningHours.closed_part(self, hours: Hours) -> Hours {
+// Returns the part of someone's hours that's outside her opening days or times.
+pub fn OpeningHours.outside_part(self, hours: Hours) -> Hours {
   // Arriving as she opens, or leaving as she closes, is inside.
   claim every weekday: Weekday {
     every quarter in 0..quarters_per_day {
@@ -188,7 +188,7 @@ pub fn Daycare.has_helper(self, day: Day, quarter: Int) -> Bool {
   @helper is some(helper) and helper.attendance.is_present(day, quarter)
 }
 
-// This is the plain count that the claims are written in. The page reads a Forecast, which is
+// This is the plain count that the claims are written in. For the checked dates, a Forecast is
 // quicker, and is proved to agree with this.
 pub fn Daycare.headcount(self, day: Day, quarter: Int) -> Headcount {
   // Nobody comes on a closed date, so no license can be broken on one.

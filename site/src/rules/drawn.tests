@@ -127,7 +127,7 @@ fn Dice.changing(edit self, take attendance: Attendance, share: F64) -> Attendan
   attendance
 }
 
-// Most days are alike. A few are days on which the daycare is closed.
+// Most days are alike. A few are weekdays on which she never opens.
 fn Dice.hours(edit self) -> Hours {
   usual = @times()
   var visits = List<Visit>()
@@ -277,7 +277,7 @@ test "the drawn daycares have every kind of answer" {
         (some(_), none) => "at once"
         (some(_), some(:no_room(_))) => "after a wait"
         (none, some(:no_room(_))) => "never"
-        (_, some(:closed(_))) => "closed"
+        (_, some(:in_closure(_))) => "closed"
         (_, some(:already_over(_))) => "already over"
         else => "no possible day"
       }

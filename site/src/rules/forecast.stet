@@ -1,4 +1,4 @@
-// Rolls the week forward, and counts every quarter hour of every day that has to be checked.
+// Rolls the week forward, and counts every quarter hour of every checked date.
 import ./calendar { Day, Period, weekday_of }
 import ./checked_dates { is_checked_date, whole_dates_past }
 import ./daycare { Daycare }

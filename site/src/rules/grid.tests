@@ -29,7 +29,7 @@ test "the places follow the children and the helper through a day" {
   ]
 }
 
-test "the grid grows to show hours when the daycare is closed" {
+test "the grid grows to show hours that are outside her opening hours" {
   frame = frame_of(small_daycare([child("Owen", "2023-01-01", between([:sunday], 615, 1915))]))
   expect frame
     == OpeningHours { weekdays: workweek + [Weekday.sunday], from: at(600), to: at(2000) }

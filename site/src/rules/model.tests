@@ -149,7 +149,7 @@ pub fn first_week(daycare: Daycare, from: Int) -> List<Int> {
 }
 
 // Cuts each visit at the times that she opens and closes, and keeps the parts that are outside.
-pub fn closed_part(open: OpeningHours, hours: Hours) -> Hours {
+pub fn outside_part(open: OpeningHours, hours: Hours) -> Hours {
   var visits = List<Visit>()
   for visit in hours.visits {
     if not open.weekdays.has(visit.weekday) {
@@ -245,6 +245,6 @@ test "a family is told that she's closed just when that's all that they wait for
     is_for_closure = start > wanted
       and start == first_start(roomy, child, today)
       and illegal_days(daycare, today).all(it => it < wanted)
-    expect (Outlook(forecast, child).obstacle == :closed(wanted)) == is_for_closure
+    expect (Outlook(forecast, child).obstacle == :in_closure(wanted)) == is_for_closure
   }
 }

@@ -13,12 +13,12 @@ import ./people { Child }
 import ./suggestions { Suggestion, suggestions, is_fair }
 
 // Why a child can't start as soon as the family would like. A Breach here is the last one in the
-// way, and `closed` has the day on which they'd otherwise start.
+// way, and `in_closure` has the day on which they'd otherwise start.
 pub type Obstacle =
   | no_hours
   | no_day_left
   | outside_period
-  | closed(Day)
+  | in_closure(Day)
   | already_over(Breach)
   | no_room(Breach)
 
@@ -44,7 +44,7 @@ pub fn Outlook.new(forecast: Forecast, child: Child) -> Outlook {
   // told that she's closed, unless a limit is broken in between.
   spec wanted = offers.wanted_start(child, forecast.period)
   claim every day: Day {
-    (result.obstacle == :closed(day))
+    (result.obstacle == :in_closure(day))
       == (wanted == day
         and forecast.daycare.is_closed(day)
         and result.start == offers.first_possible_start(forecast, child, day)
@@ -97,7 +97,7 @@ fn obstacle_for(forecast: Forecast, child: Child, last_misfit: Day?) -> Obstacle
     return :no_room(breach_with(forecast, child, day))
   }
 
-  if forecast.is_closed(wanted) { :closed(wanted) } else { none }
+  if forecast.is_closed(wanted) { :in_closure(wanted) } else { none }
 }
 
 pub fn Outlook.is_let_in_by(self, milestone: Milestone) -> Bool { @milestones.has(milestone) }

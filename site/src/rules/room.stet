@@ -4,8 +4,8 @@ import ./daycare { Daycare }
 import ./forecast { Forecast }
 import ./hours { quarters_per_day }
 
-// `closed` is for a weekday on which she never opens, and a day outside the period.
-pub type Room = closed | in_closure | for_any | for_older | full | over
+// `blank` is for a weekday on which she never opens, and a day outside the period.
+pub type Room = blank | in_closure | for_any | for_older | full | over
 
 spec fn takes_all_day(daycare: Daycare, day: Day, for_infant: Bool) -> Bool {
   every quarter in daycare.open.from..daycare.open.to {
@@ -27,7 +27,7 @@ pub fn room_on(forecast: Forecast, day: Day) -> Room {
       == if is_planned and daycare.is_closed(day) {
         :in_closure
       } else if not is_open {
-        :closed
+        :blank
       } else if takes_all_day(daycare, day, true) {
         :for_any
       } else if takes_all_day(daycare, day, false) {
@@ -36,10 +36,10 @@ pub fn room_on(forecast: Forecast, day: Day) -> Room {
         :full
       }
 
-  if not forecast.period.has(day) { return :closed }
+  if not forecast.period.has(day) { return :blank }
   if forecast.is_closed(day) { return :in_closure }
   if forecast.is_over(day) { return :over }
-  if not forecast.daycare.open.weekdays.has(weekday_of(day)) { return :closed }
+  if not forecast.daycare.open.weekdays.has(weekday_of(day)) { return :blank }
   if has_room_all_day(forecast, day, true) { return :for_any }
   if has_room_all_day(forecast, day, false) { :for_older } else { :full }
 }

@@ -22,7 +22,7 @@ spec fn is_between(value: Int, one_end: Int, other_end: Int) -> Bool {
   one_end <= value <= other_end or other_end <= value <= one_end
 }
 
-// `shown` has the grid's days, so that a stroke skips a closed day that lies between its ends.
+// `shown` has the grid's days, so that a stroke skips a weekday between its ends that has no row.
 pub fn Stroke.applied_to(self, hours: Hours, shown: [Weekday]) -> Hours {
   // All that the brush covers is painted, or all of it is erased, and nothing else changes.
   claim every weekday: Weekday {

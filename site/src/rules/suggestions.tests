@@ -88,7 +88,7 @@ test "two visits aren't both moved into the one gap between them" {
   }
 }
 
-test "a visit outside the opening hours isn't moved to another time that's closed" {
+test "a visit outside the opening hours isn't moved to another time that's outside them" {
   for (weekday, from) in [(Weekday.monday, 500), (Weekday.saturday, 900)] {
     asked = between([weekday], from, from + 100)
     expect suggested([infant(asked)], asked).all(((hours, _)) => not hours.has_day(weekday))

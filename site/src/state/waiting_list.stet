@@ -18,14 +18,22 @@ pub action book(child: Child, hours: Hours, start: Day, moves_up: Day? = none) {
   skip if running
 
   setbacks = booking.setbacks(store.forecast, child, hours, start, moves_up: moves_up)
-  closed = booking.closed_hours(store.daycare.open, child, hours, moves_up)
+  outside = booking.outside_hours(store.daycare.open, child, hours, moves_up)
   question = offer_words.booking_question(child, start)
-  detail = offer_words.booking_detail(child, hours, start, moves_up, closed, setbacks)
+  detail = offer_words.booking_detail(child, hours, start, moves_up, outside, setbacks)
   if not await dialog.confirm(question, detail: detail, accept: "Book the place") { return }
 
   today = store.today
   if store.change(
-    it => booking.accept(edit it, child, hours, start, today, warned_of: closed, moves_up: moves_up)
+    it => booking.accept(
+      edit it,
+      child,
+      hours,
+      start,
+      today,
+      warned_of: outside,
+      moves_up: moves_up,
+    )
   ) {
     brush.pick(:child(child.id))
     shown_week.show(start)

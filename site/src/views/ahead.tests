@@ -4,7 +4,7 @@ import ../rules/samples {
   between, changing, child, helper_changing, helper_for, older_child, small_daycare, two_or_four,
   workweek,
 }
-import ./visits { open_with, style_of, text_of }
+import ./page_helpers { open_with, style_of, text_of }
 
 with test_tabs
 

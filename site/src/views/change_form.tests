@@ -4,7 +4,7 @@ import test_tabs { BrowserTab, css, open_tab }
 import ../rules/daycare { Daycare }
 import ../rules/people { Child }
 import ../rules/samples { between, changing, day, helper_for, older_child, two_or_four, workweek }
-import ./visits { open_with, text_of }
+import ./page_helpers { open_with, text_of }
 
 with test_tabs
 

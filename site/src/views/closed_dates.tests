@@ -4,7 +4,7 @@ import json
 import test_tabs { css }
 import ../rules/people { Child }
 import ../rules/samples { between, changing, child, closed, older_child, two_or_four, workweek }
-import ./visits { open_with, text_of }
+import ./page_helpers { open_with, text_of }
 
 with test_tabs
 
@@ -22,7 +22,7 @@ test "a family that waits only for a closure is told so, with no warning" {
     2,
     "They wait only because you’re closed on Mon, Mar 1, 2027, when they’d have started.",
   )
-  expect tab.count(css(".closed-hours, .suggestion, .event")) == 0
+  expect tab.count(css(".outside-hours, .suggestion, .event")) == 0
   tab.click("Book Eli")
   expect text_of(tab, "dialog p") == "Mon 8am–5pm. Cleo would no longer have a place."
 }

@@ -4,7 +4,7 @@ import ../rules/hours { Hours }
 import ../rules/samples {
   between, child, closed, helper_changing, helper_for, older_child, two_or_four, workweek,
 }
-import ./visits { open_with, text_of }
+import ./page_helpers { open_with, text_of }
 
 with test_tabs
 

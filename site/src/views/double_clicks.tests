@@ -3,7 +3,7 @@ import json
 import test_tabs { BrowserTab, css, open_blank_tab, wait }
 import ../rules/daycare { Daycare }
 import ../rules/samples { between, child, closed, older_child, two_or_four, workweek }
-import ./visits { open_with, text_of }
+import ./page_helpers { open_with, text_of }
 
 with test_tabs
 

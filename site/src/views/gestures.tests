@@ -4,7 +4,7 @@ import test_tabs { BrowserTab, css, open_blank_tab, wait }
 import ../rules/daycare { Daycare }
 import ../rules/hours { Hours }
 import ../rules/samples { between, changing, helper_for, older_child, two_or_four, workweek }
-import ./visits { open_with }
+import ./page_helpers { open_with }
 
 with test_tabs
 

@@ -6,7 +6,7 @@ import ../rules/people { Child }
 import ../rules/samples {
   between, changing, child, closed, helper_changing, helper_for, older_child, two_or_four, workweek,
 }
-import ./visits { open_with, text_of }
+import ./page_helpers { open_with, text_of }
 
 with test_tabs
 

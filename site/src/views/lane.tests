@@ -1,7 +1,7 @@
 import test_tabs { BrowserTab, css, open_tab }
 import ../rules/hours { Hours }
 import ../rules/samples { at, between, changing, child, small_daycare, workweek }
-import ./visits { open_with, text_of }
+import ./page_helpers { open_with, text_of }
 
 with test_tabs
 
@@ -81,7 +81,7 @@ test "a second finger doesn't end a stroke, and a touch that's canceled paints n
   expect tab.count(css(".visit")) == 3 and tab.is_disabled("Undo")
 }
 
-test "a stroke down the week skips a day on which the daycare is closed" {
+test "a stroke down the week skips a weekday on which she never opens" {
   set_time_limit(120s)
   var daycare = small_daycare([child("Leo", "2026-06-01", Hours {})])
   daycare.open.weekdays = [:monday, :wednesday, :friday]

@@ -1,6 +1,6 @@
 import test_tabs { css, open_tab }
 import ../rules/samples { between, child, helper_for, small_daycare, workweek }
-import ./visits { open_with, text_of }
+import ./page_helpers { open_with, text_of }
 
 with test_tabs
 

@@ -5,7 +5,7 @@ import ../rules/daycare { Daycare }
 import ../rules/hours { Hours }
 import ../rules/people { Child }
 import ../rules/samples { between, changing, child, older_child, two_or_four, workweek }
-import ./visits { open_with, text_of }
+import ./page_helpers { open_with, text_of }
 
 with test_tabs
 
@@ -55,7 +55,7 @@ test "a family can start without Monday and move up, which is one step to undo" 
     and tab.is_disabled("Undo")
 }
 
-test "closed hours in the later set are warned of, and a move up that's gone stale isn't booked" {
+test "outside hours in the later set are warned of, and a move up that's gone stale isn't booked" {
   first = open_with(with_cleo(early_mondays))
   expect question_of(first, plain) == "Tue–Fri 8am–5pm."
   first.click(moving_up)

@@ -35,12 +35,12 @@ pub fn reason(outlook: Outlook, forecast: Forecast) -> Text {
       "No day that they could come is left by their last day. Check their dates and hours."
     :outside_period =>
       "Their dates fall outside your planning period, or too near its end to check a whole week."
-    :closed(_) if outlook.start is none => if leaves_early_in(outlook.child, forecast.period) {
+    :in_closure(_) if outlook.start is none => if leaves_early_in(outlook.child, forecast.period) {
       "You’re closed on every day that they could start."
     } else {
       "You’re closed on every day in your planning period that they could start."
     }
-    :closed(day) =>
+    :in_closure(day) =>
       "They wait only because you’re closed on {words.full_date(day)}, when they’d have started."
     :already_over(breach) => "Your booked children are over {words.limit(breach)} as late as {words.breach_time(breach)}. Fix that first."
     :no_room(breach) => "{what_makes_room(outlook, breach, forecast)} {outlook.child.name} would put you over {words.limit(breach)} as late as {words.breach_time(breach)}."
@@ -114,21 +114,21 @@ pub fn booking_detail(
   hours: Hours,
   start: Day,
   moves_up: Day?,
-  closed: Hours,
+  outside: Hours,
   setbacks: [Setback],
 ) -> Text {
   last_lines = setbacks.map(it => "\n{pushed_back(it)}").join("")
-  day = moves_up else return booked_hours(hours, closed) + last_lines
-  later = booked_hours(asking.attendance.hours, closed)
+  day = moves_up else return booked_hours(hours, outside) + last_lines
+  later = booked_hours(asking.attendance.hours, outside)
   in_two_sets(words.full_date(start), words.hours(hours), words.full_date(day), later, last_lines)
 }
 
-// Returns the hours that a booking is for, with a warning if she's closed for any of them.
-pub fn booked_hours(week: Hours, closed: Hours) -> Text {
-  if closed.is_empty() {
+// Returns the hours that a booking is for, with a warning of any outside her opening hours.
+pub fn booked_hours(week: Hours, outside: Hours) -> Text {
+  if outside.is_empty() {
     "{words.hours(week)}."
   } else {
-    "{words.hours(week)}.\n{words.closed_warning(closed)}"
+    "{words.hours(week)}.\n{words.outside_warning(outside)}"
   }
 }
 

@@ -2,7 +2,7 @@ import json
 import test_tabs { css, open_tab, role }
 import ../rules/people { Child }
 import ../rules/samples { between, changing, child, helper_for, small_daycare, workweek }
-import ./visits { open_with, text_of }
+import ./page_helpers { open_with, text_of }
 
 with test_tabs
 

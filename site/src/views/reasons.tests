@@ -5,7 +5,7 @@ import ../rules/daycare { Daycare }
 import ../rules/hours { Hours }
 import ../rules/people { Child }
 import ../rules/samples { between, changing, child, helper_for, small_daycare, workweek }
-import ./visits { open_with, text_of }
+import ./page_helpers { open_with, text_of }
 
 with test_tabs
 

@@ -94,7 +94,7 @@ view WeekColumn(monday: Day) {
 }
 
 table look_of(found: Room) -> Literal {
-  :closed     => "closed"
+  :blank      => "blank"
   :in_closure => "closed-date"
   :for_any    => "free-for-any"
   :for_older  => "free-for-older"

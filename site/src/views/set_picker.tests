@@ -1,7 +1,7 @@
 import json
 import test_tabs { css }
 import ../rules/samples { between, changing, child, small_daycare, workweek }
-import ./visits { open_with, text_of }
+import ./page_helpers { open_with, text_of }
 
 with test_tabs
 
@@ -44,7 +44,7 @@ test "hours that were typed for a change that another tab has removed go nowhere
   expect tab.stored(:local, "daycare") == without_change
 }
 
-test "the grid grows to show a change's hours when she's closed" {
+test "the grid grows to show a change's hours that are outside her opening hours" {
   tab = open_with(small_daycare([
     changing(unchanged, "2027-03-02", between([:saturday], 600, 900)),
   ]))

@@ -2,7 +2,7 @@
 import test_tabs { css }
 import ../rules/daycare { Daycare }
 import ../rules/samples { between, child, closed, older_child, two_or_four, workweek }
-import ./visits { open_with }
+import ./page_helpers { open_with }
 
 with test_tabs
 

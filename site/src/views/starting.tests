@@ -1,7 +1,7 @@
 import json
 import test_tabs { css, open_tab }
 import ../rules/samples { between, child, small_daycare, workweek }
-import ./visits { open_with, text_of }
+import ./page_helpers { open_with, text_of }
 
 with test_tabs
 

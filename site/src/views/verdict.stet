@@ -4,7 +4,7 @@ import ../state/shown_week
 import ../state/store
 import ./words
 
-// Says whether the booked children keep the limits through the whole planning period.
+// Says whether the booked children keep the limits on every checked date.
 pub view Verdict() {
   live breach = breaches.first_breach(store.forecast)
 

@@ -6,7 +6,7 @@ p { margin: 0; line-height: 1.4; }
 .picked h3 { color: var(--primary-text); text-decoration: underline; text-underline-offset: 4px; }
 .dot { display: inline-block; width: 0.6rem; height: 0.6rem; margin-right: 0.3rem; border-radius: 50%; background: var(--fill); }
 
-.closed-hours {
+.outside-hours {
   display: flex;
   gap: 0.4rem;
   padding: 0.45rem 0.6rem;
@@ -17,7 +17,7 @@ p { margin: 0; line-height: 1.4; }
   background: var(--warning-soft);
 }
 
-.closed-hours svg { flex: none; margin-top: 0.15em; }
+.outside-hours svg { flex: none; margin-top: 0.15em; }
 
 .offer, .suggestion, .move-up {
   display: grid;

@@ -46,13 +46,13 @@ fn reorder(move: Move<Int>) { store.change(it => it.reorder_waiting(move)) }
 
 view Family(outlook: Outlook) {
   live child = outlook.child
-  live closed = store.daycare.open.closed_part(@child.attendance.hours)
+  live outside = store.daycare.open.outside_part(@child.attendance.hours)
 
   fn show_in_week() {
     brush.pick(:child(@child.id))
     shown_week.reveal_day(match outlook.obstacle {
       some(:no_room(breach) | :already_over(breach)) => breach.day
-      some(:closed(day)) => day
+      some(:in_closure(day)) => day
       else => outlook.start else store.today
     })
   }
@@ -80,8 +80,10 @@ view Family(outlook: Outlook) {
       </button>
     </header>
     <p class="asked muted">{offer_words.request(@child)}</p>
-    if not @closed.is_empty() {
-      <p class="closed-hours"><Icon name={icons.triangle_alert}/>{words.closed_warning(@closed)}</p>
+    if not @outside.is_empty() {
+      <p class="outside-hours">
+        <Icon name={icons.triangle_alert}/>{words.outside_warning(@outside)}
+      </p>
     }
     if not @child.note.is_empty() { <p class="muted">{@child.note}</p> }
     <Offer outlook={outlook}/>

@@ -9,7 +9,7 @@ import ../rules/model
 import ../rules/samples {
   between, child, day, helper_for, older_child, small_daycare, two_or_four, workweek,
 }
-import ./visits { open_with, text_of }
+import ./page_helpers { open_with, text_of }
 
 with test_tabs
 

@@ -1,6 +1,6 @@
 // Page tests open on Monday, March 1, 2027, with the example daycare.
 import test_tabs { css, open_tab, wait }
-import ./visits { style_of, text_of }
+import ./page_helpers { style_of, text_of }
 
 with test_tabs
 

@@ -30,7 +30,7 @@ pub fn hours_or_away(week: Hours) -> Text {
   if week.is_empty() { "Away, with no hours" } else { hours(week) }
 }
 
-pub fn closed_warning(closed: Hours) -> Text { "Outside your opening hours: {hours(closed)}." }
+pub fn outside_warning(outside: Hours) -> Text { "Outside your opening hours: {hours(outside)}." }
 
 // Gathers the days that have the same text, and returns their names with it.
 pub fn by_weekdays(entries: [(Weekday, Text)]) -> List<(Text, Text)> {

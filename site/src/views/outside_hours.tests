@@ -1,4 +1,4 @@
-// The warning about hours at which she's closed, on a family's card and in Book's question.
+// The warning about hours outside her opening hours, on a family's card and in Book's question.
 import json
 import test_tabs { BrowserTab, css, open_tab }
 import ../rules/calendar { Weekday }
@@ -8,7 +8,7 @@ import ../rules/hours { Hours }
 import ../rules/model
 import ../rules/people { Child }
 import ../rules/samples { between, child, day, small_daycare, workweek }
-import ./visits { open_with, text_of }
+import ./page_helpers { open_with, text_of }
 import ./words
 
 with test_tabs
@@ -32,7 +32,7 @@ fn warning_in(tab: BrowserTab, selector: Str) -> Text? {
   Text(hours.cut('.').0.trim())
 }
 
-test "a day on which she's closed is warned of, and can still be booked" {
+test "a weekday on which she never opens is warned of, and can still be booked" {
   tab = open_with(small_daycare([], waiting: [cleo(between([:saturday], 500, 1200))]))
   expect text_of(tab, ".offer strong") == "Sat, Mar 6, 2027"
   expect warning_in(tab, ".family") == "Sat 5am–12pm"
@@ -42,7 +42,7 @@ test "a day on which she's closed is warned of, and can still be booked" {
   expect tab.is_visible("Cleo starts on Sat, Mar 6, 2027.")
 }
 
-test "only the closed part is listed, and it goes when she opens for just those hours" {
+test "only the part that's outside is listed, and it goes when she opens for just those hours" {
   tab = open_with(small_daycare([], waiting: [cleo(between(workweek, 630, 1815))]))
   expect text_of(tab, ".offer strong") == "Mon, Mar 1, 2027"
   expect warning_in(tab, ".family") == "Mon–Fri 6:30am–7am and 6pm–6:15pm"
@@ -107,11 +107,11 @@ test "if another tab changes her opening hours, a yes books only what the questi
 fn expected_warning(daycare: Daycare, child: Child) -> Text? {
   var hours = copy child.attendance.hours
   for change in child.attendance.changes { hours = hours.plus(change.hours) }
-  closed = model.closed_part(daycare.open, hours)
-  if closed.is_empty() { none } else { some(words.hours(closed)) }
+  outside = model.outside_part(daycare.open, hours)
+  if outside.is_empty() { none } else { some(words.hours(outside)) }
 }
 
-test "each card, and each question that books a place, warns of just the closed hours" {
+test "each card, and each question that books a place, warns of just the hours that are outside" {
   set_time_limit(120s)
   daycare = drawn.scene(u64(each(0..8)), today: day("2027-03-01")).daycare
   tab = open_with(daycare)
