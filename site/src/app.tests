@@ -39,13 +39,13 @@ test "the toolbar fits a touch screen, whose buttons are larger" {
 
 // Fourteen children fill every place until the first of them leaves, and twenty more are waiting.
 fn large_daycare() -> Daycare {
-  all_day = between(workweek, 700, 1800)
-  var daycare = small_daycare([], helper_for(all_day))
+  opening_hours = between(workweek, 700, 1800)
+  var daycare = small_daycare([], helper_for(opening_hours))
   daycare.license.with_helper = Limits { children: 14, infants: 4 }
   daycare.planning_months = 36
   for id in 0..34 {
     attendance = Attendance {
-      hours: all_day,
+      hours: opening_hours,
       first_day: day("2027-01-04"),
       last_day: day("2027-08-27") + id * 35,
     }

@@ -1,9 +1,11 @@
 import ./drawn
 import ./hours { Hours }
-import ./samples { between, changing, child, closed, day, helper_for, small_daycare, workweek }
+import ./samples {
+  all_day, between, changing, child, closed, day, helper_for, mondays, small_daycare,
+}
 
 test "children who share an id in a file are told apart, and nothing else changes" {
-  twin = child("Ann", "2026-06-01", between(workweek, 800, 1700))
+  twin = child("Ann", "2026-06-01", all_day)
   empty = small_daycare([])
   file = Backup { license: empty.license, open: empty.open, booked: [twin, twin], waiting: [twin] }
   restored = read_backup(json.encode(file))
@@ -32,8 +34,8 @@ test "visits that overlap in a file are joined, for the helper too" {
     small_daycare([child("Ann", "2026-06-01", Hours { visits })], helper_for(Hours { visits }))
   )
   daycare = read_backup(file)
-  expect daycare?.booked.first()?.attendance.hours == between([:monday], 800, 1700)
-  expect daycare?.helper?.attendance.hours == between([:monday], 800, 1700)
+  expect daycare?.booked.first()?.attendance.hours == mondays
+  expect daycare?.helper?.attendance.hours == mondays
 }
 
 test "a file is refused if a helper would lower a limit" {
@@ -50,7 +52,7 @@ test "a backup from before there were changes of hours is restored" {
     \{"hours":\{"visits":[\{"weekday":"monday","from":32,"to":68}]},"first_day":20822,
     "last_day":null},"note":""}],"waiting":[],"is_example":false}
     """
-  ann = Child { ..child("Ann", "2026-06-01", between([:monday], 800, 1700)), id: 1 }
+  ann = Child { ..child("Ann", "2026-06-01", mondays), id: 1 }
   expect read_backup(file)?.booked == [ann] and json.decode<Daycare>(file).booked == [ann]
 }
 
@@ -58,7 +60,7 @@ test "a change's visits are joined too" {
   visits = between([:monday], 1100, 1700).visits + between([:monday], 800, 1200).visits
   ann = changing(child("Ann", "2026-06-01", Hours {}), "2027-04-01", Hours { visits })
   expect read_backup(json.encode(small_daycare([ann])))?.booked.first()?.attendance.changes
-    == [HoursChange { day: day("2027-04-01"), hours: between([:monday], 800, 1700) }]
+    == [HoursChange { day: day("2027-04-01"), hours: mondays }]
 }
 
 test "a file is refused if two changes share a day, or a waiting family has one" {

@@ -2,11 +2,9 @@ import ./breaches { first_breach }
 import ./drawn
 import ./model
 import ./outlook { Outlook }
-import ./samples { between, child, closed, day, helper_for, small_daycare, spring, workweek }
-
-const all_day = between(workweek, 800, 1700)
-const noah = child("Noah", "2025-03-17", all_day)
-const ava = child("Ava", "2026-10-01", all_day)
+import ./samples {
+  all_day, ava, between, child, closed, day, helper_for, mondays, noah, small_daycare, spring,
+}
 
 test "a place can't be booked early, twice, or for two families" {
   zoe = child("Zoe", "2026-11-01", all_day)
@@ -39,7 +37,7 @@ test "neither a start nor a move up is booked on a closed date" {
 
 // The helper leaves as the period ends. Ava's start is then a booked one, so it has July 5 checked.
 test "a booking can bring to light a limit that others break past the period" {
-  booked = ["Ben", "Cy", "Dev"].map(it => child(it, "2023-01-01", between([:monday], 800, 1700)))
+  booked = ["Ben", "Cy", "Dev"].map(it => child(it, "2023-01-01", mondays))
   asking = child("Ava", "2023-01-01", between([:tuesday], 800, 1700), from: "2027-06-22")
   helped = small_daycare(booked, helper_for(all_day, until: "2027-06-30"), [asking])
   var daycare = closed(helped, "2027-06-28", "2027-06-28")

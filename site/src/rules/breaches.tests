@@ -1,7 +1,4 @@
-import ./samples { between, child, small_daycare, spring, workweek }
-
-const all_day = between(workweek, 800, 1700)
-const ava = child("Ava", "2026-10-01", all_day)
+import ./samples { all_day, ava, between, child, small_daycare, spring }
 
 test "the first breach is found, however far ahead it is" {
   leo = child("Leo", "2026-06-01", between([:wednesday], 1645, 1800), from: "2027-06-25")

@@ -1,7 +1,4 @@
-import ./samples { between, child, day, small_daycare, spring, workweek }
-
-const all_day = between(workweek, 800, 1700)
-const noah = child("Noah", "2025-03-17", all_day)
+import ./samples { all_day, day, noah, small_daycare, spring }
 
 test "a milestone eases a full day only if it comes within a week of it" {
   forecast = Forecast(small_daycare([noah]), spring)

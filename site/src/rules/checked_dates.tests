@@ -1,10 +1,7 @@
 import ./hours { Hours }
 import ./samples {
-  between, changing, child, closed, day, helper_changing, helper_for, small_daycare, spring,
-  workweek,
+  all_day, changing, child, closed, day, helper_changing, helper_for, small_daycare, spring,
 }
-
-const all_day = between(workweek, 800, 1700)
 
 test "only a booked child who starts within three years stretches the period" {
   for (from, last) in [("2030-03-01", "2030-03-07"), ("2030-03-02", "2028-02-29")] {

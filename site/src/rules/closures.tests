@@ -1,10 +1,6 @@
 import ./forecast { Forecast }
 import ./license { Headcount }
-import ./samples {
-  at, between, closed, closure, day, helper_for, older_child, spring, two_or_four, workweek,
-}
-
-const all_day = between(workweek, 800, 1700)
+import ./samples { all_day, at, closed, closure, day, helper_for, older_child, spring, two_or_four }
 
 fn typed(first: Str, last: Str) -> Closure fails Mistake {
   Closure.typed(Date.parse(first), Date.parse(last))

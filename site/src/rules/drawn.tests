@@ -12,7 +12,7 @@ import ./license { License, Limits }
 import ./model
 import ./outlook
 import ./people { Attendance, Child, Helper, HoursChange }
-import ./samples { day, small_daycare, workweek }
+import ./samples { changing, day, small_daycare, workweek }
 
 pub data Scene { daycare: Daycare, today: EnteredDay }
 

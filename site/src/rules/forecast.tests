@@ -1,13 +1,12 @@
 import ./hours { Hours }
 import ./people { Child }
 import ./samples {
-  at, between, changing, child, day, helper_changing, helper_for, small_daycare, spring, workweek,
+  all_day, at, between, changing, child, day, helper_changing, helper_for, noah, small_daycare,
+  spring, workweek,
 }
 
-const all_day = between(workweek, 800, 1700)
-
 test "a child stops being an infant on the birthday itself, in the middle of a week" {
-  forecast = Forecast(small_daycare([child("Noah", "2025-03-17", all_day)]), spring)
+  forecast = Forecast(small_daycare([noah]), spring)
   expect forecast.headcount(day("2027-03-16"), at(900)).infants == 1
   expect forecast.headcount(day("2027-03-17"), at(900)).infants == 0
   expect forecast.headcount(day("2027-03-17"), at(900)).children == 1

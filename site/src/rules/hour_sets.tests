@@ -1,11 +1,10 @@
 import ./calendar { date_of }
 import ./model
-import ./samples { between, changing, child, day, workweek }
+import ./samples { all_day, between, changing, child, day, workweek }
 
-const all_day = between(workweek, 800, 1700)
 const after_school = between(workweek, 1500, 1700)
 
-const ana = changing(
+const three_sets = changing(
   changing(child("Ana", "2023-01-01", all_day, until: "2027-12-31"), "2027-06-01", Hours {}),
   "2027-09-08",
   after_school,
@@ -18,24 +17,28 @@ fn all_dates(attendance: Attendance) -> List<Dates?> {
 }
 
 test "a set covers the days of the stay up to the next change" {
-  expect all_dates(ana) == [
+  expect all_dates(three_sets) == [
     dates("2027-01-04", "2027-05-31"),
     dates("2027-06-01", "2027-09-07"),
     dates("2027-09-08", "2027-12-31"),
   ]
-  expect all_dates(Attendance { ..ana, first_day: day("2027-07-01"), last_day: day("2027-09-07") })
-    == [none, dates("2027-07-01", "2027-09-07"), none]
+  expect all_dates(Attendance {
+    ..three_sets,
+    first_day: day("2027-07-01"),
+    last_day: day("2027-09-07"),
+  }) == [none, dates("2027-07-01", "2027-09-07"), none]
 }
 
 test "a change keeps its hours when it's moved, even past another" {
-  moved = ChangeEdit.move(day("2027-09-08"), date_of(day("2027-05-03"))).applied(ana)
+  moved = ChangeEdit.move(day("2027-09-08"), date_of(day("2027-05-03"))).applied(three_sets)
   expect moved.changes == [
     HoursChange { day: day("2027-05-03"), hours: after_school },
     HoursChange { day: day("2027-06-01"), hours: Hours {} },
   ]
-  expect ChangeEdit.move(day("2027-09-08"), date_of(day("2027-09-08"))).applied(ana) == ana
+  expect ChangeEdit.move(day("2027-09-08"), date_of(day("2027-09-08"))).applied(three_sets)
+    == three_sets
   expect ChangeEdit.move(day("2027-09-08"), date_of(day("2027-06-01")))
-    .applied(ana) fails Mistake.change_day_taken
+    .applied(three_sets) fails Mistake.change_day_taken
 }
 
 // The stay below runs from day 1 to day 6, so that dates often clash or fall outside it.

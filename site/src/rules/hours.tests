@@ -1,4 +1,4 @@
-import ./samples { at, between, workweek }
+import ./samples { at, between, mondays, workweek }
 
 test "a visit includes its first quarter hour, and not the one after pick-up" {
   morning = between([:monday], 800, 1200)
@@ -9,7 +9,7 @@ test "a visit includes its first quarter hour, and not the one after pick-up" {
 
 test "hours that touch are joined, and erasing the middle splits them" {
   whole = between([:monday], 800, 1200).plus(between([:monday], 1200, 1700))
-  expect whole == between([:monday], 800, 1700)
+  expect whole == mondays
   split = whole.minus(between(workweek, 900, 1500))
   expect split.visits.map(visit => (visit.from, visit.to)) == [(32, 36), (60, 68)]
   expect split.size() == 12

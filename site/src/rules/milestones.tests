@@ -1,7 +1,4 @@
-import ./samples { between, child, day, helper_for, small_daycare, spring, workweek }
-
-const all_day = between(workweek, 800, 1700)
-const noah = child("Noah", "2025-03-17", all_day)
+import ./samples { all_day, child, day, helper_for, noah, small_daycare, spring }
 
 test "milestones are in order, and leave out a birthday after a child has gone" {
   leo = child("Leo", "2025-05-01", all_day, from: "2027-03-02", until: "2027-04-30")

@@ -2,13 +2,9 @@ import ./booking { book }
 import ./checked_dates { planning_period }
 import ./hours { Hours }
 import ./samples {
-  between, changing, child, closed, day, helper_changing, helper_for, small_daycare, spring,
-  workweek,
+  all_day, ava, between, child, closed, day, helper_changing, helper_for, mondays, noah,
+  small_daycare, spring, workweek,
 }
-
-const all_day = between(workweek, 800, 1700)
-const noah = child("Noah", "2025-03-17", all_day)
-const ava = child("Ava", "2026-10-01", all_day)
 
 fn start_of(daycare: Daycare, waiting: Child) -> Day? {
   earliest_start(Forecast(daycare, spring), waiting)
@@ -51,7 +47,6 @@ test "a weekday that's always full isn't missed because the period ends before i
 }
 
 test "nothing is offered until the booked children are within the limits" {
-  mondays = between([:monday], 800, 1700)
   daycare =
     small_daycare([child("Noah", "2025-03-17", mondays), child("Leo", "2026-06-01", mondays)])
   expect start_of(daycare, child("Ava", "2023-01-01", between([:friday], 800, 1700)))
@@ -89,7 +84,6 @@ test "a closed date is in nobody's way, even if she may have no infants alone" {
 
 // The period's last Monday is June 28.
 test "a weekday that's always full isn't missed because it's closed at the end of the period" {
-  mondays = between([:monday], 800, 1700)
   full = small_daycare([child("Finn", "2026-06-01", mondays)], waiting: [ava])
   var daycare = closed(full, "2027-06-28", "2027-06-28")
   expect start_of(daycare, ava) is none

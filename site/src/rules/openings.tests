@@ -5,12 +5,9 @@ import ./model
 import ./people { Child }
 import ./roster
 import ./samples {
-  between, changing, child, closed, day, helper_changing, helper_for, small_daycare, spring,
-  workweek,
+  all_day, between, changing, child, closed, day, helper_changing, helper_for, mornings, noah,
+  small_daycare, spring, workweek,
 }
-
-const all_day = between(workweek, 800, 1700)
-const noah = child("Noah", "2025-03-17", all_day)
 
 fn first_openings(booked: List<Child>) -> List<Opening> {
   forecast = Forecast(small_daycare(booked), spring)
@@ -18,8 +15,8 @@ fn first_openings(booked: List<Child>) -> List<Opening> {
 }
 
 test "a birthday opens only the hours in which there's room for another child" {
-  mornings = child("Owen", "2023-01-01", between(workweek, 800, 1200))
-  expect first_openings([noah, mornings])
+  owen = child("Owen", "2023-01-01", mornings)
+  expect first_openings([noah, owen])
     == [Opening { for_infant: true, hours: between(workweek, 1200, 1700), narrows_on: none }]
   expect first_openings([noah, child("Owen", "2023-01-01", all_day)]).is_empty()
 }

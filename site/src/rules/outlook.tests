@@ -5,21 +5,21 @@ import ./license { Headcount }
 import ./milestones { milestones_in }
 import ./model
 import ./people { Attendance }
-import ./samples { between, child, closed, day, small_daycare, spring, workweek }
+import ./samples {
+  all_day, ava, between, child, closed, day, mornings, small_daycare, spring, workweek,
+}
 
-const all_day = between(workweek, 800, 1700)
-const noah = child("Noah", "2025-03-17", between(workweek, 700, 1200))
-const ava = child("Ava", "2026-10-01", all_day)
+const morning_noah = child("Noah", "2025-03-17", between(workweek, 700, 1200))
 
 test "the obstacle is the last day without room, with its times and its limit" {
-  outlook = Outlook(Forecast(small_daycare([noah]), spring), ava)
+  outlook = Outlook(Forecast(small_daycare([morning_noah]), spring), ava)
   hours = between([:tuesday], 800, 1200)
   expect outlook.obstacle
     == :no_room(Breach { day: day("2027-03-16"), hours, of_infants: true, of_children: false })
 }
 
 test "a full day before the family wants to start is no obstacle" {
-  forecast = Forecast(small_daycare([noah]), spring)
+  forecast = Forecast(small_daycare([morning_noah]), spring)
   expect Outlook(forecast, child("Ava", "2026-10-01", all_day, from: "2027-03-17")).obstacle is none
   expect Outlook(forecast, child("Ava", "2026-10-01", all_day, from: "2027-07-01")).obstacle
     == :outside_period
@@ -27,7 +27,7 @@ test "a full day before the family wants to start is no obstacle" {
 
 test "of two milestones in one week, only the one that made the room gets the credit" {
   owen = child("Owen", "2023-01-01", between(workweek, 1300, 1700), until: "2027-03-16")
-  forecast = Forecast(small_daycare([noah, owen]), spring)
+  forecast = Forecast(small_daycare([morning_noah, owen]), spring)
   outlook = Outlook(forecast, ava)
   expect milestones_in(forecast.daycare, forecast.period)
       .filter(it => outlook.is_let_in_by(it))
@@ -266,7 +266,6 @@ test "no milestone is named if the family would have had room with things as the
 }
 
 test "a leaving isn't credited if it's in other hours, or frees the wrong limit" {
-  mornings = between(workweek, 800, 1200)
   for other in [
     child("Leo", "2026-06-01", between(workweek, 1300, 1700), until: "2027-03-17"),
     child("Owen", "2023-01-01", mornings, until: "2027-03-17"),

@@ -1,4 +1,4 @@
-// Short ways for tests to write dates, hours and children.
+// Short ways for tests to write dates, hours and children, and the ones that most tests use.
 import time { Date }
 import ./calendar { EnteredDay, Period, Weekday }
 import ./closures { Closure }
@@ -18,6 +18,10 @@ pub fn between(weekdays: [Weekday], from: Int, to: Int) -> Hours {
   Hours.block(weekdays, at(from), at(to))
 }
 
+pub const all_day = between(workweek, 800, 1700)
+pub const mornings = between(workweek, 800, 1200)
+pub const mondays = between([:monday], 800, 1700)
+
 pub const spring = Period { first: day("2027-03-01"), last: day("2027-06-30") }
 
 pub fn child(
@@ -35,6 +39,11 @@ pub fn helper_for(hours: Hours, from: Str = "2027-01-04", until: Str? = none) ->
   attendance = Attendance { hours, first_day: day(from), last_day: until.map(text => day(text)) }
   Helper { name: "Rosa", attendance }
 }
+
+// Noah stops being an infant on Wednesday, March 17, 2027. Ava and Leo are infants all that year.
+pub const noah = child("Noah", "2025-03-17", all_day)
+pub const ava = child("Ava", "2026-10-01", all_day)
+pub const leo = child("Leo", "2026-06-01", all_day)
 
 // Changes have to be given in order.
 pub fn changing(take child: Child, from: Str, hours: Hours) -> Child {
@@ -68,11 +77,18 @@ pub fn small_daycare(
   daycare
 }
 
-// The owner's cases have children of four, and room for two of them alone or four with a helper.
+// The owner's cases mostly have children of four, who have come since January 2026.
 pub fn older_child(name: Str, hours: Hours, until: Str? = none) -> Child {
   child(name, "2023-01-01", hours, from: "2026-01-01", until: until)
 }
 
+pub const ana = older_child("Ana", all_day)
+pub const ben = older_child("Ben", all_day)
+pub const cleo = older_child("Cleo", all_day)
+pub const dev = older_child("Dev", all_day)
+pub const eli = older_child("Eli", mondays)
+
+// She may have two children alone, or four with a helper.
 pub fn two_or_four(
   booked: List<Child>,
   helper: Helper? = none,

@@ -2,9 +2,7 @@ import random
 import ./checked_dates { planning_period }
 import ./drawn
 import ./model
-import ./samples { between, child, day, small_daycare, spring, workweek }
-
-const all_day = between(workweek, 800, 1700)
+import ./samples { all_day, between, child, day, mondays, small_daycare, spring, workweek }
 
 fn infant(hours: Hours) -> Child { child("Leo", "2026-06-01", hours) }
 
@@ -19,7 +17,7 @@ fn suggested(booked: List<Child>, asked: Hours) -> List<(Hours, Day)> {
 test "only the day that clashes is changed, and by no more than it needs" {
   early = infant(between([:tuesday], 700, 830))
   expect suggested([early], between([:monday, :tuesday], 800, 1700))[0]
-    == (between([:monday], 800, 1700).plus(between([:tuesday], 830, 1700)), spring.first)
+    == (mondays.plus(between([:tuesday], 830, 1700)), spring.first)
 }
 
 test "a visit may be moved by an hour, but not by an hour and a quarter" {

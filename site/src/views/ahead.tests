@@ -1,15 +1,12 @@
 import test_tabs { css, open_tab }
 import ../rules/hours { Hours }
 import ../rules/samples {
-  between, changing, child, helper_changing, helper_for, older_child, small_daycare, two_or_four,
-  workweek,
+  all_day, ava, ben, between, changing, child, cleo, helper_changing, helper_for, mornings, noah,
+  older_child, small_daycare, two_or_four, workweek,
 }
 import ./page_helpers { open_with, style_of, text_of }
 
 with test_tabs
-
-const all_day = between(workweek, 800, 1700)
-const noah = child("Noah", "2025-03-17", all_day)
 
 test "each birthday and leaving says what it opens, and for whom" {
   tab = open_tab("/")
@@ -43,9 +40,7 @@ test "a birthday names a family that asked to start on that day, or later" {
 }
 
 test "a helper who raises no limit isn't said to let a family in" {
-  var daycare = small_daycare([noah], helper_for(all_day, from: "2027-03-18"), [
-    child("Ava", "2026-10-01", all_day),
-  ])
+  var daycare = small_daycare([noah], helper_for(all_day, from: "2027-03-18"), [ava])
   daycare.license.with_helper = daycare.license.alone
   tab = open_with(daycare)
   expect text_of(tab, ".event:has(.badge) h3 span") == "Noah turns 2"
@@ -53,9 +48,9 @@ test "a helper who raises no limit isn't said to let a family in" {
 }
 
 test "a helper who comes for two days opens just those" {
-  booked = [older_child("Ana", all_day, until: "2027-06-08"), older_child("Ben", all_day)]
+  booked = [older_child("Ana", all_day, until: "2027-06-08"), ben]
   rosa = helper_for(all_day, from: "2027-06-07", until: "2027-06-08")
-  tab = open_with(two_or_four(booked, rosa, [older_child("Cleo", all_day)]))
+  tab = open_with(two_or_four(booked, rosa, [cleo]))
   expect tab.texts(css(".event :is(h3 span, p)")) == [
     "Rosa starts",
     "Makes room for a child of any age where there was none: Mon, Tue 8am–5pm.",
@@ -82,11 +77,7 @@ test "the timeline draws each stay by age group" {
 
 test "the timeline marks each change in a stay, the helper's too" {
   leaver = child("Leo", "2026-06-01", all_day, until: "2027-06-30")
-  leo = changing(
-    changing(leaver, "2027-04-15", between(workweek, 800, 1200)),
-    "2027-07-01",
-    all_day,
-  )
+  leo = changing(changing(leaver, "2027-04-15", mornings), "2027-07-01", all_day)
   rosa = helper_changing(helper_for(all_day), "2027-07-12", Hours {})
   tab = open_with(small_daycare([leo], rosa))
   expect tab.name_of(css("[data-name=Leo] .change-mark")) == "From Apr 15, 2027: Mon–Fri 8am–12pm"
@@ -104,7 +95,7 @@ test "with no children, there's a timeline only if the helper's hours change" {
 test "a leaving that opens other hours for an infant than for an older child says both" {
   tab = open_with(two_or_four([
     older_child("Ana", all_day, until: "2027-06-30"),
-    older_child("Ben", between(workweek, 800, 1200)),
+    older_child("Ben", mornings),
     child("Dev", "2026-10-01", between(workweek, 1200, 1700), from: "2027-01-04"),
   ]))
   expect tab.texts(css(".event :is(h3 span, p)")) == [

@@ -3,15 +3,13 @@ import json
 import test_tabs { BrowserTab, css, open_tab }
 import ../rules/daycare { Daycare }
 import ../rules/people { Child }
-import ../rules/samples { between, changing, day, helper_for, older_child, two_or_four, workweek }
+import ../rules/samples {
+  all_day, ana, ben, between, changing, cleo, day, dev, helper_for, two_or_four, workweek,
+}
 import ./page_helpers { open_with, text_of }
 
 with test_tabs
 
-const all_day = between(workweek, 800, 1700)
-const ana = older_child("Ana", all_day)
-const ben = older_child("Ben", all_day)
-const cleo = older_child("Cleo", all_day)
 const ana_at_school = changing(ana, "2027-09-08", between(workweek, 1500, 1700))
 
 fn with_school(schoolchild: Child) -> Daycare {
@@ -110,7 +108,7 @@ test "hours that a child comes back to are held, even after the period's end" {
 
 test "the helper's week off breaks a limit until a child is away too, and a backup keeps it all" {
   set_time_limit(120s)
-  booked: List<Child> = [ana, ben, older_child("Dev", all_day)]
+  booked: List<Child> = [ana, ben, dev]
   tab = open_with(two_or_four(booked, helper_for(all_day), [cleo]))
   tab.click("Rosa")
   take_time_off(tab, "2027-07-12", "2027-07-19")

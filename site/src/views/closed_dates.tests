@@ -3,17 +3,12 @@
 import json
 import test_tabs { css }
 import ../rules/people { Child }
-import ../rules/samples { between, changing, child, closed, older_child, two_or_four, workweek }
+import ../rules/samples {
+  all_day, ana, ava, ben, changing, child, cleo, closed, eli, mondays, older_child, two_or_four,
+}
 import ./page_helpers { open_with, text_of }
 
 with test_tabs
-
-const all_day = between(workweek, 800, 1700)
-const mondays = between([:monday], 800, 1700)
-const ana = older_child("Ana", all_day)
-const ben = older_child("Ben", all_day)
-const cleo = older_child("Cleo", all_day)
-const eli = older_child("Eli", mondays)
 
 test "a family that waits only for a closure is told so, with no warning" {
   tab = open_with(closed(two_or_four([ana], waiting: [cleo, eli]), "2027-02-26", "2027-03-02"))
@@ -84,7 +79,7 @@ test "the week and the calendar show closed dates as closed, with nobody counted
 }
 
 test "a waiting family's hours aren't marked in red on a closed date" {
-  var daycare = two_or_four([], waiting: [child("Ava", "2026-10-01", all_day)])
+  var daycare = two_or_four([], waiting: [ava])
   daycare.license.alone.infants = 0
   tab = open_with(closed(daycare, "2027-03-02", "2027-03-04"))
   expect text_of(tab, ".day:has(.clash) h3") == "Mon Mar 1 | Fri Mar 5"

@@ -2,16 +2,11 @@ import json
 import test_tabs { BrowserTab, css, open_tab }
 import ../rules/hours { Hours }
 import ../rules/samples {
-  between, child, closed, helper_changing, helper_for, older_child, two_or_four, workweek,
+  all_day, ana, ben, child, cleo, closed, dev, helper_changing, helper_for, two_or_four,
 }
 import ./page_helpers { open_with, text_of }
 
 with test_tabs
-
-const all_day = between(workweek, 800, 1700)
-const ana = older_child("Ana", all_day)
-const ben = older_child("Ben", all_day)
-const cleo = older_child("Cleo", all_day)
 
 const rosa = helper_changing(
   helper_changing(helper_for(all_day), "2027-12-20", Hours {}),
@@ -62,7 +57,7 @@ test "closing in the helper's week off lets a family start now, and Undo covers 
 
 test "closures that overlap clear the warning, are in a backup, and are removed one at a time" {
   set_time_limit(120s)
-  tab = open_with(two_or_four([ana, ben, older_child("Dev", all_day)], rosa))
+  tab = open_with(two_or_four([ana, ben, dev], rosa))
   over = "Over the limit on all children on"
   expect text_of(tab, ".verdict p") == "{over} Mon, Dec 20, 2027, 8am–5pm."
   close(tab, "2027-12-20", "2027-12-23")

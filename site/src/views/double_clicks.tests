@@ -2,14 +2,12 @@
 import json
 import test_tabs { BrowserTab, css, open_blank_tab, wait }
 import ../rules/daycare { Daycare }
-import ../rules/samples { between, child, closed, older_child, two_or_four, workweek }
+import ../rules/samples { all_day, ana, child, cleo, closed, two_or_four }
 import ./page_helpers { open_with, text_of }
 
 with test_tabs
 
-const all_day = between(workweek, 800, 1700)
-const ana = older_child("Ana", all_day)
-const usual = two_or_four([ana], waiting: [older_child("Cleo", all_day)])
+const usual = two_or_four([ana], waiting: [cleo])
 
 // Clicks twice at one point of the window, which is some way down a button.
 fn click_twice(tab: BrowserTab, button: Str, down: F64 = 0.5) {
@@ -28,8 +26,8 @@ test "a double click on Book the place books the hours that the question gave" {
   tab.resize(1440, 790)
   tab.click("Book Cleo")
   click_twice(tab, "Book the place")
-  cleo = child("Cleo", "2023-01-01", all_day, from: "2027-03-01")
-  expect tab.stored(:local, "daycare") == json.encode(two_or_four([ana, cleo]))
+  placed = child("Cleo", "2023-01-01", all_day, from: "2027-03-01")
+  expect tab.stored(:local, "daycare") == json.encode(two_or_four([ana, placed]))
 }
 
 test "a double click on Done or Save changes nobody's hours" {

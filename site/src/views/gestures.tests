@@ -3,14 +3,12 @@ import json
 import test_tabs { BrowserTab, css, open_blank_tab, wait }
 import ../rules/daycare { Daycare }
 import ../rules/hours { Hours }
-import ../rules/samples { between, changing, helper_for, older_child, two_or_four, workweek }
+import ../rules/samples {
+  all_day, ana, between, changing, cleo, helper_for, mondays, older_child, two_or_four,
+}
 import ./page_helpers { open_with }
 
 with test_tabs
-
-const all_day = between(workweek, 800, 1700)
-const ana = older_child("Ana", all_day)
-const cleo = older_child("Cleo", all_day)
 
 fn open_on_phone(daycare: Daycare) -> BrowserTab {
   tab = open_blank_tab()
@@ -99,7 +97,7 @@ const late_thursday = between([:thursday], 1500, 1700)
 fn crowded_thursday(hours: Hours) -> Daycare {
   two_or_four([
     ana.with_hours(hours),
-    changing(older_child("Ben", between([:monday], 800, 1700)), "2027-03-04", late_thursday),
+    changing(older_child("Ben", mondays), "2027-03-04", late_thursday),
     changing(older_child("Dev", between([:tuesday], 800, 1700)), "2027-03-04", late_thursday),
   ])
 }

@@ -4,22 +4,17 @@ import test_tabs { css }
 import ../rules/hours { Hours }
 import ../rules/people { Child }
 import ../rules/samples {
-  between, changing, child, closed, helper_changing, helper_for, older_child, two_or_four, workweek,
+  all_day, ana, ben, between, changing, child, cleo, closed, helper_changing, helper_for, mondays,
+  older_child, two_or_four, workweek,
 }
 import ./page_helpers { open_with, text_of }
 
 with test_tabs
 
-const all_day = between(workweek, 800, 1700)
-const mondays = between([:monday], 800, 1700)
-const ana = older_child("Ana", all_day)
-const ben = older_child("Ben", all_day)
-const cleo = older_child("Cleo", all_day)
-
-fn dev(hours: Hours, from: Str) -> Child { child("Dev", "2023-01-01", hours, from: from) }
+fn late_starter(hours: Hours, from: Str) -> Child { child("Dev", "2023-01-01", hours, from: from) }
 
 test "a place stays held when she closes on its first day" {
-  daycare = two_or_four([ana, dev(mondays, "2028-09-04")], waiting: [cleo])
+  daycare = two_or_four([ana, late_starter(mondays, "2028-09-04")], waiting: [cleo])
   tab = open_with(closed(daycare, "2028-09-04", "2028-09-04"))
   expect tab.texts(css(".offer strong, .reason, .suggestion p")) == [
     "No start date yet",
@@ -30,7 +25,7 @@ test "a place stays held when she closes on its first day" {
 
 test "a held place is in nobody's way if there's room by its first open date" {
   leaver = older_child("Ana", all_day, until: "2028-09-08")
-  daycare = two_or_four([leaver, dev(mondays, "2028-09-04")], waiting: [cleo])
+  daycare = two_or_four([leaver, late_starter(mondays, "2028-09-04")], waiting: [cleo])
   tab = open_with(closed(daycare, "2028-09-04", "2028-09-04"))
   expect text_of(tab, ".offer strong") == "Mon, Mar 1, 2027"
 }
@@ -46,7 +41,7 @@ test "hours that are taken up again in a closure stay held, but not against a st
 
 test "the warning names the first open date of a start that breaks a limit" {
   visitor = older_child("Cleo", between(workweek, 1700, 1800), until: "2027-04-30")
-  daycare = two_or_four([ana, ben, dev(all_day, "2028-07-03")], waiting: [visitor])
+  daycare = two_or_four([ana, ben, late_starter(all_day, "2028-07-03")], waiting: [visitor])
   tab = open_with(closed(daycare, "2028-07-03", "2028-07-07"))
   expect text_of(tab, ".verdict p")
     == "Over the limit on all children on Mon, Jul 10, 2028, 8am–5pm."
@@ -70,7 +65,7 @@ test "neither a start nor a move up is booked into a place that another tab has 
   var daycare = closed(two_or_four([ana, leaver], waiting: [cleo]), "2028-09-04", "2028-09-08")
   tab = open_with(daycare)
   tab.click(button)
-  daycare.put_booked(dev(between([:tuesday], 800, 1700), "2028-09-04"))
+  daycare.put_booked(late_starter(between([:tuesday], 800, 1700), "2028-09-04"))
   tab.store(:local, "daycare", json.encode(daycare))
   tab.click("Book the place")
   expect tab.is_visible("Things have changed since that offer, so it wasn’t booked.")
@@ -78,7 +73,7 @@ test "neither a start nor a move up is booked into a place that another tab has 
 }
 
 test "Show me goes to a broken limit that's past the period, and the way back is by its last week" {
-  daycare = two_or_four([ana, ben, dev(all_day, "2028-07-03")])
+  daycare = two_or_four([ana, ben, late_starter(all_day, "2028-07-03")])
   tab = open_with(closed(daycare, "2028-07-03", "2028-07-18"))
   expect tab.count(css(".marker")) == 1
   tab.click("Show me")
@@ -90,7 +85,7 @@ test "Show me goes to a broken limit that's past the period, and the way back is
 }
 
 test "a family's hours are marked in red where a place is held past the period" {
-  daycare = two_or_four([ana, dev(mondays, "2028-09-04")], waiting: [cleo])
+  daycare = two_or_four([ana, late_starter(mondays, "2028-09-04")], waiting: [cleo])
   tab = open_with(closed(daycare, "2028-09-04", "2028-09-04"))
   tab.click("Show Cleo in the week")
   expect text_of(tab, ".day:has(.clash) h3") == "Mon Sep 11"

@@ -3,15 +3,11 @@
 import test_tabs { css, open_tab, wait }
 import ../rules/hours { Hours }
 import ../rules/samples {
-  between, child, closed, helper_changing, helper_for, older_child, two_or_four, workweek,
+  all_day, ana, ben, child, closed, helper_changing, helper_for, mondays, older_child, two_or_four,
 }
 import ./page_helpers { open_with, text_of }
 
 with test_tabs
-
-const all_day = between(workweek, 800, 1700)
-const ana = older_child("Ana", all_day)
-const ben = older_child("Ben", all_day)
 
 const makes_room = "Makes room for a child of any age where there was none:"
 
@@ -55,7 +51,7 @@ test "an opening doesn't say that it's taken again on a checked date past the pe
   daycare = two_or_four([
     older_child("Ana", all_day, until: "2027-06-30"),
     ben,
-    child("Dev", "2023-01-01", between([:monday], 800, 1700), from: "2028-09-04"),
+    child("Dev", "2023-01-01", mondays, from: "2028-09-04"),
   ])
   opening = "{makes_room} Mon–Fri 8am–5pm."
   expect text_of(open_with(daycare), ".event:first-child p")

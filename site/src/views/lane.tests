@@ -1,6 +1,6 @@
 import test_tabs { BrowserTab, css, open_tab }
 import ../rules/hours { Hours }
-import ../rules/samples { at, between, changing, child, small_daycare, workweek }
+import ../rules/samples { all_day, at, between, changing, child, small_daycare, workweek }
 import ./page_helpers { open_with, text_of }
 
 with test_tabs
@@ -93,8 +93,10 @@ test "a stroke down the week skips a weekday on which she never opens" {
 
 test "a stroke paints the chosen set, even from a day that has another" {
   set_time_limit(120s)
-  ana = child("Ana", "2023-01-01", between(workweek, 800, 1700))
-  tab = open_with(small_daycare([changing(ana, "2027-09-08", between(workweek, 1500, 1700))]))
+  schoolchild = child("Ana", "2023-01-01", all_day)
+  tab = open_with(small_daycare([
+    changing(schoolchild, "2027-09-08", between(workweek, 1500, 1700)),
+  ]))
   tab.resize(1360, 1000)
   tab.type("Hours for", "Sep 8, 2027 onward")
   paint(tab, ("monday", 1400), ("friday", 1445))

@@ -1,17 +1,11 @@
 import test_tabs { css, open_tab }
-import ../rules/samples { between, child, helper_for, small_daycare, workweek }
+import ../rules/samples { ava, helper_for, leo, mondays, small_daycare }
 import ./page_helpers { open_with, text_of }
 
 with test_tabs
 
-const all_day = between(workweek, 800, 1700)
-
 // Leo and Ava are both infants, and the helper only comes on Mondays.
-const crowded = small_daycare(
-  [child("Leo", "2026-06-01", all_day)],
-  helper_for(between([:monday], 800, 1700)),
-  [child("Ava", "2026-10-01", all_day)],
-)
+const crowded = small_daycare([leo], helper_for(mondays), [ava])
 
 test "each of the license's numbers changes the offer" {
   tab = open_with(crowded)

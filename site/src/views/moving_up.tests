@@ -4,16 +4,14 @@ import test_tabs { BrowserTab, css, open_tab }
 import ../rules/daycare { Daycare }
 import ../rules/hours { Hours }
 import ../rules/people { Child }
-import ../rules/samples { between, changing, child, older_child, two_or_four, workweek }
+import ../rules/samples {
+  all_day, ben, between, changing, child, eli, mondays, older_child, two_or_four,
+}
 import ./page_helpers { open_with, text_of }
 
 with test_tabs
 
-const all_day = between(workweek, 800, 1700)
-const mondays = between([:monday], 800, 1700)
 const early_mondays = all_day.plus(between([:monday], 630, 800))
-const ben = older_child("Ben", all_day)
-const eli = older_child("Eli", mondays)
 const booked: List<Child> = [older_child("Ana", mondays, until: "2027-08-30"), ben]
 
 const plain = "Book Cleo to do without Monday"

@@ -15,13 +15,13 @@ with test_tabs
 
 const heading = "Outside your opening hours:"
 
-fn cleo(hours: Hours) -> Child { child("Cleo", "2023-01-01", hours) }
+fn wanting(hours: Hours) -> Child { child("Cleo", "2023-01-01", hours) }
 
 // Ana and Ben fill one day, and Cleo wants the mornings of Monday, Tuesday and Saturday.
 fn open_with_full(weekday: Weekday) -> BrowserTab {
   booked = ["Ana", "Ben"].map(name => child(name, "2023-01-01", between([weekday], 800, 1700)))
   open_with(small_daycare(booked, waiting: [
-    cleo(between([:monday, :tuesday, :saturday], 800, 1200)),
+    wanting(between([:monday, :tuesday, :saturday], 800, 1200)),
   ]))
 }
 
@@ -33,7 +33,7 @@ fn warning_in(tab: BrowserTab, selector: Str) -> Text? {
 }
 
 test "a weekday on which she never opens is warned of, and can still be booked" {
-  tab = open_with(small_daycare([], waiting: [cleo(between([:saturday], 500, 1200))]))
+  tab = open_with(small_daycare([], waiting: [wanting(between([:saturday], 500, 1200))]))
   expect text_of(tab, ".offer strong") == "Sat, Mar 6, 2027"
   expect warning_in(tab, ".family") == "Sat 5am–12pm"
   tab.click("Book Cleo")
@@ -43,7 +43,7 @@ test "a weekday on which she never opens is warned of, and can still be booked" 
 }
 
 test "only the part that's outside is listed, and it goes when she opens for just those hours" {
-  tab = open_with(small_daycare([], waiting: [cleo(between(workweek, 630, 1815))]))
+  tab = open_with(small_daycare([], waiting: [wanting(between(workweek, 630, 1815))]))
   expect text_of(tab, ".offer strong") == "Mon, Mar 1, 2027"
   expect warning_in(tab, ".family") == "Mon–Fri 6:30am–7am and 6pm–6:15pm"
   tab.click("License")
@@ -56,7 +56,7 @@ test "only the part that's outside is listed, and it goes when she opens for jus
 }
 
 test "the warning follows the family's hours" {
-  tab = open_with(small_daycare([], waiting: [cleo(between(workweek, 700, 1800))]))
+  tab = open_with(small_daycare([], waiting: [wanting(between(workweek, 700, 1800))]))
   expect warning_in(tab, ".family") is none
   tab.click("Type hours")
   tab.type("From", "6:45am")
@@ -87,7 +87,7 @@ test "the question doesn't warn of hours that a suggestion gives up" {
 
 test "if another tab changes her opening hours, a yes books only what the question told of" {
   (opens, is_booked) = each(("7:15am", false), ("6:45am", true), ("6am", true))
-  first = open_with(small_daycare([], waiting: [cleo(between(workweek, 630, 1200))]))
+  first = open_with(small_daycare([], waiting: [wanting(between(workweek, 630, 1200))]))
   second = open_tab("/")
   first.click("Book Cleo")
   second.click("License")

@@ -1,14 +1,12 @@
 import json
 import test_tabs { css, open_tab, role }
 import ../rules/people { Child }
-import ../rules/samples { between, changing, child, helper_for, small_daycare, workweek }
+import ../rules/samples {
+  all_day, ava, between, changing, child, helper_for, leo, mornings, small_daycare, workweek,
+}
 import ./page_helpers { open_with, text_of }
 
 with test_tabs
-
-const all_day = between(workweek, 800, 1700)
-const leo = child("Leo", "2026-06-01", all_day)
-const ava = child("Ava", "2026-10-01", all_day)
 
 test "a child, a family and a helper are entered, and the offer follows each" {
   tab = open_with(small_daycare([]))
@@ -243,8 +241,8 @@ test "saving any form untouched changes nothing" {
 }
 
 test "a child who goes back to the waiting list asks for the hours that they have today" {
-  mornings = changing(leo, "2027-03-01", between(workweek, 800, 1200))
-  daycare = small_daycare([changing(mornings, "2027-03-02", between(workweek, 1500, 1700))])
+  in_mornings = changing(leo, "2027-03-01", mornings)
+  daycare = small_daycare([changing(in_mornings, "2027-03-02", between(workweek, 1500, 1700))])
   tab = open_with(daycare)
   tab.click("Edit details")
   tab.click("Move to the waiting list")

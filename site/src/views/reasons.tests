@@ -4,17 +4,15 @@ import test_tabs
 import ../rules/daycare { Daycare }
 import ../rules/hours { Hours }
 import ../rules/people { Child }
-import ../rules/samples { between, changing, child, helper_for, small_daycare, workweek }
+import ../rules/samples {
+  all_day, between, changing, child, cleo, dev, helper_for, mornings, small_daycare,
+}
 import ./page_helpers { open_with, text_of }
 
 with test_tabs
 
-const all_day = between(workweek, 800, 1700)
-const mornings = between(workweek, 800, 1200)
-
-const cleo = child("Cleo", "2023-01-01", all_day)
-const ana = leaver("Ana", "2027-08-31")
-const ben = leaver("Ben", "2027-09-02")
+const leaving_ana = leaver("Ana", "2027-08-31")
+const leaving_ben = leaver("Ben", "2027-09-02")
 
 // Ana is an infant all year here, and Cleo is one until Friday, September 3.
 const infant_ana = child("Ana", "2026-06-01", all_day, until: "2027-08-31")
@@ -36,12 +34,12 @@ fn told(daycare: Daycare) -> List<Text> {
 }
 
 test "a leaving that comes after the room was made isn't named" {
-  expect told(small_daycare([ana, ben], waiting: [cleo]))
+  expect told(small_daycare([leaving_ana, leaving_ben], waiting: [cleo]))
     == ["Wed, Sep 1, 2027", "Room opens when Ana leaves on Aug 31", "Ana leaves"]
 }
 
 test "two leavings on the same day are named together" {
-  expect told(small_daycare([ana, leaver("Ben", "2027-08-31")], waiting: [cleo])) == [
+  expect told(small_daycare([leaving_ana, leaver("Ben", "2027-08-31")], waiting: [cleo])) == [
     "Wed, Sep 1, 2027",
     "Room opens when Ana leaves on Aug 31 and when Ben leaves on Aug 31",
     "Ana leaves | Ben leaves",
@@ -49,15 +47,18 @@ test "two leavings on the same day are named together" {
 }
 
 test "a later leaving is named if it frees other hours, or makes up for a child who starts" {
-  dev = child("Dev", "2023-01-01", all_day)
   tuesday_afternoons = between([:tuesday], 1200, 1700)
   for daycare in [
-    small_daycare([dev, ana.with_hours(mornings), ben.with_hours(tuesday_afternoons)], none, [
-      cleo,
-    ]),
-    small_daycare([child("Dev", "2023-01-01", all_day, from: "2027-09-06"), ana, ben], none, [
-      cleo,
-    ]),
+    small_daycare(
+      [dev, leaving_ana.with_hours(mornings), leaving_ben.with_hours(tuesday_afternoons)],
+      none,
+      [cleo],
+    ),
+    small_daycare(
+      [child("Dev", "2023-01-01", all_day, from: "2027-09-06"), leaving_ana, leaving_ben],
+      none,
+      [cleo],
+    ),
   ] {
     expect told(daycare) == [
       "Wed, Sep 1, 2027",
@@ -89,7 +90,7 @@ test "of a leaving and the helper's start, only the first is named" {
     ("2027-08-31", "when Rosa starts on Aug 31", "Rosa starts"),
     ("2027-09-02", "when Ana leaves on Aug 31", "Ana leaves"),
   )
-  booked: List<Child> = [ana, child("Dev", "2023-01-01", all_day)]
+  booked: List<Child> = [leaving_ana, dev]
   expect told(small_daycare(booked, helper_for(all_day, from: helper_starts), [cleo]))[1..]
     == ["Room opens {reason}", fitting]
 }
@@ -99,7 +100,7 @@ test "a family that wants to start later, or leaves that week, fits only the fir
     child("Cleo", "2023-01-01", all_day, from: "2027-10-01"),
     child("Cleo", "2023-01-01", all_day, until: "2027-09-03"),
   ] {
-    expect told(small_daycare([ana, ben], waiting: [asking]))[2] == "Ana leaves"
+    expect told(small_daycare([leaving_ana, leaving_ben], waiting: [asking]))[2] == "Ana leaves"
   }
 }
 
@@ -120,13 +121,13 @@ test "of a leaving and a change of hours, only those up to the one that makes ro
     ),
     ("2027-09-02", "Wed, Sep 1", "when Ana leaves on Aug 31", "Ana leaves"),
   )
-  dev = changing(child("Dev", "2023-01-01", all_day), from, Hours {})
-  expect told(small_daycare([ana, dev], waiting: [cleo]))
+  away = changing(dev, from, Hours {})
+  expect told(small_daycare([leaving_ana, away], waiting: [cleo]))
     == ["{start}, 2027", "Room opens {reason}", fitting]
 }
 
 test "days off that are over before the full day comes round aren't named" {
-  away = changing(child("Dev", "2023-01-01", all_day), "2027-09-01", Hours {})
-  expect told(small_daycare([ben, changing(away, "2027-09-03", all_day)], waiting: [cleo]))
+  away = changing(dev, "2027-09-01", Hours {})
+  expect told(small_daycare([leaving_ben, changing(away, "2027-09-03", all_day)], waiting: [cleo]))
     == ["Wed, Sep 1, 2027", "Room opens when Ben leaves on Sep 2", "Ben leaves"]
 }

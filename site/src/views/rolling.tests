@@ -1,6 +1,6 @@
 import json
 import test_tabs { css, open_blank_tab, open_tab, wait }
-import ../rules/samples { between, child, small_daycare, workweek }
+import ../rules/samples { all_day, between, child, mornings, small_daycare, workweek }
 import ./page_helpers { open_with, style_of, text_of }
 
 with test_tabs
@@ -44,7 +44,7 @@ test "the calendar shows which days have room, and for whom" {
 }
 
 test "a limit that's broken months from now is reported, and can be seen" {
-  ann = child("Ann", "2026-06-01", between(workweek, 800, 1200))
+  ann = child("Ann", "2026-06-01", mornings)
   bea = child(
     "Bea",
     "2026-06-01",
@@ -77,7 +77,7 @@ test "a birthday's pin stands over its own week" {
 
 // The tests' clock is at 9am in Greenwich, which is still the day before in Hawaii.
 test "a birthday comes on the provider's own date, wherever she is" {
-  noah = child("Noah", "2025-03-01", between(workweek, 800, 1700))
+  noah = child("Noah", "2025-03-01", all_day)
   for (zone, about) in [
     ("Pacific/Honolulu", "Noah · 23 months old · turns 2 on Mar 1, 2027"),
     ("Pacific/Auckland", "Noah · 2 years old · born Mar 1, 2025"),

@@ -1,15 +1,15 @@
 import json
 import test_tabs { css }
-import ../rules/samples { between, changing, child, small_daycare, workweek }
+import ../rules/samples { all_day, between, changing, child, small_daycare, workweek }
 import ./page_helpers { open_with, text_of }
 
 with test_tabs
 
-const unchanged = child("Ana", "2023-01-01", between(workweek, 800, 1700))
-const ana = changing(unchanged, "2027-09-08", between(workweek, 1500, 1700))
+const unchanged = child("Ana", "2023-01-01", all_day)
+const ana_at_school = changing(unchanged, "2027-09-08", between(workweek, 1500, 1700))
 
 test "the brush follows the shown week until she chooses a set" {
-  tab = open_with(small_daycare([ana, child("Ben", "2023-01-01", between(workweek, 800, 1700))]))
+  tab = open_with(small_daycare([ana_at_school, child("Ben", "2023-01-01", all_day)]))
   expect text_of(tab, "#hours-for option") == "Jan 4, 2027 to Sep 7, 2027 | Sep 8, 2027 onward"
   tab.type("Week shown", "30")
   expect tab.value("Hours for") == "1" and tab.count(css(".other-visit")) == 0
@@ -24,7 +24,7 @@ test "the brush follows the shown week until she chooses a set" {
 }
 
 test "typed hours go to the chosen set, whose dates the form shows" {
-  tab = open_with(small_daycare([ana]))
+  tab = open_with(small_daycare([ana_at_school]))
   tab.type("Hours for", "Sep 8, 2027 onward")
   tab.click("Type hours")
   expect text_of(tab, "form .muted") == "Sep 8, 2027 onward: Mon–Fri 3pm–5pm"
@@ -34,7 +34,7 @@ test "typed hours go to the chosen set, whose dates the form shows" {
 }
 
 test "hours that were typed for a change that another tab has removed go nowhere" {
-  tab = open_with(small_daycare([ana]))
+  tab = open_with(small_daycare([ana_at_school]))
   tab.type("Hours for", "Sep 8, 2027 onward")
   tab.click("Type hours")
   without_change = json.encode(small_daycare([unchanged]))
@@ -53,7 +53,7 @@ test "the grid grows to show a change's hours that are outside her opening hours
 
 test "on a phone, the set's dates stay in sight at the end of the week" {
   set_time_limit(120s)
-  tab = open_with(small_daycare([ana]))
+  tab = open_with(small_daycare([ana_at_school]))
   tab.resize(340, 500)
   tab.type("Hours for", "Sep 8, 2027 onward")
   tab.hover(css(".friday .lane"))

@@ -1,13 +1,10 @@
 // What's suggested to a family whose stay ends within days of the start that it's offered.
 import test_tabs { css }
 import ../rules/daycare { Daycare }
-import ../rules/samples { between, child, closed, older_child, two_or_four, workweek }
+import ../rules/samples { all_day, ana, between, child, closed, older_child, two_or_four }
 import ./page_helpers { open_with }
 
 with test_tabs
-
-const all_day = between(workweek, 800, 1700)
-const ana = older_child("Ana", all_day)
 
 fn told(daycare: Daycare) -> List<Text> {
   open_with(daycare).texts(css(".offer strong, .suggestion p"))

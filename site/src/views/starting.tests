@@ -1,6 +1,6 @@
 import json
 import test_tabs { css, open_tab }
-import ../rules/samples { between, child, small_daycare, workweek }
+import ../rules/samples { ava, leo, small_daycare }
 import ./page_helpers { open_with, text_of }
 
 with test_tabs
@@ -29,7 +29,7 @@ test "canceling the license's form doesn't leave her with limits that she never 
 }
 
 test "nothing is replaced until a license has been saved, however its form is left" {
-  daycare = small_daycare([child("Leo", "2026-06-01", between(workweek, 800, 1700))])
+  daycare = small_daycare([leo])
   tab = open_with(daycare)
   for button in ["More", "Start over", "Replace it"] { tab.click(button) }
   match each("cancel", "escape", "reload", "mistake") {
@@ -75,10 +75,7 @@ test "saved data that can't be read is reported" {
 }
 
 test "saved data in which two children share an id is reported, and isn't worked on" {
-  all_day = between(workweek, 800, 1700)
-  daycare = small_daycare([child("Leo", "2026-06-01", all_day)], waiting: [
-    child("Ava", "2026-10-01", all_day),
-  ])
+  daycare = small_daycare([leo], waiting: [ava])
   tab = open_with(daycare)
   expect text_of(tab, ".alert") == ""
   tab.store(:local, "daycare", json.encode(daycare).replace(`"id":65`, `"id":76`))

@@ -7,14 +7,13 @@ import ../rules/drawn
 import ../rules/hours { Hours }
 import ../rules/model
 import ../rules/samples {
-  between, child, day, helper_for, older_child, small_daycare, two_or_four, workweek,
+  all_day, ana, ava, ben, between, child, day, helper_for, leo, mondays, older_child, small_daycare,
+  two_or_four, workweek,
 }
 import ./page_helpers { open_with, text_of }
 
 with test_tabs
 
-const all_day = between(workweek, 800, 1700)
-const ava = child("Ava", "2026-10-01", all_day)
 const zoe = child("Zoe", "2025-06-02", all_day)
 
 test "each family gets its earliest start, the reason, and the suggestions" {
@@ -81,7 +80,6 @@ test "two tabs can't both give away one place" {
 }
 
 test "an offer is checked again if another tab has lengthened the period" {
-  leo = child("Leo", "2026-06-01", all_day)
   helper = helper_for(all_day, until: "2028-02-29")
   first = open_with(small_daycare([leo], helper, [ava]))
   second = open_tab("/")
@@ -115,9 +113,8 @@ test "an offer for today can't be accepted tomorrow" {
 }
 
 test "a short stay that only fits at its end is explained" {
-  mondays = child("Leo", "2026-06-01", between([:monday], 800, 1700))
   visitor = child("Ava", "2026-10-01", all_day, until: "2027-03-19")
-  tab = open_with(small_daycare([mondays], waiting: [visitor]))
+  tab = open_with(small_daycare([leo.with_hours(mondays)], waiting: [visitor]))
   expect text_of(tab, ".offer strong") == "Tue, Mar 16, 2027"
   expect text_of(tab, ".reason")
     .starts_with("Room opens only for the last days that they asked for.")
@@ -125,7 +122,6 @@ test "a short stay that only fits at its end is explained" {
 
 test "a short stay that can't be placed isn't blamed on the planning period" {
   noah = child("Noah", "2025-04-01", all_day)
-  mondays = between([:monday], 800, 1700)
   tab = open_with(small_daycare([noah], waiting: [
     child("Ava", "2026-10-01", all_day, until: "2027-03-19"),
     child("Bea", "2023-10-01", mondays, from: "2027-03-09", until: "2027-03-11"),
@@ -150,8 +146,8 @@ test "Undo can't erase a booking that another tab has made since" {
 
 test "a suggestion for a day with two visits says which one moves" {
   before_and_after = between([:monday], 700, 830).plus(between([:monday, :tuesday], 1500, 1730))
-  leo = child("Leo", "2026-06-01", between(workweek, 1700, 1800))
-  tab = open_with(small_daycare([leo], waiting: [ava.with_hours(before_and_after)]))
+  late = leo.with_hours(between(workweek, 1700, 1800))
+  tab = open_with(small_daycare([late], waiting: [ava.with_hours(before_and_after)]))
   expect text_of(tab, ".suggestion p")
     == "Or Mon, Mar 1, 2027 if they leave at 5pm instead of 5:30pm on Mon, and leave at 5pm on Tue."
 }
@@ -203,7 +199,7 @@ test "the question has a line for the hours, the warning and each family that's 
 
 test "a reason and the warning both say when both limits are broken" {
   var daycare = two_or_four(
-    [child("Ana", "2026-10-01", all_day, from: "2027-01-04"), older_child("Ben", all_day)],
+    [child("Ana", "2026-10-01", all_day, from: "2027-01-04"), ben],
     waiting: [child("Cleo", "2026-10-01", all_day, from: "2027-03-01")],
   )
   daycare.planning_months = 6
@@ -221,7 +217,7 @@ test "a reason and the warning both say when both limits are broken" {
 }
 
 test "of several swaps that give the same start, only the first in the week is suggested" {
-  booked = [older_child("Ana", all_day), older_child("Ben", between([:monday], 800, 1700))]
+  booked = [ana, older_child("Ben", mondays)]
   asked = between([:monday, :wednesday], 800, 1700)
   asking = child("Cleo", "2023-01-01", asked, from: "2027-03-03")
   tab = open_with(two_or_four(booked, waiting: [asking]))
@@ -235,7 +231,7 @@ test "of several swaps that give the same start, only the first in the week is s
 
 test "a family with no hours is asked for them" {
   asking = child("Cleo", "2023-01-01", Hours {}, from: "2027-03-01")
-  tab = open_with(two_or_four([older_child("Ana", all_day)], waiting: [asking]))
+  tab = open_with(two_or_four([ana], waiting: [asking]))
   expect tab.texts(css(".asked, .offer strong, .reason"))
     == ["Wants a place", "No start date yet", "Paint the hours that they want in the week’s grid."]
 }
@@ -249,7 +245,7 @@ test "a start has to leave a whole week of the period" {
     ),
     ("2028-02-23", "Wed, Feb 23, 2028", "There’s room as soon as they want it."),
   )
-  tab = open_with(two_or_four([older_child("Ana", all_day)], waiting: [
+  tab = open_with(two_or_four([ana], waiting: [
     child("Cleo", "2023-01-01", Hours {}, from: "2027-03-01"),
     child("Eli", "2023-01-01", all_day, from: from),
   ]))
