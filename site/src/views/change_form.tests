@@ -1,12 +1,11 @@
 // Changes of hours from end to end, as the owner's cases have them.
-import json
 import test_tabs { BrowserTab, css, open_tab }
 import ../rules/daycare { Daycare }
 import ../rules/people { Child }
 import ../rules/samples {
   all_day, ana, ben, between, changing, cleo, day, dev, helper_for, two_or_four, workweek,
 }
-import ./page_helpers { open_with, text_of }
+import ./page_helpers { open_with, restored_elsewhere, saved_in, set_saved, text_of }
 
 with test_tabs
 
@@ -85,7 +84,7 @@ test "a change is repainted and removed, and Undo brings it back" {
 
   tab.click("Move or remove")
   tab.click("Remove")
-  expect tab.stored(:local, "daycare") == json.encode(with_school(ana))
+  expect saved_in(tab) == with_school(ana)
   tab.click("Undo")
   expect lanes(tab) == "8am–5pm | 8am–5pm | 2pm–5pm | 2pm–5pm | 2pm–5pm"
 }
@@ -122,13 +121,7 @@ test "the helper's week off breaks a limit until a child is away too, and a back
   expect text_of(tab, ".verdict p").starts_with("Every quarter hour")
   expect answer(tab) == "Mon, Jul 19, 2027 | Room opens when Rosa’s hours change on Jul 19"
 
-  tab.click("More")
-  tab.click("Save a backup")
-  phone = open_tab("/", browser: "phone")
-  phone.add_file("backup.json", "application/json", tab.downloads()[0].body)
-  phone.click("More")
-  phone.click("Restore a backup")
-  phone.drop_files(css(".drop-zone"), ["backup.json"])
+  phone = restored_elsewhere(tab)
   expect phone.count(css(".new-hours")) == 4
   expect text_of(phone, ".verdict, .family, .event") == text_of(tab, ".verdict, .family, .event")
 }
@@ -148,7 +141,7 @@ test "a date outside the stay, or another change's, is refused with its reason" 
     tab.type("New hours from", date)
     tab.click("Save")
     expect text_of(tab, "form .alert") == message
-    expect tab.stored(:local, "daycare") == json.encode(with_school(leaving))
+    expect saved_in(tab) == with_school(leaving)
   }
 
   tab.type("New hours from", "2027-12-31")
@@ -194,7 +187,7 @@ test "two tabs can each add a change, but not on the same date" {
 test "saving a child's details keeps a change that another tab has added" {
   first = open_with(with_school(ana))
   first.click("Edit details")
-  first.store(:local, "daycare", json.encode(with_school(ana_at_school)))
+  set_saved(first, with_school(ana_at_school))
   first.type("Note", "Starts school")
   first.click("Save")
   expect_room_after_school_starts(first)
@@ -204,7 +197,7 @@ test "no change is added for a child whom another tab has moved to the waiting l
   tab = open_with(two_or_four([ana]))
   tab.click("Change from a date")
   tab.type("New hours from", "2027-09-08")
-  tab.store(:local, "daycare", json.encode(two_or_four([], waiting: [ana])))
+  set_saved(tab, two_or_four([], waiting: [ana]))
   tab.click("Save")
   expect text_of(tab, "form .alert").starts_with("Another tab has moved them to the waiting list")
   expect tab.count(css(".set-picker")) == 0

@@ -1,12 +1,11 @@
 // What the page shows, and what the waiting families are offered, around the dates on which she's
 // closed.
-import json
 import test_tabs { css }
 import ../rules/people { Child }
 import ../rules/samples {
   all_day, ana, ava, ben, changing, child, cleo, closed, eli, mondays, older_child, two_or_four,
 }
-import ./page_helpers { open_with, text_of }
+import ./page_helpers { open_with, saved_in, text_of }
 
 with test_tabs
 
@@ -37,8 +36,8 @@ test "no suggestion starts, and nobody moves up, on a closed date" {
   tab.click("Book the place")
   starting = child("Cleo", "2023-01-01", all_day.minus(mondays), from: "2027-03-03")
   placed = two_or_four(booked + [changing(starting, "2027-09-01", all_day)])
-  expect tab.stored(:local, "daycare")
-    == json.encode(closed(closed(placed, "2027-03-02", "2027-03-02"), "2027-08-31", "2027-08-31"))
+  expect saved_in(tab)
+    == closed(closed(placed, "2027-03-02", "2027-03-02"), "2027-08-31", "2027-08-31")
 }
 
 test "a leaving is named if the full weekday is closed until after it" {

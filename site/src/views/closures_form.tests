@@ -1,10 +1,9 @@
-import json
 import test_tabs { BrowserTab, css, open_tab }
 import ../rules/hours { Hours }
 import ../rules/samples {
   all_day, ana, ben, child, cleo, closed, dev, helper_changing, helper_for, two_or_four,
 }
-import ./page_helpers { open_with, text_of }
+import ./page_helpers { open_with, restored_elsewhere, saved_in, text_of }
 
 with test_tabs
 
@@ -65,13 +64,7 @@ test "closures that overlap clear the warning, are in a backup, and are removed 
   close(tab, "2027-12-22", "2027-12-26")
   expect text_of(tab, ".verdict p") == all_clear
 
-  tab.click("More")
-  tab.click("Save a backup")
-  phone = open_tab("/", browser: "phone")
-  phone.add_file("backup.json", "application/json", tab.downloads()[0].body)
-  phone.click("More")
-  phone.click("Restore a backup")
-  phone.drop_files(css(".drop-zone"), ["backup.json"])
+  phone = restored_elsewhere(tab)
   early = "Mon, Dec 20, 2027 to Thu, Dec 23, 2027"
   expect listed(phone) == [early, "Wed, Dec 22, 2027 to Sun, Dec 26, 2027"]
   expect text_of(phone, ".verdict p") == all_clear
@@ -89,7 +82,7 @@ test "nothing is booked if another tab closes the first day while the question i
   close(open_tab("/"), "2027-03-01", "2027-03-01")
   first.click("Book the place")
   expect first.is_visible("Things have changed since that offer, so it wasn’t booked.")
-  expect first.stored(:local, "daycare") == json.encode(closed(daycare, "2027-03-01", "2027-03-01"))
+  expect saved_in(first) == closed(daycare, "2027-03-01", "2027-03-01")
   expect text_of(first, ".offer strong") == "Tue, Mar 2, 2027"
 }
 
@@ -106,7 +99,7 @@ test "a closure with a wrong date is refused with its reason, and one of a singl
   ] {
     enter(tab, first, last)
     expect text_of(tab, "dialog .alert") == reason
-    expect tab.stored(:local, "daycare") == json.encode(daycare)
+    expect saved_in(tab) == daycare
   }
 
   enter(tab, "2027-07-05", "2027-07-05")
@@ -119,7 +112,7 @@ test "a booked first day stays as it is when she closes on it" {
   daycare = two_or_four([child("Dev", "2023-01-01", all_day, from: "2027-07-05")], rosa, [cleo])
   tab = open_with(daycare)
   close(tab, "2027-07-05", "2027-07-05")
-  expect tab.stored(:local, "daycare") == json.encode(closed(daycare, "2027-07-05", "2027-07-05"))
+  expect saved_in(tab) == closed(daycare, "2027-07-05", "2027-07-05")
 }
 
 test "two tabs with the list open see each other's closures, and the license's form keeps them" {

@@ -1,9 +1,8 @@
 // A double click on a button that goes away does just what one click does.
-import json
 import test_tabs { BrowserTab, css, open_blank_tab, wait }
 import ../rules/daycare { Daycare }
 import ../rules/samples { all_day, ana, child, cleo, closed, two_or_four }
-import ./page_helpers { open_with, text_of }
+import ./page_helpers { load, open_with, saved_in, set_saved, text_of }
 
 with test_tabs
 
@@ -27,7 +26,7 @@ test "a double click on Book the place books the hours that the question gave" {
   tab.click("Book Cleo")
   click_twice(tab, "Book the place")
   placed = child("Cleo", "2023-01-01", all_day, from: "2027-03-01")
-  expect tab.stored(:local, "daycare") == json.encode(two_or_four([ana, placed]))
+  expect saved_in(tab) == two_or_four([ana, placed])
 }
 
 test "a double click on Done or Save changes nobody's hours" {
@@ -42,7 +41,7 @@ test "a double click on Done or Save changes nobody's hours" {
     tab.resize(width, height)
     tab.click(opener)
     click_twice(tab, button)
-    expect tab.stored(:local, "daycare") == json.encode(usual)
+    expect saved_in(tab) == usual
   }
 }
 
@@ -58,8 +57,7 @@ test "a double click on a closure's Remove removes just that one" {
 }
 
 fn open_by(tab: BrowserTab, milestones: [Text]) {
-  tab.store(:local, "daycare", json.encode(closed(usual, "2027-04-05", "2027-04-05")))
-  tab.visit("/")
+  load(tab, closed(usual, "2027-04-05", "2027-04-05"))
   for opener in milestones { tab.click(opener) }
   if milestones == ["Closures"] {
     for field in ["First date", "Last date"] { tab.type(field, "2027-07-05") }
@@ -84,12 +82,12 @@ test "whichever button it's on, and whatever is behind, a double click does what
   tab = open_blank_tab()
   open_by(tab, milestones)
   tab.click(button)
-  once = (tab.stored(:local, "daycare"), tab.screen())
+  once = (saved_in(tab), tab.screen())
   for height in 760..1000 by 48 {
     tab.resize(1440, height)
     open_by(tab, milestones)
     click_twice(tab, button)
-    expect (tab.stored(:local, "daycare"), tab.screen()) == once
+    expect (saved_in(tab), tab.screen()) == once
   }
 }
 
@@ -99,7 +97,7 @@ test "a double tap paints nothing, on a dialog's button or on one that shows the
   (opener, button) = each((some("Closures"), "Done"), (none, "Show Cleo in the week"))
   tab = open_blank_tab()
   tab.add_touch_screen()
-  tab.store(:local, "daycare", json.encode(usual))
+  set_saved(tab, usual)
   for height in 760..1040 by 28 {
     tab.resize(390, height)
     tab.visit("/")
@@ -114,7 +112,7 @@ test "a double tap paints nothing, on a dialog's button or on one that shows the
     (x, y) = (box.x + box.width / 2.0 - 15.0, box.y + box.height / 2.0)
     tab.finger_down(css(".page"), x - behind.x, y - behind.y)
     tab.finger_up()
-    expect tab.stored(:local, "daycare") == json.encode(usual)
+    expect saved_in(tab) == usual
   }
 }
 

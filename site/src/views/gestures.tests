@@ -1,31 +1,17 @@
 // Hours change only where she means to paint them. These need a real layout, so they use Chromium.
-import json
-import test_tabs { BrowserTab, css, open_blank_tab, wait }
+import test_tabs { BrowserTab, css, wait }
 import ../rules/daycare { Daycare }
 import ../rules/hours { Hours }
 import ../rules/samples {
   all_day, ana, between, changing, cleo, helper_for, mondays, older_child, two_or_four,
 }
-import ./page_helpers { open_with }
+import ./page_helpers { open_on_phone, open_with, saved_in, set_saved }
 
 with test_tabs
-
-fn open_on_phone(daycare: Daycare) -> BrowserTab {
-  tab = open_blank_tab()
-  tab.add_touch_screen()
-  tab.resize(390, 844)
-  tab.store(:local, "daycare", json.encode(daycare))
-  tab.visit("/")
-  tab
-}
 
 fn bring_to_middle(tab: BrowserTab, target: Str) {
   tab.hover(target)
   tab.scroll_by(target, 0.0, tab.bounding_box(target).y - 420.0)
-}
-
-fn saved(tab: BrowserTab) -> Daycare {
-  json.decode<Daycare>(tab.stored(:local, "daycare") else "") catch _ { panic("it can't be read") }
 }
 
 test "a swipe up from a strip scrolls the page, and changes no hours" {
@@ -37,7 +23,7 @@ test "a swipe up from a strip scrolls the page, and changes no hours" {
   before = tab.bounding_box(lane)
   tab.finger_move(lane, before.width / 2.0, -150.0)
   tab.finger_up()
-  expect saved(tab) == daycare
+  expect saved_in(tab) == daycare
   expect tab.bounding_box(lane).y < before.y - 100.0
 }
 
@@ -64,7 +50,7 @@ test "no drag of a finger that sets off up or down changes any hours, wherever i
     for sign in [-1.0, 1.0] {
       for then_right in [0.0, 100.0] {
         slide(tab, [(right, down * sign), (then_right, 0.0)])
-        expect saved(tab) == daycare
+        expect saved_in(tab) == daycare
       }
     }
   }
@@ -86,7 +72,7 @@ test "a tap paints its own quarter hour, and a drag that sets off sideways may g
 
   for (steps, erased) in strokes {
     slide(tab, steps)
-    expect saved(tab).booked == [ana.with_hours(all_day.minus(erased))]
+    expect saved_in(tab).booked == [ana.with_hours(all_day.minus(erased))]
     tab.press("ctrl+z")
   }
 }
@@ -127,7 +113,7 @@ test "a finger that erases the end of a day, and so clears its label, leaves the
   set_time_limit(120s)
   tab = open_on_phone(crowded_thursday(all_day))
   drag_level(tab, by_finger: true)
-  expect saved(tab) == crowded_thursday(all_day.minus(late_thursday))
+  expect saved_in(tab) == crowded_thursday(all_day.minus(late_thursday))
 }
 
 test "so does the mouse, on a day that has as many labels as fit beside it" {
@@ -137,7 +123,7 @@ test "so does the mouse, on a day that has as many labels as fit beside it" {
   wait(72h)
   expect tab.count(css(".thursday .day-name small")) == 4
   drag_level(tab)
-  expect saved(tab) == crowded_thursday(all_day.minus(late_thursday))
+  expect saved_in(tab) == crowded_thursday(all_day.minus(late_thursday))
 }
 
 test "no strip moves under a stroke, whatever makes labels come or go" {
@@ -165,12 +151,12 @@ test "no strip moves under a stroke, whatever makes labels come or go" {
   wait(3s)
   expect tab.bounding_boxes(css(".lane")) == strips
   daycare.helper = helper_for(Hours {})
-  tab.store(:local, "daycare", json.encode(daycare))
+  set_saved(tab, daycare)
   expect tab.count(css(".thursday .day-name small")) == 2
   expect tab.bounding_boxes(css(".lane")) == strips
 
   tab.pointer_up()
-  expect saved(tab).booked[0].attendance.hours
+  expect saved_in(tab).booked[0].attendance.hours
     == all_day.minus(late_thursday).plus(between([:thursday], 1715, 1745))
   wait(2s)
   expect not tab.is_visible("Week of Mar 1, 2027")

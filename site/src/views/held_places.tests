@@ -1,5 +1,4 @@
 // A booked start or change of hours at the period's end, whose first week is under a closure.
-import json
 import test_tabs { css }
 import ../rules/hours { Hours }
 import ../rules/people { Child }
@@ -7,7 +6,7 @@ import ../rules/samples {
   all_day, ana, ben, between, changing, child, cleo, closed, helper_changing, helper_for, mondays,
   older_child, two_or_four, workweek,
 }
-import ./page_helpers { open_with, text_of }
+import ./page_helpers { open_with, saved_in, set_saved, text_of }
 
 with test_tabs
 
@@ -66,10 +65,10 @@ test "neither a start nor a move up is booked into a place that another tab has 
   tab = open_with(daycare)
   tab.click(button)
   daycare.put_booked(late_starter(between([:tuesday], 800, 1700), "2028-09-04"))
-  tab.store(:local, "daycare", json.encode(daycare))
+  set_saved(tab, daycare)
   tab.click("Book the place")
   expect tab.is_visible("Things have changed since that offer, so it wasn’t booked.")
-  expect tab.stored(:local, "daycare") == json.encode(daycare)
+  expect saved_in(tab) == daycare
 }
 
 test "Show me goes to a broken limit that's past the period, and the way back is by its last week" {

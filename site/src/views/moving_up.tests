@@ -1,5 +1,4 @@
 // Starting with a suggestion's hours, and moving up to those that were asked for.
-import json
 import test_tabs { BrowserTab, css, open_tab }
 import ../rules/daycare { Daycare }
 import ../rules/hours { Hours }
@@ -7,7 +6,7 @@ import ../rules/people { Child }
 import ../rules/samples {
   all_day, ben, between, changing, child, eli, mondays, older_child, two_or_four,
 }
-import ./page_helpers { open_with, text_of }
+import ./page_helpers { open_with, saved_in, set_saved, text_of }
 
 with test_tabs
 
@@ -43,14 +42,11 @@ test "a family can start without Monday and move up, which is one step to undo" 
   tab.click(moving_up)
   tab.click("Book the place")
   starting = child("Cleo", "2023-01-01", all_day.minus(mondays), from: "2027-03-02")
-  expect tab.stored(:local, "daycare")
-    == json.encode(two_or_four(booked + [changing(starting, "2027-08-31", all_day)], waiting: [
-      eli,
-    ]))
+  expect saved_in(tab)
+    == two_or_four(booked + [changing(starting, "2027-08-31", all_day)], waiting: [eli])
   expect text_of(tab, ".reason").contains("Cleo’s is held from Aug 31, 2027.")
   tab.click("Undo")
-  expect tab.stored(:local, "daycare") == json.encode(with_cleo(all_day))
-    and tab.is_disabled("Undo")
+  expect saved_in(tab) == with_cleo(all_day) and tab.is_disabled("Undo")
 }
 
 test "outside hours in the later set are warned of, and a move up that's gone stale isn't booked" {
@@ -78,9 +74,9 @@ test "nothing is booked if another tab spoils either part, or the warning, or th
 
   tab = open_with(with_cleo(all_day))
   tab.click(moving_up)
-  tab.store(:local, "daycare", json.encode(changed))
+  set_saved(tab, changed)
   tab.click("Book the place")
-  expect tab.is_visible(stale) and tab.stored(:local, "daycare") == json.encode(changed)
+  expect tab.is_visible(stale) and saved_in(tab) == changed
 }
 
 test "in the example, only the family with an earliest start and a suggestion can move up" {

@@ -1,5 +1,4 @@
 // The warning about hours outside her opening hours, on a family's card and in Book's question.
-import json
 import test_tabs { BrowserTab, css, open_tab }
 import ../rules/calendar { Weekday }
 import ../rules/daycare { Daycare }
@@ -8,7 +7,7 @@ import ../rules/hours { Hours }
 import ../rules/model
 import ../rules/people { Child }
 import ../rules/samples { between, child, day, small_daycare, workweek }
-import ./page_helpers { open_with, text_of }
+import ./page_helpers { open_with, saved_in, text_of }
 import ./words
 
 with test_tabs
@@ -124,8 +123,8 @@ test "each card, and each question that books a place, warns of just the hours t
       tab.click(button)
       warning = warning_in(tab, "dialog")
       tab.click("Book the place")
-      saved = json.decode<Daycare>(tab.stored(:local, "daycare") else "")
-      placed = saved.booked.first_where(it => it.id == asking.id) else panic("it wasn't booked")
+      placed =
+        saved_in(tab).booked.first_where(it => it.id == asking.id) else panic("it wasn't booked")
       expect warning == expected_warning(daycare, placed)
       tab.click("Undo")
     }

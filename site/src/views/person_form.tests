@@ -1,10 +1,9 @@
-import json
 import test_tabs { css, open_tab, role }
 import ../rules/people { Child }
 import ../rules/samples {
   all_day, ava, between, changing, child, helper_for, leo, mornings, small_daycare, workweek,
 }
-import ./page_helpers { open_with, text_of }
+import ./page_helpers { open_with, saved_in, set_saved, text_of }
 
 with test_tabs
 
@@ -118,7 +117,7 @@ test "moving a child to the waiting list doesn't lose a last day that's half typ
   tab.type("Last day, if known", "0027-04-09")
   tab.click("Move to the waiting list")
   tab.click("Save")
-  expect tab.stored(:local, "daycare") == json.encode(daycare)
+  expect saved_in(tab) == daycare
   expect tab.is_visible("Leo’s details")
 }
 
@@ -137,7 +136,7 @@ test "no button but Remove changes anything while a field can't be read" {
       tab.type(field, text)
       label = tab.texts(css("dialog button")).get(position) else break
       if label != "Remove" { tab.click(role(:button, label)) }
-      expect tab.stored(:local, "daycare") == json.encode(daycare)
+      expect saved_in(tab) == daycare
       tab.close()
     }
   }
@@ -190,10 +189,10 @@ test "a form isn't saved onto another child who has been given the same id" {
   first.type("Last day, if known", "2027-04-02")
 
   // Another tab restores a backup, which numbers the children afresh.
-  restored = json.encode(small_daycare([Child { ..ava, id: leo.id }, Child { ..leo, id: ava.id }]))
-  first.store(:local, "daycare", restored)
+  restored = small_daycare([Child { ..ava, id: leo.id }, Child { ..leo, id: ava.id }])
+  set_saved(first, restored)
   first.click("Save")
-  expect first.stored(:local, "daycare") == restored
+  expect saved_in(first) == restored
   expect text_of(first, "form .alert").starts_with("Another tab has removed them")
 }
 
@@ -201,7 +200,7 @@ test "what's typed stays in sight if another tab removes the child" {
   first = open_with(small_daycare([leo]))
   first.click("Edit details")
   first.type("Note", "Call Dad first")
-  first.store(:local, "daycare", json.encode(small_daycare([])))
+  set_saved(first, small_daycare([]))
   expect first.count(css("dialog")) == 1 and first.value("Note") == "Call Dad first"
 }
 
@@ -236,7 +235,7 @@ test "saving any form untouched changes nothing" {
   for buttons in ["License", "Leo, Edit details", "Rosa, Edit details", "Edit Ava"] {
     for button in buttons.split_text(", ") { tab.click(role(:button, button)) }
     tab.click("Save")
-    expect tab.count(css("dialog")) == 0 and tab.stored(:local, "daycare") == json.encode(daycare)
+    expect tab.count(css("dialog")) == 0 and saved_in(tab) == daycare
   }
 }
 
@@ -250,5 +249,5 @@ test "a child who goes back to the waiting list asks for the hours that they hav
   tab.click("Save")
   expect text_of(tab, ".asked") == "Wants Mon–Fri 8am–12pm"
   tab.click("Undo")
-  expect tab.stored(:local, "daycare") == json.encode(daycare)
+  expect saved_in(tab) == daycare
 }

@@ -1,7 +1,6 @@
-import json
 import test_tabs { css, open_blank_tab, open_tab, wait }
 import ../rules/samples { all_day, between, child, mornings, small_daycare, workweek }
-import ./page_helpers { open_with, style_of, text_of }
+import ./page_helpers { load, open_with, style_of, text_of }
 
 with test_tabs
 
@@ -84,8 +83,7 @@ test "a birthday comes on the provider's own date, wherever she is" {
   ] {
     tab = open_blank_tab()
     tab.set_time_zone(zone)
-    tab.store(:local, "daycare", json.encode(small_daycare([noah])))
-    tab.visit("/")
+    load(tab, small_daycare([noah]))
     expect text_of(tab, "#about") == about
   }
 }

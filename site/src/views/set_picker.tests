@@ -1,7 +1,6 @@
-import json
 import test_tabs { css }
 import ../rules/samples { all_day, between, changing, child, small_daycare, workweek }
-import ./page_helpers { open_with, text_of }
+import ./page_helpers { open_with, saved_in, set_saved, text_of }
 
 with test_tabs
 
@@ -29,19 +28,19 @@ test "typed hours go to the chosen set, whose dates the form shows" {
   tab.click("Type hours")
   expect text_of(tab, "form .muted") == "Sep 8, 2027 onward: Mon–Fri 3pm–5pm"
   tab.click("Save")
-  expect tab.stored(:local, "daycare")
-    == json.encode(small_daycare([changing(unchanged, "2027-09-08", between(workweek, 700, 1800))]))
+  expect saved_in(tab)
+    == small_daycare([changing(unchanged, "2027-09-08", between(workweek, 700, 1800))])
 }
 
 test "hours that were typed for a change that another tab has removed go nowhere" {
   tab = open_with(small_daycare([ana_at_school]))
   tab.type("Hours for", "Sep 8, 2027 onward")
   tab.click("Type hours")
-  without_change = json.encode(small_daycare([unchanged]))
-  tab.store(:local, "daycare", without_change)
+  without_change = small_daycare([unchanged])
+  set_saved(tab, without_change)
   tab.click("Save")
   expect text_of(tab, "form .alert").starts_with("Another tab has moved or removed that change")
-  expect tab.stored(:local, "daycare") == without_change
+  expect saved_in(tab) == without_change
 }
 
 test "the grid grows to show a change's hours that are outside her opening hours" {

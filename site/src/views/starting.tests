@@ -1,7 +1,7 @@
 import json
 import test_tabs { css, open_tab }
 import ../rules/samples { ava, leo, small_daycare }
-import ./page_helpers { open_with, text_of }
+import ./page_helpers { open_with, saved_in, set_saved_text, text_of }
 
 with test_tabs
 
@@ -42,7 +42,7 @@ test "nothing is replaced until a license has been saved, however its form is le
     }
   }
 
-  expect tab.stored(:local, "daycare") == json.encode(daycare)
+  expect saved_in(tab) == daycare
 }
 
 test "a backup carries the daycare to another browser, and any other file is refused" {
@@ -70,7 +70,7 @@ test "a backup carries the daycare to another browser, and any other file is ref
 
 test "saved data that can't be read is reported" {
   tab = open_tab("/")
-  tab.store(:local, "daycare", "not json")
+  set_saved_text(tab, "not json")
   expect text_of(tab, ".alert").starts_with("What was saved in this browser can’t be read")
 }
 
@@ -78,6 +78,6 @@ test "saved data in which two children share an id is reported, and isn't worked
   daycare = small_daycare([leo], waiting: [ava])
   tab = open_with(daycare)
   expect text_of(tab, ".alert") == ""
-  tab.store(:local, "daycare", json.encode(daycare).replace(`"id":65`, `"id":76`))
+  set_saved_text(tab, json.encode(daycare).replace(`"id":65`, `"id":76`))
   expect text_of(tab, ".alert").starts_with("What was saved in this browser can’t be read")
 }

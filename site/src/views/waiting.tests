@@ -1,8 +1,6 @@
-import json
 import test_tabs { css, open_tab, wait }
 import time { Date }
 import ../rules/calendar { Weekday }
-import ../rules/daycare { Daycare }
 import ../rules/drawn
 import ../rules/hours { Hours }
 import ../rules/model
@@ -10,7 +8,7 @@ import ../rules/samples {
   all_day, ana, ava, ben, between, child, day, helper_for, leo, mondays, older_child, small_daycare,
   two_or_four, workweek,
 }
-import ./page_helpers { open_with, text_of }
+import ./page_helpers { open_with, saved_in, set_saved, text_of }
 
 with test_tabs
 
@@ -177,7 +175,7 @@ test "the page shows the model's dates for a drawn daycare, and after each booki
     tab.click("Book the place")
     chosen.attendance.first_day = starts[position] else panic("it was just found")
     daycare.put_booked(chosen)
-    expect json.decode<Daycare>(tab.stored(:local, "daycare") else "") == daycare
+    expect saved_in(tab) == daycare
     expect model.illegal_days(daycare, today) == illegal_days
   }
 }
@@ -190,7 +188,7 @@ test "the question has a line for the hours, the warning and each family that's 
   tab.click("Book Ava")
   one_line = tab.bounding_box(css("dialog p")).height
   tab.press("escape")
-  tab.store(:local, "daycare", json.encode(small_daycare([], waiting: families)))
+  set_saved(tab, small_daycare([], waiting: families))
   tab.click("Book Ava")
   expect (tab.bounding_box(css("dialog p")).height / one_line).round() == 4.0
   expect text_of(tab, "dialog p")

@@ -1,4 +1,4 @@
-// Page tests open on Monday, March 1, 2027, with the example daycare.
+// These tests open the example daycare.
 import test_tabs { css, open_tab, wait }
 import ./page_helpers { style_of, text_of }
 
