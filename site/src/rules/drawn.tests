@@ -14,6 +14,9 @@ import ./outlook
 import ./people { Attendance, Child, Helper, HoursChange }
 import ./samples { changing, day, small_daycare, workweek }
 
+// These are above any booked child's.
+const waiting_ids = [20, 21, 22]
+
 pub data Scene { daycare: Daycare, today: EnteredDay }
 
 pub fn Scene.period(self) -> Period { planning_period(@daycare, @today) }
@@ -22,7 +25,7 @@ pub fn Scene.forecast(self) -> Forecast { Forecast(@daycare, @period()) }
 
 pub fn scene(seed: u64, today: EnteredDay? = none) -> Scene {
   var rng = random.new(seed)
-  first = today else rng.between(day("2026-01-01"), day("2032-12-31"))
+  first = today else any_today(edit rng)
   planning_months = if rng.chance(0.1) { rng.between(1, 36) } else { rng.between(1, 5) }
   days = planning_months * 31
   eventful_days = List.filled_by(3, _ => first + rng.below(days))
@@ -30,6 +33,8 @@ pub fn scene(seed: u64, today: EnteredDay? = none) -> Scene {
   var dice = Dice { rng, today: first, days, open, eventful_days }
   Scene { daycare: dice.daycare(planning_months), today: first }
 }
+
+fn any_today(edit rng: Rng) -> EnteredDay { rng.between(day("2026-01-01"), day("2032-12-31")) }
 
 fn opening_hours(edit rng: Rng) -> OpeningHours {
   var weekdays = Weekday.all.filter(_ => rng.chance(0.7))
@@ -41,9 +46,14 @@ fn opening_hours(edit rng: Rng) -> OpeningHours {
 
 type Dice { rng: Rng, today: Int, days: Int, open: OpeningHours, eventful_days: List<Int> }
 
-fn Dice.daycare(edit self, planning_months: Int) -> Daycare {
+fn Dice.empty_daycare(edit self, planning_months: Int) -> Daycare {
   var daycare = Daycare(@license(), @open)
   daycare.planning_months = planning_months
+  daycare
+}
+
+fn Dice.daycare(edit self, planning_months: Int) -> Daycare {
+  var daycare = @empty_daycare(planning_months)
   share_changing = if @rng.chance(0.4) { 0.0 } else { 0.5 }
   if @rng.chance(0.7) {
     daycare.helper = Helper { name: "Rosa", attendance: @changing(@attendance(), share_changing) }
@@ -59,7 +69,7 @@ fn Dice.daycare(edit self, planning_months: Int) -> Daycare {
     }
   }
 
-  for id in 20..23 { daycare.put_waiting(@child(id, daycare.license)) }
+  for id in waiting_ids { daycare.put_waiting(@child(id, daycare.license)) }
   daycare.closures = @closures(planning_period(daycare, @today))
   daycare
 }
@@ -149,17 +159,21 @@ fn Dice.times(edit self) -> List<(Int, Int)> {
   List.filled_by(count, index => (ends[index * 2], ends[index * 2 + 1]))
 }
 
-// A full daycare in which most children leave, outgrow infancy or change hours in the same eight
-// days, so that several milestones often ease one full day. It's open for two quarter hours, which
-// are enough for one milestone to free some of a family's hours, and another the rest.
-pub fn busy_week(seed: u64) -> Scene {
+// Dice for a daycare that plans a month ahead, and is open every day for two quarter hours. Those
+// are enough for one milestone to free some of a family's hours, and another the rest. Its eventful
+// days are counted from today.
+fn Dice.for_small_month(seed: u64, eventful_offsets: [Int]) -> Dice {
   var rng = random.new(seed)
-  today = rng.between(day("2026-01-01"), day("2032-12-31"))
+  today = any_today(edit rng)
   open = OpeningHours { weekdays: Weekday.all.filter(_ => true), from: 40, to: 42 }
-  eventful_days = List.filled_by(8, offset => today + 8 + offset)
-  var dice = Dice { rng, today, days: 31, open, eventful_days }
-  var daycare = Daycare(dice.license(), open)
-  daycare.planning_months = 1
+  Dice { rng, today, days: 31, open, eventful_days: eventful_offsets.map(offset => today + offset) }
+}
+
+// A full daycare in which most children leave, outgrow infancy or change hours in the same eight
+// days, so that several milestones often ease one full day.
+pub fn busy_week(seed: u64) -> Scene {
+  var dice = Dice.for_small_month(seed, [8, 9, 10, 11, 12, 13, 14, 15])
+  var daycare = dice.empty_daycare(1)
   share_changing = if dice.rng.chance(0.4) { 0.0 } else { 0.7 }
   if dice.rng.chance(0.5) {
     attendance = dice.busy_changing(dice.busy_attendance(0.7, 0.2), share_changing)
@@ -169,27 +183,22 @@ pub fn busy_week(seed: u64) -> Scene {
   for id in 0..14 {
     attendance = dice.busy_changing(dice.busy_attendance(0.1, 0.8), share_changing)
     daycare.put_booked(dice.busy_child(id, daycare.license, attendance))
-    if not model.illegal_days(daycare, today).is_empty() { daycare.remove_child(id) }
+    if not model.illegal_days(daycare, dice.today).is_empty() { daycare.remove_child(id) }
   }
 
-  for id in 20..23 {
+  for id in waiting_ids {
     daycare.put_waiting(dice.busy_child(id, daycare.license, dice.busy_attendance(0.2, 0.1)))
   }
 
-  daycare.closures = dice.closures(planning_period(daycare, today))
-  Scene { daycare, today }
+  daycare.closures = dice.closures(planning_period(daycare, dice.today))
+  Scene { daycare, today: dice.today }
 }
 
 // A daycare like the busy week's, in which children start, and hours change, around the period's
 // end. She's closed for some of that, so a place may first be taken on a date past the period.
 pub fn held_place(seed: u64) -> Scene {
-  var rng = random.new(seed)
-  today = rng.between(day("2026-01-01"), day("2032-12-31"))
-  open = OpeningHours { weekdays: Weekday.all.filter(_ => true), from: 40, to: 42 }
-  eventful_days = List.filled_by(4, offset => today + 28 + offset * 2)
-  var dice = Dice { rng, today, days: 31, open, eventful_days }
-  var daycare = Daycare(dice.license(), open)
-  daycare.planning_months = 1
+  var dice = Dice.for_small_month(seed, [28, 30, 32, 34])
+  var daycare = dice.empty_daycare(1)
   if dice.rng.chance(0.5) {
     attendance = dice.busy_changing(dice.busy_attendance(0.0, 0.2), 0.7)
     daycare.helper = Helper { name: "Rosa", attendance }
@@ -200,7 +209,7 @@ pub fn held_place(seed: u64) -> Scene {
     daycare.put_booked(dice.busy_child(id, daycare.license, attendance))
   }
 
-  for id in 20..23 {
+  for id in waiting_ids {
     daycare.put_waiting(dice.busy_child(id, daycare.license, dice.busy_attendance(0.1, 0.2)))
   }
 
@@ -209,7 +218,7 @@ pub fn held_place(seed: u64) -> Scene {
     Closure { first, last: first + dice.rng.below(20) }
   })
 
-  Scene { daycare, today }
+  Scene { daycare, today: dice.today }
 }
 
 // A daycare in which some weekdays are full, and each family wants from a day to three weeks.
@@ -218,22 +227,34 @@ pub fn short_stays(seed: u64) -> Scene {
   today = day("2027-03-01")
   var daycare = small_daycare([])
   daycare.planning_months = 1
-  for id in [0, 1, 2, 20, 21, 22] {
-    hours = Hours.block(workweek.filter(_ => rng.chance(0.6)), 40, rng.between(46, 48))
-    first_day = today + rng.below(7)
-    var attendance = Attendance { hours, first_day, last_day: first_day + rng.below(21) }
-    if id < 2 { attendance = Attendance { hours, first_day: today } }
-    if id == 2 { attendance.last_day = first_day + rng.below(4) }
-    child = Child { id, name: "Child {id}", born: day("2023-01-01"), attendance }
-    if id < 20 { daycare.put_booked(child) } else { daycare.put_waiting(child) }
+
+  // Two children stay for good, and fill some weekdays. A third fills more, for up to four days.
+  for id in 0..2 {
+    hours = short_stay(edit rng, today).hours
+    daycare.put_booked(older(id, Attendance { hours, first_day: today }))
   }
 
+  var passing = short_stay(edit rng, today)
+  passing.last_day = passing.first_day + rng.below(4)
+  daycare.put_booked(older(2, passing))
+  for id in waiting_ids { daycare.put_waiting(older(id, short_stay(edit rng, today))) }
   daycare.closures = List.filled_by(rng.below(3), _ => {
     first = today + rng.below(28)
     Closure { first, last: first + rng.below(3) }
   })
 
   Scene { daycare, today }
+}
+
+// It begins within a week, and lasts from a day to three weeks.
+fn short_stay(edit rng: Rng, today: Int) -> Attendance {
+  hours = Hours.block(workweek.filter(_ => rng.chance(0.6)), 40, rng.between(46, 48))
+  first_day = today + rng.below(7)
+  Attendance { hours, first_day, last_day: first_day + rng.below(21) }
+}
+
+fn older(id: Int, attendance: Attendance) -> Child {
+  Child { id, name: "Child {id}", born: day("2023-01-01"), attendance }
 }
 
 fn Dice.busy_child(edit self, id: Int, license: License, attendance: Attendance) -> Child {
