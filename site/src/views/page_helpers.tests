@@ -1,6 +1,7 @@
 // Helpers for the page tests, which open on Monday, March 1, 2027.
 import json
 import test_tabs { BrowserTab, css, open_blank_tab, open_tab }
+import time { Date }
 import ../rules/daycare { Daycare }
 
 const storage_key = "daycare"
@@ -55,4 +56,12 @@ pub fn text_of(tab: BrowserTab, selector: Str) -> Text { tab.texts(css(selector)
 
 pub fn style_of(tab: BrowserTab, selector: Str) -> Text {
   tab.attribute(css(selector), "style") else panic("it has no style")
+}
+
+// Writes a date as the page should, without calling the page's own code.
+pub fn shown_date(number: Int) -> Text {
+  date = Date.from_day_number(number)
+  weekday = "MonTueWedThuFriSatSun"[date.weekday() * 3 - 3..][..3]
+  month = "JanFebMarAprMayJunJulAugSepOctNovDec"[date.month * 3 - 3..][..3]
+  "{weekday}, {month} {date.day}, {date.year}"
 }

@@ -1,5 +1,4 @@
 import test_tabs { css, open_tab, wait }
-import time { Date }
 import ../rules/calendar { Weekday }
 import ../rules/drawn
 import ../rules/hours { Hours }
@@ -8,7 +7,7 @@ import ../rules/samples {
   all_day, ana, ava, ben, between, child, day, helper_for, leo, mondays, older_child, small_daycare,
   two_or_four, workweek,
 }
-import ./page_helpers { open_with, saved_in, set_saved, text_of }
+import ./page_helpers { open_with, saved_in, set_saved, shown_date, text_of }
 
 with test_tabs
 
@@ -150,13 +149,6 @@ test "a suggestion for a day with two visits says which one moves" {
     == "Or Mon, Mar 1, 2027 if they leave at 5pm instead of 5:30pm on Mon, and leave at 5pm on Tue."
 }
 
-fn written(number: Int) -> Text {
-  date = Date.from_day_number(number)
-  weekday = "MonTueWedThuFriSatSun"[date.weekday() * 3 - 3..][..3]
-  month = "JanFebMarAprMayJunJulAugSepOctNovDec"[date.month * 3 - 3..][..3]
-  "{weekday}, {month} {date.day}, {date.year}"
-}
-
 test "the page shows the model's dates for a drawn daycare, and after each booking" {
   set_time_limit(120s)
   today = day("2027-03-01")
@@ -165,7 +157,7 @@ test "the page shows the model's dates for a drawn daycare, and after each booki
   loop {
     starts = daycare.waiting.map(it => model.first_start(daycare, it, today))
     expect tab.texts(css(".offer strong"))
-      == starts.map(it => it.map(written) else "No start date yet")
+      == starts.map(it => it.map(shown_date) else "No start date yet")
     illegal_days = model.illegal_days(daycare, today)
     expect tab.count(css(".verdict.broken")) == min(illegal_days.size, 1)
 
