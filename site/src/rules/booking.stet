@@ -258,7 +258,7 @@ proof fn new_dates_are_safe(
     }
   }
 
-  // The only new starts or changes are this child's.
+  // The only new starts or changes are this child's, and none of those is after `from`.
   prove every day: Day {
     if has_start_or_change_on(after, day) { has_start_or_change_on(before, day) or day <= from }
   }
@@ -275,14 +275,5 @@ proof fn new_dates_are_safe(
     if day > period.last and is_in_first_week(before, from, day) {
       breaks_no_limit(before, after, day)
     }
-  } by {
-    own_room_is_enough(before, after, child, day)
   }
-}
-
-proof fn own_room_is_enough(before: Daycare, after: Daycare, child: Child, day: Day) {
-  require after.booked == before.booked + [child]
-  require has_same_settings(before, after) and after.helper == before.helper
-  require own_hours_fit(before, child, day)
-  claim breaks_no_limit(before, after, day)
 }
